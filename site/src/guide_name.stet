@@ -1,0 +1,4 @@
+// A guide's badge number and name, as they appear everywhere.
+pub view GuideName(number: Int, name: Str) {
+  <span class="guide-name"><span class="token">{number}</span>" "<span>{name}</span></span>
+}

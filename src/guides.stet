@@ -1,0 +1,51 @@
+// The guides who are in the register.
+import calls
+import fields
+import unicode
+import server/backend { Staff, User }
+import ../share/languages { Language }
+import ./state { Guide, GuideNumber, State, UserName }
+import ./turns { Turns }
+
+pub data ListedGuide { key number: GuideNumber, name: Text, languages: Text }
+
+pub ListedGuide is fields.Fields
+
+export query list(_: User, db: State) -> List<ListedGuide> {
+  db.guides.all().to_list().map(((number, guide)) => ListedGuide {
+    number,
+    name: guide.name,
+    languages: guide.languages.map(language => Text(language.label)).join(", "),
+  })
+}
+
+export mutation add(
+  _: Staff,
+  edit db: State,
+  name: UserName,
+  spoken: List<Language>,
+) -> GuideNumber {
+  number = db.guides.size() + 1
+  check_name_is_free(db, number, name)
+  db.guides.insert(number, Guide {
+    name,
+    languages: Language.all.filter(language => spoken.has(language)),
+    turns: Turns.starting_in(1),
+  })
+
+  number
+}
+
+// A guide who was entered twice would get two turns in each round.
+fn check_name_is_free(db: State, number: GuideNumber, name: Str) {
+  for row in db.guides.all() {
+    if row.key() != number and name_key(row.value().name) == name_key(name) {
+      fail calls.invalid(
+        "No. {row.key()} already has that name. If this is someone else, add their village to it.",
+        field: "name",
+      )
+    }
+  }
+}
+
+fn name_key(name: Str) -> Text { unicode.name_key(name.replace(" ", "")) }
