@@ -13,8 +13,10 @@
 .short-form { max-width: 28rem }
 
 /* A guide's number is drawn as the brass token that they wear. */
-.guide-name { display: inline-flex; align-items: center; gap: 0.5rem; color: inherit; font-weight: 600; text-decoration: none }
-a.guide-name:hover > :last-child { text-decoration: underline }
+.guide-name { display: inline-flex; align-items: center; gap: 0.5rem; font-weight: 600 }
+.guide-link { color: inherit; text-decoration: none }
+.guide-link:hover { color: var(--primary-text) }
+h1 .token { width: 2.75rem; height: 2.75rem; font: 600 1.125rem var(--font-sans) }
 .token {
   display: inline-grid; place-items: center; flex: none; width: 1.75rem; height: 1.75rem;
   border: 1px solid var(--brass-edge); border-radius: 50%;

@@ -2,20 +2,22 @@
 import calls
 import server/backend { Password, Session, User }
 import ../share/joining { anyone_may_join }
+import ./access
 import ./account_mail
 import ./roles
-import ./state { database, State }
+import ./state { database, GuideNumber, State }
 
 pub type UserName = state.UserName
 
 pub fn name_of(db: State, user_id: Str) -> Text { db.names.get(user_id) else "" }
 
 // Who is signed in, so that the page offers only what the server would allow.
-pub data Me { name: Text, is_staff: Bool, is_officer: Bool }
+pub data Me { name: Text, guide: GuideNumber?, is_staff: Bool, is_officer: Bool }
 
 export query me(user: User, db: State) -> Me {
   Me {
     name: name_of(db, user.id),
+    guide: access.own_number(db, user.id),
     is_staff: roles.is_staff(user.role),
     is_officer: roles.is_officer(user.role),
   }

@@ -1,9 +1,10 @@
 // The guides who are in the register.
-import calls
+import calls { Edit }
 import fields
 import unicode
 import server/backend { Staff, User }
 import ../share/languages { Language }
+import ./access
 import ./state { Guide, GuideNumber, State, UserName }
 import ./turns { Turns }
 
@@ -17,6 +18,25 @@ export query list(_: User, db: State) -> List<ListedGuide> {
     name: guide.name,
     languages: guide.languages.map(language => Text(language.label)).join(", "),
   })
+}
+
+pub data Profile {
+  number: GuideNumber,
+  name: UserName,
+  languages: List<Language>,
+  has_sign_in: Bool,
+  may_change: Bool,
+}
+
+export query profile(user: User, db: State, number: GuideNumber) -> Profile {
+  guide = access.guide(db, number)
+  Profile {
+    number,
+    name: guide.name,
+    languages: guide.languages,
+    has_sign_in: guide.account is not none,
+    may_change: access.may_act_for(db, user, number),
+  }
 }
 
 export mutation add(
@@ -34,6 +54,32 @@ export mutation add(
   })
 
   number
+}
+
+export mutation rename(
+  _: Staff,
+  edit db: State,
+  number: GuideNumber,
+  change: Edit<UserName>,
+) -> UserName {
+  guide = access.guide(db, number)
+  name = change.over(guide.name)
+  check_name_is_free(db, number, name)
+  db.guides.put(number, Guide { ..guide, name })
+  if guide.account is some(id) { db.names.put(id, name) }
+  name
+}
+
+export mutation set_speaks(
+  user: User,
+  edit db: State,
+  number: GuideNumber,
+  language: Language,
+  speaks: Bool,
+) {
+  guide = access.guide_to_act_for(db, user, number)
+  spoken = Language.all.filter(it => if it == language { speaks } else { guide.languages.has(it) })
+  db.guides.put(number, Guide { ..guide, languages: spoken })
 }
 
 // A guide who was entered twice would get two turns in each round.

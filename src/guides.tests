@@ -1,7 +1,8 @@
 import test_tabs { css }
 import server/scenarios
+import ./gate { as_guide, asha, bhola, open_gate }
 import ./main { play }
-import ./people { invited }
+import ./people { id_of, invited }
 
 with scenarios
 
@@ -27,5 +28,56 @@ test "nobody is entered twice, and a member can't add anyone" {
     expect clerk.send(Server.guides.add(" asha  UIKEY", [])) fails e
       and e.message.starts_with("No. 1 already has that name.")
     expect invited("Mohan").0.send(Server.guides.add("Mohan", [])) fails e and e.kind is :forbidden
+  })
+}
+
+test "a guide records their own languages, and can only read another's" with test_tabs {
+  play(() => {
+    guide = as_guide(open_gate(), asha)
+    tab = guide.open_tab("/guides")
+    tab.click("My page")
+    tab.type("Guides visitors in", "gond")
+    tab.click("Gondi")
+    tab.click(css(".chip:first-of-type .chip-remove"))
+    expect guide.send(Server.guides.profile(asha)).languages == [:gondi]
+
+    tab.visit("/guides/2")
+    expect tab.texts(css(".languages .badge")) == ["Hindi", "English"]
+    expect not tab.is_visible("Guides visitors in") and not tab.is_visible("Manage")
+    expect guide.send(Server.guides.set_speaks(bhola, :english, false)) fails e
+      and e.message == "You can only change your own languages and days away."
+  })
+}
+
+test "a clerk corrects a name, but not to another guide's" with test_tabs {
+  play(() => {
+    tab = open_gate().open_tab("/guides/1")
+    tab.click("Manage")
+    tab.click("Correct the name")
+    tab.type("Name", "Bhola")
+    tab.click("Save")
+    expect tab.has_text(css("dialog"), "No. 2 already has that name.")
+    tab.type("Name", "Asha Uikey")
+    tab.click("Save")
+    expect tab.texts(css("h1")) == ["1 Asha Uikey"]
+  })
+}
+
+test "a sign-in belongs to one guide, until it's replaced or withdrawn" with test_tabs {
+  play(() => {
+    clerk = open_gate()
+    old_sign_in = as_guide(clerk, asha)
+    tab = clerk.open_tab("/guides/1")
+    tab.click("Manage")
+    tab.click("Replace the sign-in")
+    tab.type("Their email", "new@example.com")
+    tab.click("Send the invitation")
+    expect old_sign_in.send(Server.guides.set_speaks(asha, :urdu, true)) fails e
+      and e.kind is :forbidden
+    expect clerk.send(Server.people.invite_guide(bhola, "new@example.com")) fails e
+      and e.message == "No. 1 already has that address."
+
+    clerk.send(Server.people.withdraw(id_of(clerk, "new")))
+    expect not clerk.send(Server.guides.profile(asha)).has_sign_in
   })
 }

@@ -4,15 +4,16 @@
 //
 // Nothing here sets a password or an address, since whoever can do that can sign in as anyone, and
 // read what's private to them. People choose their own passwords, by a link that's mailed to them.
+import calls
 import server/backend { After, Staff, Tx }
 import server/members
 import server/password_reset
-import ./account
+import ./access
 import ./account { UserName }
 import ./account_mail
 import ./roles
 import ./roles { Role }
-import ./state { database, State }
+import ./state { database, Guide, GuideNumber, State }
 
 // If the role went to whoever joined first, a stranger could take over a new server. If no admin
 // can sign in, a new ADMIN_EMAIL adds another, who can then disable the old ones.
@@ -70,10 +71,38 @@ Invitation is backend.Change {
   }
 }
 
+// Invites a member, and ties their account to a guide in place of any that the guide had.
+export mutation invite_guide(
+  _: Staff,
+  number: GuideNumber,
+  email: Text,
+) -> After<GuideInvitation, ()> {
+  account_mail.check_can_send()
+  After(GuideInvitation { number, email })
+}
+
+data GuideInvitation { number: GuideNumber, email: Text }
+
+GuideInvitation is backend.Change {
+  fn save(self, staff: Staff, edit db: State, edit tx: Tx) {
+    guide = access.guide(db, @number)
+    member = password_reset.invite(edit tx, @email, members.as_staff(staff), database)
+    if access.own_number(db, member.id) is some(other) and other != @number {
+      fail calls.invalid("No. {other} already has that address.", field: "email")
+    }
+
+    db.names.put(member.id, guide.name)
+    db.guides.put(@number, Guide { ..guide, account: member.id })
+  }
+}
+
 // Removes someone who hasn't accepted, which ends their link and frees their address.
 export mutation withdraw(staff: Staff, edit db: State, edit tx: Tx, id: Text) {
   members.withdraw_invitation(edit tx, id, members.as_staff(staff), database)
   db.names.remove(id)
+  if access.own_number(db, id) is some(number) {
+    _ = db.guides.update(number, guide => { guide.account = none })
+  }
 }
 
 export mutation set_role(staff: Staff, edit _db: State, edit tx: Tx, id: Text, role: Role) {

@@ -16,12 +16,20 @@ pub type UserName = Text
 pub type GuideNumber = Int
 
 // A guide is in the register whether or not they have an account, since some have no phone.
-pub data Guide { name: UserName, languages: List<Language>, turns: Turns }
+pub data Guide { name: UserName, languages: List<Language>, turns: Turns, account: Text? = none }
+
+pub data GuideIndexes { account: store.Index<Text> }
+
+pub GuideIndexes is store.Indexes<GuideNumber, Guide> {
+  fn add_keys(edit self, _number: GuideNumber, guide: Guide) {
+    if guide.account is some(id) { @account.add_unique(id) }
+  }
+}
 
 pub type State {
   // By user id. Show these to others, and not email addresses.
   pub names: store.Table<Text, UserName> = store.Table(),
-  pub guides: store.Table<GuideNumber, Guide> = store.Table(),
+  pub guides: store.Table<GuideNumber, Guide, store.InMemory, GuideIndexes> = store.Table(),
 }
 
 pub State is store.Tables

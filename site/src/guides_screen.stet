@@ -7,7 +7,7 @@ import widgets/toasts
 import ../../share/languages { Language }
 import ../../src/account { UserName }
 import ../../src/guides
-import ./guide_name { GuideName }
+import ./guide_name { GuideLink }
 import ./language_picker { LanguagePicker }
 import ./layout { Field, Shell }
 
@@ -37,7 +37,7 @@ view GuidesScreen() at "/guides" in Shell {
   <DataTable table={@table} label="All guides" empty="No guides have been added yet.">
     view cell(guide, field) {
       match field {
-        "name" => <GuideName number={guide.number} name={guide.name}/>
+        "name" => <GuideLink number={guide.number} name={guide.name}/>
         else => "{@table.cell_text(guide, field)}"
       }
     }
@@ -56,6 +56,7 @@ view NewGuideDialog(on.close) {
 
   <dialog.Dialog aria-label="New guide" on.close={on.close()}>
     <h2>"New guide"</h2>
+    // allow(unchecked-edit): This only adds a guide, and shows nothing that's saved.
     <form on.submit={await add(form)}>
       <Field label="Name" name="name" required autocomplete="off" autofocus/>
       <LanguagePicker label="Languages they speak" chosen={@spoken} on.change={@spoken = value}/>

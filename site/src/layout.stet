@@ -41,9 +41,12 @@ pub view Shell(children: view()) in Layout {
     <header>
       <a class="brand" href="/"><Icon name={icons.paw_print}/>"Turn Register"</a>
       <nav>
-        <NavLink section="guides"><Icon name={icons.users}/>"Guides"</NavLink>
+        <NavLink to="/guides"><Icon name={icons.users}/>"Guides"</NavLink>
+        if @me.guide is some(number) {
+          <NavLink to="/guides/{number}"><Icon name={icons.calendar_days}/>"My page"</NavLink>
+        }
         if @me.is_staff {
-          <NavLink section="people"><Icon name={icons.key_round}/>"People"</NavLink>
+          <NavLink to="/people"><Icon name={icons.key_round}/>"People"</NavLink>
         }
       </nav>
       <div class="row">
@@ -59,10 +62,10 @@ pub view Shell(children: view()) in Layout {
   </div>
 }
 
-view NavLink(section: Str, children: view()) {
-  live is_current = (router.segments().first() else "") == section
+view NavLink(to: Href, children: view()) {
+  live is_current = "/{router.segments().join("/")}" == "{to}"
 
-  <a href="/{section}" aria-current={if @is_current { "page" }}>
+  <a href={to} aria-current={if @is_current { "page" }}>
     children()
   </a>
 }

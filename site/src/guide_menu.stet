@@ -1,0 +1,73 @@
+// What the staff can do to a guide's entry.
+import editing { Draft }
+import icons { Icon }
+import widgets/dialog
+import widgets/menus { Menu, MenuItem }
+import widgets/toasts
+import ../../src/guides { Profile }
+import ../../src/people
+import ./layout { Field }
+
+pub view GuideMenu(guide: Profile) {
+  var is_renaming = false
+  var is_inviting = false
+
+  <Menu>
+    view label() { "Manage" <Icon name={icons.chevron_down}/> }
+    <MenuItem on.click={@is_renaming = true}>"Correct the name"</MenuItem>
+    <MenuItem on.click={@is_inviting = true}>
+      if guide.has_sign_in { "Replace the sign-in" } else { "Give a sign-in" }
+    </MenuItem>
+  </Menu>
+  if @is_renaming {
+    <RenameDialog guide={guide} on.close={@is_renaming = false}/>
+  }
+  if @is_inviting {
+    <SignInDialog guide={guide} on.close={@is_inviting = false}/>
+  }
+}
+
+view RenameDialog(guide: Profile, on.close) {
+  var draft = Draft.of(guide.name)
+
+  <dialog.Dialog aria-label="Correct the name" on.close={on.close()}>
+    <h2>"Correct the name"</h2>
+    <form
+      edits={edit @draft}
+      key={guide.number}
+      on.submit={
+        await Server.guides.rename(guide.number, form)
+        on.close()
+      }
+    >
+      <Field label="Name" value={edit @draft} required autofocus/>
+      <footer>
+        <button type="button" on.click={on.close()}>"Close"</button>
+        <button class="primary">"Save"</button>
+      </footer>
+    </form>
+  </dialog.Dialog>
+}
+
+view SignInDialog(guide: Profile, on.close) {
+  <dialog.Dialog aria-label="A sign-in for {guide.name}" on.close={on.close()}>
+    <h2>"A sign-in for {guide.name}"</h2>
+    <form
+      on.submit={
+        await Server.people.invite_guide(guide.number, form)
+        toasts.show("An invitation is on its way to {guide.name}.", kind: :success)
+        on.close()
+      }
+    >
+      <p class="muted">
+        "They'll be emailed a link to choose a password."
+        if guide.has_sign_in { " Their old sign-in will only be able to read the register." }
+      </p>
+      <Field label="Their email" name="email" type="email" required autocomplete="off" autofocus/>
+      <footer>
+        <button type="button" on.click={on.close()}>"Close"</button>
+        <button class="primary">"Send the invitation"</button>
+      </footer>
+    </form>
+  </dialog.Dialog>
+}

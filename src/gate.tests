@@ -1,0 +1,31 @@
+// A small reserve for the scenes to start from.
+import server/scenarios { TestClient, anonymous, checkpoint }
+import ./account { email_of, mailed_code, signed_in }
+import ./guides
+import ./people { invited }
+import ./reset
+
+// The guides' numbers.
+pub const asha = 1
+pub const bhola = 2
+pub const champa = 3
+pub const dinesh = 4
+
+// Adds the four guides, and returns the clerk. Everyone speaks Hindi. Bhola and Champa also speak
+// English, and only Champa speaks French.
+pub fn open_gate() -> TestClient {
+  clerk = invited("Meena", :clerk).0
+  _ = clerk.send(Server.guides.add("Asha", [:hindi]))
+  _ = clerk.send(Server.guides.add("Bhola", [:hindi, :english]))
+  _ = clerk.send(Server.guides.add("Champa", [:hindi, :english, :french]))
+  _ = clerk.send(Server.guides.add("Dinesh", [:hindi]))
+  clerk
+}
+
+// Has the clerk give a guide a sign-in, and signs them in.
+pub fn as_guide(clerk: TestClient, number: Int) -> TestClient {
+  (name, since) = (clerk.send(Server.guides.profile(number)).name, checkpoint())
+  clerk.send(Server.people.invite_guide(number, email_of(name)))
+  anonymous().send(Server.reset.set_password(mailed_code(name, since), "a-password"))
+  signed_in(name)
+}
