@@ -2,8 +2,9 @@
 // others ask these functions, and don't test the user themselves.
 import calls
 import server/backend { User }
+import server/private_rows { Private }
 import ./roles
-import ./state { Guide, GuideNumber, State }
+import ./state { Absence, Guide, GuideNumber, State }
 
 // Every member may see every guide.
 pub fn guide(db: State, number: GuideNumber) -> Guide {
@@ -25,4 +26,19 @@ pub fn guide_to_act_for(db: State, user: User, number: GuideNumber) -> Guide {
   }
 
   guide(db, number)
+}
+
+// An absence belongs to a guide's number and not to their account, which they may not have.
+pub fn private_to(number: GuideNumber, take detail: Absence) -> Private<Absence> {
+  Private("{number}", detail)
+}
+
+// Returns why a guide is away, or none if the user may not know.
+pub fn absence(db: State, user: User, stored: Private<Absence>) -> Absence? {
+  claim if result is not none and user.role < roles.Role.clerk.rank() {
+    stored.owner.to_int() is some(owner) and db.guides.row(owner)?.account == user.id
+  }
+
+  if not may_act_for(db, user, try stored.owner.to_int()) { return none }
+  copy try stored.read(private_rows.read_as(stored.owner))
 }

@@ -2,10 +2,11 @@ import server/access_test { Customer }
 import server/scenarios { anonymous }
 import server/two_worlds
 import ./account { joined, signed_in }
-import ./gate { as_guide }
+import ./gate { as_guide, asha, bhola, march, open_gate }
 import ./main { play }
 import ./people { invited }
 import ./guides
+import ./days_away
 
 // This fails if a user can see or change what's another's, or use what's only for staff. It finds
 // each export by itself, so keep it when you replace the example. If the app is meant to share
@@ -16,6 +17,7 @@ test "each route keeps users apart" with scenarios {
     :shared("/_calls/account/join"),
     :shared("/_calls/reset/*"),
     :shared("/_calls/guides/list /_calls/guides/profile"),
+    :shared("/_calls/days_away/upcoming"),
   ])
 }
 
@@ -35,6 +37,21 @@ test "only staff can tell what a member's email address is" with scenarios {
   })
 }
 
+test "other guides can't tell why a guide is away, or whether the reason changes" with scenarios {
+  set_time_limit(5m)
+  two_worlds.run(play, worlds => {
+    clerk = open_gate()
+    (guide, other) = (as_guide(clerk, asha), as_guide(clerk, bhola))
+    guide.send(Server.days_away.add(asha, march(1), none, "harvest"))
+    _ = worlds.secretly_either(
+      owner: guide,
+      outsiders: [other, anonymous()],
+      () => guide.post_call(Server.days_away.add(asha, march(2), none, "harvest")),
+      () => guide.post_call(Server.days_away.add(asha, march(2), none, "hospital")),
+    )
+  })
+}
+
 // List what a lower role may use after `except`, so that a route that's added later is refused too.
 const only_for_admins = """
   /_calls/people/* except /_calls/people/list /_calls/people/invite /_calls/people/withdraw
@@ -48,6 +65,8 @@ fn set_up_users(name: Str) -> Customer {
   number = admin.send(Server.guides.add(name, [:hindi]))
   user = as_guide(admin, number)
   user.send(Server.guides.set_speaks(number, :english, true))
+  user.send(Server.days_away.add(number, march(20), march(22), "{name} is unwell"))
+  user.send(Server.days_away.take_back(number, march(22), march(22)))
   expect signed_out.post("/_calls/sign_out", "").status() == 204
   ((clerk, _), (leaver, leaver_id)) =
     (invited("clerk-{name}", :clerk), invited("left-{name}", :clerk))

@@ -1,4 +1,5 @@
 // A small reserve for the scenes to start from.
+import time { Date }
 import server/scenarios { TestClient, anonymous, checkpoint }
 import ./account { email_of, mailed_code, signed_in }
 import ./guides
@@ -10,6 +11,9 @@ pub const asha = 1
 pub const bhola = 2
 pub const champa = 3
 pub const dinesh = 4
+
+// A scene starts on Monday 1 March 2027, at half past two in the afternoon in India.
+pub fn march(day: Int) -> Date { Date.of(2027, 3, day) else panic("March has no such day") }
 
 // Adds the four guides, and returns the clerk. Everyone speaks Hindi. Bhola and Champa also speak
 // English, and only Champa speaks French.

@@ -9,6 +9,9 @@ pub fn is_within_rights(before: State, after: State, tx: Tx) -> Bool {
 
   after.names.all_changes(before.names, (id, _, _) => id == tx.user_id)
     and after.guides.all_changes(before.guides, (_, was, now) => is_own_edit(was, now, tx.user_id))
+    and after.away.all_changes(before.away, (key, _, _) => {
+      before.guides.get(key.0)?.account == tx.user_id
+    })
 }
 
 // All that a guide may change in their own entry is the languages.

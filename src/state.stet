@@ -1,6 +1,8 @@
 // What the server saves, and the rules that it follows. Rows are held in memory, and each change is
 // synced to a log on disk before the reply is sent.
+import time { Date }
 import server/members
+import server/private_rows { Private }
 import server/saved_state
 import server/store
 import ../share/languages { Language }
@@ -26,10 +28,17 @@ pub GuideIndexes is store.Indexes<GuideNumber, Guide> {
   }
 }
 
+pub type Note = Text where it.char_count() <= 200, "Keep it to 200 characters."
+
+pub data Absence { note: Note, recorded_by: Text }
+
 pub type State {
   // By user id. Show these to others, and not email addresses.
   pub names: store.Table<Text, UserName> = store.Table(),
   pub guides: store.Table<GuideNumber, Guide, store.InMemory, GuideIndexes> = store.Table(),
+
+  // Everyone may see the key, which says who is away and when. The reason is private.
+  pub away: store.Table<(GuideNumber, Date), Private<Absence>> = store.Table(),
 }
 
 pub State is store.Tables
@@ -56,7 +65,7 @@ pub State is saved_state.Stored {
   // by `proved require` is also proved for every mutation. rules.stet spells each one out.
   fn rules(before: State, after: State, edit tx: saved_state.Tx) {
     // A new table won't compile until it's listed here, as a reminder to give it a rule.
-    State { names: _, guides: _ } = after
+    State { names: _, guides: _, away: _ } = after
 
     kept_rights = tx.keeps_rule(
       "people change only what their role allows",

@@ -1,7 +1,9 @@
 // One guide's page. Everyone can read it, and the guide and the staff can change it.
 import ../../share/languages { Language }
 import ../../src/account
+import ../../src/days_away
 import ../../src/guides { Profile }
+import ./away_section { AwaySection }
 import ./guide_menu { GuideMenu }
 import ./guide_name { GuideName }
 import ./language_picker { LanguagePicker }
@@ -10,12 +12,14 @@ import ./layout { Shell }
 view GuideScreen(number: Int) at "/guides/{number}" in Shell {
   live me = await Server.account.me()
   live guide = await Server.guides.profile(number)
+  live spells = await Server.days_away.upcoming(number)
 
   <title>{@guide.name}</title>
   <header>
     <h1><GuideName number={number} name={@guide.name}/></h1>
     if @me.is_staff { <GuideMenu guide={@guide}/> }
   </header>
+  <AwaySection guide={@guide} spells={@spells}/>
   <Languages guide={@guide}/>
 }
 

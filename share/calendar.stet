@@ -1,0 +1,15 @@
+// The gate's days, which are India's wherever the server or the phone is.
+import time { Date }
+
+// India has one zone, and doesn't change its clocks.
+const ahead_of_utc = 330m
+
+pub fn day_at(now: Moment) -> Date { time.date(now + ahead_of_utc) }
+
+// Stays at `day` if that would run off the end of the calendar, as a typed address can ask it to.
+pub fn days_after(day: Date, count: Int) -> Date { day.plus_days(count) else day }
+
+test "the day changes at midnight in India" {
+  expect "{day_at(time.parse("2027-03-01T18:29:59Z") else never)}" == "2027-03-01"
+  expect "{day_at(time.parse("2027-03-01T18:30:00Z") else never)}" == "2027-03-02"
+}
