@@ -1,6 +1,14 @@
 // The gate's days, which are India's wherever the server or the phone is.
 import time { Date }
 
+pub table Shift | label: Str {
+  morning       | "Morning"
+  afternoon     | "Afternoon"
+}
+
+// A drive uses its turn as soon as it's entered, so it can't be more days ahead than this.
+pub const booking_days = 30
+
 // India has one zone, and doesn't change its clocks.
 const ahead_of_utc = 330m
 

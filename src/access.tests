@@ -73,7 +73,7 @@ fn set_up_users(name: Str) -> Customer {
   Customer {
     people: [user],
     staff: [copy admin, copy clerk],  // They may see every user's data.
-    staff_only: ["/_calls/people/*", "/_calls/guides/add /_calls/guides/rename"],
+    staff_only: ["/_calls/people/* /_calls/booking/*", "/_calls/guides/add /_calls/guides/rename"],
     refused: [(signed_out, "/_calls/account/me"), (clerk, only_for_admins)],
     leavers: [(leaver, admin.new_call(Server.people.set_disabled(leaver_id, true)))],
   }

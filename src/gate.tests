@@ -2,6 +2,8 @@
 import time { Date }
 import server/scenarios { TestClient, anonymous, checkpoint }
 import ./account { email_of, mailed_code, signed_in }
+import ./booking
+import ./drive { Need }
 import ./guides
 import ./people { invited }
 import ./reset
@@ -14,6 +16,14 @@ pub const dinesh = 4
 
 // A scene starts on Monday 1 March 2027, at half past two in the afternoon in India.
 pub fn march(day: Int) -> Date { Date.of(2027, 3, day) else panic("March has no such day") }
+
+pub fn morning(day: Int) -> Need { Need { day: march(day), shift: :morning } }
+pub fn afternoon(day: Int) -> Need { Need { day: march(day), shift: :afternoon } }
+
+// Enters drives, and returns the names of the guides who got them.
+pub fn book(clerk: TestClient, need: Need, times: Int = 1) -> Text {
+  List.filled_by(times, _ => clerk.send(Server.booking.enter(need, "Mehta")).name).join(" ")
+}
 
 // Adds the four guides, and returns the clerk. Everyone speaks Hindi. Bhola and Champa also speak
 // English, and only Champa speaks French.

@@ -1,6 +1,8 @@
 // The rules that State holds every change to. They're written apart from the code that makes the
 // changes, so that one slip can't alter both.
 import server/saved_state { Tx }
+import ../share/calendar
+import ./drive { Drive, Need, Pass, duty }
 import ./roles
 import ./state { Guide, State }
 
@@ -9,6 +11,7 @@ pub fn is_within_rights(before: State, after: State, tx: Tx) -> Bool {
 
   after.names.all_changes(before.names, (id, _, _) => id == tx.user_id)
     and after.guides.all_changes(before.guides, (_, was, now) => is_own_edit(was, now, tx.user_id))
+    and after.drives.all_changes(before.drives, (_, _, _) => false)
     and after.away.all_changes(before.away, (key, _, _) => {
       before.guides.get(key.0)?.account == tx.user_id
     })
@@ -19,4 +22,71 @@ fn is_own_edit(was: Guide?, now: Guide?, user_id: Str) -> Bool {
   (some(old_guide), some(new_guide)) = (was, now) else return false
   old_guide.account == user_id
     and new_guide == Guide { ..old_guide, languages: new_guide.languages }
+}
+
+pub fn has_no_double_booking(before: State, after: State) -> Bool {
+  after.drives.all_new_values(
+    before.drives,
+    drive => duty(drive.guide, drive.need),
+    key => after.drives.count_by(it => it.duty, key) <= 1,
+  )
+}
+
+pub fn new_drives_suit_their_guides(before: State, after: State, tx: Tx) -> Bool {
+  all_new_drives(before, after, drive => {
+    guide = before.guides.get(drive.guide) else return false
+    Need { day, language, asked_for, .. } = drive.need
+    if language is some(wanted) and not guide.languages.has(wanted) { return false }
+
+    (asked_for is none or asked_for == drive.guide)
+      and not after.away.has((drive.guide, day))
+      and day >= calendar.day_at(tx.now)
+  })
+}
+
+pub fn passes_are_explained(before: State, after: State) -> Bool {
+  all_new_drives(before, after, drive => {
+    after.guides.all().to_list().all(((number, guide)) => {
+      is_ahead = (guide.turns.next(), number) < (drive.round, drive.guide)
+      not is_ahead
+        or drive.passed.any(pass => pass.guide == number and is_true(after, pass, drive.need))
+    })
+  })
+}
+
+fn is_true(db: State, pass: Pass, need: Need) -> Bool {
+  guide = db.guides.get(pass.guide) else return false
+  match pass.reason {
+    :by_name => need.asked_for is not none
+    :away => db.away.has((pass.guide, need.day))
+    :driving => db.drives.count_by(it => it.duty, duty(pass.guide, need)) > 0
+    :language => need.language is some(wanted) and not guide.languages.has(wanted)
+  }
+}
+
+pub fn drives_use_turns(before: State, after: State) -> Bool {
+  all_new_drives(before, after, drive => {
+    before.guides.get(drive.guide)?.turns.next() == drive.round
+      and after.guides.get(drive.guide)?.turns.is_open(drive.round) == false
+  })
+}
+
+pub fn places_are_kept(before: State, after: State) -> Bool {
+  after.guides.all_changes(before.guides, (number, was, now) => {
+    place = was?.turns.next() else return true
+    guide = now else return false
+    guide.turns.is_open(place) or after.drives.count_by(it => it.turn, (number, place)) > 0
+  })
+}
+
+pub fn record_is_kept(before: State, after: State, tx: Tx) -> Bool {
+  after.drives.all_old_rows(before.drives, _ => false)
+    and all_new_drives(before, after, drive => drive.entered.user_id == tx.user_id)
+}
+
+fn all_new_drives(before: State, after: State, rule: fn(Drive) -> Bool) -> Bool {
+  after.drives.all_changes(before.drives, (_, was, now) => match (was, now) {
+    (none, some(drive)) => rule(drive)
+    else => true
+  })
 }

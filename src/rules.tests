@@ -1,14 +1,18 @@
 // These tests break each rule on purpose. The mutations never do, so nothing else would notice if a
 // rule were weakened or removed.
+import ./access
+import ./drive { Reason, Stamp }
+import ./gate { march, morning }
 import ./roles { Role }
 import ./turns { Turns }
 
-// Asha is No. 1, and Bhola is No. 2. Only he speaks English.
+// Asha is No. 1, and Bhola is No. 2. Only he speaks English, and she is away on the 9th.
 fn sample_state() -> State {
   var db = State {}
   turns = Turns.starting_in(1)
   db.guides.put(1, Guide { name: "Asha", languages: [], turns, account: "asha" })
   db.guides.put(2, Guide { name: "Bhola", languages: [:english], turns, account: "bhola" })
+  db.away.put((1, march(9)), access.private_to(1, state.Absence { note: "", recorded_by: "asha" }))
   db
 }
 
@@ -16,12 +20,17 @@ fn edit_guide(edit db: State, number: Int, change: fn(edit Guide)) {
   expect db.guides.update(number, change)
 }
 
-fn is_allowed(user_id: Str, role: Role, make_edit: fn(edit State)) -> Bool {
-  before = sample_state()
-  var after = copy before, tx = saved_state.fake_tx(user_id, Moment.epoch(), role.rank())
+fn now() -> Moment { march(2).start_of_day() }
+
+fn broken_rule(before: State, user_id: Str, role: Role, make_edit: fn(edit State)) -> Text? {
+  var after = copy before, tx = saved_state.fake_tx(user_id, now(), role.rank())
   make_edit(edit after)
   saved_state.run_rules(before, after, edit tx)
-  tx.broken_rule is none
+  tx.broken_rule.map(rule => "{rule.text()}")
+}
+
+fn is_allowed(user_id: Str, role: Role, make_edit: fn(edit State)) -> Bool {
+  broken_rule(sample_state(), user_id, role, make_edit) is none
 }
 
 test "only staff can set someone else's name" {
@@ -40,4 +49,84 @@ test "a guide can change their own languages, and nothing else" {
   expect is_allowed("asha", :member, db => edit_guide(edit db, 1, it => it.languages.push(:urdu)))
   expect not is_allowed("asha", :member, db => edit_guide(edit db, 2, it => it.languages.clear()))
   expect not is_allowed("asha", :member, db => edit_guide(edit db, 1, it => { it.name = "Rani" }))
+}
+
+test "a guide can change only their own days away" {
+  expect is_allowed("asha", :member, db => db.away.remove((1, march(9))))
+  expect not is_allowed("bhola", :member, db => db.away.remove((1, march(9))))
+}
+
+// Saves a drive and uses its turn, without any of a booking's checks.
+fn force_drive(edit db: State, guide: Int, round: Int, need: Need, passed: List<Pass> = []) {
+  edit_guide(edit db, guide, it => it.turns.use(round))
+  entered = Stamp { user_id: "clerk", at: now() }
+  db.drives.put(db.drives.size() + 1, Drive { party: "Mehta", need, guide, round, passed, entered })
+}
+
+fn passing_asha(reason: Reason) -> List<Pass> { [Pass { guide: 1, reason }] }
+
+// Returns the name of the rule that a clerk's edit breaks, once Asha has a drive on the 2nd.
+fn broken_after_a_drive(make_edit: fn(edit State)) -> Text? {
+  var before = sample_state()
+  force_drive(edit before, 1, 1, morning(2))
+  broken_rule(before, "clerk", :clerk, make_edit)
+}
+
+fn broken_by_clerk(make_edit: fn(edit State)) -> Text? {
+  broken_rule(sample_state(), "clerk", :clerk, make_edit)
+}
+
+test "only staff can enter a drive" {
+  expect is_allowed("clerk", :clerk, db => force_drive(edit db, 1, 1, morning(2)))
+  expect not is_allowed("clerk", :member, db => force_drive(edit db, 1, 1, morning(2)))
+}
+
+test "no guide has two drives at the same time" {
+  expect broken_after_a_drive(db => force_drive(edit db, 1, 2, morning(2)))
+    == "no guide has two drives at the same time"
+}
+
+test "a drive goes to a guide who can take it" {
+  need = each(
+    Need { ..morning(2), language: :english },
+    Need { ..morning(2), asked_for: 2 },
+    morning(1),
+    morning(9),
+  )
+  expect broken_by_clerk(db => force_drive(edit db, 1, 1, need))
+    == "a drive goes to a guide who can take it"
+}
+
+test "nobody is passed over without a true reason on record" {
+  expect broken_by_clerk(db => force_drive(edit db, 2, 1, morning(9), passed: passing_asha(:away)))
+    is none
+  for passed in Reason.all.map(passing_asha) + [List<Pass>()] {
+    expect broken_by_clerk(db => force_drive(edit db, 2, 1, morning(2), passed: passed))
+      == "nobody is passed over without a true reason on record"
+  }
+}
+
+test "a drive uses up its guide's next turn" {
+  rule = "a drive uses up its guide's next turn"
+  by_name = Need { ..morning(2), asked_for: 2 }
+  expect broken_by_clerk(db => force_drive(edit db, 2, 5, by_name, passed: passing_asha(:by_name)))
+    == rule
+  expect rule == broken_by_clerk(db => {
+    force_drive(edit db, 1, 1, morning(2))
+    edit_guide(edit db, 1, it => it.turns.give_back(1))
+  })
+}
+
+test "a guide moves back only by getting a drive" {
+  rule = "a guide moves back only by getting a drive"
+  expect broken_by_clerk(db => edit_guide(edit db, 1, it => it.turns.use(1))) == rule
+  expect broken_by_clerk(db => db.guides.remove(1)) == rule
+}
+
+test "a drive is never erased or rewritten" {
+  rule = "a drive is never erased or rewritten"
+  expect broken_after_a_drive(db => db.drives.remove(1)) == rule
+  expect broken_after_a_drive(db => {
+    _ = db.drives.update(1, it => { it.party = "Rao" })
+  }) == rule
 }

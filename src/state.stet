@@ -6,6 +6,7 @@ import server/private_rows { Private }
 import server/saved_state
 import server/store
 import ../share/languages { Language }
+import ./drive { Drive, DriveIndexes, DriveNumber }
 import ./roles { Role }
 import ./rules
 import ./turns { Turns }
@@ -36,6 +37,7 @@ pub type State {
   // By user id. Show these to others, and not email addresses.
   pub names: store.Table<Text, UserName> = store.Table(),
   pub guides: store.Table<GuideNumber, Guide, store.InMemory, GuideIndexes> = store.Table(),
+  pub drives: store.Table<DriveNumber, Drive, store.InMemory, DriveIndexes> = store.Table(),
 
   // Everyone may see the key, which says who is away and when. The reason is private.
   pub away: store.Table<(GuideNumber, Date), Private<Absence>> = store.Table(),
@@ -65,12 +67,43 @@ pub State is saved_state.Stored {
   // by `proved require` is also proved for every mutation. rules.stet spells each one out.
   fn rules(before: State, after: State, edit tx: saved_state.Tx) {
     // A new table won't compile until it's listed here, as a reminder to give it a rule.
-    State { names: _, guides: _, away: _ } = after
+    State { names: _, guides: _, drives: _, away: _ } = after
 
     kept_rights = tx.keeps_rule(
       "people change only what their role allows",
       rules.is_within_rights(before, after, tx),
     )
     proved require kept_rights
+
+    kept_one_at_a_time = tx.keeps_rule(
+      "no guide has two drives at the same time",
+      rules.has_no_double_booking(before, after),
+    )
+    proved require kept_one_at_a_time
+
+    kept_suitable = tx.keeps_rule(
+      "a drive goes to a guide who can take it",
+      rules.new_drives_suit_their_guides(before, after, tx),
+    )
+    proved require kept_suitable
+
+    kept_turns =
+      tx.keeps_rule("a drive uses up its guide's next turn", rules.drives_use_turns(before, after))
+    proved require kept_turns
+
+    tx.guard_rule(
+      "nobody is passed over without a true reason on record",
+      rules.passes_are_explained(before, after),
+    )
+
+    kept_places = tx.keeps_rule(
+      "a guide moves back only by getting a drive",
+      rules.places_are_kept(before, after),
+    )
+    proved require kept_places
+
+    kept_record =
+      tx.keeps_rule("a drive is never erased or rewritten", rules.record_is_kept(before, after, tx))
+    proved require kept_record
   }
 }

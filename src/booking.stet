@@ -1,0 +1,61 @@
+// How a clerk enters a drive. Mutations run one at a time, so each sees every earlier booking.
+import calls
+import time { Date }
+import server/backend { Staff, Tx }
+import ../share/calendar
+import ./access
+import ./drive { Drive, Need, Party, Stamp }
+import ./rotation { Choice }
+import ./state { Guide, GuideNumber, State }
+
+// A guide, as a screen names them.
+pub data Badge { key number: GuideNumber, name: Text }
+
+pub fn badge(db: State, number: GuideNumber) -> Badge {
+  Badge { number, name: db.guides.get(number)?.name else panic("a guide is never removed") }
+}
+
+// Gives a drive to the next guide who can take it, and returns who that is.
+export mutation enter(_: Staff, edit db: State, edit tx: Tx, need: Need, party: Party) -> Badge {
+  check_day(need.day, calendar.day_at(tx.now))
+  choice = rotation.choose(db, need) else fail calls.invalid(refusal(db, need))
+  assign(edit db, Stamp { user_id: tx.user_id, at: tx.now }, need, party, choice)
+  badge(db, choice.place.guide)
+}
+
+fn check_day(day: Date, today: Date) {
+  if day < today { fail calls.invalid("That day has passed.") }
+  if time.days_between(today, day) > calendar.booking_days {
+    fail calls.invalid("Drives can be entered up to {calendar.booking_days} days ahead.")
+  }
+}
+
+fn assign(edit db: State, entered: Stamp, need: Need, party: Party, choice: Choice) {
+  (number, round) = (choice.place.guide, choice.place.round)
+  _ = db.guides.update(number, guide => guide.turns.use(round))
+  db.drives.insert(db.drives.size() + 1, Drive {
+    party,
+    need,
+    guide: number,
+    round,
+    passed: choice.passed,
+    entered,
+  })
+}
+
+// Says why nobody can take a drive.
+fn refusal(db: State, need: Need) -> Text {
+  language = need.language?.label else ""
+  number = need.asked_for else {
+    who = if need.language is none { "" } else { " who speaks {language}" }
+    return "No guide{who} is free that {need.shift.name}."
+  }
+
+  name = access.guide(db, number).name
+  match rotation.obstacle(db, number, need) {
+    some(:away) => "{name} is away that day."
+    some(:driving) => "{name} already has a drive that {need.shift.name}."
+    some(:language) => "{name} doesn't speak {language}."
+    some(:by_name) | none => "{name} isn't in the line."
+  }
+}

@@ -1,0 +1,58 @@
+// A drive, as it's saved.
+import time { Date }
+import server/store
+import ../share/calendar { Shift }
+import ../share/languages { Language }
+import ./state { GuideNumber }
+import ./turns { Round }
+
+// Drives are numbered in the order that they were entered, as the lines of a paper register are.
+pub type DriveNumber = Int
+
+pub type Party = Text
+  where not it.is_blank() and it.char_count() <= 80,
+    "Enter a name or a permit number, of up to 80 characters."
+
+// What decides which guide gets a drive.
+pub data Need {
+  day: Date,
+  shift: Shift,
+  language: Language? = none,
+  asked_for: GuideNumber? = none,
+}
+
+// Why a drive went past a guide to someone who was behind them.
+pub type Reason = by_name | away | driving | language
+
+pub data Pass { guide: GuideNumber, reason: Reason }
+
+pub data Stamp { user_id: Text, at: Moment }
+
+// `round` is the turn that the drive used, and `passed` is everyone who was ahead of its guide.
+pub data Drive {
+  party: Party,
+  need: Need,
+  guide: GuideNumber,
+  round: Round,
+  passed: List<Pass>,
+  entered: Stamp,
+}
+
+pub data DriveIndexes {
+  day: store.Index<Date>,
+  duty: store.Index<(GuideNumber, Date, Int)>,
+  turn: store.Index<(GuideNumber, Round)>,
+}
+
+pub DriveIndexes is store.Indexes<DriveNumber, Drive> {
+  fn add_keys(edit self, _number: DriveNumber, drive: Drive) {
+    @day.add(drive.need.day)
+    @duty.add(duty(drive.guide, drive.need))
+    @turn.add_unique((drive.guide, drive.round))
+  }
+}
+
+// The key for one guide's shift on one day.
+pub fn duty(guide: GuideNumber, need: Need) -> (GuideNumber, Date, Int) {
+  (guide, need.day, Int(need.shift))
+}
