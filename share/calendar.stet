@@ -14,6 +14,8 @@ const ahead_of_utc = 330m
 
 pub fn day_at(now: Moment) -> Date { time.date(now + ahead_of_utc) }
 
+pub fn time_at(now: Moment) -> time.TimeOfDay { time.time_of_day(now + ahead_of_utc) }
+
 // Stays at `day` if that would run off the end of the calendar, as a typed address can ask it to.
 pub fn days_after(day: Date, count: Int) -> Date { day.plus_days(count) else day }
 

@@ -24,6 +24,25 @@ h1 .token { width: 2.75rem; height: 2.75rem; font: 600 1.125rem var(--font-sans)
   font-size: 0.75rem; font-variant-numeric: tabular-nums;
 }
 
+/* A day's drives. */
+.panels { display: grid; grid-template-columns: repeat(auto-fit, minmax(min(19rem, 100%), 1fr)); gap: 1.25rem; align-items: start }
+h2 svg { color: var(--primary-text) }
+.day-picker { flex-wrap: nowrap }
+.day-picker input { width: auto }
+.booking { background: var(--muted) }
+.booking .segmented { display: flex; width: 100% }
+.booking .segmented > * { flex: 1 }
+.preview { display: grid; align-content: center; gap: 0.25rem; min-height: 5.25rem; padding: 0.75rem 1rem; border: 1px dashed var(--brass-edge); border-radius: var(--radius); background: var(--card) }
+.preview small { margin-inline-end: 0.375rem }
+.drives, .passed { margin: 0; padding: 0; list-style: none }
+.drive { padding-block: 0.625rem; border-top: 1px solid var(--border) }
+.drive > .row { --gap: 0.375rem }
+.drive details { margin-inline-start: 2.25rem }
+:is(.drive, .preview) details { padding: 0; border: 0; color: var(--muted-foreground); font-size: 0.8125rem }
+:is(.drive, .preview) summary { min-height: 0; padding-block: 0.125rem; font-weight: 400; overflow-wrap: anywhere }
+.party { color: var(--foreground) }
+.passed li, .history { margin-top: 0.25rem }
+
 /* Signing in. */
 .doorway { max-width: 28rem; padding-top: 12vh }
 .doorway > hgroup { text-align: center }

@@ -1,33 +1,37 @@
 // How a clerk enters a drive. Mutations run one at a time, so each sees every earlier booking.
 import calls
 import time { Date }
-import server/backend { Staff, Tx }
+import server/backend { Now, Staff, Tx }
 import ../share/calendar
 import ./access
 import ./drive { Drive, Need, Party, Stamp }
+import ./drives { PassedGuide }
+import ./guides { Badge, badge }
 import ./rotation { Choice }
 import ./state { Guide, GuideNumber, State }
 
-// A guide, as a screen names them.
-pub data Badge { key number: GuideNumber, name: Text }
+pub type Preview = goes_to(guide: Badge, passed: List<PassedGuide>) | refused(reason: Text)
 
-pub fn badge(db: State, number: GuideNumber) -> Badge {
-  Badge { number, name: db.guides.get(number)?.name else panic("a guide is never removed") }
+// What `enter` would do just now.
+export query preview(_: Staff, db: State, now: Now, need: Need) -> Preview {
+  choice = decide(db, need, calendar.day_at(now)) catch e { return :refused(e.message) }
+  :goes_to(badge(db, choice.place.guide), drives.passed_guides(db, choice.passed))
 }
 
 // Gives a drive to the next guide who can take it, and returns who that is.
 export mutation enter(_: Staff, edit db: State, edit tx: Tx, need: Need, party: Party) -> Badge {
-  check_day(need.day, calendar.day_at(tx.now))
-  choice = rotation.choose(db, need) else fail calls.invalid(refusal(db, need))
+  choice = decide(db, need, calendar.day_at(tx.now))
   assign(edit db, Stamp { user_id: tx.user_id, at: tx.now }, need, party, choice)
   badge(db, choice.place.guide)
 }
 
-fn check_day(day: Date, today: Date) {
-  if day < today { fail calls.invalid("That day has passed.") }
-  if time.days_between(today, day) > calendar.booking_days {
+fn decide(db: State, need: Need, today: Date) -> Choice {
+  if need.day < today { fail calls.invalid("That day has passed.") }
+  if time.days_between(today, need.day) > calendar.booking_days {
     fail calls.invalid("Drives can be entered up to {calendar.booking_days} days ahead.")
   }
+
+  rotation.choose(db, need) else fail calls.invalid(refusal(db, need))
 }
 
 fn assign(edit db: State, entered: Stamp, need: Need, party: Party, choice: Choice) {

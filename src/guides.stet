@@ -8,6 +8,13 @@ import ./access
 import ./state { Guide, GuideNumber, State, UserName }
 import ./turns { Turns }
 
+// A guide, as a screen names them.
+pub data Badge { key number: GuideNumber, name: Text }
+
+pub fn badge(db: State, number: GuideNumber) -> Badge {
+  Badge { number, name: db.guides.get(number)?.name else panic("a guide is never removed") }
+}
+
 pub data ListedGuide { key number: GuideNumber, name: Text, languages: Text }
 
 pub ListedGuide is fields.Fields

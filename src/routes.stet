@@ -5,6 +5,7 @@ import ./account
 import ./account_mail
 import ./booking
 import ./days_away
+import ./drives
 import ./guides
 import ./people
 import ./reset
@@ -22,6 +23,7 @@ pub fn add(edit router: backend.Router) {
   account.add_routes(edit router)
   booking.add_routes(edit router)
   days_away.add_routes(edit router)
+  drives.add_routes(edit router)
   guides.add_routes(edit router)
   people.add_routes(edit router)
   reset.add_routes(edit router)

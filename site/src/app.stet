@@ -4,6 +4,7 @@ import calls { CallError }
 import site
 import ./layout { Doorway }
 import ./account_screen
+import ./drives_screen
 import ./guide_screen
 import ./guides_screen
 import ./people_screen

@@ -1,0 +1,89 @@
+// The clerk's form for a drive, which shows whom it would go to before it's entered.
+import time { Date }
+import widgets/toasts
+import ../../share/calendar { Shift }
+import ../../share/languages { Language }
+import ../../src/booking { Preview }
+import ../../src/drive { Need, Party }
+import ../../src/guides
+import ./dates
+import ./drive_card { PassedList }
+import ./guide_name { GuideName }
+import ./layout { Field }
+
+pub view BookingForm(day: Date) {
+  var shift = Shift.morning
+  var language: Language? = none
+  var asked_for: Int? = none
+  live need = Need { day, shift: @shift, language: @language, asked_for: @asked_for }
+  live preview = Server.booking.preview(@need)
+
+  // Another clerk may get there first, so this names the guide whom the server chose.
+  fn enter(party: Party) {
+    guide = await Server.booking.enter(@need, party)
+    toasts.show("{guide.name}, No. {guide.number}, takes {party}.", kind: :success)
+    (@language, @asked_for) = (none, none)
+  }
+
+  // allow(unchecked-edit): This only adds a drive, and replaces nothing.
+  <form
+    class="card booking"
+    on.submit={
+      await enter(form)
+      form.reset()
+    }
+  >
+    <h2>"New drive on {dates.short(day)}"</h2>
+    <div class="segmented" role="group" aria-label="Shift">
+      for choice in Shift.all {
+        <button type="button" aria-pressed={choice == @shift} on.click={@shift = choice}>
+          {choice.label}
+        </button>
+      }
+    </div>
+    <Field label="Visitors or permit" name="party" required autocomplete="off"/>
+    <Wishes language={edit @language} asked_for={edit @asked_for}/>
+    <div class="preview" role="status">
+      if @preview is some(preview) { <Outcome preview={preview} need={@need}/> }
+    </div>
+    <button class="primary">"Enter drive"</button>
+  </form>
+}
+
+view Wishes(edit language: Language?, edit asked_for: Int?) {
+  live everyone = Server.guides.list()
+
+  <label>
+    "Language"
+    <select value={edit @language}>
+      <option value="">"Any language"</option>
+      for choice in Language.all { <option value={choice.name}>{choice.label}</option> }
+    </select>
+  </label>
+  <label>
+    "Guide asked for"
+    <select value={edit @asked_for}>
+      <option value="">"Whoever is next"</option>
+      for guide in (@everyone else []).sorted_by(it => it.name[..]) {
+        <option value={guide.number}>"{guide.name} ({guide.number})"</option>
+      }
+    </select>
+  </label>
+}
+
+view Outcome(preview: Preview, need: Need) {
+  match preview {
+    :refused(reason) => <p class="warning">{reason}</p>
+    :goes_to(guide, passed) => {
+      <p><small>"Goes to "</small><GuideName number={guide.number} name={guide.name}/></p>
+      if not passed.is_empty() {
+        <details>
+          <summary>
+            "{passed.size.with_noun("guide ahead keeps", "guides ahead keep")} their place"
+          </summary>
+          <PassedList passed={passed} need={need}/>
+        </details>
+      }
+    }
+  }
+}

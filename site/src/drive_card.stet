@@ -1,0 +1,55 @@
+// One drive, with the reasons why it went to its guide.
+import ../../src/drive { Need, Reason }
+import ../../src/drives { ListedDrive, PassedGuide }
+import ./dates
+import ./guide_name { GuideLink }
+
+// `children` is for the clerk's buttons.
+pub view DriveCard(shown: ListedDrive, children: view()) {
+  <li class="drive">
+    <div class="row">
+      <GuideLink number={shown.guide.number} name={shown.guide.name}/>
+      <DriveBadges shown={shown}/>
+      <span class="end">children()</span>
+    </div>
+    <details>
+      <summary>
+        <span class="party">{shown.party}</span>
+        if shown.passed.is_empty() {
+          " · First in line"
+        } else {
+          " · Went ahead of {shown.passed.size}"
+        }
+      </summary>
+      <PassedList passed={shown.passed} need={shown.need}/>
+      <p class="history">
+        "Entered by {shown.entered.name} on {dates.moment(shown.entered.at)}, as {shown.guide.name}'s turn in round {shown.round}."
+      </p>
+    </details>
+  </li>
+}
+
+pub view DriveBadges(shown: ListedDrive) {
+  if shown.need.asked_for is not none { <span class="badge primary">"By name"</span> }
+  if shown.need.language is some(language) { <span class="badge hue-1">{language.label}</span> }
+}
+
+pub view PassedList(passed: [PassedGuide], need: Need) {
+  <ul class="passed">
+    for reason in Reason.all {
+      names = passed.filter(it => it.reason == reason).map(it => it.guide.name)
+      if not names.is_empty() {
+        <li><strong>"{heading(reason, need)}: "</strong>{names.join(", ")}</li>
+      }
+    }
+  </ul>
+}
+
+fn heading(reason: Reason, need: Need) -> Text {
+  match reason {
+    :by_name => "Not asked for"
+    :away => "Away that day"
+    :driving => "Already on a drive"
+    :language => "No {need.language?.label else "language"}"
+  }
+}

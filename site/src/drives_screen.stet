@@ -1,0 +1,62 @@
+// A day's drives, where the clerk also enters them.
+import icons { Icon }
+import router
+import time { Date }
+import ../../share/calendar { days_after }
+import ../../src/account
+import ../../src/drives { ShiftSheet }
+import ./booking_form { BookingForm }
+import ./dates
+import ./drive_card { DriveCard }
+import ./layout { Shell }
+
+view DrivesScreen(day: Date? = none) at "/drives" in Shell {
+  live me = await Server.account.me()
+  live sheet = await Server.drives.sheet(day)
+
+  <title>"Drives"</title>
+  <header>
+    <hgroup><h1>"Drives"</h1><p>{dates.relative(@sheet.day, @sheet.today)}</p></hgroup>
+    <DayPicker day={@sheet.day}/>
+  </header>
+  <div class="panels">
+    if @me.is_staff and @sheet.day >= @sheet.today { <BookingForm day={@sheet.day}/> }
+    for part in @sheet.shifts { <ShiftColumn part={part}/> }
+  </div>
+}
+
+view DayPicker(day: Date) {
+  <div class="row tight day-picker">
+    <a class="button" href="/drives">"Today"</a>
+    <a class="button icon" href="/drives?day={days_after(day, -1)}" aria-label="The day before">
+      <Icon name={icons.chevron_left}/>
+    </a>
+    <input
+      type="date"
+      aria-label="Day"
+      value={day}
+      on.change={router.replace("/drives?day={value}")}
+    />
+    <a class="button icon" href="/drives?day={days_after(day, 1)}" aria-label="The next day">
+      <Icon name={icons.chevron_right}/>
+    </a>
+  </div>
+}
+
+view ShiftColumn(part: ShiftSheet) {
+  <section class="card stack shift-{part.shift.name}">
+    <hgroup>
+      <h2 class="row tight">
+        <Icon name={if part.shift is :morning { icons.sunrise } else { icons.sun }}/>
+        {part.shift.label}
+      </h2>
+      <p class="tally">
+        "{part.drives.size.with_noun("drive", "drives")} · {part.free_guides.with_noun("guide", "guides")} free"
+      </p>
+    </hgroup>
+    if part.drives.is_empty() { <p class="empty">"No drives have been entered."</p> }
+    <ul class="drives">
+      for shown in part.drives { <DriveCard shown={shown}/> }
+    </ul>
+  </section>
+}

@@ -1,0 +1,63 @@
+// Drives as every member sees them, with whom each one went past and why.
+import time { Date }
+import server/backend { Now, User }
+import ../share/calendar { Shift }
+import ./account
+import ./drive { Drive, DriveNumber, Need, Pass, Reason, Stamp }
+import ./guides { Badge, badge }
+import ./rotation
+import ./state { State }
+
+pub data PassedGuide { guide: Badge, reason: Reason }
+pub data Signature { name: Text, at: Moment }
+
+pub data ListedDrive {
+  key number: DriveNumber,
+  party: Text,
+  need: Need,
+  guide: Badge,
+  round: Int,
+  passed: List<PassedGuide>,
+  entered: Signature,
+}
+
+pub fn listed(db: State, number: DriveNumber, saved: Drive) -> ListedDrive {
+  ListedDrive {
+    number,
+    party: saved.party,
+    need: saved.need,
+    guide: badge(db, saved.guide),
+    round: saved.round,
+    passed: passed_guides(db, saved.passed),
+    entered: signature(db, saved.entered),
+  }
+}
+
+pub fn passed_guides(db: State, passes: [Pass]) -> List<PassedGuide> {
+  passes.map(pass => PassedGuide { guide: badge(db, pass.guide), reason: pass.reason })
+}
+
+fn signature(db: State, stamp: Stamp) -> Signature {
+  Signature { name: account.name_of(db, stamp.user_id), at: stamp.at }
+}
+
+pub data ShiftSheet { key shift: Shift, drives: List<ListedDrive>, free_guides: Int }
+pub data DaySheet { day: Date, today: Date, shifts: List<ShiftSheet> }
+
+// With no day, this gives today's.
+export query sheet(_: User, db: State, now: Now, chosen: Date?) -> DaySheet {
+  today = calendar.day_at(now)
+  day = chosen else today
+  DaySheet { day, today, shifts: Shift.all.map(shift => shift_sheet(db, day, shift)) }
+}
+
+fn shift_sheet(db: State, day: Date, shift: Shift) -> ShiftSheet {
+  rows =
+    db.drives.all_with_key(it => it.day, day).to_list().filter(row => row.1.need.shift == shift)
+  any_drive = Need { day, shift }
+  ShiftSheet {
+    shift,
+    drives: rows.map(((number, saved)) => listed(db, number, saved)),
+    free_guides: rotation.line(db).count(it => rotation.obstacle(db, it.guide, any_drive) is none),
+  }
+}

@@ -1,0 +1,91 @@
+import test_tabs { BrowserTab, css }
+import server/scenarios { becomes_true, wait }
+import ./gate { afternoon, as_guide, asha, book, dinesh, march, morning, open_gate }
+import ./main { play }
+import ./people { invited }
+import ./days_away
+
+with scenarios
+
+fn enter(tab: BrowserTab, party: Str) {
+  tab.type("Visitors or permit", party)
+  tab.click("Enter drive")
+}
+
+test "a clerk sees whom a drive will go to, and enters it" with test_tabs {
+  play(() => {
+    tab = open_gate().open_tab("/drives")
+    expect tab.is_visible("Today, Mon 1 Mar")
+    tab.click("The next day")
+    expect tab.is_visible("Tomorrow, Tue 2 Mar")
+    expect tab.texts(css(".preview p")) == ["Goes to 1 Asha"]
+    tab.type("Language", "French")
+    expect tab.texts(css(".preview p")) == ["Goes to 3 Champa"]
+    tab.click("2 guides ahead keep their place")
+    expect tab.texts(css(".preview li")) == ["No French: Asha, Bhola"]
+    enter(tab, "Dubois")
+    expect tab.is_visible("Champa, No. 3, takes Dubois.")
+
+    // The shift stays for the next drive, but the wishes don't.
+    tab.click(css("button", text: "Afternoon"))
+    tab.type("Guide asked for", "Dinesh (4)")
+    enter(tab, "Rao")
+    enter(tab, "Mehta")
+    expect tab.texts(css(".shift-morning .guide-name")) == ["3 Champa"]
+    expect tab.texts(css(".shift-afternoon .guide-name")) == ["4 Dinesh", "1 Asha"]
+    expect tab.texts(css(".drive .badge")) == ["French", "By name"]
+    expect tab.texts(css(".drive summary"))
+      == ["Dubois · Went ahead of 2", "Rao · Went ahead of 2", "Mehta · First in line"]
+    expect tab.texts(css(".tally")) == ["1 drive · 3 guides free", "2 drives · 2 guides free"]
+  })
+}
+
+test "a guide reads why a drive went past each person, and has no form" with test_tabs {
+  play(() => {
+    clerk = open_gate()
+    clerk.send(Server.days_away.add(asha, march(2), none, ""))
+    _ = book(clerk, Need { ..afternoon(3), language: :french })
+    _ = book(clerk, morning(2))
+    _ = book(clerk, Need { ..morning(2), language: :french })
+    tab = as_guide(clerk, dinesh).open_tab("/drives?day=2027-03-02")
+    tab.click("Mehta · Went ahead of 3")
+    expect tab.texts(css("details[open] li"))
+      == ["Away that day: Asha", "Already on a drive: Bhola", "No French: Dinesh"]
+    expect tab.is_visible("Entered by Meena on 1 Mar at 14:30, as Champa's turn in round 2.")
+    expect tab.texts(css(".tally")) == ["2 drives · 1 guide free", "0 drives · 3 guides free"]
+    expect not tab.is_visible("Enter drive")
+  })
+}
+
+test "a clerk is warned when nobody can go, and what they typed stays" with test_tabs {
+  play(() => {
+    tab = open_gate().open_tab("/drives")
+    tab.type("Language", "German")
+    expect tab.texts(css(".preview p")) == ["No guide who speaks German is free that morning."]
+    enter(tab, "Weber")
+    expect tab.count(css(".drive")) == 0 and tab.value("Visitors or permit") == "Weber"
+  })
+}
+
+test "a clerk whom another overtakes is told who really got the drive" with test_tabs {
+  play(() => {
+    slow = open_gate().open_tab("/drives")
+    quick = invited("Suresh", :clerk).0.open_tab("/drives")
+    slow.set_network(:late_request(2s))
+    enter(slow, "Rao")
+    enter(quick, "Mehta")
+    expect quick.is_visible("Asha, No. 1, takes Mehta.")
+    expect becomes_true(10s, () => slow.is_visible("Bhola, No. 2, takes Rao."))
+    expect becomes_true(5s, () => quick.texts(css(".drive .guide-name")) == ["1 Asha", "2 Bhola"])
+  })
+}
+
+test "a drive is entered once, whatever the network does" with test_tabs {
+  play(() => {
+    tab = open_gate().open_tab("/drives")
+    tab.set_network(each(:lost_request(1), :lost_reply(1), :repeat(5s)))
+    enter(tab, "Rao")
+    wait(45s)
+    expect tab.texts(css(".drive .guide-name")) == ["1 Asha"]
+  })
+}
