@@ -40,6 +40,7 @@ h2 svg { color: var(--primary-text) }
 .drive details { margin-inline-start: 2.25rem }
 :is(.drive, .preview) details { padding: 0; border: 0; color: var(--muted-foreground); font-size: 0.8125rem }
 :is(.drive, .preview) summary { min-height: 0; padding-block: 0.125rem; font-weight: 400; overflow-wrap: anywhere }
+.drive.ended .guide-name > :last-child { color: var(--muted-foreground); text-decoration: line-through }
 .party { color: var(--foreground) }
 .passed li, .history { margin-top: 0.25rem }
 

@@ -1,6 +1,7 @@
 // Who may see and do what. An export that's only for clerks and officers takes `Staff`, and the
 // others ask these functions, and don't test the user themselves.
 import calls
+import time { Date }
 import server/backend { User }
 import server/private_rows { Private }
 import ./roles
@@ -26,6 +27,13 @@ pub fn guide_to_act_for(db: State, user: User, number: GuideNumber) -> Guide {
   }
 
   guide(db, number)
+}
+
+pub fn may_book(rank: Int, day: Date, today: Date) -> Bool { roles.is_staff(rank) and day >= today }
+
+// Canceling a drive that has already been driven would hand its guide a free turn.
+pub fn may_cancel(rank: Int, day: Date, today: Date) -> Bool {
+  may_book(rank, day, today) or roles.is_officer(rank)
 }
 
 // An absence belongs to a guide's number and not to their account, which they may not have.

@@ -2,7 +2,7 @@ import server/access_test { Customer }
 import server/scenarios { anonymous }
 import server/two_worlds
 import ./account { joined, signed_in }
-import ./gate { as_guide, asha, bhola, march, open_gate }
+import ./gate { as_guide, asha, bhola, book, march, morning, open_gate }
 import ./main { play }
 import ./people { invited }
 import ./guides
@@ -64,6 +64,8 @@ fn set_up_users(name: Str) -> Customer {
   (signed_out, admin) = (joined("old-{name}"), signed_in("admin"))
   number = admin.send(Server.guides.add(name, [:hindi]))
   user = as_guide(admin, number)
+  _ = admin.send(Server.guides.add("spare-{name}", []))
+  _ = book(admin, morning(2))
   user.send(Server.guides.set_speaks(number, :english, true))
   user.send(Server.days_away.add(number, march(20), march(22), "{name} is unwell"))
   user.send(Server.days_away.take_back(number, march(22), march(22)))
@@ -73,7 +75,10 @@ fn set_up_users(name: Str) -> Customer {
   Customer {
     people: [user],
     staff: [copy admin, copy clerk],  // They may see every user's data.
-    staff_only: ["/_calls/people/* /_calls/booking/*", "/_calls/guides/add /_calls/guides/rename"],
+    staff_only: [
+      "/_calls/people/* /_calls/booking/* /_calls/canceling/*",
+      "/_calls/guides/add /_calls/guides/rename",
+    ],
     refused: [(signed_out, "/_calls/account/me"), (clerk, only_for_admins)],
     leavers: [(leaver, admin.new_call(Server.people.set_disabled(leaver_id, true)))],
   }

@@ -7,7 +7,7 @@ import ./access
 import ./drive { Drive, Need, Party, Stamp }
 import ./drives { PassedGuide }
 import ./guides { Badge, badge }
-import ./rotation { Choice }
+import ./rotation { Choice, Place }
 import ./state { Guide, GuideNumber, State }
 
 pub type Preview = goes_to(guide: Badge, passed: List<PassedGuide>) | refused(reason: Text)
@@ -18,11 +18,18 @@ export query preview(_: Staff, db: State, now: Now, need: Need) -> Preview {
   :goes_to(badge(db, choice.place.guide), drives.passed_guides(db, choice.passed))
 }
 
-// Gives a drive to the next guide who can take it, and returns who that is.
 export mutation enter(_: Staff, edit db: State, edit tx: Tx, need: Need, party: Party) -> Badge {
-  choice = decide(db, need, calendar.day_at(tx.now))
-  assign(edit db, Stamp { user_id: tx.user_id, at: tx.now }, need, party, choice)
-  badge(db, choice.place.guide)
+  give_out(edit db, tx, need, party)
+}
+
+// Gives a drive to the next guide who can take it, and returns who that is.
+pub fn give_out(edit db: State, tx: Tx, need: Need, party: Party) -> Badge {
+  Choice { place, passed } = decide(db, need, calendar.day_at(tx.now))
+  Place { guide, round } = place
+  entered = Stamp { user_id: tx.user_id, at: tx.now }
+  db.drives.insert(db.drives.size() + 1, Drive { party, need, guide, round, passed, entered })
+  _ = db.guides.update(guide, it => it.turns.use(round))
+  badge(db, guide)
 }
 
 fn decide(db: State, need: Need, today: Date) -> Choice {
@@ -32,19 +39,6 @@ fn decide(db: State, need: Need, today: Date) -> Choice {
   }
 
   rotation.choose(db, need) else fail calls.invalid(refusal(db, need))
-}
-
-fn assign(edit db: State, entered: Stamp, need: Need, party: Party, choice: Choice) {
-  (number, round) = (choice.place.guide, choice.place.round)
-  _ = db.guides.update(number, guide => guide.turns.use(round))
-  db.drives.insert(db.drives.size() + 1, Drive {
-    party,
-    need,
-    guide: number,
-    round,
-    passed: choice.passed,
-    entered,
-  })
 }
 
 // Says why nobody can take a drive.
@@ -59,6 +53,7 @@ fn refusal(db: State, need: Need) -> Text {
   match rotation.obstacle(db, number, need) {
     some(:away) => "{name} is away that day."
     some(:driving) => "{name} already has a drive that {need.shift.name}."
+    some(:excused) => "{name} can't come that {need.shift.name}."
     some(:language) => "{name} doesn't speak {language}."
     some(:by_name) | none => "{name} isn't in the line."
   }

@@ -41,7 +41,7 @@ export mutation add(
   last: Date?,
   note: Note,
 ) {
-  _ = access.guide_to_act_for(db, user, number)
+  guide = access.guide_to_act_for(db, user, number)
   (today, until) = (calendar.day_at(tx.now), last else first)
   if first < today { fail calls.invalid("That day has passed.", field: "first") }
   if until < first {
@@ -55,6 +55,11 @@ export mutation add(
   for day in first.through(until) {
     invariant every other: (GuideNumber, Date) {
       other.0 == number or identical(db.away.row(other), (old db).away.row(other))
+    }
+
+    if db.has_drive_on(number, day) {
+      date = "{day.day} {time.month_names[day.month - 1]}"
+      fail calls.invalid("{guide.name} has a drive on {date}. A clerk has to hand it on first.")
     }
 
     db.away.put((number, day), access.private_to(number, Absence { note, recorded_by: user.id }))

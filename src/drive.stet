@@ -22,11 +22,15 @@ pub data Need {
 }
 
 // Why a drive went past a guide to someone who was behind them.
-pub type Reason = by_name | away | driving | language
+pub type Reason = by_name | away | driving | excused | language
 
 pub data Pass { guide: GuideNumber, reason: Reason }
 
 pub data Stamp { user_id: Text, at: Moment }
+
+// Either way, the guide gets their turn back.
+pub type EndingKind = canceled | handed_on
+pub data Ending { kind: EndingKind, stamp: Stamp }
 
 // `round` is the turn that the drive used, and `passed` is everyone who was ahead of its guide.
 pub data Drive {
@@ -36,17 +40,21 @@ pub data Drive {
   round: Round,
   passed: List<Pass>,
   entered: Stamp,
+  ending: Ending? = none,
 }
 
 pub data DriveIndexes {
   day: store.Index<Date>,
   duty: store.Index<(GuideNumber, Date, Int)>,
+  excused: store.Index<(GuideNumber, Date, Int)>,
   turn: store.Index<(GuideNumber, Round)>,
 }
 
 pub DriveIndexes is store.Indexes<DriveNumber, Drive> {
   fn add_keys(edit self, _number: DriveNumber, drive: Drive) {
     @day.add(drive.need.day)
+    if drive.ending?.kind == :handed_on { @excused.add(duty(drive.guide, drive.need)) }
+    if drive.ending is not none { return }
     @duty.add(duty(drive.guide, drive.need))
     @turn.add_unique((drive.guide, drive.round))
   }

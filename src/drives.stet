@@ -2,8 +2,9 @@
 import time { Date }
 import server/backend { Now, User }
 import ../share/calendar { Shift }
+import ./access
 import ./account
-import ./drive { Drive, DriveNumber, Need, Pass, Reason, Stamp }
+import ./drive { Drive, DriveNumber, EndingKind, Need, Pass, Reason, Stamp }
 import ./guides { Badge, badge }
 import ./rotation
 import ./state { State }
@@ -19,6 +20,7 @@ pub data ListedDrive {
   round: Int,
   passed: List<PassedGuide>,
   entered: Signature,
+  ending: (EndingKind, Signature)?,
 }
 
 pub fn listed(db: State, number: DriveNumber, saved: Drive) -> ListedDrive {
@@ -30,6 +32,7 @@ pub fn listed(db: State, number: DriveNumber, saved: Drive) -> ListedDrive {
     round: saved.round,
     passed: passed_guides(db, saved.passed),
     entered: signature(db, saved.entered),
+    ending: saved.ending.map(ending => (ending.kind, signature(db, ending.stamp))),
   }
 }
 
@@ -42,13 +45,26 @@ fn signature(db: State, stamp: Stamp) -> Signature {
 }
 
 pub data ShiftSheet { key shift: Shift, drives: List<ListedDrive>, free_guides: Int }
-pub data DaySheet { day: Date, today: Date, shifts: List<ShiftSheet> }
+
+pub data DaySheet {
+  day: Date,
+  today: Date,
+  shifts: List<ShiftSheet>,
+  may_book: Bool,
+  may_cancel: Bool,
+}
 
 // With no day, this gives today's.
-export query sheet(_: User, db: State, now: Now, chosen: Date?) -> DaySheet {
+export query sheet(user: User, db: State, now: Now, chosen: Date?) -> DaySheet {
   today = calendar.day_at(now)
   day = chosen else today
-  DaySheet { day, today, shifts: Shift.all.map(shift => shift_sheet(db, day, shift)) }
+  DaySheet {
+    day,
+    today,
+    shifts: Shift.all.map(shift => shift_sheet(db, day, shift)),
+    may_book: access.may_book(user.role, day, today),
+    may_cancel: access.may_cancel(user.role, day, today),
+  }
 }
 
 fn shift_sheet(db: State, day: Date, shift: Shift) -> ShiftSheet {

@@ -22,6 +22,7 @@ pub fn obstacle(db: State, guide: GuideNumber, need: Need) -> Reason? {
   if need.asked_for is some(wanted) and wanted != guide { return :by_name }
   if db.away.has((guide, need.day)) { return :away }
   if db.drives.count_by(it => it.duty, duty(guide, need)) > 0 { return :driving }
+  if db.drives.count_by(it => it.excused, duty(guide, need)) > 0 { return :excused }
   if need.language is some(language) and db.guides.get(guide)?.languages.has(language) != true {
     return :language
   }

@@ -4,6 +4,7 @@ import server/http
 import ./account
 import ./account_mail
 import ./booking
+import ./canceling
 import ./days_away
 import ./drives
 import ./guides
@@ -22,6 +23,7 @@ pub fn config() -> http.Config {
 pub fn add(edit router: backend.Router) {
   account.add_routes(edit router)
   booking.add_routes(edit router)
+  canceling.add_routes(edit router)
   days_away.add_routes(edit router)
   drives.add_routes(edit router)
   guides.add_routes(edit router)

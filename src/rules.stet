@@ -27,8 +27,8 @@ fn is_own_edit(was: Guide?, now: Guide?, user_id: Str) -> Bool {
 pub fn has_no_double_booking(before: State, after: State) -> Bool {
   after.drives.all_new_values(
     before.drives,
-    drive => duty(drive.guide, drive.need),
-    key => after.drives.count_by(it => it.duty, key) <= 1,
+    drive => (drive.ending is none, duty(drive.guide, drive.need)),
+    ((is_standing, key)) => not is_standing or after.drives.count_by(it => it.duty, key) <= 1,
   )
 }
 
@@ -60,6 +60,7 @@ fn is_true(db: State, pass: Pass, need: Need) -> Bool {
     :by_name => need.asked_for is not none
     :away => db.away.has((pass.guide, need.day))
     :driving => db.drives.count_by(it => it.duty, duty(pass.guide, need)) > 0
+    :excused => db.drives.count_by(it => it.excused, duty(pass.guide, need)) > 0
     :language => need.language is some(wanted) and not guide.languages.has(wanted)
   }
 }
@@ -79,9 +80,34 @@ pub fn places_are_kept(before: State, after: State) -> Bool {
   })
 }
 
+pub fn endings_give_turns_back(before: State, after: State) -> Bool {
+  after.drives.all_old_rows(before.drives, drive => {
+    after.guides.get(drive.guide)?.turns.is_open(drive.round) != false
+  })
+}
+
+// All that can happen to a saved drive is that it ends, once. Both steps say who took them.
 pub fn record_is_kept(before: State, after: State, tx: Tx) -> Bool {
-  after.drives.all_old_rows(before.drives, _ => false)
-    and all_new_drives(before, after, drive => drive.entered.user_id == tx.user_id)
+  after.drives.all_changes(before.drives, (_, was, now) => {
+    drive = now else return false
+    if was is none {
+      return drive.ending is none and drive.entered.user_id == tx.user_id
+    }
+
+    was == Drive { ..drive, ending: none } and drive.ending?.stamp.user_id == tx.user_id
+  })
+}
+
+pub fn past_is_left_to_officers(before: State, after: State, tx: Tx) -> Bool {
+  roles.is_officer(tx.role)
+    or after.drives.all_old_rows(before.drives, drive => drive.need.day >= calendar.day_at(tx.now))
+}
+
+pub fn days_away_have_no_drives(before: State, after: State) -> Bool {
+  after.away.all_changes(
+    before.away,
+    (key, _, now) => now is none or not after.has_drive_on(key.0, key.1),
+  )
 }
 
 fn all_new_drives(before: State, after: State, rule: fn(Drive) -> Bool) -> Bool {

@@ -1,7 +1,7 @@
 // These tests break each rule on purpose. The mutations never do, so nothing else would notice if a
 // rule were weakened or removed.
 import ./access
-import ./drive { Reason, Stamp }
+import ./drive { Ending, Reason, Stamp }
 import ./gate { march, morning }
 import ./roles { Role }
 import ./turns { Turns }
@@ -129,4 +129,33 @@ test "a drive is never erased or rewritten" {
   expect broken_after_a_drive(db => {
     _ = db.drives.update(1, it => { it.party = "Rao" })
   }) == rule
+}
+
+fn force_cancel(edit db: State, user_id: Str = "clerk") {
+  ending = Ending { kind: :canceled, stamp: Stamp { user_id, at: now() } }
+  expect db.drives.update(1, it => { it.ending = ending })
+  edit_guide(edit db, 1, it => it.turns.give_back(1))
+}
+
+test "a canceled drive gives its turn back, and says who canceled it" {
+  expect broken_after_a_drive(db => force_cancel(edit db)) is none
+  expect broken_after_a_drive(db => force_cancel(edit db, user_id: "bhola"))
+    == "a drive is never erased or rewritten"
+  expect "a canceled drive gives its turn back" == broken_after_a_drive(db => {
+    force_cancel(edit db)
+    edit_guide(edit db, 1, it => it.turns.use(1))
+  })
+}
+
+test "only an officer changes a past drive" {
+  var before = sample_state()
+  force_drive(edit before, 1, 1, morning(1))
+  expect broken_rule(before, "clerk", :officer, db => force_cancel(edit db)) is none
+  expect broken_rule(before, "clerk", :clerk, db => force_cancel(edit db)) is not none
+}
+
+test "nobody is away on the day of their drive" {
+  absence = access.private_to(1, state.Absence { note: "", recorded_by: "clerk" })
+  expect broken_after_a_drive(db => db.away.put((1, march(2)), absence))
+    == "nobody is away on the day of their drive"
 }

@@ -6,7 +6,7 @@ import server/private_rows { Private }
 import server/saved_state
 import server/store
 import ../share/languages { Language }
-import ./drive { Drive, DriveIndexes, DriveNumber }
+import ./drive { Drive, DriveIndexes, DriveNumber, Need, duty }
 import ./roles { Role }
 import ./rules
 import ./turns { Turns }
@@ -105,5 +105,28 @@ pub State is saved_state.Stored {
     kept_record =
       tx.keeps_rule("a drive is never erased or rewritten", rules.record_is_kept(before, after, tx))
     proved require kept_record
+
+    kept_refunds = tx.keeps_rule(
+      "a canceled drive gives its turn back",
+      rules.endings_give_turns_back(before, after),
+    )
+    proved require kept_refunds
+
+    kept_past = tx.keeps_rule(
+      "only an officer changes a past drive",
+      rules.past_is_left_to_officers(before, after, tx),
+    )
+    proved require kept_past
+
+    kept_days = tx.keeps_rule(
+      "nobody is away on the day of their drive",
+      rules.days_away_have_no_drives(before, after),
+    )
+    proved require kept_days
   }
+}
+
+pub fn State.has_drive_on(self, guide: GuideNumber, day: Date) -> Bool {
+  @drives.count_by(it => it.duty, duty(guide, Need { day, shift: :morning })) > 0
+    or @drives.count_by(it => it.duty, duty(guide, Need { day, shift: :afternoon })) > 0
 }

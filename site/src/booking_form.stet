@@ -18,10 +18,8 @@ pub view BookingForm(day: Date) {
   live need = Need { day, shift: @shift, language: @language, asked_for: @asked_for }
   live preview = Server.booking.preview(@need)
 
-  // Another clerk may get there first, so this names the guide whom the server chose.
   fn enter(party: Party) {
-    guide = await Server.booking.enter(@need, party)
-    toasts.show("{guide.name}, No. {guide.number}, takes {party}.", kind: :success)
+    announce(await Server.booking.enter(@need, party), party)
     (@language, @asked_for) = (none, none)
   }
 
@@ -48,6 +46,11 @@ pub view BookingForm(day: Date) {
     </div>
     <button class="primary">"Enter drive"</button>
   </form>
+}
+
+// Another clerk may have got there first, so this names the guide whom the server chose.
+pub fn announce(guide: guides.Badge, party: Str) {
+  toasts.show("{guide.name}, No. {guide.number}, takes {party}.", kind: :success)
 }
 
 view Wishes(edit language: Language?, edit asked_for: Int?) {

@@ -6,7 +6,7 @@ import ./guide_name { GuideLink }
 
 // `children` is for the clerk's buttons.
 pub view DriveCard(shown: ListedDrive, children: view()) {
-  <li class="drive">
+  <li class="drive" class.ended={shown.ending is not none}>
     <div class="row">
       <GuideLink number={shown.guide.number} name={shown.guide.name}/>
       <DriveBadges shown={shown}/>
@@ -25,11 +25,22 @@ pub view DriveCard(shown: ListedDrive, children: view()) {
       <p class="history">
         "Entered by {shown.entered.name} on {dates.moment(shown.entered.at)}, as {shown.guide.name}'s turn in round {shown.round}."
       </p>
+      if shown.ending is some((kind, signature)) {
+        verb = if kind is :canceled { "Canceled" } else { "Handed on" }
+        <p class="history">
+          "{verb} by {signature.name} on {dates.moment(signature.at)}, which gave that turn back."
+        </p>
+      }
     </details>
   </li>
 }
 
 pub view DriveBadges(shown: ListedDrive) {
+  if shown.ending is some((kind, _)) {
+    <span class="badge">
+      if kind is :canceled { "Canceled" } else { "Couldn't come" }
+    </span>
+  }
   if shown.need.asked_for is not none { <span class="badge primary">"By name"</span> }
   if shown.need.language is some(language) { <span class="badge hue-1">{language.label}</span> }
 }
@@ -50,6 +61,7 @@ fn heading(reason: Reason, need: Need) -> Text {
     :by_name => "Not asked for"
     :away => "Away that day"
     :driving => "Already on a drive"
+    :excused => "Couldn't come"
     :language => "No {need.language?.label else "language"}"
   }
 }

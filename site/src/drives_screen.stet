@@ -3,15 +3,14 @@ import icons { Icon }
 import router
 import time { Date }
 import ../../share/calendar { days_after }
-import ../../src/account
-import ../../src/drives { ShiftSheet }
+import ../../src/drives { DaySheet, ShiftSheet }
 import ./booking_form { BookingForm }
 import ./dates
 import ./drive_card { DriveCard }
+import ./drive_menu { DriveMenu }
 import ./layout { Shell }
 
 view DrivesScreen(day: Date? = none) at "/drives" in Shell {
-  live me = await Server.account.me()
   live sheet = await Server.drives.sheet(day)
 
   <title>"Drives"</title>
@@ -20,8 +19,8 @@ view DrivesScreen(day: Date? = none) at "/drives" in Shell {
     <DayPicker day={@sheet.day}/>
   </header>
   <div class="panels">
-    if @me.is_staff and @sheet.day >= @sheet.today { <BookingForm day={@sheet.day}/> }
-    for part in @sheet.shifts { <ShiftColumn part={part}/> }
+    if @sheet.may_book { <BookingForm day={@sheet.day}/> }
+    for part in @sheet.shifts { <ShiftColumn sheet={@sheet} part={part}/> }
   </div>
 }
 
@@ -43,7 +42,9 @@ view DayPicker(day: Date) {
   </div>
 }
 
-view ShiftColumn(part: ShiftSheet) {
+view ShiftColumn(sheet: DaySheet, part: ShiftSheet) {
+  live standing = part.drives.count(shown => shown.ending is none)
+
   <section class="card stack shift-{part.shift.name}">
     <hgroup>
       <h2 class="row tight">
@@ -51,12 +52,16 @@ view ShiftColumn(part: ShiftSheet) {
         {part.shift.label}
       </h2>
       <p class="tally">
-        "{part.drives.size.with_noun("drive", "drives")} · {part.free_guides.with_noun("guide", "guides")} free"
+        "{@standing.with_noun("drive", "drives")} · {part.free_guides.with_noun("guide", "guides")} free"
       </p>
     </hgroup>
     if part.drives.is_empty() { <p class="empty">"No drives have been entered."</p> }
     <ul class="drives">
-      for shown in part.drives { <DriveCard shown={shown}/> }
+      for shown in part.drives {
+        <DriveCard shown={shown}>
+          if sheet.may_cancel { <DriveMenu shown={shown} may_hand_on={sheet.may_book}/> }
+        </DriveCard>
+      }
     </ul>
   </section>
 }

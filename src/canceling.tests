@@ -1,0 +1,117 @@
+import tasks
+import test_tabs { css }
+import server/scenarios { wait }
+import ./account { signed_in }
+import ./gate { afternoon, as_guide, asha, book, champa, march, morning, open_gate }
+import ./main { play }
+import ./people { invited }
+import ./days_away
+
+with scenarios
+
+test "a guide whose drive is canceled is next again" with test_tabs {
+  play(() => {
+    clerk = open_gate()
+    _ = book(clerk, afternoon(1), times: 3)
+    tab = clerk.open_tab("/drives")
+    tab.click("Change Bhola's afternoon drive")
+    tab.click("Cancel the drive")
+    tab.click("Yes, cancel it")
+    expect tab.texts(css(".drive.ended .guide-name")) == ["2 Bhola"] and tab.is_visible("Canceled")
+    expect tab.texts(css(".shift-afternoon .tally")) == ["2 drives · 2 guides free"]
+    expect not tab.is_visible("Change Bhola's afternoon drive")
+    expect book(clerk, afternoon(1), times: 2) == "Bhola Dinesh"
+  })
+}
+
+test "canceling a drive that was taken by name doesn't put its guide any further ahead" {
+  play(() => {
+    clerk = open_gate()
+    _ = book(clerk, Need { ..morning(2), asked_for: champa })
+    clerk.send(Server.canceling.cancel(1))
+    expect book(clerk, morning(2), times: 4) == "Asha Bhola Champa Dinesh"
+  })
+}
+
+test "two canceled drives give back two turns, even after the line has moved on" {
+  play(() => {
+    clerk = open_gate()
+    for day in 2..=4 { _ = book(clerk, morning(day), times: 4) }
+    for number in [2, 6] { clerk.send(Server.canceling.cancel(number)) }
+    expect [5, 6, 7, 8].map(day => book(clerk, morning(day))) == ["Bhola", "Bhola", "Asha", "Bhola"]
+  })
+}
+
+test "a guide who can't come hands on the drive, sits out that shift and keeps their place"
+    with test_tabs {
+  play(() => {
+    clerk = open_gate()
+    _ = book(clerk, Need { ..afternoon(1), asked_for: asha })
+    tab = clerk.open_tab("/drives")
+    tab.click("Change Asha's afternoon drive")
+    tab.click("Asha can't come")
+    tab.click("Hand it on")
+    expect tab.is_visible("Bhola, No. 2, takes Mehta.") and tab.is_visible("Couldn't come")
+    expect book(clerk, afternoon(1)) == "Champa" and book(clerk, morning(2)) == "Asha"
+  })
+}
+
+test "a drive stays with its guide if nobody else can take it" {
+  play(() => {
+    clerk = open_gate()
+    _ = book(clerk, Need { ..morning(2), language: :french })
+    expect clerk.send(Server.canceling.hand_on(1)) fails e
+      and e.message == "No guide who speaks French is free that morning."
+    expect book(clerk, morning(3), times: 4) == "Asha Bhola Dinesh Champa"
+  })
+}
+
+test "of two clerks who change one drive at once, the second is told" {
+  play(() => {
+    clerks = [open_gate(), invited("Suresh", :clerk).0]
+    _ = book(clerks[0], morning(2))
+    simulate(only: [], () => {
+      told = tasks.map_index(2, i => (clerks[i].send(Server.canceling.hand_on(1)).name) catch e {
+        e.message
+      })
+
+      expect told.sorted() == ["Bhola", "That drive has already been handed on."]
+    })
+
+    clerks[0].send(Server.canceling.cancel(2))
+    expect clerks[1].send(Server.canceling.cancel(2)) fails e
+      and e.message == "That drive has already been canceled."
+  })
+}
+
+test "a guide can't change a drive, and once its day has passed only an officer can"
+    with test_tabs {
+  play(() => {
+    clerk = open_gate()
+    _ = book(clerk, afternoon(1))
+    (guide, menu) = (as_guide(clerk, asha), "Change Asha's afternoon drive")
+    expect not guide.open_tab("/drives").is_visible(menu)
+    expect guide.send(Server.canceling.cancel(1)) fails e and e.kind is :forbidden
+    expect guide.send(Server.canceling.hand_on(1)) fails e and e.kind is :forbidden
+
+    wait(10h)
+    expect not clerk.open_tab("/drives?day=2027-03-01").is_visible(menu)
+    expect clerk.send(Server.canceling.cancel(1)) fails e and e.message.contains("only an officer")
+    officer = signed_in("admin")
+    expect officer.open_tab("/drives?day=2027-03-01").is_visible(menu)
+    expect officer.send(Server.canceling.hand_on(1)) fails e and e.message == "That day has passed."
+    officer.send(Server.canceling.cancel(1))
+  })
+}
+
+test "a guide can't be marked away on a day when they have a drive" {
+  play(() => {
+    clerk = open_gate()
+    _ = book(clerk, each(morning(3), afternoon(3)))
+    going_away = Server.days_away.add(asha, march(2), march(4), "")
+    expect clerk.send(going_away) fails e
+      and e.message == "Asha has a drive on 3 March. A clerk has to hand it on first."
+    clerk.send(Server.canceling.cancel(1))
+    clerk.send(going_away)
+  })
+}
