@@ -3,10 +3,11 @@
 import calls
 import server/backend { Staff, Tx }
 import ../share/calendar
+import ./access
 import ./booking
 import ./drive { Drive, DriveNumber, Ending, EndingKind, Need, Stamp }
 import ./guides { Badge }
-import ./access
+import ./rounds
 import ./state { State }
 
 // The drive won't happen, so its guide gets their turn back.
@@ -17,6 +18,7 @@ export mutation cancel(staff: Staff, edit db: State, edit tx: Tx, number: DriveN
   }
 
   end(edit db, tx, number, saved, :canceled)
+  rounds.reopen(edit db, saved.round)
 }
 
 // The guide can't come, so they get their turn back, and the next guide who can go takes the drive.

@@ -5,6 +5,7 @@ import unicode
 import server/backend { Staff, User }
 import ../share/languages { Language }
 import ./access
+import ./rounds
 import ./state { Guide, GuideNumber, State, UserName }
 import ./turns { Turns }
 
@@ -57,7 +58,7 @@ export mutation add(
   db.guides.insert(number, Guide {
     name,
     languages: Language.all.filter(language => spoken.has(language)),
-    turns: Turns.starting_in(1),
+    turns: Turns.starting_in(rounds.current(db)),
   })
 
   number

@@ -12,6 +12,7 @@ pub fn is_within_rights(before: State, after: State, tx: Tx) -> Bool {
   after.names.all_changes(before.names, (id, _, _) => id == tx.user_id)
     and after.guides.all_changes(before.guides, (_, was, now) => is_own_edit(was, now, tx.user_id))
     and after.drives.all_changes(before.drives, (_, _, _) => false)
+    and after.missed.all_changes(before.missed, (_, _, _) => false)
     and after.away.all_changes(before.away, (key, _, _) => {
       before.guides.get(key.0)?.account == tx.user_id
     })

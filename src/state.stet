@@ -9,7 +9,7 @@ import ../share/languages { Language }
 import ./drive { Drive, DriveIndexes, DriveNumber, Need, duty }
 import ./roles { Role }
 import ./rules
-import ./turns { Turns }
+import ./turns { Round, Turns }
 
 // A form shows the message that follows each `where`.
 pub type UserName = Text
@@ -41,6 +41,9 @@ pub type State {
 
   // Everyone may see the key, which says who is away and when. The reason is private.
   pub away: store.Table<(GuideNumber, Date), Private<Absence>> = store.Table(),
+
+  // The turns that went by while their guides were away, each with the day that it did.
+  pub missed: store.Table<(Round, GuideNumber), Date> = store.Table(),
 }
 
 pub State is store.Tables
@@ -67,7 +70,7 @@ pub State is saved_state.Stored {
   // by `proved require` is also proved for every mutation. rules.stet spells each one out.
   fn rules(before: State, after: State, edit tx: saved_state.Tx) {
     // A new table won't compile until it's listed here, as a reminder to give it a rule.
-    State { names: _, guides: _, drives: _, away: _ } = after
+    State { names: _, guides: _, drives: _, away: _, missed: _ } = after
 
     kept_rights = tx.keeps_rule(
       "people change only what their role allows",

@@ -1,0 +1,50 @@
+// What happens as the rounds go by. Nobody gets turns for the rounds that they weren't there for.
+import time { Date }
+import ./state { State }
+import ./turns { Round, Turns }
+
+// It takes a majority, since a few guides may be far ahead by name, or far behind for a language.
+fn has_gone_by(round: Round, everyone: [Turns]) -> Bool {
+  everyone.count(their => not their.is_open(round)) * 2 > everyone.size
+}
+
+fn turns_of_those_present(db: State, day: Date) -> List<Turns> {
+  present = db.guides.all().to_list().filter(((number, _)) => not db.away.has((number, day)))
+  present.map(row => row.1.turns)
+}
+
+// Returns the round after the latest one that has gone by, which is where a newcomer starts.
+pub fn current(db: State) -> Round {
+  everyone = db.guides.all().values().map(guide => guide.turns)
+  var round = everyone.map(their => their.fresh).max() else 1
+  while round > 1 and not has_gone_by(round - 1, everyone) { round -= 1 }
+  round
+}
+
+pub fn is_over(db: State, round: Round, day: Date) -> Bool {
+  has_gone_by(round, turns_of_those_present(db, day))
+}
+
+// Takes this round's turn from those who are away. It never takes a guide's next turn, so they keep
+// their place, and only lose what they would have saved up behind it.
+pub fn close(edit db: State, round: Round, day: Date) {
+  for number in db.guides.all().keys() {
+    var guide = db.guides.get(number) else continue
+    if db.away.has((number, day)) and guide.turns.next() < round and guide.turns.is_open(round) {
+      guide.turns.use(round)
+      db.guides.put(number, guide)
+      db.missed.put((round, number), day)
+    }
+  }
+}
+
+// Gives back the turns that were missed in a round, if cancellations mean that it isn't over.
+pub fn reopen(edit db: State, round: Round) {
+  for (key, day) in db.missed.all()
+      .under(round)
+      .to_list()
+      .filter(row => not is_over(db, round, row.1)) {
+    db.missed.remove(key)
+    _ = db.guides.update(key.1, guide => guide.turns.give_back(round))
+  }
+}
