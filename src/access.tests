@@ -54,7 +54,8 @@ test "other guides can't tell why a guide is away, or whether the reason changes
 
 // List what a lower role may use after `except`, so that a route that's added later is refused too.
 const only_for_admins = """
-  /_calls/people/* except /_calls/people/list /_calls/people/invite /_calls/people/withdraw
+  /_calls/leaving/* /_calls/people/*
+  except /_calls/people/list /_calls/people/invite /_calls/people/withdraw
   /_calls/people/invite_guide /_calls/people/set_disabled
   """
 
@@ -76,7 +77,7 @@ fn set_up_users(name: Str) -> Customer {
     people: [user],
     staff: [copy admin, copy clerk],  // They may see every user's data.
     staff_only: [
-      "/_calls/people/* /_calls/booking/* /_calls/canceling/*",
+      "/_calls/people/* /_calls/booking/* /_calls/canceling/* /_calls/leaving/*",
       "/_calls/guides/add /_calls/guides/rename",
     ],
     refused: [(signed_out, "/_calls/account/me"), (clerk, only_for_admins)],

@@ -16,7 +16,7 @@ pub fn badge(db: State, number: GuideNumber) -> Badge {
   Badge { number, name: db.guides.get(number)?.name else panic("a guide is never removed") }
 }
 
-pub data ListedGuide { key number: GuideNumber, name: Text, languages: Text }
+pub data ListedGuide { key number: GuideNumber, name: Text, languages: Text, has_left: Bool }
 
 pub ListedGuide is fields.Fields
 
@@ -25,6 +25,7 @@ export query list(_: User, db: State) -> List<ListedGuide> {
     number,
     name: guide.name,
     languages: guide.languages.map(language => Text(language.label)).join(", "),
+    has_left: guide.has_left,
   })
 }
 
@@ -33,6 +34,7 @@ pub data Profile {
   name: UserName,
   languages: List<Language>,
   has_sign_in: Bool,
+  has_left: Bool,
   may_change: Bool,
 }
 
@@ -43,6 +45,7 @@ export query profile(user: User, db: State, number: GuideNumber) -> Profile {
     name: guide.name,
     languages: guide.languages,
     has_sign_in: guide.account is not none,
+    has_left: guide.has_left,
     may_change: access.may_act_for(db, user, number),
   }
 }

@@ -10,10 +10,14 @@ fn Place.order(self) -> (Round, GuideNumber) { (@round, @guide) }
 
 pub fn line(db: State) -> List<Place> {
   claim every place: Place {
-    result.has(place) == (db.guides.row(place.guide)?.turns.next() == place.round)
+    result.has(place)
+      == (db.guides.row(place.guide) is some(guide)
+        and not guide.has_left
+        and guide.turns.next() == place.round)
   }
 
-  places = db.guides.all().to_list().map(row => Place { round: row.1.turns.next(), guide: row.0 })
+  working = db.guides.all().to_list().filter(row => not row.1.has_left)
+  places = working.map(row => Place { round: row.1.turns.next(), guide: row.0 })
   places.sorted_by(place => place.order())
 }
 

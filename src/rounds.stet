@@ -9,14 +9,18 @@ fn has_gone_by(round: Round, everyone: [Turns]) -> Bool {
 }
 
 fn turns_of_those_present(db: State, day: Date) -> List<Turns> {
-  present = db.guides.all().to_list().filter(((number, _)) => not db.away.has((number, day)))
+  present = db.guides.all()
+    .to_list()
+    .filter(((number, guide)) => not guide.has_left and not db.away.has((number, day)))
   present.map(row => row.1.turns)
 }
 
 // Returns the round after the latest one that has gone by, which is where a newcomer starts.
 pub fn current(db: State) -> Round {
-  everyone = db.guides.all().values().map(guide => guide.turns)
-  var round = everyone.map(their => their.fresh).max() else 1
+  guides = db.guides.all().values()
+  everyone = guides.filter(guide => not guide.has_left).map(guide => guide.turns)
+  var round = guides.map(guide => guide.turns.fresh).max() else 1
+  if everyone.is_empty() { return round }
   while round > 1 and not has_gone_by(round - 1, everyone) { round -= 1 }
   round
 }

@@ -8,6 +8,7 @@ import ./canceling
 import ./days_away
 import ./drives
 import ./guides
+import ./leaving
 import ./people
 import ./reset
 import ./state { database }
@@ -27,6 +28,7 @@ pub fn add(edit router: backend.Router) {
   days_away.add_routes(edit router)
   drives.add_routes(edit router)
   guides.add_routes(edit router)
+  leaving.add_routes(edit router)
   people.add_routes(edit router)
   reset.add_routes(edit router)
   backend.add_sign_out(edit router, database)

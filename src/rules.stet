@@ -7,7 +7,13 @@ import ./roles
 import ./state { Guide, State }
 
 pub fn is_within_rights(before: State, after: State, tx: Tx) -> Bool {
-  if roles.is_staff(tx.role) { return true }
+  if roles.is_officer(tx.role) { return true }
+  if roles.is_staff(tx.role) {
+    return after.guides.all_changes(
+      before.guides,
+      (_, was, now) => (was?.has_left == true) == (now?.has_left == true),
+    )
+  }
 
   after.names.all_changes(before.names, (id, _, _) => id == tx.user_id)
     and after.guides.all_changes(before.guides, (_, was, now) => is_own_edit(was, now, tx.user_id))
@@ -40,6 +46,7 @@ pub fn new_drives_suit_their_guides(before: State, after: State, tx: Tx) -> Bool
     if language is some(wanted) and not guide.languages.has(wanted) { return false }
 
     (asked_for is none or asked_for == drive.guide)
+      and not guide.has_left
       and not after.away.has((drive.guide, day))
       and day >= calendar.day_at(tx.now)
   })
@@ -48,7 +55,7 @@ pub fn new_drives_suit_their_guides(before: State, after: State, tx: Tx) -> Bool
 pub fn passes_are_explained(before: State, after: State) -> Bool {
   all_new_drives(before, after, drive => {
     after.guides.all().to_list().all(((number, guide)) => {
-      is_ahead = (guide.turns.next(), number) < (drive.round, drive.guide)
+      is_ahead = not guide.has_left and (guide.turns.next(), number) < (drive.round, drive.guide)
       not is_ahead
         or drive.passed.any(pass => pass.guide == number and is_true(after, pass, drive.need))
     })
@@ -77,7 +84,9 @@ pub fn places_are_kept(before: State, after: State) -> Bool {
   after.guides.all_changes(before.guides, (number, was, now) => {
     place = was?.turns.next() else return true
     guide = now else return false
-    guide.turns.is_open(place) or after.drives.count_by(it => it.turn, (number, place)) > 0
+    was?.has_left == true
+      or guide.turns.is_open(place)
+      or after.drives.count_by(it => it.turn, (number, place)) > 0
   })
 }
 

@@ -159,3 +159,13 @@ test "nobody is away on the day of their drive" {
   expect broken_after_a_drive(db => db.away.put((1, march(2)), absence))
     == "nobody is away on the day of their drive"
 }
+
+test "only an officer takes a guide off the line, and they then get no drive" {
+  expect is_allowed("clerk", :officer, db => edit_guide(edit db, 1, it => { it.has_left = true }))
+  expect not is_allowed("clerk", :clerk, db => edit_guide(edit db, 1, it => { it.has_left = true }))
+
+  var before = sample_state()
+  edit_guide(edit before, 1, it => { it.has_left = true })
+  expect broken_rule(before, "clerk", :clerk, db => force_drive(edit db, 1, 1, morning(2)))
+    == "a drive goes to a guide who can take it"
+}

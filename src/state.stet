@@ -19,7 +19,13 @@ pub type UserName = Text
 pub type GuideNumber = Int
 
 // A guide is in the register whether or not they have an account, since some have no phone.
-pub data Guide { name: UserName, languages: List<Language>, turns: Turns, account: Text? = none }
+pub data Guide {
+  name: UserName,
+  languages: List<Language>,
+  turns: Turns,
+  account: Text? = none,
+  has_left: Bool = false,
+}
 
 pub data GuideIndexes { account: store.Index<Text> }
 

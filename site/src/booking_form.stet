@@ -67,7 +67,7 @@ view Wishes(edit language: Language?, edit asked_for: Int?) {
     "Guide asked for"
     <select value={edit @asked_for}>
       <option value="">"Whoever is next"</option>
-      for guide in (@everyone else []).sorted_by(it => it.name[..]) {
+      for guide in (@everyone else []).sorted_by(it => it.name[..]) if not guide.has_left {
         <option value={guide.number}>"{guide.name} ({guide.number})"</option>
       }
     </select>

@@ -5,12 +5,23 @@ import widgets/dialog
 import widgets/menus { Menu, MenuItem }
 import widgets/toasts
 import ../../src/guides { Profile }
+import ../../src/leaving
 import ../../src/people
 import ./layout { Field }
 
-pub view GuideMenu(guide: Profile) {
+pub view GuideMenu(guide: Profile, is_officer: Bool) {
   var is_renaming = false
   var is_inviting = false
+
+  fn take_off() {
+    is_sure = await dialog.confirm(
+      "Take {guide.name} off the line?",
+      detail: "They'll get no more drives. If they're put back, they won't have the turns that have gone by.",
+      accept: "Take them off",
+      is_destructive: true,
+    )
+    if is_sure { await Server.leaving.take_off(guide.number) }
+  }
 
   <Menu>
     view label() { "Manage" <Icon name={icons.chevron_down}/> }
@@ -18,6 +29,13 @@ pub view GuideMenu(guide: Profile) {
     <MenuItem on.click={@is_inviting = true}>
       if guide.has_sign_in { "Replace the sign-in" } else { "Give a sign-in" }
     </MenuItem>
+    if is_officer and guide.has_left {
+      <MenuItem on.click={await Server.leaving.put_back(guide.number)}>
+        "Put back in the line"
+      </MenuItem>
+    } else if is_officer {
+      <MenuItem on.click={await take_off()}>"Take off the line"</MenuItem>
+    }
   </Menu>
   if @is_renaming {
     <RenameDialog guide={guide} on.close={@is_renaming = false}/>

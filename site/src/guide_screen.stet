@@ -17,8 +17,9 @@ view GuideScreen(number: Int) at "/guides/{number}" in Shell {
   <title>{@guide.name}</title>
   <header>
     <h1><GuideName number={number} name={@guide.name}/></h1>
-    if @me.is_staff { <GuideMenu guide={@guide}/> }
+    if @me.is_staff { <GuideMenu guide={@guide} is_officer={@me.is_officer}/> }
   </header>
+  if @guide.has_left { <p class="alert warning">"Not in the line"</p> }
   <AwaySection guide={@guide} spells={@spells}/>
   <Languages guide={@guide}/>
 }

@@ -37,7 +37,10 @@ view GuidesScreen() at "/guides" in Shell {
   <DataTable table={@table} label="All guides" empty="No guides have been added yet.">
     view cell(guide, field) {
       match field {
-        "name" => <GuideLink number={guide.number} name={guide.name}/>
+        "name" => <span class="row tight">
+          <GuideLink number={guide.number} name={guide.name}/>
+          if guide.has_left { <span class="badge">"Left"</span> }
+        </span>
         else => "{@table.cell_text(guide, field)}"
       }
     }

@@ -1,0 +1,59 @@
+import test_tabs
+import server/scenarios
+import ./account { signed_in }
+import ./drive { Need }
+import ./gate { asha, book, morning, open_gate }
+import ./main { play }
+import ./turns { Turns }
+
+with scenarios
+
+test "a guide who has left gets no drives, and comes back with no turns saved up" with test_tabs {
+  play(() => {
+    (clerk, tab) = (open_gate(), signed_in("admin").open_tab("/guides/1"))
+    tab.click("Manage")
+    tab.click("Take off the line")
+    tab.click("Take them off")
+    expect tab.is_visible("Not in the line")
+    for day in 2..=4 {
+      expect book(clerk, morning(day), times: 3) == "Bhola Champa Dinesh"
+    }
+
+    expect book(clerk, Need { ..morning(5), asked_for: asha }) fails e
+      and e.message == "Asha isn't in the line."
+
+    tab.click("Manage")
+    tab.click("Put back in the line")
+    expect [5, 6].map(day => book(clerk, morning(day))) == ["Asha", "Bhola"]
+  })
+}
+
+test "only an officer takes a guide off, and not while they have a drive" with test_tabs {
+  play(() => {
+    (clerk, officer) = (open_gate(), signed_in("admin"))
+    tab = clerk.open_tab("/guides/1")
+    tab.click("Manage")
+    expect not tab.is_visible("Take off the line")
+    for call in [Server.leaving.take_off(asha), Server.leaving.put_back(asha)] {
+      expect clerk.send(call) fails e and e.message == "Only an officer can do that."
+    }
+
+    _ = book(clerk, morning(1))
+    expect officer.send(Server.leaving.take_off(asha)) fails e
+      and e.message.starts_with("Asha has a drive today or later.")
+    expect officer.send(Server.leaving.put_back(asha)) fails e
+      and e.message == "Asha is already in the line."
+  })
+}
+
+test "if everyone has left, a newcomer still starts where the rounds had got to" {
+  var db = State {}
+  db.guides.put(1, Guide {
+    name: "Asha",
+    languages: [],
+    turns: Turns.starting_in(40),
+    has_left: true,
+  })
+
+  expect rounds.current(db) == 40
+}
