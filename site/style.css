@@ -44,6 +44,15 @@ h2 svg { color: var(--primary-text) }
 .party { color: var(--foreground) }
 .passed li, .history { margin-top: 0.25rem }
 
+/* A guide's record. */
+.two-panels { display: grid; grid-template-columns: minmax(0, 1fr); gap: 1.25rem; align-items: start }
+@media (min-width: 56rem) { .two-panels { grid-template-columns: minmax(0, 2fr) minmax(0, 3fr) } }
+.went-ahead { margin: 0; padding: 0; list-style: none }
+.went-ahead li { padding-block: 0.625rem; border-top: 1px solid var(--border) }
+.went-ahead .end { color: var(--muted-foreground); font-size: 0.8125rem }
+.went-ahead p { margin-inline-start: 2.25rem }
+.coming .ended strong { color: var(--muted-foreground); text-decoration: line-through }
+
 /* Signing in. */
 .doorway { max-width: 28rem; padding-top: 12vh }
 .doorway > hgroup { text-align: center }

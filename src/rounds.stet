@@ -44,10 +44,9 @@ pub fn close(edit db: State, round: Round, day: Date) {
 
 // Gives back the turns that were missed in a round, if cancellations mean that it isn't over.
 pub fn reopen(edit db: State, round: Round) {
-  for (key, day) in db.missed.all()
-      .under(round)
-      .to_list()
-      .filter(row => not is_over(db, round, row.1)) {
+  missed = db.missed.all().under(round).to_list()
+  reopened = missed.filter(((_, day)) => not is_over(db, round, day))
+  for (key, _) in reopened {
     db.missed.remove(key)
     _ = db.guides.update(key.1, guide => guide.turns.give_back(round))
   }

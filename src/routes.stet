@@ -10,6 +10,7 @@ import ./drives
 import ./guides
 import ./leaving
 import ./people
+import ./record
 import ./reset
 import ./state { database }
 
@@ -30,6 +31,7 @@ pub fn add(edit router: backend.Router) {
   guides.add_routes(edit router)
   leaving.add_routes(edit router)
   people.add_routes(edit router)
+  record.add_routes(edit router)
   reset.add_routes(edit router)
   backend.add_sign_out(edit router, database)
   router.background(() => account_mail.send_codes(database))

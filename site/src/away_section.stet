@@ -8,7 +8,7 @@ import ./layout { Field }
 pub view AwaySection(guide: Profile, spells: [Spell]) {
   var is_adding = false
 
-  <section class="stack">
+  <section class="card stack">
     <header class="row">
       <h2>"Days away"</h2>
       if guide.may_change {

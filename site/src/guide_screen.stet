@@ -3,16 +3,21 @@ import ../../share/languages { Language }
 import ../../src/account
 import ../../src/days_away
 import ../../src/guides { Profile }
+import ../../src/record
 import ./away_section { AwaySection }
 import ./guide_menu { GuideMenu }
 import ./guide_name { GuideName }
 import ./language_picker { LanguagePicker }
 import ./layout { Shell }
+import ./record_lists { ComingDrives, WentAhead }
 
-view GuideScreen(number: Int) at "/guides/{number}" in Shell {
+view GuideScreen(number: Int, before: Text? = none) at "/guides/{number}" in Shell {
   live me = await Server.account.me()
   live guide = await Server.guides.profile(number)
   live spells = await Server.days_away.upcoming(number)
+  live coming = await Server.record.coming(number)
+  live overtakings = await Server.record.went_ahead(number, before)
+  live other_name: Text? = if @me.guide == number { none } else { Text(@guide.name) }
 
   <title>{@guide.name}</title>
   <header>
@@ -20,8 +25,23 @@ view GuideScreen(number: Int) at "/guides/{number}" in Shell {
     if @me.is_staff { <GuideMenu guide={@guide} is_officer={@me.is_officer}/> }
   </header>
   if @guide.has_left { <p class="alert warning">"Not in the line"</p> }
-  <AwaySection guide={@guide} spells={@spells}/>
-  <Languages guide={@guide}/>
+  <div class="two-panels">
+    <div class="stack">
+      <section class="card stack"><h2>"Coming drives"</h2><ComingDrives coming={@coming}/></section>
+      <AwaySection guide={@guide} spells={@spells}/>
+      <Languages guide={@guide}/>
+    </div>
+    <section class="card stack">
+      <h2>"Who went ahead of {@other_name else "you"}"</h2>
+      <WentAhead items={@overtakings.items} name={@other_name}/>
+      <nav class="row" aria-label="Pages">
+        if before is not none { <a href="/guides/{number}">"Newest"</a> }
+        if @overtakings.next is some(next) {
+          <a class="end" href="/guides/{number}?before={next}">"Older"</a>
+        }
+      </nav>
+    </section>
+  </div>
 }
 
 view Languages(guide: Profile) {
@@ -32,7 +52,7 @@ view Languages(guide: Profile) {
     }
   }
 
-  <section class="stack">
+  <section class="card stack">
     <h2>"Languages"</h2>
     if guide.may_change {
       <LanguagePicker

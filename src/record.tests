@@ -1,0 +1,62 @@
+import test_tabs { css }
+import server/scenarios { wait }
+import ./drive { Need }
+import ./gate { afternoon, as_guide, asha, bhola, book, dinesh, march, morning, open_gate }
+import ./main { play }
+import ./days_away
+import ./canceling
+
+with scenarios
+
+test "a guide reads why each drive went ahead of them, and so can the others" with test_tabs {
+  play(() => {
+    clerk = open_gate()
+    clerk.send(Server.days_away.add(asha, march(3), none, ""))
+    _ = book(clerk, Need { ..morning(2), asked_for: dinesh })
+    _ = book(clerk, Need { ..morning(2), language: :french })
+    _ = book(clerk, morning(3))
+    expect book(clerk, morning(4)) == "Asha"
+    _ = clerk.send(Server.canceling.hand_on(4))
+    clerk.send(Server.canceling.cancel(2))
+
+    expect as_guide(clerk, asha).open_tab("/guides/1").texts(css(".went-ahead p")) == [
+      "You couldn't come that morning. It used up Bhola's turn in round 2.",
+      "You were away that day. It used up Bhola's turn in round 1.",
+      "The visitors needed French. The drive was later canceled.",
+      "The visitors asked for Dinesh by name. It used up Dinesh's turn in round 1.",
+    ]
+    other = as_guide(clerk, dinesh).open_tab("/guides/1")
+    expect other.is_visible("Asha was away that day. It used up Bhola's turn in round 1.")
+    other.click("My page")
+    expect other.is_visible("Nobody has.")
+  })
+}
+
+test "the older reasons start where the newer ones end" with test_tabs {
+  play(() => {
+    clerk = open_gate()
+    for day in 2..=11 { _ = book(clerk, Need { ..morning(day), asked_for: bhola }) }
+    tab = clerk.open_tab("/guides/1")
+    expect tab.count(css(".went-ahead li")) == 8
+    tab.click("Older")
+    expect tab.texts(css(".went-ahead .end")) == ["Wed 3 Mar, morning", "Tue 2 Mar, morning"]
+  })
+}
+
+test "a guide's coming drives are in the order that they leave, with any that are off"
+    with test_tabs {
+  play(() => {
+    clerk = open_gate()
+    for need in [morning(4), afternoon(2), morning(2), afternoon(1)] {
+      _ = book(clerk, Need { ..need, asked_for: bhola })
+    }
+
+    _ = book(clerk, morning(3))
+    clerk.send(Server.canceling.cancel(2))
+    wait(10h)
+    tab = clerk.open_tab("/guides/2")
+    expect tab.texts(css(".coming strong"))
+      == ["Tue 2 Mar, morning", "Tue 2 Mar, afternoon", "Thu 4 Mar, morning"]
+    expect tab.texts(css(".coming .ended strong")) == ["Tue 2 Mar, afternoon"]
+  })
+}
