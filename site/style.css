@@ -24,6 +24,36 @@ h1 .token { width: 2.75rem; height: 2.75rem; font: 600 1.125rem var(--font-sans)
   font-size: 0.75rem; font-variant-numeric: tabular-nums;
 }
 
+/* The line. */
+@media (min-width: 56rem) {
+  .line-panels { grid-template-rows: auto 1fr }
+  .line { grid-row: span 2 }
+}
+.line { padding: 0; overflow: hidden }
+.line ol { margin: 0; padding: 0; list-style: none }
+.line li { margin: 0 }
+.line li + li { border-top: 1px solid var(--border) }
+.line h2 { padding: 0.5rem 1rem; background: var(--secondary); color: var(--muted-foreground); font: 600 0.75rem var(--font-sans) }
+.place { display: grid; grid-template-columns: 2.5rem auto 1fr; align-items: center; gap: 0 0.5rem; padding: 0.5rem 1rem }
+.place.own { background: var(--selected); box-shadow: inset 4px 0 var(--primary) }
+.place small { display: block; margin: -0.25rem 0 0 2.25rem; color: var(--muted-foreground) }
+.position { color: var(--muted-foreground); font-variant-numeric: tabular-nums }
+.notes { justify-content: end }
+@media (max-width: 36rem) {
+  .place { grid-template-columns: 2.25rem 1fr }
+  .notes { grid-column: 2; justify-content: start; margin-inline-start: 2.25rem }
+}
+.how { --gap: 0.5rem; background: var(--muted) }
+
+/* The stripes fade out under the text. */
+.banner {
+  display: grid; gap: 0.25rem; padding: 1.75rem 1.5rem; border: 0; border-radius: var(--radius); color: #fff;
+  background:
+    linear-gradient(90deg, #a84705 55%, transparent),
+    repeating-linear-gradient(110deg, #d9730d 0 1.25rem, #2b1605 1.3rem 1.7rem, #d9730d 1.75rem 2.5rem, #2b1605 2.55rem 2.7rem, #d9730d 2.75rem);
+}
+.banner h2 { font-size: 1.875rem; line-height: 1.15 }
+
 /* A day's drives. */
 .panels { display: grid; grid-template-columns: repeat(auto-fit, minmax(min(19rem, 100%), 1fr)); gap: 1.25rem; align-items: start }
 h2 svg { color: var(--primary-text) }

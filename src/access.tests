@@ -17,7 +17,7 @@ test "each route keeps users apart" with scenarios {
     :shared("/_calls/account/join"),
     :shared("/_calls/reset/*"),
     :shared("/_calls/guides/list /_calls/guides/profile"),
-    :shared("/_calls/days_away/upcoming /_calls/drives/* /_calls/record/*"),
+    :shared("/_calls/days_away/upcoming /_calls/drives/* /_calls/line/* /_calls/record/*"),
   ])
 }
 

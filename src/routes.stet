@@ -9,6 +9,7 @@ import ./days_away
 import ./drives
 import ./guides
 import ./leaving
+import ./line
 import ./people
 import ./record
 import ./reset
@@ -30,6 +31,7 @@ pub fn add(edit router: backend.Router) {
   drives.add_routes(edit router)
   guides.add_routes(edit router)
   leaving.add_routes(edit router)
+  line.add_routes(edit router)
   people.add_routes(edit router)
   record.add_routes(edit router)
   reset.add_routes(edit router)

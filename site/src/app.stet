@@ -7,6 +7,7 @@ import ./account_screen
 import ./drives_screen
 import ./guide_screen
 import ./guides_screen
+import ./line_screen
 import ./people_screen
 import ./reset_screens
 import ./sign_in { SignInForm }

@@ -1,6 +1,5 @@
 // Everyone in the register, and the clerk's form for adding someone.
 import icons { Icon }
-import router
 import extra/data_table { DataTable, column }
 import widgets/dialog
 import widgets/toasts
@@ -10,10 +9,6 @@ import ../../src/guides
 import ./guide_name { GuideLink }
 import ./language_picker { LanguagePicker }
 import ./layout { Field, Shell }
-
-view Home() at "/" in Shell {
-  task redirect { router.replace("/guides") }
-}
 
 view GuidesScreen() at "/guides" in Shell {
   live me = await Server.account.me()

@@ -41,6 +41,7 @@ pub view Shell(children: view()) in Layout {
     <header>
       <a class="brand" href="/"><Icon name={icons.paw_print}/>"Turn Register"</a>
       <nav>
+        <NavLink to="/"><Icon name={icons.list_ordered}/>"Line"</NavLink>
         <NavLink to="/drives"><Icon name={icons.binoculars}/>"Drives"</NavLink>
         <NavLink to="/guides"><Icon name={icons.users}/>"Guides"</NavLink>
         if @me.guide is some(number) {

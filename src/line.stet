@@ -1,0 +1,78 @@
+// The line as everyone sees it, with what explains each guide's place.
+import time { Date }
+import server/backend { Now, User }
+import ../share/calendar { Shift }
+import ../share/languages { Language }
+import ./access
+import ./drive { Drive, Need, Reason, duty }
+import ./guides { Badge, badge }
+import ./rotation { Place }
+import ./rounds
+import ./state { State }
+import ./turns { Round }
+
+// Why a guide still has a turn that the line has already reached.
+pub type Holding = given_back | passed_over(Reason)
+
+pub data Waiting {
+  guide: Badge,
+  round: Round,
+  languages: List<Language>,
+  is_away_today: Bool,
+  drives_today: List<Shift>,
+  holding: Holding?,
+  turns_taken_early: Int,
+}
+
+pub data Line { today: Date, waiting: List<Waiting> }
+
+// A place that's older than this is still kept, and the guide's own page has the reason.
+const days_explained = 14
+
+export query current(_: User, db: State, now: Now) -> Line {
+  today = calendar.day_at(now)
+  recent = drives_since(db, calendar.days_after(today, -days_explained))
+  places = rotation.line(db)
+
+  // Anyone who is further back than this is holding an old turn, and isn't where the line has got
+  // to.
+  oldest_round = rounds.current(db) - 1
+  moving = places.filter(place => place.round >= oldest_round and holding(recent, place) is none)
+
+  waiting = places.map(place => Waiting {
+    guide: badge(db, place.guide),
+    round: place.round,
+    languages: access.guide(db, place.guide).languages,
+    is_away_today: db.away.has((place.guide, today)),
+    drives_today: Shift.all.filter(shift => {
+      db.drives.count_by(it => it.duty, duty(place.guide, Need { day: today, shift })) > 0
+    }),
+    holding: holding(recent, place),
+    turns_taken_early: moving.first().map(front => turns_used_after(db, front, place.guide)) else 0,
+  })
+
+  Line { today, waiting }
+}
+
+// Returns them in the order that they were entered.
+fn drives_since(db: State, day: Date) -> List<Drive> {
+  db.drives.all_by(it => it.day).from(day).to_list().sorted_by(row => row.0).map(row => row.1)
+}
+
+fn holding(recent: [Drive], place: Place) -> Holding? {
+  if recent.any(it => it.guide == place.guide and it.round == place.round) { return :given_back }
+
+  // A drive that was taken by name doesn't mean that the line has reached anyone.
+  for saved in reverse recent {
+    if saved.guide == place.guide and saved.ending is none { break }
+    pass = saved.passed.first_where(it => it.guide == place.guide) else continue
+    if pass.reason is not :by_name and saved.ending is none { return :passed_over(pass.reason) }
+  }
+
+  none
+}
+
+fn turns_used_after(db: State, front: Place, guide: Int) -> Int {
+  first_round = if guide > front.guide { front.round } else { front.round + 1 }
+  db.drives.all_by(it => it.turn).under(guide).from((guide, first_round)).count()
+}

@@ -1,0 +1,85 @@
+import test_tabs { BrowserTab, css }
+import server/scenarios { becomes_true, wait }
+import ./account { signed_in }
+import ./gate { afternoon, as_guide, asha, bhola, book, dinesh, march, morning, open_gate }
+import ./main { play }
+import ./days_away
+import ./canceling
+
+with scenarios
+
+// Each guide in the line, followed by their badges.
+fn rows(tab: BrowserTab) -> List<Text> {
+  List.filled_by(tab.count(css(".line li")), i => {
+    row = ".line li:nth-child({i + 1})"
+    tab.texts(css("{row} .guide-name, {row} .badge")).join(", ")
+  })
+}
+
+test "the line says who is where, and why" with test_tabs {
+  play(() => {
+    clerk = open_gate()
+    clerk.send(Server.days_away.add(asha, march(1), none, ""))
+    for need in [afternoon(1), morning(2)] { _ = book(clerk, Need { ..need, asked_for: dinesh }) }
+    expect book(clerk, afternoon(1)) == "Bhola"
+
+    tab = clerk.open_tab("/")
+    expect rows(tab) == [
+      "1 Asha, Away today, Place kept: away",
+      "3 Champa",
+      "2 Bhola, Afternoon drive",
+      "4 Dinesh, Afternoon drive, Took 2 turns early",
+    ]
+    expect tab.texts(css(".position")) == ["1st", "2nd", "3rd", "4th"]
+    expect tab.texts(css(".line h2"))
+      == [1, 2, 3].map(round => "Waiting for their turn in round {round}")
+    expect tab.texts(css(".banner h2")) == ["Champa"]
+      and tab.texts(css(".stats dd")) == ["4", "1", "2"]
+
+    own = as_guide(clerk, bhola).open_tab("/")
+    expect own.texts(css(".banner > *"))
+      == ["You're 3rd in line", "2 guides are ahead of you, with 1 away today."]
+    expect own.texts(css(".own .guide-name")) == ["2 Bhola"]
+    expect own.texts(css(".coming strong")) == ["Mon 1 Mar, afternoon"]
+    expect own.texts(css(".went-ahead p"))
+      == ["The visitors asked for Dinesh by name. It used up Dinesh's turn in round 2."]
+  })
+}
+
+test "a turn stops counting as early once the line has reached it" with test_tabs {
+  play(() => {
+    clerk = open_gate()
+    _ = book(clerk, Need { ..morning(2), asked_for: bhola })
+    expect rows(clerk.open_tab("/"))
+      == ["1 Asha", "3 Champa", "4 Dinesh", "2 Bhola, Took 1 turn early"]
+    _ = book(clerk, morning(2))
+    expect rows(clerk.open_tab("/")) == ["3 Champa", "4 Dinesh", "1 Asha", "2 Bhola"]
+  })
+}
+
+test "a guide's open screen follows the clerk's changes, and the date" with test_tabs {
+  play(() => {
+    clerk = open_gate()
+    guide = as_guide(clerk, asha)
+    wait(9h + 29m)
+    tab = guide.open_tab("/")
+    _ = book(clerk, morning(2))
+    _ = book(clerk, Need { ..morning(2), language: :french })
+    expect becomes_true(5s, () => tab.is_visible("You're 3rd in line"))
+    clerk.send(Server.canceling.cancel(1))
+    wait(2m)
+    expect tab.is_visible("You're next") and tab.is_visible("Today, Tue 2 Mar")
+    expect rows(tab) == [
+      "1 Asha, Turn given back",
+      "2 Bhola, Place kept: language",
+      "4 Dinesh",
+      "3 Champa, Morning drive",
+    ]
+  })
+}
+
+test "a new register says that the line is empty" with test_tabs {
+  play(() => {
+    expect signed_in("admin").open_tab("/").has_text(css(".line"), "Nobody is in the line yet.")
+  })
+}
