@@ -23,3 +23,7 @@ pub table Language | label: Str {
   russian          | "Russian"
   spanish          | "Spanish"
 }
+
+pub fn labels(spoken: [Language]) -> Text {
+  spoken.map(language => Text(language.label)).join(", ")
+}

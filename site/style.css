@@ -83,6 +83,14 @@ h2 svg { color: var(--primary-text) }
 .went-ahead p { margin-inline-start: 2.25rem }
 .coming .ended strong { color: var(--muted-foreground); text-decoration: line-through }
 
+/* The register. */
+.turn { display: block; min-width: 6.5rem; padding: 0.25rem 0.5rem; border: 1px solid transparent; border-radius: 0.375rem; color: var(--muted-foreground); font-size: 0.8125rem; text-decoration: none }
+.turn small { color: inherit }
+.turn.open { border: 1px dashed var(--border) }
+.turn.missed { background: var(--secondary) }
+.turn.driven { background: var(--success-soft); color: var(--success) }
+.turn.by-name { background: var(--selected); color: var(--primary-text) }
+
 /* Signing in. */
 .doorway { max-width: 28rem; padding-top: 12vh }
 .doorway > hgroup { text-align: center }

@@ -16,7 +16,7 @@ test "each route keeps users apart" with scenarios {
   access_test.run(play, set_up_users, [
     :shared("/_calls/account/join"),
     :shared("/_calls/reset/*"),
-    :shared("/_calls/guides/list /_calls/guides/profile"),
+    :shared("/_calls/guides/list /_calls/guides/profile /_calls/register/page"),
     :shared("/_calls/days_away/upcoming /_calls/drives/* /_calls/line/* /_calls/record/*"),
   ])
 }

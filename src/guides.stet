@@ -2,7 +2,8 @@
 import calls { Edit }
 import fields
 import unicode
-import server/backend { Staff, User }
+import server/backend { Now, Staff, User }
+import ../share/calendar
 import ../share/languages { Language }
 import ./access
 import ./rounds
@@ -16,16 +17,32 @@ pub fn badge(db: State, number: GuideNumber) -> Badge {
   Badge { number, name: db.guides.get(number)?.name else panic("a guide is never removed") }
 }
 
-pub data ListedGuide { key number: GuideNumber, name: Text, languages: Text, has_left: Bool }
+// `driven` is how many drives they've been on in the last 30 days, of which `named` were by name.
+pub data ListedGuide {
+  key number: GuideNumber,
+  name: Text,
+  languages: Text,
+  has_left: Bool,
+  driven: Int,
+  named: Int,
+}
 
 pub ListedGuide is fields.Fields
 
-export query list(_: User, db: State) -> List<ListedGuide> {
-  db.guides.all().to_list().map(((number, guide)) => ListedGuide {
-    number,
-    name: guide.name,
-    languages: guide.languages.map(language => Text(language.label)).join(", "),
-    has_left: guide.has_left,
+export query list(_: User, db: State, now: Now) -> List<ListedGuide> {
+  today = calendar.day_at(now)
+  recent =
+    db.drives.all_by(it => it.day).from(calendar.days_after(today, -29)).through(today).values()
+  db.guides.all().to_list().map(((number, guide)) => {
+    own = recent.filter(drive => drive.guide == number and drive.ending is none)
+    ListedGuide {
+      number,
+      name: guide.name,
+      languages: languages.labels(guide.languages),
+      has_left: guide.has_left,
+      driven: own.size,
+      named: own.count(drive => drive.need.asked_for is not none),
+    }
   })
 }
 

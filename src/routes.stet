@@ -12,6 +12,7 @@ import ./leaving
 import ./line
 import ./people
 import ./record
+import ./register
 import ./reset
 import ./state { database }
 
@@ -34,6 +35,7 @@ pub fn add(edit router: backend.Router) {
   line.add_routes(edit router)
   people.add_routes(edit router)
   record.add_routes(edit router)
+  register.add_routes(edit router)
   reset.add_routes(edit router)
   backend.add_sign_out(edit router, database)
   router.background(() => account_mail.send_codes(database))

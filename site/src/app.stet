@@ -9,6 +9,7 @@ import ./guide_screen
 import ./guides_screen
 import ./line_screen
 import ./people_screen
+import ./register_screen
 import ./reset_screens
 import ./sign_in { SignInForm }
 

@@ -16,13 +16,17 @@ view GuidesScreen() at "/guides" in Shell {
   live columns = [
     column("name", "Guide", also_shows: ["number"]),
     column("languages", "Languages", sortable: false, cell_class: "languages wrap"),
+    column("driven", "Drives", cell_class: "driven", searchable: false),
+    column("named", "By name", cell_class: "named", searchable: false),
   ]
   live table = data_table.table(@everyone, guide => "{guide.number}", @columns)
   var is_adding = false
 
   <title>"Guides"</title>
   <header>
-    <h1>"Guides"</h1>
+    <hgroup>
+      <h1>"Guides"</h1><p>"With the drives that each has had in the last 30 days."</p>
+    </hgroup>
     if @me.is_staff {
       <button class="primary" on.click={@is_adding = true}>
         <Icon name={icons.plus}/>"Add a guide"

@@ -43,6 +43,7 @@ pub view Shell(children: view()) in Layout {
       <nav>
         <NavLink to="/"><Icon name={icons.list_ordered}/>"Line"</NavLink>
         <NavLink to="/drives"><Icon name={icons.binoculars}/>"Drives"</NavLink>
+        <NavLink to="/register"><Icon name={icons.book_open}/>"Register"</NavLink>
         <NavLink to="/guides"><Icon name={icons.users}/>"Guides"</NavLink>
         if @me.guide is some(number) {
           <NavLink to="/guides/{number}"><Icon name={icons.calendar_days}/>"My page"</NavLink>

@@ -1,5 +1,6 @@
 // The first screen: the whole line, and for a guide, where they stand in it.
 import icons { Icon }
+import ../../share/languages
 import ../../src/account
 import ../../src/line { Holding, Waiting }
 import ./dates
@@ -50,7 +51,7 @@ view LineRow(position: Int, entry: Waiting, is_own: Bool) {
     <span class="position">{line_cards.ordinal(position)}</span>
     <div>
       <GuideLink number={entry.guide.number} name={entry.guide.name}/>
-      <small>{entry.languages.map(language => Text(language.label)).join(", ")}</small>
+      <small>{languages.labels(entry.languages)}</small>
     </div>
     <div class="row tight notes">
       if entry.is_away_today { <span class="badge">"Away today"</span> }
