@@ -1,10 +1,11 @@
-// What staff and admins do to other people's accounts. Each can change those of a lower rank, and
-// admins can also demote or disable each other. Nobody can change their own, so an admin is always
-// left.
+// What clerks and officers do to other people's accounts. Each can change those of a lower rank,
+// and officers can also demote or disable each other. Nobody can change their own, so an officer is
+// always left.
 //
 // Nothing here sets a password or an address, since whoever can do that can sign in as anyone, and
 // read what's private to them. People choose their own passwords, by a link that's mailed to them.
 import calls
+import fields
 import server/backend { After, Staff, Tx }
 import server/members
 import server/password_reset
@@ -15,15 +16,15 @@ import ./roles
 import ./roles { Role }
 import ./state { database, Guide, GuideNumber, State }
 
-// If the role went to whoever joined first, a stranger could take over a new server. If no admin
+// If the role went to whoever joined first, a stranger could take over a new server. If no officer
 // can sign in, a new ADMIN_EMAIL adds another, who can then disable the old ones.
-pub fn add_first_admin() {
+pub fn add_first_officer() {
   members.add_admin_from_env_with(
     "ADMIN_EMAIL",
     "ADMIN_PASSWORD",
     database,
     Role.officer.rank(),
-    (draft, admin) => { draft.state.names.insert(admin.id, "Range Officer") },
+    (draft, officer) => { draft.state.names.insert(officer.id, "Range Officer") },
   )
 }
 
@@ -32,10 +33,13 @@ pub data Person {
   name: Text,
   email: Text,
   role: Role,
+  guide: GuideNumber?,
   is_invited: Bool,
   is_disabled: Bool,
   may_change: Bool,
 }
+
+pub Person is fields.Fields
 
 export query list(staff: Staff) -> List<Person> {
   database.members().list().items.map(member => Person {
@@ -43,6 +47,7 @@ export query list(staff: Staff) -> List<Person> {
     name: account.name_of(database.state(), member.id),
     email: member.name,
     role: roles.with_rank(member.role),
+    guide: access.own_number(database.state(), member.id),
     is_invited: member.invited,
     is_disabled: member.disabled,
     may_change: member.role < staff.role

@@ -6,7 +6,7 @@ import ./people
 import ./reset
 import ./roles { Role }
 
-// Returns someone whom the admin has invited, and their account's id.
+// Returns someone whom the first officer has invited, and their account's id.
 pub fn invited(name: Str, role: Role = :member) -> (TestClient, Text) {
   (admin, since) = (signed_in("admin"), checkpoint())
   admin.send(Server.people.invite(name, email_of(name), role))
@@ -19,8 +19,7 @@ pub fn id_of(staff: TestClient, name: Str) -> Text {
   copy (everyone.first_where(it => it.email == email_of(name)) else panic("not listed")).id
 }
 
-test "an admin invites someone as staff, demotes them, and disables them"
-    with scenarios, test_tabs {
+test "an officer invites a clerk, demotes them, and disables them" with scenarios, test_tabs {
   play(() => {
     (office, since) = (signed_in("admin").open_tab("/account"), checkpoint())
     office.click("People")
@@ -32,14 +31,17 @@ test "an admin invites someone as staff, demotes them, and disables them"
 
     ann = signed_in("ann")
     expect ann.send(Server.people.list()).size == 2
-    office.click("Make ann@example.com member")
+    office.click("Change ann@example.com")
+    office.click("Make member")
     expect ann.send(Server.people.list()) fails e and e.kind is :forbidden
-    office.click("Disable ann@example.com")
+    office.click("Change ann@example.com")
+    office.click("Disable")
+    expect office.is_visible("Disabled")
     expect ann.send(Server.people.list()) fails e and e.kind is :signed_out
   })
 }
 
-test "staff can't give a role, or change their equals or an admin" with scenarios {
+test "clerks can't give a role, or change their equals or an officer" with scenarios {
   play(() => {
     ((ann, _), _) = (invited("ann", :clerk), invited("bo", :clerk))
     inviting = Server.people.invite("cy", "cy@example.com", :clerk)
@@ -50,7 +52,7 @@ test "staff can't give a role, or change their equals or an admin" with scenario
   })
 }
 
-test "an admin can disable another, even the first, but not themselves" with scenarios {
+test "an officer can disable another, even the first, but not themselves" with scenarios {
   play(() => {
     ((ann, ann_id), first) = (invited("ann", :officer), signed_in("admin"))
     ann.send(Server.people.set_disabled(id_of(ann, "admin"), true))

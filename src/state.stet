@@ -61,8 +61,8 @@ pub const store_options: saved_state.Options = saved_state.Options {
   members: members.Options {
     token_transport: :cookie,
     names: :confirmed_emails,
-    // So that an admin who leaves can be removed by another. Any admin can then demote or disable
-    // the rest, so say that in your README.
+    // So that an officer who leaves can be removed by another. Any officer can then demote or
+    // disable the rest, so say that in your README.
     top_role: Role.officer.rank(),
   },
 }
