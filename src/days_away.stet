@@ -54,7 +54,8 @@ export mutation add(
 
   for day in first.through(until) {
     invariant every other: (GuideNumber, Date) {
-      other.0 == number or identical(db.away.row(other), (old db).away.row(other))
+      identical(db.away.row(other), (old db).away.row(other))
+        or (other.0 == number and not db.has_drive_on(number, other.1))
     }
 
     if db.has_drive_on(number, day) {
@@ -81,7 +82,8 @@ export mutation take_back(
 
   for key in db.away.all().under(number).keys() {
     invariant every other: (GuideNumber, Date) {
-      other.0 == number or identical(db.away.row(other), (old db).away.row(other))
+      identical(db.away.row(other), (old db).away.row(other))
+        or (other.0 == number and db.away.row(other) is none)
     }
 
     if today <= key.1 and first <= key.1 <= last { db.away.remove(key) }

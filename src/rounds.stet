@@ -1,6 +1,6 @@
 // What happens as the rounds go by. Nobody gets turns for the rounds that they weren't there for.
 import time { Date }
-import ./state { State }
+import ./state { Guide, GuideNumber, State }
 import ./turns { Round, Turns }
 
 // It takes a majority, since a few guides may be far ahead by name, or far behind for a language.
@@ -32,7 +32,11 @@ pub fn is_over(db: State, round: Round, day: Date) -> Bool {
 // Takes this round's turn from those who are away. It never takes a guide's next turn, so they keep
 // their place, and only lose what they would have saved up behind it.
 pub fn close(edit db: State, round: Round, day: Date) {
+  claim only_absent_guides_lose(old db, db, round, day)
+
   for number in db.guides.all().keys() {
+    invariant only_absent_guides_lose(old db, db, round, day)
+
     var guide = db.guides.get(number) else continue
     if db.away.has((number, day)) and guide.turns.next() < round and guide.turns.is_open(round) {
       guide.turns.use(round)
@@ -44,10 +48,41 @@ pub fn close(edit db: State, round: Round, day: Date) {
 
 // Gives back the turns that were missed in a round, if cancellations mean that it isn't over.
 pub fn reopen(edit db: State, round: Round) {
+  claim nobody_loses(old db, db)
+
   missed = db.missed.all().under(round).to_list()
   reopened = missed.filter(((_, day)) => not is_over(db, round, day))
   for (key, _) in reopened {
+    invariant nobody_loses(old db, db)
+
     db.missed.remove(key)
     _ = db.guides.update(key.1, guide => guide.turns.give_back(round))
+  }
+}
+
+spec fn only_absent_guides_lose(before: State, after: State, round: Round, day: Date) -> Bool {
+  every number: GuideNumber {
+    match (before.guides.row(number), after.guides.row(number)) {
+      (some(was), some(now)) =>
+        identical(was, now) or (before.away.has((number, day)) and has_missed(was, now, round))
+      (was, now) => was is none and now is none
+    }
+  }
+}
+
+spec fn has_missed(was: Guide, now: Guide, round: Round) -> Bool {
+  now.has_left == was.has_left and was.turns.next() < round and every other: Round {
+    now.turns.is_open(other) == (was.turns.is_open(other) and other != round)
+  }
+}
+
+spec fn nobody_loses(before: State, after: State) -> Bool {
+  every number: GuideNumber {
+    match (before.guides.row(number), after.guides.row(number)) {
+      (some(was), some(now)) => now.has_left == was.has_left and every round: Round {
+        if was.turns.is_open(round) { now.turns.is_open(round) }
+      }
+      (was, now) => was is none and now is none
+    }
   }
 }

@@ -96,9 +96,7 @@ pub State is saved_state.Stored {
     )
     proved require kept_suitable
 
-    kept_turns =
-      tx.keeps_rule("a drive uses up its guide's next turn", rules.drives_use_turns(before, after))
-    proved require kept_turns
+    tx.guard_rule("a drive uses up its guide's next turn", rules.drives_use_turns(before, after))
 
     tx.guard_rule(
       "nobody is passed over without a true reason on record",
@@ -115,11 +113,10 @@ pub State is saved_state.Stored {
       tx.keeps_rule("a drive is never erased or rewritten", rules.record_is_kept(before, after, tx))
     proved require kept_record
 
-    kept_refunds = tx.keeps_rule(
+    tx.guard_rule(
       "a canceled drive gives its turn back",
       rules.endings_give_turns_back(before, after),
     )
-    proved require kept_refunds
 
     kept_past = tx.keeps_rule(
       "only an officer changes a past drive",
