@@ -8,7 +8,6 @@
   :root { --brass: #3d2f12; --brass-edge: #7a5d24; --on-brass: #f3d99c }
 }
 
-.brand svg { color: var(--primary-text) }
 .tight { --gap: 0.375rem }
 .short-form { max-width: 28rem }
 
@@ -33,7 +32,7 @@ h1 .token { width: 2.75rem; height: 2.75rem; font: 600 1.125rem var(--font-sans)
 .line ol { margin: 0; padding: 0; list-style: none }
 .line li { margin: 0 }
 .line li + li { border-top: 1px solid var(--border) }
-.line h2 { padding: 0.5rem 1rem; background: var(--secondary); color: var(--muted-foreground); font: 600 0.75rem var(--font-sans) }
+.line h2 { margin: 0; padding: 0.5rem 1rem; background: var(--secondary); color: var(--muted-foreground); font: 600 0.75rem var(--font-sans) }
 .place { display: grid; grid-template-columns: 2.5rem auto 1fr; align-items: center; gap: 0 0.5rem; padding: 0.5rem 1rem }
 .place.own { background: var(--selected); box-shadow: inset 4px 0 var(--primary) }
 .place small { display: block; margin: -0.25rem 0 0 2.25rem; color: var(--muted-foreground) }
@@ -43,15 +42,17 @@ h1 .token { width: 2.75rem; height: 2.75rem; font: 600 1.125rem var(--font-sans)
   .place { grid-template-columns: 2.25rem 1fr }
   .notes { grid-column: 2; justify-content: start; margin-inline-start: 2.25rem }
 }
+.line-panels .stats { grid-template-columns: repeat(3, 1fr); column-gap: 1rem }
 .how { --gap: 0.5rem; background: var(--muted) }
 
 /* The stripes fade out under the text. */
 .banner {
   display: grid; gap: 0.25rem; padding: 1.75rem 1.5rem; border: 0; border-radius: var(--radius); color: #fff;
   background:
-    linear-gradient(90deg, #a84705 55%, transparent),
+    linear-gradient(90deg, #a84705 70%, transparent),
     repeating-linear-gradient(110deg, #d9730d 0 1.25rem, #2b1605 1.3rem 1.7rem, #d9730d 1.75rem 2.5rem, #2b1605 2.55rem 2.7rem, #d9730d 2.75rem);
 }
+.banner > * { max-width: 80%; margin: 0 }
 .banner h2 { font-size: 1.875rem; line-height: 1.15 }
 
 /* A day's drives. */
@@ -85,7 +86,12 @@ h2 svg { color: var(--primary-text) }
 
 /* The register. */
 .turn { display: block; min-width: 6.5rem; padding: 0.25rem 0.5rem; border: 1px solid transparent; border-radius: 0.375rem; color: var(--muted-foreground); font-size: 0.8125rem; text-decoration: none }
-.turn small { color: inherit }
+.turn small { display: inline; color: inherit }
+@media (max-width: 36rem) {
+  .turn { min-width: 0 }
+  .turn small { display: block }
+  .pin-first .guide-name { width: 7.5rem; white-space: normal; line-height: 1.2 }
+}
 .turn.open { border: 1px dashed var(--border) }
 .turn.missed { background: var(--secondary) }
 .turn.driven { background: var(--success-soft); color: var(--success) }
