@@ -15,18 +15,19 @@ Open http://127.0.0.1:8081 and sign in with those, as the first officer. Add the
 **Proved for every change that the server can make:**
 - No guide is given two drives in the same shift.
 - No guide is given a drive in a language that they don't speak, on a day that they're away, after they've left the line, or when someone else was asked for. Nor is one marked away on the day of their drive.
-- A guide in the line loses their next turn only to a drive of their own.
 - A drive is never erased or rewritten. It ends at most once, in the name of whoever ended it.
 - No drive is entered for a past day, and only an officer changes one whose day has passed. Working out India's date is only tested.
 - Of the register's data, a guide changes only what's their own, and never a drive or a turn. Only an officer takes a guide off the line or puts them back.
 
 **Proved of one function:**
 - The choice is the first guide in the line who has nothing in their way, with a reason for each one ahead, and there's no choice only if there's no such guide. That nothing else counts as being in a guide's way is only tested.
+- A round that goes by takes a turn only from guides who are away, and never their next one.
 - The reason for a day away is read only for the staff, or the guide that it's filed under. Filing it under the right guide is only tested.
 
 **Checked on every change, which is refused if it fails, but not proved:**
 - A drive uses up its guide's next turn, and no turn is used twice.
 - A canceled drive gives that turn back.
+- A guide in the line loses their next turn only to a drive of their own.
 - Everyone who was passed over has a true reason saved with the drive.
 
 **Only tested:** which rounds an absent guide misses, where a newcomer starts, accounts and who may read what, two clerks acting at once, lost replies and crashes, and all that the screens show.

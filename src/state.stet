@@ -103,11 +103,10 @@ pub State is saved_state.Stored {
       rules.passes_are_explained(before, after),
     )
 
-    kept_places = tx.keeps_rule(
+    tx.guard_rule(
       "a guide moves back only by getting a drive",
       rules.places_are_kept(before, after),
     )
-    proved require kept_places
 
     kept_record =
       tx.keeps_rule("a drive is never erased or rewritten", rules.record_is_kept(before, after, tx))
