@@ -1,6 +1,7 @@
-import server/scenarios
+import test_tabs { css }
+import server/scenarios { TestClient }
 import ./drive { Need }
-import ./gate { afternoon, asha, book, champa, march, morning, open_gate }
+import ./gate { afternoon, asha, book, champa, dinesh, march, morning, open_gate }
 import ./main { play }
 import ./days_away
 import ./guides
@@ -65,5 +66,60 @@ test "a new guide joins the end of the round that hasn't gone by" {
     _ = book(clerk, afternoon(2), times: 2)
     _ = clerk.send(Server.guides.add("Esha", []))
     expect book(clerk, morning(3), times: 5) == "Champa Dinesh Esha Asha Bhola"
+  })
+}
+
+// Adds Esha as No. 5, and has everyone but Asha speak English.
+fn open_gate_of_five() -> TestClient {
+  clerk = open_gate()
+  clerk.send(Server.guides.set_speaks(dinesh, :english, true))
+  _ = clerk.send(Server.guides.add("Esha", [:hindi, :english]))
+  clerk
+}
+
+fn in_english(day: Int) -> Need { Need { ..morning(day), language: :english } }
+
+fn book_daily(clerk: TestClient, days: [Int]) -> Text {
+  days.map(day => book(clerk, morning(day))).join(" ")
+}
+
+// What the register shows for Asha in round 2.
+fn ashas_second_turn(clerk: TestClient) -> Text {
+  clerk.open_tab("/register").texts(css("tbody tr:nth-child({asha}) .turn"))[1]
+}
+
+test "an early booking for a guide's one day off doesn't cost them the round" with test_tabs {
+  play(() => {
+    clerk = open_gate_of_five()
+    clerk.send(Server.days_away.add(asha, march(20), none, ""))
+    expect book(clerk, in_english(2), times: 4) == "Bhola Champa Dinesh Esha"
+    expect book(clerk, in_english(3), times: 2) == "Bhola Champa"
+    expect book(clerk, morning(20)) == "Dinesh"
+    expect ashas_second_turn(clerk) == "To come"
+    expect book_daily(clerk, [4, 5, 6, 7]) == "Asha Asha Esha Asha"
+  })
+}
+
+test "a day off at the end of a round that has gone by doesn't cost the round" {
+  play(() => {
+    clerk = open_gate_of_five()
+    clerk.send(Server.days_away.add(asha, march(4), none, ""))
+    _ = book(clerk, in_english(2), times: 4)
+    _ = book(clerk, in_english(3), times: 3)
+    expect book(clerk, morning(4)) == "Esha"
+    expect book_daily(clerk, [11, 12, 13, 14]) == "Asha Asha Asha Bhola"
+  })
+}
+
+test "a guide who is away for exactly half of a round's drives keeps their turn in it" {
+  play(() => {
+    clerk = open_gate_of_five()
+    _ = clerk.send(Server.guides.add("Farid", [:english]))
+    _ = clerk.send(Server.guides.add("Gita", [:english]))
+    clerk.send(Server.days_away.add(asha, march(4), none, ""))
+    _ = book(clerk, in_english(2), times: 6)
+    expect book(clerk, in_english(3), times: 2) == "Bhola Champa"
+    expect book(clerk, morning(4), times: 2) == "Dinesh Esha"
+    expect book_daily(clerk, [5, 6, 7]) == "Asha Asha Farid"
   })
 }
