@@ -4,7 +4,8 @@ import server/saved_state { Tx }
 import ../share/calendar
 import ./drive { Drive, Need, Pass, duty }
 import ./roles
-import ./state { Guide, State }
+import ./state { Guide, GuideNumber, State }
+import ./turns { Round }
 
 pub fn is_within_rights(before: State, after: State, tx: Tx) -> Bool {
   if roles.is_officer(tx.role) { return true }
@@ -88,6 +89,27 @@ pub fn places_are_kept(before: State, after: State) -> Bool {
       or guide.turns.is_open(place)
       or after.drives.count_by(it => it.turn, (number, place)) > 0
   })
+}
+
+// A guide who is put back on the line starts afresh, so this leaves out those who had left.
+pub fn lost_turns_are_explained(before: State, after: State) -> Bool {
+  after.guides.all_changes(before.guides, (number, was, now) => {
+    (some(old_guide), some(new_guide)) = (was, now) else return true
+    if old_guide.has_left { return true }
+    for round in old_guide.turns.next()..new_guide.turns.fresh {
+      if not old_guide.turns.is_open(round) or new_guide.turns.is_open(round) { continue }
+      has_driven = after.drives.count_by(it => it.turn, (number, round)) > 0
+      if not has_driven and was_there_for_half(after, number, round) { return false }
+    }
+
+    true
+  })
+}
+
+fn was_there_for_half(db: State, guide: GuideNumber, round: Round) -> Bool {
+  turns = db.guides.all().keys().filter_map(other => db.drives.find(it => it.turn, (other, round)))
+  away = turns.count(((_, drive)) => db.away.has((guide, drive.need.day)))
+  turns.size - away >= away
 }
 
 pub fn endings_give_turns_back(before: State, after: State) -> Bool {

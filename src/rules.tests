@@ -123,6 +123,29 @@ test "a guide moves back only by getting a drive" {
   expect broken_by_clerk(db => db.guides.remove(1)) == rule
 }
 
+// Returns the rule that's broken by taking Asha's turn in round 2, when its drives are on these
+// days.
+fn broken_by_missing(standing: [Int], canceled: [Int] = []) -> Text? {
+  var before = sample_state()
+  for i, day in canceled + standing {
+    before.guides.put(i + 3, Guide { name: "Other", languages: [], turns: Turns.starting_in(2) })
+    force_drive(edit before, i + 3, 2, morning(day))
+    if i < canceled.size { force_cancel(edit before, number: i + 1) }
+  }
+
+  broken_rule(before, "clerk", :clerk, db => edit_guide(edit db, 1, it => it.turns.use(2)))
+}
+
+test "nobody misses a round while they're there for half of its drives" {
+  rule = "nobody misses a round while they're there for half of its drives"
+  expect broken_by_missing([8, 9, 9]) is none
+  expect [broken_by_missing([]), broken_by_missing([8, 9]), broken_by_missing([8, 8, 9])].all(
+    broken => broken == rule
+  )
+  expect broken_by_missing([9], canceled: [8]) is none
+  expect broken_by_missing([8, 9], canceled: [9]) == rule
+}
+
 test "a drive is never erased or rewritten" {
   rule = "a drive is never erased or rewritten"
   expect broken_after_a_drive(db => db.drives.remove(1)) == rule
@@ -131,10 +154,11 @@ test "a drive is never erased or rewritten" {
   }) == rule
 }
 
-fn force_cancel(edit db: State, user_id: Str = "clerk") {
+fn force_cancel(edit db: State, user_id: Str = "clerk", number: Int = 1) {
+  drive = db.drives.get(number) else panic("there's no such drive")
   ending = Ending { kind: :canceled, stamp: Stamp { user_id, at: now() } }
-  expect db.drives.update(1, it => { it.ending = ending })
-  edit_guide(edit db, 1, it => it.turns.give_back(1))
+  db.drives.put(number, Drive { ..drive, ending })
+  edit_guide(edit db, drive.guide, it => it.turns.give_back(drive.round))
 }
 
 test "a canceled drive gives its turn back, and says who canceled it" {

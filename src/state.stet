@@ -108,6 +108,11 @@ pub State is saved_state.Stored {
       rules.places_are_kept(before, after),
     )
 
+    tx.guard_rule(
+      "nobody misses a round while they're there for half of its drives",
+      rules.lost_turns_are_explained(before, after),
+    )
+
     kept_record =
       tx.keeps_rule("a drive is never erased or rewritten", rules.record_is_kept(before, after, tx))
     proved require kept_record
