@@ -27,6 +27,7 @@ The brief is silent on these, so each says what the register does today.
 - Whenever someone goes ahead of a guide, the reason is saved with the drive.
 - A canceled drive gives its guide back the very turn that it used.
 - A guide who is away keeps their place, but can't save up turns.
+- No guide is made to miss a round while they're there for at least half of its drives.
 
 ### Drives
 - No guide has two drives at the same time, even if two clerks book at once.
@@ -36,7 +37,7 @@ The brief is silent on these, so each says what the register does today.
 
 ## Other rules
 - Days are India's, whatever the clock of the phone or the server says. Both of today's shifts can be booked until midnight, so that a clerk can catch up after a power cut.
-- A round has *gone by* once more than half of the guides who are there that day have used their turn in it. A guide misses that round if they're away on the day of the drive that tips it over, and are still holding a turn from an earlier round. If cancellations tip it back, they get that turn again.
+- A round has *gone by* once more than half of the guides who are there that day have used their turn in it. A guide misses that round if they're away on the day of the drive that tips it over, and for more than half of its drives, and are still holding a turn from an earlier round. If cancellations tip it back, they get that turn again.
 - A new guide gets the next number. They, and a guide who is put back on the line, start in the first round that hasn't gone by.
 - If the guide who was asked for can't take the drive, or nobody can, it's refused with the reason, and nothing is saved.
 - If another clerk books first, a drive goes to whoever is next by then, and its clerk is told who that is.

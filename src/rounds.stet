@@ -29,16 +29,30 @@ pub fn is_over(db: State, round: Round, day: Date) -> Bool {
   has_gone_by(round, turns_of_those_present(db, day))
 }
 
-// Takes this round's turn from those who are away. It never takes a guide's next turn, so they keep
-// their place, and only lose what they would have saved up behind it.
+// The day of each of a round's drives, apart from those that were canceled or handed on.
+fn drive_days(db: State, round: Round) -> List<Date> {
+  db.guides.all()
+    .keys()
+    .filter_map(number => db.drives.find(it => it.turn, (number, round))?.1.need.day)
+}
+
+fn is_away_for_most(db: State, number: GuideNumber, days: [Date]) -> Bool {
+  days.count(day => db.away.has((number, day))) * 2 > days.size
+}
+
+// Takes this round's turn from those who are away on `day`, and for most of its drives. It never
+// takes a guide's next turn, so they keep their place, and only lose what they would have saved up
+// behind it.
 pub fn close(edit db: State, round: Round, day: Date) {
   claim only_absent_guides_lose(old db, db, round, day)
 
+  days = drive_days(db, round)
   for number in db.guides.all().keys() {
     invariant only_absent_guides_lose(old db, db, round, day)
 
     var guide = db.guides.get(number) else continue
-    if db.away.has((number, day)) and guide.turns.next() < round and guide.turns.is_open(round) {
+    has_spare_turn = guide.turns.next() < round and guide.turns.is_open(round)
+    if has_spare_turn and db.away.has((number, day)) and is_away_for_most(db, number, days) {
       guide.turns.use(round)
       db.guides.put(number, guide)
       db.missed.put((round, number), day)
