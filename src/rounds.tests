@@ -1,11 +1,13 @@
 import test_tabs { css }
 import server/scenarios { TestClient }
+import ./account { signed_in }
 import ./drive { Need }
-import ./gate { afternoon, asha, book, champa, dinesh, march, morning, open_gate }
+import ./gate { afternoon, asha, bhola, book, champa, dinesh, march, morning, open_gate }
 import ./main { play }
 import ./days_away
 import ./guides
 import ./canceling
+import ./leaving
 
 with scenarios
 
@@ -69,7 +71,9 @@ test "a new guide joins the end of the round that hasn't gone by" {
   })
 }
 
-// Adds Esha as No. 5, and has everyone but Asha speak English.
+const esha = 5
+
+// Adds Esha, and has everyone but Asha speak English.
 fn open_gate_of_five() -> TestClient {
   clerk = open_gate()
   clerk.send(Server.guides.set_speaks(dinesh, :english, true))
@@ -121,5 +125,70 @@ test "a guide who is away for exactly half of a round's drives keeps their turn 
     expect book(clerk, in_english(3), times: 2) == "Bhola Champa"
     expect book(clerk, morning(4), times: 2) == "Dinesh Esha"
     expect book_daily(clerk, [5, 6, 7]) == "Asha Asha Farid"
+  })
+}
+
+// Asha is away from the 2nd to the 10th. The others drive round 1, and two of them round 2.
+fn start_without_asha() -> TestClient {
+  clerk = open_gate_of_five()
+  clerk.send(Server.days_away.add(asha, march(2), march(10), ""))
+  expect book(clerk, morning(2), times: 4) == "Bhola Champa Dinesh Esha"
+  expect book(clerk, morning(3), times: 2) == "Bhola Champa"
+  clerk
+}
+
+test "an absent guide misses a round whether or not someone else takes a day off" with test_tabs {
+  play(() => {
+    clerk = start_without_asha()
+    if each(true, false) { clerk.send(Server.days_away.add(esha, march(4), none, "")) }
+    expect book(clerk, morning(4)) == "Dinesh"
+    expect ashas_second_turn(clerk) == "Away"
+    expect book(clerk, morning(5)) == "Esha"
+    expect book_daily(clerk, [11, 12, 13, 14]) == "Asha Asha Bhola Champa"
+  })
+}
+
+test "a round that goes by because someone leaves is missed at its next drive" with test_tabs {
+  play(() => {
+    clerk = open_gate_of_five()
+    clerk.send(Server.days_away.add(asha, march(2), march(10), ""))
+    expect book(clerk, morning(2), times: 3) == "Bhola Champa Dinesh"
+    for guide in [bhola, champa] { _ = book(clerk, Need { ..morning(3), asked_for: guide }) }
+    signed_in("admin").send(Server.leaving.take_off(esha))
+    expect ashas_second_turn(clerk) == "To come"
+    expect book(clerk, morning(4)) == "Dinesh"
+    expect book_daily(clerk, [11, 12, 13, 14]) == "Asha Asha Bhola Champa"
+  })
+}
+
+test "a missed turn comes back once cancellations tip its round back" with test_tabs {
+  play(() => {
+    clerk = start_without_asha()
+    clerk.send(Server.days_away.add(esha, march(4), none, ""))
+    expect book(clerk, morning(4)) == "Dinesh"
+    clerk.send(Server.canceling.cancel(5))
+    expect ashas_second_turn(clerk) == "Away"
+    clerk.send(Server.canceling.cancel(6))
+    expect ashas_second_turn(clerk) == "To come"
+  })
+}
+
+test "a drive that's handed on can make an absent guide miss its round" with test_tabs {
+  play(() => {
+    clerk = start_without_asha()
+    clerk.send(Server.days_away.add(esha, march(3), none, ""))
+    expect ashas_second_turn(clerk) == "To come"
+    expect clerk.send(Server.canceling.hand_on(6)).name == "Dinesh"
+    expect ashas_second_turn(clerk) == "Away"
+  })
+}
+
+test "taking back days away doesn't return a missed turn" with test_tabs {
+  play(() => {
+    clerk = start_without_asha()
+    expect book(clerk, morning(4)) == "Dinesh"
+    clerk.send(Server.days_away.take_back(asha, march(2), march(10)))
+    expect ashas_second_turn(clerk) == "Away"
+    expect book_daily(clerk, [5, 6, 7]) == "Asha Esha Asha"
   })
 }
