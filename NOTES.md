@@ -1,13 +1,7 @@
 # Notes
 
 ## Open questions
-The brief is silent on these, so each says what the register does today.
-
-- **Can a guide save up turns while they're away?** No. They keep their place, but miss the further rounds that go by without them. Otherwise someone who is back from a month of other work would take the first drive of every shift for weeks.
-- **When is a turn used?** When the drive is entered, and not when it leaves the gate. So drives can be entered only 30 days ahead.
-- **How often can one guide be asked for by name?** There's no limit. Each such drive uses one more of their turns.
-- **Does a guide who can't come for a drive lose that turn?** No. It's treated as a canceled drive, and everyone can see that it happened.
-- **Which language should the screens be in?** They're in plain English, since the brief doesn't say which reserve this is.
+- **Should handing a drive on return missed turns, if it tips their round back?** Today it doesn't, since the owner's rule names only cancellations. It can tip one back when the guide who takes over uses a turn in another round.
 
 ## Rules that always hold
 
@@ -26,7 +20,15 @@ The brief is silent on these, so each says what the register does today.
 - A guide who is passed over keeps their place, whatever the reason.
 - Whenever someone goes ahead of a guide, the reason is saved with the drive.
 - A canceled drive gives its guide back the very turn that it used.
-- A guide who is away keeps their place, but can't save up turns.
+
+### Missing a round
+So that turns can't be saved up, each time that a drive is given out, whether entered or handed on, a guide misses that drive's round if all of these are then true:
+1. The round has *gone by*: more than half of the guides who are there on the drive's day have used their turn in it. It doesn't matter which drive tipped it over.
+2. The guide is away on the drive's day.
+3. More than half of the round's drives, this one included, are on days when the guide is away. Exactly half isn't enough. Drives that were canceled or handed on don't count.
+4. The guide hasn't used their turn in that round, and still holds one from an earlier round.
+
+- A guide who is away keeps their place, and misses a round exactly when that rule says so. Nobody misses one at any other moment, such as when days away are recorded or someone leaves.
 - No guide is made to miss a round while they're there for at least half of its drives.
 
 ### Drives
@@ -37,11 +39,14 @@ The brief is silent on these, so each says what the register does today.
 
 ## Other rules
 - Days are India's, whatever the clock of the phone or the server says. Both of today's shifts can be booked until midnight, so that a clerk can catch up after a power cut.
-- A round has *gone by* once more than half of the guides who are there that day have used their turn in it. A guide misses that round if they're away on the day of the drive that tips it over, and for more than half of its drives, and are still holding a turn from an earlier round. If cancellations tip it back, they get that turn again.
-- A new guide gets the next number. They, and a guide who is put back on the line, start in the first round that hasn't gone by.
+- The screens are in English.
+- A turn is used when its drive is entered, and not when it leaves the gate. So drives can be entered only 30 days ahead.
+- There's no limit to how often one guide can be asked for by name.
+- A guide gets a missed turn back if cancellations mean that its round hasn't gone by, counted on the day of the drive that made them miss it. Taking back days away doesn't return it, and nor do later drives in that round on days when they're there.
+- A new guide gets the next number. They, and a guide who is put back on the line, start in the first round that hasn't gone by, counted among everyone in the line.
 - If the guide who was asked for can't take the drive, or nobody can, it's refused with the reason, and nothing is saved.
 - If another clerk books first, a drive goes to whoever is next by then, and its clerk is told who that is.
-- When a guide can't come, the clerk hands the drive on to the next guide who can. The first guide gets no other drive in that shift.
+- When a guide can't come, the clerk hands the drive on to the next guide who can. The first guide keeps the turn, but gets no other drive in that shift.
 - A guide can't be marked away on a day when they have a drive, or taken off the line while they have one today or later. That drive has to be handed on or canceled first.
 - Days away can be recorded from today until a year ahead, and taken back until they've passed.
 - Dropping a language doesn't change the drives that a guide already has.

@@ -4,6 +4,8 @@ A turn register for a tiger reserve's guides. The gate clerk enters each drive, 
 
 Each guide has one turn in each round. A drive that's taken by name uses up their next turn, being skipped doesn't, and a canceled drive gives its turn back. NOTES.md has all the rules.
 
+A guide who is away keeps their place, but misses a later round that goes by if they're away for more than half of its drives. That's only decided when one of the round's drives is entered or handed on, for a day when they're away. Nobody misses a round at any other moment, such as when days away are recorded or someone leaves. So if no such drive follows, the guide keeps that turn.
+
 ## Starting it
 
     ADMIN_EMAIL=you@example.com ADMIN_PASSWORD=… stet run --watch
@@ -28,9 +30,10 @@ Open http://127.0.0.1:8081 and sign in with those, as the first officer. Add the
 - A drive uses up its guide's next turn, and no turn is used twice.
 - A canceled drive gives that turn back.
 - A guide in the line loses their next turn only to a drive of their own.
+- No guide in the line is made to miss a round while they're there for at least half of its drives.
 - Everyone who was passed over has a true reason saved with the drive.
 
-**Only tested:** which rounds an absent guide misses, where a newcomer starts, accounts and who may read what, two clerks acting at once, lost replies and crashes, and all that the screens show.
+**Only tested:** which rounds an absent guide misses and gets back, and where a newcomer starts, which src/paper.tests compares with a paper register on random runs. So are accounts and who may read what, two clerks acting at once, lost replies and crashes, and all that the screens show.
 
 To run it all, use `stet prove --thorough` and then `stet test --thorough --scripts`.
 

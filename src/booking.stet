@@ -30,9 +30,8 @@ pub fn give_out(edit db: State, tx: Tx, need: Need, party: Party) -> Badge {
   entered = Stamp { user_id: tx.user_id, at: tx.now }
   db.drives.insert(db.drives.size() + 1, Drive { party, need, guide, round, passed, entered })
 
-  was_over = rounds.is_over(db, round, need.day)
   _ = db.guides.update(guide, it => it.turns.use(round))
-  if not was_over and rounds.is_over(db, round, need.day) { rounds.close(edit db, round, need.day) }
+  rounds.close(edit db, round, need.day)
   badge(db, guide)
 }
 

@@ -25,7 +25,7 @@ pub fn current(db: State) -> Round {
   round
 }
 
-pub fn is_over(db: State, round: Round, day: Date) -> Bool {
+fn is_over(db: State, round: Round, day: Date) -> Bool {
   has_gone_by(round, turns_of_those_present(db, day))
 }
 
@@ -40,12 +40,14 @@ fn is_away_for_most(db: State, number: GuideNumber, days: [Date]) -> Bool {
   days.count(day => db.away.has((number, day))) * 2 > days.size
 }
 
-// Takes this round's turn from those who are away on `day`, and for most of its drives. It never
+// Follows each drive that's given out, with that drive's round and day. If the round has gone by,
+// this takes its turn from those who are away on that day, and for most of its drives. It never
 // takes a guide's next turn, so they keep their place, and only lose what they would have saved up
 // behind it.
 pub fn close(edit db: State, round: Round, day: Date) {
   claim only_absent_guides_lose(old db, db, round, day)
 
+  if not is_over(db, round, day) { return }
   days = drive_days(db, round)
   for number in db.guides.all().keys() {
     invariant only_absent_guides_lose(old db, db, round, day)
