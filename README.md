@@ -24,6 +24,7 @@ Open http://127.0.0.1:8081 and sign in with those, as the first officer. Add the
 **Proved of one function:**
 - The choice is the first guide in the line who has nothing in their way, with a reason for each one ahead, and there's no choice only if there's no such guide. That nothing else counts as being in a guide's way is only tested.
 - A round that goes by takes a turn only from guides who are away, and never their next one.
+- It takes one from exactly the guides who meet the four conditions in NOTES.md, and that's looked at whenever a drive is given out. The counting behind two of them, that the round has gone by and that the guide is away for most of its drives, is only tested, as is passing it the drive's own round.
 - The reason for a day away is read only for the staff, or the guide that it's filed under. Filing it under the right guide is only tested.
 
 **Checked on every change, which is refused if it fails, but not proved:**
@@ -33,7 +34,7 @@ Open http://127.0.0.1:8081 and sign in with those, as the first officer. Add the
 - No guide in the line is made to miss a round while they're there for at least half of its drives.
 - Everyone who was passed over has a true reason saved with the drive.
 
-**Only tested:** which rounds an absent guide misses and gets back, and where a newcomer starts, which src/paper.tests compares with a paper register on random runs. So are accounts and who may read what, two clerks acting at once, lost replies and crashes, and all that the screens show.
+**Only tested:** that nobody misses a round at any other moment, when a missed turn comes back, where a newcomer starts, accounts and who may read what, two clerks acting at once, lost replies and crashes, and all that the screens show. src/paper.tests compares the whole rotation with a paper register, on random runs.
 
 To run it all, use `stet prove --thorough` and then `stet test --thorough --scripts`.
 

@@ -25,6 +25,9 @@ export mutation enter(_: Staff, edit db: State, edit tx: Tx, need: Need, party: 
 
 // Gives a drive to the next guide who can take it, and returns who that is.
 pub fn give_out(edit db: State, tx: Tx, need: Need, party: Party) -> Badge {
+  // Any drive may make someone miss its round, and not just the one that tips it over.
+  claim if succeeds { rounds.close(day: need.day) called }
+
   Choice { place, passed } = decide(db, need, calendar.day_at(tx.now))
   Place { guide, round } = place
   entered = Stamp { user_id: tx.user_id, at: tx.now }

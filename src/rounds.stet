@@ -46,11 +46,26 @@ fn is_away_for_most(db: State, number: GuideNumber, days: [Date]) -> Bool {
 // behind it.
 pub fn close(edit db: State, round: Round, day: Date) {
   claim only_absent_guides_lose(old db, db, round, day)
+  claim every number: GuideNumber {
+    if is_due_to_miss(old db, number, round, day) {
+      is_marked_missed(db, number, round)
+    } else {
+      identical(db.guides.row(number), (old db).guides.row(number))
+    }
+  }
 
   if not is_over(db, round, day) { return }
   days = drive_days(db, round)
-  for number in db.guides.all().keys() {
+  numbers = db.guides.all().keys()
+  for done, number in numbers {
     invariant only_absent_guides_lose(old db, db, round, day)
+    invariant every other: GuideNumber {
+      if numbers[..done].has(other) and is_due_to_miss(old db, other, round, day) {
+        is_marked_missed(db, other, round)
+      } else {
+        identical(db.guides.row(other), (old db).guides.row(other))
+      }
+    }
 
     var guide = db.guides.get(number) else continue
     has_spare_turn = guide.turns.next() < round and guide.turns.is_open(round)
@@ -74,6 +89,20 @@ pub fn reopen(edit db: State, round: Round) {
     db.missed.remove(key)
     _ = db.guides.update(key.1, guide => guide.turns.give_back(round))
   }
+}
+
+// The four conditions in NOTES.md, under "Missing a round".
+spec fn is_due_to_miss(db: State, number: GuideNumber, round: Round, day: Date) -> Bool {
+  is_over(db, round, day)
+    and db.away.has((number, day))
+    and is_away_for_most(db, number, drive_days(db, round))
+    and db.guides.row(number) is some(guide)
+    and guide.turns.is_open(round)
+    and guide.turns.next() < round
+}
+
+spec fn is_marked_missed(db: State, number: GuideNumber, round: Round) -> Bool {
+  db.guides.row(number)?.turns.is_open(round) == false and db.missed.has((round, number))
 }
 
 spec fn only_absent_guides_lose(before: State, after: State, round: Round, day: Date) -> Bool {
