@@ -31,7 +31,7 @@ Open http://127.0.0.1:8081 and sign in with those, as the first officer. Add the
 - A drive uses up its guide's next turn, and no turn is used twice.
 - A canceled drive gives that turn back.
 - A guide in the line loses their next turn only to a drive of their own.
-- No guide in the line is made to miss a round while they're there for at least half of its drives.
+- No guide is made to miss a round while they're there for at least half of its drives. That leaves out the rounds that a guide skips on being put back on the line.
 - Everyone who was passed over has a true reason saved with the drive.
 
 **Only tested:** that nobody misses a round at any other moment, when a missed turn comes back, where a newcomer starts, accounts and who may read what, two clerks acting at once, lost replies and crashes, and all that the screens show. src/paper.tests compares the whole rotation with a paper register, on random runs.

@@ -91,11 +91,11 @@ pub fn places_are_kept(before: State, after: State) -> Bool {
   })
 }
 
-// A guide who is put back on the line starts afresh, so this leaves out those who had left.
+// The exception is a guide who is put back on the line, and starts in the current round.
 pub fn lost_turns_are_explained(before: State, after: State) -> Bool {
   after.guides.all_changes(before.guides, (number, was, now) => {
     (some(old_guide), some(new_guide)) = (was, now) else return true
-    if old_guide.has_left { return true }
+    if old_guide.has_left and not new_guide.has_left { return true }
     for round in old_guide.turns.next()..new_guide.turns.fresh {
       if not old_guide.turns.is_open(round) or new_guide.turns.is_open(round) { continue }
       has_driven = after.drives.count_by(it => it.turn, (number, round)) > 0

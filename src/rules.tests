@@ -144,6 +144,11 @@ test "nobody misses a round while they're there for half of its drives" {
   )
   expect broken_by_missing([9], canceled: [8]) is none
   expect broken_by_missing([8, 9], canceled: [9]) == rule
+
+  var before = sample_state()
+  edit_guide(edit before, 1, it => { it.has_left = true })
+  expect rule
+    == broken_rule(before, "clerk", :clerk, db => edit_guide(edit db, 1, it => it.turns.use(2)))
 }
 
 test "a drive is never erased or rewritten" {
