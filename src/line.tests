@@ -35,6 +35,8 @@ test "the line says who is where, and why" with test_tabs {
       == [1, 2, 3].map(round => "Waiting for their turn in round {round}")
     expect tab.texts(css(".banner h2")) == ["Champa"]
       and tab.texts(css(".stats dd")) == ["4", "1", "2"]
+    expect tab.texts(css(".how p")).last()
+      == "Away? You keep your place, but can miss a later round if you're away for more than half of its drives."
 
     own = as_guide(clerk, bhola).open_tab("/")
     expect own.texts(css(".banner > *"))
