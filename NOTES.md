@@ -23,7 +23,7 @@
 
 ### Missing a round
 So that turns can't be saved up, each time that a drive is given out, whether entered or handed on, a guide misses that drive's round if all of these are then true:
-1. The round has *gone by*: more than half of the guides who are there on the drive's day have used their turn in it. It doesn't matter which drive tipped it over.
+1. The round has *gone by*: more than half of the guides who are there on the drive's day have used their turn in it, missed it or joined after it. It doesn't matter which drive tipped it over.
 2. The guide is away on the drive's day.
 3. More than half of the round's drives, this one included, are on days when the guide is away. Exactly half isn't enough. Drives that were canceled or handed on don't count.
 4. The guide hasn't used their turn in that round, and still holds one from an earlier round.
@@ -43,7 +43,7 @@ So that turns can't be saved up, each time that a drive is given out, whether en
 - A turn is used when its drive is entered, and not when it leaves the gate. So drives can be entered only 30 days ahead.
 - There's no limit to how often one guide can be asked for by name.
 - A guide gets a missed turn back if cancellations mean that its round hasn't gone by, counted on the day of the drive that made them miss it. Taking back days away doesn't return it, and nor do later drives in that round on days when they're there.
-- A new guide gets the next number. They, and a guide who is put back on the line, start in the first round that hasn't gone by, counted among everyone in the line.
+- A new guide gets the next number. They, and a guide who is put back on the line, start in the round after the latest one that has gone by, counted among everyone in the line.
 - If the guide who was asked for can't take the drive, or nobody can, it's refused with the reason, and nothing is saved.
 - If another clerk books first, a drive goes to whoever is next by then, and its clerk is told who that is.
 - When a guide can't come, the clerk hands the drive on to the next guide who can. The first guide keeps the turn, but gets no other drive in that shift.

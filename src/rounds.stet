@@ -1,4 +1,4 @@
-// What happens as the rounds go by. Nobody gets turns for the rounds that they weren't there for.
+// What happens as the rounds go by: who misses one by being away, and where a newcomer starts.
 import time { Date }
 import ./state { Guide, GuideNumber, State }
 import ./turns { Round, Turns }
