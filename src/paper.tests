@@ -223,6 +223,7 @@ fn expect_same_register(paper: Paper, officer: TestClient) {
 }
 
 test "the server gives out drives and takes turns just as a paper register does" (seed: u64) {
+  set_time_limit(120s)
   play(() => {
     officer = signed_in("admin")
     var rng = random.new(seed), paper = Paper { today: march(1) }

@@ -62,7 +62,10 @@ pub view HowTurnsWork() {
     <p><strong>"Asked for by name? "</strong>"That drive uses up your next turn."</p>
     <p><strong>"Skipped for a language? "</strong>"You keep your place."</p>
     <p><strong>"Drive canceled? "</strong>"You get the same turn back."</p>
-    <p><strong>"Away? "</strong>"You keep your place, but can miss a later round if you're away for more than half of its drives."</p>
+    <p>
+      <strong>"Away? "</strong>
+      "You keep your place, but can miss a later round if you're away for more than half of its drives."
+    </p>
   </section>
 }
 
