@@ -27,11 +27,17 @@ export mutation enter(_: Staff, edit db: State, edit tx: Tx, need: Need, party: 
 pub fn give_out(edit db: State, tx: Tx, need: Need, party: Party) -> Badge {
   // Any drive may make someone miss its round, and not just the one that tips it over.
   claim if succeeds { rounds.close(day: need.day) called }
+  claim if succeeds { rotation.obstacle(old db, result.number, need) is none }
+  claim if succeeds { uses_next_turn(old db, db, result.number) }
+  claim if succeeds {
+    others_keep_their_places(old db, db, result.number, need.day)
+  }
 
   Choice { place, passed } = decide(db, need, calendar.day_at(tx.now))
   Place { guide, round } = place
   entered = Stamp { user_id: tx.user_id, at: tx.now }
   db.drives.insert(db.drives.size() + 1, Drive { party, need, guide, round, passed, entered })
+  prove db.drives.count_by(it => it.turn, (guide, round)) > 0
 
   _ = db.guides.update(guide, it => it.turns.use(round))
   rounds.close(edit db, round, need.day)
@@ -62,5 +68,26 @@ fn refusal(db: State, need: Need) -> Text {
     some(:excused) => "{name} can't come that {need.shift.name}."
     some(:language) => "{name} doesn't speak {language}."
     some(:by_name) | none => "{name} isn't in the line."
+  }
+}
+
+spec fn uses_next_turn(before: State, after: State, guide: GuideNumber) -> Bool {
+  before.guides.row(guide) is some(was)
+    and after.guides.row(guide)?.turns.is_open(was.turns.next()) == false
+    and after.drives.count_by(it => it.turn, (guide, was.turns.next())) > 0
+}
+
+spec fn others_keep_their_places(
+  before: State,
+  after: State,
+  guide: GuideNumber,
+  day: Date,
+) -> Bool {
+  every other: GuideNumber {
+    if other != guide and before.guides.row(other) is some(was) {
+      after.guides.row(other) is some(now)
+        and now.turns.is_open(was.turns.next())
+        and (before.away.has((other, day)) or identical(was, now))
+    }
   }
 }

@@ -135,13 +135,6 @@ pub fn past_is_left_to_officers(before: State, after: State, tx: Tx) -> Bool {
     or after.drives.all_old_rows(before.drives, drive => drive.need.day >= calendar.day_at(tx.now))
 }
 
-pub fn days_away_have_no_drives(before: State, after: State) -> Bool {
-  after.away.all_changes(
-    before.away,
-    (key, _, now) => now is none or not after.has_drive_on(key.0, key.1),
-  )
-}
-
 fn all_new_drives(before: State, after: State, rule: fn(Drive) -> Bool) -> Bool {
   after.drives.all_changes(before.drives, (_, was, now) => match (was, now) {
     (none, some(drive)) => rule(drive)

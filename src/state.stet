@@ -7,6 +7,7 @@ import server/saved_state
 import server/store
 import ../share/languages { Language }
 import ./drive { Drive, DriveIndexes, DriveNumber, Need, duty }
+import ./invariants
 import ./roles { Role }
 import ./rules
 import ./turns { Round, Turns }
@@ -96,17 +97,16 @@ pub State is saved_state.Stored {
     )
     proved require kept_suitable
 
-    tx.guard_rule("a drive uses up its guide's next turn", rules.drives_use_turns(before, after))
+    uses_turn = rules.drives_use_turns(before, after)
+    tx.guard_rule("a drive uses up its guide's next turn", uses_turn)
 
     tx.guard_rule(
       "nobody is passed over without a true reason on record",
       rules.passes_are_explained(before, after),
     )
 
-    tx.guard_rule(
-      "a guide moves back only by getting a drive",
-      rules.places_are_kept(before, after),
-    )
+    keeps_places = rules.places_are_kept(before, after)
+    tx.guard_rule("a guide moves back only by getting a drive", keeps_places)
 
     tx.guard_rule(
       "nobody misses a round while they're there for half of its drives",
@@ -117,10 +117,8 @@ pub State is saved_state.Stored {
       tx.keeps_rule("a drive is never erased or rewritten", rules.record_is_kept(before, after, tx))
     proved require kept_record
 
-    tx.guard_rule(
-      "a canceled drive gives its turn back",
-      rules.endings_give_turns_back(before, after),
-    )
+    gives_back = rules.endings_give_turns_back(before, after)
+    tx.guard_rule("a canceled drive gives its turn back", gives_back)
 
     kept_past = tx.keeps_rule(
       "only an officer changes a past drive",
@@ -128,11 +126,25 @@ pub State is saved_state.Stored {
     )
     proved require kept_past
 
-    kept_days = tx.keeps_rule(
+    // These are proved of every change to a valid register, and `invariants` keeps it valid.
+    if not tx.skips_proof {
+      proved require if invariants.is_valid(before) { uses_turn }
+      proved require if invariants.is_valid(before) { keeps_places }
+      proved require if invariants.is_valid(before) { gives_back }
+    }
+  }
+
+  // This runs after every change too, and on all the rows when a new release starts.
+  fn invariants(before: State, after: State, edit checks: saved_state.Checks) {
+    kept_days = checks.keeps_rule(
       "nobody is away on the day of their drive",
-      rules.days_away_have_no_drives(before, after),
+      invariants.drivers_are_not_away(before, after),
     )
     proved require kept_days
+
+    proved require if invariants.is_valid(before) and checks.have_passed() {
+      invariants.is_valid(after)
+    }
   }
 }
 
