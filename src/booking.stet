@@ -4,8 +4,9 @@ import time { Date }
 import server/backend { Now, Staff, Tx }
 import ../share/calendar
 import ./access
-import ./drive { Drive, Need, Party, Stamp }
+import ./drive { Drive, DriveNumber, Need, Party, Stamp }
 import ./drives { PassedGuide }
+import ./facts
 import ./guides { Badge, badge }
 import ./rotation { Choice, Place }
 import ./rounds
@@ -27,20 +28,17 @@ export mutation enter(_: Staff, edit db: State, edit tx: Tx, need: Need, party: 
 pub fn give_out(edit db: State, tx: Tx, need: Need, party: Party) -> Badge {
   // Any drive may make someone miss its round, and not just the one that tips it over.
   claim if succeeds { rounds.close(day: need.day) called }
-  claim if succeeds { rotation.obstacle(old db, result.number, need) is none }
-  claim if succeeds { uses_next_turn(old db, db, result.number) }
-  claim if succeeds {
-    others_keep_their_places(old db, db, result.number, need.day)
-  }
+  claim if succeeds { gave_out(old db, db, need, (old db).drives.size() + 1) }
 
   Choice { place, passed } = decide(db, need, calendar.day_at(tx.now))
   Place { guide, round } = place
   entered = Stamp { user_id: tx.user_id, at: tx.now }
-  db.drives.insert(db.drives.size() + 1, Drive { party, need, guide, round, passed, entered })
-  prove db.drives.count_by(it => it.turn, (guide, round)) > 0
+  number = db.drives.size() + 1
+  db.drives.insert(number, Drive { party, need, guide, round, passed, entered })
 
   _ = db.guides.update(guide, it => it.turns.use(round))
   rounds.close(edit db, round, need.day)
+  proof passes_stay_true(old db, db, number)
   badge(db, guide)
 }
 
@@ -71,23 +69,48 @@ fn refusal(db: State, need: Need) -> Text {
   }
 }
 
-spec fn uses_next_turn(before: State, after: State, guide: GuideNumber) -> Bool {
-  before.guides.row(guide) is some(was)
-    and after.guides.row(guide)?.turns.is_open(was.turns.next()) == false
-    and after.drives.count_by(it => it.turn, (guide, was.turns.next())) > 0
+// All that the rules need to know of a drive that was given out, and saved under `number`.
+spec fn gave_out(before: State, after: State, need: Need, number: DriveNumber) -> Bool {
+  after.drives.differs_only_at(before.drives, number)
+    and after.drives.row(number) is some(saved)
+    and saved.need == need
+    and saved.ending is none
+    and not facts.is_driving(before, saved.guide, need)
+    and not facts.is_excused(before, saved.guide, need)
+    and uses_next_turn(before, after, saved)
+    and others_keep_their_places(before, after, saved)
+    and facts.explains_all_ahead(after, saved.passed, saved.need, saved.round, saved.guide)
+    and facts.lists_only_those_ahead(after, saved.passed, saved.round, saved.guide)
 }
 
-spec fn others_keep_their_places(
-  before: State,
-  after: State,
-  guide: GuideNumber,
-  day: Date,
-) -> Bool {
+spec fn uses_next_turn(before: State, after: State, saved: Drive) -> Bool {
+  before.guides.row(saved.guide)?.turns.next() == saved.round
+    and after.guides.row(saved.guide) is some(now)
+    and now.turns.next() > saved.round
+    and facts.has_driven(after, saved.guide, saved.round)
+}
+
+spec fn others_keep_their_places(before: State, after: State, saved: Drive) -> Bool {
   every other: GuideNumber {
-    if other != guide and before.guides.row(other) is some(was) {
-      after.guides.row(other) is some(now)
-        and now.turns.is_open(was.turns.next())
-        and (before.away.has((other, day)) or identical(was, now))
+    other == saved.guide or match (before.guides.row(other), after.guides.row(other)) {
+      (some(was), some(now)) => identical(now, Guide { ..was, turns: now.turns })
+        and now.turns.next() == was.turns.next()
+        and (facts.is_away(before, other, saved.need.day) or identical(was, now))
+      (was, now) => was is none and now is none
     }
   }
+}
+
+proof fn passes_stay_true(before: State, after: State, number: DriveNumber) {
+  require after.drives.differs_only_at(before.drives, number), before.drives.row(number) is none
+  require identical(after.away, before.away)
+  require after.drives.row(number) is some(saved)
+    and uses_next_turn(before, after, saved)
+    and others_keep_their_places(before, after, saved)
+    and facts.explains_all_ahead(before, saved.passed, saved.need, saved.round, saved.guide)
+    and facts.lists_only_those_ahead(before, saved.passed, saved.round, saved.guide)
+  claim after.drives.row(number) is some(saved)
+    and facts.explains_all_ahead(after, saved.passed, saved.need, saved.round, saved.guide)
+  claim after.drives.row(number) is some(saved)
+    and facts.lists_only_those_ahead(after, saved.passed, saved.round, saved.guide)
 }

@@ -38,10 +38,6 @@ fn standing_drive(db: State, number: DriveNumber) -> Drive {
 }
 
 fn end(edit db: State, tx: Tx, number: DriveNumber, saved: Drive, kind: EndingKind) {
-  claim if kind is :handed_on {
-    db.drives.count_by(it => it.excused, drive.duty(saved.guide, saved.need)) > 0
-  }
-
   ending = Ending { kind, stamp: Stamp { user_id: tx.user_id, at: tx.now } }
   db.drives.put(number, Drive { ..saved, ending })
   _ = db.guides.update(saved.guide, guide => guide.turns.give_back(saved.round))

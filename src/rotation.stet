@@ -1,5 +1,6 @@
 // The order of the line, and whom a drive goes to.
-import ./drive { Need, Pass, Reason, duty }
+import ./drive { Need, Pass, Reason }
+import ./facts
 import ./state { GuideNumber, State }
 import ./turns { Round }
 
@@ -9,6 +10,7 @@ pub data Place { round: Round, guide: GuideNumber }
 fn Place.order(self) -> (Round, GuideNumber) { (@round, @guide) }
 
 pub fn line(db: State) -> List<Place> {
+  claim result.strictly_sorted((a, b) => a.order() < b.order())
   claim every place: Place {
     result.has(place)
       == (db.guides.row(place.guide) is some(guide)
@@ -23,10 +25,16 @@ pub fn line(db: State) -> List<Place> {
 
 // Returns what stops a guide from getting this drive, or none if nothing does.
 pub fn obstacle(db: State, guide: GuideNumber, need: Need) -> Reason? {
+  claim if result is some(reason) {
+    facts.is_true(db, Pass { guide, reason }, need)
+  } else {
+    every reason: Reason { not facts.is_true(db, Pass { guide, reason }, need) }
+  }
+
   if need.asked_for is some(wanted) and wanted != guide { return :by_name }
   if db.away.has((guide, need.day)) { return :away }
-  if db.drives.count_by(it => it.duty, duty(guide, need)) > 0 { return :driving }
-  if db.drives.count_by(it => it.excused, duty(guide, need)) > 0 { return :excused }
+  if db.is_driving(guide, need) { return :driving }
+  if db.is_excused(guide, need) { return :excused }
   if need.language is some(language) and db.guides.get(guide)?.languages.has(language) != true {
     return :language
   }
@@ -54,6 +62,14 @@ pub fn choose(db: State, need: Need) -> Choice? {
     }
   }
 
+  claim if result is some(Choice { place, passed }) {
+    facts.explains_all_ahead(db, passed, need, place.round, place.guide)
+  }
+
+  claim if result is some(Choice { place, passed }) {
+    facts.lists_only_those_ahead(db, passed, place.round, place.guide)
+  }
+
   waiting = line(db)
   able = waiting.filter(place => obstacle(db, place.guide, need) is none)
   first = try able.min_by(place => place.order())
@@ -62,6 +78,18 @@ pub fn choose(db: State, need: Need) -> Choice? {
     guide: place.guide,
     reason: try obstacle(db, place.guide, need),
   })
+
+  prove ahead.strictly_sorted((a, b) => a.order() < b.order())
+  prove every place in ahead { obstacle(db, place.guide, need) is not none }
+  prove passed.size == ahead.size
+  prove every i, pass in passed { pass.guide == ahead[i].guide }
+  prove every pass in passed { facts.is_true(db, pass, need) }
+  prove every place in ahead { waiting.has(place) and place.order() < first.order() }
+  prove every other: GuideNumber {
+    if db.guides.row(other) is some(them) and facts.is_ahead(db, other, first.round, first.guide) {
+      ahead.has(Place { round: them.turns.next(), guide: other })
+    }
+  }
 
   Choice { place: first, passed }
 }

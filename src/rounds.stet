@@ -116,9 +116,11 @@ spec fn only_absent_guides_lose(before: State, after: State, round: Round, day: 
 }
 
 spec fn has_missed(was: Guide, now: Guide, round: Round) -> Bool {
-  now.has_left == was.has_left and was.turns.next() < round and every other: Round {
-    now.turns.is_open(other) == (was.turns.is_open(other) and other != round)
-  }
+  identical(now, Guide { ..was, turns: now.turns })
+    and was.turns.next() < round
+    and every other: Round {
+      now.turns.is_open(other) == (was.turns.is_open(other) and other != round)
+    }
 }
 
 spec fn nobody_loses(before: State, after: State) -> Bool {

@@ -2,7 +2,8 @@
 // changes, so that one slip can't alter both.
 import server/saved_state { Tx }
 import ../share/calendar
-import ./drive { Drive, Need, Pass, duty }
+import ./drive { Drive, DriveNumber, Need, Pass, duty }
+import ./facts
 import ./roles
 import ./state { Guide, GuideNumber, State }
 import ./turns { Round }
@@ -35,9 +36,21 @@ fn is_own_edit(was: Guide?, now: Guide?, user_id: Str) -> Bool {
 pub fn has_no_double_booking(before: State, after: State) -> Bool {
   after.drives.all_new_values(
     before.drives,
-    drive => (drive.ending is none, duty(drive.guide, drive.need)),
-    ((is_standing, key)) => not is_standing or after.drives.count_by(it => it.duty, key) <= 1,
+    drive => (drive.ending is none, drive.guide, drive.need),
+    ((is_standing, guide, need)) => not is_standing or has_one_drive_at_most(after, guide, need),
   )
+}
+
+fn has_one_drive_at_most(db: State, guide: GuideNumber, need: Need) -> Bool {
+  claim result == every first: DriveNumber {
+    every second: DriveNumber {
+      if facts.takes_shift(db, first, guide, need) and facts.takes_shift(db, second, guide, need) {
+        first == second
+      }
+    }
+  }
+
+  db.drives.count_by(it => it.duty, duty(guide, need)) <= 1
 }
 
 pub fn new_drives_suit_their_guides(before: State, after: State, tx: Tx) -> Bool {
@@ -54,24 +67,55 @@ pub fn new_drives_suit_their_guides(before: State, after: State, tx: Tx) -> Bool
 }
 
 pub fn passes_are_explained(before: State, after: State) -> Bool {
-  all_new_drives(before, after, drive => {
-    after.guides.all().to_list().all(((number, guide)) => {
-      is_ahead = not guide.has_left and (guide.turns.next(), number) < (drive.round, drive.guide)
-      not is_ahead
-        or drive.passed.any(pass => pass.guide == number and is_true(after, pass, drive.need))
-    })
-  })
+  all_new_drives(before, after, drive => explains_all_ahead(after, drive))
+}
+
+fn explains_all_ahead(db: State, drive: Drive) -> Bool {
+  claim result == facts.explains_all_ahead(db, drive.passed, drive.need, drive.round, drive.guide)
+
+  for row in db.guides.all() {
+    (number, guide) = (row.key(), row.value())
+    if guide.has_left or (guide.turns.next(), number) >= (drive.round, drive.guide) { continue }
+    if not drive.passed.any(pass => pass.guide == number and is_true(db, pass, drive.need)) {
+      return false
+    }
+  }
+
+  true
 }
 
 fn is_true(db: State, pass: Pass, need: Need) -> Bool {
-  guide = db.guides.get(pass.guide) else return false
+  claim result == facts.is_true(db, pass, need)
+
   match pass.reason {
-    :by_name => need.asked_for is not none
+    :by_name => need.asked_for is some(wanted) and wanted != pass.guide
     :away => db.away.has((pass.guide, need.day))
-    :driving => db.drives.count_by(it => it.duty, duty(pass.guide, need)) > 0
-    :excused => db.drives.count_by(it => it.excused, duty(pass.guide, need)) > 0
-    :language => need.language is some(wanted) and not guide.languages.has(wanted)
+    :driving => db.is_driving(pass.guide, need)
+    :excused => db.is_excused(pass.guide, need)
+    :language =>
+      need.language is some(wanted) and db.guides.get(pass.guide)?.languages.has(wanted) != true
   }
+}
+
+pub fn passes_were_ahead(before: State, after: State) -> Bool {
+  all_new_drives(before, after, drive => lists_only_those_ahead(after, drive))
+}
+
+// They have to be in the order of the line, so nobody can be there twice.
+fn lists_only_those_ahead(db: State, drive: Drive) -> Bool {
+  claim result == facts.lists_only_those_ahead(db, drive.passed, drive.round, drive.guide)
+
+  every i, pass in drive.passed {
+    place_in_line(db, pass.guide) is some(place)
+      and place < (drive.round, drive.guide)
+      and (i == 0
+        or (place_in_line(db, drive.passed[i - 1].guide) is some(ahead) and ahead < place))
+  }
+}
+
+fn place_in_line(db: State, number: GuideNumber) -> (Round, GuideNumber)? {
+  guide = try db.guides.get(number)
+  if guide.has_left { none } else { (guide.turns.next(), number) }
 }
 
 pub fn drives_use_turns(before: State, after: State) -> Bool {
@@ -85,9 +129,7 @@ pub fn places_are_kept(before: State, after: State) -> Bool {
   after.guides.all_changes(before.guides, (number, was, now) => {
     place = was?.turns.next() else return true
     guide = now else return false
-    was?.has_left == true
-      or guide.turns.is_open(place)
-      or after.drives.count_by(it => it.turn, (number, place)) > 0
+    was?.has_left == true or guide.turns.is_open(place) or after.has_driven(number, place)
   })
 }
 
@@ -98,8 +140,9 @@ pub fn lost_turns_are_explained(before: State, after: State) -> Bool {
     if old_guide.has_left and not new_guide.has_left { return true }
     for round in old_guide.turns.next()..new_guide.turns.fresh {
       if not old_guide.turns.is_open(round) or new_guide.turns.is_open(round) { continue }
-      has_driven = after.drives.count_by(it => it.turn, (number, round)) > 0
-      if not has_driven and was_there_for_half(after, number, round) { return false }
+      if not after.has_driven(number, round) and was_there_for_half(after, number, round) {
+        return false
+      }
     }
 
     true

@@ -106,6 +106,36 @@ test "nobody is passed over without a true reason on record" {
   }
 }
 
+// Returns the rule that's broken if Champa is asked for by name, and these guides are listed as
+// passed over. Asha and Bhola are ahead of her, Dinesh is behind her, and No. 0 has left.
+fn broken_by_listing(numbers: [Int]) -> Text? {
+  var before = sample_state()
+  guide = Guide { name: "Other", languages: [], turns: Turns.starting_in(1) }
+  for number in [3, 4] { before.guides.put(number, copy guide) }
+  before.guides.put(0, Guide { ..guide, has_left: true })
+  passed = numbers.map(number => Pass { guide: number, reason: :by_name })
+  need = Need { ..morning(2), asked_for: 3 }
+  broken_rule(before, "clerk", :clerk, db => force_drive(edit db, 3, 1, need, passed: copy passed))
+}
+
+test "a drive lists only those who were ahead, and each once" {
+  expect broken_by_listing([1, 2]) is none
+  wrong: List<List<Int>> = [
+    [1, 2, 4],
+    [1, 2, 3],
+    [0, 1, 2],
+    [1, 2, 9],
+    [1, 1, 2],
+    [1, 2, 1],
+    [2, 1],
+  ]
+  for numbers in wrong {
+    expect broken_by_listing(numbers) == "a drive lists only those who were ahead, and each once"
+  }
+
+  expect broken_by_listing([2]) == "nobody is passed over without a true reason on record"
+}
+
 test "a drive uses up its guide's next turn" {
   rule = "a drive uses up its guide's next turn"
   by_name = Need { ..morning(2), asked_for: 2 }

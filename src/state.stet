@@ -7,6 +7,7 @@ import server/saved_state
 import server/store
 import ../share/languages { Language }
 import ./drive { Drive, DriveIndexes, DriveNumber, Need, duty }
+import ./facts
 import ./invariants
 import ./roles { Role }
 import ./rules
@@ -100,10 +101,11 @@ pub State is saved_state.Stored {
     uses_turn = rules.drives_use_turns(before, after)
     tx.guard_rule("a drive uses up its guide's next turn", uses_turn)
 
-    tx.guard_rule(
-      "nobody is passed over without a true reason on record",
-      rules.passes_are_explained(before, after),
-    )
+    explains_passes = rules.passes_are_explained(before, after)
+    tx.guard_rule("nobody is passed over without a true reason on record", explains_passes)
+
+    lists_those_ahead = rules.passes_were_ahead(before, after)
+    tx.guard_rule("a drive lists only those who were ahead, and each once", lists_those_ahead)
 
     keeps_places = rules.places_are_kept(before, after)
     tx.guard_rule("a guide moves back only by getting a drive", keeps_places)
@@ -129,6 +131,8 @@ pub State is saved_state.Stored {
     // These are proved of every change to a valid register, and `invariants` keeps it valid.
     if not tx.skips_proof {
       proved require if invariants.is_valid(before) { uses_turn }
+      proved require if invariants.is_valid(before) { explains_passes }
+      proved require if invariants.is_valid(before) { lists_those_ahead }
       proved require if invariants.is_valid(before) { keeps_places }
       proved require if invariants.is_valid(before) { gives_back }
     }
@@ -148,7 +152,27 @@ pub State is saved_state.Stored {
   }
 }
 
+// Both the rules and the mutations use these, so each has a claim that says what it finds.
+
+pub fn State.is_driving(self, guide: GuideNumber, need: Need) -> Bool {
+  claim result == facts.is_driving(self, guide, need)
+
+  @drives.count_by(it => it.duty, duty(guide, need)) > 0
+}
+
+pub fn State.is_excused(self, guide: GuideNumber, need: Need) -> Bool {
+  claim result == facts.is_excused(self, guide, need)
+
+  @drives.count_by(it => it.excused, duty(guide, need)) > 0
+}
+
+pub fn State.has_driven(self, guide: GuideNumber, round: Round) -> Bool {
+  claim result == facts.has_driven(self, guide, round)
+
+  @drives.count_by(it => it.turn, (guide, round)) > 0
+}
+
 pub fn State.has_drive_on(self, guide: GuideNumber, day: Date) -> Bool {
-  @drives.count_by(it => it.duty, duty(guide, Need { day, shift: :morning })) > 0
-    or @drives.count_by(it => it.duty, duty(guide, Need { day, shift: :afternoon })) > 0
+  @is_driving(guide, Need { day, shift: :morning })
+    or @is_driving(guide, Need { day, shift: :afternoon })
 }
