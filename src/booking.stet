@@ -4,13 +4,15 @@ import time { Date }
 import server/backend { Now, Staff, Tx }
 import ../share/calendar
 import ./access
-import ./drive { Drive, DriveNumber, Need, Party, Stamp }
+import ./counting
+import ./drive { Drive, DriveNumber, Need, Party, Pass, Reason, Stamp }
 import ./drives { PassedGuide }
 import ./facts
 import ./guides { Badge, badge }
 import ./rotation { Choice, Place }
 import ./rounds
 import ./state { Guide, GuideNumber, State }
+import ./turns { Round }
 
 pub type Preview = goes_to(guide: Badge, passed: List<PassedGuide>) | refused(reason: Text)
 
@@ -29,6 +31,8 @@ pub fn give_out(edit db: State, tx: Tx, need: Need, party: Party) -> Badge {
   // Any drive may make someone miss its round, and not just the one that tips it over.
   claim if succeeds { rounds.close(day: need.day) called }
   claim if succeeds { gave_out(old db, db, need, (old db).drives.size() + 1) }
+  claim if succeeds { need.day >= calendar.day_at(tx.now) }
+  claim if succeeds { facts.only_drivers_and_absentees_lose(old db, db) }
 
   Choice { place, passed } = decide(db, need, calendar.day_at(tx.now))
   Place { guide, round } = place
@@ -37,7 +41,22 @@ pub fn give_out(edit db: State, tx: Tx, need: Need, party: Party) -> Badge {
   db.drives.insert(number, Drive { party, need, guide, round, passed, entered })
 
   _ = db.guides.update(guide, it => it.turns.use(round))
+  spec given = db
   rounds.close(edit db, round, need.day)
+  proof counting.goes_by_only_as_turns_go(given, db, round, need.day)
+  proof counting.goes_by_only_as_turns_go(db, given, round, need.day)
+  prove every other: GuideNumber {
+    facts.is_away_for_most(given, other, round) == facts.is_away_for_most(db, other, round)
+  } by {
+    counting.turns_dont_move_drives(given, db, other, round)
+  }
+
+  prove every other: GuideNumber {
+    facts.is_due_to_miss(given, given, other, round, need.day)
+      == facts.is_due_to_miss(old db, db, other, round, need.day)
+  }
+
+  prove takes_just_these_turns(old db, db, guide, round, need.day)
   proof passes_stay_true(old db, db, number)
   badge(db, guide)
 }
@@ -75,10 +94,16 @@ spec fn gave_out(before: State, after: State, need: Need, number: DriveNumber) -
     and after.drives.row(number) is some(saved)
     and saved.need == need
     and saved.ending is none
+    and facts.is_in_line(before, saved.guide)
+    and (every reason: Reason {
+      not facts.is_true(before, Pass { guide: saved.guide, reason }, need)
+    })
+    and not facts.is_away(before, saved.guide, need.day)
     and not facts.is_driving(before, saved.guide, need)
     and not facts.is_excused(before, saved.guide, need)
     and uses_next_turn(before, after, saved)
     and others_keep_their_places(before, after, saved)
+    and takes_just_these_turns(before, after, saved.guide, saved.round, need.day)
     and facts.explains_all_ahead(after, saved.passed, saved.need, saved.round, saved.guide)
     and facts.lists_only_those_ahead(after, saved.passed, saved.round, saved.guide)
 }
@@ -97,6 +122,26 @@ spec fn others_keep_their_places(before: State, after: State, saved: Drive) -> B
         and now.turns.next() == was.turns.next()
         and (facts.is_away(before, other, saved.need.day) or identical(was, now))
       (was, now) => was is none and now is none
+    }
+  }
+}
+
+// The driver loses their turn in `round`, and so does everyone who is due to miss it.
+spec fn takes_just_these_turns(
+  before: State,
+  after: State,
+  driver: GuideNumber,
+  round: Round,
+  day: Date,
+) -> Bool {
+  every number: GuideNumber {
+    every other: Round {
+      misses = other == round and facts.is_due_to_miss(before, after, number, round, day)
+      drives = other == round and number == driver
+      facts.is_open(after, number, other)
+          == (facts.is_open(before, number, other) and not misses and not drives)
+        and after.missed.row((other, number))
+          == if misses { some(day) } else { before.missed.row((other, number)) }
     }
   }
 }

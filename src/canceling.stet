@@ -6,7 +6,9 @@ import ../share/calendar
 import ./access
 import ./booking
 import ./drive { Drive, DriveNumber, Ending, EndingKind, Need, Stamp }
+import ./facts
 import ./guides { Badge }
+import ./invariants
 import ./rounds
 import ./state { State }
 
@@ -25,7 +27,15 @@ export mutation cancel(staff: Staff, edit db: State, edit tx: Tx, number: DriveN
 export mutation hand_on(_: Staff, edit db: State, edit tx: Tx, number: DriveNumber) -> Badge {
   saved = standing_drive(db, number)
   end(edit db, tx, number, saved, :handed_on)
-  booking.give_out(edit db, tx, Need { ..saved.need, asked_for: none }, saved.party)
+  spec ended = db
+  taker = booking.give_out(edit db, tx, Need { ..saved.need, asked_for: none }, saved.party)
+  prove facts.is_excused(ended, saved.guide, saved.need)
+  prove if invariants.is_valid(old db) {
+    identical(db.guides.row(saved.guide), ended.guides.row(saved.guide))
+  }
+
+  prove facts.only_drivers_and_absentees_lose(old db, db)
+  taker
 }
 
 fn standing_drive(db: State, number: DriveNumber) -> Drive {

@@ -1,7 +1,7 @@
 // The words that the claims use, each defined by the saved rows alone. None of this is ever run.
 import time { Date }
 import ./drive { Drive, DriveNumber, Need, Pass }
-import ./state { GuideNumber, State }
+import ./state { Guide, GuideNumber, State }
 import ./turns { Round }
 
 pub spec fn is_away(db: State, guide: GuideNumber, day: Date) -> Bool {
@@ -83,5 +83,90 @@ pub spec fn lists_only_those_ahead(
       and (i == 0
         or (db.guides.row(pass.guide) is some(them)
           and is_ahead(db, passed[i - 1].guide, them.turns.next(), pass.guide)))
+  }
+}
+
+// ## Rounds
+
+pub spec fn numbers(db: State) -> [GuideNumber] { db.guides.entries().map(row => row.0) }
+
+pub spec fn is_open(db: State, number: GuideNumber, round: Round) -> Bool {
+  db.guides.row(number) is some(guide) and guide.turns.is_open(round)
+}
+
+pub spec fn is_in_line(db: State, number: GuideNumber) -> Bool {
+  db.guides.row(number) is some(guide) and not guide.has_left
+}
+
+pub spec fn is_there(db: State, number: GuideNumber, day: Date) -> Bool {
+  is_in_line(db, number) and not is_away(db, number, day)
+}
+
+// More than half of the guides who are there on `day` no longer have their turn in `round`.
+pub spec fn has_gone_by_on(db: State, round: Round, day: Date) -> Bool {
+  opaque
+  there = numbers(db).count(number => is_there(db, number, day))
+  numbers(db).count(number => is_there(db, number, day) and not is_open(db, number, round)) * 2
+    > there
+}
+
+// More than half of the round's drives are on days when `guide` is away. A round has at most one
+// drive for each guide, so this counts the drivers.
+pub spec fn is_away_for_most(db: State, guide: GuideNumber, round: Round) -> Bool {
+  opaque
+  drivers = numbers(db).count(driver => has_driven(db, driver, round))
+  numbers(db).count(driver => drives_without(db, driver, round, guide)) * 2 > drivers
+}
+
+// The drive that `driver` has in `round` is on a day when `guide` is away.
+pub spec fn drives_without(
+  db: State,
+  driver: GuideNumber,
+  round: Round,
+  guide: GuideNumber,
+) -> Bool {
+  any number: DriveNumber {
+    db.drives.row(number) is some(saved)
+      and saved.ending is none
+      and saved.guide == driver
+      and saved.round == round
+      and is_away(db, guide, saved.need.day)
+  }
+}
+
+// The four conditions in NOTES.md, under "Missing a round", for a drive in `round` on `day`. The
+// round is counted in `after`, which has that drive.
+pub spec fn is_due_to_miss(
+  before: State,
+  after: State,
+  number: GuideNumber,
+  round: Round,
+  day: Date,
+) -> Bool {
+  has_gone_by_on(after, round, day)
+    and is_away(after, number, day)
+    and is_away_for_most(after, number, round)
+    and before.guides.row(number) is some(guide)
+    and guide.turns.is_open(round)
+    and guide.turns.next() < round
+}
+
+// The register has the same guides, and nothing about them has changed but their turns.
+pub spec fn only_turns_differ(before: State, after: State) -> Bool {
+  every number: GuideNumber {
+    match (before.guides.row(number), after.guides.row(number)) {
+      (some(was), some(now)) => identical(now, Guide { ..was, turns: now.turns })
+      (was, now) => was is none and now is none
+    }
+  }
+}
+
+pub spec fn only_drivers_and_absentees_lose(before: State, after: State) -> Bool {
+  every number: GuideNumber {
+    every round: Round {
+      if is_open(before, number, round) and not is_open(after, number, round) {
+        has_driven(after, number, round) or is_away_for_most(after, number, round)
+      }
+    }
   }
 }

@@ -1,18 +1,12 @@
 // What happens as the rounds go by: who misses one by being away, and where a newcomer starts.
 import time { Date }
+import ./facts
 import ./state { Guide, GuideNumber, State }
 import ./turns { Round, Turns }
 
 // It takes a majority, since a few guides may be far ahead by name, or far behind for a language.
 fn has_gone_by(round: Round, everyone: [Turns]) -> Bool {
   everyone.count(their => not their.is_open(round)) * 2 > everyone.size
-}
-
-fn turns_of_those_present(db: State, day: Date) -> List<Turns> {
-  present = db.guides.all()
-    .to_list()
-    .filter(((number, guide)) => not guide.has_left and not db.away.has((number, day)))
-  present.map(row => row.1.turns)
 }
 
 // Returns the round after the latest one that has gone by, which is where a newcomer starts.
@@ -26,17 +20,46 @@ pub fn current(db: State) -> Round {
 }
 
 fn is_over(db: State, round: Round, day: Date) -> Bool {
-  has_gone_by(round, turns_of_those_present(db, day))
+  claim result == facts.has_gone_by_on(db, round, day)
+
+  rows = db.guides.all().to_list()
+  there = rows.count(row => not row.1.has_left and not db.away.has((row.0, day)))
+  done = rows.count(
+    row => not row.1.has_left and not db.away.has((row.0, day)) and not row.1.turns.is_open(round)
+  )
+  prove there == facts.numbers(db).count(number => facts.is_there(db, number, day))
+  prove done == facts.numbers(db)
+    .count(number => facts.is_there(db, number, day) and not facts.is_open(db, number, round))
+  done * 2 > there
 }
 
 // The day of each of a round's drives, apart from those that were canceled or handed on.
 fn drive_days(db: State, round: Round) -> List<Date> {
-  db.guides.all()
-    .keys()
-    .filter_map(number => db.drives.find(it => it.turn, (number, round))?.1.need.day)
+  claim result.size == facts.numbers(db).count(driver => facts.has_driven(db, driver, round))
+  claim every guide: GuideNumber {
+    result.count(day => facts.is_away(db, guide, day))
+      == facts.numbers(db).count(driver => facts.drives_without(db, driver, round, guide))
+  }
+
+  numbers = db.guides.all().keys()
+  prove identical(numbers, facts.numbers(db))
+  var days = List<Date>()
+  for done, number in numbers {
+    invariant days.size == numbers[..done].count(driver => facts.has_driven(db, driver, round))
+    invariant every guide: GuideNumber {
+      days.count(day => facts.is_away(db, guide, day))
+        == numbers[..done].count(driver => facts.drives_without(db, driver, round, guide))
+    }
+
+    if db.day_of_turn(number, round) is some(day) { days.push(day) }
+  }
+
+  days
 }
 
 fn is_away_for_most(db: State, number: GuideNumber, days: [Date]) -> Bool {
+  claim result == (days.count(day => facts.is_away(db, number, day)) * 2 > days.size)
+
   days.count(day => db.away.has((number, day))) * 2 > days.size
 }
 
@@ -46,13 +69,7 @@ fn is_away_for_most(db: State, number: GuideNumber, days: [Date]) -> Bool {
 // behind it.
 pub fn close(edit db: State, round: Round, day: Date) {
   claim only_absent_guides_lose(old db, db, round, day)
-  claim every number: GuideNumber {
-    if is_due_to_miss(old db, number, round, day) {
-      is_marked_missed(db, number, round)
-    } else {
-      identical(db.guides.row(number), (old db).guides.row(number))
-    }
-  }
+  claim are_marked_missed(old db, db, round, day)
 
   if not is_over(db, round, day) { return }
   days = drive_days(db, round)
@@ -60,12 +77,18 @@ pub fn close(edit db: State, round: Round, day: Date) {
   for done, number in numbers {
     invariant only_absent_guides_lose(old db, db, round, day)
     invariant every other: GuideNumber {
-      if numbers[..done].has(other) and is_due_to_miss(old db, other, round, day) {
-        is_marked_missed(db, other, round)
+      if numbers[..done].has(other) and facts.is_due_to_miss(old db, old db, other, round, day) {
+        is_marked_missed(db, other, round, day)
       } else {
-        identical(db.guides.row(other), (old db).guides.row(other))
+        is_left_alone(old db, db, other, round)
       }
     }
+
+    invariant every key: (Round, GuideNumber) {
+      key.0 == round or db.missed.row(key) == (old db).missed.row(key)
+    }
+
+    prove is_away_for_most(db, number, days) == facts.is_away_for_most(old db, number, round)
 
     var guide = db.guides.get(number) else continue
     has_spare_turn = guide.turns.next() < round and guide.turns.is_open(round)
@@ -91,18 +114,26 @@ pub fn reopen(edit db: State, round: Round) {
   }
 }
 
-// The four conditions in NOTES.md, under "Missing a round".
-spec fn is_due_to_miss(db: State, number: GuideNumber, round: Round, day: Date) -> Bool {
-  is_over(db, round, day)
-    and db.away.has((number, day))
-    and is_away_for_most(db, number, drive_days(db, round))
-    and db.guides.row(number) is some(guide)
-    and guide.turns.is_open(round)
-    and guide.turns.next() < round
+spec fn are_marked_missed(before: State, after: State, round: Round, day: Date) -> Bool {
+  (every number: GuideNumber {
+    if facts.is_due_to_miss(before, before, number, round, day) {
+      is_marked_missed(after, number, round, day)
+    } else {
+      is_left_alone(before, after, number, round)
+    }
+  })
+    and (every key: (Round, GuideNumber) {
+      key.0 == round or after.missed.row(key) == before.missed.row(key)
+    })
 }
 
-spec fn is_marked_missed(db: State, number: GuideNumber, round: Round) -> Bool {
-  db.guides.row(number)?.turns.is_open(round) == false and db.missed.has((round, number))
+spec fn is_marked_missed(db: State, number: GuideNumber, round: Round, day: Date) -> Bool {
+  db.guides.row(number)?.turns.is_open(round) == false and db.missed.row((round, number)) == day
+}
+
+spec fn is_left_alone(before: State, after: State, number: GuideNumber, round: Round) -> Bool {
+  identical(after.guides.row(number), before.guides.row(number))
+    and after.missed.row((round, number)) == before.missed.row((round, number))
 }
 
 spec fn only_absent_guides_lose(before: State, after: State, round: Round, day: Date) -> Bool {

@@ -6,7 +6,7 @@ import ./drive { Drive, DriveNumber, Need, Pass, duty }
 import ./facts
 import ./roles
 import ./state { Guide, GuideNumber, State }
-import ./turns { Round }
+import ./turns { Round, Turns }
 
 pub fn is_within_rights(before: State, after: State, tx: Tx) -> Bool {
   if roles.is_officer(tx.role) { return true }
@@ -138,21 +138,27 @@ pub fn lost_turns_are_explained(before: State, after: State) -> Bool {
   after.guides.all_changes(before.guides, (number, was, now) => {
     (some(old_guide), some(new_guide)) = (was, now) else return true
     if old_guide.has_left and not new_guide.has_left { return true }
-    for round in old_guide.turns.next()..new_guide.turns.fresh {
-      if not old_guide.turns.is_open(round) or new_guide.turns.is_open(round) { continue }
-      if not after.has_driven(number, round) and was_there_for_half(after, number, round) {
-        return false
-      }
-    }
-
-    true
+    all_open_only_in(old_guide.turns, new_guide.turns, round => {
+      after.has_driven(number, round) or not was_there_for_half(after, number, round)
+    })
   })
 }
 
 fn was_there_for_half(db: State, guide: GuideNumber, round: Round) -> Bool {
-  turns = db.guides.all().keys().filter_map(other => db.drives.find(it => it.turn, (other, round)))
-  away = turns.count(((_, drive)) => db.away.has((guide, drive.need.day)))
-  turns.size - away >= away
+  claim result == not facts.is_away_for_most(db, guide, round)
+
+  var there = 0, away = 0
+  numbers = db.guides.all().keys()
+  prove identical(numbers, facts.numbers(db))
+  for done, driver in numbers {
+    invariant there + away == numbers[..done].count(it => facts.has_driven(db, it, round))
+    invariant away == numbers[..done].count(it => facts.drives_without(db, it, round, guide))
+
+    day = db.day_of_turn(driver, round) else continue
+    if db.away.has((guide, day)) { away += 1 } else { there += 1 }
+  }
+
+  there >= away
 }
 
 pub fn endings_give_turns_back(before: State, after: State) -> Bool {
@@ -183,4 +189,11 @@ fn all_new_drives(before: State, after: State, rule: fn(Drive) -> Bool) -> Bool 
     (none, some(drive)) => rule(drive)
     else => true
   })
+}
+
+// Tests each round that's open in `these` turns, and not in `those`.
+fn all_open_only_in(these: Turns, those: Turns, rule: fn(Round) -> Bool) -> Bool {
+  every round in these.next()..those.fresh {
+    not these.is_open(round) or those.is_open(round) or rule(round)
+  }
 }

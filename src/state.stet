@@ -110,9 +110,10 @@ pub State is saved_state.Stored {
     keeps_places = rules.places_are_kept(before, after)
     tx.guard_rule("a guide moves back only by getting a drive", keeps_places)
 
+    misses_when_away = rules.lost_turns_are_explained(before, after)
     tx.guard_rule(
       "nobody misses a round while they're there for half of its drives",
-      rules.lost_turns_are_explained(before, after),
+      misses_when_away,
     )
 
     kept_record =
@@ -134,6 +135,7 @@ pub State is saved_state.Stored {
       proved require if invariants.is_valid(before) { explains_passes }
       proved require if invariants.is_valid(before) { lists_those_ahead }
       proved require if invariants.is_valid(before) { keeps_places }
+      proved require if invariants.is_valid(before) { misses_when_away }
       proved require if invariants.is_valid(before) { gives_back }
     }
   }
@@ -175,4 +177,19 @@ pub fn State.has_driven(self, guide: GuideNumber, round: Round) -> Bool {
 pub fn State.has_drive_on(self, guide: GuideNumber, day: Date) -> Bool {
   @is_driving(guide, Need { day, shift: :morning })
     or @is_driving(guide, Need { day, shift: :afternoon })
+}
+
+// The day of the drive that's using this turn, if there is one.
+pub fn State.day_of_turn(self, guide: GuideNumber, round: Round) -> Date? {
+  claim (result is not none) == facts.has_driven(self, guide, round)
+  claim every number: DriveNumber {
+    if @drives.row(number) is some(saved)
+        and saved.ending is none
+        and saved.guide == guide
+        and saved.round == round {
+      result == saved.need.day
+    }
+  }
+
+  @drives.find(it => it.turn, (guide, round))?.1.need.day
 }

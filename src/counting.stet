@@ -1,0 +1,52 @@
+// Lemmas that say when a change leaves the count of a round alone.
+import time { Date }
+import ./facts { is_open, is_there, numbers }
+import ./state { GuideNumber, State }
+import ./turns { Round }
+
+pub proof fn same_numbers(before: State, after: State) {
+  require every number: GuideNumber {
+    (before.guides.row(number) is none) == (after.guides.row(number) is none)
+  }
+
+  claim identical(numbers(before), numbers(after))
+
+  prove every number: GuideNumber {
+    numbers(before).has(number) == (before.guides.row(number) is not none)
+  }
+
+  prove every number: GuideNumber {
+    numbers(after).has(number) == (after.guides.row(number) is not none)
+  }
+
+  same_members_sorted(numbers(before), numbers(after), (a, b) => a < b)
+}
+
+// A round can't go by unless someone who is there loses their turn in it.
+pub proof fn goes_by_only_as_turns_go(before: State, after: State, round: Round, day: Date) {
+  require facts.only_turns_differ(before, after), identical(before.away, after.away)
+  require every number: GuideNumber {
+    if is_there(before, number, day) and is_open(before, number, round) {
+      is_open(after, number, round)
+    }
+  }
+
+  claim if facts.has_gone_by_on(after, round, day) { facts.has_gone_by_on(before, round, day) }
+
+  same_numbers(before, after)
+  prove numbers(before).count(number => is_there(before, number, day))
+    == numbers(before).count(number => is_there(after, number, day))
+  prove numbers(before)
+      .count(number => is_there(before, number, day) and not is_open(before, number, round))
+    >= numbers(before)
+      .count(number => is_there(after, number, day) and not is_open(after, number, round))
+}
+
+pub proof fn turns_dont_move_drives(before: State, after: State, guide: GuideNumber, round: Round) {
+  require facts.only_turns_differ(before, after),
+    identical(before.away, after.away),
+    identical(before.drives, after.drives)
+  claim facts.is_away_for_most(before, guide, round) == facts.is_away_for_most(after, guide, round)
+
+  same_numbers(before, after)
+}
