@@ -29,14 +29,16 @@ spec fn is_in_shift(saved: Drive, guide: GuideNumber, need: Need) -> Bool {
   saved.guide == guide and saved.need.day == need.day and saved.need.shift == need.shift
 }
 
-// A drive that hasn't been canceled or handed on is using this turn.
 pub spec fn has_driven(db: State, guide: GuideNumber, round: Round) -> Bool {
-  any number: DriveNumber {
-    db.drives.row(number) is some(saved)
-      and saved.ending is none
-      and saved.guide == guide
-      and saved.round == round
-  }
+  any number: DriveNumber { takes_turn(db, number, guide, round) }
+}
+
+// This drive is using the turn, and hasn't been canceled or handed on.
+pub spec fn takes_turn(db: State, number: DriveNumber, guide: GuideNumber, round: Round) -> Bool {
+  db.drives.row(number) is some(saved)
+    and saved.ending is none
+    and saved.guide == guide
+    and saved.round == round
 }
 
 pub spec fn is_true(db: State, pass: Pass, need: Need) -> Bool {
@@ -166,6 +168,29 @@ pub spec fn only_drivers_and_absentees_lose(before: State, after: State) -> Bool
     every round: Round {
       if is_open(before, number, round) and not is_open(after, number, round) {
         has_driven(after, number, round) or is_away_for_most(after, number, round)
+      }
+    }
+  }
+}
+
+pub spec fn cancels_drive(before: State, after: State, round: Round) -> Bool {
+  any number: DriveNumber {
+    before.drives.row(number) is some(saved)
+      and saved.ending is none
+      and saved.round == round
+      and before.guides.row(saved.guide) is not none
+      and after.drives.row(number)?.ending?.kind == :canceled
+  }
+}
+
+// A drive that's given out takes its round from everyone who meets the four conditions.
+pub spec fn all_who_are_due_miss(before: State, after: State) -> Bool {
+  every number: DriveNumber {
+    if before.drives.row(number) is none and after.drives.row(number) is some(saved) {
+      every guide: GuideNumber {
+        if is_due_to_miss(before, after, guide, saved.round, saved.need.day) {
+          after.missed.row((saved.round, guide)) == saved.need.day
+        }
       }
     }
   }

@@ -1,14 +1,31 @@
 // What's true of the saved rows at every moment. A release tests this on the rows that it starts
 // with, and the proofs of the rules in rules.stet rest on it.
-import ./drive { DriveNumber }
-import ./state { State }
+import ./drive { Drive, DriveNumber }
+import ./facts
+import ./state { GuideNumber, State }
+import ./turns { Round }
 
 pub spec fn is_valid(db: State) -> Bool {
-  every number: DriveNumber {
-    if db.drives.row(number) is some(drive) and drive.ending is none {
-      not db.away.has((drive.guide, drive.need.day))
-    }
-  }
+  (every number: DriveNumber { drive_is_valid(db, number) })
+    and (every key: (Round, GuideNumber) {
+      db.missed.row(key) is none or is_used(db, key.1, key.0)
+    })
+}
+
+// A drive's guide isn't away that day, and its turn isn't open, missed or used by another drive.
+spec fn drive_is_valid(db: State, number: DriveNumber) -> Bool {
+  drive = db.drives.row(number) else return true
+  drive.ending is not none
+    or (not facts.is_away(db, drive.guide, drive.need.day)
+      and is_used(db, drive.guide, drive.round)
+      and db.missed.row((drive.round, drive.guide)) is none
+      and every other: DriveNumber {
+        if facts.takes_turn(db, other, drive.guide, drive.round) { other == number }
+      })
+}
+
+spec fn is_used(db: State, guide: GuideNumber, round: Round) -> Bool {
+  db.guides.row(guide)?.turns.is_open(round) == false
 }
 
 pub proof fn a_new_register_is_valid() { claim is_valid(State {}) }
@@ -22,4 +39,36 @@ pub fn drivers_are_not_away(before: State, after: State) -> Bool {
       before.away,
       (key, _, now) => now is none or not after.has_drive_on(key.0, key.1),
     )
+}
+
+// This reads every row, so it's only for a start.
+pub fn all_rows_are_valid(db: State) -> Bool {
+  claim result == is_valid(db)
+
+  for row in db.drives.all() {
+    Drive { guide, round, need, ending, .. } = row.value()
+    if ending is not none { continue }
+    if db.away.has((guide, need.day)) or db.missed.has((round, guide)) { return false }
+    if db.guides.get(guide)?.turns.is_open(round) != false { return false }
+    if not has_one_drive_at_most(db, guide, round) { return false }
+  }
+
+  for row in db.missed.all() {
+    (round, guide) = row.key()
+    if db.guides.get(guide)?.turns.is_open(round) != false { return false }
+  }
+
+  true
+}
+
+fn has_one_drive_at_most(db: State, guide: GuideNumber, round: Round) -> Bool {
+  claim result == every first: DriveNumber {
+    every second: DriveNumber {
+      if facts.takes_turn(db, first, guide, round) and facts.takes_turn(db, second, guide, round) {
+        first == second
+      }
+    }
+  }
+
+  db.drives.count_by(it => it.turn, (guide, round)) <= 1
 }

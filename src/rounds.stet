@@ -19,7 +19,7 @@ pub fn current(db: State) -> Round {
   round
 }
 
-fn is_over(db: State, round: Round, day: Date) -> Bool {
+pub fn is_over(db: State, round: Round, day: Date) -> Bool {
   claim result == facts.has_gone_by_on(db, round, day)
 
   rows = db.guides.all().to_list()
@@ -51,7 +51,7 @@ fn drive_days(db: State, round: Round) -> List<Date> {
         == numbers[..done].count(driver => facts.drives_without(db, driver, round, guide))
     }
 
-    if db.day_of_turn(number, round) is some(day) { days.push(day) }
+    if db.drive_in_turn(number, round) is some((_, saved)) { days.push(saved.need.day) }
   }
 
   days
@@ -102,12 +102,27 @@ pub fn close(edit db: State, round: Round, day: Date) {
 
 // Gives back the turns that were missed in a round, if cancellations mean that it isn't over.
 pub fn reopen(edit db: State, round: Round) {
-  claim nobody_loses(old db, db)
+  claim are_given_back(old db, db, round)
 
   missed = db.missed.all().under(round).to_list()
+  prove every row in missed { row.0.0 == round and db.missed.row(row.0) == row.1 }
+  prove every number: GuideNumber {
+    if db.missed.row((round, number)) is some(day) { missed.has(((round, number), day)) }
+  }
+
   reopened = missed.filter(((_, day)) => not is_over(db, round, day))
-  for (key, _) in reopened {
-    invariant nobody_loses(old db, db)
+  prove every number: GuideNumber {
+    is_due_back(db, number, round) == reopened.any(row => row.0.1 == number)
+  }
+
+  for done, (key, _) in reopened {
+    invariant facts.only_turns_differ(old db, db)
+    invariant every number: GuideNumber {
+      every other: Round {
+        is_back = other == round and reopened[..done].any(row => row.0.1 == number)
+        turn_is_back_if(is_back, old db, db, number, other)
+      }
+    }
 
     db.missed.remove(key)
     _ = db.guides.update(key.1, guide => guide.turns.give_back(round))
@@ -154,13 +169,36 @@ spec fn has_missed(was: Guide, now: Guide, round: Round) -> Bool {
     }
 }
 
-spec fn nobody_loses(before: State, after: State) -> Bool {
-  every number: GuideNumber {
-    match (before.guides.row(number), after.guides.row(number)) {
-      (some(was), some(now)) => now.has_left == was.has_left and every round: Round {
-        if was.turns.is_open(round) { now.turns.is_open(round) }
-      }
-      (was, now) => was is none and now is none
+pub spec fn are_given_back(before: State, after: State, round: Round) -> Bool {
+  facts.only_turns_differ(before, after) and every number: GuideNumber {
+    every other: Round {
+      turn_is_back_if(
+        other == round and is_due_back(before, number, round),
+        before,
+        after,
+        number,
+        other,
+      )
     }
+  }
+}
+
+spec fn is_due_back(db: State, number: GuideNumber, round: Round) -> Bool {
+  db.missed.row((round, number)) is some(day) and not facts.has_gone_by_on(db, round, day)
+}
+
+spec fn turn_is_back_if(
+  is_back: Bool,
+  before: State,
+  after: State,
+  number: GuideNumber,
+  round: Round,
+) -> Bool {
+  if is_back {
+    after.missed.row((round, number)) is none
+      and facts.is_open(after, number, round) == (before.guides.row(number) is not none)
+  } else {
+    after.missed.row((round, number)) == before.missed.row((round, number))
+      and facts.is_open(after, number, round) == facts.is_open(before, number, round)
   }
 }

@@ -1,12 +1,14 @@
 // The rules that State holds every change to. They're written apart from the code that makes the
-// changes, so that one slip can't alter both.
+// changes, so that one slip can't alter both, and share only helpers whose answers are proved.
+import time { Date }
 import server/saved_state { Tx }
 import ../share/calendar
 import ./drive { Drive, DriveNumber, Need, Pass, duty }
 import ./facts
 import ./roles
+import ./rounds
 import ./state { Guide, GuideNumber, State }
-import ./turns { Round, Turns }
+import ./turns { Round }
 
 pub fn is_within_rights(before: State, after: State, tx: Tx) -> Bool {
   if roles.is_officer(tx.role) { return true }
@@ -138,7 +140,7 @@ pub fn lost_turns_are_explained(before: State, after: State) -> Bool {
   after.guides.all_changes(before.guides, (number, was, now) => {
     (some(old_guide), some(new_guide)) = (was, now) else return true
     if old_guide.has_left and not new_guide.has_left { return true }
-    all_open_only_in(old_guide.turns, new_guide.turns, round => {
+    old_guide.turns.all_open_but_not_in(new_guide.turns, round => {
       after.has_driven(number, round) or not was_there_for_half(after, number, round)
     })
   })
@@ -154,11 +156,89 @@ fn was_there_for_half(db: State, guide: GuideNumber, round: Round) -> Bool {
     invariant there + away == numbers[..done].count(it => facts.has_driven(db, it, round))
     invariant away == numbers[..done].count(it => facts.drives_without(db, it, round, guide))
 
-    day = db.day_of_turn(driver, round) else continue
+    day = db.drive_in_turn(driver, round)?.1.need.day else continue
     if db.away.has((guide, day)) { away += 1 } else { there += 1 }
   }
 
   there >= away
+}
+
+// The exception is a guide who is put back on the line.
+pub fn lost_turns_are_on_record(before: State, after: State) -> Bool {
+  after.guides.all_changes(before.guides, (number, was, now) => {
+    (some(old_guide), some(new_guide)) = (was, now) else return true
+    if old_guide.has_left and not new_guide.has_left { return true }
+    old_guide.turns.all_open_but_not_in(new_guide.turns, round => {
+      after.has_driven(number, round) or after.missed.has((round, number))
+    })
+  })
+}
+
+pub fn gained_turns_are_explained(before: State, after: State) -> Bool {
+  after.guides.all_changes(before.guides, (number, was, now) => {
+    (some(old_guide), some(new_guide)) = (was, now) else return true
+    new_guide.turns.all_open_but_not_in(old_guide.turns, round => {
+      (before.has_driven(number, round) or before.missed.has((round, number)))
+        and not after.has_driven(number, round)
+        and not after.missed.has((round, number))
+    })
+  })
+}
+
+// A round is recorded as missed just as its turn is lost, on the four conditions in NOTES.md.
+pub fn new_misses_are_due(before: State, after: State) -> Bool {
+  after.missed.all_changes(before.missed, (key, was, now) => {
+    (round, number) = key
+    day = now else return true
+    (some(old_guide), some(new_guide)) =
+      (before.guides.get(number), after.guides.get(number)) else return false
+    was is none
+      and gives_out_drive(before, after, round, day)
+      and rounds.is_over(after, round, day)
+      and after.away.has((number, day))
+      and old_guide.turns.is_open(round)
+      and old_guide.turns.next() < round
+      and not new_guide.turns.is_open(round)
+      and not after.has_driven(number, round)
+  })
+}
+
+fn gives_out_drive(before: State, after: State, round: Round, day: Date) -> Bool {
+  any number in before.drives.size() + 1..=after.drives.size() {
+    after.drives.get(number) is some(drive) and drive.round == round and drive.need.day == day
+  }
+}
+
+// A missed round is only struck out as its turn comes back, by a cancellation that leaves it not
+// gone by.
+pub fn removed_misses_are_due(before: State, after: State) -> Bool {
+  after.missed.all_changes(before.missed, (key, was, now) => {
+    (round, number) = key
+    (some(day), none) = (was, now) else return true
+    after.guides.get(number)?.turns.is_open(round) == true
+      and cancels_drive(before, after, round)
+      and not rounds.is_over(after, round, day)
+  })
+}
+
+fn cancels_drive(before: State, after: State, round: Round) -> Bool {
+  claim result == facts.cancels_drive(before, after, round)
+
+  guides = before.guides.all().keys()
+  for done, guide in guides {
+    invariant every number: DriveNumber {
+      if before.drives.row(number) is some(saved)
+          and facts.takes_turn(before, number, saved.guide, round)
+          and guides[..done].has(saved.guide) {
+        after.drives.row(number)?.ending?.kind != :canceled
+      }
+    }
+
+    (number, _) = before.drive_in_turn(guide, round) else continue
+    if after.drives.get(number)?.ending?.kind == :canceled { return true }
+  }
+
+  false
 }
 
 pub fn endings_give_turns_back(before: State, after: State) -> Bool {
@@ -189,11 +269,4 @@ fn all_new_drives(before: State, after: State, rule: fn(Drive) -> Bool) -> Bool 
     (none, some(drive)) => rule(drive)
     else => true
   })
-}
-
-// Tests each round that's open in `these` turns, and not in `those`.
-fn all_open_only_in(these: Turns, those: Turns, rule: fn(Round) -> Bool) -> Bool {
-  every round in these.next()..those.fresh {
-    not these.is_open(round) or those.is_open(round) or rule(round)
-  }
 }

@@ -1,9 +1,11 @@
 // These tests break each rule on purpose. The mutations never do, so nothing else would notice if a
 // rule were weakened or removed.
 import ./access
-import ./drive { Ending, Reason, Stamp }
+import ./drive { Ending, EndingKind, Reason, Stamp }
+import ./invariants
 import ./gate { march, morning }
 import ./roles { Role }
+import ./rotation
 import ./turns { Turns }
 
 // Asha is No. 1, and Bhola is No. 2. Only he speaks English, and she is away on the 9th.
@@ -153,17 +155,46 @@ test "a guide moves back only by getting a drive" {
   expect broken_by_clerk(db => db.guides.remove(1)) == rule
 }
 
-// Returns the rule that's broken by taking Asha's turn in round 2, when its drives are on these
-// days.
-fn broken_by_missing(standing: [Int], canceled: [Int] = []) -> Text? {
-  var before = sample_state()
+// Champa and the guides after her each drive in round 2, on these days.
+fn after_drives_on(standing: [Int], canceled: [Int] = []) -> State {
+  var db = sample_state()
   for i, day in canceled + standing {
-    before.guides.put(i + 3, Guide { name: "Other", languages: [], turns: Turns.starting_in(2) })
-    force_drive(edit before, i + 3, 2, morning(day))
-    if i < canceled.size { force_cancel(edit before, number: i + 1) }
+    db.guides.put(i + 3, Guide { name: "Other", languages: [], turns: Turns.starting_in(2) })
+    force_drive(edit db, i + 3, 2, morning(day))
+    if i < canceled.size { force_cancel(edit db, number: i + 1) }
   }
 
-  broken_rule(before, "clerk", :clerk, db => edit_guide(edit db, 1, it => it.turns.use(2)))
+  db
+}
+
+fn force_miss(edit db: State, round: Int = 2, day: Int = 9) {
+  edit_guide(edit db, 1, it => it.turns.use(round))
+  db.missed.put((round, 1), march(day))
+}
+
+// Returns the rule that's broken by taking Asha's turn in round 2, when its drives are on these
+// days. The last is given out in the same change, by name.
+fn broken_by_missing(standing: [Int], canceled: [Int] = []) -> Text? {
+  var before = after_drives_on(standing[..max(0, standing.size - 1)], canceled: canceled)
+  number = before.guides.size() + 1
+  before.guides.put(number, Guide { name: "Last", languages: [], turns: Turns.starting_in(2) })
+
+  // These make a majority, so that the round goes by.
+  for other in number + 1..=number + 4 {
+    before.guides.put(other, Guide { name: "New", languages: [], turns: Turns.starting_in(3) })
+  }
+
+  broken_rule(before, "clerk", :clerk, db => {
+    if standing.last() is some(day) { force_by_name(edit db, number, day) }
+    force_miss(edit db)
+  })
+}
+
+// Gives a guide their next turn, with everyone ahead of them rightly listed.
+fn force_by_name(edit db: State, guide: Int, day: Int) {
+  need = Need { ..morning(day), asked_for: guide }
+  choice = rotation.choose(db, need) else panic("they can't take it")
+  force_drive(edit db, guide, choice.place.round, need, passed: choice.passed)
 }
 
 test "nobody misses a round while they're there for half of its drives" {
@@ -181,6 +212,114 @@ test "nobody misses a round while they're there for half of its drives" {
     == broken_rule(before, "clerk", :clerk, db => edit_guide(edit db, 1, it => it.turns.use(2)))
 }
 
+// Nos. 3 and 4 have driven in round 2 while Asha was away, and No. 5's drive will tip it over.
+fn before_the_round_goes_by() -> State {
+  var db = after_drives_on([9, 9])
+  for number in [5, 6] {
+    db.guides.put(number, Guide { name: "Other", languages: [], turns: Turns.starting_in(2) })
+  }
+
+  db
+}
+
+fn broken_as_the_round_goes_by(make_edit: fn(edit State), day: Int = 9) -> Text? {
+  broken_rule(before_the_round_goes_by(), "clerk", :clerk, db => {
+    force_by_name(edit db, 5, day)
+    make_edit(edit db)
+  })
+}
+
+test "the record of missed rounds has just the turns that were lost" {
+  expect broken_as_the_round_goes_by(db => force_miss(edit db)) is none
+  expect broken_as_the_round_goes_by(db => edit_guide(edit db, 1, it => it.turns.use(2)))
+    == "a turn is lost only to a drive, or to a round on record as missed"
+  expect broken_as_the_round_goes_by(db => db.missed.put((2, each(1, 3, 99)), march(9)))
+    == "a round is missed only by the rule"
+}
+
+test "a round is missed only at one of its drives, once it has gone by, by someone away that day" {
+  rule = "a round is missed only by the rule"
+  expect broken_as_the_round_goes_by(db => force_miss(edit db, day: 8), day: 8) == rule
+  expect broken_as_the_round_goes_by(db => force_miss(edit db), day: 8) == rule
+
+  var before = before_the_round_goes_by()
+  match each("no drive", "not gone by", "no earlier turn") {
+    "no drive" => force_by_name(edit before, 6, 9)
+    "not gone by" =>
+      before.guides.put(7, Guide { name: "Other", languages: [], turns: Turns.starting_in(2) })
+    else => edit_guide(edit before, 1, it => {
+      it.turns = Turns.starting_in(2)
+      it.has_left = true
+    })
+  }
+
+  expect rule == broken_rule(before, "clerk", :clerk, db => {
+    if db.drives.size() == 2 { force_by_name(edit db, 5, 9) }
+    force_miss(edit db)
+  })
+}
+
+// Asha has missed round 2, in which `drivers` of the five others have driven.
+fn after_a_miss(drivers: Int) -> State {
+  var db = before_the_round_goes_by()
+  for number in 5..drivers + 3 { force_by_name(edit db, number, 9) }
+  force_miss(edit db)
+  db
+}
+
+fn force_return(edit db: State) {
+  edit_guide(edit db, 1, it => it.turns.give_back(2))
+  db.missed.remove((2, 1))
+}
+
+test "a turn that was driven, missed or before a guide's time doesn't come open by itself" {
+  (guide, round) = each((3, 2), (1, 2), (3, 1))
+  expect "a turn comes back only when its drive ends or its miss is struck out" == broken_rule(
+    after_a_miss(3),
+    "clerk",
+    :officer,
+    db => edit_guide(edit db, guide, it => it.turns.give_back(round)),
+  )
+}
+
+test "a missed round comes back only when a cancellation tips it back" {
+  rule = "a missed round comes back only when a cancellation tips it back"
+  for (drivers, expected) in [(3, none), (4, some(Text(rule)))] {
+    expect expected == broken_rule(after_a_miss(drivers), "clerk", :clerk, db => {
+      force_cancel(edit db)
+      force_return(edit db)
+    })
+  }
+
+  expect broken_rule(after_a_miss(2), "clerk", :clerk, db => force_return(edit db)) == rule
+  expect rule == broken_rule(after_a_miss(3), "clerk", :clerk, db => {
+    force_cancel(edit db, kind: :handed_on)
+    force_return(edit db)
+  })
+
+  expect rule == broken_rule(after_a_miss(3), "clerk", :clerk, db => {
+    force_cancel(edit db)
+    db.missed.remove((2, 1))
+  })
+
+  expect broken_rule(after_a_miss(3), "clerk", :clerk, db => db.missed.put((2, 1), march(8)))
+    == "a round is missed only by the rule"
+}
+
+test "a release doesn't start on rows that disagree" {
+  var db = after_a_miss(3)
+  expect invariants.all_rows_are_valid(db)
+  match each(0..5) {
+    0 => edit_guide(edit db, 1, it => it.turns.give_back(2))
+    1 => edit_guide(edit db, 3, it => it.turns.give_back(2))
+    2 => db.missed.put((2, 3), march(9))
+    3 => force_drive(edit db, 3, 2, morning(10))
+    else => force_drive(edit db, 1, 1, morning(9))
+  }
+
+  expect not invariants.all_rows_are_valid(db)
+}
+
 test "a drive is never erased or rewritten" {
   rule = "a drive is never erased or rewritten"
   expect broken_after_a_drive(db => db.drives.remove(1)) == rule
@@ -189,9 +328,14 @@ test "a drive is never erased or rewritten" {
   }) == rule
 }
 
-fn force_cancel(edit db: State, user_id: Str = "clerk", number: Int = 1) {
+fn force_cancel(
+  edit db: State,
+  user_id: Str = "clerk",
+  number: Int = 1,
+  kind: EndingKind = :canceled,
+) {
   drive = db.drives.get(number) else panic("there's no such drive")
-  ending = Ending { kind: :canceled, stamp: Stamp { user_id, at: now() } }
+  ending = Ending { kind, stamp: Stamp { user_id, at: now() } }
   db.drives.put(number, Drive { ..drive, ending })
   edit_guide(edit db, drive.guide, it => it.turns.give_back(drive.round))
 }

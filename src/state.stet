@@ -123,6 +123,27 @@ pub State is saved_state.Stored {
     gives_back = rules.endings_give_turns_back(before, after)
     tx.guard_rule("a canceled drive gives its turn back", gives_back)
 
+    records_losses = rules.lost_turns_are_on_record(before, after)
+    tx.guard_rule(
+      "a turn is lost only to a drive, or to a round on record as missed",
+      records_losses,
+    )
+
+    explains_gains = rules.gained_turns_are_explained(before, after)
+    tx.guard_rule(
+      "a turn comes back only when its drive ends or its miss is struck out",
+      explains_gains,
+    )
+
+    misses_by_rule = rules.new_misses_are_due(before, after)
+    tx.guard_rule("a round is missed only by the rule", misses_by_rule)
+
+    returns_by_rule = rules.removed_misses_are_due(before, after)
+    tx.guard_rule(
+      "a missed round comes back only when a cancellation tips it back",
+      returns_by_rule,
+    )
+
     kept_past = tx.keeps_rule(
       "only an officer changes a past drive",
       rules.past_is_left_to_officers(before, after, tx),
@@ -137,6 +158,12 @@ pub State is saved_state.Stored {
       proved require if invariants.is_valid(before) { keeps_places }
       proved require if invariants.is_valid(before) { misses_when_away }
       proved require if invariants.is_valid(before) { gives_back }
+      proved require if invariants.is_valid(before) { records_losses }
+      proved require if invariants.is_valid(before) { explains_gains }
+      proved require if invariants.is_valid(before) { misses_by_rule }
+      proved require if invariants.is_valid(before) { returns_by_rule }
+      proved require if invariants.is_valid(before) { facts.all_who_are_due_miss(before, after) }
+      proved require if invariants.is_valid(before) { invariants.is_valid(after) }
     }
   }
 
@@ -148,6 +175,11 @@ pub State is saved_state.Stored {
     )
     proved require kept_days
 
+    // A start begins from an empty State. After that, `rules` keeps the rows valid.
+    checks.guard_rule(
+      "the saved turns agree with the drives and the missed rounds",
+      before.guides.size() > 0 or invariants.all_rows_are_valid(after),
+    )
     proved require if invariants.is_valid(before) and checks.have_passed() {
       invariants.is_valid(after)
     }
@@ -179,17 +211,12 @@ pub fn State.has_drive_on(self, guide: GuideNumber, day: Date) -> Bool {
     or @is_driving(guide, Need { day, shift: :afternoon })
 }
 
-// The day of the drive that's using this turn, if there is one.
-pub fn State.day_of_turn(self, guide: GuideNumber, round: Round) -> Date? {
-  claim (result is not none) == facts.has_driven(self, guide, round)
+pub fn State.drive_in_turn(self, guide: GuideNumber, round: Round) -> (DriveNumber, Drive)? {
   claim every number: DriveNumber {
-    if @drives.row(number) is some(saved)
-        and saved.ending is none
-        and saved.guide == guide
-        and saved.round == round {
-      result == saved.need.day
-    }
+    facts.takes_turn(self, number, guide, round) == (result?.0 == number)
   }
 
-  @drives.find(it => it.turn, (guide, round))?.1.need.day
+  claim if result is some((number, found)) { identical(@drives.row(number), some(found)) }
+
+  @drives.find(it => it.turn, (guide, round))
 }

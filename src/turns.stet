@@ -55,3 +55,8 @@ pub fn Turns.skip_to(edit self, round: Round) {
   @fresh = max(@fresh, round)
   @held.retain(other => other >= round)
 }
+
+// Tests each round that's open in these turns, and not in `other`.
+pub fn Turns.all_open_but_not_in(self, other: Turns, rule: fn(Round) -> Bool) -> Bool {
+  every round in @next()..other.fresh { not @is_open(round) or other.is_open(round) or rule(round) }
+}
