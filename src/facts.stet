@@ -112,6 +112,29 @@ pub spec fn has_gone_by_on(db: State, round: Round, day: Date) -> Bool {
     > there
 }
 
+// The same, among everyone in the line.
+pub spec fn has_gone_by(db: State, round: Round) -> Bool {
+  in_line = numbers(db).count(number => is_in_line(db, number))
+  numbers(db).count(number => is_in_line(db, number) and not is_open(db, number, round)) * 2
+    > in_line
+}
+
+// A newcomer starts after the latest round that has gone by. If the line is empty, that's after
+// every turn that has been used.
+pub spec fn is_start(db: State, round: Round) -> Bool {
+  opaque
+  round >= 1
+    and if any number: GuideNumber { is_in_line(db, number) } {
+      (round == 1 or has_gone_by(db, round - 1))
+        and every later: Round { later < round or not has_gone_by(db, later) }
+    } else {
+      (round == 1 or any number: GuideNumber { db.guides.row(number)?.turns.fresh == round })
+        and every number: GuideNumber {
+          if db.guides.row(number) is some(guide) { guide.turns.fresh <= round }
+        }
+    }
+}
+
 // More than half of the round's drives are on days when `guide` is away. A round has at most one
 // drive for each guide, so this counts the drivers.
 pub spec fn is_away_for_most(db: State, guide: GuideNumber, round: Round) -> Bool {

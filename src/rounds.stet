@@ -2,20 +2,37 @@
 import time { Date }
 import ./facts
 import ./state { Guide, GuideNumber, State }
-import ./turns { Round, Turns }
-
-// It takes a majority, since a few guides may be far ahead by name, or far behind for a language.
-fn has_gone_by(round: Round, everyone: [Turns]) -> Bool {
-  everyone.count(their => not their.is_open(round)) * 2 > everyone.size
-}
+import ./turns { Round }
 
 // Returns the round after the latest one that has gone by, which is where a newcomer starts.
 pub fn current(db: State) -> Round {
-  guides = db.guides.all().values()
-  everyone = guides.filter(guide => not guide.has_left).map(guide => guide.turns)
-  var round = guides.map(guide => guide.turns.fresh).max() else 1
-  if everyone.is_empty() { return round }
-  while round > 1 and not has_gone_by(round - 1, everyone) { round -= 1 }
+  claim facts.is_start(db, result)
+  claim every round: Round {
+    if facts.is_start(db, round) { round == result }
+  }
+
+  rows = db.guides.all().to_list()
+  var round = max(1, rows.map(row => row.1.turns.fresh).max() else 1)
+  prove every number: GuideNumber {
+    if db.guides.row(number) is some(guide) { guide.turns.fresh <= round }
+  }
+
+  in_line = rows.count(row => not row.1.has_left)
+  prove in_line == facts.numbers(db).count(number => facts.is_in_line(db, number))
+  prove (in_line > 0) == any number: GuideNumber { facts.is_in_line(db, number) }
+  if in_line == 0 { return round }
+  while round > 1 {
+    invariant round >= 1
+    invariant every later: Round { later < round or not facts.has_gone_by(db, later) }
+
+    // It takes a majority, since a few guides may be far ahead by name, or far behind for a
+    // language.
+    done = rows.count(row => not row.1.has_left and not row.1.turns.is_open(round - 1))
+    prove (done * 2 > in_line) == facts.has_gone_by(db, round - 1)
+    if done * 2 > in_line { break }
+    round -= 1
+  }
+
   round
 }
 

@@ -8,7 +8,7 @@ import ./facts
 import ./roles
 import ./rounds
 import ./state { Guide, GuideNumber, State }
-import ./turns { Round }
+import ./turns { Round, Turns }
 
 pub fn is_within_rights(before: State, after: State, tx: Tx) -> Bool {
   if roles.is_officer(tx.role) { return true }
@@ -135,7 +135,7 @@ pub fn places_are_kept(before: State, after: State) -> Bool {
   })
 }
 
-// The exception is a guide who is put back on the line, and starts in the current round.
+// A guide who is put back on the line is left to `joiners_start_in_current_round`.
 pub fn lost_turns_are_explained(before: State, after: State) -> Bool {
   after.guides.all_changes(before.guides, (number, was, now) => {
     (some(old_guide), some(new_guide)) = (was, now) else return true
@@ -163,7 +163,7 @@ fn was_there_for_half(db: State, guide: GuideNumber, round: Round) -> Bool {
   there >= away
 }
 
-// The exception is a guide who is put back on the line.
+// This has the same exception.
 pub fn lost_turns_are_on_record(before: State, after: State) -> Bool {
   after.guides.all_changes(before.guides, (number, was, now) => {
     (some(old_guide), some(new_guide)) = (was, now) else return true
@@ -171,6 +171,20 @@ pub fn lost_turns_are_on_record(before: State, after: State) -> Bool {
     old_guide.turns.all_open_but_not_in(new_guide.turns, round => {
       after.has_driven(number, round) or after.missed.has((round, number))
     })
+  })
+}
+
+// A new guide has every turn from the current round on. One who is put back keeps just those of
+// theirs.
+pub fn joiners_start_in_current_round(before: State, after: State) -> Bool {
+  after.guides.all_changes(before.guides, (number, was, now) => {
+    guide = now else return true
+    if was is some(old_guide) and (guide.has_left or not old_guide.has_left) { return true }
+    start = rounds.current(before)
+    old_turns = was?.turns else Turns { fresh: start }
+    (was is not none or before.guides.size() < number <= after.guides.size())
+      and guide.turns.next() >= start
+      and old_turns.all_open_but_not_in(guide.turns, round => round < start)
   })
 }
 

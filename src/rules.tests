@@ -306,6 +306,63 @@ test "a missed round comes back only when a cancellation tips it back" {
     == "a round is missed only by the rule"
 }
 
+// Three of the five in the line have had round 2, so it has gone by. Bhola is off the line. He
+// holds every turn but the one in round 4.
+fn with_bhola_off_the_line() -> State {
+  var db = after_a_miss(2)
+  edit_guide(edit db, 2, it => {
+    it.has_left = true
+    it.turns.use(4)
+  })
+
+  db
+}
+
+test "a newcomer gets the next number, and every turn after the latest round that has gone by" {
+  rule = "a guide joins the line in the current round"
+  cases: List<(Int, Turns, Text?)> = [
+    (7, Turns { fresh: 3 }, none),
+    (7, Turns { fresh: 2 }, rule),
+    (7, Turns { fresh: 4 }, rule),
+    (7, Turns { fresh: 3, held: [1] }, rule),
+    (7, Turns { fresh: 5, held: [3] }, rule),
+    (0, Turns { fresh: 3 }, rule),
+    (8, Turns { fresh: 3 }, rule),
+  ]
+
+  for (number, turns, expected) in cases {
+    guide = Guide { name: "Gita", languages: [], turns }
+    expect broken_rule(
+      with_bhola_off_the_line(),
+      "clerk",
+      :clerk,
+      db => db.guides.put(number, copy guide),
+    ) == expected
+  }
+}
+
+// Returns the rule that's broken by putting Bhola back with these turns.
+fn broken_by_putting_back(turns: Turns) -> Text? {
+  broken_rule(with_bhola_off_the_line(), "officer", :officer, db => edit_guide(edit db, 2, it => {
+    it.has_left = false
+    it.turns = turns
+  }))
+}
+
+test "a guide who is put back loses just the turns that have gone by, and gains none" {
+  expect broken_by_putting_back(Turns { fresh: 5, held: [3] }) is none
+  for turns in [
+    Turns { fresh: 5, held: [2, 3] },
+    Turns { fresh: 5 },
+    Turns { fresh: 6, held: [3] },
+  ] {
+    expect broken_by_putting_back(turns) == "a guide joins the line in the current round"
+  }
+
+  expect broken_by_putting_back(Turns { fresh: 3 })
+    == "a turn comes back only when its drive ends or its miss is struck out"
+}
+
 test "a release doesn't start on rows that disagree" {
   var db = after_a_miss(3)
   expect invariants.all_rows_are_valid(db)

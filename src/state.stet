@@ -144,6 +144,9 @@ pub State is saved_state.Stored {
       returns_by_rule,
     )
 
+    starts_fairly = rules.joiners_start_in_current_round(before, after)
+    tx.guard_rule("a guide joins the line in the current round", starts_fairly)
+
     kept_past = tx.keeps_rule(
       "only an officer changes a past drive",
       rules.past_is_left_to_officers(before, after, tx),
@@ -162,6 +165,7 @@ pub State is saved_state.Stored {
       proved require if invariants.is_valid(before) { explains_gains }
       proved require if invariants.is_valid(before) { misses_by_rule }
       proved require if invariants.is_valid(before) { returns_by_rule }
+      proved require if invariants.is_valid(before) { starts_fairly }
       proved require if invariants.is_valid(before) { facts.all_who_are_due_miss(before, after) }
       proved require if invariants.is_valid(before) { invariants.is_valid(after) }
     }
