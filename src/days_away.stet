@@ -5,6 +5,7 @@ import server/backend { Now, Tx, User }
 import ../share/calendar
 import ./access
 import ./account
+import ./facts
 import ./state { Absence, GuideNumber, Note, State }
 
 const max_days_ahead = 366
@@ -14,14 +15,38 @@ pub data Spell { key first: Date, last: Date, detail: Detail? }
 pub data Detail { note: Text, recorded_by: Text }
 
 export query upcoming(user: User, db: State, now: Now, number: GuideNumber) -> List<Spell> {
-  var spells = List<Spell>()
-  for row in db.away.all().under(number).from((number, calendar.day_at(now))) {
-    day = row.key().1
-    detail = access.absence(db, user, row.value()).map(absence => Detail {
-      note: absence.note,
-      recorded_by: account.name_of(db, absence.recorded_by),
-    })
+  days = days_from(db, number, calendar.day_at(now))
+  as_spells(days, days.map(day => detail_for(user, db, number, day)))
+}
 
+pub fn days_from(db: State, number: GuideNumber, first: Date) -> List<Date> {
+  claim result.strictly_sorted((a, b) => a < b)
+  claim every day: Date {
+    result.has(day) == (day >= first and facts.is_away(db, number, day))
+  }
+
+  keys = db.away.all().under(number).keys()
+  prove every key in keys { key.0 == number and db.away.row(key) is not none }
+  days = keys.map(key => key.1)
+  prove days.strictly_sorted((a, b) => a < b)
+  prove every day in days { facts.is_away(db, number, day) }
+  prove every day: Date {
+    if facts.is_away(db, number, day) { days.has(day) }
+  }
+
+  days.filter(day => day >= first)
+}
+
+fn detail_for(user: User, db: State, number: GuideNumber, day: Date) -> Detail? {
+  absence = try access.absence(db, user, try db.away.get((number, day)))
+  Detail { note: absence.note, recorded_by: account.name_of(db, absence.recorded_by) }
+}
+
+// Joins up the days that follow one another and have the same detail.
+fn as_spells(days: [Date], details: [Detail?]) -> List<Spell> {
+  var spells = List<Spell>()
+  for i, day in days {
+    detail = details[i]
     if spells.last() is some(spell) and spell.last.plus_days(1) == day and spell.detail == detail {
       spells[spells.size - 1].last = day
     } else {
@@ -52,19 +77,28 @@ export mutation add(
     fail calls.invalid("Days away can be recorded up to a year ahead.")
   }
 
-  for day in first.through(until) {
+  days = first.through(until)
+  if first_with_drive(db, number, days) is some(day) {
+    date = "{day.day} {time.month_names[day.month - 1]}"
+    fail calls.invalid("{guide.name} has a drive on {date}. A clerk has to hand it on first.")
+  }
+
+  for day in days {
     invariant every other: (GuideNumber, Date) {
       identical(db.away.row(other), (old db).away.row(other))
-        or (other.0 == number and not db.has_drive_on(number, other.1))
-    }
-
-    if db.has_drive_on(number, day) {
-      date = "{day.day} {time.month_names[day.month - 1]}"
-      fail calls.invalid("{guide.name} has a drive on {date}. A clerk has to hand it on first.")
+        or (other.0 == number
+          and not db.has_drive_on(number, other.1)
+          and db.away.row(other)?.owner == "{number}")
     }
 
     db.away.put((number, day), access.private_to(number, Absence { note, recorded_by: user.id }))
   }
+}
+
+fn first_with_drive(db: State, number: GuideNumber, days: [Date]) -> Date? {
+  claim result == days.first_where(day => facts.has_drive_on(db, number, day))
+
+  days.first_where(day => db.has_drive_on(number, day))
 }
 
 // Days that have passed stay as they are, since drives were given out by them.

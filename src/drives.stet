@@ -5,6 +5,7 @@ import ../share/calendar { Shift }
 import ./access
 import ./account
 import ./drive { Drive, DriveNumber, EndingKind, Need, Pass, Reason, Stamp }
+import ./facts
 import ./guides { Badge, badge }
 import ./rotation
 import ./state { State }
@@ -61,7 +62,7 @@ export query sheet(user: User, db: State, now: Now, chosen: Date?) -> DaySheet {
   DaySheet {
     day,
     today,
-    shifts: Shift.all.map(shift => shift_sheet(db, day, shift)),
+    shifts: [shift_sheet(db, day, :morning), shift_sheet(db, day, :afternoon)],
     may_book: access.may_book(user.role, day, today),
     may_cancel: access.may_cancel(user.role, day, today),
   }
@@ -70,10 +71,17 @@ export query sheet(user: User, db: State, now: Now, chosen: Date?) -> DaySheet {
 fn shift_sheet(db: State, day: Date, shift: Shift) -> ShiftSheet {
   rows =
     db.drives.all_with_key(it => it.day, day).to_list().filter(row => row.1.need.shift == shift)
-  any_drive = Need { day, shift }
   ShiftSheet {
     shift,
     drives: rows.map(((number, saved)) => listed(db, number, saved)),
-    free_guides: rotation.line(db).count(it => rotation.obstacle(db, it.guide, any_drive) is none),
+    free_guides: free_guides(db, day, shift),
   }
+}
+
+fn free_guides(db: State, day: Date, shift: Shift) -> Int {
+  claim result == facts.numbers(db).count(number => facts.is_free(db, number, Need { day, shift }))
+
+  db.guides.all()
+    .to_list()
+    .count(row => not row.1.has_left and rotation.obstacle(db, row.0, Need { day, shift }) is none)
 }

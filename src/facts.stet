@@ -16,6 +16,15 @@ pub spec fn takes_shift(db: State, number: DriveNumber, guide: GuideNumber, need
   db.drives.row(number) is some(saved) and saved.ending is none and is_in_shift(saved, guide, need)
 }
 
+pub spec fn has_drive_on(db: State, guide: GuideNumber, day: Date) -> Bool {
+  any number: DriveNumber {
+    db.drives.row(number) is some(saved)
+      and saved.ending is none
+      and saved.guide == guide
+      and saved.need.day == day
+  }
+}
+
 // They've handed on a drive in that shift.
 pub spec fn is_excused(db: State, guide: GuideNumber, need: Need) -> Bool {
   any number: DriveNumber {
@@ -102,6 +111,12 @@ pub spec fn is_in_line(db: State, number: GuideNumber) -> Bool {
 
 pub spec fn is_there(db: State, number: GuideNumber, day: Date) -> Bool {
   is_in_line(db, number) and not is_away(db, number, day)
+}
+
+pub spec fn is_free(db: State, number: GuideNumber, need: Need) -> Bool {
+  is_there(db, number, need.day)
+    and not is_driving(db, number, need)
+    and not is_excused(db, number, need)
 }
 
 // More than half of the guides who are there on `day` no longer have their turn in `round`.

@@ -6,6 +6,7 @@ import ./state { GuideNumber, State }
 import ./turns { Round }
 
 pub spec fn is_valid(db: State) -> Bool {
+  opaque
   (every number: DriveNumber { drive_is_valid(db, number) })
     and (every key: (Round, GuideNumber) {
       db.missed.row(key) is none or is_used(db, key.1, key.0)
@@ -71,4 +72,9 @@ fn has_one_drive_at_most(db: State, guide: GuideNumber, round: Round) -> Bool {
   }
 
   db.drives.count_by(it => it.turn, (guide, round)) <= 1
+}
+
+// A reason's owner decides who may read it.
+pub fn reasons_are_filed_rightly(before: State, after: State) -> Bool {
+  after.away.all_changes(before.away, (key, _, now) => now is none or now?.owner == "{key.0}")
 }

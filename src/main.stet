@@ -13,12 +13,15 @@ import server/http
 import server/private_rows
 import server/saved_state
 import ./access
+import ./days_away
 import ./people
+import ./privacy
 import ./routes
 import ./state { database }
 
-// Only access.absence can look up why a guide is away.
+// Only access.absence can look up why a guide is away, and only one query asks it to.
 claim never uses private_rows.read_as except [access.absence]
+claim never uses access.absence except [days_away.upcoming]
 
 fn main() {
   system.private_file_modes()  // so that this machine's other users can't read what it saves

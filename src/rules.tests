@@ -420,6 +420,13 @@ test "nobody is away on the day of their drive" {
     == "nobody is away on the day of their drive"
 }
 
+test "why a guide is away belongs to that guide" {
+  absence = access.private_to(1, state.Absence { note: "", recorded_by: "clerk" })
+  expect broken_by_clerk(db => db.away.put((1, march(3)), copy absence)) is none
+  expect broken_by_clerk(db => db.away.put((2, march(3)), copy absence))
+    == "why a guide is away belongs to that guide"
+}
+
 test "only an officer takes a guide off the line, and they then get no drive" {
   expect is_allowed("clerk", :officer, db => edit_guide(edit db, 1, it => { it.has_left = true }))
   expect not is_allowed("clerk", :clerk, db => edit_guide(edit db, 1, it => { it.has_left = true }))

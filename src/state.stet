@@ -173,20 +173,24 @@ pub State is saved_state.Stored {
 
   // This runs after every change too, and on all the rows when a new release starts.
   fn invariants(before: State, after: State, edit checks: saved_state.Checks) {
+    // A start begins from an empty State. After that, `rules` keeps the rows valid.
+    rows_agree = before.guides.size() > 0 or invariants.all_rows_are_valid(after)
+    checks.guard_rule("the saved turns agree with the drives and the missed rounds", rows_agree)
+    proved require if invariants.is_valid(before) and checks.have_passed() {
+      invariants.is_valid(after)
+    }
+
     kept_days = checks.keeps_rule(
       "nobody is away on the day of their drive",
       invariants.drivers_are_not_away(before, after),
     )
     proved require kept_days
 
-    // A start begins from an empty State. After that, `rules` keeps the rows valid.
-    checks.guard_rule(
-      "the saved turns agree with the drives and the missed rounds",
-      before.guides.size() > 0 or invariants.all_rows_are_valid(after),
+    kept_reasons = checks.keeps_rule(
+      "why a guide is away belongs to that guide",
+      invariants.reasons_are_filed_rightly(before, after),
     )
-    proved require if invariants.is_valid(before) and checks.have_passed() {
-      invariants.is_valid(after)
-    }
+    proved require kept_reasons
   }
 }
 
@@ -211,6 +215,8 @@ pub fn State.has_driven(self, guide: GuideNumber, round: Round) -> Bool {
 }
 
 pub fn State.has_drive_on(self, guide: GuideNumber, day: Date) -> Bool {
+  claim result == facts.has_drive_on(self, guide, day)
+
   @is_driving(guide, Need { day, shift: :morning })
     or @is_driving(guide, Need { day, shift: :afternoon })
 }
