@@ -5,20 +5,23 @@ import time { Date }
 import server/scenarios { TestClient, wait }
 import ../share/calendar { Shift }
 import ./account { signed_in }
-import ./drive { EndingKind, Need }
+import ./drive { EndingKind, Need, Pass, Reason }
 import ./gate { march }
+import ./line { Holding }
 import ./main { play }
 import ./register { Turn }
 import ./booking
 import ./canceling
 import ./days_away
+import ./drives { ListedDrive, PassedGuide }
 import ./guides
 import ./leaving
+import ./record
 import ../share/languages { Language }
 
 with scenarios
 
-data Booked { need: Need, guide: Int, round: Int, ending: EndingKind? = none }
+data Booked { need: Need, guide: Int, round: Int, passed: List<Pass>, ending: EndingKind? = none }
 data Missed { guide: Int, round: Int, day: Date }
 
 type Paper {
@@ -61,22 +64,42 @@ fn Paper.there_on(self, day: Date) -> List<Int> {
   @in_line.filter(guide => not @away.has((guide, day)))
 }
 
-fn Paper.can_take(self, guide: Int, need: Need) -> Bool {
-  is_taken = @drives.any(it => {
-    (it.guide, it.need.day, it.need.shift) == (guide, need.day, need.shift)
-      and it.ending != :canceled
-  })
+// Each guide's next round and their number, from the front of the line to its back.
+fn Paper.line(self) -> List<(Int, Int)> {
+  @in_line.map(guide => (@next_round(guide), guide)).sorted()
+}
 
-  not is_taken
-    and (need.language is none or speaks_english(guide))
-    and (need.asked_for is none or need.asked_for == guide)
+// How each of a guide's drives in this shift has ended.
+fn Paper.endings(self, guide: Int, need: Need) -> List<EndingKind?> {
+  @drives
+    .filter(it => (it.guide, it.need.day, it.need.shift) == (guide, need.day, need.shift))
+    .map(it => it.ending)
+}
+
+fn Paper.why_not(self, guide: Int, need: Need) -> Reason? {
+  if (need.asked_for else guide) != guide { return :by_name }
+  if @away.has((guide, need.day)) { return :away }
+  if @endings(guide, need).any(it => it is none) { return :driving }
+  if @endings(guide, need).any(it => it == :handed_on) { return :excused }
+  if need.language is none or speaks_english(guide) { none } else { :language }
+}
+
+// Goes down the line until someone can take the drive.
+fn Paper.offer(self, need: Need) -> Booked? {
+  var passed = List<Pass>()
+  for (round, guide) in @line() {
+    reason = @why_not(guide, need) else return Booked { need, guide, round, passed }
+    passed.push(Pass { guide, reason })
+  }
+
+  none
 }
 
 // Returns who gets the drive, or none if nobody can take it.
 fn Paper.give_out(edit self, need: Need) -> Int? {
-  able = @there_on(need.day).filter(guide => @can_take(guide, need))
-  (round, driver) = try able.map(guide => (@next_round(guide), guide)).min()
-  @drives.push(Booked { need, guide: driver, round })
+  booked = try @offer(need)
+  (round, driver) = (booked.round, booked.guide)
+  @drives.push(booked)
 
   missing = (@in_line + @left).filter(guide => {
     there_for = @drives_in(round).count(it => not @away.has((guide, it.need.day)))
@@ -105,14 +128,19 @@ fn Paper.hand_on(edit self, index: Int) -> Int? {
   driver
 }
 
-// They start after the latest round that has gone by.
-fn Paper.join(edit self, guide: Int) {
+// The round after the latest one that has gone by.
+fn Paper.current_round(self) -> Int {
   furthest = @drives.map(it => it.round).max() else 0
-  var start = 1
+  var current = 1
   for round in 1..=furthest {
-    if @has_gone_by(round, @in_line) { start = round + 1 }
+    if @has_gone_by(round, @in_line) { current = round + 1 }
   }
 
+  current
+}
+
+fn Paper.join(edit self, guide: Int) {
+  start = @current_round()
   for round in 1..start {
     if @turn(guide, round) is :open { @skipped.add((guide, round)) }
   }
@@ -123,6 +151,31 @@ fn Paper.join(edit self, guide: Int) {
 
 fn Paper.has_drive(self, guide: Int, first: Date, last: Date) -> Bool {
   @drives.any(it => it.guide == guide and it.ending is none and first <= it.need.day <= last)
+}
+
+// What the line says of a place that's being kept, going by the drives of the last 14 days or
+// later.
+fn Paper.holding(self, guide: Int) -> Holding? {
+  var holding: Holding? = none
+  for it in @drives.filter(drive => time.days_between(drive.need.day, @today) <= 14) {
+    if (it.guide, it.round) == (guide, @next_round(guide)) { return :given_back }
+    if it.ending is not none { continue }
+    if it.guide == guide { holding = none }
+    if it.need.asked_for is none
+        and it.passed.first_where(pass => pass.guide == guide) is some(pass) {
+      holding = :passed_over(pass.reason)
+    }
+  }
+
+  holding
+}
+
+// The guide's drives whose turns the line hasn't reached yet.
+fn Paper.taken_early(self, guide: Int) -> Int {
+  reached = @line()
+      .first_where(((round, other)) => round >= @current_round() - 1 and @holding(other) is none)
+    else return 0
+  @drives.count(it => it.guide == guide and it.ending is none and (it.round, guide) > reached)
 }
 
 fn add_guide(edit paper: Paper, officer: TestClient) {
@@ -158,6 +211,12 @@ fn take_step(edit paper: Paper, officer: TestClient, edit rng: Rng) {
         language: if rng.chance(0.3) { :english } else { none },
         asked_for: if rng.chance(0.15) { guide } else { none },
       }
+
+      expect paper.offer(need).map(it => (it.guide, it.passed))
+        == match officer.send(Server.booking.preview(need)) {
+          :goes_to(shown, passed) => some((shown.number, as_passes(passed)))
+          :refused(_) => none
+        }
 
       given = some(officer.send(Server.booking.enter(need, "Mehta")).number) catch e {
         expect e.kind is :invalid
@@ -222,6 +281,60 @@ fn expect_same_register(paper: Paper, officer: TestClient) {
   }
 }
 
+fn expect_same_line(paper: Paper, officer: TestClient) {
+  waiting = officer.send(Server.line.current()).waiting
+  expect waiting.map(it => (it.round, it.guide.number)) == paper.line()
+  for entry in waiting {
+    guide = entry.guide.number
+    expect entry.is_away_today == paper.away.has((guide, paper.today))
+    expect entry.drives_today == Shift.all.filter(
+      shift => paper.endings(guide, Need { day: paper.today, shift }).any(it => it is none)
+    )
+    expect entry.holding == paper.holding(guide)
+    expect entry.turns_taken_early == paper.taken_early(guide)
+  }
+}
+
+fn as_passes(passed: [PassedGuide]) -> List<Pass> {
+  passed.map(it => Pass { guide: it.guide.number, reason: it.reason })
+}
+
+fn as_booked(shown: ListedDrive) -> Booked {
+  ListedDrive { need, guide, round, passed, ending, .. } = shown
+  Booked { need, guide: guide.number, round, passed: as_passes(passed), ending: ending?.0 }
+}
+
+// Every drive, with whom it passed over, is on its day's sheet.
+fn expect_same_sheets(paper: Paper, officer: TestClient) {
+  for day in march(1).through(calendar.days_after(paper.today, 4)) {
+    sheet = officer.send(Server.drives.sheet(day))
+    expect sheet.shifts.map(it => it.shift) == Shift.all
+    for part in sheet.shifts {
+      expect part.drives.map(as_booked)
+        == paper.drives.filter(it => it.need.day == day and it.need.shift == part.shift)
+      expect part.free_guides == paper.in_line.count(
+        guide => paper.why_not(guide, Need { day, shift: part.shift }) is none
+      )
+    }
+  }
+}
+
+// It's on the page of each guide whom it passed over, too.
+fn expect_same_records(paper: Paper, officer: TestClient) {
+  for guide in paper.in_line + paper.left {
+    var shown = List<(Booked, Reason)>(), before: Text? = none
+    loop {
+      page = officer.send(Server.record.went_ahead(guide, before))
+      shown.append(page.items.map(it => (as_booked(it.drive), it.reason)))
+      before = page.next else break
+    }
+
+    expect shown.reversed() == paper.drives.filter_map(
+      it => (copy it, (try it.passed.first_where(pass => pass.guide == guide)).reason)
+    )
+  }
+}
+
 test "the server gives out drives and takes turns just as a paper register does" (seed: u64) {
   set_time_limit(120s)
   play(() => {
@@ -231,6 +344,10 @@ test "the server gives out drives and takes turns just as a paper register does"
     for _ in 0..80 {
       take_step(edit paper, officer, edit rng)
       expect_same_register(paper, officer)
+      expect_same_line(paper, officer)
     }
+
+    expect_same_sheets(paper, officer)
+    expect_same_records(paper, officer)
   })
 }
