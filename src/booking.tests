@@ -84,7 +84,9 @@ test "only the staff enter drives" {
   })
 }
 
-test "two clerks who book at once never give one guide two drives" {
+// Each value of `_order` gets another order of the calls, on top of those that `simulate` tries.
+test "two clerks who book at once never give one guide two drives" (_order: u64) {
+  set_time_limit(120s)
   play(() => {
     clerks = [open_gate(), invited("Suresh", :clerk).0]
     simulate(only: [], () => {

@@ -66,7 +66,9 @@ test "a drive stays with its guide if nobody else can take it" {
   })
 }
 
-test "of two clerks who change one drive at once, the second is told" {
+// Each value of `_order` gets another order of the calls, on top of those that `simulate` tries.
+test "of two clerks who change one drive at once, the second is told" (_order: u64) {
+  set_time_limit(120s)
   play(() => {
     clerks = [open_gate(), invited("Suresh", :clerk).0]
     _ = book(clerks[0], morning(2))

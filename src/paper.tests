@@ -24,7 +24,7 @@ with scenarios
 data Booked { need: Need, guide: Int, round: Int, passed: List<Pass>, ending: EndingKind? = none }
 data Missed { guide: Int, round: Int, day: Date }
 
-type Paper {
+pub type Paper {
   today: Date,
   in_line: List<Int> = [],
   left: List<Int> = [],
@@ -65,7 +65,7 @@ fn Paper.there_on(self, day: Date) -> List<Int> {
 }
 
 // Each guide's next round and their number, from the front of the line to its back.
-fn Paper.line(self) -> List<(Int, Int)> {
+pub fn Paper.line(self) -> List<(Int, Int)> {
   @in_line.map(guide => (@next_round(guide), guide)).sorted()
 }
 
@@ -178,11 +178,89 @@ fn Paper.taken_early(self, guide: Int) -> Int {
   @drives.count(it => it.guide == guide and it.ending is none and (it.round, guide) > reached)
 }
 
+pub type Action =
+  | enter(Need)
+  | cancel(drive: Int)
+  | hand_on(drive: Int)
+  | go_away(guide: Int, first: Date, last: Date)
+  | take_back(guide: Int, first: Date, last: Date)
+  | take_off(guide: Int)
+  | put_back(guide: Int)
+
+pub type Answer = done | goes_to(guide: Int) | refused
+
+pub fn Paper.act(edit self, action: Action) -> Answer {
+  match action {
+    :enter(need) => return :goes_to(@give_out(need) else return :refused)
+    :cancel(drive) => {
+      if @drives[drive - 1].ending is not none { return :refused }
+      @cancel(drive - 1)
+    }
+    :hand_on(drive) => {
+      if @drives[drive - 1].ending is not none or @drives[drive - 1].need.day < @today {
+        return :refused
+      }
+
+      return :goes_to(@hand_on(drive - 1) else return :refused)
+    }
+    :go_away(guide, first, last) => {
+      if @has_drive(guide, first, last) { return :refused }
+      for day in first.through(last) { @away.add((guide, day)) }
+    }
+    :take_back(guide, first, last) => for day in first.through(last) {
+      @away.swap_remove((guide, day))
+    }
+    :take_off(guide) => {
+      if @has_drive(guide, @today, calendar.days_after(@today, calendar.booking_days)) {
+        return :refused
+      }
+
+      @in_line.retain(other => other != guide)
+      if not @left.has(guide) { @left.push(guide) }
+    }
+    :put_back(guide) => {
+      if not @left.has(guide) { return :refused }
+      @join(guide)
+    }
+  }
+
+  :done
+}
+
+// A refusal has to be the server's own, and not a rule that a change has broken.
+pub fn act(officer: TestClient, action: Action) -> Answer {
+  send(officer, action) catch e {
+    expect e.kind is :invalid
+    :refused
+  }
+}
+
+fn send(officer: TestClient, action: Action) -> Answer {
+  match action {
+    :enter(need) => return :goes_to(officer.send(Server.booking.enter(need, "Mehta")).number)
+    :cancel(drive) => officer.send(Server.canceling.cancel(drive))
+    :hand_on(drive) => return :goes_to(officer.send(Server.canceling.hand_on(drive)).number)
+    :go_away(guide, first, last) => officer.send(Server.days_away.add(guide, first, last, ""))
+    :take_back(guide, first, last) => officer.send(Server.days_away.take_back(guide, first, last))
+    :take_off(guide) => officer.send(Server.leaving.take_off(guide))
+    :put_back(guide) => officer.send(Server.leaving.put_back(guide))
+  }
+
+  :done
+}
+
 fn add_guide(edit paper: Paper, officer: TestClient) {
   number = paper.in_line.size + paper.left.size + 1
   spoken: List<Language> = if speaks_english(number) { [:english] } else { [] }
   expect officer.send(Server.guides.add("Guide {number}", spoken)) == number
   paper.join(number)
+}
+
+// Starts both registers with this many guides.
+pub fn open_registers(officer: TestClient, size: Int) -> Paper {
+  var paper = Paper { today: march(1) }
+  for _ in 0..size { add_guide(edit paper, officer) }
+  paper
 }
 
 table Step      | weight: F64 {
@@ -201,69 +279,40 @@ fn take_step(edit paper: Paper, officer: TestClient, edit rng: Rng) {
   guide = rng.choice(paper.in_line + paper.left) else never
   day = calendar.days_after(paper.today, rng.below(4))
   last = calendar.days_after(day, rng.choice([0, 0, 2, 6]) else never)
-  index = paper.drives.size - 1 - rng.below(8)
-  is_standing = index >= 0 and paper.drives[index].ending is none
-  match step {
-    :enter => {
-      need = Need {
-        day,
-        shift: rng.choice(Shift.all) else never,
-        language: if rng.chance(0.3) { :english } else { none },
-        asked_for: if rng.chance(0.15) { guide } else { none },
-      }
-
-      expect paper.offer(need).map(it => (it.guide, it.passed))
-        == match officer.send(Server.booking.preview(need)) {
-          :goes_to(shown, passed) => some((shown.number, as_passes(passed)))
-          :refused(_) => none
-        }
-
-      given = some(officer.send(Server.booking.enter(need, "Mehta")).number) catch e {
-        expect e.kind is :invalid
-        none
-      }
-
-      expect given == paper.give_out(need)
-    }
-    :go_away => if not paper.has_drive(guide, day, last) {
-      officer.send(Server.days_away.add(guide, day, last, ""))
-      for each_day in day.through(last) { paper.away.add((guide, each_day)) }
-    }
-    :take_back => {
-      officer.send(Server.days_away.take_back(guide, day, last))
-      for each_day in day.through(last) { paper.away.swap_remove((guide, each_day)) }
-    }
-    :cancel => if is_standing {
-      officer.send(Server.canceling.cancel(index + 1))
-      paper.cancel(index)
-    }
-    :hand_on => if is_standing and paper.drives[index].need.day >= paper.today {
-      given = some(officer.send(Server.canceling.hand_on(index + 1)).number) catch e {
-        expect e.kind is :invalid
-        none
-      }
-
-      expect given == paper.hand_on(index)
-    }
-    :leave_or_join => if paper.left.has(guide) {
-      officer.send(Server.leaving.put_back(guide))
-      paper.join(guide)
-    } else if paper.in_line.size > 1
-        and not paper.has_drive(
-          guide,
-          paper.today,
-          calendar.days_after(paper.today, calendar.booking_days),
-        ) {
-      officer.send(Server.leaving.take_off(guide))
-      paper.in_line.retain(other => other != guide)
-      paper.left.push(guide)
-    }
-    :add_guide => add_guide(edit paper, officer)
+  drive = paper.drives.size - rng.below(8)
+  action: Action = match step {
+    :enter => :enter(Need {
+      day,
+      shift: rng.choice(Shift.all) else never,
+      language: if rng.chance(0.3) { :english } else { none },
+      asked_for: if rng.chance(0.15) { guide } else { none },
+    })
+    :go_away => :go_away(guide, day, last)
+    :take_back => :take_back(guide, day, last)
+    :cancel if drive >= 1 => :cancel(drive)
+    :hand_on if drive >= 1 => :hand_on(drive)
+    :leave_or_join if paper.left.has(guide) => :put_back(guide)
+    :leave_or_join if paper.in_line.size > 1 => :take_off(guide)
+    :cancel | :hand_on | :leave_or_join => return
+    :add_guide => return add_guide(edit paper, officer)
     :next_day => {
       wait(24h)
       paper.today = calendar.days_after(paper.today, 1)
+      return
     }
   }
+
+  if action is :enter(need) { expect_same_preview(paper, officer, need) }
+  expect act(officer, action) == paper.act(action)
+}
+
+fn expect_same_preview(paper: Paper, officer: TestClient, need: Need) {
+  shown = match officer.send(Server.booking.preview(need)) {
+    :goes_to(guide, passed) => some((guide.number, as_passes(passed)))
+    :refused(_) => none
+  }
+
+  expect shown == paper.offer(need).map(it => (it.guide, it.passed))
 }
 
 fn expect_same_register(paper: Paper, officer: TestClient) {
@@ -339,8 +388,7 @@ test "the server gives out drives and takes turns just as a paper register does"
   set_time_limit(120s)
   play(() => {
     officer = signed_in("admin")
-    var rng = random.new(seed), paper = Paper { today: march(1) }
-    for _ in 0..rng.between(4, 7) { add_guide(edit paper, officer) }
+    var rng = random.new(seed), paper = open_registers(officer, rng.between(4, 7))
     for _ in 0..80 {
       take_step(edit paper, officer, edit rng)
       expect_same_register(paper, officer)
