@@ -2,7 +2,7 @@ import tasks
 import test_tabs { css }
 import server/scenarios { wait }
 import ./account { signed_in }
-import ./gate { afternoon, as_guide, asha, book, champa, march, morning, open_gate }
+import ./gate { afternoon, as_guide, asha, bhola, book, champa, march, morning, open_gate }
 import ./main { play }
 import ./people { invited }
 import ./days_away
@@ -56,6 +56,40 @@ test "a guide who can't come hands on the drive, sits out that shift and keeps t
   })
 }
 
+test "the clerk is asked first, and only the drive that they chose is changed" with test_tabs {
+  play(() => {
+    clerk = open_gate()
+    for (guide, party) in [(bhola, "Rao"), (asha, "Weber")] {
+      _ = clerk.send(Server.booking.enter(Need { ..afternoon(1), asked_for: guide }, party))
+    }
+
+    (item, question, accept, told) = each(
+      (
+        "Cancel the drive",
+        "Cancel the drive for Rao?",
+        "Yes, cancel it",
+        "Bhola has their turn back.",
+      ),
+      (
+        "Bhola can't come",
+        "Give Rao to the next guide?",
+        "Hand it on",
+        "Champa, No. 3, takes Rao.",
+      ),
+    )
+    tab = clerk.open_tab("/drives")
+    for answer in ["Keep it", accept] {
+      expect tab.count(css(".drive.ended")) == 0
+      tab.click("Change Bhola's afternoon drive")
+      tab.click(item)
+      expect tab.is_visible(question)
+      tab.click(answer)
+    }
+
+    expect tab.texts(css(".drive.ended .guide-name")) == ["2 Bhola"] and tab.is_visible(told)
+  })
+}
+
 test "a drive stays with its guide if nobody else can take it" {
   play(() => {
     clerk = open_gate()
@@ -100,7 +134,9 @@ test "a guide can't change a drive, and once its day has passed only an officer 
     expect not clerk.open_tab("/drives?day=2027-03-01").is_visible(menu)
     expect clerk.send(Server.canceling.cancel(1)) fails e and e.message.contains("only an officer")
     officer = signed_in("admin")
-    expect officer.open_tab("/drives?day=2027-03-01").is_visible(menu)
+    tab = officer.open_tab("/drives?day=2027-03-01")
+    tab.click(menu)
+    expect tab.is_visible("Cancel the drive") and not tab.is_visible("Asha can't come")
     expect officer.send(Server.canceling.hand_on(1)) fails e and e.message == "That day has passed."
     officer.send(Server.canceling.cancel(1))
   })

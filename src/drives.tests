@@ -1,9 +1,13 @@
 import test_tabs { BrowserTab, css }
 import server/scenarios { becomes_true, wait }
-import ./gate { afternoon, as_guide, asha, book, dinesh, march, morning, open_gate }
+import ./account { signed_in }
+import ./gate { afternoon, as_guide, asha, bhola, book, dinesh, march, morning, open_gate }
 import ./main { play }
 import ./people { invited }
+import ./canceling
 import ./days_away
+import ./guides
+import ./leaving
 
 with scenarios
 
@@ -87,5 +91,81 @@ test "a drive is entered once, whatever the network does" with test_tabs {
     enter(tab, "Rao")
     wait(45s)
     expect tab.texts(css(".drive .guide-name")) == ["1 Asha"]
+  })
+}
+
+test "the preview follows the shift and the guide asked for, and the form is then cleared"
+    with test_tabs {
+  play(() => {
+    clerk = open_gate()
+    _ = book(clerk, Need { ..afternoon(2), asked_for: bhola })
+    tab = clerk.open_tab("/drives?day=2027-03-02")
+    expect tab.texts(css(".booking h2")) == ["New drive on Tue 2 Mar"]
+    tab.type("Guide asked for", "Champa (3)")
+    expect tab.texts(css(".preview p")) == ["Goes to 3 Champa"]
+    tab.click("1 guide ahead keeps their place")
+    expect tab.texts(css(".preview li")) == ["Not asked for: Asha"]
+
+    tab.type("Guide asked for", "Bhola (2)")
+    tab.click(css("button", text: "Afternoon"))
+    expect tab.texts(css(`.segmented [aria-pressed="true"]`)) == ["Afternoon"]
+    expect tab.texts(css(".preview p")) == ["Bhola already has a drive that afternoon."]
+    tab.click(css("button", text: "Morning"))
+    enter(tab, "Rao")
+    expect tab.is_visible("Bhola, No. 2, takes Rao.") and tab.value("Visitors or permit") == ""
+  })
+}
+
+test "visitors can ask for anyone who is in the line, listed by name" with test_tabs {
+  play(() => {
+    clerk = open_gate()
+    _ = clerk.send(Server.guides.add("Anil", []))
+    signed_in("admin").send(Server.leaving.take_off(bhola))
+    options = clerk.open_tab("/drives").texts(css(".booking label:nth-of-type(2) option"))
+    expect options == ["Whoever is next", "Anil (5)", "Asha (1)", "Champa (3)", "Dinesh (4)"]
+  })
+}
+
+test "each way of choosing a day goes to that day, and a past one has no form" with test_tabs {
+  play(() => {
+    _ = open_gate()
+    tab = signed_in("admin").open_tab("/drives")
+    heading = css("main > header p")
+    tab.click("The day before")
+    expect tab.texts(heading) == ["Yesterday, Sun 28 Feb"] and not tab.is_visible("Enter drive")
+    tab.type("Day", "2027-03-09")
+    expect tab.texts(heading) == ["Tue 9 Mar"] and tab.is_visible("Enter drive")
+    tab.type("Day", "2028-03-09")
+    expect tab.texts(heading) == ["Thu 9 Mar 2028"]
+    tab.click("Today")
+    expect tab.texts(heading) == ["Today, Mon 1 Mar"]
+  })
+}
+
+test "a drive that has ended says how, who ended it and when, by India's clock" with test_tabs {
+  play(() => {
+    (clerk, other) = (open_gate(), invited("Suresh", :clerk).0)
+    expect book(clerk, morning(3)) == "Asha" and book(clerk, afternoon(3)) == "Bhola"
+    wait(9h + 35m)
+    _ = other.send(Server.canceling.hand_on(1))
+    other.send(Server.canceling.cancel(2))
+
+    tab = clerk.open_tab("/drives?day=2027-03-03")
+    expect tab.texts(css(".drive.ended .guide-name")) == ["1 Asha", "2 Bhola"]
+    expect tab.texts(css(".tally")) == ["1 drive · 2 guides free", "0 drives · 4 guides free"]
+    expect not tab.is_visible("No drives have been entered.")
+    expect not tab.is_visible("Change Asha's morning drive")
+    for row in [".shift-morning .ended", ".shift-morning .drive:not(.ended)", ".shift-afternoon"] {
+      tab.click(css("{row} summary"))
+    }
+
+    expect tab.texts(css(".passed li")) == ["Couldn't come: Asha"]
+    expect tab.texts(css(".history")) == [
+      "Entered by Meena on 1 Mar at 14:30, as Asha's turn in round 1.",
+      "Handed on by Suresh on 2 Mar at 00:05, which gave that turn back.",
+      "Entered by Suresh on 2 Mar at 00:05, as Champa's turn in round 1.",
+      "Entered by Meena on 1 Mar at 14:30, as Bhola's turn in round 1.",
+      "Canceled by Suresh on 2 Mar at 00:05, which gave that turn back.",
+    ]
   })
 }
