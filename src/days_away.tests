@@ -32,6 +32,27 @@ test "a guide records days away, and others see the days but not the reason" wit
   })
 }
 
+test "a clerk records and takes back a whole spell, for the guide whose page it is" with test_tabs {
+  play(() => {
+    clerk = open_gate()
+    clerk.send(Server.days_away.add(asha, march(5), none, ""))
+    tab = clerk.open_tab("/guides/2")
+    tab.click("Add days away")
+    tab.type("First day", "2027-03-04")
+    tab.type("Last day", "2027-03-06")
+
+    // The gate's computer is shared, so it mustn't keep the reason.
+    expect tab.attribute("Reason", "data-never-store") is not none
+    tab.click("Save")
+    expect tab.texts(css(".spells strong")) == ["Thu 4 Mar to Sat 6 Mar"]
+    expect tab.count(css("dialog[open]")) == 0 and not tab.is_visible("None are planned.")
+
+    tab.click("Take back Thu 4 Mar to Sat 6 Mar")
+    expect tab.is_visible("None are planned.")
+    expect clerk.send(Server.days_away.upcoming(asha)).map(spell => spell.first) == [march(5)]
+  })
+}
+
 test "a guide can't change another's days away" {
   play(() => {
     guide = as_guide(open_gate(), bhola)

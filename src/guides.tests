@@ -1,6 +1,6 @@
 import test_tabs { css }
 import server/scenarios
-import ./gate { as_guide, asha, bhola, open_gate }
+import ./gate { as_guide, asha, bhola, dinesh, open_gate }
 import ./main { play }
 import ./people { id_of, invited }
 
@@ -16,6 +16,7 @@ test "a clerk adds guides, and each gets the next number" with test_tabs {
     tab.type("Languages they speak", "mara")
     tab.click("Marathi")
     tab.click("Add to the line")
+    expect tab.is_visible("Bhola is No. 2.") and tab.count(css("dialog[open]")) == 0
     expect tab.texts(css("tbody .guide-name")) == ["1 Asha", "2 Bhola"]
     expect tab.texts(css("tbody .languages")) == ["Hindi, English", "Marathi"]
   })
@@ -35,6 +36,7 @@ test "a guide records their own languages, and can only read another's" with tes
   play(() => {
     guide = as_guide(open_gate(), asha)
     tab = guide.open_tab("/guides")
+    expect not tab.is_visible("Add a guide")
     tab.click("My page")
     tab.type("Guides visitors in", "gond")
     tab.click("Gondi")
@@ -42,7 +44,7 @@ test "a guide records their own languages, and can only read another's" with tes
     expect guide.send(Server.guides.profile(asha)).languages == [:gondi]
 
     tab.visit("/guides/2")
-    expect tab.texts(css(".languages .badge")) == ["Hindi", "English"]
+    expect tab.texts(css(".languages > *")) == ["Hindi", "English"]
     expect not tab.is_visible("Guides visitors in") and not tab.is_visible("Manage")
     expect guide.send(Server.guides.set_speaks(bhola, :english, false)) fails e
       and e.message == "You can only change your own languages and days away."
@@ -79,5 +81,28 @@ test "a sign-in belongs to one guide, until it's replaced or withdrawn" with tes
 
     clerk.send(Server.people.withdraw(id_of(clerk, "new")))
     expect not clerk.send(Server.guides.profile(asha)).has_sign_in
+  })
+}
+
+test "what a clerk does on a guide's page is done to that guide" with test_tabs {
+  play(() => {
+    clerk = open_gate()
+    tab = clerk.open_tab("/guides")
+    tab.click("4 Dinesh")
+    tab.type("Guides visitors in", "gond")
+    tab.click("Gondi")
+    tab.click("Manage")
+    tab.click("Correct the name")
+    tab.type("Name", "Dinesh Uikey")
+    tab.click("Save")
+    tab.click("Manage")
+    tab.click("Give a sign-in")
+    expect not tab.has_text(css("dialog"), "Their old sign-in")
+    tab.type("Their email", "dinesh@example.com")
+    tab.click("Send the invitation")
+
+    profiles = [asha, dinesh].map(number => clerk.send(Server.guides.profile(number)))
+    expect profiles.map(it => (Text(it.name), copy it.languages, it.has_sign_in))
+      == [("Asha", [:hindi], false), ("Dinesh Uikey", [:hindi, :gondi], true)]
   })
 }

@@ -1,8 +1,8 @@
-import test_tabs
+import test_tabs { css }
 import server/scenarios
 import ./account { signed_in }
 import ./drive { Need }
-import ./gate { asha, book, morning, open_gate }
+import ./gate { as_guide, asha, bhola, book, morning, open_gate }
 import ./main { play }
 import ./turns { Turns }
 
@@ -43,6 +43,31 @@ test "only an officer takes a guide off, and not while they have a drive" with t
       and e.message.starts_with("Asha has a drive today or later.")
     expect officer.send(Server.leaving.put_back(asha)) fails e
       and e.message == "Asha is already in the line."
+  })
+}
+
+test "an officer is asked first, and the screens then show who has left" with test_tabs {
+  play(() => {
+    (clerk, tab) = (open_gate(), signed_in("admin").open_tab("/guides/2"))
+    for answer in ["Cancel", "Take them off"] {
+      expect not tab.is_visible("Not in the line")
+      tab.click("Manage")
+      tab.click("Take off the line")
+      tab.click(answer)
+    }
+
+    other = clerk.open_tab("/guides")
+    expect other.texts(css("tbody .guide-name, tbody .badge"))
+      == ["1 Asha", "2 Bhola", "Left", "3 Champa", "4 Dinesh"]
+    other.click("2 Bhola")
+    other.click("Manage")
+    expect other.is_visible("Not in the line") and not other.is_visible("Put back in the line")
+    expect as_guide(clerk, bhola).open_tab("/").texts(css(".banner h2"))
+      == ["You aren't in the line"]
+
+    tab.click("Manage")
+    tab.click("Put back in the line")
+    expect book(clerk, morning(2), times: 2) == "Asha Bhola"
   })
 }
 
