@@ -80,6 +80,51 @@ test "a guide's open screen follows the clerk's changes, and the date" with test
   })
 }
 
+test "a guide is told how many are ahead, and how many of those are away" with test_tabs {
+  play(() => {
+    clerk = open_gate()
+    banner = css(".banner > *")
+    expect as_guide(clerk, bhola).open_tab("/").texts(banner)
+      == ["You're 2nd in line", "1 guide is ahead of you."]
+
+    clerk.send(Server.days_away.add(asha, march(1), none, ""))
+    tab = as_guide(clerk, dinesh).open_tab("/")
+    expect tab.texts(banner)
+      == ["You're 4th in line", "3 guides are ahead of you, with 1 away today."]
+    expect not tab.is_visible("Enter a drive")
+    _ = book(clerk, Need { ..morning(2), asked_for: dinesh })
+    other = as_guide(clerk, asha).open_tab("/")
+    other.click("See all")
+    expect other.texts(css("h1")) == ["1 Asha"]
+  })
+}
+
+test "the gate sees who is first, everyone's languages and each of today's drives" with test_tabs {
+  play(() => {
+    clerk = open_gate()
+    _ = book(clerk, morning(1))
+    _ = book(clerk, Need { ..afternoon(1), asked_for: asha })
+    tab = clerk.open_tab("/")
+    expect tab.texts(css(".banner p")) == ["No. 2 is first among those who are here today."]
+    expect tab.texts(css(".stats dd")) == ["4", "0", "2"] and tab.is_visible("Enter a drive")
+    expect tab.texts(css(".place small"))
+      == ["Hindi, English", "Hindi, English, French", "Hindi", "Hindi"]
+  })
+}
+
+test "a kept place is explained for 14 days" with test_tabs {
+  play(() => {
+    clerk = open_gate()
+    _ = book(clerk, morning(1))
+    _ = book(clerk, afternoon(1), times: 3)
+    expect book(clerk, morning(1)) == "Bhola"
+    wait(24h * 14)
+    expect rows(signed_in("admin").open_tab("/"))[0] == "1 Asha, Place kept"
+    wait(24h)
+    expect rows(signed_in("admin").open_tab("/"))[0] == "1 Asha"
+  })
+}
+
 test "a new register says that the line is empty" with test_tabs {
   play(() => {
     expect signed_in("admin").open_tab("/").has_text(css(".line"), "Nobody is in the line yet.")

@@ -1,6 +1,7 @@
-import test_tabs { open_tab }
+import test_tabs { css, open_tab }
 import server/scenarios { TestClient, anonymous, checkpoint }
 import ./account { email_of, mailed_code, signed_in }
+import ./gate { as_guide, bhola, open_gate }
 import ./main { play }
 import ./people
 import ./reset
@@ -58,5 +59,28 @@ test "an officer can disable another, even the first, but not themselves" with s
     ann.send(Server.people.set_disabled(id_of(ann, "admin"), true))
     expect first.send(Server.people.list()) fails e and e.kind is :signed_out
     expect ann.send(Server.people.set_disabled(ann_id, true)) fails e and e.kind is :forbidden
+  })
+}
+
+test "a clerk sees where each account stands, and is offered only what they may do"
+    with scenarios, test_tabs {
+  play(() => {
+    clerk = open_gate()
+    _ = as_guide(clerk, bhola)
+    clerk.send(Server.people.invite("Ann", "ann@example.com", :member))
+    tab = clerk.open_tab("/people")
+    expect tab.texts(css(".standing .badge")) == ["Invited", "Guide No. 2"]
+    expect tab.texts(css("form option")) == ["member"]
+    expect not tab.is_visible("Change admin@example.com")
+
+    for item in ["Disable", "Enable"] {
+      tab.click("Change bhola@example.com")
+      expect not tab.is_visible("Make clerk")
+      tab.click(item)
+    }
+
+    tab.click("Change ann@example.com")
+    tab.click("Withdraw the invitation")
+    expect tab.texts(css(".standing .badge")) == ["Guide No. 2"]
   })
 }

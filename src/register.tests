@@ -5,6 +5,7 @@ import ./gate { asha, bhola, book, march, morning, open_gate }
 import ./main { play }
 import ./days_away
 import ./guides
+import ./leaving
 import ./canceling
 
 with scenarios
@@ -31,6 +32,11 @@ test "the register shows what became of every turn" with test_tabs {
       "To come | 3 Mar | To come | To come",
       "Not in line | Not in line | To come | To come",
     ]
+    expect tab.texts(css("tbody .guide-name"))
+      == ["1 Asha", "2 Bhola", "3 Champa", "4 Dinesh", "5 Esha"]
+    expect tab.texts(css("thead th"))[..3] == ["Guide", "Round 1", "Round 2"]
+    tab.click(css(".turn.by-name"))
+    expect tab.is_visible("Thu 4 Mar")
   })
 }
 
@@ -46,6 +52,19 @@ test "the register opens at the current round, and pages back" with test_tabs {
     tab.click("Later rounds")
     expect row(tab, asha) == "7 Mar | 8 Mar | To come | To come"
     expect clerk.send(Server.register.page(1 << 50)).rounds[0] == 9
+  })
+}
+
+test "a page of the register leaves out those with no turn on it, and leads to the last drive"
+    with test_tabs {
+  play(() => {
+    clerk = open_gate()
+    signed_in("admin").send(Server.leaving.take_off(asha))
+    for day in 1..=7 { _ = book(clerk, Need { ..morning(day), asked_for: bhola }) }
+    tab = clerk.open_tab("/register")
+    expect tab.texts(css("tbody .guide-name")) == ["2 Bhola", "3 Champa", "4 Dinesh"]
+    tab.click("Later rounds")
+    expect row(tab, 1) == "7 Mar by name | To come | To come | To come"
   })
 }
 

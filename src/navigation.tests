@@ -1,0 +1,48 @@
+// The frame that goes around every screen.
+import test_tabs { css }
+import server/scenarios { becomes_true }
+import ./account { signed_in }
+import ./gate { as_guide, bhola, open_gate }
+import ./main { play }
+import ./people { invited }
+
+with scenarios
+
+test "each person has the links that are theirs, and each leads to its screen" with test_tabs {
+  play(() => {
+    clerk = open_gate()
+    links = css(".shell > header nav a")
+    expect as_guide(clerk, bhola).open_tab("/").texts(links)
+      == ["Line", "Drives", "Register", "Guides", "My page"]
+
+    tab = clerk.open_tab("/")
+    screens = [
+      ("Drives", "Drives"), ("Register", "The register"), ("Guides", "Guides"),
+      ("People", "People"), ("Line", "The line"),
+    ]
+    for (link, heading) in screens {
+      tab.click(css("nav a", text: link))
+      expect tab.texts(css("h1")) == [heading]
+        and tab.texts(css("header nav [aria-current]")) == [link]
+    }
+  })
+}
+
+test "signing out ends the session" with test_tabs {
+  play(() => {
+    tab = open_gate().open_tab("/")
+    tab.click("Sign out")
+    tab.visit("/drives")
+    expect tab.texts(css("h1")) == ["Welcome"]
+  })
+}
+
+test "if a session ends, its open screen is hidden behind a sign-in" with test_tabs {
+  play(() => {
+    (clerk, id) = invited("Meena", :clerk)
+    tab = clerk.open_tab("/")
+    signed_in("admin").send(Server.people.set_disabled(id, true))
+    expect becomes_true(2m, () => tab.is_visible("Your session has ended."))
+    expect tab.count(css(".signed-out")) == 1
+  })
+}
