@@ -1,6 +1,7 @@
 import server/access_test { Customer }
 import server/scenarios { anonymous }
 import server/two_worlds
+import ../share/languages { Language }
 import ./account { joined, signed_in }
 import ./gate { as_guide, asha, bhola, book, march, morning, open_gate }
 import ./main { play }
@@ -65,7 +66,12 @@ fn set_up_users(name: Str) -> Customer {
   (signed_out, admin) = (joined("old-{name}"), signed_in("admin"))
   number = admin.send(Server.guides.add(name, [:hindi]))
   user = as_guide(admin, number)
-  _ = admin.send(Server.guides.add("spare-{name}", []))
+
+  // The test enters a drive in each language, so there have to be guides to take them all.
+  for i in 0..30 {
+    _ = admin.send(Server.guides.add("spare-{name}-{i}", Language.all))
+  }
+
   _ = book(admin, morning(2))
   user.send(Server.guides.set_speaks(number, :english, true))
   user.send(Server.days_away.add(number, march(20), march(22), "{name} is unwell"))
