@@ -42,7 +42,7 @@ So that turns can't be saved up, each time that a drive is given out, whether en
 - The screens are in English.
 - A turn is used when its drive is entered, and not when it leaves the gate. So drives can be entered only 30 days ahead.
 - There's no limit to how often one guide can be asked for by name.
-- A guide gets a missed turn back if cancellations mean that its round hasn't gone by, counted on the day of the drive that made them miss it. Taking back days away doesn't return it, and nor do later drives in that round on days when they're there.
+- A guide gets a missed turn back if cancellations mean that its round hasn't gone by, counted on the day of the drive that made them miss it. A turn that comes back counts as unused at once, so one cancellation can return several. Taking back days away doesn't return it, and nor do later drives in that round on days when they're there.
 - A new guide gets the next number. They, and a guide who is put back on the line, start in the round after the latest one that has gone by, counted among everyone in the line.
 - If the guide who was asked for can't take the drive, or nobody can, it's refused with the reason, and nothing is saved.
 - If another clerk books first, a drive goes to whoever is next by then, and its clerk is told who that is.

@@ -1,12 +1,10 @@
 // What a clerk does when a drive doesn't go as it was entered. A drive's details never change, so
 // its number says all that the clerk saw.
 import calls
-import time { Date }
 import server/backend { Staff, Tx }
 import ../share/calendar
 import ./access
 import ./booking
-import ./counting
 import ./drive { Drive, DriveNumber, Ending, EndingKind, Need, Stamp }
 import ./facts
 import ./guides { Badge }
@@ -16,23 +14,13 @@ import ./state { State }
 
 // The drive won't happen, so its guide gets their turn back.
 export mutation cancel(staff: Staff, edit db: State, edit tx: Tx, number: DriveNumber) {
-  claim if succeeds {
-    (old db).drives.row(number) is some(was) and rounds.reopen(round: was.round) called
-  }
-
   saved = standing_drive(db, number)
   if not access.may_cancel(staff.role, saved.need.day, calendar.day_at(tx.now)) {
     fail calls.forbidden("That day has passed, so only an officer can cancel this drive.")
   }
 
   end(edit db, tx, number, saved, :canceled)
-  spec ended = db
   rounds.reopen(edit db, saved.round)
-  prove every day: Date {
-    if facts.has_gone_by_on(db, saved.round, day) { facts.has_gone_by_on(ended, saved.round, day) }
-  } by {
-    counting.goes_by_only_as_turns_go(ended, db, saved.round, day)
-  }
 }
 
 // The guide can't come, so they get their turn back, and the next guide who can go takes the drive.

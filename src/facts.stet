@@ -233,3 +233,12 @@ pub spec fn all_who_are_due_miss(before: State, after: State) -> Bool {
     }
   }
 }
+
+// After a cancellation, a turn in its round stays missed only if the round has still gone by.
+pub spec fn all_who_are_due_get_it_back(before: State, after: State) -> Bool {
+  every key: (Round, GuideNumber) {
+    if after.missed.row(key) is some(day) and cancels_drive(before, after, key.0) {
+      has_gone_by_on(after, key.0, day)
+    }
+  }
+}

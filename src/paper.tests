@@ -117,7 +117,10 @@ fn Paper.give_out(edit self, need: Need) -> Int? {
 fn Paper.cancel(edit self, index: Int) {
   @drives[index].ending = :canceled
   round = @drives[index].round
-  @missed = @missed.filter(it => it.round != round or @has_gone_by(round, @there_on(it.day)))
+  while @missed.find_where(it => it.round == round and not @has_gone_by(round, @there_on(it.day)))
+      is some(due) {
+    @missed.remove(due)
+  }
 }
 
 fn Paper.hand_on(edit self, index: Int) -> Int? {

@@ -1,5 +1,6 @@
 // What happens as the rounds go by: who misses one by being away, and where a newcomer starts.
 import time { Date }
+import ./counting
 import ./facts
 import ./state { Guide, GuideNumber, State }
 import ./turns { Round }
@@ -119,7 +120,28 @@ pub fn close(edit db: State, round: Round, day: Date) {
 
 // Gives back the turns that were missed in a round, if cancellations mean that it isn't over.
 pub fn reopen(edit db: State, round: Round) {
+  claim only_missed_turns_return(old db, db, round)
+  claim every number: GuideNumber { not is_due_back(db, number, round) }
+
+  // A turn that comes back can tip the round back on another guide's day too.
+  loop {
+    invariant only_missed_turns_return(old db, db, round)
+
+    spec earlier = db
+    if not give_back_due_turns(edit db, round) { return }
+    prove every day: Date {
+      if facts.has_gone_by_on(db, round, day) { facts.has_gone_by_on(earlier, round, day) }
+    } by {
+      counting.goes_by_only_as_turns_go(earlier, db, round, day)
+    }
+  }
+}
+
+// Returns whether there were any.
+fn give_back_due_turns(edit db: State, round: Round) -> Bool {
   claim are_given_back(old db, db, round)
+  claim result
+    or (identical(db, old db) and every number: GuideNumber { not is_due_back(db, number, round) })
 
   missed = db.missed.all().under(round).to_list()
   prove every row in missed { row.0.0 == round and db.missed.row(row.0) == row.1 }
@@ -132,6 +154,7 @@ pub fn reopen(edit db: State, round: Round) {
     is_due_back(db, number, round) == reopened.any(row => row.0.1 == number)
   }
 
+  if reopened.is_empty() { return false }
   for done, (key, _) in reopened {
     invariant facts.only_turns_differ(old db, db)
     invariant every number: GuideNumber {
@@ -144,6 +167,8 @@ pub fn reopen(edit db: State, round: Round) {
     db.missed.remove(key)
     _ = db.guides.update(key.1, guide => guide.turns.give_back(round))
   }
+
+  true
 }
 
 spec fn are_marked_missed(before: State, after: State, round: Round, day: Date) -> Bool {
@@ -186,7 +211,20 @@ spec fn has_missed(was: Guide, now: Guide, round: Round) -> Bool {
     }
 }
 
-pub spec fn are_given_back(before: State, after: State, round: Round) -> Bool {
+// A turn comes back only if it was missed in `round`, which now hasn't gone by on its day.
+spec fn only_missed_turns_return(before: State, after: State, round: Round) -> Bool {
+  facts.only_turns_differ(before, after) and every number: GuideNumber {
+    every other: Round {
+      turn_is_back_if(false, before, after, number, other)
+        or (other == round
+          and turn_is_back_if(true, before, after, number, round)
+          and before.missed.row((round, number)) is some(day)
+          and not facts.has_gone_by_on(after, round, day))
+    }
+  }
+}
+
+spec fn are_given_back(before: State, after: State, round: Round) -> Bool {
   facts.only_turns_differ(before, after) and every number: GuideNumber {
     every other: Round {
       turn_is_back_if(

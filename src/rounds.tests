@@ -8,6 +8,7 @@ import ./days_away
 import ./guides
 import ./canceling
 import ./leaving
+import ./register
 
 with scenarios
 
@@ -171,6 +172,32 @@ test "a missed turn comes back once cancellations tip its round back" with test_
     clerk.send(Server.canceling.cancel(6))
     expect ashas_second_turn(clerk) == "To come"
   })
+}
+
+test "one turn that comes back can tip the round back for another guide" {
+  play(() => {
+    clerk = open_gate_of_five()
+    for (guide, first, last) in [(asha, 2, 4), (bhola, 2, 2), (bhola, 4, 5), (esha, 4, 4)] {
+      clerk.send(Server.days_away.add(guide, march(first), march(last), ""))
+    }
+
+    expect book(clerk, morning(2), times: 3) == "Champa Dinesh Esha"
+    for (guide, day) in [(champa, 3), (dinesh, 4), (esha, 5)] {
+      _ = book(clerk, Need { ..morning(day), asked_for: guide })
+    }
+
+    // Asha missed round 2 on the 4th, and Bhola on the 5th. Without Champa's drive, Asha has her
+    // turn again, and then only two of the four who are there on the 5th have had theirs.
+    expect who_missed_round_two(clerk) == ["Asha", "Bhola"]
+    clerk.send(Server.canceling.cancel(4))
+    expect who_missed_round_two(clerk) == []
+  })
+}
+
+fn who_missed_round_two(clerk: TestClient) -> List<Text> {
+  clerk.send(Server.register.page(2)).entries
+    .filter(it => it.turns[0] is :missed)
+    .map(it => it.name)
 }
 
 test "a drive that's handed on can make an absent guide miss its round" with test_tabs {

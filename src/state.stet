@@ -167,6 +167,10 @@ pub State is saved_state.Stored {
       proved require if invariants.is_valid(before) { returns_by_rule }
       proved require if invariants.is_valid(before) { starts_fairly }
       proved require if invariants.is_valid(before) { facts.all_who_are_due_miss(before, after) }
+      proved require if invariants.is_valid(before) {
+        facts.all_who_are_due_get_it_back(before, after)
+      }
+
       proved require if invariants.is_valid(before) { invariants.is_valid(after) }
     }
   }
