@@ -1,14 +1,17 @@
 // How a clerk enters a drive. Mutations run one at a time, so each sees every earlier booking.
+part proofs/booking
+
 import calls
 import time { Date }
 import server/backend { Now, Staff, Tx }
 import ../share/calendar
 import ./access
 import ./counting
-import ./drive { Drive, DriveNumber, Need, Party, Pass, Reason, Stamp }
+import ./drive { Drive, DriveNumber, Need, Party, Stamp }
 import ./drives { PassedGuide }
 import ./facts
 import ./guides { Badge, badge }
+import ./invariants
 import ./rotation { Choice, Place }
 import ./rounds
 import ./state { Guide, GuideNumber, State }
@@ -31,7 +34,19 @@ pub fn give_out(edit db: State, tx: Tx, need: Need, party: Party) -> Badge {
   // Any drive may make someone miss its round, and not just the one that tips it over.
   claim if succeeds { rounds.close(day: need.day) called }
   claim if succeeds { gave_out(old db, db, need, (old db).drives.size() + 1) }
-  claim if succeeds { need.day >= calendar.day_at(tx.now) }
+  claim if succeeds {
+    db.drives.row((old db).drives.size() + 1)?.guide == result.number
+  }
+
+  claim succeeds
+    == (is_bookable(need.day, calendar.day_at(tx.now))
+      and any guide: GuideNumber { facts.can_take(old db, guide, need) })
+  claim if succeeds and invariants.is_valid(old db) { invariants.is_valid(db) }
+  claim if succeeds and invariants.is_valid(old db) {
+    db.drives.row((old db).drives.size() + 1) is some(saved)
+      and facts.only_those_due_miss(old db, db, saved.round, saved.need.day)
+  }
+
   claim if succeeds { facts.only_drivers_and_absentees_lose(old db, db) }
 
   Choice { place, passed } = decide(db, need, calendar.day_at(tx.now))
@@ -58,6 +73,12 @@ pub fn give_out(edit db: State, tx: Tx, need: Need, party: Party) -> Badge {
 
   prove takes_just_these_turns(old db, db, guide, round, need.day)
   proof passes_stay_true(old db, db, number)
+  prove if invariants.is_valid(old db) {
+    invariants.is_valid(db) and facts.only_those_due_miss(old db, db, round, need.day)
+  } by {
+    stays_valid(old db, db, need, number)
+  }
+
   badge(db, guide)
 }
 
@@ -88,16 +109,19 @@ fn refusal(db: State, need: Need) -> Text {
   }
 }
 
+spec fn is_bookable(day: Date, today: Date) -> Bool {
+  day >= today and time.days_between(today, day) <= 30
+}
+
 // All that the rules need to know of a drive that was given out, and saved under `number`.
-spec fn gave_out(before: State, after: State, need: Need, number: DriveNumber) -> Bool {
+pub spec fn gave_out(before: State, after: State, need: Need, number: DriveNumber) -> Bool {
   after.drives.differs_only_at(before.drives, number)
+    and before.drives.row(number) is none
+    and identical(after.away, before.away)
     and after.drives.row(number) is some(saved)
     and saved.need == need
     and saved.ending is none
-    and facts.is_in_line(before, saved.guide)
-    and (every reason: Reason {
-      not facts.is_true(before, Pass { guide: saved.guide, reason }, need)
-    })
+    and facts.can_take(before, saved.guide, need)
     and not facts.is_away(before, saved.guide, need.day)
     and not facts.is_driving(before, saved.guide, need)
     and not facts.is_excused(before, saved.guide, need)
@@ -144,18 +168,4 @@ spec fn takes_just_these_turns(
           == if misses { some(day) } else { before.missed.row((other, number)) }
     }
   }
-}
-
-proof fn passes_stay_true(before: State, after: State, number: DriveNumber) {
-  require after.drives.differs_only_at(before.drives, number), before.drives.row(number) is none
-  require identical(after.away, before.away)
-  require after.drives.row(number) is some(saved)
-    and uses_next_turn(before, after, saved)
-    and others_keep_their_places(before, after, saved)
-    and facts.explains_all_ahead(before, saved.passed, saved.need, saved.round, saved.guide)
-    and facts.lists_only_those_ahead(before, saved.passed, saved.round, saved.guide)
-  claim after.drives.row(number) is some(saved)
-    and facts.explains_all_ahead(after, saved.passed, saved.need, saved.round, saved.guide)
-  claim after.drives.row(number) is some(saved)
-    and facts.lists_only_those_ahead(after, saved.passed, saved.round, saved.guide)
 }

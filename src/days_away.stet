@@ -87,6 +87,7 @@ export mutation add(
     invariant every other: (GuideNumber, Date) {
       identical(db.away.row(other), (old db).away.row(other))
         or (other.0 == number
+          and other.1 >= today
           and not db.has_drive_on(number, other.1)
           and db.away.row(other)?.owner == "{number}")
     }
@@ -117,7 +118,7 @@ export mutation take_back(
   for key in db.away.all().under(number).keys() {
     invariant every other: (GuideNumber, Date) {
       identical(db.away.row(other), (old db).away.row(other))
-        or (other.0 == number and db.away.row(other) is none)
+        or (other.0 == number and other.1 >= today and db.away.row(other) is none)
     }
 
     if today <= key.1 and first <= key.1 <= last { db.away.remove(key) }

@@ -1,6 +1,6 @@
 // The words that the claims use, each defined by the saved rows alone. None of this is ever run.
 import time { Date }
-import ./drive { Drive, DriveNumber, Need, Pass }
+import ./drive { Drive, DriveNumber, Need, Pass, Reason }
 import ./state { Guide, GuideNumber, State }
 import ./turns { Round }
 
@@ -59,6 +59,10 @@ pub spec fn is_true(db: State, pass: Pass, need: Need) -> Bool {
     :language =>
       need.language is some(wanted) and db.guides.row(pass.guide)?.languages.has(wanted) != true
   }
+}
+
+pub spec fn can_take(db: State, guide: GuideNumber, need: Need) -> Bool {
+  is_in_line(db, guide) and every reason: Reason { not is_true(db, Pass { guide, reason }, need) }
 }
 
 // Whether a guide is in the line, and ahead of the turn that `other` has in `round`.
@@ -205,7 +209,9 @@ pub spec fn only_drivers_and_absentees_lose(before: State, after: State) -> Bool
   every number: GuideNumber {
     every round: Round {
       if is_open(before, number, round) and not is_open(after, number, round) {
-        has_driven(after, number, round) or is_away_for_most(after, number, round)
+        has_driven(after, number, round)
+          or (is_away_for_most(after, number, round)
+            and after.missed.row((round, number)) is not none)
       }
     }
   }
@@ -239,6 +245,39 @@ pub spec fn all_who_are_due_get_it_back(before: State, after: State) -> Bool {
   every key: (Round, GuideNumber) {
     if after.missed.row(key) is some(day) and cancels_drive(before, after, key.0) {
       has_gone_by_on(after, key.0, day)
+    }
+  }
+}
+
+pub spec fn only_those_due_miss(before: State, after: State, round: Round, day: Date) -> Bool {
+  every key: (Round, GuideNumber) {
+    after.missed.row(key) == before.missed.row(key)
+      or (before.missed.row(key) is none
+        and key.0 == round
+        and after.missed.row(key) == day
+        and is_due_to_miss(before, after, key.1, round, day)
+        and after.guides.row(key.1)?.turns.is_open(round) == false
+        and not has_driven(after, key.1, round))
+  }
+}
+
+pub spec fn places_are_kept(before: State, after: State) -> Bool {
+  every number: GuideNumber {
+    if before.guides.row(number) is some(was) {
+      after.guides.row(number) is some(now)
+        and (now.turns.is_open(was.turns.next()) or has_driven(after, number, was.turns.next()))
+    }
+  }
+}
+
+pub spec fn only_ended_drives_give_turns(before: State, after: State) -> Bool {
+  every number: GuideNumber {
+    every round: Round {
+      if is_open(after, number, round) and not is_open(before, number, round) {
+        has_driven(before, number, round)
+          and not has_driven(after, number, round)
+          and after.missed.row((round, number)) is none
+      }
     }
   }
 }

@@ -14,7 +14,7 @@ pub spec fn is_valid(db: State) -> Bool {
 }
 
 // A drive's guide isn't away that day, and its turn isn't open, missed or used by another drive.
-spec fn drive_is_valid(db: State, number: DriveNumber) -> Bool {
+pub spec fn drive_is_valid(db: State, number: DriveNumber) -> Bool {
   drive = db.drives.row(number) else return true
   drive.ending is not none
     or (not facts.is_away(db, drive.guide, drive.need.day)

@@ -49,6 +49,7 @@ pub fn choose(db: State, need: Need) -> Choice? {
   // A drive is only turned away if nobody can take it.
   claim (result is none)
     == (every place in line(db) { obstacle(db, place.guide, need) is not none })
+  claim (result is not none) == any guide: GuideNumber { facts.can_take(db, guide, need) }
   claim if result is some(choice) {
     line(db).has(choice.place) and obstacle(db, choice.place.guide, need) is none
   }
@@ -71,6 +72,12 @@ pub fn choose(db: State, need: Need) -> Choice? {
   }
 
   waiting = line(db)
+  prove every guide: GuideNumber {
+    if db.guides.row(guide) is some(them) and not them.has_left {
+      waiting.has(Place { round: them.turns.next(), guide })
+    }
+  }
+
   able = waiting.filter(place => obstacle(db, place.guide, need) is none)
   first = try able.min_by(place => place.order())
   ahead = waiting.filter(place => place.order() < first.order())

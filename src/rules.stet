@@ -64,6 +64,7 @@ pub fn new_drives_suit_their_guides(before: State, after: State, tx: Tx) -> Bool
     (asked_for is none or asked_for == drive.guide)
       and not guide.has_left
       and not after.away.has((drive.guide, day))
+      and not after.is_excused(drive.guide, drive.need)
       and day >= calendar.day_at(tx.now)
   })
 }
@@ -276,6 +277,11 @@ pub fn record_is_kept(before: State, after: State, tx: Tx) -> Bool {
 pub fn past_is_left_to_officers(before: State, after: State, tx: Tx) -> Bool {
   roles.is_officer(tx.role)
     or after.drives.all_old_rows(before.drives, drive => drive.need.day >= calendar.day_at(tx.now))
+}
+
+// Drives were given out by them, and rounds were missed.
+pub fn past_days_away_are_kept(before: State, after: State, tx: Tx) -> Bool {
+  after.away.all_changes(before.away, (key, _, _) => key.1 >= calendar.day_at(tx.now))
 }
 
 fn all_new_drives(before: State, after: State, rule: fn(Drive) -> Bool) -> Bool {

@@ -420,6 +420,26 @@ test "nobody is away on the day of their drive" {
     == "nobody is away on the day of their drive"
 }
 
+test "a guide who hands on a drive gets no other in that shift" {
+  var before = sample_state()
+  force_drive(edit before, 1, 1, morning(2))
+  force_cancel(edit before, kind: :handed_on)
+  expect broken_rule(before, "clerk", :clerk, db => force_drive(edit db, 1, 1, morning(3))) is none
+  expect broken_rule(before, "clerk", :clerk, db => force_drive(edit db, 1, 1, morning(2)))
+    == "a drive goes to a guide who can take it"
+}
+
+test "days away that have passed don't change" {
+  rule = "days away that have passed don't change"
+  absence = access.private_to(1, state.Absence { note: "", recorded_by: "clerk" })
+  expect broken_by_clerk(db => db.away.put((1, march(2)), copy absence)) is none
+  expect broken_by_clerk(db => db.away.put((1, march(1)), copy absence)) == rule
+
+  var before = sample_state()
+  before.away.put((1, march(1)), absence)
+  expect broken_rule(before, "officer", :officer, db => db.away.remove((1, march(1)))) == rule
+}
+
 test "why a guide is away belongs to that guide" {
   absence = access.private_to(1, state.Absence { note: "", recorded_by: "clerk" })
   expect broken_by_clerk(db => db.away.put((1, march(3)), copy absence)) is none

@@ -153,6 +153,12 @@ pub State is saved_state.Stored {
     )
     proved require kept_past
 
+    kept_days_away = tx.keeps_rule(
+      "days away that have passed don't change",
+      rules.past_days_away_are_kept(before, after, tx),
+    )
+    proved require kept_days_away
+
     // These are proved of every change to a valid register, and `invariants` keeps it valid.
     if not tx.skips_proof {
       proved require if invariants.is_valid(before) { uses_turn }
