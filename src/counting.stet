@@ -11,14 +11,6 @@ pub proof fn same_numbers(before: State, after: State) {
 
   claim identical(numbers(before), numbers(after))
 
-  prove every number: GuideNumber {
-    numbers(before).has(number) == (before.guides.row(number) is not none)
-  }
-
-  prove every number: GuideNumber {
-    numbers(after).has(number) == (after.guides.row(number) is not none)
-  }
-
   same_members_sorted(numbers(before), numbers(after), (a, b) => a < b)
 }
 
@@ -36,10 +28,6 @@ pub proof fn goes_by_only_as_turns_go(before: State, after: State, round: Round,
   same_numbers(before, after)
   prove numbers(before).count(number => is_there(before, number, day))
     == numbers(before).count(number => is_there(after, number, day))
-  prove numbers(before)
-      .count(number => is_there(before, number, day) and not is_open(before, number, round))
-    >= numbers(before)
-      .count(number => is_there(after, number, day) and not is_open(after, number, round))
 }
 
 pub proof fn turns_dont_move_drives(before: State, after: State, guide: GuideNumber, round: Round) {

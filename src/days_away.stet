@@ -29,7 +29,6 @@ pub fn days_from(db: State, number: GuideNumber, first: Date) -> List<Date> {
   prove every key in keys { key.0 == number and db.away.row(key) is not none }
   days = keys.map(key => key.1)
   prove days.strictly_sorted((a, b) => a < b)
-  prove every day in days { facts.is_away(db, number, day) }
   prove every day: Date {
     if facts.is_away(db, number, day) { days.has(day) }
   }

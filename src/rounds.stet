@@ -102,10 +102,6 @@ pub fn close(edit db: State, round: Round, day: Date) {
       }
     }
 
-    invariant every key: (Round, GuideNumber) {
-      key.0 == round or db.missed.row(key) == (old db).missed.row(key)
-    }
-
     prove is_away_for_most(db, number, days) == facts.is_away_for_most(old db, number, round)
 
     var guide = db.guides.get(number) else continue

@@ -240,15 +240,7 @@ fn cancels_drive(before: State, after: State, round: Round) -> Bool {
   claim result == facts.cancels_drive(before, after, round)
 
   guides = before.guides.all().keys()
-  for done, guide in guides {
-    invariant every number: DriveNumber {
-      if before.drives.row(number) is some(saved)
-          and facts.takes_turn(before, number, saved.guide, round)
-          and guides[..done].has(saved.guide) {
-        after.drives.row(number)?.ending?.kind != :canceled
-      }
-    }
-
+  for guide in guides {
     (number, _) = before.drive_in_turn(guide, round) else continue
     if after.drives.get(number)?.ending?.kind == :canceled { return true }
   }
