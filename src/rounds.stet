@@ -41,13 +41,17 @@ pub fn is_over(db: State, round: Round, day: Date) -> Bool {
   claim result == facts.has_gone_by_on(db, round, day)
 
   rows = db.guides.all().to_list()
-  there = rows.count(row => not row.1.has_left and not db.away.has((row.0, day)))
-  done = rows.count(
-    row => not row.1.has_left and not db.away.has((row.0, day)) and not row.1.turns.is_open(round)
-  )
-  prove there == facts.numbers(db).count(number => facts.is_there(db, number, day))
-  prove done == facts.numbers(db)
-    .count(number => facts.is_there(db, number, day) and not facts.is_open(db, number, round))
+  var there = 0, done = 0
+  for i, (number, guide) in rows {
+    invariant there == facts.numbers(db)[..i].count(it => facts.is_there(db, it, day))
+    invariant done == facts.numbers(db)[..i]
+      .count(it => facts.is_there(db, it, day) and not facts.is_open(db, it, round))
+
+    if guide.has_left or db.away.has((number, day)) { continue }
+    there += 1
+    if not guide.turns.is_open(round) { done += 1 }
+  }
+
   done * 2 > there
 }
 

@@ -241,11 +241,25 @@ fn cancels_drive(before: State, after: State, round: Round) -> Bool {
 
   guides = before.guides.all().keys()
   for guide in guides {
-    (number, _) = before.drive_in_turn(guide, round) else continue
-    if after.drives.get(number)?.ending?.kind == :canceled { return true }
+    if cancels_turn(before, after, guide, round) { return true }
   }
 
   false
+}
+
+// This runs for every guide at each turn that comes back, so it doesn't copy the drives.
+fn cancels_turn(before: State, after: State, guide: GuideNumber, round: Round) -> Bool {
+  claim result == any number: DriveNumber {
+    facts.takes_turn(before, number, guide, round)
+      and after.drives.row(number)?.ending?.kind == :canceled
+  }
+
+  numbers = before.drives.all_with_key(it => it.turn, (guide, round)).keys()
+  prove every number: DriveNumber {
+    numbers.has(number) == facts.takes_turn(before, number, guide, round)
+  }
+
+  numbers.any(number => after.drives.read(number, drive => drive.ending?.kind == :canceled) == true)
 }
 
 pub fn endings_give_turns_back(before: State, after: State) -> Bool {
