@@ -60,3 +60,9 @@ pub fn Turns.skip_to(edit self, round: Round) {
 pub fn Turns.all_open_but_not_in(self, other: Turns, rule: fn(Round) -> Bool) -> Bool {
   every round in @next()..other.fresh { not @is_open(round) or other.is_open(round) or rule(round) }
 }
+
+// The rules on turns that are lost and gained would say less if that skipped a round.
+pub proof fn no_round_is_skipped(these: Turns, other: Turns, round: Round) {
+  claim these.all_open_but_not_in(other, it => it != round)
+    == (not these.is_open(round) or other.is_open(round))
+}
