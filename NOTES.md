@@ -18,8 +18,9 @@
 - A drive goes to the first guide in the line who can take it, unless the visitors asked for someone by name.
 - Every drive uses up its guide's next turn, including one that's taken by name. No turn is used twice.
 - A guide who is passed over keeps their place, whatever the reason.
-- Whenever someone goes ahead of a guide, the reason is saved with the drive.
+- Whenever someone goes ahead of a guide, the reason is saved with the drive. Nobody else is listed there, and nobody twice.
 - A canceled drive gives its guide back the very turn that it used.
+- No turn is gained or lost without cause. One is lost only to a drive, to a round that's on record as missed, or on being put back on the line. One comes back only when its drive ends, or a missed round is returned.
 
 ### Missing a round
 So that turns can't be saved up, each time that a drive is given out, whether entered or handed on, a guide misses that drive's round if all of these are then true:
@@ -43,7 +44,10 @@ So that turns can't be saved up, each time that a drive is given out, whether en
 - A turn is used when its drive is entered, and not when it leaves the gate. So drives can be entered only 30 days ahead.
 - There's no limit to how often one guide can be asked for by name.
 - A guide gets a missed turn back if cancellations mean that its round hasn't gone by, counted on the day of the drive that made them miss it. A turn that comes back counts as unused at once, so one cancellation can return several. Taking back days away doesn't return it, and nor do later drives in that round on days when they're there.
-- A new guide gets the next number. They, and a guide who is put back on the line, start in the round after the latest one that has gone by, counted among everyone in the line.
+- A new guide gets the next number. They, and a guide who is put back on the line, start in the round after the latest one that has gone by, counted among everyone in the line. If the line is empty, they start after every turn that has been used.
+- If a guide is passed over for several reasons, the first of these is saved: someone else was asked for, they're away, they have a drive, they handed one on, they lack the language.
+- The line says why a guide is keeping a place only while that drive's day is at most 14 days past. A drive that was taken by name, or has ended, isn't given as the reason for being passed over.
+- A turn counts as taken early until the line reaches it. The line has reached the first guide who isn't keeping a place and is at most one round behind.
 - If the guide who was asked for can't take the drive, or nobody can, it's refused with the reason, and nothing is saved.
 - If another clerk books first, a drive goes to whoever is next by then, and its clerk is told who that is.
 - When a guide can't come, the clerk hands the drive on to the next guide who can. The first guide keeps the turn, but gets no other drive in that shift.

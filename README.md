@@ -14,33 +14,39 @@ Open http://127.0.0.1:8081 and sign in with those, as the first officer. Add the
 
 ## What's proved, and what's tested
 
-**Proved for every change that the server can make:**
-- No guide is given two drives in the same shift.
+**Proved for every change that the server can make.** The proofs start from a register whose turns, drives and missed rounds agree. Every change is proved to keep that so, and a release won't start on saved rows that don't.
+- No guide is given two drives in the same shift, or another after handing one on.
 - No guide is given a drive in a language that they don't speak, on a day that they're away, after they've left the line, or when someone else was asked for. Nor is one marked away on the day of their drive.
+- A drive uses up its guide's next turn, and no turn is used twice. One that's canceled or handed on gives that turn back.
+- A drive lists exactly the guides who were ahead of its own, once each and in order, with a true reason for each. So it goes to the first guide in the line who can take it.
+- A guide in the line loses their next turn only to a drive of their own.
+- A guide misses a round exactly when a drive is given out and the four conditions in NOTES.md hold, so never while they're there for half of its drives.
+- The record of missed rounds gains a row only as that turn is lost. No other turn is lost but to a drive, or on being put back on the line.
+- A turn comes back only when its drive ends, or when a cancellation in a missed round leaves that round not gone by. After a cancellation, no turn in its round stays missed unless the round has still gone by.
+- A newcomer has every turn after the latest round that has gone by, and none before. A guide who is put back loses just their turns from before that, and gains none.
 - A drive is never erased or rewritten. It ends at most once, in the name of whoever ended it.
-- No drive is entered for a past day, and only an officer changes one whose day has passed. Working out India's date is only tested.
+- No drive is entered for a past day, only an officer changes one whose day has passed, and past days away don't change.
 - Of the register's data, a guide changes only what's their own, and never a drive or a turn. Only an officer takes a guide off the line or puts them back.
 
-**Proved of one function:**
-- The choice is the first guide in the line who has nothing in their way, with a reason for each one ahead, and there's no choice only if there's no such guide. That nothing else counts as being in a guide's way is only tested.
-- A round that goes by takes a turn only from guides who are away, and never their next one.
-- It takes one from exactly the guides who meet the four conditions in NOTES.md, and that's looked at whenever a drive is given out. The counting behind two of them, that the round has gone by and that the guide is away for most of its drives, is only tested, as is passing it the drive's own round.
-- The reason for a day away is read only for the staff, or the guide that it's filed under. Filing it under the right guide is only tested.
+All of those are also checked at run time, apart from three things that are only proved: that everyone who is due to miss a round does, that everyone who is due it back gets it, and that the rows still agree.
 
-**Checked on every change, which is refused if it fails, but not proved:**
-- A drive uses up its guide's next turn, and no turn is used twice.
-- A canceled drive gives that turn back.
-- A guide in the line loses their next turn only to a drive of their own.
-- No guide is made to miss a round while they're there for at least half of its drives. That leaves out the rounds that a guide skips on being put back on the line.
-- Everyone who was passed over has a true reason saved with the drive.
+**Proved of the calls that are there today:**
+- A booking is accepted exactly when it's for today or the next 30 days and someone in the line can take it. It's saved for the day, shift and wishes that were asked for, and the clerk is told that guide's number.
+- A cancellation is accepted exactly when the drive still stands and the caller's role allows it.
+- Why a guide is away, and who recorded that, makes no difference to what any other member below a clerk gets from the register's nine queries, or to how its three mutations for guides answer them (src/privacy.stet). A new export needs its own proof there, though the compiler checks that nothing but the list of days away opens a reason.
 
-**Only tested:** that nobody misses a round at any other moment, when a missed turn comes back, where a newcomer starts, accounts and who may read what, two clerks acting at once, lost replies and crashes, and all that the screens show. src/paper.tests compares the whole rotation with a paper register, on random runs.
+**Where the proofs stop.** They take the word of Stet's store, and trust its server to say who is calling and to keep members out of the staff's calls. They say nothing of a call that panics, or of how long a reply takes. India's date and which ranks count as staff are shared by the code and its rules, and are only tested.
+
+**Only tested:** that other valid requests are accepted, which reason is saved when several are true, accounts and who may read anything else, lost replies and crashes, and all that the queries and the screens show.
+- src/paper.tests compares the server with a paper register on random runs: who gets each drive, whom it passed over, the line, the register and each guide's record.
+- src/races.tests has three clerks make random calls at once, and looks for an order in which the paper register gives the same answers.
+- src/rules.tests breaks each run-time rule on purpose, to see that it refuses.
 
 To run it all, use `stet prove --thorough` and then `stet test --thorough --scripts`.
 
 ## The code
 
-Start with src/turns.stet, src/rotation.stet and src/rounds.stet, which are the rotation. src/state.stet has the saved data, src/rules.stet its rules, and src/access.stet says who may do what. The screens are in site/src/.
+Start with src/turns.stet, src/rotation.stet and src/rounds.stet, which are the rotation. src/state.stet has the saved data, src/rules.stet and src/invariants.stet its rules, and src/access.stet says who may do what. src/facts.stet defines the words that the claims use. The screens are in site/src/.
 
 The page uses Stet's look, data table, dialogs, menus, toasts, icons and MultiSelect. It leaves out tabs, since a clerk needs both shifts in view, and SearchableSelect, which is read when a form is sent, while the drive form previews each choice as it's made.
 
