@@ -219,3 +219,49 @@ test "taking back days away doesn't return a missed turn" with test_tabs {
     expect book_daily(clerk, [5, 6, 7]) == "Asha Esha Asha"
   })
 }
+
+test "taking back days away doesn't stop a cancellation from returning the turn" with test_tabs {
+  play(() => {
+    clerk = start_without_asha()
+    expect book(clerk, morning(4)) == "Dinesh"
+    if each(false, true) {
+      clerk.send(Server.days_away.take_back(asha, march(2), march(10)))
+    }
+
+    clerk.send(Server.canceling.cancel(5))
+    expect ashas_second_turn(clerk) == "To come"
+  })
+}
+
+test "taking back days away doesn't help a cancellation to return the turn" with test_tabs {
+  play(() => {
+    clerk = start_without_asha()
+    clerk.send(Server.days_away.add(esha, march(4), none, ""))
+    expect book(clerk, morning(4)) == "Dinesh"
+    clerk.send(Server.days_away.take_back(asha, march(2), march(10)))
+    clerk.send(Server.canceling.cancel(5))
+    expect ashas_second_turn(clerk) == "Away"
+  })
+}
+
+test "nobody has missed a round whose drives were all canceled" {
+  play(() => {
+    clerk = open_gate()
+    absent = [asha, bhola, champa]
+    for guide in absent { clerk.send(Server.days_away.add(guide, march(20), none, "")) }
+    for need in [morning(20), afternoon(20)] { expect book(clerk, need) == "Dinesh" }
+    expect who_missed_round_two(clerk) == ["Asha", "Bhola", "Champa"]
+
+    // Either way, most of those who are there on the 20th no longer have a turn in round 2.
+    if each(true, false) {
+      for guide in absent {
+        clerk.send(Server.days_away.take_back(guide, march(20), march(20)))
+      }
+    } else {
+      for name in ["Esha", "Farid"] { _ = clerk.send(Server.guides.add(name, [])) }
+    }
+
+    clerk.send(Server.canceling.cancel(2))
+    expect who_missed_round_two(clerk) == []
+  })
+}
