@@ -42,6 +42,12 @@ pub spec fn has_driven(db: State, guide: GuideNumber, round: Round) -> Bool {
   any number: DriveNumber { takes_turn(db, number, guide, round) }
 }
 
+pub spec fn has_drives_in(db: State, round: Round) -> Bool {
+  any guide: GuideNumber {
+    db.guides.row(guide) is not none and has_driven(db, guide, round)
+  }
+}
+
 // This drive is using the turn, and hasn't been canceled or handed on.
 pub spec fn takes_turn(db: State, number: DriveNumber, guide: GuideNumber, round: Round) -> Bool {
   db.drives.row(number) is some(saved)
@@ -131,7 +137,21 @@ pub spec fn has_gone_by_on(db: State, round: Round, day: Date) -> Bool {
     > there
 }
 
-// The same, among everyone in the line.
+// The same, leaving out those who missed the round on that day. They weren't there when it was
+// counted, whatever they've taken back since.
+pub spec fn has_still_gone_by(db: State, round: Round, day: Date) -> Bool {
+  opaque
+  counted = numbers(db).count(number => is_counted_again(db, number, round, day))
+  numbers(db).count(number => {
+    is_counted_again(db, number, round, day) and not is_open(db, number, round)
+  }) * 2 > counted
+}
+
+pub spec fn is_counted_again(db: State, number: GuideNumber, round: Round, day: Date) -> Bool {
+  is_there(db, number, day) and db.missed.row((round, number)) != day
+}
+
+// More than half of everyone in the line no longer has their turn in `round`.
 pub spec fn has_gone_by(db: State, round: Round) -> Bool {
   in_line = numbers(db).count(number => is_in_line(db, number))
   numbers(db).count(number => is_in_line(db, number) and not is_open(db, number, round)) * 2
@@ -240,11 +260,12 @@ pub spec fn all_who_are_due_miss(before: State, after: State) -> Bool {
   }
 }
 
-// After a cancellation, a turn in its round stays missed only if the round has still gone by.
+// After a cancellation, a turn in its round stays missed only if someone is still driving in that
+// round, and it has still gone by.
 pub spec fn all_who_are_due_get_it_back(before: State, after: State) -> Bool {
   every key: (Round, GuideNumber) {
     if after.missed.row(key) is some(day) and cancels_drive(before, after, key.0) {
-      has_gone_by_on(after, key.0, day)
+      has_drives_in(after, key.0) and has_still_gone_by(after, key.0, day)
     }
   }
 }

@@ -117,10 +117,15 @@ fn Paper.give_out(edit self, need: Need) -> Int? {
 fn Paper.cancel(edit self, index: Int) {
   @drives[index].ending = :canceled
   round = @drives[index].round
-  while @missed.find_where(it => it.round == round and not @has_gone_by(round, @there_on(it.day)))
-      is some(due) {
-    @missed.remove(due)
+  while @missed.first_where(it => it.round == round and not @stays_missed(round, it.day))?.day
+      is some(day) {
+    @missed.retain(it => (it.round, it.day) != (round, day))
   }
+}
+
+fn Paper.stays_missed(self, round: Int, day: Date) -> Bool {
+  others = @there_on(day).filter(guide => not @missed.has(Missed { guide, round, day }))
+  not @drives_in(round).is_empty() and @has_gone_by(round, others)
 }
 
 fn Paper.hand_on(edit self, index: Int) -> Int? {
