@@ -43,6 +43,7 @@ pub spec fn has_driven(db: State, guide: GuideNumber, round: Round) -> Bool {
 }
 
 pub spec fn has_drives_in(db: State, round: Round) -> Bool {
+  opaque
   any guide: GuideNumber {
     db.guides.row(guide) is not none and has_driven(db, guide, round)
   }

@@ -118,7 +118,8 @@ pub fn close(edit db: State, round: Round, day: Date) {
   }
 }
 
-// Gives back the turns that were missed in a round, if cancellations mean that it isn't over.
+// Gives back the turns that were missed in a round, if cancellations mean that it isn't over, or
+// have left it with no drives.
 pub fn reopen(edit db: State, round: Round) {
   claim only_missed_turns_return(old db, db, round)
   claim every number: GuideNumber { not is_due_back(db, number, round) }
@@ -134,7 +135,39 @@ pub fn reopen(edit db: State, round: Round) {
     } by {
       counting.goes_by_only_as_turns_go(earlier, db, round, day)
     }
+
+    prove every day: Date {
+      if facts.has_drives_in(earlier, round) and facts.has_gone_by_on(db, round, day) {
+        facts.has_still_gone_by(earlier, round, day)
+      }
+    } by {
+      if not facts.has_still_gone_by(earlier, round, day) {
+        counting.returned_turns_tip_it_back(earlier, db, round, day)
+      }
+    }
   }
+}
+
+// Those who missed the round on `day` may have taken that day back. If they were counted, their
+// missed turns would be the reason why they stayed missed.
+fn is_still_over(db: State, round: Round, day: Date) -> Bool {
+  claim result == facts.has_still_gone_by(db, round, day)
+
+  rows = db.guides.all().to_list()
+  var counted = 0, done = 0
+  for i, (number, guide) in rows {
+    invariant counted
+      == facts.numbers(db)[..i].count(it => facts.is_counted_again(db, it, round, day))
+    invariant done == facts.numbers(db)[..i]
+      .count(it => facts.is_counted_again(db, it, round, day) and not facts.is_open(db, it, round))
+
+    if guide.has_left or db.away.has((number, day)) { continue }
+    if db.missed.get((round, number)) == day { continue }
+    counted += 1
+    if not guide.turns.is_open(round) { done += 1 }
+  }
+
+  done * 2 > counted
 }
 
 // Returns whether there were any.
@@ -149,7 +182,8 @@ fn give_back_due_turns(edit db: State, round: Round) -> Bool {
     if db.missed.row((round, number)) is some(day) { missed.has(((round, number), day)) }
   }
 
-  reopened = missed.filter(((_, day)) => not is_over(db, round, day))
+  has_drives = db.has_drives_in(round)
+  reopened = missed.filter(((_, day)) => not has_drives or not is_still_over(db, round, day))
   prove every number: GuideNumber {
     is_due_back(db, number, round) == reopened.any(row => row.0.1 == number)
   }
@@ -211,7 +245,8 @@ spec fn has_missed(was: Guide, now: Guide, round: Round) -> Bool {
     }
 }
 
-// A turn comes back only if it was missed in `round`, which now hasn't gone by on its day.
+// A turn comes back only if it was missed in `round`, which now has no drives or hasn't gone by on
+// its day.
 spec fn only_missed_turns_return(before: State, after: State, round: Round) -> Bool {
   facts.only_turns_differ(before, after) and every number: GuideNumber {
     every other: Round {
@@ -219,7 +254,7 @@ spec fn only_missed_turns_return(before: State, after: State, round: Round) -> B
         or (other == round
           and turn_is_back_if(true, before, after, number, round)
           and before.missed.row((round, number)) is some(day)
-          and not facts.has_gone_by_on(after, round, day))
+          and not (facts.has_drives_in(after, round) and facts.has_gone_by_on(after, round, day)))
     }
   }
 }
@@ -239,7 +274,8 @@ spec fn are_given_back(before: State, after: State, round: Round) -> Bool {
 }
 
 spec fn is_due_back(db: State, number: GuideNumber, round: Round) -> Bool {
-  db.missed.row((round, number)) is some(day) and not facts.has_gone_by_on(db, round, day)
+  db.missed.row((round, number)) is some(day)
+    and not (facts.has_drives_in(db, round) and facts.has_still_gone_by(db, round, day))
 }
 
 spec fn turn_is_back_if(

@@ -225,14 +225,14 @@ fn gives_out_drive(before: State, after: State, round: Round, day: Date) -> Bool
 }
 
 // A missed round is only struck out as its turn comes back, by a cancellation that leaves it not
-// gone by.
+// gone by, or with no drives.
 pub fn removed_misses_are_due(before: State, after: State) -> Bool {
   after.missed.all_changes(before.missed, (key, was, now) => {
     (round, number) = key
     (some(day), none) = (was, now) else return true
     after.guides.get(number)?.turns.is_open(round) == true
       and cancels_drive(before, after, round)
-      and not rounds.is_over(after, round, day)
+      and not (rounds.is_over(after, round, day) and after.has_drives_in(round))
   })
 }
 

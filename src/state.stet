@@ -224,6 +224,12 @@ pub fn State.has_driven(self, guide: GuideNumber, round: Round) -> Bool {
   @drives.count_by(it => it.turn, (guide, round)) > 0
 }
 
+pub fn State.has_drives_in(self, round: Round) -> Bool {
+  claim result == facts.has_drives_in(self, round)
+
+  @guides.all().keys().any(guide => @has_driven(guide, round))
+}
+
 pub fn State.has_drive_on(self, guide: GuideNumber, day: Date) -> Bool {
   claim result == facts.has_drive_on(self, guide, day)
 
