@@ -1,6 +1,8 @@
 import test_tabs { css }
 import server/scenarios
-import ./gate { as_guide, asha, bhola, dinesh, open_gate }
+import ./account { signed_in }
+import ./drives
+import ./gate { as_guide, asha, bhola, book, dinesh, morning, open_gate }
 import ./main { play }
 import ./people { id_of, invited }
 
@@ -62,6 +64,22 @@ test "a clerk corrects a name, but not to another guide's" with test_tabs {
     tab.type("Name", "Asha Uikey")
     tab.click("Save")
     expect tab.texts(css("h1")) == ["1 Asha Uikey"]
+  })
+}
+
+test "renaming a guide doesn't let a clerk change who entered a drive" {
+  play(() => {
+    (clerk, officer) = (open_gate(), signed_in("admin"))
+    promoted = as_guide(clerk, dinesh)
+    officer.send(Server.people.set_role(id_of(officer, "dinesh"), :clerk))
+    _ = book(promoted, morning(1))
+
+    _ = promoted.send(Server.guides.rename(dinesh, Edit.of<UserName>("Dinesh", "Meena")))
+    expect clerk.send(Server.guides.profile(dinesh)).name == "Meena"
+    expect clerk.send(Server.drives.sheet(none)).shifts[0].drives[0].entered.name == "Dinesh"
+
+    _ = officer.send(Server.guides.rename(dinesh, Edit.of<UserName>("Meena", "Dinesh Uikey")))
+    expect promoted.send(Server.account.me()).name == "Dinesh Uikey"
   })
 }
 
