@@ -35,6 +35,15 @@ fn is_own_edit(was: Guide?, now: Guide?, user_id: Str) -> Bool {
     and new_guide == Guide { ..old_guide, languages: new_guide.languages }
 }
 
+// A drive shows the names of the accounts that entered and ended it. Someone who is only invited
+// hasn't done either.
+pub fn names_are_changed_from_above(before: State, after: State, tx: Tx) -> Bool {
+  after.names.all_changes(before.names, (id, was, _) => {
+    member = tx.members.get(id) else return true
+    was is none or member.invited or member.role < tx.role
+  })
+}
+
 pub fn has_no_double_booking(before: State, after: State) -> Bool {
   after.drives.all_new_values(
     before.drives,

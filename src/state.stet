@@ -86,6 +86,9 @@ pub State is saved_state.Stored {
     )
     proved require kept_rights
 
+    renames_from_above = rules.names_are_changed_from_above(before, after, tx)
+    tx.guard_rule("only a higher rank changes the name on an account", renames_from_above)
+
     kept_one_at_a_time = tx.keeps_rule(
       "no guide has two drives at the same time",
       rules.has_no_double_booking(before, after),
