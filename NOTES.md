@@ -11,6 +11,7 @@
 - A **guide** is a member whose sign-in is tied to a number in the register. They also record their own languages and days away, and nobody else's.
 - A **clerk** also enters, cancels and hands on drives, adds guides, gives them sign-ins, and records languages and days away for any guide, since some have no phone.
 - An **officer** also gives out roles, takes a guide off the line or puts them back, and corrects a drive whose day has passed.
+- The name on an account, which is what its drives show, is changed only by someone of a higher rank. So correcting a guide's name leaves their account's alone unless the caller outranks it.
 - Why a guide is away is seen only by that guide, the clerks and the officers.
 
 ### Turns

@@ -2,7 +2,7 @@
 import calls { Edit }
 import fields
 import unicode
-import server/backend { Now, Staff, User }
+import server/backend { Now, Staff, Tx, User }
 import ../share/calendar
 import ../share/languages { Language }
 import ./access
@@ -85,8 +85,9 @@ export mutation add(
 }
 
 export mutation rename(
-  _: Staff,
+  staff: Staff,
   edit db: State,
+  edit tx: Tx,
   number: GuideNumber,
   change: Edit<UserName>,
 ) -> UserName {
@@ -94,7 +95,12 @@ export mutation rename(
   name = change.over(guide.name)
   check_name_is_free(db, number, name)
   db.guides.put(number, Guide { ..guide, name })
-  if guide.account is some(id) { db.names.put(id, name) }
+
+  // An account's name is on the drives that it entered, so a clerk can't change their own.
+  if guide.account is some(id) and tx.members.get(id) is some(member) and member.role < staff.role {
+    db.names.put(id, name)
+  }
+
   name
 }
 

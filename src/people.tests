@@ -53,6 +53,17 @@ test "clerks can't give a role, or change their equals or an officer" with scena
   })
 }
 
+test "inviting someone again corrects their name, even if they're to be an officer" with scenarios {
+  play(() => {
+    admin = signed_in("admin")
+    for name in ["Anm", "Ann"] {
+      admin.send(Server.people.invite(name, "ann@example.com", :officer))
+    }
+
+    expect admin.send(Server.people.list()).map(it => it.name) == ["Range Officer", "Ann"]
+  })
+}
+
 test "an officer can disable another, even the first, but not themselves" with scenarios {
   play(() => {
     ((ann, ann_id), first) = (invited("ann", :officer), signed_in("admin"))

@@ -1,6 +1,7 @@
 // The rules that State holds every change to. They're written apart from the code that makes the
 // changes, so that one slip can't alter both, and share only helpers whose answers are proved.
 import time { Date }
+import server/members { Member }
 import server/saved_state { Tx }
 import ../share/calendar
 import ./drive { Drive, DriveNumber, Need, Pass, duty }
@@ -37,10 +38,15 @@ fn is_own_edit(was: Guide?, now: Guide?, user_id: Str) -> Bool {
 
 // A drive shows the names of the accounts that entered and ended it. Someone who is only invited
 // hasn't done either.
-pub fn names_are_changed_from_above(before: State, after: State, tx: Tx) -> Bool {
+pub fn names_are_changed_from_above(
+  before: State,
+  after: State,
+  rank: Int,
+  member_with: fn(Str) -> Member?,
+) -> Bool {
   after.names.all_changes(before.names, (id, was, _) => {
-    member = tx.members.get(id) else return true
-    was is none or member.invited or member.role < tx.role
+    member = member_with(id) else return true
+    was is none or member.invited or member.role < rank
   })
 }
 

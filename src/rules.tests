@@ -1,5 +1,6 @@
 // These tests break each rule on purpose. The mutations never do, so nothing else would notice if a
 // rule were weakened or removed.
+import server/members
 import ./access
 import ./drive { Ending, EndingKind, Reason, Stamp }
 import ./invariants
@@ -39,6 +40,16 @@ test "only staff can set someone else's name" {
   expect is_allowed("asha", :member, db => db.names.put("asha", "Asha"))
   expect not is_allowed("bhola", :member, db => db.names.put("asha", "Asha"))
   expect is_allowed("clerk", :clerk, db => db.names.put("asha", "Asha"))
+}
+
+test "only a higher rank changes the name on an account that's in use" {
+  (holder, changer, invited) = (each(Role.all), each(Role.all), each(false, true))
+  member = members.Member { id: "meena", name: "meena@example.com", role: holder.rank(), invited }
+  var before = State {}, after = State {}
+  before.names.put("meena", "Meena")
+  after.names.put("meena", "Suresh")
+  expect names_are_changed_from_above(before, after, changer.rank(), _ => copy member)
+    == (invited or holder.rank() < changer.rank())
 }
 
 test "only staff can add a guide" {

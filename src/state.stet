@@ -86,7 +86,8 @@ pub State is saved_state.Stored {
     )
     proved require kept_rights
 
-    renames_from_above = rules.names_are_changed_from_above(before, after, tx)
+    renames_from_above =
+      rules.names_are_changed_from_above(before, after, tx.role, id => tx.members.get(id))
     tx.guard_rule("only a higher rank changes the name on an account", renames_from_above)
 
     kept_one_at_a_time = tx.keeps_rule(
