@@ -1,5 +1,5 @@
 import test_tabs { css }
-import server/scenarios { wait }
+import server/scenarios { TestClient, wait }
 import ./gate { as_guide, asha, bhola, march, open_gate }
 import ./main { play }
 
@@ -51,6 +51,23 @@ test "a clerk records and takes back a whole spell, for the guide whose page it 
     expect tab.is_visible("None are planned.")
     expect clerk.send(Server.days_away.upcoming(asha)).map(spell => spell.first) == [march(5)]
   })
+}
+
+test "a reason is replaced by another, but not by a blank" {
+  play(() => {
+    clerk = open_gate()
+    guide = as_guide(clerk, asha)
+    guide.send(Server.days_away.add(asha, march(4), march(5), "Hospital"))
+    clerk.send(Server.days_away.add(asha, march(3), march(6), ""))
+    expect reasons(guide) == ["3 to 3: ", "4 to 5: Hospital", "6 to 6: "]
+    clerk.send(Server.days_away.add(asha, march(5), march(6), "Wedding"))
+    expect reasons(guide) == ["3 to 3: ", "4 to 4: Hospital", "5 to 6: Wedding"]
+  })
+}
+
+fn reasons(client: TestClient) -> List<Text> {
+  spells = client.send(Server.days_away.upcoming(asha))
+  spells.map(it => "{it.first.day} to {it.last.day}: {it.detail?.note else "hidden"}")
 }
 
 test "a guide can't change another's days away" {
