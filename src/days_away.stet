@@ -65,6 +65,22 @@ export mutation add(
   last: Date?,
   note: Note,
 ) {
+  // The reason is saved nowhere else, so src/privacy.stet covers it.
+  claim identical(db, State { ..old db, away: db.away })
+  claim if succeeds {
+    every day: Date {
+      if first <= day <= (last else first) { facts.is_away(db, number, day) }
+    }
+  }
+
+  // No other day changes, and a blank erases nothing.
+  claim every key: (GuideNumber, Date) {
+    identical(db.away.row(key), (old db).away.row(key))
+      or (key.0 == number
+        and first <= key.1 <= (last else first)
+        and ((old db).away.row(key) is none or not note.is_blank()))
+  }
+
   guide = access.guide_to_act_for(db, user, number)
   (today, until) = (calendar.day_at(tx.now), last else first)
   if first < today { fail calls.invalid("That day has passed.", field: "first") }
@@ -82,11 +98,12 @@ export mutation add(
     fail calls.invalid("{guide.name} has a drive on {date}. A clerk has to hand it on first.")
   }
 
-  for day in days {
+  for done, day in days {
+    invariant every earlier in days[..done] { facts.is_away(db, number, earlier) }
     invariant every other: (GuideNumber, Date) {
       identical(db.away.row(other), (old db).away.row(other))
         or (other.0 == number
-          and other.1 >= today
+          and first <= other.1 <= until
           and not db.has_drive_on(number, other.1)
           and db.away.row(other)?.owner == "{number}")
     }
