@@ -53,5 +53,5 @@ So that turns can't be saved up, each time that a drive is given out, whether en
 - If another clerk books first, a drive goes to whoever is next by then, and its clerk is told who that is.
 - When a guide can't come, the clerk hands the drive on to the next guide who can. The first guide keeps the turn, but gets no other drive in that shift.
 - A guide can't be marked away on a day when they have a drive, or taken off the line while they have one today or later. That drive has to be handed on or canceled first.
-- Days away can be recorded from today until a year ahead, and taken back until they've passed.
+- Days away can be recorded from today until a year ahead, and taken back until they've passed. Recording a day again replaces its reason, unless the new one is blank.
 - Dropping a language doesn't change the drives that a guide already has.

@@ -104,10 +104,12 @@ export mutation add(
       identical(db.away.row(other), (old db).away.row(other))
         or (other.0 == number
           and first <= other.1 <= until
+          and ((old db).away.row(other) is none or not note.is_blank())
           and not db.has_drive_on(number, other.1)
           and db.away.row(other)?.owner == "{number}")
     }
 
+    if note.is_blank() and db.away.has((number, day)) { continue }
     db.away.put((number, day), access.private_to(number, Absence { note, recorded_by: user.id }))
   }
 }
