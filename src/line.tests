@@ -5,6 +5,7 @@ import ./gate { afternoon, as_guide, asha, bhola, book, dinesh, march, morning, 
 import ./main { play }
 import ./days_away
 import ./canceling
+import ./leaving
 
 with scenarios
 
@@ -122,6 +123,39 @@ test "a kept place is explained for 14 days" with test_tabs {
     expect rows(signed_in("admin").open_tab("/"))[0] == "1 Asha, Place kept"
     wait(24h)
     expect rows(signed_in("admin").open_tab("/"))[0] == "1 Asha"
+  })
+}
+
+test "a place that has since been driven isn't shown as kept" with test_tabs {
+  play(() => {
+    clerk = open_gate()
+    expect book(clerk, Need { ..morning(30), language: :english }) == "Bhola"
+    expect book(clerk, morning(1)) == "Asha"
+    wait(24h * 15)
+    expect rows(signed_in("admin").open_tab("/")) == ["3 Champa", "4 Dinesh", "1 Asha", "2 Bhola"]
+  })
+}
+
+test "a place that was lost by leaving the line isn't shown as kept" with test_tabs {
+  play(() => {
+    (clerk, officer) = (open_gate(), signed_in("admin"))
+    clerk.send(Server.days_away.add(asha, march(2), none, ""))
+    expect book(clerk, morning(2), times: 3) == "Bhola Champa Dinesh"
+    for call in [Server.leaving.take_off(asha), Server.leaving.put_back(asha)] {
+      officer.send(call)
+    }
+
+    expect rows(clerk.open_tab("/")) == ["1 Asha", "2 Bhola", "3 Champa", "4 Dinesh"]
+  })
+}
+
+test "a guide who was first in line didn't take that turn early" with test_tabs {
+  play(() => {
+    (clerk, officer) = (open_gate(), signed_in("admin"))
+    officer.send(Server.leaving.take_off(asha))
+    expect book(clerk, morning(2)) == "Bhola"
+    officer.send(Server.leaving.put_back(asha))
+    expect rows(clerk.open_tab("/")) == ["1 Asha", "3 Champa", "4 Dinesh", "2 Bhola"]
   })
 }
 
