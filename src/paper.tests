@@ -170,6 +170,7 @@ fn Paper.holding(self, guide: Int) -> Holding? {
     if it.ending is not none { continue }
     if it.guide == guide { holding = none }
     if it.need.asked_for is none
+        and (it.round, it.guide) > (@next_round(guide), guide)
         and it.passed.first_where(pass => pass.guide == guide) is some(pass) {
       holding = :passed_over(pass.reason)
     }
@@ -178,12 +179,13 @@ fn Paper.holding(self, guide: Int) -> Holding? {
   holding
 }
 
-// The guide's drives whose turns the line hasn't reached yet.
+// The guide's drives that went ahead of someone, and whose turns the line hasn't reached yet.
 fn Paper.taken_early(self, guide: Int) -> Int {
   reached = @line()
       .first_where(((round, other)) => round >= @current_round() - 1 and @holding(other) is none)
     else return 0
-  @drives.count(it => it.guide == guide and it.ending is none and (it.round, guide) > reached)
+  own = @drives.filter(it => it.guide == guide and it.ending is none)
+  own.count(it => not it.passed.is_empty() and (it.round, guide) > reached)
 }
 
 pub type Action =
@@ -280,12 +282,13 @@ table Step      | weight: F64 {
   leave_or_join | 1.5
   add_guide     | 0.5
   next_day      | 3.0
+  quiet_spell   | 0.5
 }
 
-fn take_step(edit paper: Paper, officer: TestClient, edit rng: Rng) {
+fn take_step(edit paper: Paper, edit officer: TestClient, edit rng: Rng) {
   step = Step.all[rng.weighted(Step.all.map(it => it.weight)) else never]
   guide = rng.choice(paper.in_line + paper.left) else never
-  day = calendar.days_after(paper.today, rng.below(4))
+  day = calendar.days_after(paper.today, rng.below(if rng.chance(0.1) { 31 } else { 4 }))
   last = calendar.days_after(day, rng.choice([0, 0, 2, 6]) else never)
   drive = paper.drives.size - rng.below(8)
   action: Action = match step {
@@ -303,15 +306,18 @@ fn take_step(edit paper: Paper, officer: TestClient, edit rng: Rng) {
     :leave_or_join if paper.in_line.size > 1 => :take_off(guide)
     :cancel | :hand_on | :leave_or_join => return
     :add_guide => return add_guide(edit paper, officer)
-    :next_day => {
-      wait(24h)
-      paper.today = calendar.days_after(paper.today, 1)
-      return
-    }
+    :next_day => return let_days_pass(edit paper, edit officer, 1)
+    :quiet_spell => return let_days_pass(edit paper, edit officer, rng.between(12, 16))
   }
 
   if action is :enter(need) { expect_same_preview(paper, officer, need) }
   expect act(officer, action) == paper.act(action)
+}
+
+fn let_days_pass(edit paper: Paper, edit officer: TestClient, count: Int) {
+  wait(24h * count)
+  officer = signed_in("admin")  // A session lasts only 30 days.
+  paper.today = calendar.days_after(paper.today, count)
 }
 
 fn expect_same_preview(paper: Paper, officer: TestClient, need: Need) {
@@ -363,7 +369,7 @@ fn as_booked(shown: ListedDrive) -> Booked {
 
 // Every drive, with whom it passed over, is on its day's sheet.
 fn expect_same_sheets(paper: Paper, officer: TestClient) {
-  for day in march(1).through(calendar.days_after(paper.today, 4)) {
+  for day in march(1).through(calendar.days_after(paper.today, calendar.booking_days)) {
     sheet = officer.send(Server.drives.sheet(day))
     expect sheet.shifts.map(it => it.shift) == Shift.all
     for part in sheet.shifts {
@@ -395,10 +401,10 @@ fn expect_same_records(paper: Paper, officer: TestClient) {
 test "the server gives out drives and takes turns just as a paper register does" (seed: u64) {
   set_time_limit(120s)
   play(() => {
-    officer = signed_in("admin")
+    var officer = signed_in("admin")
     var rng = random.new(seed), paper = open_registers(officer, rng.between(4, 7))
     for _ in 0..80 {
-      take_step(edit paper, officer, edit rng)
+      take_step(edit paper, edit officer, edit rng)
       expect_same_register(paper, officer)
       expect_same_line(paper, officer)
     }
