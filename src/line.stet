@@ -65,6 +65,9 @@ fn holding(recent: [Drive], place: Place) -> Holding? {
   // A drive that was taken by name doesn't mean that the line has reached anyone.
   for saved in reverse recent {
     if saved.guide == place.guide and saved.ending is none { break }
+
+    // If this drive passed them, it was at an earlier place that they no longer hold.
+    if (saved.round, saved.guide) < (place.round, place.guide) { continue }
     pass = saved.passed.first_where(it => it.guide == place.guide) else continue
     if pass.reason is not :by_name and saved.ending is none { return :passed_over(pass.reason) }
   }
@@ -72,7 +75,9 @@ fn holding(recent: [Drive], place: Place) -> Holding? {
   none
 }
 
+// A guide who is put back can be ahead of a turn that was first in line when it was used.
 fn turns_used_after(db: State, front: Place, guide: Int) -> Int {
   first_round = if guide > front.guide { front.round } else { front.round + 1 }
-  db.drives.all_by(it => it.turn).under(guide).from((guide, first_round)).count()
+  used = db.drives.all_by(it => it.turn).under(guide).from((guide, first_round)).values()
+  used.count(saved => not saved.passed.is_empty())
 }
