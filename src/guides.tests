@@ -34,6 +34,22 @@ test "nobody is entered twice, and a member can't add anyone" {
   })
 }
 
+test "invisible characters don't let a guide be entered twice" {
+  play(() => {
+    clerk = invited("Meena", :clerk).0
+    names: List<(UserName, UserName)> = [
+      ("Asha Uikey", "Asha\u{a0}Uikey"),
+      ("लक्ष्मी", "लक्ष्\u{200d}मी"),
+    ]
+
+    for (name, lookalike) in names {
+      number = clerk.send(Server.guides.add(name, []))
+      expect clerk.send(Server.guides.add(lookalike, [])) fails e
+        and e.message.starts_with("No. {number} already has that name.")
+    }
+  })
+}
+
 test "a guide records their own languages, and can only read another's" with test_tabs {
   play(() => {
     guide = as_guide(open_gate(), asha)
