@@ -50,6 +50,22 @@ test "invisible characters don't let a guide be entered twice" {
   })
 }
 
+test "what can't be seen never tells two names apart, and a letter or a vowel sign always does" {
+  // Every kind of blank, and then a soft hyphen, the marks of direction and a variation selector.
+  var unseen = List<Text>()
+  for code in 0..0x10000 {
+    if Char.of(u32(code)) is some(c) and "{c}".is_blank() { unseen.push("{c}") }
+  }
+
+  unseen.append(["\u{ad}", "\u{200e}", "\u{200f}", "\u{fe0f}"])
+  name = each("Asha Uikey", "लक्ष्मी", "Jose\u{301}")
+  for (at, _) in unicode.char_indices(name) {
+    (start, rest) = (name[..at], name[at..])
+    for extra in unseen { expect name_key("{start}{extra}{rest}") == name_key(name) }
+    for extra in ["a", "\u{93e}"] { expect name_key("{start}{extra}{rest}") != name_key(name) }
+  }
+}
+
 test "a guide records their own languages, and can only read another's" with test_tabs {
   play(() => {
     guide = as_guide(open_gate(), asha)
