@@ -46,6 +46,7 @@ So that turns can't be saved up, each time that a drive is given out, whether en
 - There's no limit to how often one guide can be asked for by name.
 - A guide gets a missed turn back if cancellations mean that its round has no drives left, or hasn't gone by. That's counted on the day of the drive that made them miss it, and without those who missed it on that day, even if they've since taken the day back. A turn that comes back counts as unused at once, so one cancellation can return several. Taking back days away doesn't return it, and nor do later drives in that round on days when they're there.
 - A new guide gets the next number. They, and a guide who is put back on the line, start in the round after the latest one that has gone by, counted among everyone in the line. If the line is empty, they start after every turn that has been used.
+- No two guides have the same name, ignoring case, spaces and invisible characters.
 - If a guide is passed over for several reasons, the first of these is saved: someone else was asked for, they're away, they have a drive, they handed one on, they lack the language.
 - The line says why a guide is keeping a place only while that drive's day is at most 14 days past. A drive that was taken by name, has ended, or used a turn ahead of their present place isn't given as the reason for being passed over.
 - A turn counts as taken early until the line reaches it, unless its guide was first in line. The line has reached the first guide who isn't keeping a place and is at most one round behind.

@@ -128,4 +128,12 @@ fn check_name_is_free(db: State, number: GuideNumber, name: Str) {
   }
 }
 
-fn name_key(name: Str) -> Text { unicode.name_key(name.replace(" ", "")) }
+// Keyboards differ in the spaces and invisible joiners that they put in a name.
+fn name_key(name: Str) -> Text {
+  var visible = ""
+  for c in name.chars {
+    if not c.is_space() and not unicode.is_default_ignorable(c) { visible.push_char(c) }
+  }
+
+  unicode.name_key(visible)
+}
