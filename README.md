@@ -30,8 +30,13 @@ Open http://127.0.0.1:8081 and sign in with those, as the first officer. Add the
 
 All of those are also checked at run time, apart from three things that are only proved: that everyone who is due to miss a round does, that everyone who is due it back gets it, and that the rows still agree.
 
+One rule is checked on every change, but isn't proved: that only a higher rank changes the name on an account.
+
 **Proved of the calls that are there today:**
-- A booking is accepted exactly when it's for today or the next 30 days and someone in the line can take it. It's saved for the day, shift and wishes that were asked for, and the clerk is told that guide's number.
+- A booking is accepted exactly when it's for today or the next 30 days and someone in the line can take it. It's saved for the day, shift, wishes and visitors that were given, and the clerk is told that guide's number.
+- A drive that's handed on is entered again for the same visitors, day, shift and language, with another guide.
+- No guide is taken off the line while they have a drive today or later.
+- Recording days away marks just the days that were given, saves the reason nowhere else, and never replaces a reason with a blank.
 - A cancellation is accepted exactly when the drive still stands and the caller's role allows it.
 - Why a guide is away, and who recorded that, makes no difference to what any other member below a clerk gets from the register's nine queries, or to how its three mutations for guides answer them (src/privacy.stet). A new export needs its own proof there, though the compiler checks that nothing but the list of days away opens a reason.
 
@@ -46,7 +51,7 @@ To run it all, use `stet prove --thorough` and then `stet test --thorough --scri
 
 ## The code
 
-Start with src/turns.stet, src/rotation.stet and src/rounds.stet, which are the rotation. src/state.stet has the saved data, src/rules.stet and src/invariants.stet its rules, and src/access.stet says who may do what. src/facts.stet defines the words that the claims use. The screens are in site/src/.
+Start with src/turns.stet, src/rotation.stet and src/rounds.stet, which are the rotation. src/state.stet has the saved data, src/rules.stet and src/invariants.stet its rules, and src/access.stet says who may do what. src/facts.stet defines the words that the claims use, and src/promises.stet has the claims on entering a drive, handing one on and taking a guide off the line. The screens are in site/src/.
 
 The page uses Stet's look, data table, dialogs, menus, toasts, icons and MultiSelect. It leaves out tabs, since a clerk needs both shifts in view, and SearchableSelect, which is read when a form is sent, while the drive form previews each choice as it's made.
 

@@ -36,6 +36,7 @@ pub fn give_out(edit db: State, tx: Tx, need: Need, party: Party) -> Badge {
   claim if succeeds { gave_out(old db, db, need, (old db).drives.size() + 1) }
   claim if succeeds {
     db.drives.row((old db).drives.size() + 1)?.guide == result.number
+      and db.drives.row((old db).drives.size() + 1)?.party == party
   }
 
   claim succeeds
@@ -109,7 +110,7 @@ fn refusal(db: State, need: Need) -> Text {
   }
 }
 
-spec fn is_bookable(day: Date, today: Date) -> Bool {
+pub spec fn is_bookable(day: Date, today: Date) -> Bool {
   day >= today and time.days_between(today, day) <= 30
 }
 

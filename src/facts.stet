@@ -25,6 +25,15 @@ pub spec fn has_drive_on(db: State, guide: GuideNumber, day: Date) -> Bool {
   }
 }
 
+pub spec fn has_drive_from(db: State, guide: GuideNumber, first: Date) -> Bool {
+  any number: DriveNumber {
+    db.drives.row(number) is some(saved)
+      and saved.ending is none
+      and saved.guide == guide
+      and saved.need.day >= first
+  }
+}
+
 // They've handed on a drive in that shift.
 pub spec fn is_excused(db: State, guide: GuideNumber, need: Need) -> Bool {
   any number: DriveNumber {

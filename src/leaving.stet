@@ -1,8 +1,10 @@
 // An officer takes a guide off the line, or puts them back. Their number and their drives stay.
 import calls
+import time { Date }
 import server/backend { Staff, Tx }
 import ../share/calendar
 import ./access
+import ./facts
 import ./roles
 import ./rounds
 import ./state { Guide, GuideNumber, State }
@@ -10,14 +12,20 @@ import ./state { Guide, GuideNumber, State }
 export mutation take_off(staff: Staff, edit db: State, edit tx: Tx, number: GuideNumber) {
   roles.check_officer(staff.role)
   guide = access.guide(db, number)
-  coming = db.drives.all_by(it => it.day).from(calendar.day_at(tx.now)).values()
-  if coming.any(drive => drive.guide == number and drive.ending is none) {
+  if has_drive_from(db, number, calendar.day_at(tx.now)) {
     fail calls.invalid(
       "{guide.name} has a drive today or later. Hand it on first, or wait until it's past."
     )
   }
 
   db.guides.put(number, Guide { ..guide, has_left: true })
+}
+
+fn has_drive_from(db: State, guide: GuideNumber, first: Date) -> Bool {
+  claim result == facts.has_drive_from(db, guide, first)
+
+  standing = db.drives.all_by(it => it.turn).under(guide).values()
+  standing.any(drive => drive.need.day >= first)
 }
 
 export mutation put_back(staff: Staff, edit db: State, number: GuideNumber) {

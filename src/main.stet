@@ -16,6 +16,7 @@ import ./access
 import ./days_away
 import ./people
 import ./privacy
+import ./promises
 import ./routes
 import ./state { database }
 
