@@ -1,7 +1,15 @@
 # Notes
 
 ## Open questions
-- **Should handing a drive on return missed turns, if it tips their round back?** Today it doesn't, since the owner's rule names only cancellations. It can tip one back when the guide who takes over uses a turn in another round.
+The rules below allow each of these, and src/questions.tests shows each happening. The first four move a drive's pay, so please answer them before the next release.
+
+1. **May a guide take back a day away after drives have passed them over for it?** Today they can, until midnight, and those drives then count as ones that they were there for. A guide who does that each evening saves up turns: away for 15 days among four guides, she misses no round instead of four. Such a day could be left to a clerk to take back, or those drives could go on counting as away.
+2. **Should a newcomer start where the line really is?** Today they start after the latest round that has gone by, even if it went by only because most guides missed it. If one guide is four rounds ahead by name and drives on a day when the rest are away, a newcomer starts in round 6 while the rest are in round 1, and stays there if that drive is canceled. They could start after the last of the rounds that have *all* gone by. Likewise, taking everyone off the line and putting them back forgets the turns that were taken early.
+3. **Should handing a drive on return missed turns, if it tips their round back?** Today it doesn't, since the owner's rule names only cancellations. It can tip one back when the guide who takes over uses a turn in another round. So handing on can leave a turn missed, where canceling and entering the same drive again returns it.
+4. **Should a clerk be able to cancel a drive after it has gone out?** Today they can until midnight, since the app doesn't know the gate's hours, and its guide is then next again. The register says who did it. With an hour for the end of each shift, that could be left to an officer, and the form could stop starting on "Morning" in the afternoon.
+5. **Should a guide who is off the line miss rounds?** Today they do if they have days away on record, and a cancellation can later give them such a turn, from a time when they weren't in the line. They could be left out of the rule.
+6. **Is a turn "taken early" if it only went past a guide who couldn't take the drive?** Today it can be. When a guide has kept two turns and drives the first, her "Place kept" goes, and those who passed her show "Took 1 turn early" until she drives again. The badge could count only drives that were taken by name.
+7. **May a clerk tie an account that already exists to a guide?** Today a sign-in needs an address that has no account. So a guide whose sign-in was replaced by mistake, or who was invited under People, needs a second address. Allowing it would let a clerk show a guide's reasons for being away to any member.
 
 ## Rules that always hold
 
