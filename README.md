@@ -36,7 +36,7 @@ One rule is checked on every change, but isn't proved: that only a higher rank c
 - A booking is accepted exactly when it's for today or the next 30 days and someone in the line can take it. It's saved for the day, shift, wishes and visitors that were given, and the clerk is told that guide's number.
 - A drive that's handed on is entered again for the same visitors, day, shift and language, with another guide.
 - No guide is taken off the line while they have a drive today or later.
-- Recording days away marks just the days that were given, saves the reason nowhere else, and never replaces a reason with a blank.
+- Recording days away marks just the days that were given, puts the reason in no other table, and never replaces a reason with a blank.
 - A cancellation is accepted exactly when the drive still stands and the caller's role allows it.
 - Why a guide is away, and who recorded that, makes no difference to what any other member below a clerk gets from the register's nine queries, or to how its three mutations for guides answer them (src/privacy.stet). A new export needs its own proof there, though the compiler checks that nothing but the list of days away opens a reason.
 
