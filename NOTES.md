@@ -1,15 +1,12 @@
 # Notes
 
 ## Open questions
-The rules below allow each of these, and src/questions.tests shows each happening. The first four move a drive's pay, so please answer them before the next release.
+The rules below allow each of these, and src/questions.tests shows each happening.
 
 1. **May a guide take back a day away after drives have passed them over for it?** Today they can, until midnight, and those drives then count as ones that they were there for. A guide who does that each evening saves up turns: away for 15 days among four guides, she misses no round instead of four. Such a day could be left to a clerk to take back, or those drives could go on counting as away.
-2. **Should a newcomer start where the line really is?** Today they start after the latest round that has gone by, even if it went by only because most guides missed it. If one guide is four rounds ahead by name and drives on a day when the rest are away, a newcomer starts in round 6 while the rest are in round 1, and stays there if that drive is canceled. They could start after the last of the rounds that have *all* gone by. Likewise, taking everyone off the line and putting them back forgets the turns that were taken early.
-3. **Should handing a drive on return missed turns, if it tips their round back?** Today it doesn't, since the owner's rule names only cancellations. It can tip one back when the guide who takes over uses a turn in another round. So handing on can leave a turn missed, where canceling and entering the same drive again returns it.
-4. **Should a clerk be able to cancel a drive after it has gone out?** Today they can until midnight, since the app doesn't know the gate's hours, and its guide is then next again. The register says who did it. With an hour for the end of each shift, that could be left to an officer, and the form could stop starting on "Morning" in the afternoon.
-5. **Should a guide who is off the line miss rounds?** Today they do if they have days away on record, and a cancellation can later give them such a turn, from a time when they weren't in the line. They could be left out of the rule.
-6. **Is a turn "taken early" if it only went past a guide who couldn't take the drive?** Today it can be. When a guide has kept two turns and drives the first, her "Place kept" goes, and those who passed her show "Took 1 turn early" until she drives again. The badge could count only drives that were taken by name.
-7. **May a clerk tie an account that already exists to a guide?** Today a sign-in needs an address that has no account. So a guide whose sign-in was replaced by mistake, or who was invited under People, needs a second address. Allowing it would let a clerk show a guide's reasons for being away to any member.
+2. **Should a newcomer start where the line really is?** Today they start after the latest round that has gone by, even if it went by only because most guides missed it. If one guide is four rounds ahead by name and drives on a day when the rest are away, a newcomer starts in round 6 while the rest are in round 1, and stays there if that drive is canceled. They could start after the last of the rounds that have *all* gone by.
+3. **Should a guide who is off the line miss rounds?** Today they do if they have days away on record, and a cancellation can later give them such a turn, from a time when they weren't in the line. They could be left out of the rule.
+4. **May a clerk tie an account that already exists to a guide?** Today a sign-in needs an address that has no account. So a guide whose sign-in was replaced by mistake, or who was invited under People, needs a second address. Allowing it would let a clerk show a guide's reasons for being away to any member.
 
 ## Rules that always hold
 
@@ -18,7 +15,7 @@ The rules below allow each of these, and src/questions.tests shows each happenin
 - A **member** sees the line, the register, every drive, and each guide's languages and days away.
 - A **guide** is a member whose sign-in is tied to a number in the register. They also record their own languages and days away, and nobody else's.
 - A **clerk** also enters, cancels and hands on drives, adds guides, gives them sign-ins, and records languages and days away for any guide, since some have no phone.
-- An **officer** also gives out roles, takes a guide off the line or puts them back, and corrects a drive whose day has passed.
+- An **officer** also gives out roles, takes a guide off the line or puts them back, and corrects a drive whose day has passed. Any officer may disable another.
 - The name on an account, which is what its drives show, is changed only by someone of a higher rank. So correcting a guide's name leaves their account's alone unless the caller outranks it.
 - Why a guide is away is seen only by that guide, the clerks and the officers.
 
@@ -49,15 +46,16 @@ So that turns can't be saved up, each time that a drive is given out, whether en
 
 ## Other rules
 - Days are India's, whatever the clock of the phone or the server says. Both of today's shifts can be booked until midnight, so that a clerk can catch up after a power cut.
+- A clerk may cancel a drive until its day's midnight, even if it has gone out.
 - The screens are in English.
 - A turn is used when its drive is entered, and not when it leaves the gate. So drives can be entered only 30 days ahead.
 - There's no limit to how often one guide can be asked for by name.
-- A guide gets a missed turn back if cancellations mean that its round has no drives left, or hasn't gone by. That's counted on the day of the drive that made them miss it, and without those who missed it on that day, even if they've since taken the day back. A turn that comes back counts as unused at once, so one cancellation can return several. Taking back days away doesn't return it, and nor do later drives in that round on days when they're there.
-- A new guide gets the next number. They, and a guide who is put back on the line, start in the round after the latest one that has gone by, counted among everyone in the line. If the line is empty, they start after every turn that has been used.
+- A guide gets a missed turn back if cancellations mean that its round has no drives left, or hasn't gone by. That's counted on the day of the drive that made them miss it, and without those who missed it on that day, even if they've since taken the day back. A turn that comes back counts as unused at once, so one cancellation can return several. Handing a drive on returns none, since the drive still happens. Nor does taking back days away, or a later drive in that round on a day when they're there.
+- A new guide gets the next number. They, and a guide who is put back on the line, start in the round after the latest one that has gone by, counted among everyone in the line. If the line is empty, they start after every turn that has been used, so taking everyone off and putting them back forgets the turns that were taken early.
 - No two guides have the same name, ignoring case, spaces and invisible characters.
 - If a guide is passed over for several reasons, the first of these is saved: someone else was asked for, they're away, they have a drive, they handed one on, they lack the language.
 - The line says why a guide is keeping a place only while that drive's day is at most 14 days past. A drive that was taken by name, has ended, or used a turn ahead of their present place isn't given as the reason for being passed over.
-- A turn counts as taken early until the line reaches it, unless its guide was first in line. The line has reached the first guide who isn't keeping a place and is at most one round behind.
+- A turn counts as taken early until the line reaches it, unless its guide was first in line. The line has reached the first guide who isn't keeping a place and is at most one round behind. So a turn can count as early though it only went past a guide who couldn't take the drive.
 - If the guide who was asked for can't take the drive, or nobody can, it's refused with the reason, and nothing is saved.
 - If another clerk books first, a drive goes to whoever is next by then, and its clerk is told who that is.
 - When a guide can't come, the clerk hands the drive on to the next guide who can. The first guide keeps the turn, but gets no other drive in that shift.

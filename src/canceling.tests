@@ -153,3 +153,13 @@ test "a guide can't be marked away on a day when they have a drive" {
     clerk.send(going_away)
   })
 }
+
+test "a clerk can cancel the morning's drive that night, and its guide is next again" {
+  play(() => {
+    clerk = open_gate()
+    expect book(clerk, morning(1)) == "Asha"
+    wait(9h)
+    clerk.send(Server.canceling.cancel(1))
+    expect book(clerk, morning(2)) == "Asha"
+  })
+}

@@ -5,7 +5,9 @@ import ./account { email_of, mailed_code, signed_in }
 import ./booking
 import ./drive { Need }
 import ./guides
+import ./line
 import ./people { invited }
+import ./register
 import ./reset
 
 // The guides' numbers.
@@ -13,6 +15,7 @@ pub const asha = 1
 pub const bhola = 2
 pub const champa = 3
 pub const dinesh = 4
+pub const esha = 5  // Some scenes add her.
 
 // A scene starts on Monday 1 March 2027, at half past two in the afternoon in India.
 pub fn march(day: Int) -> Date { Date.of(2027, 3, day) else panic("March has no such day") }
@@ -42,4 +45,20 @@ pub fn as_guide(clerk: TestClient, number: Int) -> TestClient {
   clerk.send(Server.people.invite_guide(number, email_of(name)))
   anonymous().send(Server.reset.set_password(mailed_code(name, since), "a-password"))
   signed_in(name)
+}
+
+// Enters one drive on each of these mornings.
+pub fn book_daily(clerk: TestClient, days: [Int]) -> Text {
+  days.map(day => book(clerk, morning(day))).join(" ")
+}
+
+// Those of the first six rounds that the register shows as "Away" for a guide.
+pub fn missed_rounds(client: TestClient, number: Int) -> List<Int> {
+  page = client.send(Server.register.page(1))
+  entry = page.entries.first_where(it => it.number == number) else panic("they have no turns")
+  page.rounds.filter(round => entry.turns[round - 1] is :missed)
+}
+
+pub fn next_round(client: TestClient, number: Int) -> Int? {
+  client.send(Server.line.current()).waiting.first_where(it => it.guide.number == number)?.round
 }

@@ -1,8 +1,8 @@
 import test_tabs { css }
-import server/scenarios
+import server/scenarios { wait }
 import ./account { signed_in }
 import ./drive { Need }
-import ./gate { as_guide, asha, bhola, book, morning, open_gate }
+import ./gate { as_guide, asha, bhola, book, dinesh, morning, next_round, open_gate }
 import ./main { play }
 import ./turns { Turns }
 
@@ -81,4 +81,15 @@ test "if everyone has left, a newcomer still starts where the rounds had got to"
   })
 
   expect rounds.current(db) == 40
+}
+
+test "turns taken early are forgotten if everyone is taken off the line and put back" {
+  play(() => {
+    (clerk, officer) = (open_gate(), signed_in("admin"))
+    for day in 1..=4 { _ = book(clerk, Need { ..morning(day), asked_for: dinesh }) }
+    wait(24h * 5)
+    for guide in 1..=4 { officer.send(Server.leaving.take_off(guide)) }
+    for guide in 1..=4 { officer.send(Server.leaving.put_back(guide)) }
+    expect [asha, dinesh].map(it => next_round(clerk, it) else 0) == [5, 5]
+  })
 }

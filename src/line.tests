@@ -5,6 +5,7 @@ import ./gate { afternoon, as_guide, asha, bhola, book, dinesh, march, morning, 
 import ./main { play }
 import ./days_away
 import ./canceling
+import ./guides
 import ./leaving
 
 with scenarios
@@ -162,5 +163,18 @@ test "a guide who was first in line didn't take that turn early" with test_tabs 
 test "a new register says that the line is empty" with test_tabs {
   play(() => {
     expect signed_in("admin").open_tab("/").has_text(css(".line"), "Nobody is in the line yet.")
+  })
+}
+
+test "everyone is shown as early while a guide uses the second of two kept turns" {
+  play(() => {
+    clerk = open_gate()
+    clerk.send(Server.guides.set_speaks(dinesh, :english, true))
+    for day in 2..=3 {
+      _ = book(clerk, Need { ..morning(day), language: :english }, times: 3)
+    }
+
+    expect book(clerk, morning(4)) == "Asha"
+    expect clerk.send(Server.line.current()).waiting.map(it => it.turns_taken_early) == [0, 1, 1, 1]
   })
 }

@@ -3,29 +3,18 @@
 import server/scenarios { TestClient, wait }
 import ./account { signed_in }
 import ./drive { Need }
-import ./gate { as_guide, asha, bhola, book, champa, dinesh, march, morning, open_gate }
+import ./gate {
+  as_guide, asha, bhola, book, champa, dinesh, esha, march, missed_rounds, morning, next_round,
+  open_gate,
+}
 import ./main { play }
 import ./canceling
 import ./days_away
 import ./guides
 import ./leaving
-import ./line
 import ./people
-import ./register
 
 with scenarios
-
-const esha = 5
-
-fn missed_rounds(client: TestClient, number: Int) -> List<Int> {
-  page = client.send(Server.register.page(1))
-  entry = page.entries.first_where(it => it.number == number) else panic("they have no turns")
-  page.rounds.filter(round => entry.turns[round - 1] is :missed)
-}
-
-fn next_round(client: TestClient, number: Int) -> Int? {
-  client.send(Server.line.current()).waiting.first_where(it => it.guide.number == number)?.round
-}
 
 test "a guide who takes back each day away in its evening misses no round" {
   play(() => {
@@ -61,46 +50,6 @@ test "a newcomer can start far behind the line, and stays there after a cancella
   })
 }
 
-test "turns taken early are forgotten if everyone is taken off the line and put back" {
-  play(() => {
-    (clerk, officer) = (open_gate(), signed_in("admin"))
-    for day in 1..=4 { _ = book(clerk, Need { ..morning(day), asked_for: dinesh }) }
-    wait(24h * 5)
-    for guide in 1..=4 { officer.send(Server.leaving.take_off(guide)) }
-    for guide in 1..=4 { officer.send(Server.leaving.put_back(guide)) }
-    expect [asha, dinesh].map(it => next_round(clerk, it) else 0) == [5, 5]
-  })
-}
-
-test "handing on keeps a turn missed that canceling and entering again would return" {
-  play(() => {
-    clerk = open_gate()
-    _ = clerk.send(Server.guides.add("Esha", [:english]))
-    clerk.send(Server.days_away.add(asha, march(2), march(10), ""))
-    _ = book(clerk, morning(2), times: 4)
-    expect book(clerk, Need { ..morning(3), language: :english }, times: 2) == "Bhola Champa"
-    _ = book(clerk, Need { ..morning(4), asked_for: esha })
-    if each(true, false) {
-      expect clerk.send(Server.canceling.hand_on(6)).name == "Esha"
-      expect missed_rounds(clerk, asha) == [2]
-    } else {
-      clerk.send(Server.canceling.cancel(6))
-      _ = book(clerk, Need { ..morning(3), asked_for: esha })
-      expect missed_rounds(clerk, asha) == []
-    }
-  })
-}
-
-test "a clerk can cancel the morning's drive that night, and its guide is next again" {
-  play(() => {
-    clerk = open_gate()
-    expect book(clerk, morning(1)) == "Asha"
-    wait(9h)
-    clerk.send(Server.canceling.cancel(1))
-    expect book(clerk, morning(2)) == "Asha"
-  })
-}
-
 test "a guide who is off the line still misses rounds, and can get one back" {
   play(() => {
     (clerk, officer) = (open_gate(), signed_in("admin"))
@@ -111,19 +60,6 @@ test "a guide who is off the line still misses rounds, and can get one back" {
     expect missed_rounds(clerk, asha) == [2, 3, 4] and next_round(clerk, asha) == 5
     for number in 4..=6 { clerk.send(Server.canceling.cancel(number)) }
     expect next_round(clerk, asha) == 2
-  })
-}
-
-test "everyone is shown as early while a guide uses the second of two kept turns" {
-  play(() => {
-    clerk = open_gate()
-    clerk.send(Server.guides.set_speaks(dinesh, :english, true))
-    for day in 2..=3 {
-      _ = book(clerk, Need { ..morning(day), language: :english }, times: 3)
-    }
-
-    expect book(clerk, morning(4)) == "Asha"
-    expect clerk.send(Server.line.current()).waiting.map(it => it.turns_taken_early) == [0, 1, 1, 1]
   })
 }
 

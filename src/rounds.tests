@@ -2,7 +2,10 @@ import test_tabs { css }
 import server/scenarios { TestClient }
 import ./account { signed_in }
 import ./drive { Need }
-import ./gate { afternoon, asha, bhola, book, champa, dinesh, march, morning, open_gate }
+import ./gate {
+  afternoon, asha, bhola, book, book_daily, champa, dinesh, esha, march, missed_rounds, morning,
+  open_gate,
+}
 import ./main { play }
 import ./days_away
 import ./guides
@@ -72,8 +75,6 @@ test "a new guide joins the end of the round that hasn't gone by" {
   })
 }
 
-const esha = 5
-
 // Adds Esha, and has everyone but Asha speak English.
 fn open_gate_of_five() -> TestClient {
   clerk = open_gate()
@@ -83,10 +84,6 @@ fn open_gate_of_five() -> TestClient {
 }
 
 fn in_english(day: Int) -> Need { Need { ..morning(day), language: :english } }
-
-fn book_daily(clerk: TestClient, days: [Int]) -> Text {
-  days.map(day => book(clerk, morning(day))).join(" ")
-}
 
 // What the register shows for Asha in round 2.
 fn ashas_second_turn(clerk: TestClient) -> Text {
@@ -263,5 +260,24 @@ test "nobody has missed a round whose drives were all canceled" {
 
     clerk.send(Server.canceling.cancel(2))
     expect who_missed_round_two(clerk) == []
+  })
+}
+
+test "handing on keeps a turn missed that canceling and entering again would return" {
+  play(() => {
+    clerk = open_gate()
+    _ = clerk.send(Server.guides.add("Esha", [:english]))
+    clerk.send(Server.days_away.add(asha, march(2), march(10), ""))
+    _ = book(clerk, morning(2), times: 4)
+    expect book(clerk, Need { ..morning(3), language: :english }, times: 2) == "Bhola Champa"
+    _ = book(clerk, Need { ..morning(4), asked_for: esha })
+    if each(true, false) {
+      expect clerk.send(Server.canceling.hand_on(6)).name == "Esha"
+      expect missed_rounds(clerk, asha) == [2]
+    } else {
+      clerk.send(Server.canceling.cancel(6))
+      _ = book(clerk, Need { ..morning(3), asked_for: esha })
+      expect missed_rounds(clerk, asha) == []
+    }
   })
 }
