@@ -16,25 +16,6 @@ import ./people
 
 with scenarios
 
-test "a guide who takes back each day away in its evening misses no round" {
-  play(() => {
-    clerk = open_gate()
-    guide = as_guide(clerk, asha)
-    guide.send(Server.days_away.add(asha, march(1), march(15), ""))
-    takes_back = each(false, true)
-    for day in 1..=15 {
-      _ = book(clerk, morning(day))
-      if takes_back {
-        guide.send(Server.days_away.take_back(asha, march(day), march(day)))
-      }
-
-      wait(24h)
-    }
-
-    expect missed_rounds(clerk, asha) == if takes_back { [] } else { [2, 3, 4, 5] }
-  })
-}
-
 test "a newcomer can start far behind the line, and stays there after a cancellation" {
   play(() => {
     clerk = open_gate()

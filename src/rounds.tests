@@ -1,10 +1,10 @@
 import test_tabs { css }
-import server/scenarios { TestClient }
+import server/scenarios { TestClient, wait }
 import ./account { signed_in }
 import ./drive { Need }
 import ./gate {
-  afternoon, asha, bhola, book, book_daily, champa, dinesh, esha, march, missed_rounds, morning,
-  open_gate,
+  afternoon, as_guide, asha, bhola, book, book_daily, champa, dinesh, esha, march, missed_rounds,
+  morning, open_gate,
 }
 import ./main { play }
 import ./days_away
@@ -279,5 +279,36 @@ test "handing on keeps a turn missed that canceling and entering again would ret
       _ = book(clerk, Need { ..morning(3), asked_for: esha })
       expect missed_rounds(clerk, asha) == []
     }
+  })
+}
+
+test "a guide who takes back each day away in its evening saves up no turns" {
+  play(() => {
+    clerk = open_gate()
+    guide = as_guide(clerk, asha)
+    guide.send(Server.days_away.add(asha, march(1), march(15), ""))
+    takes_back = each(false, true)
+    for day in 1..=15 {
+      _ = book(clerk, morning(day))
+      if takes_back {
+        guide.send(Server.days_away.take_back(asha, march(day), march(day)))
+      }
+
+      wait(24h)
+    }
+
+    expect missed_rounds(clerk, asha) == [2, 3, 4, 5]
+    expect book_daily(clerk, [16, 17, 18, 19, 20, 21]) == "Asha Asha Bhola Champa Dinesh Asha"
+  })
+}
+
+test "a guide who comes back early is given drives on those days, and misses nothing" {
+  play(() => {
+    clerk = open_gate()
+    clerk.send(Server.days_away.add(asha, march(2), march(10), ""))
+    expect book(clerk, morning(2), times: 3) == "Bhola Champa Dinesh"
+    clerk.send(Server.days_away.take_back(asha, march(2), march(10)))
+    expect book_daily(clerk, [3, 4, 5, 6, 7]) == "Asha Asha Bhola Champa Dinesh"
+    expect missed_rounds(clerk, asha) == []
   })
 }
