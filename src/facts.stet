@@ -184,15 +184,16 @@ pub spec fn is_start(db: State, round: Round) -> Bool {
     }
 }
 
-// More than half of the round's drives are on days when `guide` is away. A round has at most one
-// drive for each guide, so this counts the drivers.
+// `guide` was away for more than half of the round's drives. A round has at most one drive for each
+// guide, so this counts the drivers.
 pub spec fn is_away_for_most(db: State, guide: GuideNumber, round: Round) -> Bool {
   opaque
   drivers = numbers(db).count(driver => has_driven(db, driver, round))
   numbers(db).count(driver => drives_without(db, driver, round, guide)) * 2 > drivers
 }
 
-// The drive that `driver` has in `round` is on a day when `guide` is away.
+// The drive that `driver` has in `round` is on a day when `guide` is away, or passed them over for
+// being away, whatever they've taken back since.
 pub spec fn drives_without(
   db: State,
   driver: GuideNumber,
@@ -204,7 +205,7 @@ pub spec fn drives_without(
       and saved.ending is none
       and saved.guide == driver
       and saved.round == round
-      and is_away(db, guide, saved.need.day)
+      and (is_away(db, guide, saved.need.day) or saved.passed.has(Pass { guide, reason: :away }))
   }
 }
 

@@ -38,6 +38,10 @@ pub type Paper {
 
 fn speaks_english(guide: Int) -> Bool { guide % 3 != 1 }
 
+fn passed_for_being_away(drive: Booked) -> List<Int> {
+  drive.passed.filter(pass => pass.reason is :away).map(pass => pass.guide)
+}
+
 fn Paper.drives_in(self, round: Int) -> List<Booked> {
   @drives.filter(it => it.round == round and it.ending is none)
 }
@@ -102,7 +106,10 @@ fn Paper.give_out(edit self, need: Need) -> Int? {
   @drives.push(booked)
 
   missing = (@in_line + @left).filter(guide => {
-    there_for = @drives_in(round).count(it => not @away.has((guide, it.need.day)))
+    there_for = @drives_in(round).count(it => {
+      not @away.has((guide, it.need.day)) and not passed_for_being_away(it).has(guide)
+    })
+
     @has_gone_by(round, @there_on(need.day))
       and @away.has((guide, need.day))
       and there_for * 2 < @drives_in(round).size
@@ -277,6 +284,7 @@ table Step      | weight: F64 {
   enter         | 22.0
   go_away       | 9.0
   take_back     | 1.0
+  deny_absence  | 4.0
   cancel        | 3.0
   hand_on       | 2.0
   leave_or_join | 1.5
@@ -300,6 +308,13 @@ fn take_step(edit paper: Paper, edit officer: TestClient, edit rng: Rng) {
     })
     :go_away => :go_away(guide, day, last)
     :take_back => :take_back(guide, day, last)
+    :deny_absence => {
+      // Someone whom the last drive passed over for being away takes its day back.
+      latest = paper.drives.last() else return
+      absent = rng.choice(passed_for_being_away(latest)) else return
+      if latest.need.day < paper.today { return }
+      :take_back(absent, latest.need.day, latest.need.day)
+    }
     :cancel if drive >= 1 => :cancel(drive)
     :hand_on if drive >= 1 => :hand_on(drive)
     :leave_or_join if paper.left.has(guide) => :put_back(guide)

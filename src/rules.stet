@@ -172,8 +172,12 @@ fn was_there_for_half(db: State, guide: GuideNumber, round: Round) -> Bool {
     invariant there + away == numbers[..done].count(it => facts.has_driven(db, it, round))
     invariant away == numbers[..done].count(it => facts.drives_without(db, it, round, guide))
 
-    day = db.drive_in_turn(driver, round)?.1.need.day else continue
-    if db.away.has((guide, day)) { away += 1 } else { there += 1 }
+    (_, drive) = db.drive_in_turn(driver, round) else continue
+    if db.away.has((guide, drive.need.day)) or drive.passed.has(Pass { guide, reason: :away }) {
+      away += 1
+    } else {
+      there += 1
+    }
   }
 
   there >= away

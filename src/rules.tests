@@ -223,6 +223,14 @@ test "nobody misses a round while they're there for half of its drives" {
     == broken_rule(before, "clerk", :clerk, db => edit_guide(edit db, 1, it => it.turns.use(2)))
 }
 
+test "a drive that passed a guide over for being away counts once, even if its day is taken back" {
+  // Asha is away on the 9th, and was passed over for the first of these drives.
+  (days, reason) = (each([8, 8, 9], [9, 8, 8]), each(Reason.all))
+  var db = after_drives_on(days)
+  expect db.drives.update(1, it => { it.passed = passing_asha(reason) })
+  expect was_there_for_half(db, 1, 2) == not (days[0] == 8 and reason is :away)
+}
+
 // Nos. 3 and 4 have driven in round 2 while Asha was away, and No. 5's drive will tip it over.
 fn before_the_round_goes_by() -> State {
   var db = after_drives_on([9, 9])
