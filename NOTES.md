@@ -3,10 +3,9 @@
 ## Open questions
 The rules below allow each of these, and src/questions.tests shows each happening.
 
-1. **May a guide take back a day away after drives have passed them over for it?** Today they can, until midnight, and those drives then count as ones that they were there for. A guide who does that each evening saves up turns: away for 15 days among four guides, she misses no round instead of four. Such a day could be left to a clerk to take back, or those drives could go on counting as away.
-2. **Should a newcomer start where the line really is?** Today they start after the latest round that has gone by, even if it went by only because most guides missed it. If one guide is four rounds ahead by name and drives on a day when the rest are away, a newcomer starts in round 6 while the rest are in round 1, and stays there if that drive is canceled. They could start after the last of the rounds that have *all* gone by.
-3. **Should a guide who is off the line miss rounds?** Today they do if they have days away on record, and a cancellation can later give them such a turn, from a time when they weren't in the line. They could be left out of the rule.
-4. **May a clerk tie an account that already exists to a guide?** Today a sign-in needs an address that has no account. So a guide whose sign-in was replaced by mistake, or who was invited under People, needs a second address. Allowing it would let a clerk show a guide's reasons for being away to any member.
+1. **Should a newcomer start where the line really is?** Today they start after the latest round that has gone by, even if it went by only because most guides missed it. If one guide is four rounds ahead by name and drives on a day when the rest are away, a newcomer starts in round 6 while the rest are in round 1, and stays there if that drive is canceled. They could start after the last of the rounds that have *all* gone by.
+2. **Should a guide who is off the line miss rounds?** Today they do if they have days away on record, and a cancellation can later give them such a turn, from a time when they weren't in the line. They could be left out of the rule.
+3. **May a clerk tie an account that already exists to a guide?** Today a sign-in needs an address that has no account. So a guide whose sign-in was replaced by mistake, or who was invited under People, needs a second address. Allowing it would let a clerk show a guide's reasons for being away to any member.
 
 ## Rules that always hold
 
@@ -32,11 +31,12 @@ The rules below allow each of these, and src/questions.tests shows each happenin
 So that turns can't be saved up, each time that a drive is given out, whether entered or handed on, a guide misses that drive's round if all of these are then true:
 1. The round has *gone by*: more than half of the guides who are there on the drive's day have used their turn in it, missed it or joined after it. It doesn't matter which drive tipped it over.
 2. The guide is away on the drive's day.
-3. More than half of the round's drives, this one included, are on days when the guide is away. Exactly half isn't enough. Drives that were canceled or handed on don't count.
+3. The guide was away for more than half of the round's drives, this one included. That counts each drive once if it's on a day when they're away, or passed them over for being away. Exactly half isn't enough. Drives that were canceled or handed on don't count.
 4. The guide hasn't used their turn in that round, and still holds one from an earlier round.
 
 - A guide who is away keeps their place, and misses a round exactly when that rule says so. Nobody misses one at any other moment, such as when days away are recorded or someone leaves.
-- No guide is made to miss a round while they're there for at least half of its drives.
+- A drive that passed a guide over for being away always counts as one that they were away for, even if they take its day back.
+- No guide is made to miss a round while they're there for at least half of its drives, counted that way.
 
 ### Drives
 - No guide has two drives at the same time, even if two clerks book at once.
@@ -60,5 +60,5 @@ So that turns can't be saved up, each time that a drive is given out, whether en
 - If another clerk books first, a drive goes to whoever is next by then, and its clerk is told who that is.
 - When a guide can't come, the clerk hands the drive on to the next guide who can. The first guide keeps the turn, but gets no other drive in that shift.
 - A guide can't be marked away on a day when they have a drive, or taken off the line while they have one today or later. That drive has to be handed on or canceled first.
-- Days away can be recorded from today until a year ahead, and taken back until they've passed. Recording a day again replaces its reason, unless the new one is blank.
+- Days away can be recorded from today until a year ahead, and taken back until they've passed. The guide can then be given drives on them. Recording a day again replaces its reason, unless the new one is blank.
 - Dropping a language doesn't change the drives that a guide already has.

@@ -192,8 +192,7 @@ pub spec fn is_away_for_most(db: State, guide: GuideNumber, round: Round) -> Boo
   numbers(db).count(driver => drives_without(db, driver, round, guide)) * 2 > drivers
 }
 
-// The drive that `driver` has in `round` is on a day when `guide` is away, or passed them over for
-// being away, whatever they've taken back since.
+// `guide` was away for the drive that `driver` has in `round`.
 pub spec fn drives_without(
   db: State,
   driver: GuideNumber,
@@ -205,8 +204,13 @@ pub spec fn drives_without(
       and saved.ending is none
       and saved.guide == driver
       and saved.round == round
-      and (is_away(db, guide, saved.need.day) or saved.passed.has(Pass { guide, reason: :away }))
+      and was_away_for(db, guide, saved)
   }
+}
+
+// A drive that passed them over for being away counts, whatever they've taken back since.
+pub spec fn was_away_for(db: State, guide: GuideNumber, drive: Drive) -> Bool {
+  is_away(db, guide, drive.need.day) or drive.passed.has(Pass { guide, reason: :away })
 }
 
 // The four conditions in NOTES.md, under "Missing a round", for a drive in `round` on `day`. The

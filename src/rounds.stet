@@ -1,6 +1,7 @@
 // What happens as the rounds go by: who misses one by being away, and where a newcomer starts.
 import time { Date }
 import ./counting
+import ./drive { Drive, Pass }
 import ./facts
 import ./state { Guide, GuideNumber, State }
 import ./turns { Round }
@@ -55,34 +56,37 @@ pub fn is_over(db: State, round: Round, day: Date) -> Bool {
   done * 2 > there
 }
 
-// The day of each of a round's drives, apart from those that were canceled or handed on.
-fn drive_days(db: State, round: Round) -> List<Date> {
+// A round's drives, apart from those that were canceled or handed on.
+fn drives_in(db: State, round: Round) -> List<Drive> {
   claim result.size == facts.numbers(db).count(driver => facts.has_driven(db, driver, round))
   claim every guide: GuideNumber {
-    result.count(day => facts.is_away(db, guide, day))
+    result.count(drive => facts.was_away_for(db, guide, drive))
       == facts.numbers(db).count(driver => facts.drives_without(db, driver, round, guide))
   }
 
   numbers = db.guides.all().keys()
   prove identical(numbers, facts.numbers(db))
-  var days = List<Date>()
+  var drives = List<Drive>()
   for done, number in numbers {
-    invariant days.size == numbers[..done].count(driver => facts.has_driven(db, driver, round))
+    invariant drives.size == numbers[..done].count(driver => facts.has_driven(db, driver, round))
     invariant every guide: GuideNumber {
-      days.count(day => facts.is_away(db, guide, day))
+      drives.count(drive => facts.was_away_for(db, guide, drive))
         == numbers[..done].count(driver => facts.drives_without(db, driver, round, guide))
     }
 
-    if db.drive_in_turn(number, round) is some((_, saved)) { days.push(saved.need.day) }
+    if db.drive_in_turn(number, round) is some((_, saved)) { drives.push(saved) }
   }
 
-  days
+  drives
 }
 
-fn is_away_for_most(db: State, number: GuideNumber, days: [Date]) -> Bool {
-  claim result == (days.count(day => facts.is_away(db, number, day)) * 2 > days.size)
+fn is_away_for_most(db: State, number: GuideNumber, drives: [Drive]) -> Bool {
+  claim result == (drives.count(drive => facts.was_away_for(db, number, drive)) * 2 > drives.size)
 
-  days.count(day => db.away.has((number, day))) * 2 > days.size
+  // A day away can be taken back, but the drive's own record of it can't.
+  as_away = Pass { guide: number, reason: :away }
+  away_for = drives.count(it => db.away.has((number, it.need.day)) or it.passed.has(as_away))
+  away_for * 2 > drives.size
 }
 
 // Follows each drive that's given out, with that drive's round and day. If the round has gone by,
@@ -94,7 +98,7 @@ pub fn close(edit db: State, round: Round, day: Date) {
   claim are_marked_missed(old db, db, round, day)
 
   if not is_over(db, round, day) { return }
-  days = drive_days(db, round)
+  drives = drives_in(db, round)
   numbers = db.guides.all().keys()
   for done, number in numbers {
     invariant only_absent_guides_lose(old db, db, round, day)
@@ -106,11 +110,11 @@ pub fn close(edit db: State, round: Round, day: Date) {
       }
     }
 
-    prove is_away_for_most(db, number, days) == facts.is_away_for_most(old db, number, round)
+    prove is_away_for_most(db, number, drives) == facts.is_away_for_most(old db, number, round)
 
     var guide = db.guides.get(number) else continue
     has_spare_turn = guide.turns.next() < round and guide.turns.is_open(round)
-    if has_spare_turn and db.away.has((number, day)) and is_away_for_most(db, number, days) {
+    if has_spare_turn and db.away.has((number, day)) and is_away_for_most(db, number, drives) {
       guide.turns.use(round)
       db.guides.put(number, guide)
       db.missed.put((round, number), day)
