@@ -2,7 +2,6 @@
 // or remove a test when its question is answered.
 import server/scenarios { TestClient, wait }
 import ./account { signed_in }
-import ./drive { Need }
 import ./gate {
   as_guide, asha, bhola, book, champa, dinesh, esha, march, missed_rounds, morning, next_round,
   open_gate,
@@ -10,26 +9,10 @@ import ./gate {
 import ./main { play }
 import ./canceling
 import ./days_away
-import ./guides
 import ./leaving
 import ./people
 
 with scenarios
-
-test "a newcomer can start far behind the line, and stays there after a cancellation" {
-  play(() => {
-    clerk = open_gate()
-    for day in 2..=5 { _ = book(clerk, Need { ..morning(day), asked_for: dinesh }) }
-    for guide in [asha, bhola, champa] {
-      clerk.send(Server.days_away.add(guide, march(20), none, ""))
-    }
-
-    expect book(clerk, morning(20)) == "Dinesh"
-    _ = clerk.send(Server.guides.add("Esha", []))
-    clerk.send(Server.canceling.cancel(5))
-    expect [asha, bhola, champa, esha].map(it => next_round(clerk, it) else 0) == [1, 1, 1, 6]
-  })
-}
 
 test "a guide who is off the line still misses rounds, and can get one back" {
   play(() => {
