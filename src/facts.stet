@@ -168,9 +168,23 @@ pub spec fn has_gone_by(db: State, round: Round) -> Bool {
     > in_line
 }
 
-// A newcomer starts after the latest round that has gone by. If the line is empty, that's after
-// every turn that has been used.
-pub spec fn is_start(db: State, round: Round) -> Bool {
+// Someone who joins the line may have a turn in a round that hasn't gone by. If the line is empty,
+// the round has to be after every turn that has been used.
+pub spec fn is_open_to_joiners(db: State, round: Round) -> Bool {
+  opaque
+  round >= 1
+    and if any number: GuideNumber { is_in_line(db, number) } {
+      not has_gone_by(db, round)
+    } else {
+      every number: GuideNumber {
+        if db.guides.row(number) is some(guide) { guide.turns.fresh <= round }
+      }
+    }
+}
+
+// It follows the latest round that has gone by, or if the line is empty, every turn that has been
+// used.
+pub spec fn is_current(db: State, round: Round) -> Bool {
   opaque
   round >= 1
     and if any number: GuideNumber { is_in_line(db, number) } {

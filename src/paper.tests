@@ -6,7 +6,7 @@ import server/scenarios { TestClient, wait }
 import ../share/calendar { Shift }
 import ./account { signed_in }
 import ./drive { EndingKind, Need, Pass, Reason }
-import ./gate { march }
+import ./gate { march, morning }
 import ./line { Holding }
 import ./main { play }
 import ./register { Turn }
@@ -32,7 +32,7 @@ pub type Paper {
   drives: List<Booked> = [],
   missed: List<Missed> = [],
 
-  // Each guide and round from before they joined the line, or came back to it.
+  // Each guide, with each round that had gone by when they joined the line or came back to it.
   skipped: Set<(Int, Int)> = Set(),
 }
 
@@ -155,9 +155,10 @@ fn Paper.current_round(self) -> Int {
 }
 
 fn Paper.join(edit self, guide: Int) {
-  start = @current_round()
-  for round in 1..start {
-    if @turn(guide, round) is :open { @skipped.add((guide, round)) }
+  for round in 1..@current_round() {
+    if @has_gone_by(round, @in_line) and @turn(guide, round) is :open {
+      @skipped.add((guide, round))
+    }
   }
 
   @left.retain(other => other != guide)
@@ -426,5 +427,29 @@ test "the server gives out drives and takes turns just as a paper register does"
 
     expect_same_sheets(paper, officer)
     expect_same_records(paper, officer)
+  })
+}
+
+// The runs above seldom have a round go by before an earlier one.
+test "so it does when most of the line is away, and guides then join or come back" (seed: u64) {
+  set_time_limit(120s)
+  play(() => {
+    var officer = signed_in("admin")
+    var rng = random.new(seed), paper = open_registers(officer, rng.between(4, 7))
+    var opening: List<Action> = [:take_off(2)]
+    for guide in paper.in_line {
+      if guide > 1 and rng.chance(0.8) { opening.push(:go_away(guide, march(3), march(5))) }
+    }
+
+    for day in 1..=5 { opening.push(:enter(Need { ..morning(day), asked_for: 1 })) }
+    for action in opening { expect act(officer, action) == paper.act(action) }
+
+    for step in 0..12 {
+      if step == 3 { add_guide(edit paper, officer) }
+      if step == 6 { expect act(officer, :put_back(2)) == paper.act(:put_back(2)) }
+      take_step(edit paper, edit officer, edit rng)
+      expect_same_register(paper, officer)
+      expect_same_line(paper, officer)
+    }
   })
 }

@@ -1,16 +1,16 @@
-// What happens as the rounds go by: who misses one by being away, and where a newcomer starts.
+// What happens as the rounds go by: who misses one by being away, and which a newcomer gets.
 import time { Date }
 import ./counting
 import ./drive { Drive, Pass }
 import ./facts
 import ./state { Guide, GuideNumber, State }
-import ./turns { Round }
+import ./turns { Round, Turns }
 
-// Returns the round after the latest one that has gone by, which is where a newcomer starts.
+// Returns the round after the latest one that has gone by. Earlier ones may not have gone by yet.
 pub fn current(db: State) -> Round {
-  claim facts.is_start(db, result)
+  claim facts.is_current(db, result)
   claim every round: Round {
-    if facts.is_start(db, round) { round == result }
+    if facts.is_current(db, round) { round == result }
   }
 
   rows = db.guides.all().to_list()
@@ -36,6 +36,32 @@ pub fn current(db: State) -> Round {
   }
 
   round
+}
+
+// Returns a turn in each round that hasn't gone by. Rounds don't always go by in order, since most
+// guides can miss a late one while they're waiting for an early one.
+pub fn open_to_joiners(db: State) -> Turns {
+  claim every round: Round { result.is_open(round) == facts.is_open_to_joiners(db, round) }
+
+  start = current(db)
+  var turns = Turns.starting_in(start)
+  rows = db.guides.all().to_list()
+  in_line = rows.count(row => not row.1.has_left)
+  prove in_line == facts.numbers(db).count(number => facts.is_in_line(db, number))
+  prove (in_line > 0) == any number: GuideNumber { facts.is_in_line(db, number) }
+  if in_line == 0 { return turns }
+  for round in 1..start {
+    invariant every other: Round {
+      turns.is_open(other)
+        == (other >= start or (1 <= other < round and not facts.has_gone_by(db, other)))
+    }
+
+    done = rows.count(row => not row.1.has_left and not row.1.turns.is_open(round))
+    prove (done * 2 > in_line) == facts.has_gone_by(db, round)
+    if done * 2 <= in_line { turns.give_back(round) }
+  }
+
+  turns
 }
 
 pub fn is_over(db: State, round: Round, day: Date) -> Bool {

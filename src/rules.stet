@@ -151,7 +151,7 @@ pub fn places_are_kept(before: State, after: State) -> Bool {
   })
 }
 
-// A guide who is put back on the line is left to `joiners_start_in_current_round`.
+// A guide who is put back on the line is left to `joiners_have_rounds_to_come`.
 pub fn lost_turns_are_explained(before: State, after: State) -> Bool {
   after.guides.all_changes(before.guides, (number, was, now) => {
     (some(old_guide), some(new_guide)) = (was, now) else return true
@@ -194,17 +194,17 @@ pub fn lost_turns_are_on_record(before: State, after: State) -> Bool {
   })
 }
 
-// A new guide has every turn from the current round on. One who is put back keeps just those of
-// theirs.
-pub fn joiners_start_in_current_round(before: State, after: State) -> Bool {
+// A new guide has a turn in each round that hasn't gone by, and in no other. One who is put back
+// keeps just those of theirs.
+pub fn joiners_have_rounds_to_come(before: State, after: State) -> Bool {
   after.guides.all_changes(before.guides, (number, was, now) => {
     guide = now else return true
     if was is some(old_guide) and (guide.has_left or not old_guide.has_left) { return true }
-    start = rounds.current(before)
-    old_turns = was?.turns else Turns { fresh: start }
+    to_come = rounds.open_to_joiners(before)
+    old_turns = was?.turns else to_come
     (was is not none or before.guides.size() < number <= after.guides.size())
-      and guide.turns.next() >= start
-      and old_turns.all_open_but_not_in(guide.turns, round => round < start)
+      and guide.turns.all_open_but_not_in(to_come, _ => false)
+      and old_turns.all_open_but_not_in(guide.turns, round => not to_come.is_open(round))
   })
 }
 

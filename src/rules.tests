@@ -325,8 +325,8 @@ test "a missed round comes back only when a cancellation tips it back" {
     == "a round is missed only by the rule"
 }
 
-// Three of the five in the line have had round 2, so it has gone by. Bhola is off the line. He
-// holds every turn but the one in round 4.
+// Three of the five in the line have had round 2, so it has gone by, as has round 1. Bhola is off
+// the line. He holds every turn but the one in round 4.
 fn with_bhola_off_the_line() -> State {
   var db = after_a_miss(2)
   edit_guide(edit db, 2, it => {
@@ -337,8 +337,8 @@ fn with_bhola_off_the_line() -> State {
   db
 }
 
-test "a newcomer gets the next number, and every turn after the latest round that has gone by" {
-  rule = "a guide joins the line in the current round"
+test "a newcomer gets the next number, and a turn in just the rounds that haven't gone by" {
+  rule = "a guide joins with just the rounds that haven't gone by"
   cases: List<(Int, Turns, Text?)> = [
     (7, Turns { fresh: 3 }, none),
     (7, Turns { fresh: 2 }, rule),
@@ -375,11 +375,26 @@ test "a guide who is put back loses just the turns that have gone by, and gains 
     Turns { fresh: 5 },
     Turns { fresh: 6, held: [3] },
   ] {
-    expect broken_by_putting_back(turns) == "a guide joins the line in the current round"
+    expect broken_by_putting_back(turns)
+      == "a guide joins with just the rounds that haven't gone by"
   }
 
   expect broken_by_putting_back(Turns { fresh: 3 })
     == "a turn comes back only when its drive ends or its miss is struck out"
+}
+
+test "joining doesn't cost a guide a round just because a later one has gone by" {
+  // Asha and Champa hold every turn but the one in round 2. Bhola is off the line.
+  var before = sample_state()
+  fair = Turns { fresh: 3, held: [1] }
+  edit_guide(edit before, 1, it => { it.turns = fair })
+  edit_guide(edit before, 2, it => { it.has_left = true })
+  before.guides.put(3, Guide { name: "Champa", languages: [], turns: fair })
+
+  (number, turns) = (each(2, 4), each(fair, Turns { fresh: 3 }, Turns { fresh: 1 }))
+  joined = Guide { name: "Bhola", languages: [], turns }
+  expect broken_rule(before, "officer", :officer, db => db.guides.put(number, copy joined))
+    == if turns == fair { none } else { "a guide joins with just the rounds that haven't gone by" }
 }
 
 test "a release doesn't start on rows that disagree" {

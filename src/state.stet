@@ -148,8 +148,8 @@ pub State is saved_state.Stored {
       returns_by_rule,
     )
 
-    starts_fairly = rules.joiners_start_in_current_round(before, after)
-    tx.guard_rule("a guide joins the line in the current round", starts_fairly)
+    starts_fairly = rules.joiners_have_rounds_to_come(before, after)
+    tx.guard_rule("a guide joins with just the rounds that haven't gone by", starts_fairly)
 
     kept_past = tx.keeps_rule(
       "only an officer changes a past drive",
