@@ -3,9 +3,8 @@
 ## Open questions
 The rules below allow each of these, and src/questions.tests shows each happening.
 
-1. **Should a newcomer start where the line really is?** Today they start after the latest round that has gone by, even if it went by only because most guides missed it. If one guide is four rounds ahead by name and drives on a day when the rest are away, a newcomer starts in round 6 while the rest are in round 1, and stays there if that drive is canceled. They could start after the last of the rounds that have *all* gone by.
-2. **Should a guide who is off the line miss rounds?** Today they do if they have days away on record, and a cancellation can later give them such a turn, from a time when they weren't in the line. They could be left out of the rule.
-3. **May a clerk tie an account that already exists to a guide?** Today a sign-in needs an address that has no account. So a guide whose sign-in was replaced by mistake, or who was invited under People, needs a second address. Allowing it would let a clerk show a guide's reasons for being away to any member.
+1. **Should a guide who is off the line miss rounds?** Today they do if they have days away on record, and a cancellation can later give them such a turn, from a time when they weren't in the line. They could be left out of the rule.
+2. **May a clerk tie an account that already exists to a guide?** Today a sign-in needs an address that has no account. So a guide whose sign-in was replaced by mistake, or who was invited under People, needs a second address. Allowing it would let a clerk show a guide's reasons for being away to any member.
 
 ## Rules that always hold
 
@@ -25,11 +24,12 @@ The rules below allow each of these, and src/questions.tests shows each happenin
 - A guide who is passed over keeps their place, whatever the reason.
 - Whenever someone goes ahead of a guide, the reason is saved with the drive. Nobody else is listed there, and nobody twice.
 - A canceled drive gives its guide back the very turn that it used.
+- Joining the line, or coming back to it, never gives a guide a turn in a round that has gone by, and never costs them one in a round that hasn't, unless the line is empty. That's counted among everyone who is in the line just before, and rounds don't always go by in order.
 - No turn is gained or lost without cause. One is lost only to a drive, to a round that's on record as missed, or on being put back on the line. One comes back only when its drive ends, or a missed round is returned.
 
 ### Missing a round
 So that turns can't be saved up, each time that a drive is given out, whether entered or handed on, a guide misses that drive's round if all of these are then true:
-1. The round has *gone by*: more than half of the guides who are there on the drive's day have used their turn in it, missed it or joined after it. It doesn't matter which drive tipped it over.
+1. The round has *gone by*: more than half of the guides who are there on the drive's day have used their turn in it, missed it or joined without one. It doesn't matter which drive tipped it over.
 2. The guide is away on the drive's day.
 3. The guide was away for more than half of the round's drives, this one included. That counts each drive once if it's on a day when they're away, or passed them over for being away. Exactly half isn't enough. Drives that were canceled or handed on don't count.
 4. The guide hasn't used their turn in that round, and still holds one from an earlier round.
@@ -51,11 +51,12 @@ So that turns can't be saved up, each time that a drive is given out, whether en
 - A turn is used when its drive is entered, and not when it leaves the gate. So drives can be entered only 30 days ahead.
 - There's no limit to how often one guide can be asked for by name.
 - A guide gets a missed turn back if cancellations mean that its round has no drives left, or hasn't gone by. That's counted on the day of the drive that made them miss it, and without those who missed it on that day, even if they've since taken the day back. A turn that comes back counts as unused at once, so one cancellation can return several. Handing a drive on returns none, since the drive still happens. Nor does taking back days away, or a later drive in that round on a day when they're there.
-- A new guide gets the next number. They, and a guide who is put back on the line, start in the round after the latest one that has gone by, counted among everyone in the line. If the line is empty, they start after every turn that has been used, so taking everyone off and putting them back forgets the turns that were taken early.
+- A new guide gets the next number. A guide who is put back gains no turn, so any that they took early stay used. A turn that either goes without on joining doesn't come to them later, even if its round's drives are canceled.
+- If the line is empty, a guide who joins or is put back starts after every turn that has been used, so taking everyone off and putting them back forgets the turns that were taken early.
 - No two guides have the same name, ignoring case, spaces and invisible characters.
 - If a guide is passed over for several reasons, the first of these is saved: someone else was asked for, they're away, they have a drive, they handed one on, they lack the language.
 - The line says why a guide is keeping a place only while that drive's day is at most 14 days past. A drive that was taken by name, has ended, or used a turn ahead of their present place isn't given as the reason for being passed over.
-- A turn counts as taken early until the line reaches it, unless its guide was first in line. The line has reached the first guide who isn't keeping a place and is at most one round behind. So a turn can count as early though it only went past a guide who couldn't take the drive.
+- A turn counts as taken early until the line reaches it, unless its guide was first in line. The line has reached the first guide who isn't keeping a place and is no further back than the latest round that has gone by. So a turn can count as early though it only went past a guide who couldn't take the drive.
 - If the guide who was asked for can't take the drive, or nobody can, it's refused with the reason, and nothing is saved.
 - If another clerk books first, a drive goes to whoever is next by then, and its clerk is told who that is.
 - When a guide can't come, the clerk hands the drive on to the next guide who can. The first guide keeps the turn, but gets no other drive in that shift.

@@ -23,7 +23,7 @@ Open http://127.0.0.1:8081 and sign in with those, as the first officer. Add the
 - A guide misses a round exactly when a drive is given out and the four conditions in NOTES.md hold, so never while they're there for half of its drives.
 - The record of missed rounds gains a row only as that turn is lost. No other turn is lost but to a drive, or on being put back on the line.
 - A turn comes back only when its drive ends, or when a cancellation in a missed round leaves that round not gone by, or with no drives. After a cancellation, no turn in its round stays missed unless the round still has a drive, and has gone by without counting those who missed it on the same day.
-- A newcomer has every turn after the latest round that has gone by, and none before. A guide who is put back loses just their turns from before that, and gains none.
+- A newcomer has a turn in each round that hasn't gone by, and in no other. A guide who is put back loses just their turns in rounds that have gone by, and gains none. If the line is empty, both start after every turn that has been used.
 - A drive is never erased or rewritten. It ends at most once, in the name of whoever ended it.
 - No drive is entered for a past day, only an officer changes one whose day has passed, and past days away don't change.
 - Of the register's data, a guide changes only what's their own, and never a drive or a turn. Only an officer takes a guide off the line or puts them back.

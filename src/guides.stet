@@ -8,7 +8,6 @@ import ../share/languages { Language }
 import ./access
 import ./rounds
 import ./state { Guide, GuideNumber, State, UserName }
-import ./turns { Turns }
 
 // A guide, as a screen names them.
 pub data Badge { key number: GuideNumber, name: Text }
@@ -78,7 +77,7 @@ export mutation add(
   db.guides.insert(number, Guide {
     name,
     languages: Language.all.filter(language => spoken.has(language)),
-    turns: Turns.starting_in(rounds.current(db)),
+    turns: rounds.open_to_joiners(db),
   })
 
   number

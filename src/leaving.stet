@@ -33,6 +33,6 @@ export mutation put_back(staff: Staff, edit db: State, number: GuideNumber) {
   var guide = access.guide(db, number)
   if not guide.has_left { fail calls.invalid("{guide.name} is already in the line.") }
   guide.has_left = false
-  guide.turns.skip_to(rounds.current(db))
+  guide.turns.keep_only(rounds.open_to_joiners(db))
   db.guides.put(number, guide)
 }

@@ -80,7 +80,7 @@ test "if everyone has left, a newcomer still starts where the rounds had got to"
     has_left: true,
   })
 
-  expect rounds.current(db) == 40
+  expect rounds.current(db) == 40 and rounds.open_to_joiners(db) == Turns.starting_in(40)
 }
 
 test "turns taken early are forgotten if everyone is taken off the line and put back" {

@@ -46,14 +46,14 @@ pub fn Turns.give_back(edit self, round: Round) {
   if not @is_open(round) { @held.push(round) }
 }
 
-// Gives up the turns before `round`. Any later ones that were taken early stay used.
-pub fn Turns.skip_to(edit self, round: Round) {
-  claim every other: Round {
-    @is_open(other) == ((old self).is_open(other) and other >= round)
+// Gives up each turn that isn't also open in `kept`. Any that were taken early stay used.
+pub fn Turns.keep_only(edit self, kept: Turns) {
+  claim every round: Round {
+    @is_open(round) == ((old self).is_open(round) and kept.is_open(round))
   }
 
-  @fresh = max(@fresh, round)
-  @held.retain(other => other >= round)
+  @held = @held.filter(round => kept.is_open(round)) + kept.held.filter(round => round >= @fresh)
+  @fresh = max(@fresh, kept.fresh)
 }
 
 // Tests each round that's open in these turns, and not in `other`.

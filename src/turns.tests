@@ -19,6 +19,6 @@ test "losing a later turn leaves the next one alone" {
 test "skipping ahead doesn't forget a turn that was taken early" {
   var turns = Turns.starting_in(1)
   turns.use(3)
-  turns.skip_to(3)
+  turns.keep_only(Turns.starting_in(3))
   expect turns.next() == 4
 }
