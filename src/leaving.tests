@@ -2,9 +2,14 @@ import test_tabs { css }
 import server/scenarios { wait }
 import ./account { signed_in }
 import ./drive { Need }
-import ./gate { as_guide, asha, bhola, book, dinesh, morning, next_round, open_gate }
+import ./gate {
+  as_guide, asha, bhola, book, book_daily, dinesh, march, missed_rounds, morning, next_round,
+  open_gate,
+}
 import ./main { play }
 import ./turns { Turns }
+import ./canceling
+import ./days_away
 
 with scenarios
 
@@ -91,5 +96,18 @@ test "turns taken early are forgotten if everyone is taken off the line and put 
     for guide in 1..=4 { officer.send(Server.leaving.take_off(guide)) }
     for guide in 1..=4 { officer.send(Server.leaving.put_back(guide)) }
     expect [asha, dinesh].map(it => next_round(clerk, it) else 0) == [5, 5]
+  })
+}
+
+test "a guide who is off the line misses no round, so a cancellation gives her none" {
+  play(() => {
+    (clerk, officer) = (open_gate(), signed_in("admin"))
+    clerk.send(Server.days_away.add(asha, march(2), march(20), ""))
+    officer.send(Server.leaving.take_off(asha))
+    for day in 2..=5 { _ = book(clerk, morning(day), times: 3) }
+    officer.send(Server.leaving.put_back(asha))
+    expect missed_rounds(clerk, asha) == []
+    for number in 4..=6 { clerk.send(Server.canceling.cancel(number)) }
+    expect book_daily(clerk, [21, 22, 23, 24]) == "Bhola Champa Dinesh Asha"
   })
 }
