@@ -237,6 +237,7 @@ pub spec fn is_due_to_miss(
   day: Date,
 ) -> Bool {
   has_gone_by_on(after, round, day)
+    and is_in_line(before, number)
     and is_away(after, number, day)
     and is_away_for_most(after, number, round)
     and before.guides.row(number) is some(guide)

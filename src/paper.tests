@@ -105,7 +105,7 @@ fn Paper.give_out(edit self, need: Need) -> Int? {
   (round, driver) = (booked.round, booked.guide)
   @drives.push(booked)
 
-  missing = (@in_line + @left).filter(guide => {
+  missing = @in_line.filter(guide => {
     there_for = @drives_in(round).count(it => {
       not @away.has((guide, it.need.day)) and not passed_for_being_away(it).has(guide)
     })

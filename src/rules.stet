@@ -237,6 +237,14 @@ pub fn new_misses_are_due(before: State, after: State) -> Bool {
   })
 }
 
+pub fn only_those_in_line_miss(before: State, after: State) -> Bool {
+  after.missed.all_changes(before.missed, (key, _, now) => {
+    now is none
+      or (before.guides.get(key.1)?.has_left == false
+        and after.guides.get(key.1)?.has_left == false)
+  })
+}
+
 fn gives_out_drive(before: State, after: State, round: Round, day: Date) -> Bool {
   any number in before.drives.size() + 1..=after.drives.size() {
     after.drives.get(number) is some(drive) and drive.round == round and drive.need.day == day

@@ -278,6 +278,21 @@ test "a round is missed only at one of its drives, once it has gone by, by someo
   })
 }
 
+test "nobody misses a round while they're off the line" {
+  (was_off, is_off) = (each(false, true), each(false, true))
+  var before = before_the_round_goes_by()
+  edit_guide(edit before, 1, it => { it.has_left = was_off })
+  var after = copy before
+  edit_guide(edit after, 1, it => { it.has_left = is_off })
+  force_miss(edit after)
+  expect only_those_in_line_miss(before, after) == not (was_off or is_off)
+
+  expect broken_rule(before, "clerk", :clerk, db => {
+    force_by_name(edit db, 5, 9)
+    force_miss(edit db)
+  }) == if was_off { "nobody misses a round while they're off the line" } else { none }
+}
+
 // Asha has missed round 2, in which `drivers` of the five others have driven.
 fn after_a_miss(drivers: Int) -> State {
   var db = before_the_round_goes_by()

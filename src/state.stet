@@ -142,6 +142,9 @@ pub State is saved_state.Stored {
     misses_by_rule = rules.new_misses_are_due(before, after)
     tx.guard_rule("a round is missed only by the rule", misses_by_rule)
 
+    misses_in_line = rules.only_those_in_line_miss(before, after)
+    tx.guard_rule("nobody misses a round while they're off the line", misses_in_line)
+
     returns_by_rule = rules.removed_misses_are_due(before, after)
     tx.guard_rule(
       "a missed round comes back only when a cancellation tips it back",
@@ -174,6 +177,7 @@ pub State is saved_state.Stored {
       proved require if invariants.is_valid(before) { records_losses }
       proved require if invariants.is_valid(before) { explains_gains }
       proved require if invariants.is_valid(before) { misses_by_rule }
+      proved require if invariants.is_valid(before) { misses_in_line }
       proved require if invariants.is_valid(before) { returns_by_rule }
       proved require if invariants.is_valid(before) { starts_fairly }
       proved require if invariants.is_valid(before) { facts.all_who_are_due_miss(before, after) }
