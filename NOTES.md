@@ -3,8 +3,7 @@
 ## Open questions
 The rules below allow each of these, and src/questions.tests shows each happening.
 
-1. **Should a guide who is off the line miss rounds?** Today they do if they have days away on record, and a cancellation can later give them such a turn, from a time when they weren't in the line. They could be left out of the rule.
-2. **May a clerk tie an account that already exists to a guide?** Today a sign-in needs an address that has no account. So a guide whose sign-in was replaced by mistake, or who was invited under People, needs a second address. Allowing it would let a clerk show a guide's reasons for being away to any member.
+1. **May a clerk tie an account that already exists to a guide?** Today a sign-in needs an address that has no account. So a guide whose sign-in was replaced by mistake, or who was invited under People, needs a second address. Allowing it would let a clerk show a guide's reasons for being away to any member.
 
 ## Rules that always hold
 
@@ -30,13 +29,13 @@ The rules below allow each of these, and src/questions.tests shows each happenin
 ### Missing a round
 So that turns can't be saved up, each time that a drive is given out, whether entered or handed on, a guide misses that drive's round if all of these are then true:
 1. The round has *gone by*: more than half of the guides who are there on the drive's day have used their turn in it, missed it or joined without one. It doesn't matter which drive tipped it over.
-2. The guide is away on the drive's day.
+2. The guide is in the line, and away on the drive's day.
 3. The guide was away for more than half of the round's drives, this one included. That counts each drive once if it's on a day when they're away, or passed them over for being away. Exactly half isn't enough. Drives that were canceled or handed on don't count.
 4. The guide hasn't used their turn in that round, and still holds one from an earlier round.
 
 - A guide who is away keeps their place, and misses a round exactly when that rule says so. Nobody misses one at any other moment, such as when days away are recorded or someone leaves.
 - A drive that passed a guide over for being away always counts as one that they were away for, even if they take its day back.
-- No guide is made to miss a round while they're there for at least half of its drives, counted that way.
+- No guide misses a round while they're off the line, or while they're there for at least half of its drives, counted that way.
 
 ### Drives
 - No guide has two drives at the same time, even if two clerks book at once.

@@ -20,7 +20,7 @@ Open http://127.0.0.1:8081 and sign in with those, as the first officer. Add the
 - A drive uses up its guide's next turn, and no turn is used twice. One that's canceled or handed on gives that turn back.
 - A drive lists exactly the guides who were ahead of its own, once each and in order, with a true reason for each. So it goes to the first guide in the line who can take it.
 - A guide in the line loses their next turn only to a drive of their own.
-- A guide misses a round exactly when a drive is given out and the four conditions in NOTES.md hold, so never while they're there for half of its drives.
+- A guide misses a round exactly when a drive is given out and the four conditions in NOTES.md hold, so never while they're off the line, or there for half of its drives. A drive whose record says that it passed them over for being away always counts as one that they were away for.
 - The record of missed rounds gains a row only as that turn is lost. No other turn is lost but to a drive, or on being put back on the line.
 - A turn comes back only when its drive ends, or when a cancellation in a missed round leaves that round not gone by, or with no drives. After a cancellation, no turn in its round stays missed unless the round still has a drive, and has gone by without counting those who missed it on the same day.
 - A newcomer has a turn in each round that hasn't gone by, and in no other. A guide who is put back loses just their turns in rounds that have gone by, and gains none. If the line is empty, both start after every turn that has been used.

@@ -116,9 +116,9 @@ fn is_away_for_most(db: State, number: GuideNumber, drives: [Drive]) -> Bool {
 }
 
 // Follows each drive that's given out, with that drive's round and day. If the round has gone by,
-// this takes its turn from those who are away on that day, and for most of its drives. It never
-// takes a guide's next turn, so they keep their place, and only lose what they would have saved up
-// behind it.
+// this takes its turn from those in the line who are away on that day, and for most of its drives.
+// It never takes a guide's next turn, so they keep their place, and only lose what they would have
+// saved up behind it.
 pub fn close(edit db: State, round: Round, day: Date) {
   claim only_absent_guides_lose(old db, db, round, day)
   claim are_marked_missed(old db, db, round, day)
@@ -139,6 +139,7 @@ pub fn close(edit db: State, round: Round, day: Date) {
     prove is_away_for_most(db, number, drives) == facts.is_away_for_most(old db, number, round)
 
     var guide = db.guides.get(number) else continue
+    if guide.has_left { continue }
     has_spare_turn = guide.turns.next() < round and guide.turns.is_open(round)
     if has_spare_turn and db.away.has((number, day)) and is_away_for_most(db, number, drives) {
       guide.turns.use(round)
