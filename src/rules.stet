@@ -50,6 +50,42 @@ pub fn names_are_changed_from_above(
   })
 }
 
+// Whoever holds a guide's sign-in can read why they've been away. An account that's only invited
+// isn't in use yet.
+pub fn accounts_in_use_are_tied_by_officers(
+  before: State,
+  after: State,
+  rank: Int,
+  member_with: fn(Str) -> Member?,
+) -> Bool {
+  roles.is_officer(rank)
+    or after.guides.all_new_values(
+      before.guides,
+      guide => guide.account,
+      account => account is not some(id) or member_with(id)?.invited != false,
+    )
+}
+
+pub fn has_no_shared_account(before: State, after: State) -> Bool {
+  after.guides.all_new_values(
+    before.guides,
+    guide => guide.account,
+    account => account is not some(id) or has_one_guide_at_most(after, id),
+  )
+}
+
+fn has_one_guide_at_most(db: State, id: Str) -> Bool {
+  claim result == every first: GuideNumber {
+    every second: GuideNumber {
+      if db.guides.row(first)?.account == id and db.guides.row(second)?.account == id {
+        first == second
+      }
+    }
+  }
+
+  db.guides.count_by(it => it.account, id) <= 1
+}
+
 pub fn has_no_double_booking(before: State, after: State) -> Bool {
   after.drives.all_new_values(
     before.drives,

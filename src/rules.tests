@@ -52,6 +52,28 @@ test "only a higher rank changes the name on an account that's in use" {
     == (invited or holder.rank() < changer.rank())
 }
 
+test "only an officer ties an account that's in use to a guide" {
+  (changer, invited, number) = (each(Role.all), each(false, true), each(1, 3))
+  member = members.Member { id: "meena", name: "meena@example.com", role: 0, invited }
+  var after = sample_state()
+  guide = Guide { name: "Meena", languages: [], turns: Turns.starting_in(1), account: "meena" }
+  after.guides.put(number, guide)
+  expect accounts_in_use_are_tied_by_officers(
+    sample_state(),
+    after,
+    changer.rank(),
+    _ => copy member,
+  ) == (invited or changer is :officer)
+}
+
+test "no account is tied to two guides" {
+  for (id, expected) in [("asha", some("no account is tied to two guides")), ("new", none)] {
+    expect expected == broken_rule(sample_state(), "officer", :officer, db => {
+      edit_guide(edit db, 2, it => { it.account = Text(id) })
+    })
+  }
+}
+
 test "only staff can add a guide" {
   guide = Guide { name: "Asha", languages: [], turns: Turns.starting_in(1) }
   expect is_allowed("clerk", :clerk, db => db.guides.put(3, guide))

@@ -1,9 +1,11 @@
 // Giving a guide a sign-in by the address of an account that already exists.
-import server/scenarios { TestClient, checkpoint, wait }
+import tasks
+import server/scenarios { TestClient, anonymous, checkpoint, wait }
 import ./account { signed_in }
 import ./gate { as_guide, asha, bhola, march, open_gate }
 import ./main { play }
-import ./people { Person }
+import ./people { Person, invited }
+import ./roles { Role }
 import ./days_away
 
 with scenarios
@@ -33,5 +35,77 @@ test "an officer gives back a sign-in that was replaced by mistake, but not to a
     expect officer.send(Server.people.list()) == everyone
     wait(1m)
     expect since.outgoing_calls("MAIL").is_empty()
+  })
+}
+
+test "an officer ties an account in use as it stands, whatever its role, and a clerk never does" {
+  set_time_limit(120s)
+  play(() => {
+    (clerk, officer) = (open_gate(), signed_in("admin"))
+    (id, is_disabled) = (invited("Ann", each(Role.all)).1, each(false, true))
+    _ = as_guide(clerk, asha)
+    if is_disabled { officer.send(Server.people.set_disabled(id, true)) }
+    (ann, since) = (person(officer, "ann@example.com"), checkpoint())
+
+    expect clerk.send(Server.people.invite_guide(asha, "ann@example.com")) fails e
+      and e.message == "That name or email address already has an account."
+    expect person(officer, "ann@example.com") == ann
+
+    // The second time, it's already hers.
+    for email in ["Ann@Example.com", "ann@example.com"] {
+      officer.send(Server.people.invite_guide(asha, email))
+      expect person(officer, "ann@example.com") == Person { ..ann, guide: asha }
+    }
+
+    expect person(officer, "asha@example.com").guide is none
+    if is_disabled {
+      expect anonymous().send(Server.account.sign_in("ann@example.com", "a-password")) fails _
+    } else {
+      expect signed_in("ann").send(Server.account.me()).guide == asha
+    }
+
+    wait(1m)
+    expect since.outgoing_calls("MAIL").is_empty()
+  })
+}
+
+test "an invitation that's still open is sent again, but a disabled one is only tied" {
+  play(() => {
+    (clerk, officer) = (open_gate(), signed_in("admin"))
+    clerk.send(Server.people.invite("Ann", "ann@example.com", :member))
+    is_disabled = each(false, true)
+    if is_disabled {
+      clerk.send(Server.people.set_disabled(person(clerk, "ann@example.com").id, true))
+    }
+
+    wait(1m)
+    since = checkpoint()
+    officer.send(Server.people.invite_guide(asha, "ann@example.com"))
+    wait(1m)
+    ann = person(officer, "ann@example.com")
+    expect ann.guide == asha and ann.is_invited and ann.is_disabled == is_disabled
+    expect (ann.name, since.outgoing_calls("MAIL").size)
+      == if is_disabled { ("Ann", 0) } else { ("Asha", 1) }
+  })
+}
+
+test "of two officers who tie one account to two guides at once, one is refused" (_order: u64) {
+  set_time_limit(120s)
+  play(() => {
+    _ = open_gate()
+    officers = [signed_in("admin"), invited("Ravi", :officer).0]
+    simulate(only: [], () => {
+      refusals = tasks.map_index(2, i => {
+        officers[i].send(Server.people.invite_guide(i + 1, "meena@example.com")) catch e {
+          return e.message
+        }
+
+        ""
+      })
+
+      number = person(officers[0], "meena@example.com").guide else 0
+      expect refusals[number - 1] == ""
+      expect refusals[2 - number] == "No. {number} already has that address."
+    })
   })
 }

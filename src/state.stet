@@ -90,6 +90,14 @@ pub State is saved_state.Stored {
       rules.names_are_changed_from_above(before, after, tx.role, id => tx.members.get(id))
     tx.guard_rule("only a higher rank changes the name on an account", renames_from_above)
 
+    ties_by_officer =
+      rules.accounts_in_use_are_tied_by_officers(before, after, tx.role, id => tx.members.get(id))
+    tx.guard_rule("only an officer ties an account that's in use to a guide", ties_by_officer)
+
+    kept_one_guide_each =
+      tx.keeps_rule("no account is tied to two guides", rules.has_no_shared_account(before, after))
+    proved require kept_one_guide_each
+
     kept_one_at_a_time = tx.keeps_rule(
       "no guide has two drives at the same time",
       rules.has_no_double_booking(before, after),
