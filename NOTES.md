@@ -1,10 +1,5 @@
 # Notes
 
-## Open questions
-The rules below allow each of these, and src/questions.tests shows each happening.
-
-1. **May a clerk tie an account that already exists to a guide?** Today a sign-in needs an address that has no account. So a guide whose sign-in was replaced by mistake, or who was invited under People, needs a second address. Allowing it would let a clerk show a guide's reasons for being away to any member.
-
 ## Rules that always hold
 
 ### Who may see and do what
@@ -13,6 +8,7 @@ The rules below allow each of these, and src/questions.tests shows each happenin
 - A **guide** is a member whose sign-in is tied to a number in the register. They also record their own languages and days away, and nobody else's.
 - A **clerk** also enters, cancels and hands on drives, adds guides, gives them sign-ins, and records languages and days away for any guide, since some have no phone.
 - An **officer** also gives out roles, takes a guide off the line or puts them back, and corrects a drive whose day has passed. Any officer may disable another.
+- Only an officer ties an account that's already in use to a guide, and no account is ever tied to two guides.
 - The name on an account, which is what its drives show, is changed only by someone of a higher rank. So correcting a guide's name leaves their account's alone unless the caller outranks it.
 - Why a guide is away is seen only by that guide, the clerks and the officers.
 
@@ -52,6 +48,8 @@ So that turns can't be saved up, each time that a drive is given out, whether en
 - A guide gets a missed turn back if cancellations mean that its round has no drives left, or hasn't gone by. That's counted on the day of the drive that made them miss it, and without those who missed it on that day, even if they've since taken the day back. A turn that comes back counts as unused at once, so one cancellation can return several. Handing a drive on returns none, since the drive still happens. Nor does taking back days away, or a later drive in that round on a day when they're there.
 - A new guide gets the next number. A guide who is put back gains no turn, so any that they took early stay used. A turn that either goes without on joining doesn't come to them later, even if its round's drives are canceled.
 - If the line is empty, a guide who joins or is put back starts after every turn that has been used, so taking everyone off and putting them back forgets the turns that were taken early.
+- An officer can give a guide a sign-in by the address of any existing account that isn't another guide's. No mail is sent, and the officer is told that it's tied. It keeps its name, role and password, and stays disabled if it was. Whoever held that guide's sign-in is then tied to nobody.
+- An invitation that hasn't been accepted or disabled isn't an account in use. A clerk or an officer who gives its address to a guide sends it again, in the guide's name.
 - No two guides have the same name, ignoring case, spaces and invisible characters.
 - If a guide is passed over for several reasons, the first of these is saved: someone else was asked for, they're away, they have a drive, they handed one on, they lack the language.
 - The line says why a guide is keeping a place only while that drive's day is at most 14 days past. A drive that was taken by name, has ended, or used a turn ahead of their present place isn't given as the reason for being passed over.

@@ -10,7 +10,7 @@ A guide who is away keeps their place, but misses a later round that goes by if 
 
     ADMIN_EMAIL=you@example.com ADMIN_PASSWORD=… stet run --watch
 
-Open http://127.0.0.1:8081 and sign in with those, as the first officer. Add the guides under Guides, and invite the clerks under People. A guide gets a sign-in from Manage, on their page. `stet run` prints each invitation in place of mailing it. It and the tests need Node 22.15 or later. Any officer can demote or disable another.
+Open http://127.0.0.1:8081 and sign in with those, as the first officer. Add the guides under Guides, and invite the clerks under People. A guide gets a sign-in from Manage, on their page, where an officer can also give them an account that already exists. `stet run` prints each invitation in place of mailing it. It and the tests need Node 22.15 or later. Any officer can demote or disable another.
 
 ## What's proved, and what's tested
 
@@ -26,11 +26,12 @@ Open http://127.0.0.1:8081 and sign in with those, as the first officer. Add the
 - A newcomer has a turn in each round that hasn't gone by, and in no other. A guide who is put back loses just their turns in rounds that have gone by, and gains none. If the line is empty, both start after every turn that has been used.
 - A drive is never erased or rewritten. It ends at most once, in the name of whoever ended it.
 - No drive is entered for a past day, only an officer changes one whose day has passed, and past days away don't change.
+- No account is tied to two guides.
 - Of the register's data, a guide changes only what's their own, and never a drive or a turn. Only an officer takes a guide off the line or puts them back.
 
 All of those are also checked at run time, apart from three things that are only proved: that everyone who is due to miss a round does, that everyone who is due it back gets it, and that the rows still agree.
 
-One rule is checked on every change, but isn't proved: that only a higher rank changes the name on an account.
+Two rules are checked on every change, but aren't proved: that only a higher rank changes the name on an account, and that only an officer ties an account that's in use to a guide.
 
 **Proved of the calls that are there today:**
 - A booking is accepted exactly when it's for today or the next 30 days and someone in the line can take it. It's saved for the day, shift, wishes and visitors that were given, and the clerk is told that guide's number.
@@ -46,7 +47,6 @@ One rule is checked on every change, but isn't proved: that only a higher rank c
 - src/paper.tests compares the server with a paper register on random runs: who gets each drive, whom it passed over, the line, the register and each guide's record.
 - src/races.tests has three clerks make random calls at once, and looks for an order in which the paper register gives the same answers.
 - src/rules.tests breaks each run-time rule on purpose, to see that it refuses.
-- src/questions.tests shows what happens today in each of the open questions in NOTES.md.
 
 To run it all, use `stet prove --thorough` and then `stet test --thorough --scripts`.
 

@@ -36,6 +36,9 @@ pub fn may_cancel(rank: Int, day: Date, today: Date) -> Bool {
   may_book(rank, day, today) or roles.is_officer(rank)
 }
 
+// Whoever holds a guide's sign-in can read why they've been away.
+pub fn may_tie_existing_account(rank: Int) -> Bool { roles.is_officer(rank) }
+
 // An absence belongs to a guide's number and not to their account, which they may not have.
 pub fn private_to(number: GuideNumber, take detail: Absence) -> Private<Absence> {
   Private("{number}", detail)

@@ -42,7 +42,7 @@ pub fn open_gate() -> TestClient {
 // Has the clerk give a guide a sign-in, and signs them in.
 pub fn as_guide(clerk: TestClient, number: Int) -> TestClient {
   (name, since) = (clerk.send(Server.guides.profile(number)).name, checkpoint())
-  clerk.send(Server.people.invite_guide(number, email_of(name)))
+  expect clerk.send(Server.people.invite_guide(number, email_of(name))) is :invited
   anonymous().send(Server.reset.set_password(mailed_code(name, since), "a-password"))
   signed_in(name)
 }

@@ -76,29 +76,47 @@ Invitation is backend.Change {
   }
 }
 
-// Invites a member, and ties their account to a guide in place of any that the guide had.
+// Whether a guide was mailed an invitation, or only tied to an account that already existed.
+pub type SignInGiven = invited | tied
+
+// Ties an account to a guide, in place of any that the guide had. An officer can give the address
+// of an existing account, which is left as it is. Any other address is invited.
 export mutation invite_guide(
   _: Staff,
   number: GuideNumber,
   email: Text,
-) -> After<GuideInvitation, ()> {
-  account_mail.check_can_send()
-  After(GuideInvitation { number, email })
+) -> After<GuideInvitation, SignInGiven> {
+  After(GuideInvitation { number, email, can_send_mail: account_mail.can_send() })
 }
 
-data GuideInvitation { number: GuideNumber, email: Text }
+data GuideInvitation { number: GuideNumber, email: Text, can_send_mail: Bool }
 
 GuideInvitation is backend.Change {
-  fn save(self, staff: Staff, edit db: State, edit tx: Tx) {
+  fn save(self, staff: Staff, edit db: State, edit tx: Tx) -> SignInGiven {
     guide = access.guide(db, @number)
-    member = password_reset.invite(edit tx, @email, members.as_staff(staff), database)
-    if access.own_number(db, member.id) is some(other) and other != @number {
-      fail calls.invalid("No. {other} already has that address.", field: "email")
+
+    // An invitation that's still open is sent again, since its link may have expired.
+    if tx.members.by_name(@email) is some(existing)
+        and (existing.disabled or not existing.invited)
+        and access.may_tie_existing_account(staff.role) {
+      tie(edit db, @number, guide, existing.id)
+      return :tied
     }
 
+    if not @can_send_mail { fail account_mail.refusal() }
+    member = password_reset.invite(edit tx, @email, members.as_staff(staff), database)
+    tie(edit db, @number, guide, member.id)
     db.names.put(member.id, guide.name)
-    db.guides.put(@number, Guide { ..guide, account: member.id })
+    :invited
   }
+}
+
+fn tie(edit db: State, number: GuideNumber, guide: Guide, id: Str) {
+  if access.own_number(db, id) is some(other) and other != number {
+    fail calls.invalid("No. {other} already has that address.", field: "email")
+  }
+
+  db.guides.put(number, Guide { ..guide, account: Text(id) })
 }
 
 // Removes someone who hasn't accepted, which ends their link and frees their address.

@@ -50,8 +50,7 @@ pub fn names_are_changed_from_above(
   })
 }
 
-// Whoever holds a guide's sign-in can read why they've been away. An account that's only invited
-// isn't in use yet.
+// An account that's only invited isn't in use yet.
 pub fn accounts_in_use_are_tied_by_officers(
   before: State,
   after: State,

@@ -1,5 +1,6 @@
 // Giving a guide a sign-in by the address of an account that already exists.
 import tasks
+import test_tabs { css }
 import server/scenarios { TestClient, anonymous, checkpoint, wait }
 import ./account { signed_in }
 import ./gate { as_guide, asha, bhola, march, open_gate }
@@ -7,6 +8,7 @@ import ./main { play }
 import ./people { Person, invited }
 import ./roles { Role }
 import ./days_away
+import ./guides
 
 with scenarios
 
@@ -19,13 +21,13 @@ test "an officer gives back a sign-in that was replaced by mistake, but not to a
   play(() => {
     (clerk, officer) = (open_gate(), signed_in("admin"))
     _ = as_guide(clerk, asha)
-    clerk.send(Server.people.invite_guide(asha, "mistake@example.com"))
+    expect clerk.send(Server.people.invite_guide(asha, "mistake@example.com")) is :invited
     expect clerk.send(Server.people.invite_guide(asha, "asha@example.com")) fails e
       and e.message == "That name or email address already has an account."
 
     wait(1m)
     since = checkpoint()
-    officer.send(Server.people.invite_guide(asha, "asha@example.com"))
+    expect officer.send(Server.people.invite_guide(asha, "asha@example.com")) is :tied
     signed_in("asha").send(Server.days_away.add(asha, march(2), none, ""))
     expect person(officer, "mistake@example.com").guide is none
 
@@ -53,7 +55,7 @@ test "an officer ties an account in use as it stands, whatever its role, and a c
 
     // The second time, it's already hers.
     for email in ["Ann@Example.com", "ann@example.com"] {
-      officer.send(Server.people.invite_guide(asha, email))
+      expect officer.send(Server.people.invite_guide(asha, email)) is :tied
       expect person(officer, "ann@example.com") == Person { ..ann, guide: asha }
     }
 
@@ -80,12 +82,12 @@ test "an invitation that's still open is sent again, but a disabled one is only 
 
     wait(1m)
     since = checkpoint()
-    officer.send(Server.people.invite_guide(asha, "ann@example.com"))
+    given = officer.send(Server.people.invite_guide(asha, "ann@example.com"))
     wait(1m)
     ann = person(officer, "ann@example.com")
     expect ann.guide == asha and ann.is_invited and ann.is_disabled == is_disabled
-    expect (ann.name, since.outgoing_calls("MAIL").size)
-      == if is_disabled { ("Ann", 0) } else { ("Asha", 1) }
+    expect (given, ann.name, since.outgoing_calls("MAIL").size)
+      == if is_disabled { (:tied, "Ann", 0) } else { (:invited, "Asha", 1) }
   })
 }
 
@@ -96,7 +98,7 @@ test "of two officers who tie one account to two guides at once, one is refused"
     officers = [signed_in("admin"), invited("Ravi", :officer).0]
     simulate(only: [], () => {
       refusals = tasks.map_index(2, i => {
-        officers[i].send(Server.people.invite_guide(i + 1, "meena@example.com")) catch e {
+        _ = officers[i].send(Server.people.invite_guide(i + 1, "meena@example.com")) catch e {
           return e.message
         }
 
@@ -107,5 +109,41 @@ test "of two officers who tie one account to two guides at once, one is refused"
       expect refusals[number - 1] == ""
       expect refusals[2 - number] == "No. {number} already has that address."
     })
+  })
+}
+
+test "an officer is told whether an account was tied, or an invitation sent" with test_tabs {
+  play(() => {
+    (clerk, tab) = (open_gate(), signed_in("admin").open_tab("/guides/1"))
+    for (item, email, told) in [
+      ("Give a sign-in", "meena@example.com", "That account is now tied to Asha."),
+      ("Replace the sign-in", "new@example.com", "An invitation is on its way to Asha."),
+    ] {
+      tab.click("Manage")
+      tab.click(item)
+      expect tab.has_text(css("dialog"), "no mail is sent")
+      tab.type("Their email", email)
+      tab.click("Give the sign-in")
+      expect tab.is_visible(told) and person(clerk, email).guide == asha
+    }
+
+    other = clerk.open_tab("/guides/1")
+    other.click("Manage")
+    other.click("Replace the sign-in")
+    expect not other.has_text(css("dialog"), "no mail is sent")
+  })
+}
+
+test "a site that can't send mail still ties an account, and invites nobody" {
+  // SMTP is missing. With no mail settings at all, the server would print each mail.
+  settings: [Str] = [
+    "ADMIN_EMAIL=admin@example.com", "ADMIN_PASSWORD=a-password", "MAIL_FROM=app@example.com",
+  ]
+  scenarios.run(main.main, settings: settings, () => {
+    officer = signed_in("admin")
+    _ = officer.send(Server.guides.add("Asha", []))
+    expect officer.send(Server.people.invite_guide(asha, "asha@example.com")) fails e
+      and e.message == "This site can't send email yet."
+    expect officer.send(Server.people.invite_guide(asha, "admin@example.com")) is :tied
   })
 }

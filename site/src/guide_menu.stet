@@ -41,7 +41,7 @@ pub view GuideMenu(guide: Profile, is_officer: Bool) {
     <RenameDialog guide={guide} on.close={@is_renaming = false}/>
   }
   if @is_inviting {
-    <SignInDialog guide={guide} on.close={@is_inviting = false}/>
+    <SignInDialog guide={guide} is_officer={is_officer} on.close={@is_inviting = false}/>
   }
 }
 
@@ -67,24 +67,34 @@ view RenameDialog(guide: Profile, on.close) {
   </dialog.Dialog>
 }
 
-view SignInDialog(guide: Profile, on.close) {
+view SignInDialog(guide: Profile, is_officer: Bool, on.close) {
   <dialog.Dialog aria-label="A sign-in for {guide.name}" on.close={on.close()}>
     <h2>"A sign-in for {guide.name}"</h2>
     <form
       on.submit={
-        await Server.people.invite_guide(guide.number, form)
-        toasts.show("An invitation is on its way to {guide.name}.", kind: :success)
+        given = await Server.people.invite_guide(guide.number, form)
+        message = match given {
+          :invited => "An invitation is on its way to {guide.name}."
+          :tied => "That account is now tied to {guide.name}."
+        }
+
+        toasts.show(message, kind: :success)
         on.close()
       }
     >
       <p class="muted">
         "They'll be emailed a link to choose a password."
-        if guide.has_sign_in { " Their old sign-in will only be able to read the register." }
+        if is_officer {
+          " If the address already has an account in use, that's tied to them instead, and no mail is sent."
+        }
+        if guide.has_sign_in { " Their old sign-in will be tied to no guide." }
       </p>
       <Field label="Their email" name="email" type="email" required autocomplete="off" autofocus/>
       <footer>
         <button type="button" on.click={on.close()}>"Close"</button>
-        <button class="primary">"Send the invitation"</button>
+        <button class="primary">
+          if is_officer { "Give the sign-in" } else { "Send the invitation" }
+        </button>
       </footer>
     </form>
   </dialog.Dialog>
