@@ -1,5 +1,5 @@
 // The frame that goes around every screen.
-import test_tabs { css }
+import test_tabs { css, open_tab }
 import server/scenarios { becomes_true }
 import ./account { signed_in }
 import ./gate { as_guide, bhola, open_gate }
@@ -37,6 +37,20 @@ test "signing out ends the session" with test_tabs {
   })
 }
 
+test "a visitor sees the app's name and its frame, once, whichever address they open"
+    with test_tabs {
+  play(() => {
+    for_members: List<Href> = [
+      "/", "/drives", "/register", "/guides", "/guides/1", "/people", "/account",
+    ]
+    for address in for_members + ["/forgot-password", "/reset", "/nowhere"] {
+      tab = open_tab(address)
+      expect tab.texts(css("main.doorway .brand")) == ["Turn Register"]
+      expect tab.count(css("main.doorway .sign-in")) == if for_members.has(address) { 1 } else { 0 }
+    }
+  })
+}
+
 test "if a session ends, its open screen is hidden behind a sign-in" with test_tabs {
   play(() => {
     (clerk, id) = invited("Meena", :clerk)
@@ -44,5 +58,6 @@ test "if a session ends, its open screen is hidden behind a sign-in" with test_t
     signed_in("admin").send(Server.people.set_disabled(id, true))
     expect becomes_true(2m, () => tab.is_visible("Your session has ended."))
     expect tab.count(css(".signed-out")) == 1
+    expect tab.texts(css(".sign-in-again .brand")) == ["Turn Register"]
   })
 }
