@@ -99,13 +99,13 @@ h2 svg { color: var(--primary-text) }
 
 /* Signing in. */
 .doorway { max-width: 28rem; padding-top: 12vh }
-.doorway > hgroup { text-align: center }
-.doorway .brand { display: grid; justify-items: center; color: var(--foreground); font: 700 2rem var(--font-heading) }
-.doorway .brand svg { width: 3.5rem; height: 3.5rem }
+.masthead { text-align: center }
+.masthead .brand { display: grid; justify-items: center; color: var(--foreground); font: 700 2rem var(--font-heading) }
+.masthead .brand svg { width: 3.5rem; height: 3.5rem }
 .sign-in { width: 100%; max-width: 24rem; margin-inline: auto }
 .signed-out { visibility: hidden }
 .sign-in-again { width: 26rem; border: 0; background: none; box-shadow: none }
 .sign-in-again[open] { display: grid; gap: 1rem }
-.sign-in-again > .row { order: -1 }
+.sign-in-again > .sign-in { order: 1 }
 .sign-in-again::backdrop { background: var(--background) }
 fieldset[name=code] { display: contents }

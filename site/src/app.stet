@@ -2,7 +2,7 @@
 // import that file here.
 import calls { CallError }
 import site
-import ./layout { Doorway }
+import ./layout { Doorway, DoorwayFrame }
 import ./account_screen
 import ./drives_screen
 import ./guide_screen
@@ -21,7 +21,8 @@ const config = site.Config {}
 view ErrorPage(error: CallError) at else in Doorway {
   // If a session has just ended, the layout is already offering a sign-in.
   if error.kind is :signed_out and not Server.session_ended {
-    <SignInForm/>
+    // This is drawn in the refused screen's layouts, so Doorway isn't around it.
+    <DoorwayFrame><SignInForm/></DoorwayFrame>
   } else {
     <h1>{error.message}</h1>
     <a href="/">"Go to the line"</a>

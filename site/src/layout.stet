@@ -21,14 +21,17 @@ view Layout(children: view()) {
 }
 
 // Goes around the screens that need no account.
-pub view Doorway(children: view()) in Layout {
-  <main class="flow narrow doorway">
-    <hgroup>
-      <p class="brand"><Icon name={icons.paw_print}/>"Turn Register"</p>
-      <p>"Every guide's turn, in the open."</p>
-    </hgroup>
-    children()
-  </main>
+pub view Doorway(children: view()) in Layout { <DoorwayFrame>children()</DoorwayFrame> }
+
+pub view DoorwayFrame(children: view()) {
+  <main class="flow narrow doorway"><Masthead/> children()</main>
+}
+
+pub view Masthead() {
+  <hgroup class="masthead">
+    <p class="brand"><Icon name={icons.paw_print}/>"Turn Register"</p>
+    <p>"Every guide's turn, in the open."</p>
+  </hgroup>
 }
 
 // Goes around the screens for people who are signed in.
