@@ -35,6 +35,7 @@ Two rules are checked on every change, but aren't proved: that only a higher ran
 
 **Proved of the calls that are there today:**
 - A booking is accepted exactly when it's for today or the next 30 days and someone in the line can take it. It's saved for the day, shift, wishes and visitors that were given, and the clerk is told that guide's number.
+- Unless the visitors asked for someone by name, a drive that's given out records each guide ahead who is away as passed over for being away.
 - A drive that's handed on is entered again for the same visitors, day, shift and language, with another guide.
 - No guide is taken off the line while they have a drive today or later.
 - Recording days away marks just the days that were given, puts the reason in no other table, and never replaces a reason with a blank.
@@ -43,7 +44,7 @@ Two rules are checked on every change, but aren't proved: that only a higher ran
 
 **Where the proofs stop.** They take the word of Stet's store, and trust its server to say who is calling and to keep members out of the staff's calls. They say nothing of a call that panics, or of how long a reply takes. India's date and which ranks count as staff are shared by the code and its rules, and are only tested.
 
-**Only tested:** that other valid requests are accepted, which reason is saved when several are true, accounts and who may read anything else, lost replies and crashes, and all that the queries and the screens show.
+**Only tested:** that other valid requests are accepted, which other reason is saved when several are true, accounts and who may read anything else, lost replies and crashes, and all that the queries and the screens show.
 - src/paper.tests compares the server with a paper register on random runs: who gets each drive, whom it passed over, the line, the register and each guide's record.
 - src/races.tests has three clerks make random calls at once, and looks for an order in which the paper register gives the same answers.
 - src/rules.tests breaks each run-time rule on purpose, to see that it refuses.

@@ -39,6 +39,11 @@ pub fn give_out(edit db: State, tx: Tx, need: Need, party: Party) -> Badge {
       and db.drives.row((old db).drives.size() + 1)?.party == party
   }
 
+  claim if succeeds {
+    db.drives.row((old db).drives.size() + 1) is some(saved)
+      and facts.records_all_away(old db, saved.passed, need, saved.round, saved.guide)
+  }
+
   claim succeeds
     == (is_bookable(need.day, calendar.day_at(tx.now))
       and any guide: GuideNumber { facts.can_take(old db, guide, need) })
@@ -52,6 +57,7 @@ pub fn give_out(edit db: State, tx: Tx, need: Need, party: Party) -> Badge {
 
   Choice { place, passed } = decide(db, need, calendar.day_at(tx.now))
   Place { guide, round } = place
+  prove facts.can_take(db, guide, need)
   entered = Stamp { user_id: tx.user_id, at: tx.now }
   number = db.drives.size() + 1
   db.drives.insert(number, Drive { party, need, guide, round, passed, entered })

@@ -102,6 +102,25 @@ pub spec fn explains_all_ahead(
   }
 }
 
+// Unless the visitors asked for someone, being away is the reason that's saved for each guide ahead
+// who is. A round is missed by that record.
+pub spec fn records_all_away(
+  db: State,
+  passed: [Pass],
+  need: Need,
+  round: Round,
+  guide: GuideNumber,
+) -> Bool {
+  opaque
+  every number: GuideNumber {
+    if need.asked_for is none
+        and is_ahead(db, number, round, guide)
+        and is_away(db, number, need.day) {
+      passed.has(Pass { guide: number, reason: :away })
+    }
+  }
+}
+
 // Each guide in `passed` is ahead of that turn, and of the next guide in the list.
 pub spec fn lists_only_those_ahead(
   db: State,

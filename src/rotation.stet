@@ -31,6 +31,8 @@ pub fn obstacle(db: State, guide: GuideNumber, need: Need) -> Reason? {
     every reason: Reason { not facts.is_true(db, Pass { guide, reason }, need) }
   }
 
+  claim if need.asked_for is none and facts.is_away(db, guide, need.day) { result == :away }
+
   if need.asked_for is some(wanted) and wanted != guide { return :by_name }
   if db.away.has((guide, need.day)) { return :away }
   if db.is_driving(guide, need) { return :driving }
@@ -69,6 +71,10 @@ pub fn choose(db: State, need: Need) -> Choice? {
 
   claim if result is some(Choice { place, passed }) {
     facts.lists_only_those_ahead(db, passed, place.round, place.guide)
+  }
+
+  claim if result is some(Choice { place, passed }) {
+    facts.records_all_away(db, passed, need, place.round, place.guide)
   }
 
   waiting = line(db)
