@@ -1,5 +1,8 @@
 # Notes
 
+## Open questions
+1. **Should a drive that's taken by name go on counting as one that a guide was away for?** Its saved reason is that someone else was asked for, so today it stops counting if they take its day back. Where at least half of a round's drives are by name, a guide who takes back each day in its evening can still keep that round. src/questions.tests shows it. Saving "away" ahead of "someone else was asked for" would stop that, and would change the reason that the guide is shown.
+
 ## Rules that always hold
 
 ### Who may see and do what
