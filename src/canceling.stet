@@ -31,7 +31,13 @@ export mutation cancel(staff: Staff, edit db: State, edit tx: Tx, number: DriveN
   }
 
   end(edit db, tx, number, saved, :canceled)
+  spec ended = db
   rounds.reopen(edit db, saved.round)
+  prove if invariants.is_valid(old db) {
+    invariants.is_valid(db) and only_gives_back(old db, db, saved.round)
+  } by {
+    canceling_keeps_the_rules(old db, ended, db, number, saved)
+  }
 }
 
 // The guide can't come, so they get their turn back, and the next guide who can go takes the drive.

@@ -278,7 +278,7 @@ spec fn has_missed(was: Guide, now: Guide, round: Round) -> Bool {
 
 // A turn comes back only if it was missed in `round`, which now has no drives or hasn't gone by on
 // its day.
-spec fn only_missed_turns_return(before: State, after: State, round: Round) -> Bool {
+pub spec fn only_missed_turns_return(before: State, after: State, round: Round) -> Bool {
   facts.only_turns_differ(before, after) and every number: GuideNumber {
     every other: Round {
       turn_is_back_if(false, before, after, number, other)

@@ -1,4 +1,5 @@
-// Handing a drive on is two steps, and the rules compare only the start with the end.
+// Canceling a drive or handing it on is two steps, and the rules compare only the start with the
+// end.
 part of canceling
 
 // Drive `number` has ended, and its guide has that turn again.
@@ -21,6 +22,48 @@ spec fn was_ended(before: State, after: State, number: DriveNumber, kind: Ending
         == (facts.is_open(before, saved.guide, round)
           or (round == saved.round and before.guides.row(saved.guide) is not none))
     }
+}
+
+// No turn is lost, and one comes back only from a drive or a miss in `round`, which is then gone.
+spec fn only_gives_back(before: State, after: State, round: Round) -> Bool {
+  facts.only_turns_differ(before, after)
+    and facts.cancels_drive(before, after, round)
+    and (every guide: GuideNumber {
+      every other: Round {
+        facts.is_open(after, guide, other) == facts.is_open(before, guide, other)
+          or (facts.is_open(after, guide, other)
+            and (facts.has_driven(before, guide, other)
+              or before.missed.row((other, guide)) is not none)
+            and not facts.has_driven(after, guide, other)
+            and after.missed.row((other, guide)) is none)
+      }
+    })
+    and every key: (Round, GuideNumber) {
+      after.missed.row(key) == before.missed.row(key)
+        or (key.0 == round
+          and after.missed.row(key) is none
+          and facts.is_open(after, key.1, round)
+          and before.missed.row(key) is some(day)
+          and not (facts.has_drives_in(after, round) and facts.has_gone_by_on(after, round, day)))
+    }
+}
+
+proof fn canceling_keeps_the_rules(
+  before: State,
+  ended: State,
+  after: State,
+  number: DriveNumber,
+  saved: Drive,
+) {
+  require invariants.is_valid(before), identical(before.drives.row(number), some(saved))
+  require was_ended(before, ended, number, :canceled), invariants.is_valid(ended)
+  require rounds.only_missed_turns_return(ended, after, saved.round)
+  require identical(after.drives, ended.drives), identical(after.away, ended.away)
+  claim invariants.is_valid(after)
+  claim only_gives_back(before, after, saved.round)
+
+  prove facts.takes_turn(before, number, saved.guide, saved.round)
+  prove every other: DriveNumber { invariants.drive_is_valid(after, other) }
 }
 
 proof fn handing_on_keeps_the_rules(
