@@ -4,7 +4,7 @@ A turn register for a tiger reserve's guides. The gate clerk enters each drive, 
 
 Each guide has one turn in each round. A drive that's taken by name uses up their next turn, being skipped doesn't, and a canceled drive gives its turn back. NOTES.md has all the rules.
 
-A guide who is away keeps their place, but misses a later round that goes by if they're away for more than half of its drives. A drive that passed them over for being away still counts if they take its day back. That's only decided when one of the round's drives is entered or handed on, for a day when they're away. Nobody misses a round at any other moment, such as when days away are recorded or someone leaves. So if no such drive follows, the guide keeps that turn.
+A guide who is away keeps their place, but misses a later round that goes by if they're away for more than half of its drives. That's only decided when one of the round's drives is entered or handed on, for a day when they're away. Nobody misses a round at any other moment, such as when days away are recorded or someone leaves. So if no such drive follows, the guide keeps that turn. A drive that passed them over for being away still counts as one that they were away for if they take its day back.
 
 ## Starting it
 
