@@ -1,16 +1,16 @@
 # Notes
 
 ## Open questions
-1. **Should a drive that's taken by name go on counting as one that a guide was away for?** Its saved reason is that someone else was asked for, so today it stops counting if they take its day back. Where at least half of a round's drives are by name, a guide who takes back each day in its evening can still keep that round. src/questions.tests shows it. Saving "away" ahead of "someone else was asked for" would stop that, and would change the reason that the guide is shown.
+1. **Should the drives from before there were marks be paid through the register?** None of them is marked, and months close in order from that of the earliest drive. So today an officer has to mark or cancel every one, a shift at a time, and set a fee that covers them, before this month can be closed. They then show on their months' sheets, even if they've been paid in some other way. A first month of pay, before which drives are left alone, would spare that.
 
 ## Rules that always hold
 
 ### Who may see and do what
 - A **visitor** who isn't signed in sees nothing. Nobody joins without an invitation.
-- A **member** sees the line, the register, every drive, and each guide's languages and days away.
+- A **member** sees the line, the register, every drive, the fees, every month's pay sheet, and each guide's languages and days away.
 - A **guide** is a member whose sign-in is tied to a number in the register. They also record their own languages and days away, and nobody else's.
-- A **clerk** also enters, cancels and hands on drives, adds guides, gives them sign-ins, and records languages and days away for any guide, since some have no phone.
-- An **officer** also gives out roles, takes a guide off the line or puts them back, and corrects a drive whose day has passed. Any officer may disable another.
+- A **clerk** also enters, cancels and hands on drives, marks them as gone out on their day, adds guides, gives them sign-ins, and records languages and days away for any guide, since some have no phone.
+- An **officer** also gives out roles, takes a guide off the line or puts them back, corrects or marks a drive whose day has passed, removes marks, sets fees and closes months. Any officer may disable another.
 - Only an officer ties an account that's already in use to a guide, and no account is ever tied to two guides.
 - The name on an account, which is what its drives show, is changed only by someone of a higher rank. So correcting a guide's name leaves their account's alone unless the caller outranks it.
 - Why a guide is away is seen only by that guide, the clerks and the officers.
@@ -34,17 +34,35 @@ So that turns can't be saved up, each time that a drive is given out, whether en
 
 - A guide who is away keeps their place, and misses a round exactly when that rule says so. Nobody misses one at any other moment, such as when days away are recorded or someone leaves.
 - A drive that passed a guide over for being away always counts as one that they were away for, even if they take its day back.
+- A drive that's taken by name doesn't pass them over for that, so it stops counting once they take its day back.
 - No guide misses a round while they're off the line, or while they're there for at least half of its drives, counted that way.
 
 ### Drives
 - No guide has two drives at the same time, even if two clerks book at once.
 - No guide is given a drive in a language that they don't speak, on a day when they're away, or after they've left the line.
 - No drive is entered for a day that has passed.
-- A drive is never erased or rewritten. It can only be canceled or handed on, once, and the register says who did that.
+- A drive is never erased or rewritten. It can only be marked as gone out, have that mark removed, or be canceled or handed on, once. The register says who took each step, and when.
+- No drive is ever both marked as gone out and canceled or handed on, even if two clerks act at once.
+- No drive is marked before its day, and marks change no turn.
+
+### Pay
+- A fee is whole rupees from 1 to 10,000, and is in force from its day until the next fee starts. That day has to be after the last closed month.
+- A marked drive earns its guide the fee in force on the drive's day, in that day's month. No other drive earns anything.
+- A drive *needs attention* if it's for today or earlier and is neither marked nor ended, or if it's marked and has no fee. It counts as ₹0 meanwhile.
+- A month is closed only after it ends, and only when no drive in it or before it needs attention. Months close in order, from that of the earliest drive, and never reopen.
+- A closed month's figures never change.
+- If a mark is removed in a closed month, the earliest open month takes back what was paid, as a correction, unless the drive is marked again. That happens only once, and a guide's total may be negative.
+- Over all sheets, each guide's totals add up to exactly the fees of their drives that are now marked.
 
 ## Other rules
-- Days are India's, whatever the clock of the phone or the server says. Both of today's shifts can be booked until midnight, so that a clerk can catch up after a power cut.
-- A clerk may cancel a drive until its day's midnight, even if it has gone out.
+- Days and months are India's, whatever the clock of the phone or the server says. Both of today's shifts can be booked until midnight, so that a clerk can catch up after a power cut.
+- A clerk may cancel a drive until its day's midnight, unless it's marked. No message suggests canceling or handing on one that is.
+- Marking a drive again changes nothing, and its history keeps the first mark.
+- A shift's button marks only the unmarked drives that were shown when it was pressed. It skips any that have ended or been marked since, and says how many it marked.
+- Setting a fee from the same day again replaces it. A fee can't be removed.
+- A month's sheet has a row for each guide with a marked drive or a correction, in number order, even if they've left the line. It shows their names as they are now.
+- The earliest drive is the one with the earliest day, even if it was canceled. Months before it are never closed, and have nothing to pay.
+- If a month's figures change while an officer is looking at them, closing is refused once, so that they see what they're closing.
 - The screens are in English.
 - A turn is used when its drive is entered, and not when it leaves the gate. So drives can be entered only 30 days ahead.
 - There's no limit to how often one guide can be asked for by name.
@@ -60,6 +78,6 @@ So that turns can't be saved up, each time that a drive is given out, whether en
 - If the guide who was asked for can't take the drive, or nobody can, it's refused with the reason, and nothing is saved.
 - If another clerk books first, a drive goes to whoever is next by then, and its clerk is told who that is.
 - When a guide can't come, the clerk hands the drive on to the next guide who can. The first guide keeps the turn, but gets no other drive in that shift.
-- A guide can't be marked away on a day when they have a drive, or taken off the line while they have one today or later. That drive has to be handed on or canceled first.
+- A guide can't be marked away on a day when they have a drive, or taken off the line while they have one today or later. That drive has to be handed on or canceled first, or if it's marked, its day has to pass.
 - Days away can be recorded from today until a year ahead, and taken back until they've passed. The guide can then be given drives on them. Recording a day again replaces its reason, unless the new one is blank.
 - Dropping a language doesn't change the drives that a guide already has.

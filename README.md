@@ -48,7 +48,6 @@ Two rules are checked on every change, but aren't proved: that only a higher ran
 - src/paper.tests compares the server with a paper register on random runs: who gets each drive, whom it passed over, the line, the register and each guide's record.
 - src/races.tests has three clerks make random calls at once, and looks for an order in which the paper register gives the same answers.
 - src/rules.tests breaks each run-time rule on purpose, to see that it refuses.
-- src/questions.tests shows what happens today in the open question in NOTES.md.
 
 To run it all, use `stet prove --thorough` and then `stet test --thorough --scripts`.
 
