@@ -4,12 +4,28 @@ import calls
 import time { Date }
 import server/backend { User }
 import server/private_rows { Private }
+import ./drive { Drive, DriveNumber }
 import ./roles
 import ./state { Absence, Guide, GuideNumber, State }
 
 // Every member may see every guide.
 pub fn guide(db: State, number: GuideNumber) -> Guide {
   db.guides.get(number) else fail calls.not_found("There's no guide with that number.")
+}
+
+// Every member may see every drive.
+pub fn drive(db: State, number: DriveNumber) -> Drive {
+  db.drives.get(number) else fail calls.not_found("There's no such drive.")
+}
+
+// Nobody may change a drive that has ended.
+pub fn standing_drive(db: State, number: DriveNumber) -> Drive {
+  saved = drive(db, number)
+  match saved.ending?.kind {
+    some(:canceled) => fail calls.invalid("That drive has already been canceled.")
+    some(:handed_on) => fail calls.invalid("That drive has already been handed on.")
+    none => saved
+  }
 }
 
 pub fn own_number(db: State, user_id: Str) -> GuideNumber? {
@@ -34,6 +50,10 @@ pub fn may_book(rank: Int, day: Date, today: Date) -> Bool { roles.is_staff(rank
 // Canceling a drive that has already been driven would hand its guide a free turn.
 pub fn may_cancel(rank: Int, day: Date, today: Date) -> Bool {
   may_book(rank, day, today) or roles.is_officer(rank)
+}
+
+pub fn may_mark(rank: Int, day: Date, today: Date) -> Bool {
+  (roles.is_staff(rank) and day == today) or (roles.is_officer(rank) and day < today)
 }
 
 // Whoever holds a guide's sign-in can read why they've been away.

@@ -55,9 +55,9 @@ test "other guides can't tell why a guide is away, or whether the reason changes
 
 // List what a lower role may use after `except`, so that a route that's added later is refused too.
 const only_for_admins = """
-  /_calls/leaving/* /_calls/people/*
+  /_calls/leaving/* /_calls/marks/* /_calls/people/*
   except /_calls/people/list /_calls/people/invite /_calls/people/withdraw
-  /_calls/people/invite_guide /_calls/people/set_disabled
+  /_calls/people/invite_guide /_calls/people/set_disabled /_calls/marks/mark
   """
 
 // This is called for each of two users, on one server. If the test can't make an export work, it
@@ -84,7 +84,7 @@ fn set_up_users(name: Str) -> Customer {
     staff: [copy admin, copy clerk],  // They may see every user's data.
     staff_only: [
       "/_calls/people/* /_calls/booking/* /_calls/canceling/* /_calls/leaving/*",
-      "/_calls/guides/add /_calls/guides/rename",
+      "/_calls/guides/add /_calls/guides/rename /_calls/marks/*",
     ],
     refused: [(signed_out, "/_calls/account/me"), (clerk, only_for_admins)],
     leavers: [(leaver, admin.new_call(Server.people.set_disabled(leaver_id, true)))],

@@ -21,11 +21,12 @@ export mutation cancel(staff: Staff, edit db: State, edit tx: Tx, number: DriveN
   claim succeeds
     == ((old db).drives.row(number) is some(was)
       and was.ending is none
+      and was.mark is none
       and (staff.role >= Role.officer.rank()
         or (staff.role >= Role.clerk.rank() and was.need.day >= calendar.day_at(tx.now))))
   claim if succeeds { db.drives.row(number)?.ending?.kind == :canceled }
 
-  saved = standing_drive(db, number)
+  saved = drive_to_end(db, number)
   if not access.may_cancel(staff.role, saved.need.day, calendar.day_at(tx.now)) {
     fail calls.forbidden("That day has passed, so only an officer can cancel this drive.")
   }
@@ -42,7 +43,7 @@ export mutation cancel(staff: Staff, edit db: State, edit tx: Tx, number: DriveN
 
 // The guide can't come, so they get their turn back, and the next guide who can go takes the drive.
 export mutation hand_on(_: Staff, edit db: State, edit tx: Tx, number: DriveNumber) -> Badge {
-  saved = standing_drive(db, number)
+  saved = drive_to_end(db, number)
   end(edit db, tx, number, saved, :handed_on)
   spec ended = db
   taker = booking.give_out(edit db, tx, Need { ..saved.need, asked_for: none }, saved.party)
@@ -61,13 +62,13 @@ export mutation hand_on(_: Staff, edit db: State, edit tx: Tx, number: DriveNumb
   taker
 }
 
-fn standing_drive(db: State, number: DriveNumber) -> Drive {
-  saved = db.drives.get(number) else fail calls.not_found("There's no such drive.")
-  match saved.ending?.kind {
-    some(:canceled) => fail calls.invalid("That drive has already been canceled.")
-    some(:handed_on) => fail calls.invalid("That drive has already been handed on.")
-    none => saved
+fn drive_to_end(db: State, number: DriveNumber) -> Drive {
+  saved = access.standing_drive(db, number)
+  if saved.mark is not none {
+    fail calls.invalid("That drive has gone out, so it can't be canceled or handed on.")
   }
+
+  saved
 }
 
 fn end(edit db: State, tx: Tx, number: DriveNumber, saved: Drive, kind: EndingKind) {

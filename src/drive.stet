@@ -32,7 +32,10 @@ pub data Stamp { user_id: Text, at: Moment }
 pub type EndingKind = canceled | handed_on
 pub data Ending { kind: EndingKind, stamp: Stamp }
 
+pub data RemovedMark { marked: Stamp, removed: Stamp }
+
 // `round` is the turn that the drive used, and `passed` is everyone who was ahead of its guide.
+// `mark` says that it has gone out.
 pub data Drive {
   party: Party,
   need: Need,
@@ -41,6 +44,8 @@ pub data Drive {
   passed: List<Pass>,
   entered: Stamp,
   ending: Ending? = none,
+  mark: Stamp? = none,
+  removed_marks: List<RemovedMark> = [],
 }
 
 pub data DriveIndexes {

@@ -22,6 +22,8 @@ pub data ListedDrive {
   passed: List<PassedGuide>,
   entered: Signature,
   ending: (EndingKind, Signature)?,
+  mark: Signature?,
+  removed_marks: List<(Signature, Signature)>,  // Each mark, and then its removal.
 }
 
 pub fn listed(db: State, number: DriveNumber, saved: Drive) -> ListedDrive {
@@ -34,6 +36,10 @@ pub fn listed(db: State, number: DriveNumber, saved: Drive) -> ListedDrive {
     passed: passed_guides(db, saved.passed),
     entered: signature(db, saved.entered),
     ending: saved.ending.map(ending => (ending.kind, signature(db, ending.stamp))),
+    mark: saved.mark.map(stamp => signature(db, stamp)),
+    removed_marks: saved.removed_marks.map(
+      it => (signature(db, it.marked), signature(db, it.removed))
+    ),
   }
 }
 

@@ -42,6 +42,10 @@ pub fn drivers_are_not_away(before: State, after: State) -> Bool {
     )
 }
 
+pub fn marked_drives_stand(before: State, after: State) -> Bool {
+  after.drives.all_changes(before.drives, (_, _, now) => now?.mark is none or now?.ending is none)
+}
+
 // This reads every row, so it's only for a start.
 pub fn all_rows_are_valid(db: State) -> Bool {
   claim result == is_valid(db)

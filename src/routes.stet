@@ -10,6 +10,7 @@ import ./drives
 import ./guides
 import ./leaving
 import ./line
+import ./marks
 import ./people
 import ./record
 import ./register
@@ -33,6 +34,7 @@ pub fn add(edit router: backend.Router) {
   guides.add_routes(edit router)
   leaving.add_routes(edit router)
   line.add_routes(edit router)
+  marks.add_routes(edit router)
   people.add_routes(edit router)
   record.add_routes(edit router)
   register.add_routes(edit router)

@@ -4,7 +4,7 @@ import time { Date }
 import server/members { Member }
 import server/saved_state { Tx }
 import ../share/calendar
-import ./drive { Drive, DriveNumber, Need, Pass, duty }
+import ./drive { Drive, DriveNumber, Need, Pass, RemovedMark, Stamp, duty }
 import ./facts
 import ./roles
 import ./rounds
@@ -18,6 +18,10 @@ pub fn is_within_rights(before: State, after: State, tx: Tx) -> Bool {
       before.guides,
       (_, was, now) => (was?.has_left == true) == (now?.has_left == true),
     )
+      and after.drives.all_changes(
+        before.drives,
+        (_, was, now) => was?.mark is none or now?.mark == was?.mark,
+      )
   }
 
   after.names.all_changes(before.names, (id, _, _) => id == tx.user_id)
@@ -325,20 +329,43 @@ fn cancels_turn(before: State, after: State, guide: GuideNumber, round: Round) -
 }
 
 pub fn endings_give_turns_back(before: State, after: State) -> Bool {
-  after.drives.all_old_rows(before.drives, drive => {
-    after.guides.get(drive.guide)?.turns.is_open(drive.round) != false
+  after.drives.all_changes(before.drives, (_, was, now) => {
+    drive = was else return true
+    now?.ending == drive.ending
+      or after.guides.get(drive.guide)?.turns.is_open(drive.round) != false
   })
 }
 
-// All that can happen to a saved drive is that it ends, once. Both steps say who took them.
+// All that can happen to a saved drive is that it's marked, has its mark removed, or ends, and
+// after that it never changes. Each step says who took it.
 pub fn record_is_kept(before: State, after: State, tx: Tx) -> Bool {
   after.drives.all_changes(before.drives, (_, was, now) => {
     drive = now else return false
-    if was is none {
-      return drive.ending is none and drive.entered.user_id == tx.user_id
+    earlier = was
+      else return drive.ending is none
+        and drive.mark is none
+        and drive.removed_marks.is_empty()
+        and drive.entered.user_id == tx.user_id
+
+    if earlier.ending is not none { return false }
+    if drive.ending is some(ending) {
+      return earlier == Drive { ..drive, ending: none } and ending.stamp.user_id == tx.user_id
     }
 
-    was == Drive { ..drive, ending: none } and drive.ending?.stamp.user_id == tx.user_id
+    is_marked_or_unmarked(earlier, drive, Stamp { user_id: tx.user_id, at: tx.now })
+  })
+}
+
+fn is_marked_or_unmarked(was: Drive, now: Drive, stamp: Stamp) -> Bool {
+  marked = was.mark else return now == Drive { ..was, mark: stamp }
+  removal = RemovedMark { marked, removed: stamp }
+  now == Drive { ..was, mark: none, removed_marks: was.removed_marks + [removal] }
+}
+
+pub fn marks_wait_for_their_day(before: State, after: State, tx: Tx) -> Bool {
+  after.drives.all_changes(before.drives, (_, was, now) => {
+    drive = now else return true
+    drive.mark is none or drive.mark == was?.mark or drive.need.day <= calendar.day_at(tx.now)
   })
 }
 

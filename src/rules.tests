@@ -485,6 +485,72 @@ test "only an officer changes a past drive" {
   expect broken_rule(before, "clerk", :clerk, db => force_cancel(edit db)) is not none
 }
 
+fn edit_drive(edit db: State, change: fn(edit Drive)) { expect db.drives.update(1, change) }
+
+fn stamp_of(user_id: Str) -> Stamp { Stamp { user_id, at: now() } }
+
+fn force_mark(edit db: State, user_id: Str = "clerk") {
+  edit_drive(edit db, it => { it.mark = stamp_of(user_id) })
+}
+
+fn force_unmark(edit db: State, user_id: Str = "officer") {
+  edit_drive(edit db, it => {
+    marked = it.mark.take() else panic("it isn't marked")
+    it.removed_marks.push(RemovedMark { marked, removed: stamp_of(user_id) })
+  })
+}
+
+fn with_a_marked_drive() -> State {
+  var db = sample_state()
+  force_drive(edit db, 1, 1, morning(2))
+  force_mark(edit db)
+  db
+}
+
+test "a drive is marked on its day, or later by an officer" {
+  (day, role) = (each(1, 2, 3), each(Role.all))
+  var before = sample_state()
+  force_drive(edit before, 1, 1, morning(day))
+  expect (broken_rule(before, "clerk", role, db => force_mark(edit db)) is none)
+    == ((day == 2 and role is :clerk) or (day <= 2 and role is :officer))
+}
+
+test "only an officer removes a mark" {
+  role = each(Role.all)
+  expect broken_rule(with_a_marked_drive(), "officer", role, db => force_unmark(edit db))
+    == if role is :officer { none } else { "people change only what their role allows" }
+}
+
+test "every mark and removal stays on record, in the name of whoever made it" {
+  (rule, marked) = ("a drive is never erased or rewritten", with_a_marked_drive())
+  expect broken_after_a_drive(db => force_mark(edit db, user_id: "asha")) == rule
+  expect rule == broken_by_clerk(db => {
+    force_drive(edit db, 1, 1, morning(2))
+    force_mark(edit db)
+  })
+
+  expect rule == broken_rule(marked, "officer", :officer, db => match each(1, 2, 3) {
+    1 => force_unmark(edit db, user_id: "clerk")
+    2 => force_mark(edit db, user_id: "officer")
+    else => edit_drive(edit db, it => { it.mark = none })
+  })
+}
+
+test "no drive is both marked as gone out and ended" {
+  kind = each(EndingKind.all)
+  expect broken_rule(
+    with_a_marked_drive(),
+    "clerk",
+    :officer,
+    db => force_cancel(edit db, kind: kind),
+  ) == "no drive is both marked as gone out and ended"
+
+  var ended = sample_state()
+  force_drive(edit ended, 1, 1, morning(2))
+  force_cancel(edit ended, kind: kind)
+  expect broken_rule(ended, "clerk", :officer, db => force_mark(edit db)) is not none
+}
+
 test "nobody is away on the day of their drive" {
   absence = access.private_to(1, state.Absence { note: "", recorded_by: "clerk" })
   expect broken_after_a_drive(db => db.away.put((1, march(2)), absence))

@@ -132,6 +132,12 @@ pub State is saved_state.Stored {
       tx.keeps_rule("a drive is never erased or rewritten", rules.record_is_kept(before, after, tx))
     proved require kept_record
 
+    kept_marks_in_time = tx.keeps_rule(
+      "no drive is marked before its day",
+      rules.marks_wait_for_their_day(before, after, tx),
+    )
+    proved require kept_marks_in_time
+
     gives_back = rules.endings_give_turns_back(before, after)
     tx.guard_rule("a canceled drive gives its turn back", gives_back)
 
@@ -211,6 +217,12 @@ pub State is saved_state.Stored {
       invariants.drivers_are_not_away(before, after),
     )
     proved require kept_days
+
+    kept_marks = checks.keeps_rule(
+      "no drive is both marked as gone out and ended",
+      invariants.marked_drives_stand(before, after),
+    )
+    proved require kept_marks
 
     kept_reasons = checks.keeps_rule(
       "why a guide is away belongs to that guide",

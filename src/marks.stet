@@ -1,0 +1,38 @@
+// Marking that a drive has left the gate, which is what earns its guide a fee.
+import calls
+import server/backend { Staff, Tx }
+import ../share/calendar
+import ./access
+import ./drive { Drive, DriveNumber, RemovedMark, Stamp }
+import ./roles
+import ./state { State }
+
+export mutation mark(staff: Staff, edit db: State, edit tx: Tx, number: DriveNumber) {
+  saved = access.standing_drive(db, number)
+  if saved.mark is not none { return }
+  check_may_mark(staff, tx, saved)
+  db.drives.put(number, Drive { ..saved, mark: Stamp { user_id: tx.user_id, at: tx.now } })
+}
+
+fn check_may_mark(staff: Staff, tx: Tx, saved: Drive) {
+  today = calendar.day_at(tx.now)
+  if saved.need.day > today {
+    fail calls.invalid("That drive is for a later day, so it can't have gone out yet.")
+  }
+
+  if not access.may_mark(staff.role, saved.need.day, today) {
+    fail calls.forbidden("That day has passed, so only an officer can mark its drives.")
+  }
+}
+
+export mutation remove(staff: Staff, edit db: State, edit tx: Tx, number: DriveNumber) {
+  roles.check_officer(staff.role)
+  var saved = access.drive(db, number)
+  marked = saved.mark.take() else fail calls.invalid("That drive isn't marked as gone out.")
+  saved.removed_marks.push(RemovedMark {
+    marked,
+    removed: Stamp { user_id: tx.user_id, at: tx.now },
+  })
+
+  db.drives.put(number, saved)
+}

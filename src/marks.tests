@@ -1,0 +1,130 @@
+import tasks
+import server/scenarios { TestClient, wait }
+import ./account { signed_in }
+import ./drives { ListedDrive }
+import ./gate { as_guide, asha, book, march, morning, open_gate }
+import ./main { play }
+import ./people { invited }
+import ./canceling
+import ./line
+import ./register
+
+with scenarios
+
+fn morning_drives(client: TestClient, day: Int = 1) -> List<ListedDrive> {
+  client.send(Server.drives.sheet(march(day))).shifts[0].drives
+}
+
+fn markers(client: TestClient) -> List<Text> {
+  morning_drives(client).map(shown => shown.mark?.name else "nobody")
+}
+
+test "nobody can cancel a marked drive or hand it on, on its day or later" {
+  play(() => {
+    (clerk, officer) = (open_gate(), signed_in("admin"))
+    _ = book(clerk, morning(1))
+    clerk.send(Server.marks.mark(1))
+    wait(each(0h, 24h))
+    refusal = "That drive has gone out, so it can't be canceled or handed on."
+    for client in [clerk, officer] {
+      expect client.send(Server.canceling.cancel(1)) fails e and e.message == refusal
+      expect client.send(Server.canceling.hand_on(1)) fails e and e.message == refusal
+    }
+  })
+}
+
+test "nobody marks a drive that's canceled, handed on, for a later day or not there" {
+  play(() => {
+    (clerk, officer) = (open_gate(), signed_in("admin"))
+    _ = book(clerk, morning(1), times: 2)
+    _ = book(clerk, morning(2))
+    clerk.send(Server.canceling.cancel(1))
+    _ = clerk.send(Server.canceling.hand_on(2))
+    refusals = [
+      (1, "That drive has already been canceled."),
+      (2, "That drive has already been handed on."),
+      (3, "That drive is for a later day, so it can't have gone out yet."),
+      (9, "There's no such drive."),
+    ]
+    for (number, refusal) in refusals {
+      for client in [clerk, officer] {
+        expect client.send(Server.marks.mark(number)) fails e and e.message == refusal
+      }
+    }
+  })
+}
+
+test "a clerk marks a drive until midnight in India, an officer afterwards, and a guide never" {
+  play(() => {
+    (clerk, officer) = (open_gate(), signed_in("admin"))
+    _ = book(clerk, morning(1), times: 2)
+    expect as_guide(clerk, asha).send(Server.marks.mark(1)) fails e and e.kind is :forbidden
+    wait(569m)
+    clerk.send(Server.marks.mark(1))
+    wait(2m)
+    expect clerk.send(Server.marks.mark(2)) fails e
+      and e.message == "That day has passed, so only an officer can mark its drives."
+    officer.send(Server.marks.mark(2))
+    expect markers(clerk) == ["Meena", "Range Officer"]
+  })
+}
+
+test "marking a drive again changes nothing" {
+  play(() => {
+    clerk = open_gate()
+    _ = book(clerk, morning(1))
+    clerk.send(Server.marks.mark(1))
+    first = morning_drives(clerk)
+    wait(1h)
+    signed_in("admin").send(Server.marks.mark(1))
+    expect morning_drives(clerk) == first
+  })
+}
+
+test "only an officer removes a mark, and neither step changes a turn" {
+  play(() => {
+    (clerk, officer) = (open_gate(), signed_in("admin"))
+    _ = book(clerk, morning(1), times: 2)
+    turns = (clerk.send(Server.line.current()), clerk.send(Server.register.page(none)))
+    clerk.send(Server.marks.mark(1))
+    expect (clerk.send(Server.line.current()), clerk.send(Server.register.page(none))) == turns
+    expect clerk.send(Server.marks.remove(1)) fails e and e.kind is :forbidden
+    officer.send(Server.marks.remove(1))
+    expect (clerk.send(Server.line.current()), clerk.send(Server.register.page(none))) == turns
+    expect markers(clerk) == ["nobody", "nobody"]
+    expect officer.send(Server.marks.remove(each(1, 2))) fails e
+      and e.message == "That drive isn't marked as gone out."
+  })
+}
+
+// Each value of `_order` gets another order of the calls, on top of those that `simulate` tries.
+test "of two clerks who mark and end one drive at once, just one succeeds" (_order: u64) {
+  set_time_limit(120s)
+  play(() => {
+    clerks = [open_gate(), invited("Suresh", :clerk).0]
+    _ = book(clerks[0], morning(1))
+    hands_on = each(false, true)
+    simulate(only: [], () => {
+      done = tasks.map_index(
+        2,
+        i => {
+          if i == 0 {
+            clerks[i].send(Server.marks.mark(1))
+          } else if hands_on {
+            _ = clerks[i].send(Server.canceling.hand_on(1))
+          } else {
+            clerks[i].send(Server.canceling.cancel(1))
+          }
+
+          true
+        } catch e {
+          expect e.kind is :invalid
+          false
+        },
+      )
+
+      shown = morning_drives(clerks[0])[0]
+      expect done[0] != done[1] and done == [shown.mark is not none, shown.ending is not none]
+    })
+  })
+}
