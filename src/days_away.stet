@@ -95,6 +95,10 @@ export mutation add(
   days = first.through(until)
   if first_with_drive(db, number, days) is some(day) {
     date = "{day.day} {time.month_names[day.month - 1]}"
+    if db.has_gone_out(number, day) {
+      fail calls.invalid("{guide.name} went out on a drive on {date}, so wasn't away that day.")
+    }
+
     fail calls.invalid("{guide.name} has a drive on {date}. A clerk has to hand it on first.")
   }
 

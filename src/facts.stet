@@ -25,6 +25,15 @@ pub spec fn has_drive_on(db: State, guide: GuideNumber, day: Date) -> Bool {
   }
 }
 
+pub spec fn has_gone_out(db: State, guide: GuideNumber, day: Date) -> Bool {
+  any number: DriveNumber {
+    db.drives.row(number) is some(saved)
+      and saved.mark is not none
+      and saved.guide == guide
+      and saved.need.day == day
+  }
+}
+
 pub spec fn has_drive_from(db: State, guide: GuideNumber, first: Date) -> Bool {
   any number: DriveNumber {
     db.drives.row(number) is some(saved)

@@ -12,7 +12,12 @@ import ./state { Guide, GuideNumber, State }
 export mutation take_off(staff: Staff, edit db: State, edit tx: Tx, number: GuideNumber) {
   roles.check_officer(staff.role)
   guide = access.guide(db, number)
-  if has_drive_from(db, number, calendar.day_at(tx.now)) {
+  today = calendar.day_at(tx.now)
+  if db.has_gone_out(number, today) {
+    fail calls.invalid("{guide.name} went out on a drive today. Wait until tomorrow.")
+  }
+
+  if has_drive_from(db, number, today) {
     fail calls.invalid(
       "{guide.name} has a drive today or later. Hand it on first, or wait until it's past."
     )

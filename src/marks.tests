@@ -1,11 +1,14 @@
 import tasks
 import server/scenarios { TestClient, wait }
 import ./account { signed_in }
+import ./drive { Need }
 import ./drives { ListedDrive }
-import ./gate { as_guide, asha, book, march, morning, open_gate }
+import ./gate { afternoon, as_guide, asha, bhola, book, march, morning, open_gate }
 import ./main { play }
 import ./people { invited }
 import ./canceling
+import ./days_away
+import ./leaving
 import ./line
 import ./register
 
@@ -30,6 +33,26 @@ test "nobody can cancel a marked drive or hand it on, on its day or later" {
       expect client.send(Server.canceling.cancel(1)) fails e and e.message == refusal
       expect client.send(Server.canceling.hand_on(1)) fails e and e.message == refusal
     }
+  })
+}
+
+test "no refusal suggests handing on a drive that has gone out" {
+  play(() => {
+    (clerk, officer) = (open_gate(), signed_in("admin"))
+    _ = book(clerk, morning(1), times: 2)
+    _ = book(clerk, Need { ..afternoon(1), asked_for: asha })
+    clerk.send(Server.marks.mark(each(1, 3)))
+    expect clerk.send(Server.days_away.add(asha, march(1), march(3), "")) fails e
+      and e.message == "Asha went out on a drive on 1 March, so wasn't away that day."
+    expect officer.send(Server.leaving.take_off(asha)) fails e
+      and e.message == "Asha went out on a drive today. Wait until tomorrow."
+
+    // Bhola's drive isn't marked.
+    expect clerk.send(Server.days_away.add(bhola, march(1), none, "")) fails e
+      and e.message.contains("hand it on")
+    expect officer.send(Server.leaving.take_off(bhola)) fails e and e.message.contains("Hand it on")
+    wait(10h)
+    officer.send(Server.leaving.take_off(asha))
   })
 }
 

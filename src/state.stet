@@ -265,6 +265,12 @@ pub fn State.has_drive_on(self, guide: GuideNumber, day: Date) -> Bool {
     or @is_driving(guide, Need { day, shift: :afternoon })
 }
 
+pub fn State.has_gone_out(self, guide: GuideNumber, day: Date) -> Bool {
+  claim result == facts.has_gone_out(self, guide, day)
+
+  @drives.all_with_key(it => it.day, day).values().any(it => it.guide == guide and it.mark is not none)
+}
+
 pub fn State.drive_in_turn(self, guide: GuideNumber, round: Round) -> (DriveNumber, Drive)? {
   claim every number: DriveNumber {
     facts.takes_turn(self, number, guide, round) == (result?.0 == number)
