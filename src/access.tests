@@ -57,7 +57,7 @@ test "other guides can't tell why a guide is away, or whether the reason changes
 const only_for_admins = """
   /_calls/leaving/* /_calls/marks/* /_calls/people/*
   except /_calls/people/list /_calls/people/invite /_calls/people/withdraw
-  /_calls/people/invite_guide /_calls/people/set_disabled /_calls/marks/mark
+  /_calls/people/invite_guide /_calls/people/set_disabled /_calls/marks/mark /_calls/marks/mark_all
   """
 
 // This is called for each of two users, on one server. If the test can't make an export work, it

@@ -7,6 +7,7 @@ import ./account
 import ./drive { Drive, DriveNumber, EndingKind, Need, Pass, Reason, Stamp }
 import ./facts
 import ./guides { Badge, badge }
+import ./roles
 import ./rotation
 import ./state { State }
 
@@ -59,6 +60,8 @@ pub data DaySheet {
   shifts: List<ShiftSheet>,
   may_book: Bool,
   may_cancel: Bool,
+  may_mark: Bool,
+  may_remove_marks: Bool,
 }
 
 // With no day, this gives today's.
@@ -71,6 +74,8 @@ export query sheet(user: User, db: State, now: Now, chosen: Date?) -> DaySheet {
     shifts: [shift_sheet(db, day, :morning), shift_sheet(db, day, :afternoon)],
     may_book: access.may_book(user.role, day, today),
     may_cancel: access.may_cancel(user.role, day, today),
+    may_mark: access.may_mark(user.role, day, today),
+    may_remove_marks: roles.is_officer(user.role),
   }
 }
 

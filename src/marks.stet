@@ -9,12 +9,29 @@ import ./state { State }
 
 export mutation mark(staff: Staff, edit db: State, edit tx: Tx, number: DriveNumber) {
   saved = access.standing_drive(db, number)
-  if saved.mark is not none { return }
-  check_may_mark(staff, tx, saved)
-  db.drives.put(number, Drive { ..saved, mark: Stamp { user_id: tx.user_id, at: tx.now } })
+  if saved.mark is none { put_mark(staff, edit db, tx, number, saved) }
 }
 
-fn check_may_mark(staff: Staff, tx: Tx, saved: Drive) {
+// Skips the drives that have ended or been marked since they were shown, and returns how many it
+// marked.
+export mutation mark_all(
+  staff: Staff,
+  edit db: State,
+  edit tx: Tx,
+  numbers: List<DriveNumber>,
+) -> Int {
+  var count = 0
+  for number in numbers {
+    saved = access.drive(db, number)
+    if saved.ending is not none or saved.mark is not none { continue }
+    put_mark(staff, edit db, tx, number, saved)
+    count += 1
+  }
+
+  count
+}
+
+fn put_mark(staff: Staff, edit db: State, tx: Tx, number: DriveNumber, saved: Drive) {
   today = calendar.day_at(tx.now)
   if saved.need.day > today {
     fail calls.invalid("That drive is for a later day, so it can't have gone out yet.")
@@ -23,6 +40,8 @@ fn check_may_mark(staff: Staff, tx: Tx, saved: Drive) {
   if not access.may_mark(staff.role, saved.need.day, today) {
     fail calls.forbidden("That day has passed, so only an officer can mark its drives.")
   }
+
+  db.drives.put(number, Drive { ..saved, mark: Stamp { user_id: tx.user_id, at: tx.now } })
 }
 
 export mutation remove(staff: Staff, edit db: State, edit tx: Tx, number: DriveNumber) {

@@ -1,4 +1,5 @@
 import tasks
+import test_tabs { css }
 import server/scenarios { TestClient, wait }
 import ./account { signed_in }
 import ./drive { Need }
@@ -117,6 +118,104 @@ test "only an officer removes a mark, and neither step changes a turn" {
     expect markers(clerk) == ["nobody", "nobody"]
     expect officer.send(Server.marks.remove(each(1, 2))) fails e
       and e.message == "That drive isn't marked as gone out."
+  })
+}
+
+test "a drive's menu offers just what may be done, and its history has every step" with test_tabs {
+  play(() => {
+    (clerk, officer) = (open_gate(), signed_in("admin"))
+    _ = book(clerk, morning(1))
+    (menu, items) = ("Change Asha's morning drive", css("[role=menuitem]"))
+    wait(24h)
+    late = clerk.open_tab("/drives?day=2027-03-01")
+    expect not late.is_visible(menu) and not late.is_visible("Mark the morning as gone out")
+
+    tab = officer.open_tab("/drives?day=2027-03-01")
+    tab.click(menu)
+    expect tab.texts(items) == ["Mark as gone out", "Cancel the drive"]
+    tab.click("Mark as gone out")
+    wait(1h)
+    for answer in ["Keep it", "Yes, remove it"] {
+      expect tab.is_visible("Gone out")
+      tab.click(menu)
+      expect tab.texts(items) == ["Remove the mark"]
+      tab.click("Remove the mark")
+      tab.click(answer)
+    }
+
+    expect not tab.is_visible("Gone out")
+    wait(1h)
+    officer.send(Server.canceling.cancel(1))
+    tab.reload()
+    tab.click(css(".drive summary"))
+    expect tab.texts(css(".history")) == [
+      "Entered by Meena on 1 Mar at 14:30, as Asha's turn in round 1.",
+      "Marked as gone out by Range Officer on 2 Mar at 14:30.",
+      "Mark removed by Range Officer on 2 Mar at 15:30.",
+      "Canceled by Range Officer on 2 Mar at 16:30, which gave that turn back.",
+    ]
+    expect book(clerk, morning(2)) == "Asha"
+  })
+}
+
+test "a clerk marks today's drive from its menu, and is then offered nothing more" with test_tabs {
+  play(() => {
+    clerk = open_gate()
+    _ = book(clerk, morning(1))
+    _ = book(clerk, morning(2))
+    expect not as_guide(clerk, asha).open_tab("/drives").is_visible("Mark the morning as gone out")
+    tab = clerk.open_tab("/drives")
+    tab.click("Change Asha's morning drive")
+    tab.click("Mark as gone out")
+    tab.click(css(".drive summary"))
+    expect tab.is_visible("Marked as gone out by Meena on 1 Mar at 14:30.")
+    expect not tab.is_visible("Change Asha's morning drive")
+    expect tab.is_disabled("Mark the morning as gone out")
+
+    tab.click("The next day")
+    tab.click("Change Bhola's morning drive")
+    expect tab.texts(css("[role=menuitem]")) == ["Bhola can't come", "Cancel the drive"]
+    expect not tab.is_visible("Mark the morning as gone out")
+  })
+}
+
+test "a shift's button marks just the drives that were shown and still stand" with test_tabs {
+  play(() => {
+    (clerk, other) = (open_gate(), invited("Suresh", :clerk).0)
+    _ = book(clerk, morning(1), times: 3)
+    tab = clerk.open_tab("/drives")
+    tab.click("Mark the morning as gone out")
+    tab.click("Not yet")
+    tab.click("Mark the morning as gone out")
+    expect tab.is_visible("Mark 3 drives as gone out?")
+    other.send(Server.canceling.cancel(2))
+    expect book(other, morning(1)) == "Bhola" and book(other, afternoon(1)) == "Dinesh"
+    wait(10s)
+    expect tab.count(css(".drive")) == 5
+    tab.click("Yes, gone out")
+    expect tab.is_visible("2 drives were marked as gone out.")
+    expect markers(clerk) == ["Meena", "nobody", "Meena", "nobody"]
+
+    // Its clerk is still told if another has left nothing to mark.
+    tab.click("Mark the morning as gone out")
+    other.send(Server.marks.mark(4))
+    wait(10s)
+    tab.click("Yes, gone out")
+    expect tab.is_visible("0 drives were marked as gone out.")
+    expect markers(clerk) == ["Meena", "nobody", "Meena", "Suresh"]
+  })
+}
+
+test "marking several drives counts each once, and marks none if one is refused" {
+  play(() => {
+    clerk = open_gate()
+    _ = book(clerk, morning(1), times: 2)
+    _ = book(clerk, morning(2))
+    expect clerk.send(Server.marks.mark_all([1, each(3, 9)])) fails _
+    expect clerk.send(Server.marks.mark_all([1, 1])) == 1
+    wait(24h)
+    expect clerk.send(Server.marks.mark_all([3, 2])) fails e and e.kind is :forbidden
+    expect signed_in("admin").send(Server.marks.mark_all([1, 2, 3])) == 2
   })
 }
 

@@ -268,7 +268,10 @@ pub fn State.has_drive_on(self, guide: GuideNumber, day: Date) -> Bool {
 pub fn State.has_gone_out(self, guide: GuideNumber, day: Date) -> Bool {
   claim result == facts.has_gone_out(self, guide, day)
 
-  @drives.all_with_key(it => it.day, day).values().any(it => it.guide == guide and it.mark is not none)
+  @drives
+    .all_with_key(it => it.day, day)
+    .values()
+    .any(it => it.guide == guide and it.mark is not none)
 }
 
 pub fn State.drive_in_turn(self, guide: GuideNumber, round: Round) -> (DriveNumber, Drive)? {

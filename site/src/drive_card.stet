@@ -1,6 +1,6 @@
 // One drive, with the reasons why it went to its guide.
 import ../../src/drive { Need, Reason }
-import ../../src/drives { ListedDrive, PassedGuide }
+import ../../src/drives { ListedDrive, PassedGuide, Signature }
 import ./dates
 import ./guide_name { GuideLink }
 
@@ -25,6 +25,11 @@ pub view DriveCard(shown: ListedDrive, children: view()) {
       <p class="history">
         "Entered by {shown.entered.name} on {dates.moment(shown.entered.at)}, as {shown.guide.name}'s turn in round {shown.round}."
       </p>
+      for i, (marked, removed) in shown.removed_marks key i {
+        <Step what="Marked as gone out" by={marked}/>
+        <Step what="Mark removed" by={removed}/>
+      }
+      if shown.mark is some(marked) { <Step what="Marked as gone out" by={marked}/> }
       if shown.ending is some((kind, signature)) {
         verb = if kind is :canceled { "Canceled" } else { "Handed on" }
         <p class="history">
@@ -35,7 +40,12 @@ pub view DriveCard(shown: ListedDrive, children: view()) {
   </li>
 }
 
+view Step(what: Str, by: Signature) {
+  <p class="history">"{what} by {by.name} on {dates.moment(by.at)}."</p>
+}
+
 pub view DriveBadges(shown: ListedDrive) {
+  if shown.mark is not none { <span class="badge success">"Gone out"</span> }
   if shown.ending is some((kind, _)) {
     <span class="badge">
       if kind is :canceled { "Canceled" } else { "Couldn't come" }

@@ -4,10 +4,11 @@ import widgets/dialog
 import widgets/menus { Menu, MenuItem }
 import widgets/toasts
 import ../../src/canceling
-import ../../src/drives { ListedDrive }
+import ../../src/drives { DaySheet, ListedDrive }
+import ../../src/marks
 import ./booking_form { announce }
 
-pub view DriveMenu(shown: ListedDrive, may_hand_on: Bool) {
+pub view DriveMenu(shown: ListedDrive, sheet: DaySheet) {
   live name = shown.guide.name
 
   fn cancel() {
@@ -35,14 +36,32 @@ pub view DriveMenu(shown: ListedDrive, may_hand_on: Bool) {
     }
   }
 
+  fn remove_mark() {
+    is_sure = await dialog.confirm(
+      "Remove the mark from the drive for {shown.party}?",
+      detail: "{@name} will earn nothing for it unless it's marked again.",
+      accept: "Yes, remove it",
+      decline: "Keep it",
+      is_destructive: true,
+    )
+    if is_sure { await Server.marks.remove(shown.number) }
+  }
+
   // The view outlasts its menu, so that it can still say what happened.
-  if shown.ending is none {
+  if shown.ending is none and (shown.mark is none or sheet.may_remove_marks) {
     <Menu class="ghost icon small" aria-label="Change {@name}'s {shown.need.shift.name} drive">
       view label() { <Icon name={icons.ellipsis}/> }
-      if may_hand_on {
-        <MenuItem on.click={await hand_on()}>"{@name} can't come"</MenuItem>
+      if shown.mark is not none {
+        <MenuItem on.click={await remove_mark()}>"Remove the mark"</MenuItem>
+      } else {
+        if sheet.may_mark {
+          <MenuItem on.click={await Server.marks.mark(shown.number)}>"Mark as gone out"</MenuItem>
+        }
+        if sheet.may_book {
+          <MenuItem on.click={await hand_on()}>"{@name} can't come"</MenuItem>
+        }
+        <MenuItem on.click={await cancel()}>"Cancel the drive"</MenuItem>
       }
-      <MenuItem on.click={await cancel()}>"Cancel the drive"</MenuItem>
     </Menu>
   }
 }

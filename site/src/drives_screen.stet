@@ -9,6 +9,7 @@ import ./dates
 import ./drive_card { DriveCard }
 import ./drive_menu { DriveMenu }
 import ./layout { Shell }
+import ./mark_shift { MarkShift }
 
 view DrivesScreen(day: Date? = none) at "/drives" in Shell {
   live sheet = await Server.drives.sheet(day)
@@ -56,10 +57,11 @@ view ShiftColumn(sheet: DaySheet, part: ShiftSheet) {
       </p>
     </hgroup>
     if part.drives.is_empty() { <p class="empty">"No drives have been entered."</p> }
+    if sheet.may_mark { <MarkShift part={part}/> }
     <ul class="drives">
       for shown in part.drives {
         <DriveCard shown={shown}>
-          if sheet.may_cancel { <DriveMenu shown={shown} may_hand_on={sheet.may_book}/> }
+          if sheet.may_cancel { <DriveMenu shown={shown} sheet={sheet}/> }
         </DriveCard>
       }
     </ul>
