@@ -13,12 +13,12 @@ test "each person has the links that are theirs, and each leads to its screen" w
     clerk = open_gate()
     links = css(".shell > header nav a")
     expect as_guide(clerk, bhola).open_tab("/").texts(links)
-      == ["Line", "Drives", "Register", "Guides", "My page"]
+      == ["Line", "Drives", "Register", "Guides", "Pay", "My page"]
 
     tab = clerk.open_tab("/")
     screens = [
       ("Drives", "Drives"), ("Register", "The register"), ("Guides", "Guides"),
-      ("People", "People"), ("Line", "The line"),
+      ("Pay", "Pay"), ("People", "People"), ("Line", "The line"),
     ]
     for (link, heading) in screens {
       tab.click(css("nav a", text: link))
@@ -41,7 +41,7 @@ test "a visitor sees the app's name and its frame, once, whichever address they 
     with test_tabs {
   play(() => {
     for_members: List<Href> = [
-      "/", "/drives", "/register", "/guides", "/guides/1", "/people", "/account",
+      "/", "/drives", "/register", "/guides", "/guides/1", "/pay", "/people", "/account",
     ]
     for address in for_members + ["/forgot-password", "/reset", "/nowhere"] {
       tab = open_tab(address)

@@ -10,6 +10,7 @@ import ../share/languages { Language }
 import ./account
 import ./days_away
 import ./drives
+import ./fees
 import ./guides
 import ./line
 import ./record
@@ -138,6 +139,12 @@ pub fn page(db: State, user: User, secret: Secret, from: Int?) -> ProofOnly<Bool
   claim result
 
   is_same_in_both(db, user, secret, it => register.page(user, it, from))
+}
+
+pub fn list_fees(db: State, user: User, secret: Secret) -> ProofOnly<Bool> fails nothing {
+  claim result
+
+  is_same_in_both(db, user, secret, it => fees.list(user, it))
 }
 
 // ## Mutations, which could give a reason away by how they refuse

@@ -7,6 +7,7 @@ import ./booking
 import ./canceling
 import ./days_away
 import ./drives
+import ./fees
 import ./guides
 import ./leaving
 import ./line
@@ -31,6 +32,7 @@ pub fn add(edit router: backend.Router) {
   canceling.add_routes(edit router)
   days_away.add_routes(edit router)
   drives.add_routes(edit router)
+  fees.add_routes(edit router)
   guides.add_routes(edit router)
   leaving.add_routes(edit router)
   line.add_routes(edit router)

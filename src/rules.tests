@@ -551,6 +551,11 @@ test "no drive is both marked as gone out and ended" {
   expect broken_rule(ended, "clerk", :officer, db => force_mark(edit db)) is not none
 }
 
+test "only an officer sets a fee" {
+  role = each(Role.all)
+  expect is_allowed("asha", role, db => db.fees.put(march(1), 600)) == (role is :officer)
+}
+
 test "nobody is away on the day of their drive" {
   absence = access.private_to(1, state.Absence { note: "", recorded_by: "clerk" })
   expect broken_after_a_drive(db => db.away.put((1, march(2)), absence))

@@ -41,6 +41,9 @@ pub type Note = Text where it.char_count() <= 200, "Keep it to 200 characters."
 
 pub data Absence { note: Note, recorded_by: Text }
 
+// In rupees.
+pub type Fee = Int where 1 <= it <= 10_000, "Enter whole rupees, from 1 to 10,000."
+
 pub type State {
   // By user id. Show these to others, and not email addresses.
   pub names: store.Table<Text, UserName> = store.Table(),
@@ -52,6 +55,8 @@ pub type State {
 
   // The turns that went by while their guides were away, each with the day that it did.
   pub missed: store.Table<(Round, GuideNumber), Date> = store.Table(),
+
+  pub fees: store.Table<Date, Fee> = store.Table(),  // by the day that each starts
 }
 
 pub State is store.Tables
@@ -78,7 +83,7 @@ pub State is saved_state.Stored {
   // by `proved require` is also proved for every mutation. rules.stet spells each one out.
   fn rules(before: State, after: State, edit tx: saved_state.Tx) {
     // A new table won't compile until it's listed here, as a reminder to give it a rule.
-    State { names: _, guides: _, drives: _, away: _, missed: _ } = after
+    State { names: _, guides: _, drives: _, away: _, missed: _, fees: _ } = after
 
     kept_rights = tx.keeps_rule(
       "people change only what their role allows",

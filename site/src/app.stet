@@ -8,6 +8,7 @@ import ./drives_screen
 import ./guide_screen
 import ./guides_screen
 import ./line_screen
+import ./pay_screen
 import ./people_screen
 import ./register_screen
 import ./reset_screens

@@ -6,6 +6,9 @@ import ../../share/calendar
 // As in "4 Mar".
 pub fn brief(day: Date) -> Text { "{day.day} {locale.month_name(day.month, short: true)}" }
 
+// As in "4 Mar 2027".
+pub fn with_year(day: Date) -> Text { "{brief(day)} {day.year}" }
+
 // As in "Thu 4 Mar".
 pub fn short(day: Date) -> Text {
   "{locale.weekday_name(day.weekday(), short: true)} {brief(day)}"

@@ -48,6 +48,7 @@ pub view Shell(children: view()) in Layout {
         <NavLink to="/drives"><Icon name={icons.binoculars}/>"Drives"</NavLink>
         <NavLink to="/register"><Icon name={icons.book_open}/>"Register"</NavLink>
         <NavLink to="/guides"><Icon name={icons.users}/>"Guides"</NavLink>
+        <NavLink to="/pay"><Icon name={icons.indian_rupee}/>"Pay"</NavLink>
         if @me.guide is some(number) {
           <NavLink to="/guides/{number}"><Icon name={icons.calendar_days}/>"My page"</NavLink>
         }
