@@ -11,6 +11,16 @@
 .tight { --gap: 0.375rem }
 .short-form { max-width: 28rem }
 
+/* An officer who is a guide has seven links. Where the bar can't hold them beside a name, they get a row of their own. */
+@media (min-width: 48.01rem) {
+  .shell > header .wide-only { max-width: 10rem; overflow: hidden; text-overflow: ellipsis }
+}
+@media (min-width: 48.01rem) and (max-width: 75rem) {
+  .shell > header { flex-wrap: wrap; height: auto; padding-block: 0.5rem; row-gap: 0.25rem }
+  .shell > header > .row { margin-inline-start: auto }
+  .shell > header > nav { order: 1; flex: 1 0 100% }
+}
+
 /* A guide's number is drawn as the brass token that they wear. */
 .guide-name { display: inline-flex; align-items: center; gap: 0.5rem; font-weight: 600 }
 .guide-link { color: inherit; text-decoration: none }

@@ -1,7 +1,7 @@
 // The frame that goes around every screen.
 import test_tabs { css, open_tab }
 import server/scenarios { becomes_true }
-import ./account { signed_in }
+import ./account { email_of, signed_in }
 import ./gate { as_guide, bhola, open_gate }
 import ./main { play }
 import ./people { invited }
@@ -24,6 +24,26 @@ test "each person has the links that are theirs, and each leads to its screen" w
       tab.click(css("nav a", text: link))
       expect tab.texts(css("h1")) == [heading]
         and tab.texts(css("header nav [aria-current]")) == [link]
+    }
+  })
+}
+
+test "every link is in reach from 360 px up, even for an officer who is a guide" with test_tabs {
+  set_time_limit(120s)
+  play(() => {
+    _ = open_gate()
+    long_name = "Venkatanarasimha-Rajuvaripeta-Subrahmanyam"
+    officer = invited(long_name, :officer).0
+    expect officer.send(Server.people.invite_guide(bhola, email_of(long_name))) is :tied
+    tab = officer.open_tab("/pay")
+    for width in [360, 390, 600, 768, 769, 800, 1024, 1200, 1201, 1280] {
+      tab.resize(width, 800)
+      boxes = tab.bounding_boxes(css(".shell > header :is(a, button)"))
+      expect boxes.size == 10 and not tab.overflows_horizontally(css(".shell > header nav"))
+      for i, box in boxes {
+        expect box.x >= 0.0 and box.x + box.width <= F64(width) and box.width >= 24.0
+        expect not boxes[..i].any(other => other.overlaps(box))
+      }
     }
   })
 }
