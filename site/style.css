@@ -107,6 +107,10 @@ h2 svg { color: var(--primary-text) }
 .turn.driven { background: var(--success-soft); color: var(--success) }
 .turn.by-name { background: var(--selected); color: var(--primary-text) }
 
+/* Pay. */
+.grand-total { text-align: end }
+.grand-total strong { margin-inline-start: 0.5rem; font-size: 1.25rem; font-variant-numeric: tabular-nums }
+
 /* Signing in. */
 .doorway { max-width: 28rem; padding-top: 12vh }
 .masthead { text-align: center }

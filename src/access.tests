@@ -19,7 +19,7 @@ test "each route keeps users apart" with scenarios {
     :shared("/_calls/reset/*"),
     :shared("/_calls/guides/list /_calls/guides/profile /_calls/register/page"),
     :shared("/_calls/days_away/upcoming /_calls/drives/* /_calls/line/* /_calls/record/*"),
-    :shared("/_calls/fees/list"),
+    :shared("/_calls/fees/list /_calls/pay/*"),
   ])
 }
 

@@ -1,5 +1,5 @@
 // A drive, as it's saved.
-import time { Date }
+import time { Date, YearMonth }
 import server/store
 import ../share/calendar { Shift }
 import ../share/languages { Language }
@@ -53,11 +53,13 @@ pub data DriveIndexes {
   duty: store.Index<(GuideNumber, Date, Int)>,
   excused: store.Index<(GuideNumber, Date, Int)>,
   turn: store.Index<(GuideNumber, Round)>,
+  pay: store.Index<(YearMonth, GuideNumber)>,  // Each sheet that it's on.
 }
 
 pub DriveIndexes is store.Indexes<DriveNumber, Drive> {
   fn add_keys(edit self, _number: DriveNumber, drive: Drive) {
     @day.add(drive.need.day)
+    if drive.mark is not none { @pay.add((drive.need.day.year_month(), drive.guide)) }
     if drive.ending?.kind == :handed_on { @excused.add(duty(drive.guide, drive.need)) }
     if drive.ending is not none { return }
     @duty.add(duty(drive.guide, drive.need))

@@ -61,7 +61,8 @@ test "a visitor sees the app's name and its frame, once, whichever address they 
     with test_tabs {
   play(() => {
     for_members: List<Href> = [
-      "/", "/drives", "/register", "/guides", "/guides/1", "/pay", "/people", "/account",
+      "/", "/drives", "/register", "/guides", "/guides/1", "/pay", "/pay/2027-03/1", "/people",
+      "/account",
     ]
     for address in for_members + ["/forgot-password", "/reset", "/nowhere"] {
       tab = open_tab(address)

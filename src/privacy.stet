@@ -2,7 +2,7 @@
 // Nothing calls this code. Add a function here for each new export that doesn't take `Staff`.
 import calls { CallError }
 import error
-import time { Date }
+import time { Date, YearMonth }
 import server/backend { Now, Tx, User }
 import server/private_rows { Private }
 import ../share/calendar
@@ -13,6 +13,7 @@ import ./drives
 import ./fees
 import ./guides
 import ./line
+import ./pay
 import ./record
 import ./register
 import ./roles { Role }
@@ -145,6 +146,30 @@ pub fn list_fees(db: State, user: User, secret: Secret) -> ProofOnly<Bool> fails
   claim result
 
   is_same_in_both(db, user, secret, it => fees.list(user, it))
+}
+
+pub fn pay_sheet(
+  db: State,
+  user: User,
+  secret: Secret,
+  now: Now,
+  month: YearMonth?,
+) -> ProofOnly<Bool> fails nothing {
+  claim result
+
+  is_same_in_both(db, user, secret, it => pay.sheet(user, it, now, month))
+}
+
+pub fn statement(
+  db: State,
+  user: User,
+  secret: Secret,
+  month: YearMonth,
+  guide: GuideNumber,
+) -> ProofOnly<Bool> fails nothing {
+  claim result
+
+  is_same_in_both(db, user, secret, it => pay.statement(user, it, month, guide))
 }
 
 // ## Mutations, which could give a reason away by how they refuse

@@ -12,6 +12,7 @@ import ./guides
 import ./leaving
 import ./line
 import ./marks
+import ./pay
 import ./people
 import ./record
 import ./register
@@ -37,6 +38,7 @@ pub fn add(edit router: backend.Router) {
   leaving.add_routes(edit router)
   line.add_routes(edit router)
   marks.add_routes(edit router)
+  pay.add_routes(edit router)
   people.add_routes(edit router)
   record.add_routes(edit router)
   register.add_routes(edit router)

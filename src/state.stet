@@ -288,3 +288,7 @@ pub fn State.drive_in_turn(self, guide: GuideNumber, round: Round) -> (DriveNumb
 
   @drives.find(it => it.turn, (guide, round))
 }
+
+pub fn State.fee_on(self, day: Date) -> Fee? {
+  @fees.all().through(day).reversed().limit(1).values().first()
+}

@@ -1,14 +1,46 @@
-// What the guides are paid.
+// A month's pay sheet, and the fees.
+import icons { Icon }
+import router
+import time { YearMonth }
 import ../../src/account
 import ../../src/fees
+import ../../src/pay
+import ./dates
 import ./fees_section { FeesSection }
 import ./layout { Shell }
+import ./pay_table { PayTable }
 
-view PayScreen() at "/pay" in Shell {
+view PayScreen(month: YearMonth? = none) at "/pay" in Shell {
   live me = await Server.account.me()
+  live sheet = await Server.pay.sheet(month)
   live listed = await Server.fees.list()
 
-  <title>"Pay"</title>
-  <header><h1>"Pay"</h1></header>
+  <title>"Pay for {dates.month(@sheet.month)}"</title>
+  <header>
+    <hgroup><h1>"Pay"</h1><p>{dates.month(@sheet.month)}</p></hgroup>
+    <MonthPicker month={@sheet.month}/>
+  </header>
+  <PayTable sheet={@sheet}/>
   <FeesSection listed={@listed} may_set={@me.is_officer}/>
+}
+
+view MonthPicker(month: YearMonth) {
+  <div class="row tight day-picker">
+    if month.plus_months(-1) is some(earlier) {
+      <a class="button icon" href="/pay?month={earlier}" aria-label="The month before">
+        <Icon name={icons.chevron_left}/>
+      </a>
+    }
+    <input
+      type="month"
+      aria-label="Month"
+      value={month}
+      on.change={router.replace("/pay?month={value}")}
+    />
+    if month.plus_months(1) is some(later) {
+      <a class="button icon" href="/pay?month={later}" aria-label="The next month">
+        <Icon name={icons.chevron_right}/>
+      </a>
+    }
+  </div>
 }
