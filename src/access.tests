@@ -6,6 +6,8 @@ import ./account { joined, signed_in }
 import ./gate { as_guide, asha, bhola, book, march, morning, open_gate }
 import ./main { play }
 import ./people { invited }
+import ./canceling
+import ./drives
 import ./guides
 import ./days_away
 
@@ -19,7 +21,7 @@ test "each route keeps users apart" with scenarios {
     :shared("/_calls/reset/*"),
     :shared("/_calls/guides/list /_calls/guides/profile /_calls/register/page"),
     :shared("/_calls/days_away/upcoming /_calls/drives/* /_calls/line/* /_calls/record/*"),
-    :shared("/_calls/fees/list /_calls/pay/*"),
+    :shared("/_calls/attention/list /_calls/fees/list /_calls/pay/*"),
   ])
 }
 
@@ -73,7 +75,9 @@ fn set_up_users(name: Str) -> Customer {
     _ = admin.send(Server.guides.add("spare-{name}-{i}", Language.all))
   }
 
-  _ = book(admin, morning(2))
+  _ = book(admin, morning(2), times: 2)
+  booked = admin.send(Server.drives.sheet(march(2))).shifts[0].drives
+  admin.send(Server.canceling.cancel(booked[booked.size - 1].number))
   user.send(Server.guides.set_speaks(number, :english, true))
   user.send(Server.days_away.add(number, march(20), march(22), "{name} is unwell"))
   user.send(Server.days_away.take_back(number, march(22), march(22)))

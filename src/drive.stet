@@ -53,6 +53,8 @@ pub data DriveIndexes {
   duty: store.Index<(GuideNumber, Date, Int)>,
   excused: store.Index<(GuideNumber, Date, Int)>,
   turn: store.Index<(GuideNumber, Round)>,
+  marked: store.Index<Date>,
+  unmarked: store.Index<Date>,                 // Without those that have ended.
   pay: store.Index<(YearMonth, GuideNumber)>,  // Each sheet that it's on.
 }
 
@@ -60,8 +62,10 @@ pub DriveIndexes is store.Indexes<DriveNumber, Drive> {
   fn add_keys(edit self, _number: DriveNumber, drive: Drive) {
     @day.add(drive.need.day)
     if drive.mark is not none { @pay.add((drive.need.day.year_month(), drive.guide)) }
+    if drive.mark is not none { @marked.add(drive.need.day) }
     if drive.ending?.kind == :handed_on { @excused.add(duty(drive.guide, drive.need)) }
     if drive.ending is not none { return }
+    if drive.mark is none { @unmarked.add(drive.need.day) }
     @duty.add(duty(drive.guide, drive.need))
     @turn.add_unique((drive.guide, drive.round))
   }

@@ -3,11 +3,13 @@
 import calls { CallError }
 import error
 import time { Date, YearMonth }
+import extra/data_table { Query }
 import server/backend { Now, Tx, User }
 import server/private_rows { Private }
 import ../share/calendar
 import ../share/languages { Language }
 import ./account
+import ./attention
 import ./days_away
 import ./drives
 import ./fees
@@ -170,6 +172,19 @@ pub fn statement(
   claim result
 
   is_same_in_both(db, user, secret, it => pay.statement(user, it, month, guide))
+}
+
+pub fn needing_attention(
+  db: State,
+  user: User,
+  secret: Secret,
+  now: Now,
+  month: YearMonth?,
+  query: Query,
+) -> ProofOnly<Bool> fails nothing {
+  claim result
+
+  is_same_in_both(db, user, secret, it => attention.list(user, it, now, month, query))
 }
 
 // ## Mutations, which could give a reason away by how they refuse

@@ -2,17 +2,25 @@
 import icons { Icon }
 import router
 import time { YearMonth }
+import extra/data_table { Query }
 import ../../src/account
+import ../../src/attention
 import ../../src/fees
 import ../../src/pay
+import ./attention_section { AttentionSection }
 import ./dates
 import ./fees_section { FeesSection }
 import ./layout { Shell }
 import ./pay_table { PayTable }
 
-view PayScreen(month: YearMonth? = none) at "/pay" in Shell {
+view PayScreen(
+  month: YearMonth? = none,
+  edit page: Int = 1,
+  edit page_size: Int = 25,
+) at "/pay" in Shell {
   live me = await Server.account.me()
   live sheet = await Server.pay.sheet(month)
+  live found = await Server.attention.list(month, Query { page: @page, page_size: @page_size })
   live listed = await Server.fees.list()
 
   <title>"Pay for {dates.month(@sheet.month)}"</title>
@@ -21,6 +29,13 @@ view PayScreen(month: YearMonth? = none) at "/pay" in Shell {
     <MonthPicker month={@sheet.month}/>
   </header>
   <PayTable sheet={@sheet}/>
+  if @found.total > 0 {
+    <AttentionSection
+      found={@found}
+      query={Query { page: @page, page_size: @page_size }}
+      on.query={(@page, @page_size) = (value.page, value.page_size)}
+    />
+  }
   <FeesSection listed={@listed} may_set={@me.is_officer}/>
 }
 

@@ -1,0 +1,60 @@
+// The drives that have to be dealt with before a month can be closed.
+import fields
+import time { Date, YearMonth }
+import extra/data_table { Query, ServerPage }
+import server/backend { Now, User }
+import ../share/calendar
+import ./access
+import ./drive { DriveNumber, Need }
+import ./guides { Badge, badge }
+import ./state { State }
+
+// Those that are neither marked nor ended, up to today, from the earliest day on.
+pub fn unmarked(db: State, month: YearMonth, today: Date) -> List<DriveNumber> {
+  db.drives.all_by(it => it.unmarked).through(min(month.last_day(), today)).keys()
+}
+
+// Those that are marked, on a day before the first fee.
+pub fn without_fee(db: State, month: YearMonth) -> List<DriveNumber> {
+  first_fee = db.fees.all().keys().first()
+  if first_fee is some(start) and start <= month.last_day() {
+    return db.drives.all_by(it => it.marked).before(start).keys()
+  }
+
+  db.drives.all_by(it => it.marked).through(month.last_day()).keys()
+}
+
+// If it's marked, what it lacks is a fee.
+pub data Item { key number: DriveNumber, need: Need, guide: Badge, party: Text, is_marked: Bool }
+
+pub Item is fields.Fields
+
+// This is in pages, since every drive from before there were marks starts out here. With no month,
+// it gives the present one's.
+export query list(
+  _: User,
+  db: State,
+  now: Now,
+  chosen: YearMonth?,
+  query: Query,
+) -> ServerPage<Item> {
+  today = calendar.day_at(now)
+  month = chosen else today.year_month()
+  page = query.page_of(unmarked(db, month, today) + without_fee(db, month))
+  ServerPage {
+    rows: page.rows.map(number => item(db, number)),
+    total: page.total,
+    query: page.query,
+  }
+}
+
+fn item(db: State, number: DriveNumber) -> Item {
+  saved = db.drives.get(number) else panic("a drive is never erased")
+  Item {
+    number,
+    need: saved.need,
+    guide: badge(db, saved.guide),
+    party: saved.party,
+    is_marked: saved.mark is not none,
+  }
+}
