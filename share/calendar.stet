@@ -1,5 +1,5 @@
 // The gate's days, which are India's wherever the server or the phone is.
-import time { Date }
+import time { Date, YearMonth }
 
 pub table Shift | label: Str {
   morning       | "Morning"
@@ -15,6 +15,9 @@ const ahead_of_utc = 330m
 pub fn day_at(now: Moment) -> Date { time.date(now + ahead_of_utc) }
 
 pub fn time_at(now: Moment) -> time.TimeOfDay { time.time_of_day(now + ahead_of_utc) }
+
+// As in "March 2027".
+pub fn month_name(month: YearMonth) -> Text { "{time.month_names[month.month - 1]} {month.year}" }
 
 // Stays at `day` if that would run off the end of the calendar, as a typed address can ask it to.
 pub fn days_after(day: Date, count: Int) -> Date { day.plus_days(count) else day }

@@ -1,5 +1,6 @@
+import calls { Seen }
 import server/access_test { Customer }
-import server/scenarios { anonymous }
+import server/scenarios { TestClient, anonymous }
 import server/two_worlds
 import ../share/languages { Language }
 import ./account { joined, signed_in }
@@ -10,6 +11,9 @@ import ./canceling
 import ./drives
 import ./guides
 import ./days_away
+import ./marks
+import ./closing
+import ./pay
 
 // This fails if a user can see or change what's another's, or use what's only for staff. It finds
 // each export by itself, so keep it when you replace the example. If the app is meant to share
@@ -32,12 +36,14 @@ test "only staff can tell what a member's email address is" with scenarios {
   set_time_limit(5m)
   two_worlds.run(play, worlds => {
     (admin, (bo, _)) = (signed_in("admin"), invited("bo"))
+    visitor = anonymous()
     _ = worlds.secretly_either(
       owner: admin,
-      outsiders: [bo, anonymous()],
+      outsiders: [bo, visitor],
       () => admin.post_call(Server.people.invite("Ann", "ann@example.com", :member)),
       () => admin.post_call(Server.people.invite("Ann", "amy@example.com", :member)),
     )
+    try_to_close([bo, visitor])
   })
 }
 
@@ -47,18 +53,26 @@ test "other guides can't tell why a guide is away, or whether the reason changes
     clerk = open_gate()
     (guide, other) = (as_guide(clerk, asha), as_guide(clerk, bhola))
     guide.send(Server.days_away.add(asha, march(1), none, "harvest"))
+    visitor = anonymous()
     _ = worlds.secretly_either(
       owner: guide,
-      outsiders: [other, anonymous()],
+      outsiders: [other, visitor],
       () => guide.post_call(Server.days_away.add(asha, march(2), none, "harvest")),
       () => guide.post_call(Server.days_away.add(asha, march(2), none, "hospital")),
     )
+    try_to_close([other, visitor])
   })
+}
+
+// `two_worlds` can't make up the arguments for this call.
+fn try_to_close(outsiders: [TestClient]) {
+  sheet = outsiders[0].send(Server.pay.sheet(none))
+  for client in outsiders { _ = client.post_call(Server.closing.close(Seen.of(sheet))) }
 }
 
 // List what a lower role may use after `except`, so that a route that's added later is refused too.
 const only_for_admins = """
-  /_calls/fees/set /_calls/leaving/* /_calls/marks/* /_calls/people/*
+  /_calls/closing/close /_calls/fees/set /_calls/leaving/* /_calls/marks/* /_calls/people/*
   except /_calls/people/list /_calls/people/invite /_calls/people/withdraw
   /_calls/people/invite_guide /_calls/people/set_disabled /_calls/marks/mark /_calls/marks/mark_all
   """
@@ -75,21 +89,24 @@ fn set_up_users(name: Str) -> Customer {
     _ = admin.send(Server.guides.add("spare-{name}-{i}", Language.all))
   }
 
-  _ = book(admin, morning(2), times: 2)
-  booked = admin.send(Server.drives.sheet(march(2))).shifts[0].drives
-  admin.send(Server.canceling.cancel(booked[booked.size - 1].number))
+  _ = book(admin, morning(2))
   user.send(Server.guides.set_speaks(number, :english, true))
   user.send(Server.days_away.add(number, march(20), march(22), "{name} is unwell"))
   user.send(Server.days_away.take_back(number, march(22), march(22)))
   expect signed_out.post("/_calls/sign_out", "").status() == 204
   ((clerk, _), (leaver, leaver_id)) =
     (invited("clerk-{name}", :clerk), invited("left-{name}", :clerk))
+  _ = book(admin, morning(1), times: 3)
+  last = admin.send(Server.drives.sheet(march(1))).shifts[0].drives.last()?.number else never
+  expect admin.send(Server.marks.mark_all([last - 2, last - 1])) == 2
+  admin.send(Server.marks.remove(last - 1))
+  admin.send(Server.canceling.cancel(last))
   Customer {
     people: [user],
     staff: [copy admin, copy clerk],  // They may see every user's data.
     staff_only: [
       "/_calls/people/* /_calls/booking/* /_calls/canceling/* /_calls/leaving/*",
-      "/_calls/guides/add /_calls/guides/rename /_calls/marks/* /_calls/fees/set",
+      "/_calls/guides/add /_calls/guides/rename /_calls/marks/* /_calls/fees/set /_calls/closing/*",
     ],
     refused: [(signed_out, "/_calls/account/me"), (clerk, only_for_admins)],
     leavers: [(leaver, admin.new_call(Server.people.set_disabled(leaver_id, true)))],

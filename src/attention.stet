@@ -9,13 +9,18 @@ import ./drive { DriveNumber, Need }
 import ./guides { Badge, badge }
 import ./state { State }
 
+// All that need attention, in `month` or before it.
+pub fn numbers(db: State, month: YearMonth, today: Date) -> List<DriveNumber> {
+  unmarked(db, month, today) + without_fee(db, month)
+}
+
 // Those that are neither marked nor ended, up to today, from the earliest day on.
-pub fn unmarked(db: State, month: YearMonth, today: Date) -> List<DriveNumber> {
+fn unmarked(db: State, month: YearMonth, today: Date) -> List<DriveNumber> {
   db.drives.all_by(it => it.unmarked).through(min(month.last_day(), today)).keys()
 }
 
 // Those that are marked, on a day before the first fee.
-pub fn without_fee(db: State, month: YearMonth) -> List<DriveNumber> {
+fn without_fee(db: State, month: YearMonth) -> List<DriveNumber> {
   first_fee = db.fees.all().keys().first()
   if first_fee is some(start) and start <= month.last_day() {
     return db.drives.all_by(it => it.marked).before(start).keys()
@@ -40,7 +45,9 @@ export query list(
 ) -> ServerPage<Item> {
   today = calendar.day_at(now)
   month = chosen else today.year_month()
-  page = query.page_of(unmarked(db, month, today) + without_fee(db, month))
+  page = query.page_of(
+    if db.is_settled(month) { List<DriveNumber>() } else { numbers(db, month, today) }
+  )
   ServerPage {
     rows: page.rows.map(number => item(db, number)),
     total: page.total,

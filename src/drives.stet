@@ -48,7 +48,7 @@ pub fn passed_guides(db: State, passes: [Pass]) -> List<PassedGuide> {
   passes.map(pass => PassedGuide { guide: badge(db, pass.guide), reason: pass.reason })
 }
 
-fn signature(db: State, stamp: Stamp) -> Signature {
+pub fn signature(db: State, stamp: Stamp) -> Signature {
   Signature { name: account.name_of(db, stamp.user_id), at: stamp.at }
 }
 

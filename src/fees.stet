@@ -1,7 +1,9 @@
 // What a drive earns. Each fee is in force from its day until the next one starts.
+import calls
 import fields
 import time { Date }
 import server/backend { Staff, User }
+import ../share/calendar { month_name }
 import ./roles
 import ./state { Fee, State }
 
@@ -24,5 +26,12 @@ export query list(_: User, db: State) -> List<ListedFee> {
 
 export mutation set(staff: Staff, edit db: State, start: Date, amount: Fee) {
   roles.check_officer(staff.role)
+  if db.last_closed() is some(last) and start <= last.last_day() {
+    fail calls.invalid(
+      "{month_name(last)} is closed, so a fee has to start after it.",
+      field: "start",
+    )
+  }
+
   db.fees.put(start, amount)
 }

@@ -47,6 +47,10 @@ fn put_mark(staff: Staff, edit db: State, tx: Tx, number: DriveNumber, saved: Dr
 export mutation remove(staff: Staff, edit db: State, edit tx: Tx, number: DriveNumber) {
   roles.check_officer(staff.role)
   var saved = access.drive(db, number)
+  if db.is_settled(saved.need.day.year_month()) {
+    fail calls.invalid("That drive's month is closed.")
+  }
+
   marked = saved.mark.take() else fail calls.invalid("That drive isn't marked as gone out.")
   saved.removed_marks.push(RemovedMark {
     marked,

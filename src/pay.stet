@@ -5,6 +5,7 @@ import server/backend { Now, User }
 import ../share/calendar
 import ./access
 import ./drive { Drive, DriveNumber, Need }
+import ./drives { Signature, signature }
 import ./guides { Badge, badge }
 import ./state { GuideNumber, State }
 
@@ -18,7 +19,7 @@ pub data Row { guide: Badge, figures: Figures }
 
 pub Row is fields.Fields
 
-pub data Sheet { month: YearMonth, rows: List<Row>, total: Int }
+pub data Sheet { month: YearMonth, rows: List<Row>, total: Int, closed: Signature? }
 
 // With no month, this gives the present one's.
 export query sheet(_: User, db: State, now: Now, chosen: YearMonth?) -> Sheet {
@@ -34,7 +35,8 @@ pub fn sheet_for(db: State, month: YearMonth) -> Sheet {
     }
   }
 
-  Sheet { month, total: rows.sum(row => row.figures.total), rows }
+  closed = db.closed.get(month).map(stamp => signature(db, stamp))
+  Sheet { month, total: rows.sum(row => row.figures.total), rows, closed }
 }
 
 pub data Statement { guide: Badge, lines: List<Line>, total: Int }

@@ -6,6 +6,7 @@ import ./account_mail
 import ./attention
 import ./booking
 import ./canceling
+import ./closing
 import ./days_away
 import ./drives
 import ./fees
@@ -33,6 +34,7 @@ pub fn add(edit router: backend.Router) {
   attention.add_routes(edit router)
   booking.add_routes(edit router)
   canceling.add_routes(edit router)
+  closing.add_routes(edit router)
   days_away.add_routes(edit router)
   drives.add_routes(edit router)
   fees.add_routes(edit router)

@@ -1,9 +1,10 @@
 // The rules that State holds every change to. They're written apart from the code that makes the
 // changes, so that one slip can't alter both, and share only helpers whose answers are proved.
-import time { Date }
+import time { Date, YearMonth }
 import server/members { Member }
 import server/saved_state { Tx }
 import ../share/calendar
+import ./attention
 import ./drive { Drive, DriveNumber, Need, Pass, RemovedMark, Stamp, duty }
 import ./facts
 import ./roles
@@ -14,6 +15,7 @@ import ./turns { Round, Turns }
 pub fn is_within_rights(before: State, after: State, tx: Tx) -> Bool {
   if roles.is_officer(tx.role) { return true }
   if not after.fees.all_changes(before.fees, (_, _, _) => false) { return false }
+  if not after.closed.all_changes(before.closed, (_, _, _) => false) { return false }
   if roles.is_staff(tx.role) {
     return after.guides.all_changes(
       before.guides,
@@ -378,6 +380,37 @@ pub fn past_is_left_to_officers(before: State, after: State, tx: Tx) -> Bool {
 // Drives were given out by them, and rounds were missed.
 pub fn past_days_away_are_kept(before: State, after: State, tx: Tx) -> Bool {
   after.away.all_changes(before.away, (key, _, _) => key.1 >= calendar.day_at(tx.now))
+}
+
+pub fn months_close_when_due(before: State, after: State, tx: Tx) -> Bool {
+  today = calendar.day_at(tx.now)
+  after.closed.all_changes(before.closed, (month, was, now) => {
+    (none, some(stamp)) = (was, now) else return true
+    stamp == Stamp { user_id: tx.user_id, at: tx.now }
+      and month.last_day() < today
+      and before.next_to_close() == month
+      and attention.numbers(before, month, today).is_empty()
+  })
+}
+
+// Nothing changes that a closed month's sheet is worked out from.
+pub fn closed_months_are_kept(before: State, after: State) -> Bool {
+  after.closed.all_old_rows(before.closed, _ => false)
+    and after.fees.all_changes(
+      before.fees,
+      (start, _, _) => not before.is_settled(start.year_month()),
+    )
+    and after.drives.all_changes(
+      before.drives,
+      (_, was, now) => closed_sheets_with(before, was) == closed_sheets_with(before, now),
+    )
+}
+
+// The month that paid for a drive, if that's closed.
+fn closed_sheets_with(db: State, saved: Drive?) -> YearMonth? {
+  drive = try saved
+  month = drive.need.day.year_month()
+  if drive.mark is not none and db.is_settled(month) { month } else { none }
 }
 
 fn all_new_drives(before: State, after: State, rule: fn(Drive) -> Bool) -> Bool {

@@ -5,6 +5,7 @@ import ./access
 import ./drive { Ending, EndingKind, Reason, Stamp }
 import ./invariants
 import ./gate { march, morning }
+import ./pay { month }
 import ./roles { Role }
 import ./rotation
 import ./turns { Turns }
@@ -554,6 +555,58 @@ test "no drive is both marked as gone out and ended" {
 test "only an officer sets a fee" {
   role = each(Role.all)
   expect is_allowed("asha", role, db => db.fees.put(march(1), 600)) == (role is :officer)
+}
+
+// Returns the rule that's broken by an edit in May.
+fn broken_in_may(before: State, make_edit: fn(edit State), role: Role = :officer) -> Text? {
+  var after = copy before, tx = saved_state.fake_tx("officer", in_may().at, role.rank())
+  make_edit(edit after)
+  saved_state.run_rules(before, after, edit tx)
+  tx.broken_rule.map(rule => "{rule.text()}")
+}
+
+fn in_may() -> Stamp {
+  Stamp { user_id: "officer", at: month(5).first_day().start_of_day() }
+}
+
+fn ready_to_close() -> State {
+  var db = with_a_marked_drive()
+  db.fees.put(march(1), 600)
+  db
+}
+
+fn with_march_closed() -> State {
+  var db = ready_to_close()
+  db.closed.put(month(3), in_may())
+  db
+}
+
+fn closing(edit db: State, number: Int) { db.closed.put(month(number), in_may()) }
+
+test "a month is closed by an officer, in its turn, once it has ended and nothing needs attention" {
+  rule = "a month is closed in its turn, once it has ended and nothing needs attention"
+  expect broken_in_may(ready_to_close(), db => closing(edit db, 3)) is none
+  expect broken_in_may(ready_to_close(), db => closing(edit db, 3), role: :clerk)
+    == "people change only what their role allows"
+  expect broken_in_may(ready_to_close(), db => closing(edit db, each(2, 4))) == rule
+  expect broken_in_may(ready_to_close(), db => db.closed.put(month(3), stamp_of("asha"))) == rule
+  expect broken_in_may(with_a_marked_drive(), db => closing(edit db, 3)) == rule
+
+  var unmarked = ready_to_close(), closed = with_march_closed()
+  force_unmark(edit unmarked)
+  expect broken_in_may(unmarked, db => closing(edit db, 3)) == rule
+  expect broken_in_may(closed, db => closing(edit db, 4)) is none
+  closing(edit closed, 4)
+  expect broken_in_may(closed, db => closing(edit db, 5)) == rule
+}
+
+test "a closed month's figures never change" {
+  (rule, closed) = ("a closed month's figures never change", with_march_closed())
+  expect broken_in_may(closed, db => db.fees.put(month(4).first_day(), 700)) is none
+  expect broken_in_may(closed, db => db.fees.put(march(31), 700)) == rule
+  expect broken_in_may(closed, db => db.fees.remove(march(1))) == rule
+  expect broken_in_may(closed, db => db.closed.remove(month(3))) == rule
+  expect broken_rule(closed, "officer", :officer, db => force_unmark(edit db)) == rule
 }
 
 test "nobody is away on the day of their drive" {

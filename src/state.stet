@@ -1,12 +1,12 @@
 // What the server saves, and the rules that it follows. Rows are held in memory, and each change is
 // synced to a log on disk before the reply is sent.
-import time { Date }
+import time { Date, YearMonth }
 import server/members
 import server/private_rows { Private }
 import server/saved_state
 import server/store
 import ../share/languages { Language }
-import ./drive { Drive, DriveIndexes, DriveNumber, Need, duty }
+import ./drive { Drive, DriveIndexes, DriveNumber, Need, Stamp, duty }
 import ./facts
 import ./invariants
 import ./roles { Role }
@@ -56,7 +56,8 @@ pub type State {
   // The turns that went by while their guides were away, each with the day that it did.
   pub missed: store.Table<(Round, GuideNumber), Date> = store.Table(),
 
-  pub fees: store.Table<Date, Fee> = store.Table(),  // by the day that each starts
+  pub fees: store.Table<Date, Fee> = store.Table(),           // by the day that each starts
+  pub closed: store.Table<YearMonth, Stamp> = store.Table(),  // The months whose pay is closed.
 }
 
 pub State is store.Tables
@@ -83,7 +84,7 @@ pub State is saved_state.Stored {
   // by `proved require` is also proved for every mutation. rules.stet spells each one out.
   fn rules(before: State, after: State, edit tx: saved_state.Tx) {
     // A new table won't compile until it's listed here, as a reminder to give it a rule.
-    State { names: _, guides: _, drives: _, away: _, missed: _, fees: _ } = after
+    State { names: _, guides: _, drives: _, away: _, missed: _, fees: _, closed: _ } = after
 
     kept_rights = tx.keeps_rule(
       "people change only what their role allows",
@@ -184,6 +185,18 @@ pub State is saved_state.Stored {
       rules.past_days_away_are_kept(before, after, tx),
     )
     proved require kept_days_away
+
+    kept_closing = tx.keeps_rule(
+      "a month is closed in its turn, once it has ended and nothing needs attention",
+      rules.months_close_when_due(before, after, tx),
+    )
+    proved require kept_closing
+
+    kept_closed = tx.keeps_rule(
+      "a closed month's figures never change",
+      rules.closed_months_are_kept(before, after),
+    )
+    proved require kept_closed
 
     // These are proved of every change to a valid register, and `invariants` keeps it valid.
     if not tx.skips_proof {
@@ -291,4 +304,17 @@ pub fn State.drive_in_turn(self, guide: GuideNumber, round: Round) -> (DriveNumb
 
 pub fn State.fee_on(self, day: Date) -> Fee? {
   @fees.all().through(day).reversed().limit(1).values().first()
+}
+
+pub fn State.last_closed(self) -> YearMonth? { @closed.all().reversed().limit(1).keys().first() }
+
+// Whether it's the last closed month, or any before that.
+pub fn State.is_settled(self, month: YearMonth) -> Bool {
+  @last_closed() is some(last) and month <= last
+}
+
+// The earliest open month. There's none until a drive has been entered.
+pub fn State.next_to_close(self) -> YearMonth? {
+  if @last_closed() is some(last) { return last.plus_months(1) }
+  @drives.all_by(it => it.day).limit(1).values().first()?.need.day.year_month()
 }

@@ -1,6 +1,6 @@
 // How days are written. They're the gate's days, so they read the same on every phone.
 import locale
-import time { Date, YearMonth }
+import time { Date }
 import ../../share/calendar
 
 // As in "4 Mar".
@@ -8,9 +8,6 @@ pub fn brief(day: Date) -> Text { "{day.day} {locale.month_name(day.month, short
 
 // As in "4 Mar 2027".
 pub fn with_year(day: Date) -> Text { "{brief(day)} {day.year}" }
-
-// As in "March 2027".
-pub fn month(of: YearMonth) -> Text { "{locale.month_name(of.month)} {of.year}" }
 
 // As in "Thu 4 Mar".
 pub fn short(day: Date) -> Text {

@@ -3,12 +3,12 @@ import icons { Icon }
 import router
 import time { YearMonth }
 import extra/data_table { Query }
+import ../../share/calendar { month_name }
 import ../../src/account
 import ../../src/attention
 import ../../src/fees
 import ../../src/pay
 import ./attention_section { AttentionSection }
-import ./dates
 import ./fees_section { FeesSection }
 import ./layout { Shell }
 import ./pay_table { PayTable }
@@ -23,9 +23,9 @@ view PayScreen(
   live found = await Server.attention.list(month, Query { page: @page, page_size: @page_size })
   live listed = await Server.fees.list()
 
-  <title>"Pay for {dates.month(@sheet.month)}"</title>
+  <title>"Pay for {month_name(@sheet.month)}"</title>
   <header>
-    <hgroup><h1>"Pay"</h1><p>{dates.month(@sheet.month)}</p></hgroup>
+    <hgroup><h1>"Pay"</h1><p>{month_name(@sheet.month)}</p></hgroup>
     <MonthPicker month={@sheet.month}/>
   </header>
   <PayTable sheet={@sheet}/>

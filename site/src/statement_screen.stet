@@ -1,8 +1,8 @@
 // The drives behind one guide's row on a month's sheet.
 import time { YearMonth }
 import extra/data_table { column }
+import ../../share/calendar { month_name }
 import ../../src/pay
-import ./dates
 import ./drive_link { DriveLink }
 import ./guide_name { GuideName }
 import ./layout { Shell }
@@ -23,11 +23,11 @@ view StatementScreen(month: YearMonth, number: Int) at "/pay/{month}/{number}" i
     on_one_page(@statement.lines.size),
   )
 
-  <title>"{@statement.guide.name}'s pay for {dates.month(month)}"</title>
+  <title>"{@statement.guide.name}'s pay for {month_name(month)}"</title>
   <header>
     <hgroup>
       <h1><GuideName number={number} name={@statement.guide.name}/></h1>
-      <p>"Pay for {dates.month(month)}"</p>
+      <p>"Pay for {month_name(month)}"</p>
     </hgroup>
     <a class="button" href="/pay?month={month}">"The whole sheet"</a>
   </header>

@@ -1,0 +1,90 @@
+import calls
+import server/scenarios { TestClient }
+import ./account { signed_in }
+import ./attention { needing }
+import ./drive { Need }
+import ./gate { as_guide, asha, book, march, morning, open_gate }
+import ./main { play }
+import ./pay { drive_through_march, figures, month, officer_at, open_with_fee }
+import ./canceling
+import ./fees
+import ./marks
+
+with scenarios
+
+// Closes a month as it stands, and returns "closed" or the refusal.
+pub fn try_closing(client: TestClient, number: Int) -> Text {
+  seen = Seen.of(client.send(Server.pay.sheet(month(number))))
+  client.send(Server.closing.close(seen)) catch e { return e.message }
+  "closed"
+}
+
+// The ticket's case 6. Returns the officer, on 1 April, with March closed and the fee at ₹800.
+pub fn close_march() -> TestClient {
+  _ = drive_through_march()
+  expect try_closing(officer_at("03-31T23:59"), 3) == "March 2027 hasn't ended yet."
+  officer = officer_at("04-01T00:01")
+  expect try_closing(officer, 3) == "March 2027 can't be closed while 1 drive needs attention."
+  expect needing(officer, 3) == [4]
+  officer.send(Server.marks.mark(4))
+  expect try_closing(signed_in("Meena"), 3) == "Only an officer can do that."
+  expect try_closing(officer, 3) == "closed"
+  officer.send(Server.fees.set(month(4).first_day(), 800))
+  officer
+}
+
+test "a closed month keeps its figures and its fees, and isn't closed again" {
+  play(() => {
+    officer = close_march()
+    expect officer.send(
+      Server.fees.set(each(march(31), march(1), month(1).first_day()), 800)
+    ) fails e and e.message == "March 2027 is closed, so a fee has to start after it."
+    expect figures(officer, 3)
+      == "Asha 2 1300 1300, Bhola 1 600 600, Champa 1 700 700, Dinesh 1 700 700, 3300"
+    expect try_closing(officer, 3) == "March 2027 is already closed."
+  })
+}
+
+test "months close in order, and not while a drive has no fee" {
+  play(() => {
+    clerk = open_gate()
+    _ = book(clerk, morning(1))
+    clerk.send(Server.marks.mark(1))
+    officer = officer_at("05-01T09:00")
+    expect try_closing(officer, 3) == "March 2027 can't be closed while 1 drive needs attention."
+    officer.send(Server.fees.set(march(1), 500))
+    expect try_closing(officer, 4) == "March 2027 is still open, and has to be closed first."
+    expect try_closing(officer, 3) == "closed" and figures(officer, 3) == "Asha 1 500 500, 500"
+    expect try_closing(officer, 4) == "closed" and figures(officer, 4) == "0"
+  })
+}
+
+test "the first month is that of the earliest drive, even one that's entered later and canceled" {
+  play(() => {
+    (clerk, officer) = open_with_fee()
+    refusal = "There's nothing to close before the first drive."
+    expect try_closing(officer, 2) == refusal
+    _ = officer_at("03-20T09:00")
+    _ = book(clerk, Need { day: month(4).first_day(), shift: :morning })
+    _ = book(clerk, morning(20))
+    clerk.send(Server.canceling.cancel(2))
+    later = officer_at("05-01T09:00")
+    expect try_closing(later, 4) == "March 2027 is still open, and has to be closed first."
+    expect [2, 3, 2].map(it => try_closing(later, it)) == [refusal, "closed", refusal]
+  })
+}
+
+test "a guide can't close a month, and an officer closes only the figures that they saw" {
+  play(() => {
+    (clerk, _) = open_with_fee()
+    _ = as_guide(clerk, asha)
+    _ = book(clerk, morning(1))
+    clerk.send(Server.marks.mark(1))
+    officer = officer_at("04-01T09:00")
+    closing = Server.closing.close(Seen.of(officer.send(Server.pay.sheet(month(3)))))
+    expect signed_in("Asha").send(closing) fails e and e.kind is :forbidden
+    officer.send(Server.fees.set(march(1), 6000))
+    expect officer.send(closing) fails e and e.code == "changed_elsewhere"
+    expect officer.send(Server.pay.sheet(month(3))).closed is none
+  })
+}
