@@ -50,7 +50,7 @@ test "a marked drive with no fee counts as ₹0, and needs attention until it ha
     _ = book(clerk, morning(1), times: 2)
     clerk.send(Server.marks.mark(1))
     if each(false, true) { officer.send(Server.fees.set(march(2), 900)) }
-    expect figures(clerk, 3) == "Asha 1 0 0, 0"
+    expect figures(clerk, 3) == "Asha 1 0 0 0, 0"
     tab = clerk.open_tab("/pay")
     expect tab.is_visible("2 drives need attention")
       and tab.texts(css(".attention tbody td")) == [
@@ -59,7 +59,7 @@ test "a marked drive with no fee counts as ₹0, and needs attention until it ha
       ]
 
     officer.send(Server.fees.set(march(1), 500))
-    expect figures(clerk, 3) == "Asha 1 500 500, 500" and needing(clerk, 3) == [2]
+    expect figures(clerk, 3) == "Asha 1 500 0 500, 500" and needing(clerk, 3) == [2]
     clerk.send(Server.marks.mark(2))
     tab.reload()
     expect tab.count(css(".attention")) == 0

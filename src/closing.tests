@@ -40,7 +40,7 @@ test "a closed month keeps its figures and its fees, and isn't closed again" {
       Server.fees.set(each(march(31), march(1), month(1).first_day()), 800)
     ) fails e and e.message == "March 2027 is closed, so a fee has to start after it."
     expect figures(officer, 3)
-      == "Asha 2 1300 1300, Bhola 1 600 600, Champa 1 700 700, Dinesh 1 700 700, 3300"
+      == "Asha 2 1300 0 1300, Bhola 1 600 0 600, Champa 1 700 0 700, Dinesh 1 700 0 700, 3300"
     expect try_closing(officer, 3) == "March 2027 is already closed."
   })
 }
@@ -54,7 +54,7 @@ test "months close in order, and not while a drive has no fee" {
     expect try_closing(officer, 3) == "March 2027 can't be closed while 1 drive needs attention."
     officer.send(Server.fees.set(march(1), 500))
     expect try_closing(officer, 4) == "March 2027 is still open, and has to be closed first."
-    expect try_closing(officer, 3) == "closed" and figures(officer, 3) == "Asha 1 500 500, 500"
+    expect try_closing(officer, 3) == "closed" and figures(officer, 3) == "Asha 1 500 0 500, 500"
     expect try_closing(officer, 4) == "closed" and figures(officer, 4) == "0"
   })
 }

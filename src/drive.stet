@@ -35,7 +35,8 @@ pub data Ending { kind: EndingKind, stamp: Stamp }
 pub data RemovedMark { marked: Stamp, removed: Stamp }
 
 // `round` is the turn that the drive used, and `passed` is everyone who was ahead of its guide.
-// `mark` says that it has gone out.
+// `mark` says that it has gone out. If that's removed once its month is closed, the drive stays on
+// that month's sheet, and `taken_back_in` is the month whose sheet has the correction.
 pub data Drive {
   party: Party,
   need: Need,
@@ -46,6 +47,12 @@ pub data Drive {
   ending: Ending? = none,
   mark: Stamp? = none,
   removed_marks: List<RemovedMark> = [],
+  taken_back_in: YearMonth? = none,
+} where taken_back_in is not some(month) or (mark is none and month > need.day.year_month())
+
+// The month whose sheet has it as one of its guide's drives.
+pub fn Drive.earned_in(self) -> YearMonth? {
+  if @mark is none and @taken_back_in is none { none } else { @need.day.year_month() }
 }
 
 pub data DriveIndexes {
@@ -61,7 +68,8 @@ pub data DriveIndexes {
 pub DriveIndexes is store.Indexes<DriveNumber, Drive> {
   fn add_keys(edit self, _number: DriveNumber, drive: Drive) {
     @day.add(drive.need.day)
-    if drive.mark is not none { @pay.add((drive.need.day.year_month(), drive.guide)) }
+    if drive.earned_in() is some(month) { @pay.add((month, drive.guide)) }
+    if drive.taken_back_in is some(month) { @pay.add((month, drive.guide)) }
     if drive.mark is not none { @marked.add(drive.need.day) }
     if drive.ending?.kind == :handed_on { @excused.add(duty(drive.guide, drive.need)) }
     if drive.ending is not none { return }

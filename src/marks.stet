@@ -1,5 +1,6 @@
 // Marking that a drive has left the gate, which is what earns its guide a fee.
 import calls
+import time { YearMonth }
 import server/backend { Staff, Tx }
 import ../share/calendar
 import ./access
@@ -41,21 +42,35 @@ fn put_mark(staff: Staff, edit db: State, tx: Tx, number: DriveNumber, saved: Dr
     fail calls.forbidden("That day has passed, so only an officer can mark its drives.")
   }
 
-  db.drives.put(number, Drive { ..saved, mark: Stamp { user_id: tx.user_id, at: tx.now } })
+  // Every drive that stands when its month is closed has been paid for, so this takes a clock that
+  // was set back.
+  if db.is_settled(saved.taken_back_in else saved.need.day.year_month()) {
+    fail calls.invalid(
+      "That drive was entered after its month was closed, so it can't be paid for."
+    )
+  }
+
+  stamp = Stamp { user_id: tx.user_id, at: tx.now }
+  db.drives.put(number, Drive { ..saved, mark: stamp, taken_back_in: none })
 }
 
 export mutation remove(staff: Staff, edit db: State, edit tx: Tx, number: DriveNumber) {
   roles.check_officer(staff.role)
-  var saved = access.drive(db, number)
-  if db.is_settled(saved.need.day.year_month()) {
-    fail calls.invalid("That drive's month is closed.")
-  }
-
-  marked = saved.mark.take() else fail calls.invalid("That drive isn't marked as gone out.")
-  saved.removed_marks.push(RemovedMark {
-    marked,
-    removed: Stamp { user_id: tx.user_id, at: tx.now },
+  saved = access.drive(db, number)
+  marked = saved.mark else fail calls.invalid("That drive isn't marked as gone out.")
+  removal = RemovedMark { marked, removed: Stamp { user_id: tx.user_id, at: tx.now } }
+  db.drives.put(number, Drive {
+    ..saved,
+    mark: none,
+    removed_marks: saved.removed_marks + [removal],
+    taken_back_in: if db.is_settled(saved.need.day.year_month()) {
+      correcting_month(db)
+    } else {
+      none
+    },
   })
+}
 
-  db.drives.put(number, saved)
+fn correcting_month(db: State) -> YearMonth {
+  db.next_to_close() else panic("a month is closed only once the next has begun")
 }

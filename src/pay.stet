@@ -9,12 +9,12 @@ import ./drives { Signature, signature }
 import ./guides { Badge, badge }
 import ./state { GuideNumber, State }
 
-// One drive on a guide's sheet. `amount` is 0 if it has no fee.
-pub data Line { key number: DriveNumber, need: Need, party: Text, amount: Int }
+// One drive on a guide's sheet. `amount` is 0 if it has no fee, and below that for a correction.
+pub data Line { key number: DriveNumber, need: Need, party: Text, amount: Int, is_correction: Bool }
 
 pub Line is fields.Fields
 
-pub data Figures { drives: Int, earnings: Int, total: Int }
+pub data Figures { drives: Int, earnings: Int, corrections: Int, total: Int }
 pub data Row { guide: Badge, figures: Figures }
 
 pub Row is fields.Fields
@@ -54,14 +54,29 @@ export query statement(_: User, db: State, month: YearMonth, guide: GuideNumber)
 
 fn lines(db: State, month: YearMonth, guide: GuideNumber) -> List<Line> {
   rows = db.drives.all_with_key(it => it.pay, (month, guide)).to_list()
-  rows.map(((number, saved)) => line(db, number, saved))
+  rows.map(((number, saved)) => line(db, month, number, saved))
 }
 
-fn line(db: State, number: DriveNumber, saved: Drive) -> Line {
-  Line { number, need: saved.need, party: saved.party, amount: db.fee_on(saved.need.day) else 0 }
+// A closed month's fees never change, so a correction takes back just what was paid.
+fn line(db: State, month: YearMonth, number: DriveNumber, saved: Drive) -> Line {
+  fee: Int = db.fee_on(saved.need.day) else 0
+  is_correction = saved.taken_back_in == month
+  Line {
+    number,
+    need: saved.need,
+    party: saved.party,
+    amount: if is_correction { -fee } else { fee },
+    is_correction,
+  }
 }
 
 fn add_up(own: [Line]) -> Figures {
-  earnings = own.sum(line => line.amount)
-  Figures { drives: own.size, earnings, total: earnings }
+  earnings = own.sum(line => if line.is_correction { 0 } else { line.amount })
+  corrections = own.sum(line => if line.is_correction { line.amount } else { 0 })
+  Figures {
+    drives: own.count(line => not line.is_correction),
+    earnings,
+    corrections,
+    total: earnings + corrections,
+  }
 }

@@ -27,12 +27,12 @@ pub fn open_with_fee() -> (TestClient, TestClient) {
   (clerk, officer)
 }
 
-// Each row as its name, drives, earnings and total, and then the grand total.
+// Each row as its name, drives, earnings, corrections and total, and then the grand total.
 pub fn figures(client: TestClient, number: Int) -> Text {
   shown = client.send(Server.pay.sheet(month(number)))
   rows = shown.rows.map(row => {
-    Figures { drives, earnings, total } = row.figures
-    "{row.guide.name} {drives} {earnings} {total}, "
+    Figures { drives, earnings, corrections, total } = row.figures
+    "{row.guide.name} {drives} {earnings} {corrections} {total}, "
   })
 
   "{rows.join("")}{shown.total}"
@@ -60,7 +60,7 @@ test "only a marked drive earns anything" {
     clerk.send(Server.marks.mark(1))
     clerk.send(Server.canceling.cancel(2))
     expect book(clerk, morning(2)) == "Bhola"
-    expect figures(clerk, 3) == "Asha 1 600 600, 600"
+    expect figures(clerk, 3) == "Asha 1 600 0 600, 600"
     expect figures(clerk, 2) == "0" and figures(clerk, 4) == "0"
   })
 }
@@ -72,7 +72,7 @@ test "a drive that's handed on pays the guide who took it, even once they've lef
     expect clerk.send(Server.canceling.hand_on(1)).name == "Bhola"
     clerk.send(Server.marks.mark(2))
     officer_at("03-02T09:00").send(Server.leaving.take_off(bhola))
-    expect figures(as_guide(clerk, asha), 3) == "Bhola 1 600 600, 600"
+    expect figures(as_guide(clerk, asha), 3) == "Bhola 1 600 0 600, 600"
   })
 }
 
@@ -81,9 +81,9 @@ test "each drive earns the fee of its own day, and a row leads to its drives" wi
     tab = drive_through_march().open_tab("/pay")
     expect tab.is_visible("March 2027")
     expect tab.texts(css(".pay-sheet tbody td")) == [
-      "1 Asha", "2", "₹1,300", "₹1,300",
-      "2 Bhola", "1", "₹600", "₹600",
-      "3 Champa", "1", "₹700", "₹700",
+      "1 Asha", "2", "₹1,300", "₹0", "₹1,300",
+      "2 Bhola", "1", "₹600", "₹0", "₹600",
+      "3 Champa", "1", "₹700", "₹0", "₹700",
     ]
     expect tab.texts(css(".grand-total")) == ["Grand total ₹2,600"]
 

@@ -348,6 +348,7 @@ pub fn record_is_kept(before: State, after: State, tx: Tx) -> Bool {
       else return drive.ending is none
         and drive.mark is none
         and drive.removed_marks.is_empty()
+        and drive.taken_back_in is none
         and drive.entered.user_id == tx.user_id
 
     if earlier.ending is not none { return false }
@@ -360,9 +361,14 @@ pub fn record_is_kept(before: State, after: State, tx: Tx) -> Bool {
 }
 
 fn is_marked_or_unmarked(was: Drive, now: Drive, stamp: Stamp) -> Bool {
-  marked = was.mark else return now == Drive { ..was, mark: stamp }
+  marked = was.mark else return now == Drive { ..was, mark: stamp, taken_back_in: none }
   removal = RemovedMark { marked, removed: stamp }
-  now == Drive { ..was, mark: none, removed_marks: was.removed_marks + [removal] }
+  now == Drive {
+    ..was,
+    mark: none,
+    removed_marks: was.removed_marks + [removal],
+    taken_back_in: now.taken_back_in,
+  }
 }
 
 pub fn marks_wait_for_their_day(before: State, after: State, tx: Tx) -> Bool {
@@ -406,11 +412,21 @@ pub fn closed_months_are_kept(before: State, after: State) -> Bool {
     )
 }
 
-// The month that paid for a drive, if that's closed.
-fn closed_sheets_with(db: State, saved: Drive?) -> YearMonth? {
-  drive = try saved
-  month = drive.need.day.year_month()
-  if drive.mark is not none and db.is_settled(month) { month } else { none }
+// The month that paid for a drive and the one that took that back, where those are closed.
+fn closed_sheets_with(db: State, drive: Drive?) -> (YearMonth?, YearMonth?) {
+  (if_closed(db, drive?.earned_in()), if_closed(db, drive?.taken_back_in))
+}
+
+fn if_closed(db: State, month: YearMonth?) -> YearMonth? {
+  if db.is_settled(try month) { month } else { none }
+}
+
+pub fn corrections_are_due(before: State, after: State) -> Bool {
+  after.drives.all_changes(before.drives, (_, was, now) => {
+    drive = now else return true
+    if drive.taken_back_in is none or drive.taken_back_in == was?.taken_back_in { return true }
+    before.is_settled(drive.need.day.year_month()) and drive.taken_back_in == before.next_to_close()
+  })
 }
 
 fn all_new_drives(before: State, after: State, rule: fn(Drive) -> Bool) -> Bool {

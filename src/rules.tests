@@ -491,7 +491,9 @@ fn edit_drive(edit db: State, change: fn(edit Drive)) { expect db.drives.update(
 fn stamp_of(user_id: Str) -> Stamp { Stamp { user_id, at: now() } }
 
 fn force_mark(edit db: State, user_id: Str = "clerk") {
-  edit_drive(edit db, it => { it.mark = stamp_of(user_id) })
+  edit_drive(edit db, it => {
+    it = Drive { ..it, mark: stamp_of(user_id), taken_back_in: none }
+  })
 }
 
 fn force_unmark(edit db: State, user_id: Str = "officer") {
@@ -607,6 +609,29 @@ test "a closed month's figures never change" {
   expect broken_in_may(closed, db => db.fees.remove(march(1))) == rule
   expect broken_in_may(closed, db => db.closed.remove(month(3))) == rule
   expect broken_rule(closed, "officer", :officer, db => force_unmark(edit db)) == rule
+
+  // Once April has taken a drive's pay back, and been closed, that can't be undone.
+  var corrected = with_march_closed()
+  force_take_back(edit corrected, 4)
+  expect broken_rule(corrected, "clerk", :officer, db => force_mark(edit db)) is none
+  closing(edit corrected, 4)
+  expect broken_rule(corrected, "clerk", :officer, db => force_mark(edit db)) == rule
+}
+
+fn force_take_back(edit db: State, number: Int) {
+  force_unmark(edit db)
+  edit_drive(edit db, it => { it.taken_back_in = month(number) })
+}
+
+test "only the earliest open month takes pay back, and only for a closed one" {
+  (is_closed, number) = (each(false, true), each(4, 5))
+  before = if is_closed { with_march_closed() } else { ready_to_close() }
+  expect broken_rule(before, "officer", :officer, db => force_take_back(edit db, number))
+    == if is_closed and number == 4 {
+      none
+    } else {
+      "only the earliest open month takes pay back, and only for a closed one"
+    }
 }
 
 test "nobody is away on the day of their drive" {

@@ -198,6 +198,12 @@ pub State is saved_state.Stored {
     )
     proved require kept_closed
 
+    kept_corrections = tx.keeps_rule(
+      "only the earliest open month takes pay back, and only for a closed one",
+      rules.corrections_are_due(before, after),
+    )
+    proved require kept_corrections
+
     // These are proved of every change to a valid register, and `invariants` keeps it valid.
     if not tx.skips_proof {
       proved require if invariants.is_valid(before) { uses_turn }

@@ -10,6 +10,7 @@ pub view PayTable(sheet: Sheet) {
     column("guide", "Guide", has_data: false),
     column("drives", "Drives", numeric: true, has_data: false),
     column("earnings", "Earnings", numeric: true, has_data: false),
+    column("corrections", "Corrections", numeric: true, has_data: false),
     column("total", "Total", numeric: true, has_data: false),
   ]
   live table = data_table.table(
@@ -32,6 +33,7 @@ pub view PayTable(sheet: Sheet) {
         </a>
         "drives" => "{row.figures.drives}"
         "earnings" => "{rupees(row.figures.earnings)}"
+        "corrections" => "{rupees(row.figures.corrections)}"
         else => <strong>{rupees(row.figures.total)}</strong>
       }
     }

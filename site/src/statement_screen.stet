@@ -34,7 +34,10 @@ view StatementScreen(month: YearMonth, number: Int) at "/pay/{month}/{number}" i
   <data_table.Table table={@table} label="Drives" empty="They have no pay in this month.">
     view cell(line, field) {
       match field {
-        "drive" => <DriveLink need={line.need}/>
+        "drive" => <span class="row tight">
+          <DriveLink need={line.need}/>
+          if line.is_correction { <span class="badge warning">"Correction"</span> }
+        </span>
         "party" => "{line.party}"
         else => "{rupees(line.amount)}"
       }
