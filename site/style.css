@@ -108,8 +108,20 @@ h2 svg { color: var(--primary-text) }
 .turn.by-name { background: var(--selected); color: var(--primary-text) }
 
 /* Pay. */
-.grand-total { text-align: end }
+.grand-total { max-width: none; text-align: end }
+.pay-sheet a .guide-name > :last-child { text-decoration: underline; text-decoration-color: var(--brass-edge); text-underline-offset: 0.2em }
 .grand-total strong { margin-inline-start: 0.5rem; font-size: 1.25rem; font-variant-numeric: tabular-nums }
+
+/* The last column is for signatures. */
+@media screen { .pay-sheet :is(th, td):last-child { display: none } }
+@media print {
+  .screen-only, .shell:has(.grand-total) > header { display: none }
+  .pay-sheet td { height: 2.75rem; border-bottom: 1px solid #777 }
+  .pay-sheet :is(th, td):last-child { width: 28%; padding-inline-start: 1.5rem }
+  .pay-sheet td:first-child { white-space: normal }
+  .pay-sheet tr { break-inside: avoid }
+  .pay-sheet + .grand-total { padding-inline-end: 29%; break-before: avoid }
+}
 
 /* Signing in. */
 .doorway { max-width: 28rem; padding-top: 12vh }

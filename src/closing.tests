@@ -1,5 +1,6 @@
 import calls
-import server/scenarios { TestClient }
+import test_tabs { css }
+import server/scenarios { TestClient, wait }
 import ./account { signed_in }
 import ./attention { needing }
 import ./drive { Need }
@@ -86,5 +87,64 @@ test "a guide can't close a month, and an officer closes only the figures that t
     officer.send(Server.fees.set(march(1), 6000))
     expect officer.send(closing) fails e and e.code == "changed_elsewhere"
     expect officer.send(Server.pay.sheet(month(3))).closed is none
+  })
+}
+
+test "an officer is told why a month can't be closed, and is asked before it is" with test_tabs {
+  play(() => {
+    _ = drive_through_march()
+    officer = officer_at("04-01T00:01")
+    tab = officer.open_tab("/pay")
+    expect tab.is_disabled("Close the month") and tab.is_visible("April 2027 hasn't ended yet.")
+    tab.click("The month before")
+    expect tab.is_disabled("Close the month")
+      and tab.is_visible("March 2027 can't be closed while 1 drive needs attention.")
+    tab.click("20 Mar 2027, morning")
+    tab.click("Mark the morning as gone out")
+    tab.click("Yes, gone out")
+    tab.visit("/pay")
+    tab.click("The month before")
+    expect not signed_in("Meena").open_tab("/pay?month=2027-03").is_visible("Close the month")
+    for answer in ["Keep it open", "Yes, close it"] {
+      expect tab.texts(css(".sheet-status")) == ["Not closed"]
+      tab.click("Close the month")
+      expect tab.is_visible("Close March 2027 at ₹3,300?")
+      tab.click(answer)
+    }
+
+    expect tab.is_visible("March 2027 is closed.") and not tab.is_visible("Close the month")
+    expect tab.texts(css(".sheet-status")) == ["Closed by Range Officer on 1 Apr 2027 at 00:01"]
+  })
+}
+
+test "a month isn't closed if its total changes behind the question" with test_tabs {
+  play(() => {
+    drive_through_march().send(Server.marks.mark(4))
+    tab = officer_at("04-01T09:00").open_tab("/pay?month=2027-03")
+    tab.click("Close the month")
+    signed_in("admin").send(Server.fees.set(march(16), 7000))
+    wait(10s)
+    tab.click("Yes, close it")
+    expect tab.texts(css(".sheet-status")) == ["Not closed"]
+    tab.click("Close the month")
+    expect tab.is_visible("Close March 2027 at ₹22,200?")
+    tab.click("Yes, close it")
+    expect tab.is_visible("March 2027 is closed.")
+  })
+}
+
+test "a printout has the sheet, whether it's closed and a column to sign in" with test_tabs {
+  play(() => {
+    officer = close_march()
+    officer.send(Server.marks.remove(3))
+    (address, status): (Href, Str) = each(("/pay?month=2027-03", "Closed"), ("/pay", "Not closed"))
+    tab = officer.open_tab(address)
+    controls = ["Print", "Set a fee", "Month", "Sign out"]
+    expect controls.all(it => tab.is_visible(it)) and not tab.is_visible("Signature")
+    tab.resize(700, 1000)
+    tab.set_printing(true)
+    expect tab.is_visible("Signature") and tab.is_visible(status)
+    expect not tab.is_visible(css("button, input, nav, .attention, .fees"))
+    expect not tab.overflows_horizontally(css(".pay-sheet"))
   })
 }

@@ -1,4 +1,5 @@
 // What happens when a mark is removed in a month that has been closed.
+import test_tabs { css }
 import server/scenarios
 import ./attention { needing }
 import ./closing { close_march, try_closing }
@@ -72,5 +73,20 @@ test "a guide whose correction cancels out their earnings still has a row" {
     officer.send(Server.marks.mark(6))
     officer.send(Server.marks.remove(champas_drive))
     expect figures(officer, 4) == "Champa 1 700 -700 0, 0"
+  })
+}
+
+test "the screens show a correction, and the drive behind it" with test_tabs {
+  play(() => {
+    officer = close_march()
+    officer.send(Server.marks.remove(champas_drive))
+    tab = officer.open_tab("/pay")
+    expect tab.texts(css(".pay-sheet tbody td")) == ["3 Champa", "0", "₹0", "−₹700", "−₹700"]
+    expect tab.texts(css(".grand-total")) == ["Grand total −₹700"]
+    tab.click(css(".pay-sheet a"))
+    expect tab.texts(css("tbody a, tbody .badge, tbody td:last-child"))
+      == ["16 Mar 2027, morning", "Correction", "−₹700"]
+    tab.visit("/pay/2027-03/3")
+    expect tab.texts(css("tbody td")) == ["16 Mar 2027, morning", "Mehta", "₹700"]
   })
 }

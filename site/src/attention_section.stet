@@ -21,7 +21,7 @@ pub view AttentionSection(found: ServerPage<Item>, query: Query, on.query: Query
     on.query: on.query(value),
   )
 
-  <section class="attention stack">
+  <section class="attention stack screen-only">
     <h2>"{found.total.with_noun("drive needs", "drives need")} attention"</h2>
     <data_table.Table table={@table} label="Drives that need attention">
       view cell(item, field) {

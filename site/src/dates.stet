@@ -29,7 +29,11 @@ pub fn relative(day: Date, today: Date) -> Text {
 }
 
 // As in "4 Mar at 06:05".
-pub fn moment(at: Moment) -> Text {
-  clock = calendar.time_at(at)
-  "{brief(calendar.day_at(at))} at {clock.hour.zero_pad(2)}:{clock.minute.zero_pad(2)}"
+pub fn moment(at: Moment) -> Text { "{brief(calendar.day_at(at))} at {clock(at)}" }
+
+pub fn moment_with_year(at: Moment) -> Text { "{with_year(calendar.day_at(at))} at {clock(at)}" }
+
+fn clock(at: Moment) -> Text {
+  shown = calendar.time_at(at)
+  "{shown.hour.zero_pad(2)}:{shown.minute.zero_pad(2)}"
 }

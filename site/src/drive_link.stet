@@ -3,7 +3,5 @@ import ./dates
 
 // Leads to the day of a drive, which has its history and its menu.
 pub view DriveLink(need: Need) {
-  <a class="row-link" href="/drives?day={need.day}">
-    "{dates.with_year(need.day)}, {need.shift.name}"
-  </a>
+  <a href="/drives?day={need.day}">"{dates.with_year(need.day)}, {need.shift.name}"</a>
 }

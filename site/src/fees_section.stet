@@ -19,7 +19,7 @@ pub view FeesSection(listed: List<ListedFee>, may_set: Bool) {
   live table = data_table.table(listed, fee => "{fee.start}", @columns, on_one_page(listed.size))
   var is_setting = false
 
-  <section class="fees stack">
+  <section class="fees stack screen-only">
     <header class="row">
       <h2>"The fee for a drive"</h2>
       if may_set {

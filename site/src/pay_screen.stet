@@ -9,6 +9,7 @@ import ../../src/attention
 import ../../src/fees
 import ../../src/pay
 import ./attention_section { AttentionSection }
+import ./close_month { CloseMonth, SheetStatus }
 import ./fees_section { FeesSection }
 import ./layout { Shell }
 import ./pay_table { PayTable }
@@ -28,7 +29,14 @@ view PayScreen(
     <hgroup><h1>"Pay"</h1><p>{month_name(@sheet.month)}</p></hgroup>
     <MonthPicker month={@sheet.month}/>
   </header>
+  <div class="row">
+    <SheetStatus sheet={@sheet}/>
+    <button class="end screen-only" on.click={Window.print()}>
+      <Icon name={icons.printer}/>"Print"
+    </button>
+  </div>
   <PayTable sheet={@sheet}/>
+  if @me.is_officer { <CloseMonth key={@sheet.month} sheet={@sheet}/> }
   if @found.total > 0 {
     <AttentionSection
       found={@found}
@@ -40,7 +48,7 @@ view PayScreen(
 }
 
 view MonthPicker(month: YearMonth) {
-  <div class="row tight day-picker">
+  <div class="row tight day-picker screen-only">
     if month.plus_months(-1) is some(earlier) {
       <a class="button icon" href="/pay?month={earlier}" aria-label="The month before">
         <Icon name={icons.chevron_left}/>

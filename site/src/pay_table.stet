@@ -12,6 +12,7 @@ pub view PayTable(sheet: Sheet) {
     column("earnings", "Earnings", numeric: true, has_data: false),
     column("corrections", "Corrections", numeric: true, has_data: false),
     column("total", "Total", numeric: true, has_data: false),
+    column("signature", "Signature", cell_class: "wide-only", has_data: false),
   ]
   live table = data_table.table(
     sheet.rows,
@@ -34,7 +35,8 @@ pub view PayTable(sheet: Sheet) {
         "drives" => "{row.figures.drives}"
         "earnings" => "{rupees(row.figures.earnings)}"
         "corrections" => "{rupees(row.figures.corrections)}"
-        else => <strong>{rupees(row.figures.total)}</strong>
+        "total" => <strong>{rupees(row.figures.total)}</strong>
+        else => ""
       }
     }
   </data_table.Table>

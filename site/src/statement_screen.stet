@@ -29,7 +29,7 @@ view StatementScreen(month: YearMonth, number: Int) at "/pay/{month}/{number}" i
       <h1><GuideName number={number} name={@statement.guide.name}/></h1>
       <p>"Pay for {month_name(month)}"</p>
     </hgroup>
-    <a class="button" href="/pay?month={month}">"The whole sheet"</a>
+    <a class="button screen-only" href="/pay?month={month}">"The whole sheet"</a>
   </header>
   <data_table.Table table={@table} label="Drives" empty="They have no pay in this month.">
     view cell(line, field) {
