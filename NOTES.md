@@ -62,6 +62,7 @@ So that turns can't be saved up, each time that a drive is given out, whether en
 - Setting a fee from the same day again replaces it. A fee can't be removed.
 - A month's sheet has a row for each guide with a marked drive or a correction, in number order, even if they've left the line. It shows their names as they are now.
 - The earliest drive is the one with the earliest day, even if it was canceled. Months before it are never closed, and have nothing to pay.
+- If the server's clock is set back, a drive can be entered in a closed month. It can be canceled but not marked, since that would change the closed sheet.
 - If a month's figures change while an officer is looking at them, closing is refused once, so that they see what they're closing.
 - The screens are in English.
 - A turn is used when its drive is entered, and not when it leaves the gate. So drives can be entered only 30 days ahead.

@@ -10,7 +10,7 @@ import ./state { State }
 
 export mutation mark(staff: Staff, edit db: State, edit tx: Tx, number: DriveNumber) {
   saved = access.standing_drive(db, number)
-  if saved.mark is none { put_mark(staff, edit db, tx, number, saved) }
+  if saved.mark is none { put_mark(staff.role, edit db, tx, number, saved) }
 }
 
 // Skips the drives that have ended or been marked since they were shown, and returns how many it
@@ -25,20 +25,20 @@ export mutation mark_all(
   for number in numbers {
     saved = access.drive(db, number)
     if saved.ending is not none or saved.mark is not none { continue }
-    put_mark(staff, edit db, tx, number, saved)
+    put_mark(staff.role, edit db, tx, number, saved)
     count += 1
   }
 
   count
 }
 
-fn put_mark(staff: Staff, edit db: State, tx: Tx, number: DriveNumber, saved: Drive) {
+fn put_mark(rank: Int, edit db: State, tx: Tx, number: DriveNumber, saved: Drive) {
   today = calendar.day_at(tx.now)
   if saved.need.day > today {
     fail calls.invalid("That drive is for a later day, so it can't have gone out yet.")
   }
 
-  if not access.may_mark(staff.role, saved.need.day, today) {
+  if not access.may_mark(rank, saved.need.day, today) {
     fail calls.forbidden("That day has passed, so only an officer can mark its drives.")
   }
 

@@ -1,5 +1,6 @@
 import tasks
 import test_tabs { css }
+import server/saved_state
 import server/scenarios { TestClient, wait }
 import ./account { signed_in }
 import ./drive { Need }
@@ -7,6 +8,7 @@ import ./drives { ListedDrive }
 import ./gate { afternoon, as_guide, asha, bhola, book, march, morning, open_gate }
 import ./main { play }
 import ./people { invited }
+import ./roles { Role }
 import ./canceling
 import ./days_away
 import ./leaving
@@ -217,6 +219,16 @@ test "marking several drives counts each once, and marks none if one is refused"
     expect clerk.send(Server.marks.mark_all([3, 2])) fails e and e.kind is :forbidden
     expect signed_in("admin").send(Server.marks.mark_all([1, 2, 3])) == 2
   })
+}
+
+test "a drive that a wrong clock let into a closed month can't be marked" {
+  entered = Stamp { user_id: "clerk", at: march(1).start_of_day() }
+  saved = Drive { party: "Mehta", need: morning(1), guide: asha, round: 1, passed: [], entered }
+  var db = State {}
+  db.closed.put(march(1).year_month(), entered)
+  db.drives.put(1, saved)
+  tx = saved_state.fake_tx("clerk", entered.at, Role.clerk.rank())
+  expect put_mark(tx.role, edit db, tx, 1, saved) fails e and e.message.contains("month was closed")
 }
 
 // Each value of `_order` gets another order of the calls, on top of those that `simulate` tries.

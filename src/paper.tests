@@ -16,12 +16,21 @@ import ./days_away
 import ./drives { ListedDrive, PassedGuide }
 import ./guides
 import ./leaving
+import ./marks
 import ./record
 import ../share/languages { Language }
 
 with scenarios
 
-data Booked { need: Need, guide: Int, round: Int, passed: List<Pass>, ending: EndingKind? = none }
+data Booked {
+  need: Need,
+  guide: Int,
+  round: Int,
+  passed: List<Pass>,
+  ending: EndingKind? = none,
+  is_marked: Bool = false,
+}
+
 data Missed { guide: Int, round: Int, day: Date }
 
 pub type Paper {
@@ -200,6 +209,8 @@ pub type Action =
   | enter(Need)
   | cancel(drive: Int)
   | hand_on(drive: Int)
+  | mark(drive: Int)
+  | unmark(drive: Int)
   | go_away(guide: Int, first: Date, last: Date)
   | take_back(guide: Int, first: Date, last: Date)
   | take_off(guide: Int)
@@ -210,6 +221,7 @@ pub type Answer = done | goes_to(guide: Int) | refused
 pub fn Paper.act(edit self, action: Action) -> Answer {
   match action {
     :enter(need) => return :goes_to(@give_out(need) else return :refused)
+    :cancel(drive) | :hand_on(drive) if @drives[drive - 1].is_marked => return :refused
     :cancel(drive) => {
       if @drives[drive - 1].ending is not none { return :refused }
       @cancel(drive - 1)
@@ -220,6 +232,17 @@ pub fn Paper.act(edit self, action: Action) -> Answer {
       }
 
       return :goes_to(@hand_on(drive - 1) else return :refused)
+    }
+    :mark(drive) => {
+      if @drives[drive - 1].ending is not none or @drives[drive - 1].need.day > @today {
+        return :refused
+      }
+
+      @drives[drive - 1].is_marked = true
+    }
+    :unmark(drive) => {
+      if not @drives[drive - 1].is_marked { return :refused }
+      @drives[drive - 1].is_marked = false
     }
     :go_away(guide, first, last) => {
       if @has_drive(guide, first, last) { return :refused }
@@ -258,6 +281,8 @@ fn send(officer: TestClient, action: Action) -> Answer {
     :enter(need) => return :goes_to(officer.send(Server.booking.enter(need, "Mehta")).number)
     :cancel(drive) => officer.send(Server.canceling.cancel(drive))
     :hand_on(drive) => return :goes_to(officer.send(Server.canceling.hand_on(drive)).number)
+    :mark(drive) => officer.send(Server.marks.mark(drive))
+    :unmark(drive) => officer.send(Server.marks.remove(drive))
     :go_away(guide, first, last) => officer.send(Server.days_away.add(guide, first, last, ""))
     :take_back(guide, first, last) => officer.send(Server.days_away.take_back(guide, first, last))
     :take_off(guide) => officer.send(Server.leaving.take_off(guide))
@@ -288,6 +313,8 @@ table Step      | weight: F64 {
   deny_absence  | 4.0
   cancel        | 3.0
   hand_on       | 2.0
+  mark          | 3.0
+  unmark        | 1.0
   leave_or_join | 1.5
   add_guide     | 0.5
   next_day      | 3.0
@@ -318,9 +345,11 @@ fn take_step(edit paper: Paper, edit officer: TestClient, edit rng: Rng) {
     }
     :cancel if drive >= 1 => :cancel(drive)
     :hand_on if drive >= 1 => :hand_on(drive)
+    :mark if drive >= 1 => :mark(drive)
+    :unmark if drive >= 1 => :unmark(drive)
     :leave_or_join if paper.left.has(guide) => :put_back(guide)
     :leave_or_join if paper.in_line.size > 1 => :take_off(guide)
-    :cancel | :hand_on | :leave_or_join => return
+    :cancel | :hand_on | :mark | :unmark | :leave_or_join => return
     :add_guide => return add_guide(edit paper, officer)
     :next_day => return let_days_pass(edit paper, edit officer, 1)
     :quiet_spell => return let_days_pass(edit paper, edit officer, rng.between(12, 16))
@@ -379,8 +408,15 @@ fn as_passes(passed: [PassedGuide]) -> List<Pass> {
 }
 
 fn as_booked(shown: ListedDrive) -> Booked {
-  ListedDrive { need, guide, round, passed, ending, .. } = shown
-  Booked { need, guide: guide.number, round, passed: as_passes(passed), ending: ending?.0 }
+  ListedDrive { need, guide, round, passed, ending, mark, .. } = shown
+  Booked {
+    need,
+    guide: guide.number,
+    round,
+    passed: as_passes(passed),
+    ending: ending?.0,
+    is_marked: mark is not none,
+  }
 }
 
 // Every drive, with whom it passed over, is on its day's sheet.

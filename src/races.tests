@@ -19,15 +19,17 @@ const guide_count = 3
 fn random_action(edit rng: Rng) -> Action {
   (guide, drive) = (1 + rng.below(guide_count), 1 + rng.below(2))
   actions: List<Action> = [
-    :enter(morning(2)),
-    :enter(morning(2)),
-    :enter(afternoon(2)),
-    :enter(Need { ..morning(2), asked_for: guide }),
-    :enter(Need { ..morning(2), language: :english }),
+    :enter(morning(1)),
+    :enter(morning(1)),
+    :enter(afternoon(1)),
+    :enter(Need { ..morning(1), asked_for: guide }),
+    :enter(Need { ..morning(1), language: :english }),
     :cancel(drive),
     :hand_on(drive),
-    :go_away(guide, march(2), march(2)),
-    :take_back(guide, march(2), march(2)),
+    :mark(drive),
+    :unmark(drive),
+    :go_away(guide, march(1), march(1)),
+    :take_back(guide, march(1), march(1)),
     :take_off(guide),
   ]
 
@@ -59,7 +61,7 @@ test "clerks who act at once get the answers that they would have got in turn" (
   play(() => {
     clients = List.filled_by(3, _ => signed_in("admin"))
     var rng = random.new(seed), model = open_registers(clients[0], guide_count)
-    for need in [morning(2), afternoon(2)] {
+    for need in [morning(1), afternoon(1)] {
       expect act(clients[0], :enter(need)) == model.act(:enter(need))
     }
 
