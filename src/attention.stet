@@ -6,27 +6,52 @@ import server/backend { Now, User }
 import ../share/calendar
 import ./access
 import ./drive { DriveNumber, Need }
+import ./facts
 import ./guides { Badge, badge }
 import ./state { State }
 
 // All that need attention, in `month` or before it.
 pub fn numbers(db: State, month: YearMonth, today: Date) -> List<DriveNumber> {
+  claim every number: DriveNumber {
+    result.has(number) == facts.needs_attention(db, number, month, today)
+  }
+
   unmarked(db, month, today) + without_fee(db, month)
 }
 
 // Those that are neither marked nor ended, up to today, from the earliest day on.
 fn unmarked(db: State, month: YearMonth, today: Date) -> List<DriveNumber> {
-  db.drives.all_by(it => it.unmarked).through(min(month.last_day(), today)).keys()
+  claim every number: DriveNumber {
+    result.has(number)
+      == (facts.needs_attention(db, number, month, today) and db.drives.row(number)?.mark is none)
+  }
+
+  prove every day: Date { (day <= month.last_day()) == (day.year_month() <= month) }
+  last = min(month.last_day(), today)
+  db.drives.all_by(it => it.unmarked).through(last.day_number()).keys()
 }
 
 // Those that are marked, on a day before the first fee.
 fn without_fee(db: State, month: YearMonth) -> List<DriveNumber> {
-  first_fee = db.fees.all().keys().first()
-  if first_fee is some(start) and start <= month.last_day() {
-    return db.drives.all_by(it => it.marked).before(start).keys()
+  claim every number: DriveNumber {
+    result.has(number)
+      == (db.drives.row(number) is some(saved)
+        and saved.mark is not none
+        and saved.need.day.year_month() <= month
+        and facts.fee_on(db, saved.need.day) is none)
   }
 
-  db.drives.all_by(it => it.marked).through(month.last_day()).keys()
+  prove every day: Date { (day <= month.last_day()) == (day.year_month() <= month) }
+  first_fee = db.fees.all().keys().min()
+  prove every day: Date {
+    (facts.fee_on(db, day) is none) == (first_fee is not some(start) or day < start)
+  }
+
+  if first_fee is some(start) and start <= month.last_day() {
+    return db.drives.all_by(it => it.marked).before(start.day_number()).keys()
+  }
+
+  db.drives.all_by(it => it.marked).through(month.last_day().day_number()).keys()
 }
 
 // If it's marked, what it lacks is a fee.

@@ -5,7 +5,8 @@ import time { Date, YearMonth }
 import server/backend { Now, Staff, Tx }
 import ../share/calendar { month_name }
 import ./attention
-import ./drive { Stamp }
+import ./drive { DriveNumber, Stamp }
+import ./facts
 import ./pay { Sheet }
 import ./roles
 import ./state { State }
@@ -24,6 +25,11 @@ export query obstacle(_: Staff, db: State, now: Now, month: YearMonth) -> Text? 
 }
 
 fn refusal(db: State, month: YearMonth, today: Date) -> Text? {
+  claim (result is none)
+    == (month.last_day() < today
+      and facts.is_next_to_close(db, month)
+      and every number: DriveNumber { not facts.needs_attention(db, number, month, today) })
+
   name = month_name(month)
   if db.closed.has(month) { return "{name} is already closed." }
   if month >= today.year_month() { return "{name} hasn't ended yet." }

@@ -60,9 +60,11 @@ pub data DriveIndexes {
   duty: store.Index<(GuideNumber, Date, Int)>,
   excused: store.Index<(GuideNumber, Date, Int)>,
   turn: store.Index<(GuideNumber, Round)>,
-  marked: store.Index<Date>,
-  unmarked: store.Index<Date>,                 // Without those that have ended.
   pay: store.Index<(YearMonth, GuideNumber)>,  // Each sheet that it's on.
+
+  // These go by the day's number, since a proof can't follow a range of Dates in an index.
+  marked: store.Index<Int>,
+  unmarked: store.Index<Int>,  // Without those that have ended.
 }
 
 pub DriveIndexes is store.Indexes<DriveNumber, Drive> {
@@ -70,10 +72,10 @@ pub DriveIndexes is store.Indexes<DriveNumber, Drive> {
     @day.add(drive.need.day)
     if drive.earned_in() is some(month) { @pay.add((month, drive.guide)) }
     if drive.taken_back_in is some(month) { @pay.add((month, drive.guide)) }
-    if drive.mark is not none { @marked.add(drive.need.day) }
+    if drive.mark is not none { @marked.add(drive.need.day.day_number()) }
     if drive.ending?.kind == :handed_on { @excused.add(duty(drive.guide, drive.need)) }
     if drive.ending is not none { return }
-    if drive.mark is none { @unmarked.add(drive.need.day) }
+    if drive.mark is none { @unmarked.add(drive.need.day.day_number()) }
     @duty.add(duty(drive.guide, drive.need))
     @turn.add_unique((drive.guide, drive.round))
   }

@@ -1,7 +1,7 @@
 // The words that the claims use, each defined by the saved rows alone. None of this is ever run.
-import time { Date }
+import time { Date, YearMonth }
 import ./drive { Drive, DriveNumber, Need, Pass, Reason }
-import ./state { Guide, GuideNumber, State }
+import ./state { Fee, Guide, GuideNumber, State }
 import ./turns { Round }
 
 pub spec fn is_away(db: State, guide: GuideNumber, day: Date) -> Bool {
@@ -356,6 +356,117 @@ pub spec fn only_ended_drives_give_turns(before: State, after: State) -> Bool {
         has_driven(before, number, round)
           and not has_driven(after, number, round)
           and after.missed.row((round, number)) is none
+      }
+    }
+  }
+}
+
+// ## Pay
+
+// The fee that started last, on or before `day`.
+pub spec fn fee_on(db: State, day: Date) -> Fee? {
+  opaque
+
+  claim (result is none) == every start: Date { start > day or db.fees.row(start) is none }
+  claim every start: Date {
+    if is_in_force(db, start, day) { result == db.fees.row(start) }
+  }
+
+  claim result is none or any start: Date { is_in_force(db, start, day) }
+
+  db.fees.entries().last_where(row => row.0 <= day)?.1
+}
+
+pub spec fn is_in_force(db: State, start: Date, day: Date) -> Bool {
+  db.fees.row(start) is not none
+    and start <= day
+    and every next: Date { next <= start or next > day or db.fees.row(next) is none }
+}
+
+pub spec fn is_settled(db: State, month: YearMonth) -> Bool {
+  any later: YearMonth { later >= month and db.closed.row(later) is not none }
+}
+
+// It follows the last closed month, or if there's none, has the earliest drive.
+pub spec fn is_next_to_close(db: State, month: YearMonth) -> Bool {
+  if every other: YearMonth { db.closed.row(other) is none } {
+    (any number: DriveNumber { db.drives.row(number)?.need.day.year_month() == month })
+      and every number: DriveNumber {
+        if db.drives.row(number) is some(saved) { saved.need.day.year_month() >= month }
+      }
+  } else {
+    not is_settled(db, month) and any last: YearMonth {
+      db.closed.row(last) is not none and last.plus_months(1) == month
+    }
+  }
+}
+
+pub spec fn needs_attention(db: State, number: DriveNumber, month: YearMonth, today: Date) -> Bool {
+  db.drives.row(number) is some(saved)
+    and saved.need.day.year_month() <= month
+    and if saved.mark is none {
+      saved.ending is none and saved.need.day <= today
+    } else {
+      fee_on(db, saved.need.day) is none
+    }
+}
+
+pub spec fn drive_numbers(db: State) -> [DriveNumber] { db.drives.entries().map(row => row.0) }
+
+// A guide's drive is on its own month's sheet if it's marked, or was when that month was closed. In
+// that last case it's also on the sheet that takes its pay back.
+pub spec fn is_on_sheet(
+  db: State,
+  number: DriveNumber,
+  month: YearMonth,
+  guide: GuideNumber,
+) -> Bool {
+  db.drives.row(number) is some(saved)
+    and saved.guide == guide
+    and (saved.mark is not none or saved.taken_back_in is not none)
+    and (saved.need.day.year_month() == month or saved.taken_back_in == month)
+}
+
+pub spec fn sheet_drives(db: State, month: YearMonth, guide: GuideNumber) -> [DriveNumber] {
+  drive_numbers(db).filter(number => is_on_sheet(db, number, month, guide))
+}
+
+pub spec fn is_correction(db: State, number: DriveNumber, month: YearMonth) -> Bool {
+  db.drives.row(number)?.taken_back_in == month
+}
+
+pub spec fn fee_for(db: State, number: DriveNumber) -> Int {
+  saved = db.drives.row(number) else return 0
+  fee_on(db, saved.need.day) else 0
+}
+
+// What a drive that's on a month's sheet adds to it.
+pub spec fn amount(db: State, number: DriveNumber, month: YearMonth) -> Int {
+  if is_correction(db, number, month) { -fee_for(db, number) } else { fee_for(db, number) }
+}
+
+pub spec fn total(db: State, month: YearMonth, guide: GuideNumber) -> Int {
+  sheet_drives(db, month, guide).sum(number => amount(db, number, month))
+}
+
+pub spec fn fee_if_marked(db: State, number: DriveNumber, guide: GuideNumber) -> Int {
+  is_theirs =
+    db.drives.row(number) is some(saved) and saved.guide == guide and saved.mark is not none
+  if is_theirs { fee_for(db, number) } else { 0 }
+}
+
+// Each closed month is still closed, with the same drives on its sheet, for the same amounts.
+pub spec fn closed_lines_are_kept(before: State, after: State) -> Bool {
+  every month: YearMonth {
+    if before.closed.row(month) is some(stamp) {
+      after.closed.row(month) == stamp and every number: DriveNumber {
+        every guide: GuideNumber {
+          is_on_sheet(after, number, month, guide) == is_on_sheet(before, number, month, guide)
+            and if is_on_sheet(before, number, month, guide) {
+              is_correction(after, number, month) == is_correction(before, number, month)
+                and fee_for(after, number) == fee_for(before, number)
+            }
+        }
       }
     }
   }

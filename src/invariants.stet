@@ -32,10 +32,11 @@ spec fn is_used(db: State, guide: GuideNumber, round: Round) -> Bool {
 pub proof fn a_new_register_is_valid() { claim is_valid(State {}) }
 
 pub fn drivers_are_not_away(before: State, after: State) -> Bool {
-  after.drives.all_changes(before.drives, (_, _, now) => {
-    drive = now else return true
-    drive.ending is not none or not after.away.has((drive.guide, drive.need.day))
-  })
+  after.drives.all_new_values(
+    before.drives,
+    drive => (drive.ending is none, drive.guide, drive.need.day),
+    ((is_standing, guide, day)) => not is_standing or not after.away.has((guide, day)),
+  )
     and after.away.all_changes(
       before.away,
       (key, _, now) => now is none or not after.has_drive_on(key.0, key.1),

@@ -30,6 +30,7 @@ fn has_drive_from(db: State, guide: GuideNumber, first: Date) -> Bool {
   claim result == facts.has_drive_from(db, guide, first)
 
   standing = db.drives.all_by(it => it.turn).under(guide).values()
+  prove every drive in standing { drive.guide == guide and drive.ending is none }
   standing.any(drive => drive.need.day >= first)
 }
 

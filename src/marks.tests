@@ -8,7 +8,6 @@ import ./drives { ListedDrive }
 import ./gate { afternoon, as_guide, asha, bhola, book, march, morning, open_gate }
 import ./main { play }
 import ./people { invited }
-import ./roles { Role }
 import ./canceling
 import ./days_away
 import ./leaving

@@ -1,13 +1,16 @@
 // Each month's pay sheet. It's worked out from the drives and the fees whenever it's asked for.
+part proofs/pay
+
 import fields
-import time { YearMonth }
+import time { Date, YearMonth }
 import server/backend { Now, User }
 import ../share/calendar
 import ./access
 import ./drive { Drive, DriveNumber, Need }
 import ./drives { Signature, signature }
+import ./facts
 import ./guides { Badge, badge }
-import ./state { GuideNumber, State }
+import ./state { Fee, GuideNumber, State }
 
 // One drive on a guide's sheet. `amount` is 0 if it has no fee, and below that for a correction.
 pub data Line { key number: DriveNumber, need: Need, party: Text, amount: Int, is_correction: Bool }
@@ -27,11 +30,22 @@ export query sheet(_: User, db: State, now: Now, chosen: YearMonth?) -> Sheet {
 }
 
 pub fn sheet_for(db: State, month: YearMonth) -> Sheet {
+  claim result.month == month and (result.closed is none) == (db.closed.row(month) is none)
+  claim result.rows.map(row => row.guide.number)
+    == facts.numbers(db).filter(guide => not facts.sheet_drives(db, month, guide).is_empty())
+  claim every row in result.rows { are_right(db, month, row.guide.number, row.figures) }
+  claim result.total == result.rows.sum(row => row.figures.total)
+
   var rows = List<Row>()
-  for guide in db.guides.all().keys() {
-    own = lines(db, month, guide)
-    if not own.is_empty() {
-      rows.push(Row { guide: badge(db, guide), figures: add_up(own) })
+  numbers = db.guides.all().keys()
+  prove identical(numbers, facts.numbers(db))
+  for done, guide in numbers {
+    invariant rows.map(row => row.guide.number)
+      == numbers[..done].filter(it => not facts.sheet_drives(db, month, it).is_empty())
+    invariant every row in rows { are_right(db, month, row.guide.number, row.figures) }
+
+    if figures_for(db, month, guide) is some(figures) {
+      rows.push(Row { guide: badge(db, guide), figures })
     }
   }
 
@@ -48,18 +62,66 @@ export query statement(_: User, db: State, month: YearMonth, guide: GuideNumber)
   Statement {
     guide: Badge { number: guide, name },
     lines: own.sorted_by(line => (line.need.day, Int(line.need.shift))),
-    total: add_up(own).total,
+    total: own.sum(line => line.amount),
   }
 }
 
+fn figures_for(db: State, month: YearMonth, guide: GuideNumber) -> Figures? {
+  claim (result is none) == facts.sheet_drives(db, month, guide).is_empty()
+  claim if result is some(figures) { are_right(db, month, guide, figures) }
+
+  own = lines(db, month, guide)
+  if own.is_empty() { return none }
+  total = own.sum(line => line.amount)
+  corrections = own.sum(line => if line.is_correction { line.amount } else { 0 })
+  Figures {
+    drives: own.count(line => not line.is_correction),
+    earnings: total - corrections,
+    corrections,
+    total,
+  }
+}
+
+spec fn are_right(db: State, month: YearMonth, guide: GuideNumber, figures: Figures) -> Bool {
+  opaque
+  own = facts.sheet_drives(db, month, guide)
+  figures.drives == own.count(number => not facts.is_correction(db, number, month))
+    and figures.corrections == own.sum(number => if facts.is_correction(db, number, month) {
+      facts.amount(db, number, month)
+    } else {
+      0
+    })
+    and figures.total == facts.total(db, month, guide)
+    and figures.earnings + figures.corrections == figures.total
+}
+
 fn lines(db: State, month: YearMonth, guide: GuideNumber) -> List<Line> {
-  rows = db.drives.all_with_key(it => it.pay, (month, guide)).to_list()
-  rows.map(((number, saved)) => line(db, month, number, saved))
+  claim identical(result.map(line => line.number), facts.sheet_drives(db, month, guide))
+  claim every line in result { is_line_for(db, month, line) }
+
+  fees = db.fees.all().to_list()
+  drives_on_sheet(db, month, guide).map(number => line(db, fees, month, number))
+}
+
+fn drives_on_sheet(db: State, month: YearMonth, guide: GuideNumber) -> List<DriveNumber> {
+  claim identical(result, facts.sheet_drives(db, month, guide))
+
+  numbers = db.drives.all_with_key(it => it.pay, (month, guide)).keys()
+  prove every number: DriveNumber {
+    numbers.has(number) == facts.is_on_sheet(db, number, month, guide)
+  }
+
+  proof same_members_sorted(numbers, facts.sheet_drives(db, month, guide), (a, b) => a < b)
+  numbers
 }
 
 // A closed month's fees never change, so a correction takes back just what was paid.
-fn line(db: State, month: YearMonth, number: DriveNumber, saved: Drive) -> Line {
-  fee: Int = db.fee_on(saved.need.day) else 0
+fn line(db: State, fees: [(Date, Fee)], month: YearMonth, number: DriveNumber) -> Line {
+  proved require identical(fees, db.fees.entries())
+  claim result.number == number and is_line_for(db, month, result)
+
+  saved = db.drives.get(number) else panic("a drive is never erased")
+  fee: Int = fees.last_where(row => row.0 <= saved.need.day)?.1 else 0
   is_correction = saved.taken_back_in == month
   Line {
     number,
@@ -70,13 +132,7 @@ fn line(db: State, month: YearMonth, number: DriveNumber, saved: Drive) -> Line 
   }
 }
 
-fn add_up(own: [Line]) -> Figures {
-  earnings = own.sum(line => if line.is_correction { 0 } else { line.amount })
-  corrections = own.sum(line => if line.is_correction { line.amount } else { 0 })
-  Figures {
-    drives: own.count(line => not line.is_correction),
-    earnings,
-    corrections,
-    total: earnings + corrections,
-  }
+spec fn is_line_for(db: State, month: YearMonth, line: Line) -> Bool {
+  line.amount == facts.amount(db, line.number, month)
+    and line.is_correction == facts.is_correction(db, line.number, month)
 }

@@ -1,14 +1,18 @@
 // What the staff's exports do with their arguments, which `State.rules` can't see. Nothing calls
 // this code. If these claims were on the exports, the rules' proofs couldn't look inside them.
+import time { Date }
 import server/backend { Staff, Tx }
 import ../share/calendar
 import ./booking
 import ./canceling
 import ./drive { DriveNumber, Need, Party }
 import ./facts
+import ./fees
 import ./guides { Badge }
 import ./leaving
-import ./state { GuideNumber, State }
+import ./marks
+import ./roles { Role }
+import ./state { Fee, GuideNumber, State }
 
 pub fn enter(staff: Staff, edit db: State, edit tx: Tx, need: Need, party: Party) -> Badge {
   claim succeeds
@@ -39,6 +43,50 @@ pub fn take_off(staff: Staff, edit db: State, edit tx: Tx, number: GuideNumber) 
   }
 
   leaving.take_off(staff, edit db, edit tx, number)
+}
+
+// Marking a drive again changes nothing, and marking it at all changes nothing else.
+pub fn mark(staff: Staff, edit db: State, edit tx: Tx, number: DriveNumber) {
+  claim succeeds
+    == ((old db).drives.row(number) is some(saved)
+      and saved.ending is none
+      and (saved.mark is not none
+        or marks.can_be_marked(old db, saved, staff.role, calendar.day_at(tx.now))))
+  claim if succeeds and (old db).drives.row(number)?.mark is none {
+    marks.was_marked(old db, db, number, staff.role, tx)
+  }
+
+  claim if (old db).drives.row(number)?.mark is not none { identical(db, old db) }
+  claim changes_just_this_drive(old db, db, number)
+
+  marks.mark(staff, edit db, edit tx, number)
+}
+
+pub fn remove_mark(staff: Staff, edit db: State, edit tx: Tx, number: DriveNumber) {
+  claim succeeds
+    == (staff.role >= Role.officer.rank()
+      and (old db).drives.row(number) is some(saved)
+      and saved.ending is none
+      and saved.mark is not none)
+  claim if succeeds { db.drives.row(number)?.mark is none }
+  claim changes_just_this_drive(old db, db, number)
+
+  marks.remove(staff, edit db, edit tx, number)
+}
+
+spec fn changes_just_this_drive(before: State, after: State, number: DriveNumber) -> Bool {
+  identical(after, State { ..before, drives: after.drives })
+    and after.drives.differs_only_at(before.drives, number)
+}
+
+pub fn set_fee(staff: Staff, edit db: State, start: Date, amount: Fee) {
+  claim succeeds
+    == (staff.role >= Role.officer.rank() and not facts.is_settled(old db, start.year_month()))
+  claim if succeeds {
+    db.fees.row(start) == amount and db.fees.differs_only_at((old db).fees, start)
+  }
+
+  fees.set(staff, edit db, start, amount)
 }
 
 // The register's next line is a drive for just this need and party, with this guide.

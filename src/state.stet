@@ -224,6 +224,7 @@ pub State is saved_state.Stored {
       }
 
       proved require if invariants.is_valid(before) { invariants.is_valid(after) }
+      proved require facts.closed_lines_are_kept(before, after)
     }
   }
 
@@ -308,19 +309,27 @@ pub fn State.drive_in_turn(self, guide: GuideNumber, round: Round) -> (DriveNumb
   @drives.find(it => it.turn, (guide, round))
 }
 
-pub fn State.fee_on(self, day: Date) -> Fee? {
-  @fees.all().through(day).reversed().limit(1).values().first()
-}
+pub fn State.last_closed(self) -> YearMonth? {
+  claim if result is some(last) { @closed.row(last) is not none }
+  claim every month: YearMonth {
+    @closed.row(month) is none or (result is some(last) and month <= last)
+  }
 
-pub fn State.last_closed(self) -> YearMonth? { @closed.all().reversed().limit(1).keys().first() }
+  @closed.all().keys().max()
+}
 
 // Whether it's the last closed month, or any before that.
 pub fn State.is_settled(self, month: YearMonth) -> Bool {
+  claim result == facts.is_settled(self, month)
+
   @last_closed() is some(last) and month <= last
 }
 
 // The earliest open month. There's none until a drive has been entered.
 pub fn State.next_to_close(self) -> YearMonth? {
+  claim every month: YearMonth { facts.is_next_to_close(self, month) == (result == month) }
+
   if @last_closed() is some(last) { return last.plus_months(1) }
-  @drives.all_by(it => it.day).limit(1).values().first()?.need.day.year_month()
+  earliest = try @drives.all_by(it => it.day).keys().first()
+  @drives.get(earliest)?.need.day.year_month()
 }
