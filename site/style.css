@@ -109,7 +109,9 @@ h2 svg { color: var(--primary-text) }
 
 /* Pay. */
 .grand-total { max-width: none; text-align: end }
-.pay-sheet a .guide-name > :last-child { text-decoration: underline; text-decoration-color: var(--brass-edge); text-underline-offset: 0.2em }
+@media screen {
+  .pay-sheet a .guide-name > :last-child { text-decoration: underline; text-decoration-color: var(--brass-edge); text-underline-offset: 0.2em }
+}
 .grand-total strong { margin-inline-start: 0.5rem; font-size: 1.25rem; font-variant-numeric: tabular-nums }
 
 /* The last column is for signatures. */

@@ -1,4 +1,4 @@
-import calls
+import calls { Edit }
 import test_tabs { css }
 import server/scenarios { TestClient, wait }
 import ./account { signed_in }
@@ -9,6 +9,7 @@ import ./main { play }
 import ./pay { drive_through_march, figures, month, officer_at, open_with_fee }
 import ./canceling
 import ./fees
+import ./guides
 import ./marks
 
 with scenarios
@@ -137,6 +138,8 @@ test "a printout has the sheet, whether it's closed and a column to sign in" wit
   play(() => {
     officer = close_march()
     officer.send(Server.marks.remove(3))
+    long_name = "Champa Venkatanarasimha Rajuvaripeta, of Khatia village near the north gate"
+    _ = officer.send(Server.guides.rename(3, Edit.of<state.UserName>("Champa", long_name)))
     (address, status): (Href, Str) = each(("/pay?month=2027-03", "Closed"), ("/pay", "Not closed"))
     tab = officer.open_tab(address)
     controls = ["Print", "Set a fee", "Month", "Sign out"]

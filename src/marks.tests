@@ -7,6 +7,7 @@ import ./drive { Need }
 import ./drives { ListedDrive }
 import ./gate { afternoon, as_guide, asha, bhola, book, march, morning, open_gate }
 import ./main { play }
+import ./pay { figures, open_with_fee }
 import ./people { invited }
 import ./canceling
 import ./days_away
@@ -124,7 +125,7 @@ test "only an officer removes a mark, and neither step changes a turn" {
 
 test "a drive's menu offers just what may be done, and its history has every step" with test_tabs {
   play(() => {
-    (clerk, officer) = (open_gate(), signed_in("admin"))
+    (clerk, officer) = open_with_fee()
     _ = book(clerk, morning(1))
     (menu, items) = ("Change Asha's morning drive", css("[role=menuitem]"))
     wait(24h)
@@ -155,7 +156,7 @@ test "a drive's menu offers just what may be done, and its history has every ste
       "Mark removed by Range Officer on 2 Mar at 15:30.",
       "Canceled by Range Officer on 2 Mar at 16:30, which gave that turn back.",
     ]
-    expect book(clerk, morning(2)) == "Asha"
+    expect figures(clerk, 3) == "0" and book(clerk, morning(2)) == "Asha"
   })
 }
 
@@ -182,7 +183,7 @@ test "a clerk marks today's drive from its menu, and is then offered nothing mor
 
 test "a shift's button marks just the drives that were shown and still stand" with test_tabs {
   play(() => {
-    (clerk, other) = (open_gate(), invited("Suresh", :clerk).0)
+    (clerk, other) = (open_with_fee().0, invited("Suresh", :clerk).0)
     _ = book(clerk, morning(1), times: 3)
     tab = clerk.open_tab("/drives")
     tab.click("Mark the morning as gone out")
@@ -196,6 +197,7 @@ test "a shift's button marks just the drives that were shown and still stand" wi
     tab.click("Yes, gone out")
     expect tab.is_visible("2 drives were marked as gone out.")
     expect markers(clerk) == ["Meena", "nobody", "Meena", "nobody"]
+    expect figures(clerk, 3) == "Asha 1 600 0 600, Champa 1 600 0 600, 1200"
 
     // Its clerk is still told if another has left nothing to mark.
     tab.click("Mark the morning as gone out")

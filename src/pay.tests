@@ -2,6 +2,7 @@ import test_tabs { css }
 import time { Date, YearMonth }
 import server/scenarios { TestClient, wait }
 import ./account { signed_in }
+import ./attention { needing }
 import ./gate { as_guide, asha, bhola, book, book_daily, march, morning, open_gate }
 import ./main { play }
 import ./canceling
@@ -60,7 +61,7 @@ test "only a marked drive earns anything" {
     clerk.send(Server.marks.mark(1))
     clerk.send(Server.canceling.cancel(2))
     expect book(clerk, morning(2)) == "Bhola"
-    expect figures(clerk, 3) == "Asha 1 600 0 600, 600"
+    expect figures(clerk, 3) == "Asha 1 600 0 600, 600" and needing(clerk, 3) == [3]
     expect figures(clerk, 2) == "0" and figures(clerk, 4) == "0"
   })
 }
@@ -72,7 +73,8 @@ test "a drive that's handed on pays the guide who took it, even once they've lef
     expect clerk.send(Server.canceling.hand_on(1)).name == "Bhola"
     clerk.send(Server.marks.mark(2))
     officer_at("03-02T09:00").send(Server.leaving.take_off(bhola))
-    expect figures(as_guide(clerk, asha), 3) == "Bhola 1 600 0 600, 600"
+    guide = as_guide(clerk, asha)
+    expect figures(guide, 3) == "Bhola 1 600 0 600, 600" and needing(guide, 3).is_empty()
   })
 }
 
