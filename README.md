@@ -6,11 +6,13 @@ Each guide has one turn in each round. A drive that's taken by name uses up thei
 
 A guide who is away keeps their place, but misses a later round that goes by if they're away for more than half of its drives. That's only decided when one of the round's drives is entered or handed on, for a day when they're away. Nobody misses a round at any other moment, such as when days away are recorded or someone leaves. So if no such drive follows, the guide keeps that turn. A drive that passed them over for being away still counts as one that they were away for if they take its day back.
 
+The clerk marks each drive as gone out, which earns its guide that day's fee, and it then can't be canceled or handed on. Pay shows every member each month's sheet, and prints it with a column to sign in. An officer sets the fees and closes each month. If a mark is removed after that, the earliest open month takes its pay back.
+
 ## Starting it
 
     ADMIN_EMAIL=you@example.com ADMIN_PASSWORD=… stet run --watch
 
-Open http://127.0.0.1:8081 and sign in with those, as the first officer. Add the guides under Guides, and invite the clerks under People. A guide gets a sign-in from Manage, on their page, where an officer can also give them an account that already exists. `stet run` prints each invitation in place of mailing it. It and the tests need Node 22.15 or later. Any officer can demote or disable another.
+Open http://127.0.0.1:8081 and sign in with those, as the first officer. Add the guides under Guides, invite the clerks under People, and set a fee under Pay. A guide gets a sign-in from Manage, on their page, where an officer can also give them an account that already exists. `stet run` prints each invitation in place of mailing it. It and the tests need Node 22.15 or later, and the tests of layout and printing need Chromium. Any officer can demote or disable another.
 
 ## What's proved, and what's tested
 
@@ -24,12 +26,15 @@ Open http://127.0.0.1:8081 and sign in with those, as the first officer. Add the
 - The record of missed rounds gains a row only as that turn is lost. No other turn is lost but to a drive, or on being put back on the line.
 - A turn comes back only when its drive ends, or when a cancellation in a missed round leaves that round not gone by, or with no drives. After a cancellation, no turn in its round stays missed unless the round still has a drive, and has gone by without counting those who missed it on the same day.
 - A newcomer has a turn in each round that hasn't gone by, and in no other. A guide who is put back loses just their turns in rounds that have gone by, and gains none. If the line is empty, both start after every turn that has been used.
-- A drive is never erased or rewritten. It ends at most once, in the name of whoever ended it.
+- A drive is never erased or rewritten. It ends at most once, in the name of whoever ended it, and keeps every mark and removal, with who and when.
+- No drive is both marked as gone out and canceled or handed on, or marked before its day. Only an officer removes a mark, sets a fee or closes a month.
+- A month is closed only in its turn, once it has ended, and when no drive in it or before it needs attention. It never reopens.
+- A closed month keeps the same drives for the same amounts, so each guide's figures in it never change. A correction goes only to the earliest open month, for a drive in a closed one.
 - No drive is entered for a past day, only an officer changes one whose day has passed, and past days away don't change.
 - No account is tied to two guides.
 - Of the register's data, a guide changes only what's their own, and never a drive or a turn. Only an officer takes a guide off the line or puts them back.
 
-All of those are also checked at run time, apart from three things that are only proved: that everyone who is due to miss a round does, that everyone who is due it back gets it, and that the rows still agree.
+All of those are also checked at run time, apart from three things that are only proved: that everyone who is due to miss a round does, that everyone who is due it back gets it, and that the rows still agree. For a closed month, what's checked is that nothing changes that its sheet is worked out from.
 
 Two rules are checked on every change, but aren't proved: that only a higher rank changes the name on an account, and that only an officer ties an account that's in use to a guide.
 
@@ -39,21 +44,26 @@ Two rules are checked on every change, but aren't proved: that only a higher ran
 - A drive that's handed on is entered again for the same visitors, day, shift and language, with another guide.
 - No guide is taken off the line while they have a drive today or later.
 - Recording days away marks just the days that were given, puts the reason in no other table, and never replaces a reason with a blank.
-- A cancellation is accepted exactly when the drive still stands and the caller's role allows it.
-- Why a guide is away, and who recorded that, makes no difference to what any other member below a clerk gets from the register's nine queries, or to how its three mutations for guides answer them (src/privacy.stet). A new export needs its own proof there, though the compiler checks that nothing but the list of days away opens a reason.
+- A cancellation is accepted exactly when the drive still stands, isn't marked, and the caller's role allows it.
+- Marking a drive is accepted exactly when it stands and is either marked already, which changes nothing, or its day has come, the caller's role allows it and no closed sheet would change. Marking several marks each one listed that stands, and no other. Neither they nor a removal change a turn.
+- A fee is accepted exactly when an officer sets it from a day after the last closed month, and it replaces only that day's.
+- A sheet has a row for just the guides with a drive or a correction on it, in number order. Each drive counts at the fee in force on its day, and the rows add up to the grand total.
+- Over all sheets, each guide's totals add up to exactly the fees of their drives that are now marked (src/proofs/pay.stet).
+- Why a guide is away, and who recorded that, makes no difference to what any other member below a clerk gets from the register's thirteen queries, or to how its three mutations for guides answer them (src/privacy.stet). A new export needs its own proof there, though the compiler checks that nothing but the list of days away opens a reason.
 
 **Where the proofs stop.** They take the word of Stet's store, and trust its server to say who is calling and to keep members out of the staff's calls. They say nothing of a call that panics, or of how long a reply takes. India's date and which ranks count as staff are shared by the code and its rules, and are only tested.
 
-**Only tested:** that other valid requests are accepted, which other reason is saved when several are true, accounts and who may read anything else, lost replies and crashes, and all that the queries and the screens show.
+**Only tested:** that other valid requests are accepted, which other reason is saved when several are true, accounts and who may read anything else, lost replies and crashes, how many drives a shift's button says it marked, and all that the screens show. So is what the queries show, apart from a sheet's figures.
 - src/paper.tests compares the server with a paper register on random runs: who gets each drive, whom it passed over, the line, the register and each guide's record.
 - src/races.tests has three clerks make random calls at once, and looks for an order in which the paper register gives the same answers.
+- src/pay_book.tests does both for pay, with a pay book that copies out each sheet when it's closed.
 - src/rules.tests breaks each run-time rule on purpose, to see that it refuses.
 
 To run it all, use `stet prove --thorough` and then `stet test --thorough --scripts`.
 
 ## The code
 
-Start with src/turns.stet, src/rotation.stet and src/rounds.stet, which are the rotation. src/state.stet has the saved data, src/rules.stet and src/invariants.stet its rules, and src/access.stet says who may do what. src/facts.stet defines the words that the claims use, and src/promises.stet has the claims on entering a drive, handing one on and taking a guide off the line. The screens are in site/src/.
+Start with src/turns.stet, src/rotation.stet and src/rounds.stet, which are the rotation. src/state.stet has the saved data, src/rules.stet and src/invariants.stet its rules, and src/access.stet says who may do what. src/facts.stet defines the words that the claims use, and src/promises.stet has the claims on what the staff's calls do. Pay is in src/marks.stet, src/fees.stet, src/pay.stet and src/closing.stet. No sheet is saved: each is worked out from the drives and the fees, so a change to how that's done would reach closed months too. The screens are in site/src/.
 
 The page uses Stet's look, data table, dialogs, menus, toasts, icons and MultiSelect. It leaves out tabs, since a clerk needs both shifts in view, and SearchableSelect, which is read when a form is sent, while the drive form previews each choice as it's made.
 
