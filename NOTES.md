@@ -1,16 +1,16 @@
 # Notes
 
 ## Open questions
-1. **Should the drives from before there were marks be paid through the register?** None of them is marked, and months close in order from that of the earliest drive. So today an officer has to mark or cancel every one, a shift at a time, and set a fee that covers them, before this month can be closed. They then show on their months' sheets, even if they've been paid in some other way. A first month of pay, before which drives are left alone, would spare that.
+1. **Should an allowance that's announced after a month is closed be paid for that month?** The ticket says that a change applies to drives that are already marked, but a closed month's figures never change, and that rule wins. So a change reaches every open month and no closed one, and months that were closed before there was an allowance stay at ₹0. Until you decide, set a late allowance before closing the month that it's meant for. The difference could be paid as arrears on the earliest open month's sheet, but that would need a first month for each change, or it would reach back over every closed one.
 
 ## Rules that always hold
 
 ### Who may see and do what
 - A **visitor** who isn't signed in sees nothing. Nobody joins without an invitation.
-- A **member** sees the line, the register, every drive, the fees, every month's pay sheet, and each guide's languages and days away.
+- A **member** sees the line, the register, every drive, the fees, the language allowance, every month's pay sheet, and each guide's languages and days away.
 - A **guide** is a member whose sign-in is tied to a number in the register. They also record their own languages and days away, and nobody else's.
 - A **clerk** also enters, cancels and hands on drives, marks them as gone out on their day, adds guides, gives them sign-ins, and records languages and days away for any guide, since some have no phone.
-- An **officer** also gives out roles, takes a guide off the line or puts them back, corrects or marks a drive whose day has passed, removes marks, sets fees and closes months. Any officer may disable another.
+- An **officer** also gives out roles, takes a guide off the line or puts them back, corrects or marks a drive whose day has passed, removes marks, sets fees and the language allowance, and closes months. Any officer may disable another.
 - Only an officer ties an account that's already in use to a guide, and no account is ever tied to two guides.
 - The name on an account, which is what its drives show, is changed only by someone of a higher rank. So correcting a guide's name leaves their account's alone unless the caller outranks it.
 - Why a guide is away is seen only by that guide, the clerks and the officers.
@@ -48,11 +48,15 @@ So that turns can't be saved up, each time that a drive is given out, whether en
 ### Pay
 - A fee is whole rupees from 1 to 10,000, and is in force from its day until the next fee starts. That day has to be after the last closed month.
 - A marked drive earns its guide the fee in force on the drive's day, in that day's month. No other drive earns anything.
-- A drive *needs attention* if it's for today or earlier and is neither marked nor ended, or if it's marked and has no fee. It counts as ₹0 meanwhile.
+- The *language allowance* is one amount, in whole rupees from 0 to 10,000, and is ₹0 until it's set. A change applies at once to every month that isn't closed, even to drives that are already marked. A closed month keeps the allowance that it was closed with.
+- A marked drive that has a fee earns the allowance on top, once, if it was entered as needing English, French, German, Italian, Japanese, Mandarin, Russian or Spanish. No other drive earns it, whatever its guide speaks.
+- The allowance never changes who gets a drive, or anyone's turn.
+- A drive *needs attention* if it's for today or earlier and is neither marked nor ended, or if it's marked and has no fee. It counts as ₹0 meanwhile, with no allowance.
+- Drives from before there were marks are marked or canceled like any other.
 - A month is closed only after it ends, and only when no drive in it or before it needs attention. Months close in order, from that of the earliest drive, and never reopen.
 - A closed month's figures never change.
-- If a mark is removed in a closed month, the earliest open month takes back what was paid, as a correction, unless the drive is marked again. That happens only once, and a guide's total may be negative.
-- Over all sheets, each guide's totals add up to exactly the fees of their drives that are now marked.
+- If a mark is removed in a closed month, the earliest open month takes back what was paid, with any allowance, as a correction, unless the drive is marked again. That happens only once, and a guide's total may be negative.
+- Over all sheets, each guide's totals add up to exactly the fees and allowances of their drives that are now marked.
 
 ## Other rules
 - Days and months are India's, whatever the clock of the phone or the server says. Both of today's shifts can be booked until midnight, so that a clerk can catch up after a power cut.
@@ -60,7 +64,9 @@ So that turns can't be saved up, each time that a drive is given out, whether en
 - Marking a drive again changes nothing, and its history keeps the first mark.
 - A shift's button marks only the unmarked drives that were shown when it was pressed. It skips any that have ended or been marked since, and says how many it marked.
 - Setting a fee from the same day again replaces it. A fee can't be removed.
-- A month's sheet has a row for each guide with a marked drive or a correction, in number order, even if they've left the line. It shows their names as they are now.
+- A month's sheet has a row for each guide with a marked drive or a correction, in number order, even if they've left the line. It shows their names as they are now, and its heading has the month.
+- The allowance is part of a row's earnings. The list of drives behind the row says how much of each drive's pay, or of each correction, is allowance, unless that's ₹0.
+- If another officer changes the allowance while its form is open, saving is stopped once, so that the change is seen.
 - The earliest drive is the one with the earliest day, even if it was canceled. Months before it are never closed, and have nothing to pay.
 - If the server's clock is set back, a drive can be entered in a closed month. It can be canceled but not marked, since that would change the closed sheet.
 - If a month's figures change while an officer is looking at them, closing is refused once, so that they see what they're closing.
