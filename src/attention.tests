@@ -75,6 +75,6 @@ test "a long list comes in pages" with test_tabs {
       and tab.count(css(".attention tbody tr")) == 25
     tab.click("Next page")
     expect tab.texts(css(".attention .guide-name")) == ["2 Bhola", "3 Champa", "4 Dinesh"]
-    expect tab.is_visible("March 2027")
+    expect tab.is_visible("Pay for March 2027")
   })
 }

@@ -134,18 +134,23 @@ test "a month isn't closed if its total changes behind the question" with test_t
   })
 }
 
-test "a printout has the sheet, whether it's closed and a column to sign in" with test_tabs {
+test "a printout has its month, the sheet, whether it's closed and a column to sign in"
+    with test_tabs {
   play(() => {
     officer = close_march()
     officer.send(Server.marks.remove(3))
     long_name = "Champa Venkatanarasimha Rajuvaripeta, of Khatia village near the north gate"
     _ = officer.send(Server.guides.rename(3, Edit.of<state.UserName>("Champa", long_name)))
-    (address, status): (Href, Str) = each(("/pay?month=2027-03", "Closed"), ("/pay", "Not closed"))
+    (address, heading, status): (Href, Str, Str) = each(
+      ("/pay?month=2027-03", "Pay for March 2027", "Closed"),
+      ("/pay", "Pay for April 2027", "Not closed"),
+    )
     tab = officer.open_tab(address)
     controls = ["Print", "Set a fee", "Month", "Sign out"]
     expect controls.all(it => tab.is_visible(it)) and not tab.is_visible("Signature")
     tab.resize(700, 1000)
     tab.set_printing(true)
+    expect tab.texts(css("h1")) == [heading]
     expect tab.is_visible("Signature") and tab.is_visible(status)
     expect not tab.is_visible(css("button, input, nav, .attention, .fees"))
     expect not tab.overflows_horizontally(css(".pay-sheet"))

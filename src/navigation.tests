@@ -18,7 +18,7 @@ test "each person has the links that are theirs, and each leads to its screen" w
     tab = clerk.open_tab("/")
     screens = [
       ("Drives", "Drives"), ("Register", "The register"), ("Guides", "Guides"),
-      ("Pay", "Pay"), ("People", "People"), ("Line", "The line"),
+      ("Pay", "Pay for March 2027"), ("People", "People"), ("Line", "The line"),
     ]
     for (link, heading) in screens {
       tab.click(css("nav a", text: link))

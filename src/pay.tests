@@ -81,7 +81,7 @@ test "a drive that's handed on pays the guide who took it, even once they've lef
 test "each drive earns the fee of its own day, and a row leads to its drives" with test_tabs {
   play(() => {
     tab = drive_through_march().open_tab("/pay")
-    expect tab.is_visible("March 2027")
+    expect tab.is_visible("Pay for March 2027")
     expect tab.texts(css(".pay-sheet tbody td")) == [
       "1 Asha", "2", "₹1,300", "₹0", "₹1,300",
       "2 Bhola", "1", "₹600", "₹0", "₹600",
@@ -102,13 +102,15 @@ test "the screen opens at India's month, and shows any other" with test_tabs {
   play(() => {
     _ = drive_through_march()
     tab = officer_at("04-01T00:01").open_tab("/pay")
-    expect tab.is_visible("April 2027") and tab.is_visible("Nobody has any pay in this month.")
+    expect tab.is_visible("Pay for April 2027")
+      and tab.is_visible("Nobody has any pay in this month.")
     tab.click("The month before")
     expect tab.texts(css(".grand-total")) == ["Grand total ₹2,600"]
     tab.click("The next month")
     expect tab.texts(css(".grand-total")) == ["Grand total ₹0"]
     tab.type("Month", "2026-03")
     tab.press("enter")
-    expect tab.is_visible("March 2026") and tab.texts(css(".grand-total")) == ["Grand total ₹0"]
+    expect tab.is_visible("Pay for March 2026")
+      and tab.texts(css(".grand-total")) == ["Grand total ₹0"]
   })
 }

@@ -26,7 +26,7 @@ view PayScreen(
 
   <title>"Pay for {month_name(@sheet.month)}"</title>
   <header>
-    <hgroup><h1>"Pay"</h1><p>{month_name(@sheet.month)}</p></hgroup>
+    <h1>"Pay for {month_name(@sheet.month)}"</h1>
     <MonthPicker month={@sheet.month}/>
   </header>
   <div class="row">
