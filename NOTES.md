@@ -66,7 +66,7 @@ So that turns can't be saved up, each time that a drive is given out, whether en
 - Setting a fee from the same day again replaces it. A fee can't be removed.
 - A month's sheet has a row for each guide with a marked drive or a correction, in number order, even if they've left the line. It shows their names as they are now, and its heading has the month.
 - The allowance is part of a row's earnings. The list of drives behind the row says how much of each drive's pay, or of each correction, is allowance, unless that's ₹0.
-- If another officer changes the allowance while its form is open, saving is stopped once, so that the change is seen.
+- If another officer changes the allowance while its form is open, saving is stopped, and the form asks which amount to keep.
 - The earliest drive is the one with the earliest day, even if it was canceled. Months before it are never closed, and have nothing to pay.
 - If the server's clock is set back, a drive can be entered in a closed month. It can be canceled but not marked, since that would change the closed sheet.
 - If a month's figures change while an officer is looking at them, closing is refused once, so that they see what they're closing.

@@ -24,6 +24,11 @@ pub table Language | label: Str {
   spanish          | "Spanish"
 }
 
+// A drive that needs one of these earns the language allowance.
+pub fn Language.is_foreign(self) -> Bool {
+  self is :english | :french | :german | :italian | :japanese | :mandarin | :russian | :spanish
+}
+
 pub fn labels(spoken: [Language]) -> Text {
   spoken.map(language => Text(language.label)).join(", ")
 }

@@ -25,7 +25,7 @@ test "each route keeps users apart" with scenarios {
     :shared("/_calls/reset/*"),
     :shared("/_calls/guides/list /_calls/guides/profile /_calls/register/page"),
     :shared("/_calls/days_away/upcoming /_calls/drives/* /_calls/line/* /_calls/record/*"),
-    :shared("/_calls/attention/list /_calls/fees/list /_calls/pay/*"),
+    :shared("/_calls/allowance/current /_calls/attention/list /_calls/fees/list /_calls/pay/*"),
   ])
 }
 
@@ -72,7 +72,8 @@ fn try_to_close(outsiders: [TestClient]) {
 
 // List what a lower role may use after `except`, so that a route that's added later is refused too.
 const only_for_admins = """
-  /_calls/closing/close /_calls/fees/set /_calls/leaving/* /_calls/marks/* /_calls/people/*
+  /_calls/allowance/set /_calls/closing/close /_calls/fees/set
+  /_calls/leaving/* /_calls/marks/* /_calls/people/*
   except /_calls/people/list /_calls/people/invite /_calls/people/withdraw
   /_calls/people/invite_guide /_calls/people/set_disabled /_calls/marks/mark /_calls/marks/mark_all
   """
@@ -107,6 +108,7 @@ fn set_up_users(name: Str) -> Customer {
     staff_only: [
       "/_calls/people/* /_calls/booking/* /_calls/canceling/* /_calls/leaving/*",
       "/_calls/guides/add /_calls/guides/rename /_calls/marks/* /_calls/fees/set /_calls/closing/*",
+      "/_calls/allowance/set",
     ],
     refused: [(signed_out, "/_calls/account/me"), (clerk, only_for_admins)],
     leavers: [(leaver, admin.new_call(Server.people.set_disabled(leaver_id, true)))],

@@ -152,7 +152,7 @@ test "a printout has its month, the sheet, whether it's closed and a column to s
     tab.set_printing(true)
     expect tab.texts(css("h1")) == [heading]
     expect tab.is_visible("Signature") and tab.is_visible(status)
-    expect not tab.is_visible(css("button, input, nav, .attention, .fees"))
+    expect not tab.is_visible(css("button, input, nav, .attention, .fees, .allowance"))
     expect not tab.overflows_horizontally(css(".pay-sheet"))
   })
 }

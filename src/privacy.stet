@@ -9,6 +9,7 @@ import server/private_rows { Private }
 import ../share/calendar
 import ../share/languages { Language }
 import ./account
+import ./allowance
 import ./attention
 import ./days_away
 import ./drives
@@ -148,6 +149,12 @@ pub fn list_fees(db: State, user: User, secret: Secret) -> ProofOnly<Bool> fails
   claim result
 
   is_same_in_both(db, user, secret, it => fees.list(user, it))
+}
+
+pub fn current_allowance(db: State, user: User, secret: Secret) -> ProofOnly<Bool> fails nothing {
+  claim result
+
+  is_same_in_both(db, user, secret, it => allowance.current(user, it))
 }
 
 pub fn pay_sheet(

@@ -3,6 +3,7 @@ import server/backend
 import server/http
 import ./account
 import ./account_mail
+import ./allowance
 import ./attention
 import ./booking
 import ./canceling
@@ -31,6 +32,7 @@ pub fn config() -> http.Config {
 // A file's add_routes serves its queries and mutations.
 pub fn add(edit router: backend.Router) {
   account.add_routes(edit router)
+  allowance.add_routes(edit router)
   attention.add_routes(edit router)
   booking.add_routes(edit router)
   canceling.add_routes(edit router)

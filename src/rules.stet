@@ -16,6 +16,7 @@ pub fn is_within_rights(before: State, after: State, tx: Tx) -> Bool {
   if roles.is_officer(tx.role) { return true }
   if not after.fees.all_changes(before.fees, (_, _, _) => false) { return false }
   if not after.closed.all_changes(before.closed, (_, _, _) => false) { return false }
+  if after.allowance != before.allowance { return false }
   if roles.is_staff(tx.role) {
     return after.guides.all_changes(
       before.guides,

@@ -559,6 +559,11 @@ test "only an officer sets a fee" {
   expect is_allowed("asha", role, db => db.fees.put(march(1), 600)) == (role is :officer)
 }
 
+test "only an officer changes the allowance" {
+  role = each(Role.all)
+  expect is_allowed("asha", role, db => { db.allowance = 150 }) == (role is :officer)
+}
+
 // Returns the rule that's broken by an edit in May.
 fn broken_in_may(before: State, make_edit: fn(edit State), role: Role = :officer) -> Text? {
   var after = copy before, tx = saved_state.fake_tx("officer", in_may().at, role.rank())

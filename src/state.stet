@@ -43,6 +43,7 @@ pub data Absence { note: Note, recorded_by: Text }
 
 // In rupees.
 pub type Fee = Int where 1 <= it <= 10_000, "Enter whole rupees, from 1 to 10,000."
+pub type Allowance = Int where 0 <= it <= 10_000, "Enter whole rupees, from 0 to 10,000."
 
 pub type State {
   // By user id. Show these to others, and not email addresses.
@@ -58,6 +59,7 @@ pub type State {
 
   pub fees: store.Table<Date, Fee> = store.Table(),           // by the day that each starts
   pub closed: store.Table<YearMonth, Stamp> = store.Table(),  // The months whose pay is closed.
+  pub allowance: Allowance = 0,  // for a drive in a foreign language
 }
 
 pub State is store.Tables
@@ -84,7 +86,7 @@ pub State is saved_state.Stored {
   // by `proved require` is also proved for every mutation. rules.stet spells each one out.
   fn rules(before: State, after: State, edit tx: saved_state.Tx) {
     // A new table won't compile until it's listed here, as a reminder to give it a rule.
-    State { names: _, guides: _, drives: _, away: _, missed: _, fees: _, closed: _ } = after
+    State { names: _, guides: _, drives: _, away: _, missed: _, fees: _, closed: _, allowance: _ } = after
 
     kept_rights = tx.keeps_rule(
       "people change only what their role allows",

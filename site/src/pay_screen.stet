@@ -1,13 +1,15 @@
-// A month's pay sheet, and the fees.
+// A month's pay sheet, the fees and the language allowance.
 import icons { Icon }
 import router
 import time { YearMonth }
 import extra/data_table { Query }
 import ../../share/calendar { month_name }
 import ../../src/account
+import ../../src/allowance
 import ../../src/attention
 import ../../src/fees
 import ../../src/pay
+import ./allowance_section { AllowanceSection }
 import ./attention_section { AttentionSection }
 import ./close_month { CloseMonth, SheetStatus }
 import ./fees_section { FeesSection }
@@ -23,6 +25,7 @@ view PayScreen(
   live sheet = await Server.pay.sheet(month)
   live found = await Server.attention.list(month, Query { page: @page, page_size: @page_size })
   live listed = await Server.fees.list()
+  live extra = await Server.allowance.current()
 
   <title>"Pay for {month_name(@sheet.month)}"</title>
   <header>
@@ -45,6 +48,7 @@ view PayScreen(
     />
   }
   <FeesSection listed={@listed} may_set={@me.is_officer}/>
+  <AllowanceSection amount={@extra} may_set={@me.is_officer}/>
 }
 
 view MonthPicker(month: YearMonth) {
