@@ -1,5 +1,5 @@
-// An officer closes a month, to pay the guides. That saves only who did it and when, since the
-// rules then keep everything that its sheet is worked out from as it is.
+// An officer closes a month, to pay the guides. That saves only who did it, when, and the
+// allowance, since the rules then keep everything else that its sheet is worked out from as it is.
 import calls { Seen }
 import time { Date, YearMonth }
 import server/backend { Now, Staff, Tx }
@@ -9,14 +9,15 @@ import ./drive { DriveNumber, Stamp }
 import ./facts
 import ./pay { Sheet }
 import ./roles
-import ./state { State }
+import ./state { Closing, State }
 
 export mutation close(staff: Staff, edit db: State, edit tx: Tx, seen: Seen<Sheet>) {
   roles.check_officer(staff.role)
   month = seen.value.month
   if refusal(db, month, calendar.day_at(tx.now)) is some(why) { fail calls.invalid(why) }
   seen.check_unchanged(pay.sheet_for(db, month))
-  db.closed.insert(month, Stamp { user_id: tx.user_id, at: tx.now })
+  stamp = Stamp { user_id: tx.user_id, at: tx.now }
+  db.closed.insert(month, Closing { stamp, allowance: db.allowance })
 }
 
 // Why `close` would refuse an officer just now.

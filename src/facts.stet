@@ -458,8 +458,8 @@ pub spec fn fee_if_marked(db: State, number: DriveNumber, guide: GuideNumber) ->
 // Each closed month is still closed, with the same drives on its sheet, for the same amounts.
 pub spec fn closed_lines_are_kept(before: State, after: State) -> Bool {
   every month: YearMonth {
-    if before.closed.row(month) is some(stamp) {
-      after.closed.row(month) == stamp and every number: DriveNumber {
+    if before.closed.row(month) is some(closing) {
+      after.closed.row(month) == closing and every number: DriveNumber {
         every guide: GuideNumber {
           is_on_sheet(after, number, month, guide) == is_on_sheet(before, number, month, guide)
             and if is_on_sheet(before, number, month, guide) {

@@ -226,7 +226,7 @@ test "a drive that a wrong clock let into a closed month can't be marked" {
   entered = Stamp { user_id: "clerk", at: march(1).start_of_day() }
   saved = Drive { party: "Mehta", need: morning(1), guide: asha, round: 1, passed: [], entered }
   var db = State {}
-  db.closed.put(march(1).year_month(), entered)
+  db.closed.put(march(1).year_month(), state.Closing { stamp: entered, allowance: 0 })
   db.drives.put(1, saved)
   tx = saved_state.fake_tx("clerk", entered.at, Role.clerk.rank())
   expect put_mark(tx.role, edit db, tx, 1, saved) fails e and e.message.contains("month was closed")

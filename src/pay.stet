@@ -49,7 +49,7 @@ pub fn sheet_for(db: State, month: YearMonth) -> Sheet {
     }
   }
 
-  closed = db.closed.get(month).map(stamp => signature(db, stamp))
+  closed = db.closed.get(month).map(closing => signature(db, closing.stamp))
   Sheet { month, total: rows.sum(row => row.figures.total), rows, closed }
 }
 

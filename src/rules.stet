@@ -392,11 +392,18 @@ pub fn past_days_away_are_kept(before: State, after: State, tx: Tx) -> Bool {
 pub fn months_close_when_due(before: State, after: State, tx: Tx) -> Bool {
   today = calendar.day_at(tx.now)
   after.closed.all_changes(before.closed, (month, was, now) => {
-    (none, some(stamp)) = (was, now) else return true
-    stamp == Stamp { user_id: tx.user_id, at: tx.now }
+    (none, some(closing)) = (was, now) else return true
+    closing.stamp == Stamp { user_id: tx.user_id, at: tx.now }
       and month.last_day() < today
       and before.next_to_close() == month
       and attention.numbers(before, month, today).is_empty()
+  })
+}
+
+pub fn months_close_with_the_allowance(before: State, after: State) -> Bool {
+  after.closed.all_changes(before.closed, (_, was, now) => {
+    (none, some(closing)) = (was, now) else return true
+    closing.allowance == before.allowance
   })
 }
 

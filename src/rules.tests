@@ -584,11 +584,15 @@ fn ready_to_close() -> State {
 
 fn with_march_closed() -> State {
   var db = ready_to_close()
-  db.closed.put(month(3), in_may())
+  closing(edit db, 3)
   db
 }
 
-fn closing(edit db: State, number: Int) { db.closed.put(month(number), in_may()) }
+fn closing(edit db: State, number: Int) { close_as(edit db, number, in_may(), db.allowance) }
+
+fn close_as(edit db: State, number: Int, stamp: Stamp, allowance: state.Allowance) {
+  db.closed.put(month(number), state.Closing { stamp, allowance })
+}
 
 test "a month is closed by an officer, in its turn, once it has ended and nothing needs attention" {
   rule = "a month is closed in its turn, once it has ended and nothing needs attention"
@@ -596,7 +600,7 @@ test "a month is closed by an officer, in its turn, once it has ended and nothin
   expect broken_in_may(ready_to_close(), db => closing(edit db, 3), role: :clerk)
     == "people change only what their role allows"
   expect broken_in_may(ready_to_close(), db => closing(edit db, each(2, 4))) == rule
-  expect broken_in_may(ready_to_close(), db => db.closed.put(month(3), stamp_of("asha"))) == rule
+  expect broken_in_may(ready_to_close(), db => close_as(edit db, 3, stamp_of("asha"), 0)) == rule
   expect broken_in_may(with_a_marked_drive(), db => closing(edit db, 3)) == rule
 
   var unmarked = ready_to_close(), closed = with_march_closed()
@@ -607,12 +611,21 @@ test "a month is closed by an officer, in its turn, once it has ended and nothin
   expect broken_in_may(closed, db => closing(edit db, 5)) == rule
 }
 
+test "a month is closed with the allowance that's in force" {
+  var before = ready_to_close()
+  before.allowance = 150
+  expect broken_in_may(before, db => close_as(edit db, 3, in_may(), 150)) is none
+  expect broken_in_may(before, db => close_as(edit db, 3, in_may(), each(0, 200)))
+    == "a month is closed with the allowance that's in force"
+}
+
 test "a closed month's figures never change" {
   (rule, closed) = ("a closed month's figures never change", with_march_closed())
   expect broken_in_may(closed, db => db.fees.put(month(4).first_day(), 700)) is none
   expect broken_in_may(closed, db => db.fees.put(march(31), 700)) == rule
   expect broken_in_may(closed, db => db.fees.remove(march(1))) == rule
   expect broken_in_may(closed, db => db.closed.remove(month(3))) == rule
+  expect broken_in_may(closed, db => close_as(edit db, 3, in_may(), 150)) == rule
   expect broken_rule(closed, "officer", :officer, db => force_unmark(edit db)) == rule
 
   // Once April has taken a drive's pay back, and been closed, that can't be undone.

@@ -45,6 +45,16 @@ pub data Absence { note: Note, recorded_by: Text }
 pub type Fee = Int where 1 <= it <= 10_000, "Enter whole rupees, from 1 to 10,000."
 pub type Allowance = Int where 0 <= it <= 10_000, "Enter whole rupees, from 0 to 10,000."
 
+// Who closed a month, and the allowance that it keeps.
+pub data Closing { stamp: Stamp, allowance: Allowance }
+
+pub Closing is store.Row {
+  version = 2
+
+  // This month was closed before there was an allowance.
+  fn upgrade(take stamp: Stamp) -> Closing { Closing { stamp, allowance: 0 } }
+}
+
 pub type State {
   // By user id. Show these to others, and not email addresses.
   pub names: store.Table<Text, UserName> = store.Table(),
@@ -58,7 +68,7 @@ pub type State {
   pub missed: store.Table<(Round, GuideNumber), Date> = store.Table(),
 
   pub fees: store.Table<Date, Fee> = store.Table(),           // by the day that each starts
-  pub closed: store.Table<YearMonth, Stamp> = store.Table(),  // The months whose pay is closed.
+  pub closed: store.Table<YearMonth, Closing> = store.Table(),  // The months whose pay is closed.
   pub allowance: Allowance = 0,  // for a drive in a foreign language
 }
 
@@ -193,6 +203,12 @@ pub State is saved_state.Stored {
       rules.months_close_when_due(before, after, tx),
     )
     proved require kept_closing
+
+    kept_allowance = tx.keeps_rule(
+      "a month is closed with the allowance that's in force",
+      rules.months_close_with_the_allowance(before, after),
+    )
+    proved require kept_allowance
 
     kept_closed = tx.keeps_rule(
       "a closed month's figures never change",
