@@ -108,6 +108,7 @@ h2 svg { color: var(--primary-text) }
 .turn.by-name { background: var(--selected); color: var(--primary-text) }
 
 /* Pay. */
+.allowance-part { display: block; color: var(--muted-foreground); white-space: normal }
 .grand-total { max-width: none; text-align: end }
 @media screen {
   .pay-sheet a .guide-name > :last-child { text-decoration: underline; text-decoration-color: var(--brass-edge); text-underline-offset: 0.2em }

@@ -1,4 +1,5 @@
-// Each month's pay sheet. It's worked out from the drives and the fees whenever it's asked for.
+// Each month's pay sheet. It's worked out from the drives, the fees and the allowance whenever it's
+// asked for.
 part proofs/pay
 
 import fields
@@ -10,10 +11,18 @@ import ./drive { Drive, DriveNumber, Need }
 import ./drives { Signature, signature }
 import ./facts
 import ./guides { Badge, badge }
-import ./state { Fee, GuideNumber, State }
+import ./state { Allowance, Fee, GuideNumber, State }
 
 // One drive on a guide's sheet. `amount` is 0 if it has no fee, and below that for a correction.
-pub data Line { key number: DriveNumber, need: Need, party: Text, amount: Int, is_correction: Bool }
+// `allowance` is the part of it that's for the drive's language.
+pub data Line {
+  key number: DriveNumber,
+  need: Need,
+  party: Text,
+  amount: Int,
+  allowance: Int,
+  is_correction: Bool,
+}
 
 pub Line is fields.Fields
 
@@ -115,21 +124,33 @@ fn drives_on_sheet(db: State, month: YearMonth, guide: GuideNumber) -> List<Driv
   numbers
 }
 
-// A closed month's fees never change, so a correction takes back just what was paid.
+// A closed month's fees and allowance never change, so a correction takes back just what was paid.
 fn line(db: State, fees: [(Date, Fee)], month: YearMonth, number: DriveNumber) -> Line {
   proved require identical(fees, db.fees.entries())
   claim result.number == number and is_line_for(db, month, result)
 
   saved = db.drives.get(number) else panic("a drive is never erased")
-  fee: Int = fees.last_where(row => row.0 <= saved.need.day)?.1 else 0
+  fee = fees.last_where(row => row.0 <= saved.need.day)?.1
+  allowance = if fee is none { 0 } else { allowance_for(db, saved.need) }
+  earned = (fee else 0) + allowance
   is_correction = saved.taken_back_in == month
   Line {
     number,
     need: saved.need,
     party: saved.party,
-    amount: if is_correction { -fee } else { fee },
+    amount: if is_correction { -earned } else { earned },
+    allowance: if is_correction { -allowance } else { allowance },
     is_correction,
   }
+}
+
+fn allowance_for(db: State, need: Need) -> Allowance {
+  if need.language?.is_foreign() != true { return 0 }
+  month = need.day.year_month()
+  if db.closed.get(month) is some(closing) { return closing.allowance }
+
+  // The months before the first closed one have nothing to pay.
+  if db.is_settled(month) { 0 } else { db.allowance }
 }
 
 spec fn is_line_for(db: State, month: YearMonth, line: Line) -> Bool {

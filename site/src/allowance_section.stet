@@ -23,6 +23,10 @@ pub view AllowanceSection(amount: Allowance, may_set: Bool) {
       " on top of the fee, for a drive that needed one of these languages: "
       "{languages.labels(Language.all.filter(it => it.is_foreign()))}."
     </p>
+    <p class="muted">
+      "A change applies at once, even to drives that are already marked. "
+      "A closed month keeps the allowance that it was closed with."
+    </p>
     if @is_setting {
       <AllowanceDialog amount={amount} on.close={@is_setting = false}/>
     }

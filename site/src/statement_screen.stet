@@ -39,7 +39,12 @@ view StatementScreen(month: YearMonth, number: Int) at "/pay/{month}/{number}" i
           if line.is_correction { <span class="badge warning">"Correction"</span> }
         </span>
         "party" => "{line.party}"
-        else => "{rupees(line.amount)}"
+        else => <span>
+          "{rupees(line.amount)}"
+          if line.allowance != 0 {
+            <small class="allowance-part">" including {rupees(line.allowance)} language allowance"</small>
+          }
+        </span>
       }
     }
   </data_table.Table>
