@@ -5,6 +5,7 @@ import time { Date }
 import server/scenarios { TestClient, wait }
 import ../share/calendar { Shift }
 import ./account { signed_in }
+import ./allowance { set_allowance }
 import ./drive { EndingKind, Need, Pass, Reason }
 import ./gate { march, morning }
 import ./line { Holding }
@@ -315,6 +316,7 @@ table Step      | weight: F64 {
   hand_on       | 2.0
   mark          | 3.0
   unmark        | 1.0
+  set_allowance | 1.0
   leave_or_join | 1.5
   add_guide     | 0.5
   next_day      | 3.0
@@ -350,6 +352,7 @@ fn take_step(edit paper: Paper, edit officer: TestClient, edit rng: Rng) {
     :leave_or_join if paper.left.has(guide) => :put_back(guide)
     :leave_or_join if paper.in_line.size > 1 => :take_off(guide)
     :cancel | :hand_on | :mark | :unmark | :leave_or_join => return
+    :set_allowance => return set_allowance(officer, rng.between(0, 10_000))  // The paper has none.
     :add_guide => return add_guide(edit paper, officer)
     :next_day => return let_days_pass(edit paper, edit officer, 1)
     :quiet_spell => return let_days_pass(edit paper, edit officer, rng.between(12, 16))

@@ -7,7 +7,9 @@ import tasks
 import time { Date, YearMonth }
 import server/scenarios { TestClient, wait }
 import ../share/calendar { Shift, days_after }
+import ../share/languages { Language }
 import ./account { signed_in }
+import ./allowance { set_allowance }
 import ./attention { needing }
 import ./drive { Need }
 import ./gate { march, morning, open_gate }
@@ -17,13 +19,16 @@ import ./booking
 import ./canceling
 import ./closing
 import ./fees
+import ./guides
 import ./marks
+import ./state
 
 with scenarios
 
 data Entry {
   day: Date,
   guide: Int,
+  language: Language?,
   is_marked: Bool = false,
   has_ended: Bool = false,
   paid: Int? = none,
@@ -33,11 +38,23 @@ type PayBook {
   today: Date,
   drives: List<Entry> = [],
   fees: Map<Date, Int> = Map(),
+  allowance: Int = 0,
   closed: Map<Int, List<(Int, Figures)>> = Map(),  // by the month's number, in 2027
 }
 
 fn PayBook.fee(self, day: Date) -> Int? {
   copy try @fees.get(try @fees.keys().filter(start => start <= day).max())
+}
+
+const foreign: List<Text> = [
+  "English", "French", "German", "Italian", "Japanese", "Mandarin", "Russian", "Spanish",
+]
+
+// What a drive earns while it's marked.
+fn PayBook.pay(self, entry: Entry) -> Int {
+  if entry.paid is some(amount) { return amount }
+  fee = @fee(entry.day) else return 0
+  if foreign.any(name => entry.language?.label == name) { fee + @allowance } else { fee }
 }
 
 fn PayBook.first_open(self) -> Int? {
@@ -53,8 +70,7 @@ fn PayBook.rows(self, number: Int) -> List<(Int, Figures)> {
     driven = own.filter(it => it.is_marked and it.day.month == number)
     owed = own.filter(it => it.paid is not none and not it.is_marked and @first_open() == number)
     if driven.is_empty() and owed.is_empty() { continue }
-    (earnings, corrections) =
-      (driven.sum(it => @fee(it.day) else 0), -owed.sum(it => it.paid else 0))
+    (earnings, corrections) = (driven.sum(it => @pay(it)), -owed.sum(it => it.paid else 0))
     rows.push(
       (guide, Figures { drives: driven.size, earnings, corrections, total: earnings + corrections })
     )
@@ -78,6 +94,7 @@ type Action =
   | unmark(drive: Int)
   | cancel(drive: Int)
   | set_fee(start: Date, amount: Int)
+  | set_allowance(amount: state.Allowance)
   | close(month: Int)
 
 // Returns whether it's accepted.
@@ -99,6 +116,7 @@ fn PayBook.act(edit self, action: Action) -> Bool {
       if @closed.keys().any(number => start.month <= number) { return false }
       @fees[start] = amount
     }
+    :set_allowance(amount) => @allowance = amount
     :close(number) => {
       if @first_open() != number or number >= @today.month or not @needing(number).is_empty() {
         return false
@@ -109,7 +127,7 @@ fn PayBook.act(edit self, action: Action) -> Bool {
       for i in 0..@drives.size {
         if not @drives[i].is_marked { @drives[i].paid = none }
         if @drives[i].is_marked and @drives[i].day.month == number {
-          @drives[i].paid = @fee(@drives[i].day)
+          @drives[i].paid = @pay(@drives[i])
         }
       }
     }
@@ -135,6 +153,7 @@ fn send(officer: TestClient, action: Action) {
     :unmark(drive) => officer.send(Server.marks.remove(drive))
     :cancel(drive) => officer.send(Server.canceling.cancel(drive))
     :set_fee(start, amount) => officer.send(Server.fees.set(start, amount))
+    :set_allowance(amount) => set_allowance(officer, amount)
     :close(number) =>
       officer.send(Server.closing.close(Seen.of(officer.send(Server.pay.sheet(month(number))))))
   }
@@ -142,11 +161,12 @@ fn send(officer: TestClient, action: Action) {
 
 fn enter(edit book: PayBook, officer: TestClient, need: Need) {
   guide = officer.send(Server.booking.enter(need, "Mehta")) catch e {
-    expect e.message.starts_with("No guide is free")
+    who = if need.language is some(wanted) { " who speaks {wanted.label}" } else { "" }
+    expect e.message.starts_with("No guide{who} is free")
     return
   }
 
-  book.drives.push(Entry { day: need.day, guide: guide.number })
+  book.drives.push(Entry { day: need.day, guide: guide.number, language: need.language })
 }
 
 fn both(edit book: PayBook, officer: TestClient, action: Action) {
@@ -166,11 +186,8 @@ fn expect_same_sheets(book: PayBook, officer: TestClient) {
 
   // Whatever the book says of corrections, nobody is paid more or less than they've earned.
   for guide in 1..=4 {
-    expect totals[guide] == book.drives.sum(it => if it.guide == guide and it.is_marked {
-      book.fee(it.day) else 0
-    } else {
-      0
-    })
+    expect totals[guide]
+      == book.drives.sum(it => if it.guide == guide and it.is_marked { book.pay(it) } else { 0 })
   }
 }
 
@@ -180,6 +197,7 @@ table Step      | weight: F64 {
   unmark        | 4.0
   cancel        | 1.5
   set_fee       | 2.0
+  set_allowance | 2.0
   close         | 1.0
   settle_up     | 3.0
   let_days_pass | 3.0
@@ -191,6 +209,7 @@ fn take_step(edit book: PayBook, edit officer: TestClient, edit rng: Rng) {
     :enter => enter(edit book, officer, Need {
       day: days_after(book.today, rng.below(6)),
       shift: rng.choice(Shift.all) else never,
+      language: if rng.chance(0.8) { rng.choice(Language.all) else never } else { none },
     })
     :mark => both(edit book, officer, :mark(drive))
     :unmark => both(edit book, officer, :unmark(drive))
@@ -199,6 +218,7 @@ fn take_step(edit book: PayBook, edit officer: TestClient, edit rng: Rng) {
       start = days_after(book.drives[drive - 1].day, rng.between(-1, 1))
       both(edit book, officer, :set_fee(start, rng.between(1, 10_000)))
     }
+    :set_allowance => both(edit book, officer, :set_allowance(rng.between(0, 10_000)))
     :close => both(edit book, officer, :close(rng.between(2, book.today.month + 1)))
     :settle_up => {
       number = book.first_open() else never
@@ -220,7 +240,11 @@ fn take_step(edit book: PayBook, edit officer: TestClient, edit rng: Rng) {
 test "the server pays just as a pay book does" (seed: u64) {
   set_time_limit(120s)
   play(() => {
-    _ = open_gate()
+    clerk = open_gate()
+    for guide in 2..=4 {
+      for language in Language.all { clerk.send(Server.guides.set_speaks(guide, language, true)) }
+    }
+
     var officer = signed_in("admin"), rng = random.new(seed), book = PayBook { today: march(1) }
     enter(edit book, officer, morning(2))
     if rng.chance(0.7) { both(edit book, officer, :set_fee(march(1), 600)) }
@@ -261,7 +285,10 @@ test "officers who act as a month is closed get the answers that they would have
   play(() => {
     clerk = open_gate()
     var rng = random.new(seed), book = PayBook { today: month(4).first_day() }
-    for _ in 0..2 { enter(edit book, clerk, morning(1)) }
+    for _ in 0..2 {
+      enter(edit book, clerk, Need { ..morning(1), language: :english })
+    }
+
     wait(24h * 31)
     clients = List.filled_by(3, _ => signed_in("admin"))
     opening: List<Action> = [:set_fee(march(1), 600), :mark(1), :mark(2)]
@@ -269,6 +296,7 @@ test "officers who act as a month is closed get the answers that they would have
 
     actions: List<Action> = [
       :close(3), :close(3), :unmark(1), :mark(1), :cancel(1), :set_fee(march(1), 700),
+      :set_allowance(150), :set_allowance(200),
     ]
     plans = clients.map(
       _ => List.filled_by(2, _ => Request.change(rng.choice(actions) else never))
