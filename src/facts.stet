@@ -440,19 +440,39 @@ pub spec fn fee_for(db: State, number: DriveNumber) -> Int {
   fee_on(db, saved.need.day) else 0
 }
 
+// A closed month keeps its own, and those before the first closed one have none.
+pub spec fn allowance_in(db: State, month: YearMonth) -> Int {
+  if is_settled(db, month) { db.closed.row(month)?.allowance else 0 } else { db.allowance }
+}
+
+pub spec fn needs_foreign_language(need: Need) -> Bool {
+  need.language
+    is some(:english | :french | :german | :italian | :japanese | :mandarin | :russian | :spanish)
+}
+
+pub spec fn allowance_for(db: State, number: DriveNumber) -> Int {
+  saved = db.drives.row(number) else return 0
+  is_due = needs_foreign_language(saved.need) and fee_on(db, saved.need.day) is not none
+  if is_due { allowance_in(db, saved.need.day.year_month()) } else { 0 }
+}
+
+pub spec fn pay_for(db: State, number: DriveNumber) -> Int {
+  fee_for(db, number) + allowance_for(db, number)
+}
+
 // What a drive that's on a month's sheet adds to it.
 pub spec fn amount(db: State, number: DriveNumber, month: YearMonth) -> Int {
-  if is_correction(db, number, month) { -fee_for(db, number) } else { fee_for(db, number) }
+  if is_correction(db, number, month) { -pay_for(db, number) } else { pay_for(db, number) }
 }
 
 pub spec fn total(db: State, month: YearMonth, guide: GuideNumber) -> Int {
   sheet_drives(db, month, guide).sum(number => amount(db, number, month))
 }
 
-pub spec fn fee_if_marked(db: State, number: DriveNumber, guide: GuideNumber) -> Int {
+pub spec fn pay_if_marked(db: State, number: DriveNumber, guide: GuideNumber) -> Int {
   is_theirs =
     db.drives.row(number) is some(saved) and saved.guide == guide and saved.mark is not none
-  if is_theirs { fee_for(db, number) } else { 0 }
+  if is_theirs { pay_for(db, number) } else { 0 }
 }
 
 // Each closed month is still closed, with the same drives on its sheet, for the same amounts.
@@ -465,6 +485,7 @@ pub spec fn closed_lines_are_kept(before: State, after: State) -> Bool {
             and if is_on_sheet(before, number, month, guide) {
               is_correction(after, number, month) == is_correction(before, number, month)
                 and fee_for(after, number) == fee_for(before, number)
+                and allowance_for(after, number) == allowance_for(before, number)
             }
         }
       }

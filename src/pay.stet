@@ -66,6 +66,10 @@ pub data Statement { guide: Badge, lines: List<Line>, total: Int }
 
 // The drives behind one row of a sheet, in the order that they were driven.
 export query statement(_: User, db: State, month: YearMonth, guide: GuideNumber) -> Statement {
+  claim if succeeds {
+    every line in result.lines { is_line_for(db, month, line) }
+  }
+
   name = access.guide(db, guide).name
   own = lines(db, month, guide)
   Statement {
@@ -155,5 +159,7 @@ fn allowance_for(db: State, need: Need) -> Allowance {
 
 spec fn is_line_for(db: State, month: YearMonth, line: Line) -> Bool {
   line.amount == facts.amount(db, line.number, month)
+    and line.allowance
+      == facts.allowance_for(db, line.number) * (if line.is_correction { -1 } else { 1 })
     and line.is_correction == facts.is_correction(db, line.number, month)
 }

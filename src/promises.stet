@@ -1,8 +1,10 @@
 // What the staff's exports do with their arguments, which `State.rules` can't see. Nothing calls
 // this code. If these claims were on the exports, the rules' proofs couldn't look inside them.
+import calls { Edit }
 import time { Date }
 import server/backend { Staff, Tx }
 import ../share/calendar
+import ./allowance
 import ./booking
 import ./canceling
 import ./drive { DriveNumber, Need, Party }
@@ -12,7 +14,8 @@ import ./guides { Badge }
 import ./leaving
 import ./marks
 import ./roles { Role }
-import ./state { Fee, GuideNumber, State }
+import ./rotation
+import ./state { Allowance, Fee, GuideNumber, State }
 
 pub fn enter(staff: Staff, edit db: State, edit tx: Tx, need: Need, party: Party) -> Badge {
   claim succeeds
@@ -87,6 +90,22 @@ pub fn set_fee(staff: Staff, edit db: State, start: Date, amount: Fee) {
   }
 
   fees.set(staff, edit db, start, amount)
+}
+
+// It changes nothing else, so no drive and no turn.
+pub fn set_allowance(staff: Staff, edit db: State, seen: Allowance, amount: Allowance) {
+  claim identical(db, State { ..old db, allowance: db.allowance })
+  claim if seen == (old db).allowance {
+    succeeds == (staff.role >= Role.officer.rank()) and (fails or db.allowance == amount)
+  }
+
+  _ = allowance.set(staff, edit db, Edit.of(seen, amount))
+}
+
+// Whatever the allowance is, the same guide gets a drive, for the same turn.
+pub proof fn the_allowance_picks_no_guide(db: State, amount: Allowance, need: Need) {
+  claim rotation.choose(State { ..db, allowance: amount }, need)?.place
+    == rotation.choose(db, need)?.place
 }
 
 // The register's next line is a drive for just this need and party, with this guide.

@@ -67,9 +67,9 @@ pub type State {
   // The turns that went by while their guides were away, each with the day that it did.
   pub missed: store.Table<(Round, GuideNumber), Date> = store.Table(),
 
-  pub fees: store.Table<Date, Fee> = store.Table(),           // by the day that each starts
+  pub fees: store.Table<Date, Fee> = store.Table(),             // by the day that each starts
   pub closed: store.Table<YearMonth, Closing> = store.Table(),  // The months whose pay is closed.
-  pub allowance: Allowance = 0,  // for a drive in a foreign language
+  pub allowance: Allowance = 0,                                 // for a drive in a foreign language
 }
 
 pub State is store.Tables
@@ -96,7 +96,8 @@ pub State is saved_state.Stored {
   // by `proved require` is also proved for every mutation. rules.stet spells each one out.
   fn rules(before: State, after: State, edit tx: saved_state.Tx) {
     // A new table won't compile until it's listed here, as a reminder to give it a rule.
-    State { names: _, guides: _, drives: _, away: _, missed: _, fees: _, closed: _, allowance: _ } = after
+    State { names: _, guides: _, drives: _, away: _, missed: _, fees: _, closed: _, allowance: _ } =
+      after
 
     kept_rights = tx.keeps_rule(
       "people change only what their role allows",

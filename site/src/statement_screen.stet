@@ -42,7 +42,9 @@ view StatementScreen(month: YearMonth, number: Int) at "/pay/{month}/{number}" i
         else => <span>
           "{rupees(line.amount)}"
           if line.allowance != 0 {
-            <small class="allowance-part">" including {rupees(line.allowance)} language allowance"</small>
+            <small class="allowance-part">
+              " including {rupees(line.allowance)} language allowance"
+            </small>
           }
         </span>
       }

@@ -2,7 +2,7 @@
 part of pay
 
 // `months` is any list that has each of a guide's sheets once.
-pub proof fn totals_are_the_fees_of_marked_drives(
+pub proof fn totals_are_the_pay_of_marked_drives(
   db: State,
   guide: GuideNumber,
   months: [YearMonth],
@@ -14,7 +14,7 @@ pub proof fn totals_are_the_fees_of_marked_drives(
   }
 
   claim months.sum(month => facts.total(db, month, guide))
-    == facts.drive_numbers(db).sum(number => facts.fee_if_marked(db, number, guide))
+    == facts.drive_numbers(db).sum(number => facts.pay_if_marked(db, number, guide))
 
   numbers = facts.drive_numbers(db)
   prove every month in months {
@@ -24,7 +24,7 @@ pub proof fn totals_are_the_fees_of_marked_drives(
   }
 
   prove every number in numbers {
-    facts.fee_if_marked(db, number, guide) == months.sum(month => share(db, number, month, guide))
+    facts.pay_if_marked(db, number, guide) == months.sum(month => share(db, number, month, guide))
   } by {
     shares_so_far(db, number, guide, months)
   }
@@ -34,7 +34,7 @@ pub proof fn totals_are_the_fees_of_marked_drives(
     numbers,
     (month, number) => share(db, number, month, guide),
     month => facts.total(db, month, guide),
-    number => facts.fee_if_marked(db, number, guide),
+    number => facts.pay_if_marked(db, number, guide),
   )
 }
 
@@ -72,6 +72,24 @@ proof fn shares_so_far(db: State, number: DriveNumber, guide: GuideNumber, month
   if months.size > 0 { shares_so_far(db, number, guide, months[..months.size - 1]) }
 }
 
+// Over any sheets, a drive brings in no more than its fee and one allowance, and only its fee
+// unless it needed a foreign language.
+pub proof fn no_drive_is_overpaid(
+  db: State,
+  number: DriveNumber,
+  guide: GuideNumber,
+  months: [YearMonth],
+) {
+  require months.strictly_sorted((a, b) => a < b)
+  claim if db.drives.row(number) is some(saved) {
+    extra = months.sum(month => share(db, number, month, guide)) - facts.fee_for(db, number)
+    extra <= facts.allowance_in(db, saved.need.day.year_month())
+      and (extra <= 0 or (saved.guide == guide and facts.needs_foreign_language(saved.need)))
+  }
+
+  shares_so_far(db, number, guide, months)
+}
+
 // `State.rules` proves `closed_lines_are_kept` of every change.
 pub proof fn closed_figures_never_change(
   before: State,
@@ -83,6 +101,11 @@ pub proof fn closed_figures_never_change(
   claim identical(facts.sheet_drives(before, month, guide), facts.sheet_drives(after, month, guide))
   claim every figures: Figures {
     are_right(before, month, guide, figures) == are_right(after, month, guide, figures)
+  }
+
+  prove every number in facts.sheet_drives(before, month, guide) {
+    facts.is_correction(before, number, month) == facts.is_correction(after, number, month)
+      and facts.amount(before, number, month) == facts.amount(after, number, month)
   }
 
   same_members_sorted(
