@@ -8,6 +8,8 @@ A guide who is away keeps their place, but misses a later round that goes by if 
 
 The clerk marks each drive as gone out, which earns its guide that day's fee, and it then can't be canceled or handed on. Pay shows every member each month's sheet, and prints it with a column to sign in. An officer sets the fees and closes each month. If a mark is removed after that, the earliest open month takes its pay back.
 
+A marked drive that needed a foreign language also earns the language allowance, which an officer sets under Pay. A change applies at once to every open month, and a closed month keeps the allowance that it was closed with.
+
 ## Starting it
 
     ADMIN_EMAIL=you@example.com ADMIN_PASSWORD=… stet run --watch
@@ -27,9 +29,9 @@ Open http://127.0.0.1:8081 and sign in with those, as the first officer. Add the
 - A turn comes back only when its drive ends, or when a cancellation in a missed round leaves that round not gone by, or with no drives. After a cancellation, no turn in its round stays missed unless the round still has a drive, and has gone by without counting those who missed it on the same day.
 - A newcomer has a turn in each round that hasn't gone by, and in no other. A guide who is put back loses just their turns in rounds that have gone by, and gains none. If the line is empty, both start after every turn that has been used.
 - A drive is never erased or rewritten. It ends at most once, in the name of whoever ended it, and keeps every mark and removal, with who and when.
-- No drive is both marked as gone out and canceled or handed on, or marked before its day. Only an officer removes a mark, sets a fee or closes a month.
-- A month is closed only in its turn, once it has ended, and when no drive in it or before it needs attention. It never reopens.
-- A closed month keeps the same drives for the same amounts, so each guide's figures in it never change. A correction goes only to the earliest open month, for a drive in a closed one.
+- No drive is both marked as gone out and canceled or handed on, or marked before its day. Only an officer removes a mark, sets a fee, changes the allowance or closes a month.
+- A month is closed only in its turn, once it has ended, and when no drive in it or before it needs attention. It's closed with the allowance that's then in force, and never reopens.
+- A closed month keeps the same drives for the same amounts, so each guide's figures in it never change, even if the allowance does. A correction goes only to the earliest open month, for a drive in a closed one.
 - No drive is entered for a past day, only an officer changes one whose day has passed, and past days away don't change.
 - No account is tied to two guides.
 - Of the register's data, a guide changes only what's their own, and never a drive or a turn. Only an officer takes a guide off the line or puts them back.
@@ -47,13 +49,14 @@ Two rules are checked on every change, but aren't proved: that only a higher ran
 - A cancellation is accepted exactly when the drive still stands, isn't marked, and the caller's role allows it.
 - Marking a drive is accepted exactly when it stands and is either marked already, which changes nothing, or its day has come, the caller's role allows it and no closed sheet would change. Marking several marks each one listed that stands, and no other. Neither they nor a removal change a turn.
 - A fee is accepted exactly when an officer sets it from a day after the last closed month, and it replaces only that day's.
-- A sheet has a row for just the guides with a drive or a correction on it, in number order. Each drive counts at the fee in force on its day, and the rows add up to the grand total.
-- Over all sheets, each guide's totals add up to exactly the fees of their drives that are now marked (src/proofs/pay.stet).
-- Why a guide is away, and who recorded that, makes no difference to what any other member below a clerk gets from the register's thirteen queries, or to how its three mutations for guides answer them (src/privacy.stet). A new export needs its own proof there, though the compiler checks that nothing but the list of days away opens a reason.
+- Setting the allowance changes nothing else, so no drive and no turn. Unless someone has changed it meanwhile, it's accepted exactly when an officer sets it. Whatever it is, the same guide is chosen for a drive, for the same turn.
+- A sheet has a row for just the guides with a drive or a correction on it, in number order. Each drive counts at the fee in force on its day, plus its month's allowance if it has a fee and needed one of the eight foreign languages, and the rows add up to the grand total. Each drive that's listed behind a row has that amount, and the allowance's part of it.
+- Over all sheets, each guide's totals add up to exactly the fees and allowances of their drives that are now marked. No drive brings in the allowance twice, or at all unless it needed one of those languages (src/proofs/pay.stet).
+- Why a guide is away, and who recorded that, makes no difference to what any other member below a clerk gets from the register's fourteen queries, or to how its three mutations for guides answer them (src/privacy.stet). A new export needs its own proof there, though the compiler checks that nothing but the list of days away opens a reason.
 
-**Where the proofs stop.** They take the word of Stet's store, and trust its server to say who is calling and to keep members out of the staff's calls. They say nothing of a call that panics, or of how long a reply takes. India's date and which ranks count as staff are shared by the code and its rules, and are only tested.
+**Where the proofs stop.** They take the word of Stet's store, and trust its server to say who is calling and to keep members out of the staff's calls. They say nothing of a call that panics, or of how long a reply takes. Nor do they cover how data from an earlier release is read: a month that was closed before there was an allowance has ₹0, which was tried by hand. India's date and which ranks count as staff are shared by the code and its rules, and are only tested.
 
-**Only tested:** that other valid requests are accepted, which other reason is saved when several are true, accounts and who may read anything else, lost replies and crashes, how many drives a shift's button says it marked, and all that the screens show. So is what the queries show, apart from a sheet's figures.
+**Only tested:** that other valid requests are accepted, which other reason is saved when several are true, accounts and who may read anything else, lost replies and crashes, how many drives a shift's button says it marked, and all that the screens show. So is what the queries show, apart from a sheet's figures and the amounts behind them.
 - src/paper.tests compares the server with a paper register on random runs: who gets each drive, whom it passed over, the line, the register and each guide's record.
 - src/races.tests has three clerks make random calls at once, and looks for an order in which the paper register gives the same answers.
 - src/pay_book.tests does both for pay, with a pay book that copies out each sheet when it's closed.
@@ -63,7 +66,7 @@ To run it all, use `stet prove --thorough` and then `stet test --thorough --scri
 
 ## The code
 
-Start with src/turns.stet, src/rotation.stet and src/rounds.stet, which are the rotation. src/state.stet has the saved data, src/rules.stet and src/invariants.stet its rules, and src/access.stet says who may do what. src/facts.stet defines the words that the claims use, and src/promises.stet has the claims on what the staff's calls do. Pay is in src/marks.stet, src/fees.stet, src/pay.stet and src/closing.stet. No sheet is saved: each is worked out from the drives and the fees, so a change to how that's done would reach closed months too. The screens are in site/src/.
+Start with src/turns.stet, src/rotation.stet and src/rounds.stet, which are the rotation. src/state.stet has the saved data, src/rules.stet and src/invariants.stet its rules, and src/access.stet says who may do what. src/facts.stet defines the words that the claims use, and src/promises.stet has the claims on what the staff's calls do. Pay is in src/marks.stet, src/fees.stet, src/allowance.stet, src/pay.stet and src/closing.stet. No sheet is saved: each is worked out from the drives, the fees and its month's allowance, so a change to how that's done, or to which languages are foreign, would reach closed months too. The screens are in site/src/.
 
 The page uses Stet's look, data table, dialogs, menus, toasts, icons and MultiSelect. It leaves out tabs, since a clerk needs both shifts in view, and SearchableSelect, which is read when a form is sent, while the drive form previews each choice as it's made.
 
