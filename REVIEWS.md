@@ -46,3 +46,49 @@ Smaller things:
 - **Scenes:** midnight with a form and a question open, a list that needs attention shrinking under its second page, closing with a lost reply, and a correction after a restart.
 
 I didn't try a real mail relay, backups, a clock that's set back, or any other browser.
+
+## 9 January 2027, second review, at e25a7a0
+
+I looked where the review above didn't, and found two more bugs. Its own two are still there, since no code has changed. I found no wrong sum of pay, no double booking and no lost record. The cases start as its do.
+
+### Bugs
+
+1. **Typing a day under Day silently clears the new drive's shift, language and guide.** This needs no bad connection.
+   - *Input:* In Chromium on 9 January, a clerk opens Drives and chooses Afternoon and French. They type 20 in the day's part of Day, type "Dupont" under Visitors, and press Enter. Typing 10 or 25 does it too. In a scene on 9 March, type 2027-03-02 and then 2027-03-20 under Day.
+   - *Right answer:* An afternoon drive in French on the 20th, for Champa. The choices are kept if the clerk changes the day with the "The next day" button.
+   - *What it did:* It saved a morning drive with no language, and used the turn of a guide who has no French. Such a drive earns no allowance either. The form had gone back to Morning, Any language and Whoever is next, with no notice, so the clerk has to spot that. If the visitors were typed first, they're cleared too, and a notice quotes only them.
+2. **The line says that a guide is keeping a place that they've since used (minor).**
+   - *Input:* On 1 March, enter French drives for the morning and the afternoon of 30 March, which both go to Champa. Then enter three drives for the morning of 1 March, which go to Asha, Bhola and Dinesh. Open the line on 15 March, and again on the 16th.
+   - *Right answer:* The same on both days. Nobody is keeping a place, since those who were passed over have all had that turn, and Champa "Took 1 turn early".
+   - *What it did:* It was right on the 15th. On the 16th, with nothing entered, Asha and Bhola had "Place kept: language", and Champa's early turn was no longer shown. The order of the line was right.
+
+### For the owner to decide
+
+These follow NOTES.md, or aren't ruled out by it. I saw each happen. They're numbered after the nine above.
+
+10. **Should turns be saved up when a few guides take most of the drives?** A round goes by only once most of the whole line has used it. So where few speak a language that's in demand, they run far ahead of that, and anyone who joins them gets all of its drives until they've caught up. This takes no cheating.
+    - Each day has two English drives and one with no language. Bhola is away from 2 to 11 March. He then gets 17 English drives in a row, and Champa has no drive for eight days. By the 23rd he has had 20 drives, against 22 if he'd never been away.
+    - Bhola and Champa share 20 English drives. Esha, who speaks English, then joins, and gets the next 10. If English is added to Asha's languages instead, she gets the next 11.
+11. **Should disabling an officer end the invitations that they sent?** Ann invites a second address of her own as an officer, and is then disabled. Her link still works. She's an officer again, and disables the one who removed her.
+12. **Should the staff be told when an invitation can't be delivered?** The relay refused a guide's address for good. The call succeeded, and People lists them as invited like anyone else. Only the server's log says that it gave up.
+13. **Should every printed page have the month?** A sheet of 130 guides is six A4 pages. Only the first, which has 20 guides, has the heading. The other signed pages have no month or page number, unless the browser adds its own header.
+14. **Should there be a way back from a wrong clock?**
+    - With the server's clock 400 days ahead on 1 March, an officer closes March. Once the clock is put right, March's new drives are still entered and use turns, but can never be marked or paid.
+    - Before any month is closed, one drive is entered with the clock 400 days behind, and later canceled. March 2027 then can't be closed until January 2026, and each month after it, has been.
+
+Smaller things:
+- On a guide's page, one Backspace too many in the languages box removes their last language, and saves that at once. Champa lost French by typing "Ger" and pressing it four times.
+- In New guide, a language that's typed in full but not picked from the list is dropped, and the guide is added without it.
+- Month, on the Pay screen, loses a typed year on a slow connection, as Day does in the first review's bug 2.
+- A guide who is away today is still told "You're next", while the day's drives go past them.
+
+### What I tried
+
+- **Mail,** through a small relay on this machine: invitations from start to finish, odd addresses, and a relay that refuses, defers, or is down for a while.
+- **The data folder:** a journal that's cut short, overwritten or missing, and DATA_THERE with an empty folder, each of which stopped the start with a clear message; a folder reached by a link; and a second server on it, which waited. In scenes, a full or failing disk while a shift was marked.
+- **Hosting:** `stet release`, which passed, HOSTS, the setting for a proxy, and a call from another site.
+- **Accounts:** two officers removing each other at once, 40 times, which always left one; a restart after the first officer was demoted, disabled or changed their password; Back after signing out; and a reason on an open screen as its reader loses the right to it.
+- **Chromium:** half-typed and impossible dates, using a form before its script has come or while it's saving, leaving one and coming back, another locale and time zone, and printing from a phone's width and in dark mode.
+- **Scenes:** closing a sheet of 130 guides, the clock set forward and back, and random steps on five screens.
+
+I couldn't try backups or the Dockerfile, since `stet deploy` needs a tool that isn't on this machine, and verifying the release needs another. I didn't try a relay with TLS or a login, or any other browser.
