@@ -1,11 +1,15 @@
 // A drive is saved as its clerk chose it, however they move between days and whatever the
 // connection does.
-import test_tabs { BrowserTab }
+import random { Rng }
+import test_tabs { BrowserTab, css }
 import time { Date }
 import server/scenarios { TestClient, wait }
+import ../share/calendar { Shift, days_after }
+import ../share/languages { Language }
 import ./drive { Need }
-import ./gate { march, morning, open_gate }
+import ./gate { champa, march, morning, open_gate }
 import ./main { play }
+import ./booking
 import ./drives
 
 with scenarios
@@ -67,5 +71,122 @@ test "if the connection stays down, the clerk is told, and can enter the drive l
     expect tab.value("Visitors or permit") == "Mehta"
     tab.click("Enter drive")
     expect saved_on(clerk, march(20)) == [("Mehta", morning(20), "Asha")]
+  })
+}
+
+// ## Random sessions
+
+// What a clerk has chosen so far, and how many steps Back can undo without leaving Drives.
+data Chosen { need: Need, party: Text = "", steps_back: Int = 0 }
+
+type Step = type_day | next_day | day_before | today | drives_link | back | shift | language | guide
+
+fn follow(tab: BrowserTab, edit chosen: Chosen, link: Str, day: Date) {
+  address = tab.address()
+  tab.click(link)
+  chosen.need.day = day
+  if tab.address() != address { chosen.steps_back += 1 }
+}
+
+fn take_step(tab: BrowserTab, edit chosen: Chosen, edit rng: Rng) {
+  day = chosen.need.day
+  match rng.choice(Step.all) else never {
+    :type_day => {
+      chosen.need.day = days_after(march(1), rng.between(0, 32))
+      choose_day(tab, chosen.need.day)
+    }
+    :next_day => follow(tab, edit chosen, "The next day", days_after(day, 1))
+    :day_before => if day > march(1) {
+      follow(tab, edit chosen, "The day before", days_after(day, -1))
+    }
+    :today => follow(tab, edit chosen, "Today", march(1))
+    :drives_link => follow(tab, edit chosen, css("nav a", text: "Drives"), march(1))
+    :back => if chosen.steps_back > 0 {
+      tab.back()
+      chosen.steps_back -= 1
+      chosen.need.day = Date.parse(tab.address().cut('=').1 else "2027-03-01") else never
+    }
+    :shift => {
+      chosen.need.shift = rng.choice(Shift.all) else never
+      tab.click(css("button", text: chosen.need.shift.label))
+    }
+    :language => {
+      chosen.need.language = rng.choice([none, some(Language.hindi), some(:french)]) else never
+      tab.type("Language", chosen.need.language?.label else "Any language")
+    }
+    :guide => {
+      chosen.need.asked_for = if rng.chance(0.7) { champa } else { none }
+      tab.type(
+        "Guide asked for",
+        if chosen.need.asked_for is none { "Whoever is next" } else { "Champa (3)" },
+      )
+    }
+  }
+}
+
+fn upset_network(tab: BrowserTab, edit rng: Rng) {
+  match rng.below(4) {
+    0 => tab.set_network(:offline)
+    1 => tab.set_network(:late_reply(3s), only: "/drives/sheet", optional: true)
+    2 => tab.set_network(:late_request(3s), optional: true)
+    else => tab.set_network(:ok)
+  }
+}
+
+// Every drive in the register, in the order that they were entered.
+fn all_saved(clerk: TestClient) -> List<(Text, Need)> {
+  sheets = march(1).through(march(31)).map(day => clerk.send(Server.drives.sheet(day)))
+  shown = sheets.flat_map(sheet => sheet.shifts.flat_map(it => copy it.drives))
+  shown.sorted_by(it => it.number).map(it => (copy it.party, it.need))
+}
+
+test "a drive is saved just as it was chosen, or else refused with its form kept" (seed: u64)
+    with test_tabs {
+  set_time_limit(120s)
+  play(() => {
+    clerk = open_gate()
+    tab = clerk.open_tab("/drives")
+    var rng = random.new(seed), chosen = Chosen { need: morning(1) }
+    var expected = List<(Text, Need)>()
+    for number in 1..=4 {
+      chosen.party = "Party {number}"
+      tab.type("Visitors or permit", chosen.party)
+      for _ in 0..rng.between(1, 6) {
+        if rng.chance(0.5) { upset_network(tab, edit rng) }
+        take_step(tab, edit chosen, edit rng)
+      }
+
+      preview = clerk.send(Server.booking.preview(chosen.need))
+      tab.click("Enter drive")
+      tab.set_network(:ok)
+      wait(20s)
+      match preview {
+        :goes_to(_, _) => {
+          expected.push((chosen.party, chosen.need))
+          chosen.need = Need { day: chosen.need.day, shift: chosen.need.shift }
+        }
+        :refused(reason) => {
+          expect tab.texts(css(".form-error")) == [reason]
+          expect tab.value("Visitors or permit") == chosen.party
+        }
+      }
+    }
+
+    expect all_saved(clerk) == expected
+  })
+}
+
+test "the day stays as it was chosen while another screen is on its way" with test_tabs {
+  play(() => {
+    clerk = open_gate()
+    tab = clerk.open_tab("/drives")
+    tab.set_network(:offline)
+    choose_day(tab, march(20))
+    tab.click(css("nav a", text: "Line"))
+    tab.type("Visitors or permit", "Mehta")
+    tab.click("Enter drive")
+    tab.set_network(:ok)
+    wait(1m)
+    expect all_saved(clerk) == [("Mehta", morning(20))]
   })
 }
