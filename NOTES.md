@@ -40,6 +40,7 @@ So that turns can't be saved up, each time that a drive is given out, whether en
 ### Drives
 - No guide has two drives at the same time, even if two clerks book at once.
 - No guide is given a drive in a language that they don't speak, on a day when they're away, or after they've left the line.
+- A drive is saved with just the day, shift, language and guide asked for that its clerk last chose, or not at all. If it isn't saved, they're told, and the form keeps what they entered.
 - No drive is entered for a day that has passed.
 - A drive is never erased or rewritten. It can only be marked as gone out, have that mark removed, or be canceled or handed on, once. The register says who took each step, and when.
 - No drive is ever both marked as gone out and canceled or handed on, even if two clerks act at once.
@@ -60,6 +61,7 @@ So that turns can't be saved up, each time that a drive is given out, whether en
 
 ## Other rules
 - Days and months are India's, whatever the clock of the phone or the server says. Both of today's shifts can be booked until midnight, so that a clerk can catch up after a power cut.
+- The new drive's form, Day and its arrows follow the chosen day at once, even with no connection. The drives below, and the date in the heading, change once the server has answered.
 - A clerk may cancel a drive until its day's midnight, unless it's marked. No message suggests canceling or handing on one that is.
 - Marking a drive again changes nothing, and its history keeps the first mark.
 - A shift's button marks only the unmarked drives that were shown when it was pressed. It skips any that have ended or been marked since, and says how many it marked.

@@ -14,13 +14,24 @@ import ./mark_shift { MarkShift }
 view DrivesScreen(day: Date? = none) at "/drives" in Shell {
   live sheet = await Server.drives.sheet(day)
 
+  // `day` and the sheet only change once the server has answered, but the address does at once.
+  var requested = day
+  live chosen = @requested else @sheet.today
+
+  task follow_address {
+    restart on router.url
+
+    // This screen still shows while the next one loads.
+    if router.segments() == ["drives"] { @requested = Date.parse(router.query("day") else "") }
+  }
+
   <title>"Drives"</title>
   <header>
     <hgroup><h1>"Drives"</h1><p>{dates.relative(@sheet.day, @sheet.today)}</p></hgroup>
-    <DayPicker day={@sheet.day}/>
+    <DayPicker day={@chosen}/>
   </header>
   <div class="panels">
-    if @sheet.may_book { <BookingForm day={@sheet.day}/> }
+    if @sheet.may_book { <BookingForm day={@chosen}/> }
     for part in @sheet.shifts { <ShiftColumn sheet={@sheet} part={part}/> }
   </div>
 }
