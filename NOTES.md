@@ -62,6 +62,7 @@ So that turns can't be saved up, each time that a drive is given out, whether en
 ## Other rules
 - Days and months are India's, whatever the clock of the phone or the server says. Both of today's shifts can be booked until midnight, so that a clerk can catch up after a power cut.
 - The new drive's form, Day and its arrows follow the chosen day at once, even with no connection. The drives below, and the date in the heading, change once the server has answered.
+- The message that confirms a drive, whether it's entered or handed on, names its guide, visitors, day and shift.
 - A clerk may cancel a drive until its day's midnight, unless it's marked. No message suggests canceling or handing on one that is.
 - Marking a drive again changes nothing, and its history keeps the first mark.
 - A shift's button marks only the unmarked drives that were shown when it was pressed. It skips any that have ended or been marked since, and says how many it marked.

@@ -3,7 +3,7 @@
 import random { Rng }
 import test_tabs { BrowserTab, css }
 import time { Date }
-import server/scenarios { TestClient, wait }
+import server/scenarios { TestClient, becomes_true, wait }
 import ../share/calendar { Shift, days_after }
 import ../share/languages { Language }
 import ./drive { Need }
@@ -71,6 +71,18 @@ test "if the connection stays down, the clerk is told, and can enter the drive l
     expect tab.value("Visitors or permit") == "Mehta"
     tab.click("Enter drive")
     expect saved_on(clerk, march(20)) == [("Mehta", morning(20), "Asha")]
+  })
+}
+
+test "the message names the drive's own day, even if the clerk has moved on" with test_tabs {
+  play(() => {
+    tab = open_gate().open_tab("/drives")
+    tab.type("Visitors or permit", "Mehta")
+    tab.set_network(:late_request(1s))
+    tab.click("Enter drive")
+    choose_day(tab, march(20))
+    told = "Asha, No. 1, takes Mehta on the morning of 1 March."
+    expect becomes_true(5s, () => tab.is_visible(told))
   })
 }
 

@@ -51,7 +51,8 @@ test "a guide who can't come hands on the drive, sits out that shift and keeps t
     tab.click("Change Asha's afternoon drive")
     tab.click("Asha can't come")
     tab.click("Hand it on")
-    expect tab.is_visible("Bhola, No. 2, takes Mehta.") and tab.is_visible("Couldn't come")
+    expect tab.is_visible("Bhola, No. 2, takes Mehta on the afternoon of 1 March.")
+    expect tab.is_visible("Couldn't come")
     expect book(clerk, afternoon(1)) == "Champa" and book(clerk, morning(2)) == "Asha"
   })
 }
@@ -74,7 +75,7 @@ test "the clerk is asked first, and only the drive that they chose is changed" w
         "Bhola can't come",
         "Give Rao to the next guide?",
         "Hand it on",
-        "Champa, No. 3, takes Rao.",
+        "Champa, No. 3, takes Rao on the afternoon of 1 March.",
       ),
     )
     tab = clerk.open_tab("/drives")

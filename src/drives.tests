@@ -28,7 +28,7 @@ test "a clerk sees whom a drive will go to, and enters it" with test_tabs {
     tab.click("2 guides ahead keep their place")
     expect tab.texts(css(".preview li")) == ["No French: Asha, Bhola"]
     enter(tab, "Dubois")
-    expect tab.is_visible("Champa, No. 3, takes Dubois.")
+    expect tab.is_visible("Champa, No. 3, takes Dubois on the morning of 2 March.")
 
     // The shift stays for the next drive, but the wishes don't.
     tab.click(css("button", text: "Afternoon"))
@@ -78,8 +78,11 @@ test "a clerk whom another overtakes is told who really got the drive" with test
     slow.set_network(:late_request(2s))
     enter(slow, "Rao")
     enter(quick, "Mehta")
-    expect quick.is_visible("Asha, No. 1, takes Mehta.")
-    expect becomes_true(10s, () => slow.is_visible("Bhola, No. 2, takes Rao."))
+    expect quick.is_visible("Asha, No. 1, takes Mehta on the morning of 1 March.")
+    expect becomes_true(
+      10s,
+      () => slow.is_visible("Bhola, No. 2, takes Rao on the morning of 1 March."),
+    )
     expect becomes_true(5s, () => quick.texts(css(".drive .guide-name")) == ["1 Asha", "2 Bhola"])
   })
 }
@@ -112,7 +115,8 @@ test "the preview follows the shift and the guide asked for, and the form is the
     expect tab.texts(css(".preview p")) == ["Bhola already has a drive that afternoon."]
     tab.click(css("button", text: "Morning"))
     enter(tab, "Rao")
-    expect tab.is_visible("Bhola, No. 2, takes Rao.") and tab.value("Visitors or permit") == ""
+    expect tab.is_visible("Bhola, No. 2, takes Rao on the morning of 2 March.")
+    expect tab.value("Visitors or permit") == ""
   })
 }
 

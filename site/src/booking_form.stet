@@ -19,7 +19,8 @@ pub view BookingForm(day: Date) {
   live preview = Server.booking.preview(@need)
 
   fn enter(party: Party) {
-    announce(await Server.booking.enter(@need, party), party)
+    sent = @need  // They may have moved on to another day before the answer comes.
+    announce(await Server.booking.enter(sent, party), party, sent)
     (@language, @asked_for) = (none, none)
   }
 
@@ -49,8 +50,9 @@ pub view BookingForm(day: Date) {
 }
 
 // Another clerk may have got there first, so this names the guide whom the server chose.
-pub fn announce(guide: guides.Badge, party: Str) {
-  toasts.show("{guide.name}, No. {guide.number}, takes {party}.", kind: :success)
+pub fn announce(guide: guides.Badge, party: Str, need: Need) {
+  when = "the {need.shift.name} of {dates.long(need.day)}"
+  toasts.show("{guide.name}, No. {guide.number}, takes {party} on {when}.", kind: :success)
 }
 
 view Wishes(edit language: Language?, edit asked_for: Int?) {

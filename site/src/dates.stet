@@ -9,6 +9,9 @@ pub fn brief(day: Date) -> Text { "{day.day} {locale.month_name(day.month, short
 // As in "4 Mar 2027".
 pub fn with_year(day: Date) -> Text { "{brief(day)} {day.year}" }
 
+// As in "4 March".
+pub fn long(day: Date) -> Text { "{day.day} {locale.month_name(day.month)}" }
+
 // As in "Thu 4 Mar".
 pub fn short(day: Date) -> Text {
   "{locale.weekday_name(day.weekday(), short: true)} {brief(day)}"

@@ -32,7 +32,7 @@ pub view DriveMenu(shown: ListedDrive, sheet: DaySheet) {
       decline: "Keep it",
     )
     if is_sure {
-      announce(await Server.canceling.hand_on(shown.number), shown.party)
+      announce(await Server.canceling.hand_on(shown.number), shown.party, shown.need)
     }
   }
 
