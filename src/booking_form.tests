@@ -1,13 +1,13 @@
 // A drive is saved as its clerk chose it, however they move between days and whatever the
 // connection does.
 import random { Rng }
-import test_tabs { BrowserTab, css }
+import test_tabs { BrowserTab, css, role }
 import time { Date }
 import server/scenarios { TestClient, becomes_true, wait }
 import ../share/calendar { Shift, days_after }
 import ../share/languages { Language }
 import ./drive { Need }
-import ./gate { champa, march, morning, open_gate }
+import ./gate { afternoon, champa, dinesh, march, morning, open_gate }
 import ./main { play }
 import ./booking
 import ./drives
@@ -83,6 +83,63 @@ test "the message names the drive's own day, even if the clerk has moved on" wit
     choose_day(tab, march(20))
     told = "Asha, No. 1, takes Mehta on the morning of 1 March."
     expect becomes_true(5s, () => tab.is_visible(told))
+  })
+}
+
+// Returns the clerk, and their Drives screen on 9 March.
+fn open_on_the_ninth() -> (TestClient, BrowserTab) {
+  clerk = open_gate()
+  wait(24h * 8)
+  (copy clerk, clerk.open_tab("/drives"))
+}
+
+test "typing a day keeps the new drive, even on the way through one that has passed"
+    with test_tabs {
+  play(() => {
+    (clerk, tab) = open_on_the_ninth()
+    tab.click(css("button", text: "Afternoon"))
+    tab.type("Language", "French")
+    tab.type("Visitors or permit", "Dupont")
+    for day in [2, 20] { choose_day(tab, march(day)) }
+    expect tab.texts(css(`.segmented [aria-pressed="true"]`)) == ["Afternoon"]
+    expect tab.value("Language") == "french" and tab.value("Visitors or permit") == "Dupont"
+    expect tab.count(role(:alert)) == 0
+
+    tab.click("Enter drive")
+    expect saved_on(clerk, march(20))
+      == [("Dupont", Need { ..afternoon(20), language: :french }, "Champa")]
+    expect tab.is_visible("Champa, No. 3, takes Dupont on the afternoon of 20 March.")
+  })
+}
+
+test "a look at the day before keeps the new drive" with test_tabs {
+  play(() => {
+    (clerk, tab) = open_on_the_ninth()
+    tab.click(css("button", text: "Afternoon"))
+    tab.type("Guide asked for", "Dinesh (4)")
+    tab.type("Visitors or permit", "Rao")
+    tab.click("The day before")
+    expect not tab.is_visible("Enter drive")
+    tab.click("Today")
+    tab.click("Enter drive")
+    expect saved_on(clerk, march(9))
+      == [("Rao", Need { ..afternoon(9), asked_for: dinesh }, "Dinesh")]
+  })
+}
+
+test "a clerk is told of a refusal that comes once the form has gone, and it's kept"
+    with test_tabs {
+  play(() => {
+    (_, tab) = open_on_the_ninth()
+    tab.type("Visitors or permit", "Rao")
+    tab.set_network(:offline)
+    tab.click("The day before")
+    tab.click("Enter drive")
+    tab.set_network(:ok)
+    wait(20s)
+    expect tab.has_text(css("body"), "That day has passed.") and not tab.is_visible("Enter drive")
+    tab.click("Today")
+    expect tab.value("Visitors or permit") == "Rao"
   })
 }
 
