@@ -4,7 +4,7 @@ import random { Rng }
 import test_tabs { BrowserTab, css, role }
 import time { Date }
 import server/scenarios { TestClient, becomes_true, wait }
-import ../share/calendar { Shift, days_after }
+import ../share/calendar { Shift, booking_days, days_after }
 import ../share/languages { Language }
 import ./drive { Need }
 import ./gate { afternoon, champa, dinesh, march, morning, open_gate }
@@ -148,7 +148,17 @@ test "a clerk is told of a refusal that comes once the form has gone, and it's k
 // What a clerk has chosen so far, and how many steps Back can undo without leaving Drives.
 data Chosen { need: Need, party: Text = "", steps_back: Int = 0 }
 
-type Step = type_day | next_day | day_before | today | drives_link | back | shift | language | guide
+type Step =
+  | type_day
+  | type_half_a_year
+  | next_day
+  | day_before
+  | today
+  | drives_link
+  | back
+  | shift
+  | language
+  | guide
 
 fn follow(tab: BrowserTab, edit chosen: Chosen, link: Str, day: Date) {
   address = tab.address()
@@ -161,20 +171,23 @@ fn take_step(tab: BrowserTab, edit chosen: Chosen, edit rng: Rng) {
   day = chosen.need.day
   match rng.choice(Step.all) else never {
     :type_day => {
-      chosen.need.day = days_after(march(1), rng.between(0, 32))
+      chosen.need.day = days_after(march(1), rng.between(0, 40))
+      choose_day(tab, chosen.need.day)
+    }
+    :type_half_a_year => {
+      chosen.need.day = Date.of(rng.choice([2, 20, 202]) else never, 3, 20) else never
       choose_day(tab, chosen.need.day)
     }
     :next_day => follow(tab, edit chosen, "The next day", days_after(day, 1))
-    :day_before => if day > march(1) {
-      follow(tab, edit chosen, "The day before", days_after(day, -1))
-    }
-    :today => follow(tab, edit chosen, "Today", march(1))
-    :drives_link => follow(tab, edit chosen, css("nav a", text: "Drives"), march(1))
+    :day_before => follow(tab, edit chosen, "The day before", days_after(day, -1))
+    :today => follow(tab, edit chosen, "Today", march(9))
+    :drives_link => follow(tab, edit chosen, css("nav a", text: "Drives"), march(9))
     :back => if chosen.steps_back > 0 {
       tab.back()
       chosen.steps_back -= 1
-      chosen.need.day = Date.parse(tab.address().cut('=').1 else "2027-03-01") else never
+      chosen.need.day = Date.parse(tab.address().cut('=').1 else "2027-03-09") else never
     }
+    :shift | :language | :guide if not tab.is_visible("Enter drive") => {}
     :shift => {
       chosen.need.shift = rng.choice(Shift.all) else never
       tab.click(css("button", text: chosen.need.shift.label))
@@ -204,7 +217,9 @@ fn upset_network(tab: BrowserTab, edit rng: Rng) {
 
 // Every drive in the register, in the order that they were entered.
 fn all_saved(clerk: TestClient) -> List<(Text, Need)> {
-  sheets = march(1).through(march(31)).map(day => clerk.send(Server.drives.sheet(day)))
+  sheets = march(1)
+    .through(days_after(march(9), booking_days))
+    .map(day => clerk.send(Server.drives.sheet(day)))
   shown = sheets.flat_map(sheet => sheet.shifts.flat_map(it => copy it.drives))
   shown.sorted_by(it => it.number).map(it => (copy it.party, it.need))
 }
@@ -213,16 +228,21 @@ test "a drive is saved just as it was chosen, or else refused with its form kept
     with test_tabs {
   set_time_limit(120s)
   play(() => {
-    clerk = open_gate()
-    tab = clerk.open_tab("/drives")
-    var rng = random.new(seed), chosen = Chosen { need: morning(1) }
+    (clerk, tab) = open_on_the_ninth()
+    var rng = random.new(seed), chosen = Chosen { need: morning(9) }
     var expected = List<(Text, Need)>()
     for number in 1..=4 {
       chosen.party = "Party {number}"
       tab.type("Visitors or permit", chosen.party)
-      for _ in 0..rng.between(1, 6) {
+      for _ in 0..rng.between(1, 8) {
         if rng.chance(0.5) { upset_network(tab, edit rng) }
         take_step(tab, edit chosen, edit rng)
+      }
+
+      if chosen.need.day < march(9) { follow(tab, edit chosen, "Today", march(9)) }
+      if not tab.is_visible("Enter drive") {
+        tab.set_network(:ok)
+        wait(20s)
       }
 
       preview = clerk.send(Server.booking.preview(chosen.need))
