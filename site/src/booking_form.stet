@@ -11,7 +11,8 @@ import ./drive_card { PassedList }
 import ./guide_name { GuideName }
 import ./layout { Field }
 
-pub view BookingForm(day: Date) {
+// On a day that can't be booked it's hidden, and not removed, so that it keeps what was entered.
+pub view BookingForm(day: Date, may_book: Bool) {
   var shift = Shift.morning
   var language: Language? = none
   var asked_for: Int? = none
@@ -27,6 +28,7 @@ pub view BookingForm(day: Date) {
   // allow(unchecked-edit): This only adds a drive, and replaces nothing.
   <form
     class="card booking"
+    hidden={not may_book}
     on.submit={
       await enter(form)
       form.reset()

@@ -3,6 +3,7 @@ import icons { Icon }
 import router
 import time { Date }
 import ../../share/calendar { days_after }
+import ../../src/account
 import ../../src/drives { DaySheet, ShiftSheet }
 import ./booking_form { BookingForm }
 import ./dates
@@ -12,6 +13,7 @@ import ./layout { Shell }
 import ./mark_shift { MarkShift }
 
 view DrivesScreen(day: Date? = none) at "/drives" in Shell {
+  live me = await Server.account.me()
   live sheet = await Server.drives.sheet(day)
 
   // `day` and the sheet only change once the server has answered, but the address does at once.
@@ -31,7 +33,7 @@ view DrivesScreen(day: Date? = none) at "/drives" in Shell {
     <DayPicker day={@chosen}/>
   </header>
   <div class="panels">
-    if @sheet.may_book { <BookingForm day={@chosen}/> }
+    if @me.is_staff { <BookingForm day={@chosen} may_book={@sheet.may_book}/> }
     for part in @sheet.shifts { <ShiftColumn sheet={@sheet} part={part}/> }
   </div>
 }
