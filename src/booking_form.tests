@@ -143,6 +143,52 @@ test "a clerk is told of a refusal that comes once the form has gone, and it's k
   })
 }
 
+// Opens 5 April in Chromium, fills in a drive, and presses keys in the day's part of Day.
+fn type_in_april(clerk: TestClient, keys: [Str]) -> BrowserTab {
+  wait(24h * 24)
+  tab = clerk.open_tab("/drives?day=2027-04-05")
+  _ = tab.bounding_box("Day")  // Only a real browser has a date's parts.
+  tab.type("Visitors or permit", "Mehta")
+  tab.press_in("Day", "tab")
+  for key in keys { tab.press(key) }
+  tab
+}
+
+fn april(day: Int) -> Date { days_after(march(31), day) }
+
+test "a day that's typed a key at a time is the drive's, even on a slow connection" with test_tabs {
+  set_time_limit(120s)
+  play(() => {
+    clerk = open_gate()
+    tab = type_in_april(clerk, ["2"])
+    tab.set_network(:late_reply(1s), only: "/drives/sheet")
+    for key in ["0", "2", "0", "2", "7"] {
+      tab.press(key)
+      wait(300ms)
+    }
+
+    tab.click("Enter drive")
+    wait(5s)
+    expect saved_on(clerk, april(20)).map(it => copy it.0) == ["Mehta"]
+  })
+}
+
+test "no drive is saved for a day that an impossible or unfinished one went through"
+    with test_tabs {
+  set_time_limit(120s)
+  play(() => {
+    clerk = open_gate()
+    tab = type_in_april(clerk, ["3", each("1", "backspace")])
+    tab.click("Enter drive")
+    expect saved_on(clerk, april(3)).is_empty() and saved_on(clerk, april(5)).is_empty()
+    expect tab.texts(css(".form-error")) == ["Choose a day first."]
+
+    choose_day(tab, april(3))
+    tab.click("Enter drive")
+    expect saved_on(clerk, april(3)).map(it => copy it.0) == ["Mehta"]
+  })
+}
+
 // ## Random sessions
 
 // What a clerk has chosen so far, and how many steps Back can undo without leaving Drives.
