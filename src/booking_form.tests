@@ -9,7 +9,7 @@ import ../share/languages { Language }
 import ./drive { Need }
 import ./gate { afternoon, champa, dinesh, march, morning, open_gate }
 import ./main { play }
-import ./booking
+import ./booking { Preview }
 import ./drives
 
 with scenarios
@@ -191,12 +191,15 @@ test "no drive is saved for a day that an impossible or unfinished one went thro
 
 // ## Random sessions
 
-// What a clerk has chosen so far, and how many steps Back can undo without leaving Drives.
-data Chosen { need: Need, party: Text = "", steps_back: Int = 0 }
+// What a clerk has chosen so far, and how many steps Back can undo without leaving Drives. They
+// have no day while the date under Day is unfinished.
+data Chosen { need: Need, has_day: Bool = true, steps_back: Int = 0 }
+
+fn Chosen.set_day(edit self, day: Date) { (@need.day, @has_day) = (day, true) }
 
 type Step =
   | type_day
-  | type_half_a_year
+  | leave_day_unfinished
   | next_day
   | day_before
   | today
@@ -206,32 +209,43 @@ type Step =
   | language
   | guide
 
+fn day_in_address(tab: BrowserTab) -> Date {
+  Date.parse(tab.address().cut('=').1 else "2027-03-09") else never
+}
+
+// Clicks a link that leads to `day`. From an unfinished day, only Today's is known beforehand.
 fn follow(tab: BrowserTab, edit chosen: Chosen, link: Str, day: Date) {
   address = tab.address()
   tab.click(link)
-  chosen.need.day = day
-  if tab.address() != address { chosen.steps_back += 1 }
+  has_moved = tab.address() != address
+  if has_moved { chosen.steps_back += 1 }
+  if chosen.has_day or link == "Today" {
+    chosen.set_day(day)
+  } else if has_moved {
+    chosen.set_day(day_in_address(tab))
+  }
 }
 
 fn take_step(tab: BrowserTab, edit chosen: Chosen, edit rng: Rng) {
   day = chosen.need.day
   match rng.choice(Step.all) else never {
     :type_day => {
-      chosen.need.day = days_after(march(1), rng.between(0, 40))
+      chosen.set_day(days_after(march(1), rng.between(0, 40)))
       choose_day(tab, chosen.need.day)
     }
-    :type_half_a_year => {
-      chosen.need.day = Date.of(rng.choice([2, 20, 202]) else never, 3, 20) else never
-      choose_day(tab, chosen.need.day)
+    :leave_day_unfinished => {
+      tab.type("Day", if rng.chance(0.5) { "" } else { "0202-03-20" })
+      chosen.has_day = false
     }
     :next_day => follow(tab, edit chosen, "The next day", days_after(day, 1))
     :day_before => follow(tab, edit chosen, "The day before", days_after(day, -1))
     :today => follow(tab, edit chosen, "Today", march(9))
     :drives_link => follow(tab, edit chosen, css("nav a", text: "Drives"), march(9))
     :back => if chosen.steps_back > 0 {
+      address = tab.address()
       tab.back()
       chosen.steps_back -= 1
-      chosen.need.day = Date.parse(tab.address().cut('=').1 else "2027-03-09") else never
+      if tab.address() != address { chosen.set_day(day_in_address(tab)) }
     }
     :shift | :language | :guide if not tab.is_visible("Enter drive") => {}
     :shift => {
@@ -278,35 +292,39 @@ test "a drive is saved just as it was chosen, or else refused with its form kept
     var rng = random.new(seed), chosen = Chosen { need: morning(9) }
     var expected = List<(Text, Need)>()
     for number in 1..=4 {
-      chosen.party = "Party {number}"
-      tab.type("Visitors or permit", chosen.party)
+      party: Text = "Party {number}"
+      tab.type("Visitors or permit", party)
       for _ in 0..rng.between(1, 8) {
         if rng.chance(0.5) { upset_network(tab, edit rng) }
         take_step(tab, edit chosen, edit rng)
       }
 
-      if chosen.need.day < march(9) { follow(tab, edit chosen, "Today", march(9)) }
+      // A day that has passed has no form.
+      if day_in_address(tab) < march(9) { follow(tab, edit chosen, "Today", march(9)) }
       if not tab.is_visible("Enter drive") {
         tab.set_network(:ok)
-        wait(20s)
+        expect becomes_true(20s, () => tab.is_visible("Enter drive"))
       }
 
-      preview = clerk.send(Server.booking.preview(chosen.need))
+      outcome: Preview = if chosen.has_day {
+        clerk.send(Server.booking.preview(chosen.need))
+      } else {
+        :refused("Choose a day first.")
+      }
+
       tab.click("Enter drive")
       tab.set_network(:ok)
-      wait(20s)
-      match preview {
-        :goes_to(_, _) => {
-          expected.push((chosen.party, chosen.need))
-          chosen.need = Need { day: chosen.need.day, shift: chosen.need.shift }
-        }
-        :refused(reason) => {
-          expect tab.texts(css(".form-error")) == [reason]
-          expect tab.value("Visitors or permit") == chosen.party
-        }
+      expect becomes_true(20s, () => tab.count(css("form[aria-busy]")) == 0)
+      if outcome is :refused(reason) {
+        expect tab.texts(css(".form-error")) == [reason]
+        expect tab.value("Visitors or permit") == party
+      } else {
+        expected.push((party, chosen.need))
+        chosen.need = Need { day: chosen.need.day, shift: chosen.need.shift }
       }
     }
 
+    wait(3s)  // A late request may still be on its way.
     expect all_saved(clerk) == expected
   })
 }
