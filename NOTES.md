@@ -62,6 +62,7 @@ So that turns can't be saved up, each time that a drive is given out, whether en
 ## Other rules
 - Days and months are India's, whatever the clock of the phone or the server says. Both of today's shifts can be booked until midnight, so that a clerk can catch up after a power cut.
 - Changing the day keeps the new drive's shift, language, guide asked for and visitors, even on the way through a half-typed day or one that can't be booked. The form is hidden on a day that has passed.
+- While Day is blank, half typed or impossible, no day is chosen, and a drive is refused with "Choose a day first."
 - The new drive's form, Day and its arrows follow the chosen day at once, even with no connection. The drives below, and the date in the heading, change once the server has answered.
 - The message that confirms a drive, whether it's entered or handed on, names its guide, visitors, day and shift.
 - A clerk may cancel a drive until its day's midnight, unless it's marked. No message suggests canceling or handing on one that is.

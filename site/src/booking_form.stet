@@ -1,9 +1,10 @@
 // The clerk's form for a drive, which shows whom it would go to before it's entered.
+import calls
 import time { Date }
 import widgets/toasts
 import ../../share/calendar { Shift }
 import ../../share/languages { Language }
-import ../../src/booking { Preview }
+import ../../src/booking
 import ../../src/drive { Need, Party }
 import ../../src/guides
 import ./dates
@@ -11,16 +12,19 @@ import ./drive_card { PassedList }
 import ./guide_name { GuideName }
 import ./layout { Field }
 
+const no_day = "Choose a day first."
+
 // On a day that can't be booked it's hidden, and not removed, so that it keeps what was entered.
-pub view BookingForm(day: Date, may_book: Bool) {
+pub view BookingForm(day: Date?, may_book: Bool) {
   var shift = Shift.morning
   var language: Language? = none
   var asked_for: Int? = none
-  live need = Need { day, shift: @shift, language: @language, asked_for: @asked_for }
-  live preview = Server.booking.preview(@need)
+  live need =
+    day.map(it => Need { day: it, shift: @shift, language: @language, asked_for: @asked_for })
 
   fn enter(party: Party) {
-    sent = @need  // They may have moved on to another day before the answer comes.
+    // They may have moved on to another day before the answer comes.
+    sent = @need else fail calls.invalid(no_day)
     announce(await Server.booking.enter(sent, party), party, sent)
     (@language, @asked_for) = (none, none)
   }
@@ -34,7 +38,9 @@ pub view BookingForm(day: Date, may_book: Bool) {
       form.reset()
     }
   >
-    <h2>"New drive on {dates.short(day)}"</h2>
+    <h2>
+      "New drive" if day is some(chosen) { " on {dates.short(chosen)}" }
+    </h2>
     <div class="segmented" role="group" aria-label="Shift">
       for choice in Shift.all {
         <button type="button" aria-pressed={choice == @shift} on.click={@shift = choice}>
@@ -45,7 +51,7 @@ pub view BookingForm(day: Date, may_book: Bool) {
     <Field label="Visitors or permit" name="party" required autocomplete="off"/>
     <Wishes language={edit @language} asked_for={edit @asked_for}/>
     <div class="preview" role="status">
-      if @preview is some(preview) { <Outcome preview={preview} need={@need}/> }
+      if @need is some(need) { <Outcome need={need}/> } else { <p class="warning">{no_day}</p> }
     </div>
     <button class="primary">"Enter drive"</button>
   </form>
@@ -78,8 +84,12 @@ view Wishes(edit language: Language?, edit asked_for: Int?) {
   </label>
 }
 
-view Outcome(preview: Preview, need: Need) {
-  match preview {
+view Outcome(need: Need) {
+  live preview = Server.booking.preview(need)
+
+  outcome = @preview else return
+
+  match outcome {
     :refused(reason) => <p class="warning">{reason}</p>
     :goes_to(guide, passed) => {
       <p><small>"Goes to "</small><GuideName number={guide.number} name={guide.name}/></p>

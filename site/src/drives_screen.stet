@@ -16,21 +16,23 @@ view DrivesScreen(day: Date? = none) at "/drives" in Shell {
   live me = await Server.account.me()
   live sheet = await Server.drives.sheet(day)
 
-  // `day` and the sheet only change once the server has answered, but the address does at once.
-  var requested = day
-  live chosen = @requested else @sheet.today
+  // The day that a new drive is for. `day` and the sheet wait for the server, so this follows the
+  // address, which changes at once. It's none while the date under Day is unfinished or impossible.
+  var chosen: Date? = @sheet.day
 
   task follow_address {
-    restart on router.url
+    restart on router.url, @sheet.today
 
     // This screen still shows while the next one loads.
-    if router.segments() == ["drives"] { @requested = Date.parse(router.query("day") else "") }
+    if router.segments() == ["drives"] {
+      @chosen = Date.parse(router.query("day") else "") else @sheet.today
+    }
   }
 
   <title>"Drives"</title>
   <header>
     <hgroup><h1>"Drives"</h1><p>{dates.relative(@sheet.day, @sheet.today)}</p></hgroup>
-    <DayPicker day={@chosen}/>
+    <DayPicker chosen={edit @chosen} sheet={@sheet}/>
   </header>
   <div class="panels">
     if @me.is_staff { <BookingForm day={@chosen} may_book={@sheet.may_book}/> }
@@ -38,19 +40,21 @@ view DrivesScreen(day: Date? = none) at "/drives" in Shell {
   </div>
 }
 
-view DayPicker(day: Date) {
+view DayPicker(edit chosen: Date?, sheet: DaySheet) {
+  live day = @chosen else sheet.day
+
   <div class="row tight day-picker">
-    <a class="button" href="/drives">"Today"</a>
-    <a class="button icon" href="/drives?day={days_after(day, -1)}" aria-label="The day before">
+    <a class="button" href="/drives" on.click={@chosen = sheet.today}>"Today"</a>
+    <a class="button icon" href="/drives?day={days_after(@day, -1)}" aria-label="The day before">
       <Icon name={icons.chevron_left}/>
     </a>
     <input
       type="date"
       aria-label="Day"
-      value={day}
-      on.change={router.replace("/drives?day={value}")}
+      value={edit @chosen}
+      on.change={if @chosen is some(typed) { router.replace("/drives?day={typed}") }}
     />
-    <a class="button icon" href="/drives?day={days_after(day, 1)}" aria-label="The next day">
+    <a class="button icon" href="/drives?day={days_after(@day, 1)}" aria-label="The next day">
       <Icon name={icons.chevron_right}/>
     </a>
   </div>
