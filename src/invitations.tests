@@ -24,7 +24,7 @@ fn give_sign_in(sender: TestClient, guide: Int, name: Str) -> Text {
 }
 
 // Follows a link, and returns whether it worked.
-fn accept(code: Str) -> Bool {
+pub fn accept(code: Str) -> Bool {
   anonymous().send(Server.reset.set_password(code, "a-password")) catch e {
     expect e.kind is :invalid
     return false
