@@ -103,7 +103,7 @@ test "renaming a guide doesn't let a clerk change who entered a drive" {
   play(() => {
     (clerk, officer) = (open_gate(), signed_in("admin"))
     promoted = as_guide(clerk, dinesh)
-    officer.send(Server.people.set_role(id_of(officer, "dinesh"), :clerk))
+    _ = officer.send(Server.people.set_role(id_of(officer, "dinesh"), :clerk))
     _ = book(promoted, morning(1))
 
     _ = promoted.send(Server.guides.rename(dinesh, Edit.of<UserName>("Dinesh", "Meena")))

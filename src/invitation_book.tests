@@ -25,8 +25,11 @@ data Entry {
 
 type Book { entries: Map<Text, Entry> = Map(), mailed: List<Text> = [] }
 
-fn Book.end_those_sent_by(edit self, sender: Str) {
+// Returns how many ended.
+fn Book.end_those_sent_by(edit self, sender: Str) -> Int {
+  size = @entries.size
   @entries.retain((_, entry) => entry.sender != sender)
+  size - @entries.size
 }
 
 fn Book.note_mail(edit self, sender: Str, name: Str, link: Str) {
@@ -63,20 +66,23 @@ fn act(edit book: Book, caller: Str, name: Str, action: Action) {
       book.tie(guide, name)
     }
     :set_role(role) => {
-      client.send(Server.people.set_role(id_of(client, name), role))
-      if role.rank() < book.entries[name].role.rank() { book.end_those_sent_by(name) }
+      told = client.send(Server.people.set_role(id_of(client, name), role))
+      is_lower = role.rank() < book.entries[name].role.rank()
+      ended: Int? = if is_lower { book.end_those_sent_by(name) } else { none }
+      expect told == ended
       edit entry = book.entries[name]
       entry.role = role
       if entry.sender is not none { entry.sender = Text(caller) }
     }
     :disable => {
-      client.send(Server.people.set_disabled(id_of(client, name), true))
-      book.end_those_sent_by(name)
+      told = client.send(Server.people.set_disabled(id_of(client, name), true))
+      expect told == book.end_those_sent_by(name)
       edit entry = book.entries[name]
       (entry.is_disabled, entry.link) = (true, none)
     }
     :enable => {
-      client.send(Server.people.set_disabled(id_of(client, name), false))
+      told = client.send(Server.people.set_disabled(id_of(client, name), false))
+      expect told is none
       book.entries[name].is_disabled = false
     }
     :withdraw => {

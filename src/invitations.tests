@@ -1,5 +1,7 @@
 // When an invitation that hasn't been accepted comes to an end.
-import server/scenarios { TestClient, anonymous, checkpoint, kill, start }
+import tasks
+import test_tabs { css }
+import server/scenarios { TestClient, anonymous, becomes_true, checkpoint, kill, start }
 import ./account { email_of, mailed_code, signed_in }
 import ./gate { asha, bhola, open_gate }
 import ./main { play }
@@ -48,13 +50,13 @@ test "disabling an officer ends their open invitations for good, and nobody else
     start([])
 
     first = signed_in("admin")
-    first.send(Server.people.set_disabled(ann_id, true))
+    expect first.send(Server.people.set_disabled(ann_id, true)) == 2
     expect not links.any(accept)
     expect listed() == ["admin", "meena", "ann", "kiran", "bhola"]
     expect not meena.send(Server.guides.profile(asha)).has_sign_in
     expect accept(bholas_link) and signed_in("kiran").send(Server.account.me()).name == "Kiran"
 
-    first.send(Server.people.set_disabled(ann_id, false))
+    expect first.send(Server.people.set_disabled(ann_id, false)) is none
     expect not links.any(accept)
     expect accept(give_sign_in(meena, asha, "asha"))
     expect signed_in("asha").send(Server.account.me()).guide == asha
@@ -69,12 +71,50 @@ test "demoting an officer ends their invitations, but not one that another has t
     if each(true, false) {
       link = invite(first, "Suresh", :clerk)
     } else {
-      first.send(Server.people.set_role(id_of(first, "Suresh"), :clerk))
+      expect first.send(Server.people.set_role(id_of(first, "Suresh"), :clerk)) is none
     }
 
-    first.send(Server.people.set_role(ann_id, :clerk))
+    expect first.send(Server.people.set_role(ann_id, :clerk)) == 1
     expect not accept(own_link) and accept(link)
     me = signed_in("Suresh").send(Server.account.me())
     expect me.is_staff and not me.is_officer
+  })
+}
+
+test "an officer is told how many invitations ended, even if the reply is lost" with test_tabs {
+  play(() => {
+    ann = invited("Ann", :officer).0
+    for name in ["bo", "cy"] { _ = invite(ann, name, :member) }
+    (item, told) = each(
+      ("Disable", "Ann is disabled, and 2 invitations ended."),
+      ("Make clerk", "Ann is now a clerk, and 2 invitations ended."),
+    )
+    tab = signed_in("admin").open_tab("/people")
+    tab.set_network(each(:ok, :lost_reply(1)))
+    tab.click("Change ann@example.com")
+    tab.click(item)
+    expect becomes_true(10s, () => tab.is_visible(told))
+    expect tab.count(css("tbody tr")) == 2
+  })
+}
+
+test "an officer who invites as she's being removed leaves no invitation" (_order: u64) {
+  set_time_limit(120s)
+  play(() => {
+    (first, (ann, ann_id)) = (signed_in("admin"), invited("Ann", :officer))
+    link = invite(ann, "ann2", :officer)
+    removal =
+      each(Server.people.set_disabled(ann_id, true), Server.people.set_role(ann_id, :member))
+    simulate(only: [], () => {
+      has_worked = tasks.map_index(3, i => match i {
+        0 => ann.post_call(Server.people.invite("Ann", "ann3@example.com", :officer)).status()
+          == 200
+        1 => first.post_call(removal).status() == 200
+        else => accept(link)
+      })
+
+      expect has_worked[1] and not first.send(Server.people.list()).any(it => it.is_invited)
+      expect listed() == if has_worked[2] { ["admin", "ann", "ann2"] } else { ["admin", "ann"] }
+    })
   })
 }

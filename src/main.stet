@@ -10,6 +10,7 @@ import server/compression
 import server/config
 import server/earlier_pages
 import server/http
+import server/password_reset
 import server/private_rows
 import server/saved_state
 import ./access
@@ -23,6 +24,9 @@ import ./state { database }
 // Only access.absence can look up why a guide is away, and only one query asks it to.
 claim never uses private_rows.read_as except [access.absence]
 claim never uses access.absence except [days_away.upcoming]
+
+// Every new invitation has a sender on record.
+claim never uses password_reset.invite except [people.send_invitation]
 
 fn main() {
   system.private_file_modes()  // so that this machine's other users can't read what it saves

@@ -76,7 +76,7 @@ test "if a session ends, its open screen is hidden behind a sign-in" with test_t
   play(() => {
     (clerk, id) = invited("Meena", :clerk)
     tab = clerk.open_tab("/")
-    signed_in("admin").send(Server.people.set_disabled(id, true))
+    _ = signed_in("admin").send(Server.people.set_disabled(id, true))
     expect becomes_true(2m, () => tab.is_visible("Your session has ended."))
     expect tab.count(css(".signed-out")) == 1
     expect tab.texts(css(".sign-in-again .brand")) == ["Turn Register"]

@@ -70,10 +70,17 @@ data Invitation { name: UserName, email: Text, role: Role }
 Invitation is backend.Change {
   fn save(self, staff: Staff, edit db: State, edit tx: Tx) {
     if @role is not :member { roles.check_officer(staff.role) }
-    member = password_reset.invite(edit tx, @email, members.as_staff(staff), database)
+    member = send_invitation(edit db, edit tx, staff, @email)
     members.set_role(edit tx, member.id, @role.rank(), members.as_staff(staff), database)
     db.names.put(member.id, @name)
   }
+}
+
+// The invitation then belongs to the caller, whoever sent it before.
+pub fn send_invitation(edit db: State, edit tx: Tx, staff: Staff, email: Str) -> members.Member {
+  member = password_reset.invite(edit tx, email, members.as_staff(staff), database)
+  db.senders.put(member.id, tx.user_id)
+  member
 }
 
 // Whether a guide was mailed an invitation, or only tied to an account that already existed.
@@ -104,7 +111,7 @@ GuideInvitation is backend.Change {
     }
 
     if not @can_send_mail { fail account_mail.refusal() }
-    member = password_reset.invite(edit tx, @email, members.as_staff(staff), database)
+    member = send_invitation(edit db, edit tx, staff, @email)
     tie(edit db, @number, guide, member.id)
     db.names.put(member.id, guide.name)
     :invited
@@ -119,31 +126,52 @@ fn tie(edit db: State, number: GuideNumber, guide: Guide, id: Str) {
   db.guides.put(number, Guide { ..guide, account: Text(id) })
 }
 
-// Removes someone who hasn't accepted, which ends their link and frees their address.
 export mutation withdraw(staff: Staff, edit db: State, edit tx: Tx, id: Text) {
+  end_invitation(edit db, edit tx, staff, id)
+}
+
+// Removes someone who hasn't accepted, which ends their link and frees their address.
+fn end_invitation(edit db: State, edit tx: Tx, staff: Staff, id: Str) {
   members.withdraw_invitation(edit tx, id, members.as_staff(staff), database)
   db.names.remove(id)
+  db.senders.remove(id)
   if access.own_number(db, id) is some(number) {
     _ = db.guides.update(number, guide => { guide.account = none })
   }
 }
 
-export mutation set_role(staff: Staff, edit _db: State, edit tx: Tx, id: Text, role: Role) {
-  roles.check_officer(staff.role)
-  members.set_role(edit tx, id, role.rank(), members.as_staff(staff), database)
+// Returns how many there were. A disabled one ends too, or enabling it could let its invitee in.
+fn end_invitations_from(edit db: State, edit tx: Tx, staff: Staff, sender: Str) -> Int {
+  sent = db.senders.all().to_list().filter(row => row.1 == sender)
+  for (invitee, _) in sent { end_invitation(edit db, edit tx, staff, invitee) }
+  sent.size
 }
 
-// For someone who has left. They're signed out and can't sign in, and their rows stay.
+// If this lowers their role, their open invitations end, and it returns how many did.
+export mutation set_role(staff: Staff, edit db: State, edit tx: Tx, id: Text, role: Role) -> Int? {
+  roles.check_officer(staff.role)
+  was = tx.members.get(id)
+  members.set_role(edit tx, id, role.rank(), members.as_staff(staff), database)
+  member = try was
+  if member.invited { db.senders.put(id, tx.user_id) }
+  if role.rank() >= member.role { return none }
+  end_invitations_from(edit db, edit tx, staff, id)
+}
+
+// For someone who has left. They're signed out and can't sign in, and their rows stay. Their open
+// invitations end, and disabling returns how many did.
 export mutation set_disabled(
   staff: Staff,
-  edit _db: State,
+  edit db: State,
   edit tx: Tx,
   id: Text,
   is_disabled: Bool,
-) {
-  if is_disabled {
-    members.disable(edit tx, id, members.as_staff(staff), database)
-  } else {
+) -> Int? {
+  if not is_disabled {
     members.enable(edit tx, id, members.as_staff(staff), database)
+    return none
   }
+
+  members.disable(edit tx, id, members.as_staff(staff), database)
+  end_invitations_from(edit db, edit tx, staff, id)
 }

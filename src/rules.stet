@@ -29,6 +29,7 @@ pub fn is_within_rights(before: State, after: State, tx: Tx) -> Bool {
   }
 
   after.names.all_changes(before.names, (id, _, _) => id == tx.user_id)
+    and after.senders.all_changes(before.senders, (id, _, now) => id == tx.user_id and now is none)
     and after.guides.all_changes(before.guides, (_, was, now) => is_own_edit(was, now, tx.user_id))
     and after.drives.all_changes(before.drives, (_, _, _) => false)
     and after.missed.all_changes(before.missed, (_, _, _) => false)
@@ -71,6 +72,22 @@ pub fn accounts_in_use_are_tied_by_officers(
       guide => guide.account,
       account => account is not some(id) or member_with(id)?.invited != false,
     )
+}
+
+pub fn senders_act_for_themselves(before: State, after: State, tx: Tx) -> Bool {
+  after.senders.all_changes(before.senders, (_, _, now) => now is none or now == tx.user_id)
+}
+
+// A rule can't see which accounts have changed, so this reads every open invitation.
+pub fn senders_keep_their_rights(db: State, member_with: fn(Str) -> Member?) -> Bool {
+  for row in db.senders.all() {
+    (some(invitee), some(sender)) =
+      (member_with(row.key()), member_with(row.value())) else return false
+    if not invitee.invited or sender.disabled { return false }
+    if not roles.is_staff(sender.role) or sender.role < invitee.role { return false }
+  }
+
+  true
 }
 
 pub fn has_no_shared_account(before: State, after: State) -> Bool {

@@ -67,6 +67,27 @@ test "only an officer ties an account that's in use to a guide" {
   ) == (invited or changer is :officer)
 }
 
+test "an invitation is open only while its sender is on the staff, and ranks no lower" {
+  (senders_role, invitees_role) = (each(Role.all), each(Role.all))
+  (disabled, invited) = (each(false, true), each(false, true))
+  sender = members.Member { id: "ann", name: "", role: senders_role.rank(), disabled }
+  invitee = members.Member { id: "bo", name: "", role: invitees_role.rank(), invited }
+  var db = State {}
+  db.senders.put("bo", "ann")
+  may_send = senders_role is :officer or (senders_role is :clerk and invitees_role is not :officer)
+  expect senders_keep_their_rights(db, id => if id == "ann" { copy sender } else { copy invitee })
+    == (may_send and invited and not disabled)
+}
+
+test "the rules refuse an invitation from a member, in another's name, or for nobody" {
+  (user_id, role, expected) = each(
+    ("ann", Role.member, "people change only what their role allows"),
+    ("meena", Role.clerk, "nobody puts an invitation in another's name"),
+    ("ann", Role.clerk, "an invitation is open only while its sender could send it"),
+  )
+  expect broken_rule(sample_state(), user_id, role, db => db.senders.put("bo", "ann")) == expected
+}
+
 test "no account is tied to two guides" {
   for (id, expected) in [("asha", some("no account is tied to two guides")), ("new", none)] {
     expect expected == broken_rule(sample_state(), "officer", :officer, db => {

@@ -46,7 +46,7 @@ test "an officer ties an account in use as it stands, whatever its role, and a c
     (clerk, officer) = (open_gate(), signed_in("admin"))
     (id, is_disabled) = (invited("Ann", each(Role.all)).1, each(false, true))
     _ = as_guide(clerk, asha)
-    if is_disabled { officer.send(Server.people.set_disabled(id, true)) }
+    if is_disabled { _ = officer.send(Server.people.set_disabled(id, true)) }
     (ann, since) = (person(officer, "ann@example.com"), checkpoint())
 
     expect clerk.send(Server.people.invite_guide(asha, "ann@example.com")) fails e
@@ -77,7 +77,7 @@ test "an invitation that's still open is sent again, but a disabled one is only 
     clerk.send(Server.people.invite("Ann", "ann@example.com", :member))
     is_disabled = each(false, true)
     if is_disabled {
-      clerk.send(Server.people.set_disabled(person(clerk, "ann@example.com").id, true))
+      _ = clerk.send(Server.people.set_disabled(person(clerk, "ann@example.com").id, true))
     }
 
     wait(1m)

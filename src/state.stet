@@ -58,6 +58,11 @@ pub Closing is store.Row {
 pub type State {
   // By user id. Show these to others, and not email addresses.
   pub names: store.Table<Text, UserName> = store.Table(),
+
+  // Whom each open invitation belongs to, by the invitee's id. Those from before this table have
+  // no row.
+  pub senders: store.Table<Text, Text> = store.Table(),
+
   pub guides: store.Table<GuideNumber, Guide, store.InMemory, GuideIndexes> = store.Table(),
   pub drives: store.Table<DriveNumber, Drive, store.InMemory, DriveIndexes> = store.Table(),
 
@@ -96,8 +101,17 @@ pub State is saved_state.Stored {
   // by `proved require` is also proved for every mutation. rules.stet spells each one out.
   fn rules(before: State, after: State, edit tx: saved_state.Tx) {
     // A new table won't compile until it's listed here, as a reminder to give it a rule.
-    State { names: _, guides: _, drives: _, away: _, missed: _, fees: _, closed: _, allowance: _ } =
-      after
+    State {
+      names: _,
+      senders: _,
+      guides: _,
+      drives: _,
+      away: _,
+      missed: _,
+      fees: _,
+      closed: _,
+      allowance: _,
+    } = after
 
     kept_rights = tx.keeps_rule(
       "people change only what their role allows",
@@ -112,6 +126,15 @@ pub State is saved_state.Stored {
     ties_by_officer =
       rules.accounts_in_use_are_tied_by_officers(before, after, tx.role, id => tx.members.get(id))
     tx.guard_rule("only an officer ties an account that's in use to a guide", ties_by_officer)
+
+    kept_senders = tx.keeps_rule(
+      "nobody puts an invitation in another's name",
+      rules.senders_act_for_themselves(before, after, tx),
+    )
+    proved require kept_senders
+
+    has_senders = rules.senders_keep_their_rights(after, id => tx.members.get(id))
+    tx.guard_rule("an invitation is open only while its sender could send it", has_senders)
 
     kept_one_guide_each =
       tx.keeps_rule("no account is tied to two guides", rules.has_no_shared_account(before, after))

@@ -2,6 +2,7 @@
 import icons { Icon }
 import extra/data_table { DataTable, column }
 import widgets/menus { Menu, MenuItem }
+import widgets/toasts
 import ../../src/account
 import ../../src/people { Person }
 import ../../src/roles { Role }
@@ -44,14 +45,22 @@ view Standing(person: Person) {
 }
 
 view PersonMenu(person: Person, is_officer: Bool) {
+  fn set_role(role: Role) {
+    ended = await Server.people.set_role(person.id, role)
+    announce("{person.name} is now a {role.name}", ended else return)
+  }
+
+  fn set_disabled(is_disabled: Bool) {
+    ended = await Server.people.set_disabled(person.id, is_disabled)
+    announce("{person.name} is disabled", ended else return)
+  }
+
   <Menu class="ghost icon small" aria-label="Change {person.email}">
     view label() { <Icon name={icons.ellipsis}/> }
     for role in Role.all if is_officer and role != person.role {
-      <MenuItem on.click={await Server.people.set_role(person.id, role)}>
-        "Make {role.name}"
-      </MenuItem>
+      <MenuItem on.click={await set_role(role)}>"Make {role.name}"</MenuItem>
     }
-    <MenuItem on.click={await Server.people.set_disabled(person.id, not person.is_disabled)}>
+    <MenuItem on.click={await set_disabled(not person.is_disabled)}>
       if person.is_disabled { "Enable" } else { "Disable" }
     </MenuItem>
     if person.is_invited {
@@ -60,6 +69,10 @@ view PersonMenu(person: Person, is_officer: Bool) {
       </MenuItem>
     }
   </Menu>
+}
+
+fn announce(change: Str, ended: Int) {
+  toasts.show("{change}, and {ended.with_noun("invitation", "invitations")} ended.")
 }
 
 view InviteForm(is_officer: Bool) {
