@@ -118,3 +118,46 @@ test "an officer who invites as she's being removed leaves no invitation" (_orde
     })
   })
 }
+
+test "correcting a guide's address ends the first link, and an account in use is only untied" {
+  play(() => {
+    meena = open_gate()
+    (mistyped, corrected) = (give_sign_in(meena, asha, "ahsa"), give_sign_in(meena, asha, "asha"))
+    expect not accept(mistyped) and listed() == ["admin", "meena", "asha"]
+    expect accept(corrected)
+
+    _ = give_sign_in(meena, asha, "other")
+    expect signed_in("asha").send(Server.account.me()).guide is none
+  })
+}
+
+test "a replacement that's refused ends nothing" {
+  play(() => {
+    meena = open_gate()
+    links = [give_sign_in(meena, asha, "ahsa"), give_sign_in(meena, bhola, "bhola")]
+    expect meena.send(Server.people.invite_guide(asha, email_of("bhola"))) fails e
+      and e.message == "No. 2 already has that address."
+    expect links.all(accept) and signed_in("ahsa").send(Server.account.me()).guide == asha
+  })
+}
+
+test "an invitation for a clerk or an officer is only untied" {
+  play(() => {
+    (meena, first) = (open_gate(), signed_in("admin"))
+    _ = invite(first, "Ravi", each(:clerk, :officer))
+    link = give_sign_in(first, asha, "ravi")
+    _ = give_sign_in(each(meena, first), asha, "asha")
+    expect accept(link) and signed_in("ravi").send(Server.account.me()).guide is none
+  })
+}
+
+test "giving a guide the same address again only sends a new link" {
+  play(() => {
+    meena = open_gate()
+    (earlier, since) = (give_sign_in(meena, asha, "asha"), checkpoint())
+    expect meena.send(Server.people.invite_guide(asha, "Asha@Example.com")) is :invited
+    later = mailed_code("asha", since)
+    expect not accept(earlier) and accept(later)
+    expect signed_in("asha").send(Server.account.me()).guide == asha
+  })
+}
