@@ -39,6 +39,10 @@ fn Book.note_mail(edit self, sender: Str, name: Str, link: Str) {
 }
 
 fn Book.tie(edit self, guide: Int, name: Str) {
+  @entries.retain((other, it) => {
+    other == name or it.guide != guide or it.sender is none or it.role is not :member
+  })
+
   for other in @entries.keys() {
     if @entries[other].guide == guide { @entries[other].guide = none }
   }

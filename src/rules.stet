@@ -90,6 +90,20 @@ pub fn senders_keep_their_rights(db: State, member_with: fn(Str) -> Member?) -> 
   true
 }
 
+// Otherwise its link would let someone join in the guide's name.
+pub fn untied_invitations_end(
+  before: State,
+  after: State,
+  member_with: fn(Str) -> Member?,
+) -> Bool {
+  after.guides.all_changes(before.guides, (_, was, now) => {
+    id = was?.account else return true
+    if now?.account == id { return true }
+    member = member_with(id) else return true
+    not member.invited or roles.is_staff(member.role)
+  })
+}
+
 pub fn has_no_shared_account(before: State, after: State) -> Bool {
   after.guides.all_new_values(
     before.guides,

@@ -88,6 +88,17 @@ test "the rules refuse an invitation from a member, in another's name, or for no
   expect broken_rule(sample_state(), user_id, role, db => db.senders.put("bo", "ann")) == expected
 }
 
+test "a member's open invitation doesn't outlast being a guide's sign-in" {
+  (role, invited) = (each(Role.all), each(false, true))
+  account: Text? = each(some("asha"), some("new"), none)
+  member = members.Member { id: "asha", name: "asha@example.com", role: role.rank(), invited }
+  var after = sample_state()
+  edit_guide(edit after, 1, it => { (it.account, it.name) = (copy account, "Rani") })
+  expect untied_invitations_end(sample_state(), after, _ => none)
+  expect untied_invitations_end(sample_state(), after, _ => copy member)
+    == (account == "asha" or not invited or role is not :member)
+}
+
 test "no account is tied to two guides" {
   for (id, expected) in [("asha", some("no account is tied to two guides")), ("new", none)] {
     expect expected == broken_rule(sample_state(), "officer", :officer, db => {

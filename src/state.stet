@@ -136,6 +136,9 @@ pub State is saved_state.Stored {
     has_senders = rules.senders_keep_their_rights(after, id => tx.members.get(id))
     tx.guard_rule("an invitation is open only while its sender could send it", has_senders)
 
+    ends_untied = rules.untied_invitations_end(before, after, id => tx.members.get(id))
+    tx.guard_rule("a member's invitation ends when it stops being a guide's sign-in", ends_untied)
+
     kept_one_guide_each =
       tx.keeps_rule("no account is tied to two guides", rules.has_no_shared_account(before, after))
     proved require kept_one_guide_each
