@@ -19,6 +19,7 @@
 - An invitation is *open* until it's accepted or ended, even if it has expired or been disabled. It belongs to whoever last sent it or set its role.
 - Disabling someone, or lowering their role, ends all their open invitations, as withdrawing does, and says how many ended. None of those can be accepted afterward, and enabling the sender brings none back. Accepted ones are untouched.
 - An invitation from before senders were recorded belongs to nobody, until it's sent again or its role is set.
+- If a guide's sign-in is an open invitation for a member, however old, replacing it with another address ends it, as withdrawing does. An account in use, or an invitation for a clerk or an officer, is only untied. A replacement that's refused ends nothing.
 
 ### Turns
 - Every guide has one turn in each round. The line is in the order of each guide's next turn: by round, and then by number.
@@ -86,7 +87,7 @@ So that turns can't be saved up, each time that a drive is given out, whether en
 - A guide gets a missed turn back if cancellations mean that its round has no drives left, or hasn't gone by. That's counted on the day of the drive that made them miss it, and without those who missed it on that day, even if they've since taken the day back. A turn that comes back counts as unused at once, so one cancellation can return several. Handing a drive on returns none, since the drive still happens. Nor does taking back days away, or a later drive in that round on a day when they're there.
 - A new guide gets the next number. A guide who is put back gains no turn, so any that they took early stay used. A turn that either goes without on joining doesn't come to them later, even if its round's drives are canceled.
 - If the line is empty, a guide who joins or is put back starts after every turn that has been used, so taking everyone off and putting them back forgets the turns that were taken early.
-- An officer can give a guide a sign-in by the address of any existing account that isn't another guide's. No mail is sent, and the officer is told that it's tied. It keeps its name, role and password, and stays disabled if it was. Whoever held that guide's sign-in is then tied to nobody.
+- An officer can give a guide a sign-in by the address of any existing account that isn't another guide's. No mail is sent, and the officer is told that it's tied. It keeps its name, role and password, and stays disabled if it was.
 - An open invitation isn't an account in use. A clerk or an officer who gives its address to a guide sends it again, in the guide's name. If it's disabled, only an officer can give it, and it's only tied.
 - No two guides have the same name, ignoring case, spaces and invisible characters.
 - If a guide is passed over for several reasons, the first of these is saved: someone else was asked for, they're away, they have a drive, they handed one on, they lack the language.

@@ -106,24 +106,30 @@ GuideInvitation is backend.Change {
     if tx.members.by_name(@email) is some(existing)
         and (existing.disabled or not existing.invited)
         and access.may_tie_existing_account(staff.role) {
-      tie(edit db, @number, guide, existing.id)
+      tie(edit db, edit tx, staff, @number, guide, existing.id)
       return :tied
     }
 
     if not @can_send_mail { fail account_mail.refusal() }
     member = send_invitation(edit db, edit tx, staff, @email)
-    tie(edit db, @number, guide, member.id)
+    tie(edit db, edit tx, staff, @number, guide, member.id)
     db.names.put(member.id, guide.name)
     :invited
   }
 }
 
-fn tie(edit db: State, number: GuideNumber, guide: Guide, id: Str) {
+fn tie(edit db: State, edit tx: Tx, staff: Staff, number: GuideNumber, guide: Guide, id: Str) {
   if access.own_number(db, id) is some(other) and other != number {
     fail calls.invalid("No. {other} already has that address.", field: "email")
   }
 
   db.guides.put(number, Guide { ..guide, account: Text(id) })
+
+  // The address that this replaces may have been mistyped, and so be a stranger's.
+  replaced = tx.members.get(guide.account else return) else return
+  if replaced.id != id and replaced.invited and not roles.is_staff(replaced.role) {
+    end_invitation(edit db, edit tx, staff, replaced.id)
+  }
 }
 
 export mutation withdraw(staff: Staff, edit db: State, edit tx: Tx, id: Text) {

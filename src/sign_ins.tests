@@ -29,7 +29,7 @@ test "an officer gives back a sign-in that was replaced by mistake, but not to a
     since = checkpoint()
     expect officer.send(Server.people.invite_guide(asha, "asha@example.com")) is :tied
     signed_in("asha").send(Server.days_away.add(asha, march(2), none, ""))
-    expect person(officer, "mistake@example.com").guide is none
+    expect not officer.send(Server.people.list()).any(it => it.email == "mistake@example.com")
 
     everyone = officer.send(Server.people.list())
     expect officer.send(Server.people.invite_guide(bhola, "asha@example.com")) fails e

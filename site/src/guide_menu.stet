@@ -87,7 +87,9 @@ view SignInDialog(guide: Profile, is_officer: Bool, on.close) {
         if is_officer {
           " If the address already has an account in use, that's tied to them instead, and no mail is sent."
         }
-        if guide.has_sign_in { " Their old sign-in will be tied to no guide." }
+        if guide.has_sign_in {
+          " If their old sign-in is a member's open invitation, it will end. Any other will be tied to no guide."
+        }
       </p>
       <Field label="Their email" name="email" type="email" required autocomplete="off" autofocus/>
       <footer>
