@@ -137,6 +137,35 @@ test "a place that has since been driven isn't shown as kept" with test_tabs {
   })
 }
 
+test "a pass isn't shown again once the drive that followed it is old" with test_tabs {
+  play(() => {
+    clerk = open_gate()
+    for need in [morning(30), afternoon(30)] {
+      expect book(clerk, Need { ..need, language: :french }) == "Champa"
+    }
+
+    expect book(clerk, morning(1), times: 3) == "Asha Bhola Dinesh"
+    wait(24h * each(14, 15))
+    expect rows(signed_in("admin").open_tab("/"))
+      == ["1 Asha", "2 Bhola", "4 Dinesh", "3 Champa, Took 1 turn early"]
+  })
+}
+
+test "a pass is shown for as long as no drive that followed it stands" with test_tabs {
+  play(() => {
+    clerk = open_gate()
+    expect book(clerk, Need { ..morning(30), language: :french }) == "Champa"
+    if each(false, true) {
+      expect book(clerk, morning(1)) == "Asha"
+      clerk.send(Server.canceling.cancel(2))
+    }
+
+    wait(24h * 15)
+    expect rows(signed_in("admin").open_tab("/"))
+      == ["1 Asha, Place kept: language", "2 Bhola, Place kept: language", "4 Dinesh", "3 Champa"]
+  })
+}
+
 test "a place that was lost by leaving the line isn't shown as kept" with test_tabs {
   play(() => {
     (clerk, officer) = (open_gate(), signed_in("admin"))
