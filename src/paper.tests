@@ -180,13 +180,14 @@ fn Paper.has_drive(self, guide: Int, first: Date, last: Date) -> Bool {
 }
 
 // What the line says of a place that's being kept, going by the drives of the last 14 days or
-// later.
+// later. A drive of their own uses the place that they'd kept, however old it is.
 fn Paper.holding(self, guide: Int) -> Holding? {
   var holding: Holding? = none
-  for it in @drives.filter(drive => time.days_between(drive.need.day, @today) <= 14) {
+  for it in @drives {
+    if it.guide == guide and it.ending is none { holding = none }
+    if time.days_between(it.need.day, @today) > 14 { continue }
     if (it.guide, it.round) == (guide, @next_round(guide)) { return :given_back }
     if it.ending is not none { continue }
-    if it.guide == guide { holding = none }
     if it.need.asked_for is none
         and (it.round, it.guide) > (@next_round(guide), guide)
         and it.passed.first_where(pass => pass.guide == guide) is some(pass) {
@@ -488,6 +489,25 @@ test "so it does when most of the line is away, and guides then join or come bac
       if step == 6 { expect act(officer, :put_back(2)) == paper.act(:put_back(2)) }
       take_step(edit paper, edit officer, edit rng)
       expect_same_register(paper, officer)
+      expect_same_line(paper, officer)
+    }
+  })
+}
+
+// Nor do they often have a drive grow old before one that was entered earlier.
+test "so it does when drives are entered far ahead, and then weeks go by" (seed: u64) {
+  set_time_limit(120s)
+  play(() => {
+    var officer = signed_in("admin")
+    var rng = random.new(seed), paper = open_registers(officer, rng.between(3, 5))
+    for _ in 0..rng.between(2, 6) {
+      action = Action.enter(Need { ..morning(rng.between(20, 31)), language: :english })
+      expect act(officer, action) == paper.act(action)
+    }
+
+    for _ in 0..10 { take_step(edit paper, edit officer, edit rng) }
+    for _ in 0..8 {
+      let_days_pass(edit paper, edit officer, 5)
       expect_same_line(paper, officer)
     }
   })
