@@ -91,7 +91,7 @@ So that turns can't be saved up, each time that a drive is given out, whether en
 - An open invitation isn't an account in use. A clerk or an officer who gives its address to a guide sends it again, in the guide's name. If it's disabled, only an officer can give it, and it's only tied.
 - No two guides have the same name, ignoring case, spaces and invisible characters.
 - If a guide is passed over for several reasons, the first of these is saved: someone else was asked for, they're away, they have a drive, they handed one on, they lack the language.
-- The line says why a guide is keeping a place only while that drive's day is at most 14 days past. A drive that was taken by name, has ended, or used a turn ahead of their present place isn't given as the reason for being passed over.
+- The line says why a guide is keeping a place only while that drive's day is at most 14 days past. A drive that was taken by name, has ended, or used a turn ahead of their present place isn't given as the reason for being passed over. Nor is one after which the guide was given a drive, for as long as that stands, however old it is.
 - A turn counts as taken early until the line reaches it, unless its guide was first in line. The line has reached the first guide who isn't keeping a place and is no further back than the latest round that has gone by. So a turn can count as early though it only went past a guide who couldn't take the drive.
 - If the guide who was asked for can't take the drive, or nobody can, it's refused with the reason, and nothing is saved.
 - If another clerk books first, a drive goes to whoever is next by then, and its clerk is told who that is.

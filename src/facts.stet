@@ -43,6 +43,16 @@ pub spec fn has_drive_from(db: State, guide: GuideNumber, first: Date) -> Bool {
   }
 }
 
+// They have a drive that stands, and was entered after the one with this number.
+pub spec fn has_drive_after(db: State, guide: GuideNumber, number: DriveNumber) -> Bool {
+  any later: DriveNumber {
+    later > number
+      and db.drives.row(later) is some(saved)
+      and saved.ending is none
+      and saved.guide == guide
+  }
+}
+
 // They've handed on a drive in that shift.
 pub spec fn is_excused(db: State, guide: GuideNumber, need: Need) -> Bool {
   any number: DriveNumber {

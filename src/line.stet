@@ -4,11 +4,12 @@ import server/backend { Now, User }
 import ../share/calendar { Shift }
 import ../share/languages { Language }
 import ./access
-import ./drive { Drive, Need, Reason, duty }
+import ./drive { Drive, DriveNumber, Need, Pass, Reason, duty }
+import ./facts
 import ./guides { Badge, badge }
 import ./rotation { Place }
 import ./rounds
-import ./state { State }
+import ./state { GuideNumber, State }
 import ./turns { Round }
 
 // Why a guide still has a turn that the line has already reached.
@@ -37,7 +38,8 @@ export query current(_: User, db: State, now: Now) -> Line {
   // Anyone who is further back than this is holding an old turn, and isn't where the line has got
   // to.
   oldest_round = rounds.current(db) - 1
-  moving = places.filter(place => place.round >= oldest_round and holding(recent, place) is none)
+  moving =
+    places.filter(place => place.round >= oldest_round and holding(db, recent, place) is none)
 
   waiting = places.map(place => Waiting {
     guide: badge(db, place.guide),
@@ -47,7 +49,7 @@ export query current(_: User, db: State, now: Now) -> Line {
     drives_today: Shift.all.filter(shift => {
       db.drives.count_by(it => it.duty, duty(place.guide, Need { day: today, shift })) > 0
     }),
-    holding: holding(recent, place),
+    holding: holding(db, recent, place),
     turns_taken_early: moving.first().map(front => turns_used_after(db, front, place.guide)) else 0,
   })
 
@@ -55,24 +57,45 @@ export query current(_: User, db: State, now: Now) -> Line {
 }
 
 // Returns them in the order that they were entered.
-fn drives_since(db: State, day: Date) -> List<Drive> {
-  db.drives.all_by(it => it.day).from(day).to_list().sorted_by(row => row.0).map(row => row.1)
+fn drives_since(db: State, day: Date) -> List<(DriveNumber, Drive)> {
+  db.drives.all_by(it => it.day).from(day).to_list().sorted_by(row => row.0)
 }
 
-fn holding(recent: [Drive], place: Place) -> Holding? {
-  if recent.any(it => it.guide == place.guide and it.round == place.round) { return :given_back }
+fn holding(db: State, recent: [(DriveNumber, Drive)], place: Place) -> Holding? {
+  // A place that has been used is never shown as kept.
+  claim if result is some(:passed_over(reason)) {
+    any row in recent {
+      row.1.ending is none
+        and row.1.passed.has(Pass { guide: place.guide, reason })
+        and not facts.has_drive_after(db, place.guide, row.0)
+    }
+  }
+
+  if recent.any(row => row.1.guide == place.guide and row.1.round == place.round) {
+    return :given_back
+  }
 
   // A drive that was taken by name doesn't mean that the line has reached anyone.
-  for saved in reverse recent {
+  for (number, saved) in reverse recent {
     if saved.guide == place.guide and saved.ending is none { break }
 
     // If this drive passed them, it was at an earlier place that they no longer hold.
     if (saved.round, saved.guide) < (place.round, place.guide) { continue }
     pass = saved.passed.first_where(it => it.guide == place.guide) else continue
-    if pass.reason is not :by_name and saved.ending is none { return :passed_over(pass.reason) }
+    if pass.reason is :by_name or saved.ending is not none { continue }
+
+    // A drive that they were given since may be for an earlier day, and so not be a recent one.
+    if has_drive_after(db, place.guide, number) { break }
+    return :passed_over(pass.reason)
   }
 
   none
+}
+
+fn has_drive_after(db: State, guide: GuideNumber, number: DriveNumber) -> Bool {
+  claim result == facts.has_drive_after(db, guide, number)
+
+  db.drives.all_by(it => it.turn).under(guide).keys().any(later => later > number)
 }
 
 // A guide who is put back can be ahead of a turn that was first in line when it was used.
