@@ -155,6 +155,19 @@ pub spec fn lists_only_those_ahead(
   }
 }
 
+// ## Sign-ins
+
+// All that happens to any guide is that they lose their sign-in.
+pub spec fn only_unties(before: State, after: State) -> Bool {
+  every number: GuideNumber {
+    match (before.guides.row(number), after.guides.row(number)) {
+      (some(was), some(now)) =>
+        identical(now, was) or identical(now, Guide { ..was, account: none })
+      (was, now) => was is none and now is none
+    }
+  }
+}
+
 // ## Rounds
 
 pub spec fn numbers(db: State) -> [GuideNumber] { db.guides.entries().map(row => row.0) }

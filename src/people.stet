@@ -12,6 +12,7 @@ import server/password_reset
 import ./access
 import ./account { UserName }
 import ./account_mail
+import ./facts
 import ./roles
 import ./roles { Role }
 import ./state { database, Guide, GuideNumber, State }
@@ -149,7 +150,17 @@ fn end_invitation(edit db: State, edit tx: Tx, staff: Staff, id: Str) {
 // Returns how many there were. A disabled one ends too, or enabling it could let its invitee in.
 fn end_invitations_from(edit db: State, edit tx: Tx, staff: Staff, sender: Str) -> Int {
   sent = db.senders.all().to_list().filter(row => row.1 == sender)
-  for (invitee, _) in sent { end_invitation(edit db, edit tx, staff, invitee) }
+  for done, (invitee, _) in sent {
+    invariant facts.only_unties(old db, db)
+    invariant every other: Text {
+      if db.senders.row(other) == sender {
+        any i in done..sent.size { sent[i].0 == other }
+      }
+    }
+
+    end_invitation(edit db, edit tx, staff, invitee)
+  }
+
   sent.size
 }
 

@@ -13,6 +13,7 @@ import ./fees
 import ./guides { Badge }
 import ./leaving
 import ./marks
+import ./people
 import ./roles { Role }
 import ./rotation
 import ./state { Allowance, Fee, GuideNumber, State }
@@ -106,6 +107,35 @@ pub fn set_allowance(staff: Staff, edit db: State, seen: Allowance, amount: Allo
 pub proof fn the_allowance_picks_no_guide(db: State, amount: Allowance, need: Need) {
   claim rotation.choose(State { ..db, allowance: amount }, need)?.place
     == rotation.choose(db, need)?.place
+}
+
+// Removing someone leaves no invitation in their name, and changes no turn and no pay.
+pub fn disable(staff: Staff, edit db: State, edit tx: Tx, id: Text) {
+  claim if succeeds {
+    has_no_invitations(db, id) and changes_only_accounts(old db, db)
+  }
+
+  _ = people.set_disabled(staff, edit db, edit tx, id, true)
+}
+
+pub fn set_role(staff: Staff, edit db: State, edit tx: Tx, id: Text, role: Role) -> Int? {
+  claim if succeeds { changes_only_accounts(old db, db) }
+  claim if succeeds and result is not none { has_no_invitations(db, id) }
+
+  people.set_role(staff, edit db, edit tx, id, role)
+}
+
+spec fn has_no_invitations(db: State, sender: Text) -> Bool {
+  every invitee: Text { db.senders.row(invitee) != sender }
+}
+
+spec fn changes_only_accounts(before: State, after: State) -> Bool {
+  identical(after, State {
+    ..before,
+    names: after.names,
+    senders: after.senders,
+    guides: after.guides,
+  }) and facts.only_unties(before, after)
 }
 
 // The register's next line is a drive for just this need and party, with this guide.
