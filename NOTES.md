@@ -1,7 +1,7 @@
 # Notes
 
 ## Open questions
-1. **Should an allowance that's announced after a month is closed be paid for that month?** The ticket says that a change applies to drives that are already marked, but a closed month's figures never change, and that rule wins. So a change reaches every open month and no closed one, and months that were closed before there was an allowance stay at ₹0. Until you decide, set a late allowance before closing the month that it's meant for. The difference could be paid as arrears on the earliest open month's sheet, but that would need a first month for each change, or it would reach back over every closed one.
+1. **Does an invitation that has been disabled still count as open?** The ticket doesn't say. It does here, so it ends, and is counted, when its sender is disabled or demoted, and a member's ends when it's replaced as a sign-in. Otherwise enabling it later could still let its invitee in.
 
 ## Rules that always hold
 
@@ -55,7 +55,8 @@ So that turns can't be saved up, each time that a drive is given out, whether en
 ### Pay
 - A fee is whole rupees from 1 to 10,000, and is in force from its day until the next fee starts. That day has to be after the last closed month.
 - A marked drive earns its guide the fee in force on the drive's day, in that day's month. No other drive earns anything.
-- The *language allowance* is one amount, in whole rupees from 0 to 10,000, and is ₹0 until it's set. A change applies at once to every month that isn't closed, even to drives that are already marked. A closed month keeps the allowance that it was closed with.
+- The *language allowance* is one amount, in whole rupees from 0 to 10,000, and is ₹0 until it's set. A change applies at once to every month that isn't closed, even to drives that are already marked. A closed month keeps the allowance that it was closed with, which is ₹0 if it was closed before there was one.
+- No arrears of allowance are paid for a closed month.
 - A marked drive that has a fee earns the allowance on top, once, if it was entered as needing English, French, German, Italian, Japanese, Mandarin, Russian or Spanish. No other drive earns it, whatever its guide speaks.
 - The allowance never changes who gets a drive, or anyone's turn.
 - A drive *needs attention* if it's for today or earlier and is neither marked nor ended, or if it's marked and has no fee. It counts as ₹0 meanwhile, with no allowance.

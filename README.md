@@ -8,7 +8,18 @@ A guide who is away keeps their place, but misses a later round that goes by if 
 
 The clerk marks each drive as gone out, which earns its guide that day's fee, and it then can't be canceled or handed on. Pay shows every member each month's sheet, and prints it with a column to sign in. An officer sets the fees and closes each month. If a mark is removed after that, the earliest open month takes its pay back.
 
-A marked drive that needed a foreign language also earns the language allowance, which an officer sets under Pay. A change applies at once to every open month, and a closed month keeps the allowance that it was closed with.
+A marked drive that needed a foreign language also earns the language allowance, which an officer sets under Pay. A change applies at once to every open month, and a closed month keeps the allowance that it was closed with. No arrears are paid for a closed month, so set a late allowance before closing the month that it's meant for.
+
+An invitation belongs to whoever last sent it or set its role. Disabling them, or lowering their role, ends all their open invitations. Replacing a guide's sign-in ends the old one too, if it's an open invitation for a member.
+
+**Invitations from before this release stay as they are.** Their senders weren't recorded, so disabling or demoting someone doesn't end them. Look under People for anyone who is still "Invited", and withdraw the invitation, or send it again to make it yours.
+
+## Its limits
+
+- Turns can still be saved up by handing drives on, by dropping a language, or by taking back days away around drives by name.
+- Where a few guides take most drives in a language, one who comes back, joins or adds it gets those drives first until they've caught up.
+- A past drive that was canceled, or never entered, can't be paid through the register.
+- A month that's closed under a wrong clock stays closed.
 
 ## Starting it
 
@@ -47,6 +58,7 @@ Open http://127.0.0.1:8081 and sign in with those, as the first officer. Add the
 - Only an officer removes a mark, changes a drive whose day has passed, sets a fee or the allowance, closes a month, or takes a guide off the line or puts them back.
 - A guide who isn't a clerk or an officer changes only their own details in the register, and never a drive or a turn.
 - No account is tied to two guides.
+- Nobody records an invitation in another's name.
 
 These proofs start from a register whose turns, drives and missed rounds agree. Every change is proved to keep that so, and a release won't start on saved rows that don't.
 
@@ -61,6 +73,13 @@ The server also checks those rules on every change, apart from three things that
 - A cancellation is accepted exactly when the drive isn't already canceled, handed on or marked, and the caller's role allows it.
 - No guide is taken off the line while they have a drive today or later.
 - Recording days away marks just the days that were given. It saves the reason nowhere else, and never replaces a reason with a blank.
+
+**The line**
+- A guide is only given "Place kept" by a drive that stands and passed them over for that reason, and only if they have no drive that stands and was entered after it. Finding the recent drives, and that a place that is being kept is shown, are only tested.
+
+**Invitations**
+- Disabling someone leaves no invitation on record as theirs, and nor does a change of role that reports how many ended. That lowering a role does so, that the count is right and that the links stop working are only tested.
+- Disabling someone, or setting their role, changes no drive, turn, fee or closed month. All that it can do to a guide is to remove their sign-in.
 
 **Marks and pay**
 - A drive that isn't marked can be marked exactly when it isn't canceled or handed on, its day has come, the caller's role allows it and no closed sheet would change. Marking it again changes nothing.
@@ -80,6 +99,8 @@ The server also checks those rules on every change, apart from three things that
 
 - Only someone of a higher rank changes the name on an account.
 - Only an officer ties an account that's in use to a guide.
+- An invitation with a sender on record is open only while that sender is on the staff, isn't disabled, and ranks no lower than the invitee.
+- A member's open invitation ends when it stops being a guide's sign-in.
 
 ### Where the proofs stop
 
@@ -91,7 +112,7 @@ The server also checks those rules on every change, apart from three things that
 
 ### Only tested
 
-- All that the screens show, and whatever the server sends them that isn't named above. That includes the line, the names on a sheet, and how many drives a shift's button says it marked.
+- All that the screens show, and whatever the server sends them that isn't named above. That includes the day and choices that a drive's form sends, the rest of the line, the names on a sheet, and how many drives a shift's button says it marked.
 - India's date, and which ranks count as staff. The code and its rules share these, so one mistake would reach both.
 - That other valid requests are accepted, and which other reason is saved when a guide is passed over for several.
 - Accounts, who may read anything but the reason for a day away, lost replies and crashes.
@@ -100,13 +121,15 @@ The broadest tests are these:
 - src/paper.tests compares the server with a paper register on random runs: who gets each drive, whom it passed over, the line, the register and each guide's record.
 - src/races.tests has three clerks make random calls at once, and looks for an order in which the paper register gives the same answers.
 - src/pay_book.tests does both for pay, with a pay book that copies out each sheet when it's closed.
+- src/invitation_book.tests compares People, and which links work, with a paper list on random runs.
+- src/booking_form.tests fills in the drive's form at random, changing the day in every way on a bad connection, and checks what's saved.
 - src/rules.tests breaks each run-time rule on purpose, to see that it refuses.
 
 To run it all, use `stet prove --thorough` and then `stet test --thorough --scripts`.
 
 ## The code
 
-Start with src/turns.stet, src/rotation.stet and src/rounds.stet, which are the rotation. src/state.stet has the saved data, src/rules.stet and src/invariants.stet its rules, and src/access.stet says who may do what. src/facts.stet defines the words that the claims use, and src/promises.stet has the claims on what the staff's calls do. Pay is in src/marks.stet, src/fees.stet, src/allowance.stet, src/pay.stet and src/closing.stet. Each sheet is worked out from the drives, the fees and its month's allowance. The screens are in site/src/.
+Start with src/turns.stet, src/rotation.stet and src/rounds.stet, which are the rotation. src/state.stet has the saved data, src/rules.stet and src/invariants.stet its rules, and src/access.stet says who may do what. src/facts.stet defines the words that the claims use, and src/promises.stet has the claims on what the staff's calls do. Pay is in src/marks.stet, src/fees.stet, src/allowance.stet, src/pay.stet and src/closing.stet. Each sheet is worked out from the drives, the fees and its month's allowance. Accounts and invitations are in src/people.stet. The screens are in site/src/.
 
 The page uses Stet's look, data table, dialogs, menus, toasts, icons and MultiSelect. It leaves out tabs, since a clerk needs both shifts in view, and SearchableSelect, which is read when a form is sent, while the drive form previews each choice as it's made.
 
