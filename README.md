@@ -12,7 +12,7 @@ A marked drive that needed a foreign language also earns the language allowance,
 
 An invitation belongs to whoever last sent it or set its role. Disabling them, or lowering their role, ends all their open invitations. Replacing a guide's sign-in ends the old one too, if it's an open invitation for a member.
 
-**Invitations from before this release stay as they are.** Their senders weren't recorded, so disabling or demoting someone doesn't end them. Look under People for anyone who is still "Invited", and withdraw the invitation, or send it again to make it yours.
+**Invitations from before senders were recorded stay as they are.** They belong to nobody, so disabling or demoting whoever sent one doesn't end it. After upgrading, look under People for anyone who is still "Invited", and withdraw the invitation, or send it again to make it yours.
 
 ## Its limits
 

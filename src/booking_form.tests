@@ -86,6 +86,33 @@ test "the message names the drive's own day, even if the clerk has moved on" wit
   })
 }
 
+test "the day stays as it was chosen while another screen is on its way" with test_tabs {
+  play(() => {
+    clerk = open_gate()
+    tab = clerk.open_tab("/drives")
+    tab.set_network(:offline)
+    choose_day(tab, march(20))
+    tab.click(css("nav a", text: "Line"))
+    tab.type("Visitors or permit", "Mehta")
+    tab.click("Enter drive")
+    tab.set_network(:ok)
+    wait(1m)
+    expect saved_on(clerk, march(1)).is_empty()
+    expect saved_on(clerk, march(20)) == [("Mehta", morning(20), "Asha")]
+  })
+}
+
+test "at midnight the form stays with Today, or with the date that was chosen" with test_tabs {
+  play(() => {
+    clerk = open_gate()
+    wait(9h + 29m)
+    tabs = [clerk.open_tab("/drives"), clerk.open_tab("/drives?day=2027-03-05")]
+    wait(2m)
+    expect tabs.flat_map(tab => tab.texts(css(".booking h2")))
+      == ["New drive on Tue 2 Mar", "New drive on Fri 5 Mar"]
+  })
+}
+
 // Returns the clerk, and their Drives screen on 9 March.
 fn open_on_the_ninth() -> (TestClient, BrowserTab) {
   clerk = open_gate()
@@ -326,20 +353,5 @@ test "a drive is saved just as it was chosen, or else refused with its form kept
 
     wait(3s)  // A late request may still be on its way.
     expect all_saved(clerk) == expected
-  })
-}
-
-test "the day stays as it was chosen while another screen is on its way" with test_tabs {
-  play(() => {
-    clerk = open_gate()
-    tab = clerk.open_tab("/drives")
-    tab.set_network(:offline)
-    choose_day(tab, march(20))
-    tab.click(css("nav a", text: "Line"))
-    tab.type("Visitors or permit", "Mehta")
-    tab.click("Enter drive")
-    tab.set_network(:ok)
-    wait(1m)
-    expect all_saved(clerk) == [("Mehta", morning(20))]
   })
 }
