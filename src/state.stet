@@ -127,18 +127,6 @@ pub State is saved_state.Stored {
       rules.accounts_in_use_are_tied_by_officers(before, after, tx.role, id => tx.members.get(id))
     tx.guard_rule("only an officer ties an account that's in use to a guide", ties_by_officer)
 
-    kept_senders = tx.keeps_rule(
-      "nobody puts an invitation in another's name",
-      rules.senders_act_for_themselves(before, after, tx),
-    )
-    proved require kept_senders
-
-    has_senders = rules.senders_keep_their_rights(after, id => tx.members.get(id))
-    tx.guard_rule("an invitation is open only while its sender could send it", has_senders)
-
-    ends_untied = rules.untied_invitations_end(before, after, id => tx.members.get(id))
-    tx.guard_rule("a member's invitation ends when it stops being a guide's sign-in", ends_untied)
-
     kept_one_guide_each =
       tx.keeps_rule("no account is tied to two guides", rules.has_no_shared_account(before, after))
     proved require kept_one_guide_each
@@ -271,6 +259,19 @@ pub State is saved_state.Stored {
       proved require if invariants.is_valid(before) { invariants.is_valid(after) }
       proved require facts.closed_lines_are_kept(before, after)
     }
+
+    // These come last, so that the proofs above needn't carry them.
+    kept_senders = tx.keeps_rule(
+      "nobody puts an invitation in another's name",
+      rules.senders_act_for_themselves(before, after, tx),
+    )
+    proved require kept_senders
+
+    has_senders = rules.senders_keep_their_rights(after, id => tx.members.get(id))
+    tx.guard_rule("an invitation is open only while its sender could send it", has_senders)
+
+    ends_untied = rules.untied_invitations_end(before, after, id => tx.members.get(id))
+    tx.guard_rule("a member's invitation ends when it stops being a guide's sign-in", ends_untied)
   }
 
   // This runs after every change too, and on all the rows when a new release starts.
