@@ -3,10 +3,10 @@ import server/access_test { Customer }
 import server/scenarios { TestClient, anonymous }
 import server/two_worlds
 import ../share/languages { Language }
-import ./account { joined, signed_in }
-import ./gate { as_guide, asha, bhola, book, march, morning, open_gate }
+import ./helpers/gate { as_guide, asha, bhola, book, march, morning, open_gate }
+import ./helpers/users { invited, joined, signed_in }
 import ./main { play }
-import ./people { invited }
+import ./people
 import ./canceling
 import ./drives
 import ./guides

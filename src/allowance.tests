@@ -1,11 +1,11 @@
 import test_tabs { BrowserTab, css }
 import server/scenarios { TestClient, kill, start, wait }
 import ../share/languages { Language }
-import ./account { signed_in }
 import ./attention { needing }
 import ./closing { try_closing }
 import ./drive { Need }
-import ./gate { as_guide, asha, book, champa, dinesh, march, morning, open_gate }
+import ./helpers/gate { as_guide, asha, book, champa, dinesh, march, morning, open_gate }
+import ./helpers/users { signed_in }
 import ./main { play }
 import ./pay { figures, month, officer_at, open_with_fee }
 import ./canceling

@@ -1,7 +1,7 @@
 import test_tabs { css }
 import server/scenarios { TestClient }
-import ./account { signed_in }
-import ./gate { afternoon, book, book_daily, march, morning, open_gate }
+import ./helpers/gate { afternoon, book, book_daily, march, morning, open_gate }
+import ./helpers/users { signed_in }
 import ./main { play }
 import ./pay { figures, month, officer_at, open_with_fee }
 import ./canceling

@@ -1,8 +1,8 @@
 import tasks
 import server/scenarios { anonymous, kill, start, wait }
-import ./gate { afternoon, as_guide, asha, bhola, book, champa, march, morning, open_gate }
+import ./helpers/gate { afternoon, as_guide, asha, bhola, book, champa, march, morning, open_gate }
+import ./helpers/users { invited }
 import ./main { play }
-import ./people { invited }
 import ./days_away
 
 with scenarios

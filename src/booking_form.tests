@@ -7,7 +7,7 @@ import server/scenarios { TestClient, becomes_true, wait }
 import ../share/calendar { Shift, booking_days, days_after }
 import ../share/languages { Language }
 import ./drive { Need }
-import ./gate { afternoon, champa, dinesh, march, morning, open_gate }
+import ./helpers/gate { afternoon, champa, dinesh, march, morning, open_gate }
 import ./main { play }
 import ./booking { Preview }
 import ./drives

@@ -1,10 +1,9 @@
 import tasks
 import test_tabs { css }
 import server/scenarios { wait }
-import ./account { signed_in }
-import ./gate { afternoon, as_guide, asha, bhola, book, champa, march, morning, open_gate }
+import ./helpers/gate { afternoon, as_guide, asha, bhola, book, champa, march, morning, open_gate }
+import ./helpers/users { invited, signed_in }
 import ./main { play }
-import ./people { invited }
 import ./days_away
 
 with scenarios

@@ -1,10 +1,10 @@
 import calls { Edit }
 import test_tabs { css }
 import server/scenarios { TestClient, wait }
-import ./account { signed_in }
 import ./attention { needing }
 import ./drive { Need }
-import ./gate { as_guide, asha, book, march, morning, open_gate }
+import ./helpers/gate { as_guide, asha, book, march, morning, open_gate }
+import ./helpers/users { signed_in }
 import ./main { play }
 import ./pay { drive_through_march, figures, month, officer_at, open_with_fee }
 import ./canceling

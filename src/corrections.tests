@@ -4,7 +4,7 @@ import server/scenarios
 import ./attention { needing }
 import ./closing { close_march, try_closing }
 import ./drive { Need }
-import ./gate { book }
+import ./helpers/gate { book }
 import ./main { play }
 import ./pay { figures, month, officer_at }
 import ./canceling

@@ -1,6 +1,6 @@
 import test_tabs { css }
 import server/scenarios { TestClient, wait }
-import ./gate { as_guide, asha, bhola, march, open_gate }
+import ./helpers/gate { as_guide, asha, bhola, march, open_gate }
 import ./main { play }
 
 with scenarios

@@ -1,9 +1,8 @@
 import test_tabs { BrowserTab, css }
 import server/scenarios { becomes_true, wait }
-import ./account { signed_in }
-import ./gate { afternoon, as_guide, asha, bhola, book, dinesh, march, morning, open_gate }
+import ./helpers/gate { afternoon, as_guide, asha, bhola, book, dinesh, march, morning, open_gate }
+import ./helpers/users { invited, signed_in }
 import ./main { play }
-import ./people { invited }
 import ./canceling
 import ./days_away
 import ./guides

@@ -1,7 +1,7 @@
 import test_tabs { BrowserTab, css }
 import server/scenarios { TestClient }
-import ./account { signed_in }
-import ./gate { as_guide, asha, march, open_gate }
+import ./helpers/gate { as_guide, asha, march, open_gate }
+import ./helpers/users { signed_in }
 import ./main { play }
 
 with scenarios

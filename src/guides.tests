@@ -1,10 +1,11 @@
 import test_tabs { css }
 import server/scenarios
-import ./account { signed_in }
+import ./account
 import ./drives
-import ./gate { as_guide, asha, bhola, book, dinesh, morning, open_gate }
+import ./helpers/gate { as_guide, asha, bhola, book, dinesh, morning, open_gate }
+import ./helpers/users { id_of, invited, signed_in }
 import ./main { play }
-import ./people { id_of, invited }
+import ./people
 
 with scenarios
 

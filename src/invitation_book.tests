@@ -2,10 +2,9 @@
 // agree with. It knows people by the start of their address.
 import random { Rng }
 import server/scenarios { TestClient, checkpoint, kill, start }
-import ./account { email_of, mailed_code, signed_in }
-import ./invitations { accept }
+import ./helpers/users { accept, email_of, id_of, invite, mailed_code, signed_in }
 import ./main { play }
-import ./people { id_of }
+import ./people
 import ./roles { Role }
 import ./guides
 
@@ -58,8 +57,7 @@ fn act(edit book: Book, caller: Str, name: Str, action: Action) {
   (client, since) = (signed_in(caller), checkpoint())
   match action {
     :invite(role) => {
-      client.send(Server.people.invite(name, email_of(name), role))
-      book.note_mail(caller, name, mailed_code(name, since))
+      book.note_mail(caller, name, invite(client, name, role))
       book.entries[name].role = role
     }
     :give_sign_in(guide) => {

@@ -1,39 +1,17 @@
 // When an invitation that hasn't been accepted comes to an end.
 import tasks
 import test_tabs { css }
-import server/scenarios { TestClient, anonymous, becomes_true, checkpoint, kill, start }
-import ./account { email_of, mailed_code, signed_in }
-import ./gate { asha, bhola, open_gate }
+import server/scenarios { becomes_true, checkpoint, kill, start }
+import ./account
+import ./helpers/gate { asha, bhola, open_gate }
+import ./helpers/users {
+  accept, email_of, give_sign_in, id_of, invite, invited, mailed_code, signed_in,
+}
 import ./main { play }
-import ./people { id_of, invited }
-import ./roles { Role }
+import ./people
 import ./guides
-import ./reset
 
 with scenarios
-
-// These two return the code in the link that's mailed.
-fn invite(sender: TestClient, name: Str, role: Role) -> Text {
-  since = checkpoint()
-  sender.send(Server.people.invite(name, email_of(name), role))
-  mailed_code(name, since)
-}
-
-fn give_sign_in(sender: TestClient, guide: Int, name: Str) -> Text {
-  since = checkpoint()
-  expect sender.send(Server.people.invite_guide(guide, email_of(name))) is :invited
-  mailed_code(name, since)
-}
-
-// Follows a link, and returns whether it worked.
-pub fn accept(code: Str) -> Bool {
-  anonymous().send(Server.reset.set_password(code, "a-password")) catch e {
-    expect e.kind is :invalid
-    return false
-  }
-
-  true
-}
 
 // Everyone under People, by the start of their address.
 fn listed() -> List<Text> {

@@ -1,11 +1,11 @@
 import test_tabs { css }
 import server/scenarios { wait }
-import ./account { signed_in }
 import ./drive { Need }
-import ./gate {
+import ./helpers/gate {
   as_guide, asha, bhola, book, book_daily, dinesh, march, missed_rounds, morning, next_round,
   open_gate,
 }
+import ./helpers/users { signed_in }
 import ./main { play }
 import ./turns { Turns }
 import ./canceling

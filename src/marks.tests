@@ -2,13 +2,12 @@ import tasks
 import test_tabs { css }
 import server/saved_state
 import server/scenarios { TestClient, wait }
-import ./account { signed_in }
 import ./drive { Need }
 import ./drives { ListedDrive }
-import ./gate { afternoon, as_guide, asha, bhola, book, march, morning, open_gate }
+import ./helpers/gate { afternoon, as_guide, asha, bhola, book, march, morning, open_gate }
+import ./helpers/users { invited, signed_in }
 import ./main { play }
 import ./pay { figures, open_with_fee }
-import ./people { invited }
 import ./canceling
 import ./days_away
 import ./leaving

@@ -1,10 +1,10 @@
 // The frame that goes around every screen.
 import test_tabs { css, open_tab }
 import server/scenarios { becomes_true }
-import ./account { email_of, signed_in }
-import ./gate { as_guide, bhola, open_gate }
+import ./helpers/gate { as_guide, bhola, open_gate }
+import ./helpers/users { email_of, invited, signed_in }
 import ./main { play }
-import ./people { invited }
+import ./people
 
 with scenarios
 

@@ -1,11 +1,11 @@
 // The turns that a guide has on joining the line, or coming back to it.
 import test_tabs { css }
 import server/scenarios { TestClient }
-import ./account { signed_in }
 import ./drive { Need }
-import ./gate {
+import ./helpers/gate {
   asha, bhola, book, book_daily, champa, dinesh, esha, march, missed_rounds, morning, open_gate,
 }
+import ./helpers/users { signed_in }
 import ./main { play }
 import ./days_away
 import ./guides

@@ -4,10 +4,10 @@ import random { Rng }
 import time { Date }
 import server/scenarios { TestClient, wait }
 import ../share/calendar { Shift }
-import ./account { signed_in }
 import ./allowance { set_allowance }
 import ./drive { EndingKind, Need, Pass, Reason }
-import ./gate { march, morning }
+import ./helpers/gate { march, morning }
+import ./helpers/users { signed_in }
 import ./line { Holding }
 import ./main { play }
 import ./register { Turn }

@@ -1,9 +1,9 @@
 import test_tabs { css }
 import time { Date, YearMonth }
 import server/scenarios { TestClient, wait }
-import ./account { signed_in }
 import ./attention { needing }
-import ./gate { as_guide, asha, bhola, book, book_daily, march, morning, open_gate }
+import ./helpers/gate { as_guide, asha, bhola, book, book_daily, march, morning, open_gate }
+import ./helpers/users { signed_in }
 import ./main { play }
 import ./canceling
 import ./fees

@@ -8,11 +8,11 @@ import time { Date, YearMonth }
 import server/scenarios { TestClient, wait }
 import ../share/calendar { Shift, days_after }
 import ../share/languages { Language }
-import ./account { signed_in }
 import ./allowance { set_allowance }
 import ./attention { needing }
 import ./drive { Need }
-import ./gate { march, morning, open_gate }
+import ./helpers/gate { march, morning, open_gate }
+import ./helpers/users { signed_in }
 import ./main { play }
 import ./pay { Figures, month }
 import ./booking

@@ -1,24 +1,8 @@
 import test_tabs { css, open_tab }
-import server/scenarios { TestClient, anonymous, checkpoint }
-import ./account { email_of, mailed_code, signed_in }
-import ./gate { as_guide, bhola, open_gate }
+import server/scenarios { checkpoint }
+import ./helpers/gate { as_guide, bhola, open_gate }
+import ./helpers/users { accept, id_of, invited, mailed_code, signed_in }
 import ./main { play }
-import ./people
-import ./reset
-import ./roles { Role }
-
-// Returns someone whom the first officer has invited, and their account's id.
-pub fn invited(name: Str, role: Role = :member) -> (TestClient, Text) {
-  (admin, since) = (signed_in("admin"), checkpoint())
-  admin.send(Server.people.invite(name, email_of(name), role))
-  anonymous().send(Server.reset.set_password(mailed_code(name, since), "a-password"))
-  (signed_in(name), id_of(admin, name))
-}
-
-pub fn id_of(staff: TestClient, name: Str) -> Text {
-  everyone = staff.send(Server.people.list())
-  copy (everyone.first_where(it => it.email == email_of(name)) else panic("not listed")).id
-}
 
 test "an officer invites a clerk, demotes them, and disables them" with scenarios, test_tabs {
   play(() => {
@@ -28,7 +12,7 @@ test "an officer invites a clerk, demotes them, and disables them" with scenario
     office.type("Their email", "ann@example.com")
     office.type("Their role", "clerk")
     office.click("Invite")
-    anonymous().send(Server.reset.set_password(mailed_code("ann", since), "a-password"))
+    expect accept(mailed_code("ann", since))
 
     ann = signed_in("ann")
     expect ann.send(Server.people.list()).size == 2

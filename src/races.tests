@@ -4,9 +4,9 @@ import concurrency_check
 import random { Rng }
 import tasks
 import server/scenarios { TestClient }
-import ./account { signed_in }
 import ./drive { Need }
-import ./gate { afternoon, march, morning }
+import ./helpers/gate { afternoon, march, morning }
+import ./helpers/users { signed_in }
 import ./main { play }
 import ./paper { Action, Answer, Paper, act, open_registers }
 import ./line

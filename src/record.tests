@@ -1,7 +1,7 @@
 import test_tabs { css }
 import server/scenarios { wait }
 import ./drive { Need }
-import ./gate { afternoon, as_guide, asha, bhola, book, dinesh, march, morning, open_gate }
+import ./helpers/gate { afternoon, as_guide, asha, bhola, book, dinesh, march, morning, open_gate }
 import ./main { play }
 import ./days_away
 import ./canceling

@@ -1,7 +1,7 @@
 import test_tabs { BrowserTab, css }
 import server/scenarios { wait }
-import ./account { signed_in }
-import ./gate { asha, bhola, book, march, morning, open_gate }
+import ./helpers/gate { asha, bhola, book, march, morning, open_gate }
+import ./helpers/users { signed_in }
 import ./main { play }
 import ./days_away
 import ./guides

@@ -1,11 +1,11 @@
 import test_tabs { css }
 import server/scenarios { TestClient, wait }
-import ./account { signed_in }
 import ./drive { Need }
-import ./gate {
+import ./helpers/gate {
   afternoon, as_guide, asha, bhola, book, book_daily, champa, dinesh, esha, march, missed_rounds,
   morning, open_gate,
 }
+import ./helpers/users { signed_in }
 import ./main { play }
 import ./days_away
 import ./guides

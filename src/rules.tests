@@ -4,7 +4,7 @@ import server/members
 import ./access
 import ./drive { Ending, EndingKind, Reason, Stamp }
 import ./invariants
-import ./gate { march, morning }
+import ./helpers/gate { march, morning }
 import ./pay { month }
 import ./roles { Role }
 import ./rotation

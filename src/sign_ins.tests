@@ -1,21 +1,17 @@
 // Giving a guide a sign-in by the address of an account that already exists.
 import tasks
 import test_tabs { css }
-import server/scenarios { TestClient, anonymous, checkpoint, wait }
-import ./account { signed_in }
-import ./gate { as_guide, asha, bhola, march, open_gate }
+import server/scenarios { anonymous, checkpoint, wait }
+import ./account
+import ./helpers/gate { as_guide, asha, bhola, march, open_gate }
+import ./helpers/users { email_of, id_of, invited, person, signed_in }
 import ./main { play }
-import ./people { Person, invited }
+import ./people { Person }
 import ./roles { Role }
 import ./days_away
 import ./guides
 
 with scenarios
-
-fn person(staff: TestClient, email: Str) -> Person {
-  copy (staff.send(Server.people.list()).first_where(it => it.email == email)
-    else panic("unlisted"))
-}
 
 test "an officer gives back a sign-in that was replaced by mistake, but not to another guide" {
   play(() => {
@@ -47,19 +43,19 @@ test "an officer ties an account in use as it stands, whatever its role, and a c
     (id, is_disabled) = (invited("Ann", each(Role.all)).1, each(false, true))
     _ = as_guide(clerk, asha)
     if is_disabled { _ = officer.send(Server.people.set_disabled(id, true)) }
-    (ann, since) = (person(officer, "ann@example.com"), checkpoint())
+    (ann, since) = (person(officer, "ann"), checkpoint())
 
     expect clerk.send(Server.people.invite_guide(asha, "ann@example.com")) fails e
       and e.message == "That name or email address already has an account."
-    expect person(officer, "ann@example.com") == ann
+    expect person(officer, "ann") == ann
 
     // The second time, it's already hers.
     for email in ["Ann@Example.com", "ann@example.com"] {
       expect officer.send(Server.people.invite_guide(asha, email)) is :tied
-      expect person(officer, "ann@example.com") == Person { ..ann, guide: asha }
+      expect person(officer, "ann") == Person { ..ann, guide: asha }
     }
 
-    expect person(officer, "asha@example.com").guide is none
+    expect person(officer, "asha").guide is none
     if is_disabled {
       expect anonymous().send(Server.account.sign_in("ann@example.com", "a-password")) fails _
     } else {
@@ -77,14 +73,14 @@ test "an invitation that's still open is sent again, but a disabled one is only 
     clerk.send(Server.people.invite("Ann", "ann@example.com", :member))
     is_disabled = each(false, true)
     if is_disabled {
-      _ = clerk.send(Server.people.set_disabled(person(clerk, "ann@example.com").id, true))
+      _ = clerk.send(Server.people.set_disabled(id_of(clerk, "ann"), true))
     }
 
     wait(1m)
     since = checkpoint()
     given = officer.send(Server.people.invite_guide(asha, "ann@example.com"))
     wait(1m)
-    ann = person(officer, "ann@example.com")
+    ann = person(officer, "ann")
     expect ann.guide == asha and ann.is_invited and ann.is_disabled == is_disabled
     expect (given, ann.name, since.outgoing_calls("MAIL").size)
       == if is_disabled { (:tied, "Ann", 0) } else { (:invited, "Asha", 1) }
@@ -105,7 +101,7 @@ test "of two officers who tie one account to two guides at once, one is refused"
         ""
       })
 
-      number = person(officers[0], "meena@example.com").guide else 0
+      number = person(officers[0], "meena").guide else 0
       expect refusals[number - 1] == ""
       expect refusals[2 - number] == "No. {number} already has that address."
     })
@@ -115,16 +111,16 @@ test "of two officers who tie one account to two guides at once, one is refused"
 test "an officer is told whether an account was tied, or an invitation sent" with test_tabs {
   play(() => {
     (clerk, tab) = (open_gate(), signed_in("admin").open_tab("/guides/1"))
-    for (item, email, told) in [
-      ("Give a sign-in", "meena@example.com", "That account is now tied to Asha."),
-      ("Replace the sign-in", "new@example.com", "An invitation is on its way to Asha."),
+    for (item, name, told) in [
+      ("Give a sign-in", "meena", "That account is now tied to Asha."),
+      ("Replace the sign-in", "new", "An invitation is on its way to Asha."),
     ] {
       tab.click("Manage")
       tab.click(item)
       expect tab.has_text(css("dialog"), "no mail is sent")
-      tab.type("Their email", email)
+      tab.type("Their email", email_of(name))
       tab.click("Give the sign-in")
-      expect tab.is_visible(told) and person(clerk, email).guide == asha
+      expect tab.is_visible(told) and person(clerk, name).guide == asha
     }
 
     other = clerk.open_tab("/guides/1")

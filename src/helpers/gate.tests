@@ -1,14 +1,12 @@
 // A small reserve for the scenes to start from.
 import time { Date }
-import server/scenarios { TestClient, anonymous, checkpoint }
-import ./account { email_of, mailed_code, signed_in }
-import ./booking
-import ./drive { Need }
-import ./guides
-import ./line
-import ./people { invited }
-import ./register
-import ./reset
+import server/scenarios { TestClient }
+import ../booking
+import ../drive { Need }
+import ../guides
+import ../line
+import ../register
+import ./users { accept, give_sign_in, invited, signed_in }
 
 // The guides' numbers.
 pub const asha = 1
@@ -41,9 +39,8 @@ pub fn open_gate() -> TestClient {
 
 // Has the clerk give a guide a sign-in, and signs them in.
 pub fn as_guide(clerk: TestClient, number: Int) -> TestClient {
-  (name, since) = (clerk.send(Server.guides.profile(number)).name, checkpoint())
-  expect clerk.send(Server.people.invite_guide(number, email_of(name))) is :invited
-  anonymous().send(Server.reset.set_password(mailed_code(name, since), "a-password"))
+  name = clerk.send(Server.guides.profile(number)).name
+  expect accept(give_sign_in(clerk, number, name))
   signed_in(name)
 }
 
