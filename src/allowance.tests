@@ -1,24 +1,21 @@
 import test_tabs { BrowserTab, css }
 import server/scenarios { TestClient, kill, start, wait }
 import ../share/languages { Language }
-import ./attention { needing }
-import ./closing { try_closing }
+import ./closing
 import ./drive { Need }
 import ./helpers/gate { as_guide, asha, book, champa, dinesh, march, morning, open_gate }
+import ./helpers/payroll {
+  figures, month, needing, officer_at, open_with_fee, set_allowance, try_closing,
+}
 import ./helpers/users { signed_in }
 import ./main { play }
-import ./pay { figures, month, officer_at, open_with_fee }
+import ./pay
 import ./canceling
 import ./fees
 import ./guides
 import ./marks
 
 with scenarios
-
-pub fn set_allowance(client: TestClient, amount: Allowance) {
-  saved = client.send(Server.allowance.current())
-  _ = client.send(Server.allowance.set(Edit.of(saved, amount)))
-}
 
 fn set_on_screen(tab: BrowserTab, amount: Str) {
   tab.click("Set the allowance")

@@ -1,20 +1,14 @@
 import test_tabs { css }
-import server/scenarios { TestClient }
-import ./helpers/gate { afternoon, book, book_daily, march, morning, open_gate }
+import server/scenarios
+import ./helpers/gate { book, march, morning, open_gate }
+import ./helpers/payroll { figures, month, needing, officer_at, open_with_fee }
 import ./helpers/users { signed_in }
 import ./main { play }
-import ./pay { figures, month, officer_at, open_with_fee }
 import ./canceling
 import ./fees
 import ./marks
 
 with scenarios
-
-// The numbers of the drives that a month lists.
-pub fn needing(client: TestClient, number: Int) -> List<Int> {
-  client.send(Server.attention.list(month(number), Query { page_size: 1000 })).rows
-    .map(it => it.number)
-}
 
 test "a drive needs attention from its day until it's marked or ends" {
   play(() => {

@@ -1,12 +1,14 @@
 import calls { Edit }
 import test_tabs { css }
-import server/scenarios { TestClient, wait }
-import ./attention { needing }
+import server/scenarios { wait }
 import ./drive { Need }
 import ./helpers/gate { as_guide, asha, book, march, morning, open_gate }
+import ./helpers/payroll {
+  close_march, drive_through_march, figures, month, needing, officer_at, open_with_fee, try_closing,
+}
 import ./helpers/users { signed_in }
 import ./main { play }
-import ./pay { drive_through_march, figures, month, officer_at, open_with_fee }
+import ./pay
 import ./canceling
 import ./fees
 import ./guides
@@ -14,25 +16,17 @@ import ./marks
 
 with scenarios
 
-// Closes a month as it stands, and returns "closed" or the refusal.
-pub fn try_closing(client: TestClient, number: Int) -> Text {
-  seen = Seen.of(client.send(Server.pay.sheet(month(number))))
-  client.send(Server.closing.close(seen)) catch e { return e.message }
-  "closed"
-}
-
-// The ticket's case 6. Returns the officer, on 1 April, with March closed and the fee at ₹800.
-pub fn close_march() -> TestClient {
-  _ = drive_through_march()
-  expect try_closing(officer_at("03-31T23:59"), 3) == "March 2027 hasn't ended yet."
-  officer = officer_at("04-01T00:01")
-  expect try_closing(officer, 3) == "March 2027 can't be closed while 1 drive needs attention."
-  expect needing(officer, 3) == [4]
-  officer.send(Server.marks.mark(4))
-  expect try_closing(signed_in("Meena"), 3) == "Only an officer can do that."
-  expect try_closing(officer, 3) == "closed"
-  officer.send(Server.fees.set(month(4).first_day(), 800))
-  officer
+test "only an officer closes a month, once it has ended and no drive needs attention" {
+  play(() => {
+    _ = drive_through_march()
+    expect try_closing(officer_at("03-31T23:59"), 3) == "March 2027 hasn't ended yet."
+    officer = officer_at("04-01T00:01")
+    expect try_closing(officer, 3) == "March 2027 can't be closed while 1 drive needs attention."
+    expect needing(officer, 3) == [4]
+    officer.send(Server.marks.mark(4))
+    expect try_closing(signed_in("Meena"), 3) == "Only an officer can do that."
+    expect try_closing(officer, 3) == "closed"
+  })
 }
 
 test "a closed month keeps its figures and its fees, and isn't closed again" {

@@ -1,12 +1,11 @@
 // What happens when a mark is removed in a month that has been closed.
 import test_tabs { css }
 import server/scenarios
-import ./attention { needing }
-import ./closing { close_march, try_closing }
 import ./drive { Need }
 import ./helpers/gate { book }
+import ./helpers/payroll { close_march, figures, month, needing, officer_at, try_closing }
 import ./main { play }
-import ./pay { figures, month, officer_at }
+import ./pay
 import ./canceling
 import ./fees
 import ./marks

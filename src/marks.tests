@@ -5,9 +5,9 @@ import server/scenarios { TestClient, wait }
 import ./drive { Need }
 import ./drives { ListedDrive }
 import ./helpers/gate { afternoon, as_guide, asha, bhola, book, march, morning, open_gate }
+import ./helpers/payroll { figures, open_with_fee }
 import ./helpers/users { invited, signed_in }
 import ./main { play }
-import ./pay { figures, open_with_fee }
 import ./canceling
 import ./days_away
 import ./leaving

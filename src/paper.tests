@@ -4,9 +4,9 @@ import random { Rng }
 import time { Date }
 import server/scenarios { TestClient, wait }
 import ../share/calendar { Shift }
-import ./allowance { set_allowance }
 import ./drive { EndingKind, Need, Pass, Reason }
 import ./helpers/gate { march, morning }
+import ./helpers/payroll { set_allowance }
 import ./helpers/users { signed_in }
 import ./line { Holding }
 import ./main { play }

@@ -1,58 +1,13 @@
 import test_tabs { css }
-import time { Date, YearMonth }
-import server/scenarios { TestClient, wait }
-import ./attention { needing }
-import ./helpers/gate { as_guide, asha, bhola, book, book_daily, march, morning, open_gate }
-import ./helpers/users { signed_in }
+import server/scenarios
+import ./helpers/gate { as_guide, asha, bhola, book, morning }
+import ./helpers/payroll { drive_through_march, figures, needing, officer_at, open_with_fee }
 import ./main { play }
 import ./canceling
-import ./fees
 import ./leaving
 import ./marks
 
 with scenarios
-
-pub fn month(number: Int) -> YearMonth { YearMonth { year: 2027, month: number } }
-
-// Waits until that time in India, such as "03-31T23:59", and signs the officer in, since a session
-// lasts only 30 days.
-pub fn officer_at(when: Str) -> TestClient {
-  wait((time.parse("2027-{when}:00+05:30") else panic("that's no time")) - Clock.now())
-  signed_in("admin")
-}
-
-// Returns the clerk and the officer, once the fee is ₹600 from 1 March.
-pub fn open_with_fee() -> (TestClient, TestClient) {
-  (clerk, officer) = (open_gate(), signed_in("admin"))
-  officer.send(Server.fees.set(march(1), 600))
-  (clerk, officer)
-}
-
-// Each row as its name, drives, earnings, corrections and total, and then the grand total.
-pub fn figures(client: TestClient, number: Int) -> Text {
-  shown = client.send(Server.pay.sheet(month(number)))
-  rows = shown.rows.map(row => {
-    Figures { drives, earnings, corrections, total } = row.figures
-    "{row.guide.name} {drives} {earnings} {corrections} {total}, "
-  })
-
-  "{rows.join("")}{shown.total}"
-}
-
-// The ticket's case 5. The drives are Asha's, Bhola's, Champa's, Dinesh's and Asha's, and only
-// Dinesh's isn't marked. Returns the officer, on the 31st.
-pub fn drive_through_march() -> TestClient {
-  (clerk, _) = open_with_fee()
-  expect book_daily(clerk, [10, 15, 16, 20, 31]) == "Asha Bhola Champa Dinesh Asha"
-  for (number, day) in [(1, 10), (2, 15), (3, 16), (5, 31)] {
-    _ = officer_at("03-{day}T07:00")
-    signed_in("Meena").send(Server.marks.mark(number))
-  }
-
-  officer = signed_in("admin")
-  officer.send(Server.fees.set(march(16), 700))
-  officer
-}
 
 test "only a marked drive earns anything" {
   play(() => {

@@ -8,13 +8,12 @@ import time { Date, YearMonth }
 import server/scenarios { TestClient, wait }
 import ../share/calendar { Shift, days_after }
 import ../share/languages { Language }
-import ./allowance { set_allowance }
-import ./attention { needing }
 import ./drive { Need }
 import ./helpers/gate { march, morning, open_gate }
+import ./helpers/payroll { month, needing, set_allowance }
 import ./helpers/users { signed_in }
 import ./main { play }
-import ./pay { Figures, month }
+import ./pay { Figures }
 import ./booking
 import ./canceling
 import ./closing

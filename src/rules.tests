@@ -3,9 +3,9 @@
 import server/members
 import ./access
 import ./drive { Ending, EndingKind, Reason, Stamp }
+import ./helpers/payroll { month }
 import ./invariants
 import ./helpers/gate { march, morning }
-import ./pay { month }
 import ./roles { Role }
 import ./rotation
 import ./turns { Turns }
