@@ -56,6 +56,17 @@ test "a guide who can't come hands on the drive, sits out that shift and keeps t
   })
 }
 
+test "a guide who has handed on a drive can't be asked for in that shift, but can in the other" {
+  play(() => {
+    clerk = open_gate()
+    expect book(clerk, morning(1)) == "Asha"
+    expect clerk.send(Server.canceling.hand_on(1)).name == "Bhola"
+    expect book(clerk, Need { ..morning(1), asked_for: asha }) fails e
+      and e.message == "Asha can't come that morning."
+    expect book(clerk, Need { ..afternoon(1), asked_for: asha }) == "Asha"
+  })
+}
+
 test "the clerk is asked first, and only the drive that they chose is changed" with test_tabs {
   play(() => {
     clerk = open_gate()

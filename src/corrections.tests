@@ -1,9 +1,11 @@
 // What happens when a mark is removed in a month that has been closed.
 import test_tabs { css }
-import server/scenarios
+import server/scenarios { wait }
 import ./drive { Need }
 import ./helpers/gate { book }
-import ./helpers/payroll { close_march, figures, month, needing, officer_at, try_closing }
+import ./helpers/payroll {
+  close_march, figures, month, needing, officer_at, open_with_fee, try_closing,
+}
 import ./main { play }
 import ./pay
 import ./canceling
@@ -87,5 +89,23 @@ test "the screens show a correction, and the drive behind it" with test_tabs {
       == ["16 Mar 2027, morning", "Correction", "−₹700"]
     tab.visit("/pay/2027-03/3")
     expect tab.texts(css("tbody td")) == ["16 Mar 2027, morning", "Mehta", "₹700"]
+  })
+}
+
+test "January takes back what December paid" with test_tabs {
+  play(() => {
+    _ = open_with_fee()
+    officer = officer_at("12-31T09:00")
+    expect book(officer, Need { day: month(12).last_day(), shift: :morning }) == "Asha"
+    officer.send(Server.marks.mark(1))
+    wait(24h)
+    expect try_closing(officer, 12) == "closed"
+    officer.send(Server.marks.remove(1))
+
+    tab = officer.open_tab("/pay")
+    expect tab.texts(css("h1")) == ["Pay for January 2028"]
+    expect tab.texts(css(".pay-sheet tbody td")) == ["1 Asha", "0", "₹0", "−₹600", "−₹600"]
+    tab.click("The month before")
+    expect tab.texts(css(".grand-total")) == ["Grand total ₹600"]
   })
 }

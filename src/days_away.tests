@@ -102,3 +102,28 @@ test "a range that's backwards or too far ahead is explained" {
       and e.message == "Days away can be recorded up to a year ahead."
   })
 }
+
+test "a day away can be a year ahead, and no more" {
+  play(() => {
+    (clerk, last) = (open_gate(), Date.of(2028, 3, 1) else never)
+    clerk.send(Server.days_away.add(asha, last, none, ""))
+    expect clerk.send(Server.days_away.add(asha, last.with_day(2), none, "")) fails e
+      and e.message == "Days away can be recorded up to a year ahead."
+    expect clerk.send(Server.days_away.upcoming(asha)).map(spell => spell.last) == [last]
+  })
+}
+
+test "a reason takes up to 200 characters, in any script" with test_tabs {
+  play(() => {
+    (clerk, letter) = (open_gate(), each("a", "क"))
+    tab = clerk.open_tab("/guides/1")
+    tab.click("Add days away")
+    tab.type("First day", "2027-03-04")
+    tab.type("Reason", letter.repeat(201))
+    tab.click("Save")
+    expect tab.is_visible("Keep it to 200 characters.")
+    tab.type("Reason", letter.repeat(200))
+    tab.click("Save")
+    expect reasons(clerk) == ["4 to 4: {letter.repeat(200)}"]
+  })
+}

@@ -172,3 +172,13 @@ test "a drive that has ended says how, who ended it and when, by India's clock" 
     ]
   })
 }
+
+test "the visitors take up to 80 characters, in any script" with test_tabs {
+  play(() => {
+    (tab, letter) = (open_gate().open_tab("/drives"), each("a", "क"))
+    enter(tab, letter.repeat(81))
+    expect tab.is_visible("Enter a name or a permit number, of up to 80 characters.")
+    enter(tab, letter.repeat(80))
+    expect tab.is_visible("Asha, No. 1, takes {letter.repeat(80)} on the morning of 1 March.")
+  })
+}

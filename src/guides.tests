@@ -25,6 +25,19 @@ test "a clerk adds guides, and each gets the next number" with test_tabs {
   })
 }
 
+test "a name takes up to 100 characters, in any script" with test_tabs {
+  play(() => {
+    (tab, letter) = (open_gate().open_tab("/guides"), each("a", "क"))
+    tab.click("Add a guide")
+    tab.type("Name", letter.repeat(101))
+    tab.click("Add to the line")
+    expect tab.is_visible("Enter a name of up to 100 characters.")
+    tab.type("Name", letter.repeat(100))
+    tab.click("Add to the line")
+    expect tab.is_visible("{letter.repeat(100)} is No. 5.")
+  })
+}
+
 test "nobody is entered twice, and a member can't add anyone" {
   play(() => {
     clerk = invited("Meena", :clerk).0

@@ -76,6 +76,40 @@ test "an officer is told how many invitations ended, even if the reply is lost" 
   })
 }
 
+test "a promotion ends no invitation, and only a demotion or disabling says how many"
+    with test_tabs {
+  play(() => {
+    link = give_sign_in(open_gate(), asha, "asha")
+    tab = signed_in("admin").open_tab("/people")
+    steps: List<(Text, Text?)> = [
+      ("Make officer", none),
+      ("Make clerk", "Meena is now a clerk, and 1 invitation ended."),
+      ("Disable", "Meena is disabled, and 0 invitations ended."),
+      ("Enable", none),
+    ]
+    for (item, told) in steps {
+      tab.reload()
+      tab.click("Change meena@example.com")
+      tab.click(item)
+      expect tab.is_visible("Dismiss") == (told is not none)
+      if told is some(message) { expect tab.is_visible(message) }
+      expect listed().has("asha") == (item == "Make officer")
+    }
+
+    expect not accept(link)
+  })
+}
+
+test "an invitation that has been disabled is still open, so it ends with its sender's others" {
+  play(() => {
+    (first, (ann, ann_id)) = (signed_in("admin"), invited("Ann", :officer))
+    for name in ["Ravi", "Kiran"] { _ = invite(ann, name, :officer) }
+    _ = first.send(Server.people.set_disabled(id_of(first, "Ravi"), true))
+    expect first.send(Server.people.set_disabled(ann_id, true)) == 2
+    expect listed() == ["admin", "ann"]
+  })
+}
+
 test "an officer who invites as she's being removed leaves no invitation" (_order: u64) {
   set_time_limit(120s)
   play(() => {

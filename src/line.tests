@@ -1,6 +1,8 @@
 import test_tabs { BrowserTab, css }
 import server/scenarios { becomes_true, wait }
-import ./helpers/gate { afternoon, as_guide, asha, bhola, book, dinesh, march, morning, open_gate }
+import ./helpers/gate {
+  afternoon, as_guide, asha, bhola, book, book_daily, dinesh, march, morning, open_gate,
+}
 import ./helpers/users { signed_in }
 import ./main { play }
 import ./days_away
@@ -111,6 +113,14 @@ test "the gate sees who is first, everyone's languages and each of today's drive
     expect tab.texts(css(".stats dd")) == ["4", "0", "2"] and tab.is_visible("Enter a drive")
     expect tab.texts(css(".place small"))
       == ["Hindi, English", "Hindi, English, French", "Hindi", "Hindi"]
+  })
+}
+
+test "a guide who is passed over for having a drive keeps their place" with test_tabs {
+  play(() => {
+    clerk = open_gate()
+    expect book_daily(clerk, [2, 3, 3, 3, 2]) == "Asha Bhola Champa Dinesh Bhola"
+    expect rows(clerk.open_tab("/")) == ["1 Asha, Place kept", "3 Champa", "4 Dinesh", "2 Bhola"]
   })
 }
 

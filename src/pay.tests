@@ -1,6 +1,6 @@
 import test_tabs { css }
 import server/scenarios
-import ./helpers/gate { as_guide, asha, bhola, book, morning }
+import ./helpers/gate { as_guide, asha, bhola, book, morning, open_gate }
 import ./helpers/payroll { drive_through_march, figures, needing, officer_at, open_with_fee }
 import ./main { play }
 import ./canceling
@@ -50,6 +50,16 @@ test "each drive earns the fee of its own day, and a row leads to its drives" wi
     expect tab.texts(css(".grand-total")) == ["Total ₹1,300"]
     tab.click("10 Mar 2027, morning")
     expect tab.address() == "/drives?day=2027-03-10" and tab.is_visible("Gone out")
+  })
+}
+
+test "a guide with no drives has no pay, and an unknown number has no page" with test_tabs {
+  play(() => {
+    tab = open_gate().open_tab("/pay/2027-03/4")
+    expect tab.is_visible("They have no pay in this month.")
+    expect tab.texts(css(".grand-total")) == ["Total ₹0"]
+    tab.visit("/pay/2027-03/9")
+    expect tab.is_visible("There's no guide with that number.")
   })
 }
 
