@@ -97,8 +97,8 @@ pub State is saved_state.Stored {
   keeps_jobs = true
   staff_role = Role.clerk.rank()  // The lowest rank for an export that takes `Staff`.
 
-  // This runs after every change, and if a rule is broken, nothing is saved. A rule that's followed
-  // by `proved require` is also proved for every mutation. rules.stet spells each one out.
+  // This runs after every change, and if a rule is broken, nothing is saved. Each subject has
+  // a file in rules/, and rules.stet says how to tell which of its rules are proved.
   fn rules(before: State, after: State, edit tx: saved_state.Tx) {
     // A new table won't compile until it's listed here, as a reminder to give it a rule.
     State {
@@ -113,165 +113,19 @@ pub State is saved_state.Stored {
       allowance: _,
     } = after
 
-    kept_rights = tx.keeps_rule(
-      "people change only what their role allows",
-      rules.is_within_rights(before, after, tx),
-    )
-    proved require kept_rights
+    // If a change breaks several, the first is the one that the log names, and that a test sees.
+    rules.on_rights(before, after, edit tx)
+    rules.on_turns(before, after, edit tx)
+    rules.on_drives(before, after, edit tx)
+    rules.on_misses(before, after, edit tx)
+    rules.on_pay(before, after, edit tx)
 
-    renames_from_above =
-      rules.names_are_changed_from_above(before, after, tx.role, id => tx.members.get(id))
-    tx.guard_rule("only a higher rank changes the name on an account", renames_from_above)
+    // Many of those proofs start from a register whose rows agree, so every change keeps it so.
+    proved require if rules.starts_valid(before, tx) { invariants.is_valid(after) }
 
-    ties_by_officer =
-      rules.accounts_in_use_are_tied_by_officers(before, after, tx.role, id => tx.members.get(id))
-    tx.guard_rule("only an officer ties an account that's in use to a guide", ties_by_officer)
-
-    kept_one_guide_each =
-      tx.keeps_rule("no account is tied to two guides", rules.has_no_shared_account(before, after))
-    proved require kept_one_guide_each
-
-    kept_one_at_a_time = tx.keeps_rule(
-      "no guide has two drives at the same time",
-      rules.has_no_double_booking(before, after),
-    )
-    proved require kept_one_at_a_time
-
-    kept_suitable = tx.keeps_rule(
-      "a drive goes to a guide who can take it",
-      rules.new_drives_suit_their_guides(before, after, tx),
-    )
-    proved require kept_suitable
-
-    uses_turn = rules.drives_use_turns(before, after)
-    tx.guard_rule("a drive uses up its guide's next turn", uses_turn)
-
-    explains_passes = rules.passes_are_explained(before, after)
-    tx.guard_rule("nobody is passed over without a true reason on record", explains_passes)
-
-    lists_those_ahead = rules.passes_were_ahead(before, after)
-    tx.guard_rule("a drive lists only those who were ahead, and each once", lists_those_ahead)
-
-    keeps_places = rules.places_are_kept(before, after)
-    tx.guard_rule("a guide moves back only by getting a drive", keeps_places)
-
-    misses_when_away = rules.lost_turns_are_explained(before, after)
-    tx.guard_rule(
-      "nobody misses a round while they're there for half of its drives",
-      misses_when_away,
-    )
-
-    kept_record =
-      tx.keeps_rule("a drive is never erased or rewritten", rules.record_is_kept(before, after, tx))
-    proved require kept_record
-
-    kept_marks_in_time = tx.keeps_rule(
-      "no drive is marked before its day",
-      rules.marks_wait_for_their_day(before, after, tx),
-    )
-    proved require kept_marks_in_time
-
-    gives_back = rules.endings_give_turns_back(before, after)
-    tx.guard_rule("a canceled drive gives its turn back", gives_back)
-
-    records_losses = rules.lost_turns_are_on_record(before, after)
-    tx.guard_rule(
-      "a turn is lost only to a drive, or to a round on record as missed",
-      records_losses,
-    )
-
-    explains_gains = rules.gained_turns_are_explained(before, after)
-    tx.guard_rule(
-      "a turn comes back only when its drive ends or its miss is struck out",
-      explains_gains,
-    )
-
-    misses_by_rule = rules.new_misses_are_due(before, after)
-    tx.guard_rule("a round is missed only by the rule", misses_by_rule)
-
-    misses_in_line = rules.only_those_in_line_miss(before, after)
-    tx.guard_rule("nobody misses a round while they're off the line", misses_in_line)
-
-    returns_by_rule = rules.removed_misses_are_due(before, after)
-    tx.guard_rule(
-      "a missed round comes back only when a cancellation tips it back",
-      returns_by_rule,
-    )
-
-    starts_fairly = rules.joiners_have_rounds_to_come(before, after)
-    tx.guard_rule("a guide joins with just the rounds that haven't gone by", starts_fairly)
-
-    kept_past = tx.keeps_rule(
-      "only an officer changes a past drive",
-      rules.past_is_left_to_officers(before, after, tx),
-    )
-    proved require kept_past
-
-    kept_days_away = tx.keeps_rule(
-      "days away that have passed don't change",
-      rules.past_days_away_are_kept(before, after, tx),
-    )
-    proved require kept_days_away
-
-    kept_closing = tx.keeps_rule(
-      "a month is closed in its turn, once it has ended and nothing needs attention",
-      rules.months_close_when_due(before, after, tx),
-    )
-    proved require kept_closing
-
-    kept_allowance = tx.keeps_rule(
-      "a month is closed with the allowance that's in force",
-      rules.months_close_with_the_allowance(before, after),
-    )
-    proved require kept_allowance
-
-    kept_closed = tx.keeps_rule(
-      "a closed month's figures never change",
-      rules.closed_months_are_kept(before, after),
-    )
-    proved require kept_closed
-
-    kept_corrections = tx.keeps_rule(
-      "only the earliest open month takes pay back, and only for a closed one",
-      rules.corrections_are_due(before, after),
-    )
-    proved require kept_corrections
-
-    // These are proved of every change to a valid register, and `invariants` keeps it valid.
-    if not tx.skips_proof {
-      proved require if invariants.is_valid(before) { uses_turn }
-      proved require if invariants.is_valid(before) { explains_passes }
-      proved require if invariants.is_valid(before) { lists_those_ahead }
-      proved require if invariants.is_valid(before) { keeps_places }
-      proved require if invariants.is_valid(before) { misses_when_away }
-      proved require if invariants.is_valid(before) { gives_back }
-      proved require if invariants.is_valid(before) { records_losses }
-      proved require if invariants.is_valid(before) { explains_gains }
-      proved require if invariants.is_valid(before) { misses_by_rule }
-      proved require if invariants.is_valid(before) { misses_in_line }
-      proved require if invariants.is_valid(before) { returns_by_rule }
-      proved require if invariants.is_valid(before) { starts_fairly }
-      proved require if invariants.is_valid(before) { facts.all_who_are_due_miss(before, after) }
-      proved require if invariants.is_valid(before) {
-        facts.all_who_are_due_get_it_back(before, after)
-      }
-
-      proved require if invariants.is_valid(before) { invariants.is_valid(after) }
-      proved require facts.closed_lines_are_kept(before, after)
-    }
-
-    // These come last, so that the proofs above needn't carry them.
-    kept_senders = tx.keeps_rule(
-      "nobody puts an invitation in another's name",
-      rules.senders_act_for_themselves(before, after, tx),
-    )
-    proved require kept_senders
-
-    has_senders = rules.senders_keep_their_rights(after, id => tx.members.get(id))
-    tx.guard_rule("an invitation is open only while its sender could send it", has_senders)
-
-    ends_untied = rules.untied_invitations_end(before, after, id => tx.members.get(id))
-    tx.guard_rule("a member's invitation ends when it stops being a guide's sign-in", ends_untied)
+    // The prover needs these last. Each proof carries all the rules above it, and with these ahead
+    // of them, the search gave up on some of the rules on turns.
+    rules.on_accounts(before, after, edit tx)
   }
 
   // This runs after every change too, and on all the rows when a new release starts.
