@@ -32,7 +32,7 @@ export mutation enter(_: Staff, edit db: State, edit tx: Tx, need: Need, party: 
 // Gives a drive to the next guide who can take it, and returns who that is.
 pub fn give_out(edit db: State, tx: Tx, need: Need, party: Party) -> Badge {
   // Any drive may make someone miss its round, and not just the one that tips it over.
-  claim if succeeds { rounds.close(day: need.day) called }
+  claim if succeeds { rounds.take_missed_turns(day: need.day) called }
   claim if succeeds { gave_out(old db, db, need, (old db).drives.size() + 1) }
   claim if succeeds {
     db.drives.row((old db).drives.size() + 1)?.guide == result.number
@@ -64,7 +64,7 @@ pub fn give_out(edit db: State, tx: Tx, need: Need, party: Party) -> Badge {
 
   _ = db.guides.update(guide, it => it.turns.use(round))
   spec given = db
-  rounds.close(edit db, round, need.day)
+  rounds.take_missed_turns(edit db, round, need.day)
   proof counting.goes_by_only_as_turns_go(given, db, round, need.day)
   proof counting.goes_by_only_as_turns_go(db, given, round, need.day)
   prove every other: GuideNumber {
@@ -113,66 +113,5 @@ fn refusal(db: State, need: Need) -> Text {
     some(:excused) => "{name} can't come that {need.shift.name}."
     some(:language) => "{name} doesn't speak {language}."
     some(:by_name) | none => "{name} isn't in the line."
-  }
-}
-
-pub spec fn is_bookable(day: Date, today: Date) -> Bool {
-  day >= today and time.days_between(today, day) <= 30
-}
-
-// All that the rules need to know of a drive that was given out, and saved under `number`.
-pub spec fn gave_out(before: State, after: State, need: Need, number: DriveNumber) -> Bool {
-  after.drives.differs_only_at(before.drives, number)
-    and before.drives.row(number) is none
-    and identical(after.away, before.away)
-    and after.drives.row(number) is some(saved)
-    and saved.need == need
-    and saved.ending is none
-    and facts.can_take(before, saved.guide, need)
-    and not facts.is_away(before, saved.guide, need.day)
-    and not facts.is_driving(before, saved.guide, need)
-    and not facts.is_excused(before, saved.guide, need)
-    and uses_next_turn(before, after, saved)
-    and others_keep_their_places(before, after, saved)
-    and takes_just_these_turns(before, after, saved.guide, saved.round, need.day)
-    and facts.explains_all_ahead(after, saved.passed, saved.need, saved.round, saved.guide)
-    and facts.lists_only_those_ahead(after, saved.passed, saved.round, saved.guide)
-}
-
-spec fn uses_next_turn(before: State, after: State, saved: Drive) -> Bool {
-  before.guides.row(saved.guide)?.turns.next() == saved.round
-    and after.guides.row(saved.guide) is some(now)
-    and now.turns.next() > saved.round
-    and facts.has_driven(after, saved.guide, saved.round)
-}
-
-spec fn others_keep_their_places(before: State, after: State, saved: Drive) -> Bool {
-  every other: GuideNumber {
-    other == saved.guide or match (before.guides.row(other), after.guides.row(other)) {
-      (some(was), some(now)) => identical(now, Guide { ..was, turns: now.turns })
-        and now.turns.next() == was.turns.next()
-        and (facts.is_away(before, other, saved.need.day) or identical(was, now))
-      (was, now) => was is none and now is none
-    }
-  }
-}
-
-// The driver loses their turn in `round`, and so does everyone who is due to miss it.
-spec fn takes_just_these_turns(
-  before: State,
-  after: State,
-  driver: GuideNumber,
-  round: Round,
-  day: Date,
-) -> Bool {
-  every number: GuideNumber {
-    every other: Round {
-      misses = other == round and facts.is_due_to_miss(before, after, number, round, day)
-      drives = other == round and number == driver
-      facts.is_open(after, number, other)
-          == (facts.is_open(before, number, other) and not misses and not drives)
-        and after.missed.row((other, number))
-          == if misses { some(day) } else { before.missed.row((other, number)) }
-    }
   }
 }

@@ -33,7 +33,7 @@ export mutation cancel(staff: Staff, edit db: State, edit tx: Tx, number: DriveN
 
   end(edit db, tx, number, saved, :canceled)
   spec ended = db
-  rounds.reopen(edit db, saved.round)
+  rounds.return_missed_turns(edit db, saved.round)
   prove if invariants.is_valid(old db) {
     invariants.is_valid(db) and only_gives_back(old db, db, saved.round)
   } by {

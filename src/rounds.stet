@@ -1,4 +1,6 @@
 // What happens as the rounds go by: who misses one by being away, and which a newcomer gets.
+part proofs/rounds
+
 import time { Date }
 import ./counting
 import ./drive { Drive, Pass }
@@ -64,7 +66,7 @@ pub fn open_to_joiners(db: State) -> Turns {
   turns
 }
 
-pub fn is_over(db: State, round: Round, day: Date) -> Bool {
+pub fn has_gone_by_on(db: State, round: Round, day: Date) -> Bool {
   claim result == facts.has_gone_by_on(db, round, day)
 
   rows = db.guides.all().to_list()
@@ -119,11 +121,11 @@ fn is_away_for_most(db: State, number: GuideNumber, drives: [Drive]) -> Bool {
 // this takes its turn from those in the line who are away on that day, and for most of its drives.
 // It never takes a guide's next turn, so they keep their place, and only lose what they would have
 // saved up behind it.
-pub fn close(edit db: State, round: Round, day: Date) {
+pub fn take_missed_turns(edit db: State, round: Round, day: Date) {
   claim only_absent_guides_lose(old db, db, round, day)
   claim are_marked_missed(old db, db, round, day)
 
-  if not is_over(db, round, day) { return }
+  if not has_gone_by_on(db, round, day) { return }
   drives = drives_in(db, round)
   numbers = db.guides.all().keys()
   for done, number in numbers {
@@ -149,9 +151,9 @@ pub fn close(edit db: State, round: Round, day: Date) {
   }
 }
 
-// Gives back the turns that were missed in a round, if cancellations mean that it isn't over, or
-// have left it with no drives.
-pub fn reopen(edit db: State, round: Round) {
+// Gives back the turns that were missed in a round, if cancellations mean that it hasn't gone by,
+// or have left it with no drives.
+pub fn return_missed_turns(edit db: State, round: Round) {
   claim only_missed_turns_return(old db, db, round)
   claim every number: GuideNumber { not is_due_back(db, number, round) }
 
@@ -181,7 +183,7 @@ pub fn reopen(edit db: State, round: Round) {
 
 // Those who missed the round on `day` may have taken that day back. If they were counted, their
 // missed turns would be the reason why they stayed missed.
-fn is_still_over(db: State, round: Round, day: Date) -> Bool {
+fn has_still_gone_by(db: State, round: Round, day: Date) -> Bool {
   claim result == facts.has_still_gone_by(db, round, day)
 
   rows = db.guides.all().to_list()
@@ -214,17 +216,17 @@ fn give_back_due_turns(edit db: State, round: Round) -> Bool {
   }
 
   has_drives = db.has_drives_in(round)
-  reopened = missed.filter(((_, day)) => not has_drives or not is_still_over(db, round, day))
+  due = missed.filter(((_, day)) => not has_drives or not has_still_gone_by(db, round, day))
   prove every number: GuideNumber {
-    is_due_back(db, number, round) == reopened.any(row => row.0.1 == number)
+    is_due_back(db, number, round) == due.any(row => row.0.1 == number)
   }
 
-  if reopened.is_empty() { return false }
-  for done, (key, _) in reopened {
+  if due.is_empty() { return false }
+  for done, (key, _) in due {
     invariant facts.only_turns_differ(old db, db)
     invariant every number: GuideNumber {
       every other: Round {
-        is_back = other == round and reopened[..done].any(row => row.0.1 == number)
+        is_back = other == round and due[..done].any(row => row.0.1 == number)
         turn_is_back_if(is_back, old db, db, number, other)
       }
     }
@@ -234,93 +236,4 @@ fn give_back_due_turns(edit db: State, round: Round) -> Bool {
   }
 
   true
-}
-
-spec fn are_marked_missed(before: State, after: State, round: Round, day: Date) -> Bool {
-  (every number: GuideNumber {
-    if facts.is_due_to_miss(before, before, number, round, day) {
-      is_marked_missed(after, number, round, day)
-    } else {
-      is_left_alone(before, after, number, round)
-    }
-  })
-    and (every key: (Round, GuideNumber) {
-      key.0 == round or after.missed.row(key) == before.missed.row(key)
-    })
-}
-
-spec fn is_marked_missed(db: State, number: GuideNumber, round: Round, day: Date) -> Bool {
-  db.guides.row(number)?.turns.is_open(round) == false and db.missed.row((round, number)) == day
-}
-
-spec fn is_left_alone(before: State, after: State, number: GuideNumber, round: Round) -> Bool {
-  identical(after.guides.row(number), before.guides.row(number))
-    and after.missed.row((round, number)) == before.missed.row((round, number))
-}
-
-spec fn only_absent_guides_lose(before: State, after: State, round: Round, day: Date) -> Bool {
-  every number: GuideNumber {
-    match (before.guides.row(number), after.guides.row(number)) {
-      (some(was), some(now)) =>
-        identical(was, now) or (before.away.has((number, day)) and has_missed(was, now, round))
-      (was, now) => was is none and now is none
-    }
-  }
-}
-
-spec fn has_missed(was: Guide, now: Guide, round: Round) -> Bool {
-  identical(now, Guide { ..was, turns: now.turns })
-    and was.turns.next() < round
-    and every other: Round {
-      now.turns.is_open(other) == (was.turns.is_open(other) and other != round)
-    }
-}
-
-// A turn comes back only if it was missed in `round`, which now has no drives or hasn't gone by on
-// its day.
-pub spec fn only_missed_turns_return(before: State, after: State, round: Round) -> Bool {
-  facts.only_turns_differ(before, after) and every number: GuideNumber {
-    every other: Round {
-      turn_is_back_if(false, before, after, number, other)
-        or (other == round
-          and turn_is_back_if(true, before, after, number, round)
-          and before.missed.row((round, number)) is some(day)
-          and not (facts.has_drives_in(after, round) and facts.has_gone_by_on(after, round, day)))
-    }
-  }
-}
-
-spec fn are_given_back(before: State, after: State, round: Round) -> Bool {
-  facts.only_turns_differ(before, after) and every number: GuideNumber {
-    every other: Round {
-      turn_is_back_if(
-        other == round and is_due_back(before, number, round),
-        before,
-        after,
-        number,
-        other,
-      )
-    }
-  }
-}
-
-spec fn is_due_back(db: State, number: GuideNumber, round: Round) -> Bool {
-  db.missed.row((round, number)) is some(day)
-    and not (facts.has_drives_in(db, round) and facts.has_still_gone_by(db, round, day))
-}
-
-spec fn turn_is_back_if(
-  is_back: Bool,
-  before: State,
-  after: State,
-  number: GuideNumber,
-  round: Round,
-) -> Bool {
-  if is_back {
-    after.missed.row((round, number)) is none
-      and facts.is_open(after, number, round) == (before.guides.row(number) is not none)
-  } else {
-    after.missed.row((round, number)) == before.missed.row((round, number))
-      and facts.is_open(after, number, round) == facts.is_open(before, number, round)
-  }
 }

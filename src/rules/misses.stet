@@ -89,7 +89,7 @@ fn new_misses_are_due(before: State, after: State) -> Bool {
       (before.guides.get(number), after.guides.get(number)) else return false
     was is none
       and gives_out_drive(before, after, round, day)
-      and rounds.is_over(after, round, day)
+      and rounds.has_gone_by_on(after, round, day)
       and after.away.has((number, day))
       and old_guide.turns.is_open(round)
       and old_guide.turns.next() < round
@@ -121,7 +121,7 @@ fn removed_misses_are_due(before: State, after: State) -> Bool {
     (some(day), none) = (was, now) else return true
     after.guides.get(number)?.turns.is_open(round) == true
       and cancels_drive(before, after, round)
-      and not (rounds.is_over(after, round, day) and after.has_drives_in(round))
+      and not (rounds.has_gone_by_on(after, round, day) and after.has_drives_in(round))
   })
 }
 
