@@ -8,6 +8,66 @@ import ./facts
 import ./state { Guide, GuideNumber, State }
 import ./turns { Round, Turns }
 
+// ## Whether a round has gone by
+
+// Whether more than half of the guides in the line who are counted no longer have their turn in
+// `round`. It takes a majority, since a few may be far ahead by name, or far behind for a language.
+fn has_gone_by_among(
+  db: State,
+  rows: [(GuideNumber, Guide)],
+  round: Round,
+  is_counted: fn(GuideNumber) -> Bool,
+) -> Bool {
+  proved require identical(rows, db.guides.entries())
+  claim result
+    == (facts.numbers(db).count(
+      it => facts.is_in_line(db, it) and is_counted(it) and not facts.is_open(db, it, round)
+    ) * 2 > facts.numbers(db).count(it => facts.is_in_line(db, it) and is_counted(it)))
+
+  var counted = 0, done = 0
+  for i, (number, guide) in rows {
+    invariant counted
+      == facts.numbers(db)[..i].count(it => facts.is_in_line(db, it) and is_counted(it))
+    invariant done == facts.numbers(db)[..i]
+      .count(it => facts.is_in_line(db, it) and is_counted(it) and not facts.is_open(db, it, round))
+
+    if guide.has_left or not is_counted(number) { continue }
+    counted += 1
+    if not guide.turns.is_open(round) { done += 1 }
+  }
+
+  done * 2 > counted
+}
+
+// Among everyone in the line. Its callers ask about many rounds, so they read the rows just once.
+fn has_gone_by(db: State, rows: [(GuideNumber, Guide)], round: Round) -> Bool {
+  proved require identical(rows, db.guides.entries())
+  claim result == facts.has_gone_by(db, round)
+
+  has_gone_by_among(db, rows, round, _ => true)
+}
+
+// Among those who are there on `day`.
+pub fn has_gone_by_on(db: State, round: Round, day: Date) -> Bool {
+  claim result == facts.has_gone_by_on(db, round, day)
+
+  prove facts.numbers(db).count(it => facts.is_there(db, it, day))
+    == facts.numbers(db).count(it => facts.is_in_line(db, it) and not db.away.has((it, day)))
+  has_gone_by_among(db, db.guides.all().to_list(), round, number => not db.away.has((number, day)))
+}
+
+// Those who missed the round on `day` may have taken that day back. If they were counted, their
+// missed turns would be the reason why they stayed missed.
+fn has_still_gone_by(db: State, round: Round, day: Date) -> Bool {
+  claim result == facts.has_still_gone_by(db, round, day)
+
+  has_gone_by_among(db, db.guides.all().to_list(), round, number => {
+    not db.away.has((number, day)) and db.missed.get((round, number)) != day
+  })
+}
+
+// ## Where the line has got to
+
 // Returns the round after the latest one that has gone by. Earlier ones may not have gone by yet.
 pub fn current(db: State) -> Round {
   claim facts.is_current(db, result)
@@ -21,19 +81,11 @@ pub fn current(db: State) -> Round {
     if db.guides.row(number) is some(guide) { guide.turns.fresh <= round }
   }
 
-  in_line = rows.count(row => not row.1.has_left)
-  prove in_line == facts.numbers(db).count(number => facts.is_in_line(db, number))
-  prove (in_line > 0) == any number: GuideNumber { facts.is_in_line(db, number) }
-  if in_line == 0 { return round }
-  while round > 1 {
+  if rows.all(row => row.1.has_left) { return round }
+  while round > 1 and not has_gone_by(db, rows, round - 1) {
     invariant round >= 1
     invariant every later: Round { later < round or not facts.has_gone_by(db, later) }
 
-    // It takes a majority, since a few guides may be far ahead by name, or far behind for a
-    // language.
-    done = rows.count(row => not row.1.has_left and not row.1.turns.is_open(round - 1))
-    prove (done * 2 > in_line) == facts.has_gone_by(db, round - 1)
-    if done * 2 > in_line { break }
     round -= 1
   }
 
@@ -48,41 +100,20 @@ pub fn open_to_joiners(db: State) -> Turns {
   start = current(db)
   var turns = Turns.starting_in(start)
   rows = db.guides.all().to_list()
-  in_line = rows.count(row => not row.1.has_left)
-  prove in_line == facts.numbers(db).count(number => facts.is_in_line(db, number))
-  prove (in_line > 0) == any number: GuideNumber { facts.is_in_line(db, number) }
-  if in_line == 0 { return turns }
+  if rows.all(row => row.1.has_left) { return turns }
   for round in 1..start {
     invariant every other: Round {
       turns.is_open(other)
         == (other >= start or (1 <= other < round and not facts.has_gone_by(db, other)))
     }
 
-    done = rows.count(row => not row.1.has_left and not row.1.turns.is_open(round))
-    prove (done * 2 > in_line) == facts.has_gone_by(db, round)
-    if done * 2 <= in_line { turns.give_back(round) }
+    if not has_gone_by(db, rows, round) { turns.give_back(round) }
   }
 
   turns
 }
 
-pub fn has_gone_by_on(db: State, round: Round, day: Date) -> Bool {
-  claim result == facts.has_gone_by_on(db, round, day)
-
-  rows = db.guides.all().to_list()
-  var there = 0, done = 0
-  for i, (number, guide) in rows {
-    invariant there == facts.numbers(db)[..i].count(it => facts.is_there(db, it, day))
-    invariant done == facts.numbers(db)[..i]
-      .count(it => facts.is_there(db, it, day) and not facts.is_open(db, it, round))
-
-    if guide.has_left or db.away.has((number, day)) { continue }
-    there += 1
-    if not guide.turns.is_open(round) { done += 1 }
-  }
-
-  done * 2 > there
-}
+// ## Missing a round, and getting it back
 
 // A round's drives, apart from those that were canceled or handed on.
 fn drives_in(db: State, round: Round) -> List<Drive> {
@@ -179,28 +210,6 @@ pub fn return_missed_turns(edit db: State, round: Round) {
       }
     }
   }
-}
-
-// Those who missed the round on `day` may have taken that day back. If they were counted, their
-// missed turns would be the reason why they stayed missed.
-fn has_still_gone_by(db: State, round: Round, day: Date) -> Bool {
-  claim result == facts.has_still_gone_by(db, round, day)
-
-  rows = db.guides.all().to_list()
-  var counted = 0, done = 0
-  for i, (number, guide) in rows {
-    invariant counted
-      == facts.numbers(db)[..i].count(it => facts.is_counted_again(db, it, round, day))
-    invariant done == facts.numbers(db)[..i]
-      .count(it => facts.is_counted_again(db, it, round, day) and not facts.is_open(db, it, round))
-
-    if guide.has_left or db.away.has((number, day)) { continue }
-    if db.missed.get((round, number)) == day { continue }
-    counted += 1
-    if not guide.turns.is_open(round) { done += 1 }
-  }
-
-  done * 2 > counted
 }
 
 // Returns whether there were any.
