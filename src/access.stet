@@ -2,7 +2,8 @@
 // others ask these functions, and don't test the user themselves.
 import calls
 import time { Date }
-import server/backend { User }
+import server/backend { Staff, User }
+import server/members { Member }
 import server/private_rows { Private }
 import ./drive { Drive, DriveNumber }
 import ./roles
@@ -55,6 +56,15 @@ pub fn may_cancel(rank: Int, day: Date, today: Date) -> Bool {
 pub fn may_mark(rank: Int, day: Date, today: Date) -> Bool {
   (roles.is_staff(rank) and day == today) or (roles.is_officer(rank) and day < today)
 }
+
+// Whether People offers to change an account. The store refuses the change by the same rule.
+pub fn may_change_account(staff: Staff, member: Member) -> Bool {
+  member.role < staff.role
+    or (member.role == staff.role and roles.is_officer(staff.role) and member.id != staff.id)
+}
+
+// An account's name is on the drives that it entered, so a clerk can't change their own.
+pub fn may_rename_account(rank: Int, member: Member) -> Bool { member.role < rank }
 
 // Whoever holds a guide's sign-in can read why they've been away.
 pub fn may_tie_existing_account(rank: Int) -> Bool { roles.is_officer(rank) }

@@ -95,8 +95,9 @@ export mutation rename(
   check_name_is_free(db, number, name)
   db.guides.put(number, Guide { ..guide, name })
 
-  // An account's name is on the drives that it entered, so a clerk can't change their own.
-  if guide.account is some(id) and tx.members.get(id) is some(member) and member.role < staff.role {
+  if guide.account is some(id)
+      and tx.members.get(id) is some(member)
+      and access.may_rename_account(staff.role, member) {
     db.names.put(id, name)
   }
 

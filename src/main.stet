@@ -15,6 +15,7 @@ import server/private_rows
 import server/saved_state
 import ./access
 import ./days_away
+import ./invitations
 import ./people
 import ./privacy
 import ./promises
@@ -26,7 +27,7 @@ claim never uses private_rows.read_as except [access.absence]
 claim never uses access.absence except [days_away.upcoming]
 
 // Every new invitation has a sender on record.
-claim never uses password_reset.invite except [people.send_invitation]
+claim never uses password_reset.invite except [invitations.send]
 
 fn main() {
   system.private_file_modes()  // so that this machine's other users can't read what it saves

@@ -8,12 +8,10 @@ import calls
 import fields
 import server/backend { After, Staff, Tx }
 import server/members
-import server/password_reset
 import ./access
 import ./account { UserName }
 import ./account_mail
-import ./facts
-import ./roles
+import ./invitations
 import ./roles { Role }
 import ./state { database, Guide, GuideNumber, State }
 
@@ -51,10 +49,7 @@ export query list(staff: Staff) -> List<Person> {
     guide: access.own_number(database.state(), member.id),
     is_invited: member.invited,
     is_disabled: member.disabled,
-    may_change: member.role < staff.role
-      or (member.role == staff.role
-        and staff.role >= Role.officer.rank()
-        and member.id != staff.id),
+    may_change: access.may_change_account(staff, member),
   })
 }
 
@@ -71,17 +66,10 @@ data Invitation { name: UserName, email: Text, role: Role }
 Invitation is backend.Change {
   fn save(self, staff: Staff, edit db: State, edit tx: Tx) {
     if @role is not :member { roles.check_officer(staff.role) }
-    member = send_invitation(edit db, edit tx, staff, @email)
+    member = invitations.send(edit db, edit tx, staff, @email)
     members.set_role(edit tx, member.id, @role.rank(), members.as_staff(staff), database)
     db.names.put(member.id, @name)
   }
-}
-
-// The invitation then belongs to the caller, whoever sent it before.
-pub fn send_invitation(edit db: State, edit tx: Tx, staff: Staff, email: Str) -> members.Member {
-  member = password_reset.invite(edit tx, email, members.as_staff(staff), database)
-  db.senders.put(member.id, tx.user_id)
-  member
 }
 
 // Whether a guide was mailed an invitation, or only tied to an account that already existed.
@@ -104,64 +92,38 @@ GuideInvitation is backend.Change {
     guide = access.guide(db, @number)
 
     // An invitation that's still open is sent again, since its link may have expired.
-    if tx.members.by_name(@email) is some(existing)
+    (id, given) = if tx.members.by_name(@email) is some(existing)
         and (existing.disabled or not existing.invited)
         and access.may_tie_existing_account(staff.role) {
-      tie(edit db, edit tx, staff, @number, guide, existing.id)
-      return :tied
+      (existing.id, SignInGiven.tied)
+    } else {
+      if not @can_send_mail { fail account_mail.refusal() }
+      invitee = invitations.send(edit db, edit tx, staff, @email)
+      db.names.put(invitee.id, guide.name)
+      (invitee.id, SignInGiven.invited)
     }
 
-    if not @can_send_mail { fail account_mail.refusal() }
-    member = send_invitation(edit db, edit tx, staff, @email)
-    tie(edit db, edit tx, staff, @number, guide, member.id)
-    db.names.put(member.id, guide.name)
-    :invited
+    tie(edit db, @number, guide, id)
+
+    // The address that this replaces may have been mistyped, and so be a stranger's.
+    if guide.account is some(replaced) and replaced != id {
+      invitations.end_if_for_member(edit db, edit tx, staff, replaced)
+    }
+
+    given
   }
 }
 
-fn tie(edit db: State, edit tx: Tx, staff: Staff, number: GuideNumber, guide: Guide, id: Str) {
+fn tie(edit db: State, number: GuideNumber, guide: Guide, id: Str) {
   if access.own_number(db, id) is some(other) and other != number {
     fail calls.invalid("No. {other} already has that address.", field: "email")
   }
 
   db.guides.put(number, Guide { ..guide, account: Text(id) })
-
-  // The address that this replaces may have been mistyped, and so be a stranger's.
-  replaced = tx.members.get(guide.account else return) else return
-  if replaced.id != id and replaced.invited and not roles.is_staff(replaced.role) {
-    end_invitation(edit db, edit tx, staff, replaced.id)
-  }
 }
 
 export mutation withdraw(staff: Staff, edit db: State, edit tx: Tx, id: Text) {
-  end_invitation(edit db, edit tx, staff, id)
-}
-
-// Removes someone who hasn't accepted, which ends their link and frees their address.
-fn end_invitation(edit db: State, edit tx: Tx, staff: Staff, id: Str) {
-  members.withdraw_invitation(edit tx, id, members.as_staff(staff), database)
-  db.names.remove(id)
-  db.senders.remove(id)
-  if access.own_number(db, id) is some(number) {
-    _ = db.guides.update(number, guide => { guide.account = none })
-  }
-}
-
-// Returns how many there were. A disabled one ends too, or enabling it could let its invitee in.
-fn end_invitations_from(edit db: State, edit tx: Tx, staff: Staff, sender: Str) -> Int {
-  sent = db.senders.all().to_list().filter(row => row.1 == sender)
-  for done, (invitee, _) in sent {
-    invariant facts.only_unties(old db, db)
-    invariant every other: Text {
-      if db.senders.row(other) == sender {
-        any i in done..sent.size { sent[i].0 == other }
-      }
-    }
-
-    end_invitation(edit db, edit tx, staff, invitee)
-  }
-
-  sent.size
+  invitations.end(edit db, edit tx, staff, id)
 }
 
 // If this lowers their role, their open invitations end, and it returns how many did.
@@ -169,10 +131,10 @@ export mutation set_role(staff: Staff, edit db: State, edit tx: Tx, id: Text, ro
   roles.check_officer(staff.role)
   was = tx.members.get(id)
   members.set_role(edit tx, id, role.rank(), members.as_staff(staff), database)
-  member = try was
-  if member.invited { db.senders.put(id, tx.user_id) }
+  member = was else panic("members.set_role refuses an unknown id")
+  if member.invited { invitations.take_over(edit db, tx, id) }
   if role.rank() >= member.role { return none }
-  end_invitations_from(edit db, edit tx, staff, id)
+  invitations.end_all_from(edit db, edit tx, staff, id)
 }
 
 // For someone who has left. They're signed out and can't sign in, and their rows stay. Their open
@@ -190,5 +152,5 @@ export mutation set_disabled(
   }
 
   members.disable(edit tx, id, members.as_staff(staff), database)
-  end_invitations_from(edit db, edit tx, staff, id)
+  invitations.end_all_from(edit db, edit tx, staff, id)
 }

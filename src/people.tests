@@ -48,6 +48,13 @@ test "inviting someone again corrects their name, even if they're to be an offic
   })
 }
 
+test "a role can't be given to an account that isn't there" with scenarios {
+  play(() => {
+    setting = Server.people.set_role(each("", "nobody"), each(Role.all))
+    expect signed_in("admin").send(setting) fails e and e.kind is :not_found
+  })
+}
+
 test "an officer can disable another, even the first, but not themselves" with scenarios {
   play(() => {
     ((ann, ann_id), first) = (invited("ann", :officer), signed_in("admin"))

@@ -45,22 +45,25 @@ view Standing(person: Person) {
 }
 
 view PersonMenu(person: Person, is_officer: Bool) {
+  // The server counts the invitations that ended only for a demotion or a disabling.
   fn set_role(role: Role) {
     ended = await Server.people.set_role(person.id, role)
-    announce("{person.name} is now a {role.name}", ended else return)
+    if ended is some(count) { announce("{person.name} is now a {role.name}", count) }
   }
 
-  fn set_disabled(is_disabled: Bool) {
-    ended = await Server.people.set_disabled(person.id, is_disabled)
-    announce("{person.name} is disabled", ended else return)
+  fn disable() {
+    ended = await Server.people.set_disabled(person.id, true)
+    if ended is some(count) { announce("{person.name} is disabled", count) }
   }
+
+  fn enable() { _ = await Server.people.set_disabled(person.id, false) }
 
   <Menu class="ghost icon small" aria-label="Change {person.email}">
     view label() { <Icon name={icons.ellipsis}/> }
     for role in Role.all if is_officer and role != person.role {
       <MenuItem on.click={await set_role(role)}>"Make {role.name}"</MenuItem>
     }
-    <MenuItem on.click={await set_disabled(not person.is_disabled)}>
+    <MenuItem on.click={if person.is_disabled { await enable() } else { await disable() }}>
       if person.is_disabled { "Enable" } else { "Disable" }
     </MenuItem>
     if person.is_invited {
