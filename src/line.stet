@@ -4,7 +4,7 @@ import server/backend { Now, User }
 import ../share/calendar { Shift }
 import ../share/languages { Language }
 import ./access
-import ./drive { Drive, DriveNumber, Need, Pass, Reason, duty }
+import ./drive { Drive, DriveNumber, Need, Pass, Reason }
 import ./facts
 import ./guides { Badge, badge }
 import ./rotation { Place }
@@ -33,24 +33,21 @@ const days_explained = 14
 export query current(_: User, db: State, now: Now) -> Line {
   today = calendar.day_at(now)
   recent = drives_since(db, calendar.days_after(today, -days_explained))
-  places = rotation.line(db)
+  places = rotation.line(db).map(place => (place, holding(db, recent, place)))
 
   // Anyone who is further back than this is holding an old turn, and isn't where the line has got
   // to.
   oldest_round = rounds.current(db) - 1
-  moving =
-    places.filter(place => place.round >= oldest_round and holding(db, recent, place) is none)
+  reached = places.first_where(((place, held)) => place.round >= oldest_round and held is none)?.0
 
-  waiting = places.map(place => Waiting {
+  waiting = places.map(((place, held)) => Waiting {
     guide: badge(db, place.guide),
     round: place.round,
     languages: access.guide(db, place.guide).languages,
     is_away_today: db.away.has((place.guide, today)),
-    drives_today: Shift.all.filter(shift => {
-      db.drives.count_by(it => it.duty, duty(place.guide, Need { day: today, shift })) > 0
-    }),
-    holding: holding(db, recent, place),
-    turns_taken_early: moving.first().map(front => turns_used_after(db, front, place.guide)) else 0,
+    drives_today: Shift.all.filter(shift => db.is_driving(place.guide, Need { day: today, shift })),
+    holding: held,
+    turns_taken_early: reached.map(front => turns_used_after(db, front, place.guide)) else 0,
   })
 
   Line { today, waiting }
@@ -75,18 +72,24 @@ fn holding(db: State, recent: [(DriveNumber, Drive)], place: Place) -> Holding? 
     return :given_back
   }
 
-  // A drive that was taken by name doesn't mean that the line has reached anyone.
-  for (number, saved) in reverse recent {
-    if saved.guide == place.guide and saved.ending is none { break }
+  (number, reason) = try last_pass(recent, place)
 
+  // A drive that they were given since may be for an earlier day, and so not be a recent one.
+  if has_drive_after(db, place.guide, number) { return none }
+  :passed_over(reason)
+}
+
+// The latest drive that stands and went past this place, and why it did.
+fn last_pass(recent: [(DriveNumber, Drive)], place: Place) -> (DriveNumber, Reason)? {
+  for (number, saved) in reverse recent {
     // If this drive passed them, it was at an earlier place that they no longer hold.
     if (saved.round, saved.guide) < (place.round, place.guide) { continue }
-    pass = saved.passed.first_where(it => it.guide == place.guide) else continue
-    if pass.reason is :by_name or saved.ending is not none { continue }
 
-    // A drive that they were given since may be for an earlier day, and so not be a recent one.
-    if has_drive_after(db, place.guide, number) { break }
-    return :passed_over(pass.reason)
+    // A drive that was taken by name doesn't mean that the line has reached anyone.
+    if saved.need.asked_for is not none or saved.ending is not none { continue }
+    if saved.passed.first_where(it => it.guide == place.guide) is some(pass) {
+      return (number, pass.reason)
+    }
   }
 
   none
