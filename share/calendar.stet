@@ -16,6 +16,9 @@ pub fn day_at(now: Moment) -> Date { time.date(now + ahead_of_utc) }
 
 pub fn time_at(now: Moment) -> time.TimeOfDay { time.time_of_day(now + ahead_of_utc) }
 
+// As in "4 March".
+pub fn day_and_month(day: Date) -> Text { "{day.day} {time.month_names[day.month - 1]}" }
+
 // As in "March 2027".
 pub fn month_name(month: YearMonth) -> Text { "{time.month_names[month.month - 1]} {month.year}" }
 

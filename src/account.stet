@@ -5,9 +5,7 @@ import ../share/joining { anyone_may_join }
 import ./access
 import ./account_mail
 import ./roles
-import ./state { database, GuideNumber, State }
-
-pub type UserName = state.UserName
+import ./state { database, GuideNumber, State, UserName }
 
 pub fn name_of(db: State, user_id: Str) -> Text { db.names.get(user_id) else "" }
 

@@ -94,7 +94,7 @@ export mutation add(
 
   days = first.through(until)
   if first_with_drive(db, number, days) is some(day) {
-    date = "{day.day} {time.month_names[day.month - 1]}"
+    date = calendar.day_and_month(day)
     if db.has_gone_out(number, day) {
       fail calls.invalid("{guide.name} went out on a drive on {date}, so wasn't away that day.")
     }

@@ -499,7 +499,7 @@ pub spec fn pay_if_marked(db: State, number: DriveNumber, guide: GuideNumber) ->
 }
 
 // Each closed month is still closed, with the same drives on its sheet, for the same amounts.
-pub spec fn closed_lines_are_kept(before: State, after: State) -> Bool {
+pub spec fn closed_sheets_are_kept(before: State, after: State) -> Bool {
   every month: YearMonth {
     if before.closed.row(month) is some(closing) {
       after.closed.row(month) == closing and every number: DriveNumber {

@@ -56,7 +56,7 @@ pub fn all_rows_are_valid(db: State) -> Bool {
     if ending is not none { continue }
     if db.away.has((guide, need.day)) or db.missed.has((round, guide)) { return false }
     if db.guides.get(guide)?.turns.is_open(round) != false { return false }
-    if not has_one_drive_at_most(db, guide, round) { return false }
+    if not has_no_second_drive_in_round(db, guide, round) { return false }
   }
 
   for row in db.missed.all() {
@@ -67,7 +67,7 @@ pub fn all_rows_are_valid(db: State) -> Bool {
   true
 }
 
-fn has_one_drive_at_most(db: State, guide: GuideNumber, round: Round) -> Bool {
+fn has_no_second_drive_in_round(db: State, guide: GuideNumber, round: Round) -> Bool {
   claim result == every first: DriveNumber {
     every second: DriveNumber {
       if facts.takes_turn(db, first, guide, round) and facts.takes_turn(db, second, guide, round) {

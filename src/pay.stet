@@ -15,7 +15,7 @@ import ./state { Allowance, Fee, GuideNumber, State }
 
 // One drive on a guide's sheet. `amount` is 0 if it has no fee, and below that for a correction.
 // `allowance` is the part of it that's for the drive's language.
-pub data Line {
+pub data PaidDrive {
   key number: DriveNumber,
   need: Need,
   party: Text,
@@ -24,7 +24,7 @@ pub data Line {
   is_correction: Bool,
 }
 
-pub Line is fields.Fields
+pub PaidDrive is fields.Fields
 
 pub data Figures { drives: Int, earnings: Int, corrections: Int, total: Int }
 pub data Row { guide: Badge, figures: Figures }
@@ -62,20 +62,20 @@ pub fn sheet_for(db: State, month: YearMonth) -> Sheet {
   Sheet { month, total: rows.sum(row => row.figures.total), rows, closed }
 }
 
-pub data Statement { guide: Badge, lines: List<Line>, total: Int }
+pub data Statement { guide: Badge, lines: List<PaidDrive>, total: Int }
 
 // The drives behind one row of a sheet, in the order that they were driven.
 export query statement(_: User, db: State, month: YearMonth, guide: GuideNumber) -> Statement {
   claim if succeeds {
-    every line in result.lines { is_line_for(db, month, line) }
+    every paid in result.lines { is_paid_rightly(db, month, paid) }
   }
 
   name = access.guide(db, guide).name
-  own = lines(db, month, guide)
+  own = paid_drives(db, month, guide)
   Statement {
     guide: Badge { number: guide, name },
-    lines: own.sorted_by(line => (line.need.day, Int(line.need.shift))),
-    total: own.sum(line => line.amount),
+    lines: own.sorted_by(paid => (paid.need.day, Int(paid.need.shift))),
+    total: own.sum(paid => paid.amount),
   }
 }
 
@@ -83,12 +83,12 @@ fn figures_for(db: State, month: YearMonth, guide: GuideNumber) -> Figures? {
   claim (result is none) == facts.sheet_drives(db, month, guide).is_empty()
   claim if result is some(figures) { are_right(db, month, guide, figures) }
 
-  own = lines(db, month, guide)
+  own = paid_drives(db, month, guide)
   if own.is_empty() { return none }
-  total = own.sum(line => line.amount)
-  corrections = own.sum(line => if line.is_correction { line.amount } else { 0 })
+  total = own.sum(paid => paid.amount)
+  corrections = own.sum(paid => if paid.is_correction { paid.amount } else { 0 })
   Figures {
-    drives: own.count(line => not line.is_correction),
+    drives: own.count(paid => not paid.is_correction),
     earnings: total - corrections,
     corrections,
     total,
@@ -108,12 +108,12 @@ spec fn are_right(db: State, month: YearMonth, guide: GuideNumber, figures: Figu
     and figures.earnings + figures.corrections == figures.total
 }
 
-fn lines(db: State, month: YearMonth, guide: GuideNumber) -> List<Line> {
-  claim identical(result.map(line => line.number), facts.sheet_drives(db, month, guide))
-  claim every line in result { is_line_for(db, month, line) }
+fn paid_drives(db: State, month: YearMonth, guide: GuideNumber) -> List<PaidDrive> {
+  claim identical(result.map(paid => paid.number), facts.sheet_drives(db, month, guide))
+  claim every paid in result { is_paid_rightly(db, month, paid) }
 
   fees = db.fees.all().to_list()
-  drives_on_sheet(db, month, guide).map(number => line(db, fees, month, number))
+  drives_on_sheet(db, month, guide).map(number => paid_drive(db, fees, month, number))
 }
 
 fn drives_on_sheet(db: State, month: YearMonth, guide: GuideNumber) -> List<DriveNumber> {
@@ -129,16 +129,16 @@ fn drives_on_sheet(db: State, month: YearMonth, guide: GuideNumber) -> List<Driv
 }
 
 // A closed month's fees and allowance never change, so a correction takes back just what was paid.
-fn line(db: State, fees: [(Date, Fee)], month: YearMonth, number: DriveNumber) -> Line {
+fn paid_drive(db: State, fees: [(Date, Fee)], month: YearMonth, number: DriveNumber) -> PaidDrive {
   proved require identical(fees, db.fees.entries())
-  claim result.number == number and is_line_for(db, month, result)
+  claim result.number == number and is_paid_rightly(db, month, result)
 
   saved = db.drives.get(number) else panic("a drive is never erased")
   fee = fees.last_where(row => row.0 <= saved.need.day)?.1
   allowance = if fee is none { 0 } else { allowance_for(db, saved.need) }
   earned = (fee else 0) + allowance
   is_correction = saved.taken_back_in == month
-  Line {
+  PaidDrive {
     number,
     need: saved.need,
     party: saved.party,
@@ -157,9 +157,9 @@ fn allowance_for(db: State, need: Need) -> Allowance {
   if db.is_settled(month) { 0 } else { db.allowance }
 }
 
-spec fn is_line_for(db: State, month: YearMonth, line: Line) -> Bool {
-  line.amount == facts.amount(db, line.number, month)
-    and line.allowance
-      == facts.allowance_for(db, line.number) * (if line.is_correction { -1 } else { 1 })
-    and line.is_correction == facts.is_correction(db, line.number, month)
+spec fn is_paid_rightly(db: State, month: YearMonth, paid: PaidDrive) -> Bool {
+  paid.amount == facts.amount(db, paid.number, month)
+    and paid.allowance
+      == facts.allowance_for(db, paid.number) * (if paid.is_correction { -1 } else { 1 })
+    and paid.is_correction == facts.is_correction(db, paid.number, month)
 }

@@ -9,11 +9,11 @@ import fields
 import server/backend { After, Staff, Tx }
 import server/members
 import ./access
-import ./account { UserName }
+import ./account
 import ./account_mail
 import ./invitations
 import ./roles { Role }
-import ./state { database, Guide, GuideNumber, State }
+import ./state { database, Guide, GuideNumber, State, UserName }
 
 // If the role went to whoever joined first, a stranger could take over a new server. If no officer
 // can sign in, a new ADMIN_EMAIL adds another, who can then disable the old ones.

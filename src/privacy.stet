@@ -1,5 +1,6 @@
 // Proves that no reply to anyone but a guide and the staff depends on why that guide is away.
-// Nothing calls this code. Add a function here for each new export that doesn't take `Staff`.
+// Nothing calls this code. Add a function here for each new export that doesn't take `Staff`, and
+// name it for the export's file and name.
 import calls { CallError }
 import error
 import time { Date, YearMonth }
@@ -65,7 +66,7 @@ fn is_same_in_both<T: Owned>(
 
 // ## Queries
 
-pub fn upcoming(
+pub fn days_away_upcoming(
   db: State,
   user: User,
   secret: Secret,
@@ -83,39 +84,41 @@ pub fn upcoming(
   proof_only(identical(first, second))
 }
 
-pub fn me(db: State, user: User, secret: Secret) -> ProofOnly<Bool> fails nothing {
+pub fn account_me(db: State, user: User, secret: Secret) -> ProofOnly<Bool> fails nothing {
   claim result
 
   is_same_in_both(db, user, secret, it => account.me(user, it))
 }
 
-pub fn sheet(db: State, user: User, secret: Secret, now: Now, day: Date?) -> ProofOnly<Bool>
+pub fn drives_sheet(db: State, user: User, secret: Secret, now: Now, day: Date?) -> ProofOnly<Bool>
     fails nothing {
   claim result
 
   is_same_in_both(db, user, secret, it => drives.sheet(user, it, now, day))
 }
 
-pub fn list(db: State, user: User, secret: Secret, now: Now) -> ProofOnly<Bool> fails nothing {
+pub fn guides_list(db: State, user: User, secret: Secret, now: Now) -> ProofOnly<Bool>
+    fails nothing {
   claim result
 
   is_same_in_both(db, user, secret, it => guides.list(user, it, now))
 }
 
-pub fn profile(db: State, user: User, secret: Secret, number: GuideNumber) -> ProofOnly<Bool>
+pub fn guides_profile(db: State, user: User, secret: Secret, number: GuideNumber) -> ProofOnly<Bool>
     fails nothing {
   claim result
 
   is_same_in_both(db, user, secret, it => guides.profile(user, it, number))
 }
 
-pub fn current(db: State, user: User, secret: Secret, now: Now) -> ProofOnly<Bool> fails nothing {
+pub fn line_current(db: State, user: User, secret: Secret, now: Now) -> ProofOnly<Bool>
+    fails nothing {
   claim result
 
   is_same_in_both(db, user, secret, it => line.current(user, it, now))
 }
 
-pub fn coming(
+pub fn record_coming(
   db: State,
   user: User,
   secret: Secret,
@@ -127,7 +130,7 @@ pub fn coming(
   is_same_in_both(db, user, secret, it => record.coming(user, it, now, number))
 }
 
-pub fn went_ahead(
+pub fn record_went_ahead(
   db: State,
   user: User,
   secret: Secret,
@@ -139,19 +142,20 @@ pub fn went_ahead(
   is_same_in_both(db, user, secret, it => record.went_ahead(user, it, number, before))
 }
 
-pub fn page(db: State, user: User, secret: Secret, from: Int?) -> ProofOnly<Bool> fails nothing {
+pub fn register_page(db: State, user: User, secret: Secret, from: Int?) -> ProofOnly<Bool>
+    fails nothing {
   claim result
 
   is_same_in_both(db, user, secret, it => register.page(user, it, from))
 }
 
-pub fn list_fees(db: State, user: User, secret: Secret) -> ProofOnly<Bool> fails nothing {
+pub fn fees_list(db: State, user: User, secret: Secret) -> ProofOnly<Bool> fails nothing {
   claim result
 
   is_same_in_both(db, user, secret, it => fees.list(user, it))
 }
 
-pub fn current_allowance(db: State, user: User, secret: Secret) -> ProofOnly<Bool> fails nothing {
+pub fn allowance_current(db: State, user: User, secret: Secret) -> ProofOnly<Bool> fails nothing {
   claim result
 
   is_same_in_both(db, user, secret, it => allowance.current(user, it))
@@ -169,7 +173,7 @@ pub fn pay_sheet(
   is_same_in_both(db, user, secret, it => pay.sheet(user, it, now, month))
 }
 
-pub fn statement(
+pub fn pay_statement(
   db: State,
   user: User,
   secret: Secret,
@@ -181,7 +185,7 @@ pub fn statement(
   is_same_in_both(db, user, secret, it => pay.statement(user, it, month, guide))
 }
 
-pub fn needing_attention(
+pub fn attention_list(
   db: State,
   user: User,
   secret: Secret,
@@ -209,7 +213,7 @@ fn is_refused_alike(
   proof_only(identical(first, second))
 }
 
-pub fn set_speaks(
+pub fn guides_set_speaks(
   edit db: State,
   user: User,
   secret: Secret,
@@ -227,7 +231,7 @@ pub fn set_speaks(
   )
 }
 
-pub fn add(
+pub fn days_away_add(
   edit db: State,
   user: User,
   secret: Secret,
@@ -247,7 +251,7 @@ pub fn add(
   )
 }
 
-pub fn take_back(
+pub fn days_away_take_back(
   edit db: State,
   user: User,
   secret: Secret,

@@ -39,7 +39,7 @@ pub view BookingForm(day: Date?, may_book: Bool) {
     }
   >
     <h2>
-      "New drive" if day is some(chosen) { " on {dates.short(chosen)}" }
+      "New drive" if day is some(chosen) { " on {dates.with_weekday(chosen)}" }
     </h2>
     <div class="segmented" role="group" aria-label="Shift">
       for choice in Shift.all {
@@ -59,7 +59,7 @@ pub view BookingForm(day: Date?, may_book: Bool) {
 
 // Another clerk may have got there first, so this names the guide whom the server chose.
 pub fn announce(guide: guides.Badge, party: Str, need: Need) {
-  when = "the {need.shift.name} of {dates.long(need.day)}"
+  when = "the {need.shift.name} of {calendar.day_and_month(need.day)}"
   toasts.show("{guide.name}, No. {guide.number}, takes {party} on {when}.", kind: :success)
 }
 

@@ -9,25 +9,26 @@ pub fn brief(day: Date) -> Text { "{day.day} {locale.month_name(day.month, short
 // As in "4 Mar 2027".
 pub fn with_year(day: Date) -> Text { "{brief(day)} {day.year}" }
 
-// As in "4 March".
-pub fn long(day: Date) -> Text { "{day.day} {locale.month_name(day.month)}" }
-
 // As in "Thu 4 Mar".
-pub fn short(day: Date) -> Text {
+pub fn with_weekday(day: Date) -> Text {
   "{locale.weekday_name(day.weekday(), short: true)} {brief(day)}"
 }
 
 pub fn range(first: Date, last: Date) -> Text {
-  if first == last { short(first) } else { "{short(first)} to {short(last)}" }
+  if first == last { with_weekday(first) } else { "{with_weekday(first)} to {with_weekday(last)}" }
 }
 
 // As in "Tomorrow, Tue 2 Mar".
 pub fn relative(day: Date, today: Date) -> Text {
   match time.days_between(today, day) {
-    -1 => "Yesterday, {short(day)}"
-    0 => "Today, {short(day)}"
-    1 => "Tomorrow, {short(day)}"
-    else => if day.year == today.year { short(day) } else { "{short(day)} {day.year}" }
+    -1 => "Yesterday, {with_weekday(day)}"
+    0 => "Today, {with_weekday(day)}"
+    1 => "Tomorrow, {with_weekday(day)}"
+    else => if day.year == today.year {
+      with_weekday(day)
+    } else {
+      "{with_weekday(day)} {day.year}"
+    }
   }
 }
 

@@ -4,8 +4,9 @@ import extra/data_table { DataTable, column }
 import widgets/dialog
 import widgets/toasts
 import ../../share/languages { Language }
-import ../../src/account { UserName }
+import ../../src/account
 import ../../src/guides
+import ../../src/state { UserName }
 import ./guide_name { GuideLink }
 import ./language_picker { LanguagePicker }
 import ./layout { Field, Shell }

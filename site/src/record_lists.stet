@@ -13,7 +13,7 @@ pub view ComingDrives(coming: [ListedDrive]) {
       for shown in coming {
         <li class.ended={shown.ending is not none}>
           <div>
-            <strong>"{dates.short(shown.need.day)}, {shown.need.shift.name}"</strong>
+            <strong>"{dates.with_weekday(shown.need.day)}, {shown.need.shift.name}"</strong>
             <small>{shown.party}</small>
           </div>
           <DriveBadges shown={shown}/>
@@ -35,7 +35,7 @@ pub view WentAhead(items: [Overtaking], name: Text?) {
           <div class="row">
             <GuideLink number={guide.number} name={guide.name}/>
             <a class="end" href="/drives?day={need.day}">
-              "{dates.short(need.day)}, {need.shift.name}"
+              "{dates.with_weekday(need.day)}, {need.shift.name}"
             </a>
           </div>
           <p>"{explanation(item, name)}{aftermath(item.drive)}"</p>

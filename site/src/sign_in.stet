@@ -2,6 +2,7 @@
 import calls
 import ../../share/joining { anyone_may_join }
 import ../../src/account
+import ../../src/state { UserName }
 import ./layout { Field, Masthead }
 
 pub view SignInForm() {
@@ -38,7 +39,7 @@ pub view SignInForm() {
 view JoinForm() {
   var needs_code = false
 
-  action join(name: account.UserName, email: Text, password: Text, code: Text?) {
+  action join(name: UserName, email: Text, password: Text, code: Text?) {
     skip if running
 
     await Server.account.join(name, email, password, code) catch error {

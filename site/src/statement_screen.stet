@@ -18,7 +18,7 @@ view StatementScreen(month: YearMonth, number: Int) at "/pay/{month}/{number}" i
   ]
   live table = data_table.table(
     @statement.lines,
-    line => "{line.number}",
+    paid => "{paid.number}",
     @columns,
     on_one_page(@statement.lines.size),
   )
@@ -32,18 +32,18 @@ view StatementScreen(month: YearMonth, number: Int) at "/pay/{month}/{number}" i
     <a class="button screen-only" href="/pay?month={month}">"The whole sheet"</a>
   </header>
   <data_table.Table table={@table} label="Drives" empty="They have no pay in this month.">
-    view cell(line, field) {
+    view cell(paid, field) {
       match field {
         "drive" => <span class="row tight">
-          <DriveLink need={line.need}/>
-          if line.is_correction { <span class="badge warning">"Correction"</span> }
+          <DriveLink need={paid.need}/>
+          if paid.is_correction { <span class="badge warning">"Correction"</span> }
         </span>
-        "party" => "{line.party}"
+        "party" => "{paid.party}"
         else => <span>
-          "{rupees(line.amount)}"
-          if line.allowance != 0 {
+          "{rupees(paid.amount)}"
+          if paid.allowance != 0 {
             <small class="allowance-part">
-              " including {rupees(line.allowance)} language allowance"
+              " including {rupees(paid.allowance)} language allowance"
             </small>
           }
         </span>

@@ -90,14 +90,14 @@ pub proof fn no_drive_is_overpaid(
   shares_so_far(db, number, guide, months)
 }
 
-// `State.rules` proves `closed_lines_are_kept` of every change.
+// `State.rules` proves `closed_sheets_are_kept` of every change.
 pub proof fn closed_figures_never_change(
   before: State,
   after: State,
   month: YearMonth,
   guide: GuideNumber,
 ) {
-  require facts.closed_lines_are_kept(before, after), before.closed.row(month) is not none
+  require facts.closed_sheets_are_kept(before, after), before.closed.row(month) is not none
   claim identical(facts.sheet_drives(before, month, guide), facts.sheet_drives(after, month, guide))
   claim every figures: Figures {
     are_right(before, month, guide, figures) == are_right(after, month, guide, figures)

@@ -39,11 +39,12 @@ fn has_no_double_booking(before: State, after: State) -> Bool {
   after.drives.all_new_values(
     before.drives,
     drive => (drive.ending is none, drive.guide, drive.need),
-    ((is_standing, guide, need)) => not is_standing or has_one_drive_at_most(after, guide, need),
+    ((is_standing, guide, need)) => not is_standing
+      or has_no_second_drive_in_shift(after, guide, need),
   )
 }
 
-fn has_one_drive_at_most(db: State, guide: GuideNumber, need: Need) -> Bool {
+fn has_no_second_drive_in_shift(db: State, guide: GuideNumber, need: Need) -> Bool {
   claim result == every first: DriveNumber {
     every second: DriveNumber {
       if facts.takes_shift(db, first, guide, need) and facts.takes_shift(db, second, guide, need) {

@@ -25,7 +25,7 @@ pub fn on_pay(before: State, after: State, edit tx: Tx) {
   proved require kept_corrections
 
   // This is only proved, and never runs.
-  proved require tx.skips_proof or facts.closed_lines_are_kept(before, after)
+  proved require tx.skips_proof or facts.closed_sheets_are_kept(before, after)
 }
 
 fn months_close_when_due(before: State, after: State, tx: Tx) -> Bool {
