@@ -45,12 +45,16 @@ export query current(_: User, db: State, now: Now) -> Line {
     round: place.round,
     languages: access.guide(db, place.guide).languages,
     is_away_today: db.away.has((place.guide, today)),
-    drives_today: Shift.all.filter(shift => db.is_driving(place.guide, Need { day: today, shift })),
+    drives_today: shifts_driven(db, place.guide, today),
     holding: held,
     turns_taken_early: reached.map(front => turns_used_after(db, front, place.guide)) else 0,
   })
 
   Line { today, waiting }
+}
+
+fn shifts_driven(db: State, guide: GuideNumber, day: Date) -> List<Shift> {
+  Shift.all.filter(shift => db.is_driving(guide, Need { day, shift }))
 }
 
 // Returns them in the order that they were entered.
@@ -98,7 +102,12 @@ fn last_pass(recent: [(DriveNumber, Drive)], place: Place) -> (DriveNumber, Reas
 fn has_drive_after(db: State, guide: GuideNumber, number: DriveNumber) -> Bool {
   claim result == facts.has_drive_after(db, guide, number)
 
-  db.drives.all_by(it => it.turn).under(guide).keys().any(later => later > number)
+  // If there is one, it's nearly always in their latest round.
+  for row in db.drives.all_by(it => it.turn).under(guide).reversed() {
+    if row.key() > number { return true }
+  }
+
+  false
 }
 
 // A guide who is put back can be ahead of a turn that was first in line when it was used.

@@ -13,7 +13,9 @@ import ./account
 import ./allowance
 import ./attention
 import ./days_away
+import ./drive { Need }
 import ./drives
+import ./facts
 import ./fees
 import ./guides
 import ./line
@@ -94,7 +96,15 @@ pub fn drives_sheet(db: State, user: User, secret: Secret, now: Now, day: Date?)
     fails nothing {
   claim result
 
-  is_same_in_both(db, user, secret, it => drives.sheet(user, it, now, day))
+  other = other_world(db, user, secret) else return proof_only(true)
+  prove every need: Need {
+    facts.numbers(db).count(number => facts.is_free(db, number, need))
+      == facts.numbers(other).count(number => facts.is_free(other, number, need))
+  }
+
+  first = outcome(() => drives.sheet(user, db, now, day))
+  second = outcome(() => drives.sheet(user, other, now, day))
+  proof_only(identical(first, second))
 }
 
 pub fn guides_list(db: State, user: User, secret: Secret, now: Now) -> ProofOnly<Bool>
