@@ -5,7 +5,7 @@
 // Each part begins with a list of its rules. `keeps_rule` and `guard_rule` both check one on every
 // change. If the next line is a `proved require`, it's also proved of every mutation, and otherwise
 // it isn't.
-part rules/rights, rules/turns, rules/drives, rules/misses, rules/pay, rules/accounts
+part rules/rights, rules/turns, rules/misses, rules/drives, rules/pay, rules/accounts
 
 import time { Date, YearMonth }
 import server/members { Member }

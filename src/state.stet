@@ -97,8 +97,8 @@ pub State is saved_state.Stored {
   keeps_jobs = true
   staff_role = Role.clerk.rank()  // The lowest rank for an export that takes `Staff`.
 
-  // This runs after every change, and if a rule is broken, nothing is saved. Each subject has
-  // a file in rules/, and rules.stet says how to tell which of its rules are proved.
+  // This runs after every change, and if a rule is broken, nothing is saved. Each subject has a
+  // file in rules/, and rules.stet says how to tell which of its rules are proved.
   fn rules(before: State, after: State, edit tx: saved_state.Tx) {
     // A new table won't compile until it's listed here, as a reminder to give it a rule.
     State {
@@ -113,18 +113,18 @@ pub State is saved_state.Stored {
       allowance: _,
     } = after
 
-    // If a change breaks several, the first is the one that the log names, and that a test sees.
+    // The order matters to the prover. Each proof carries every rule above it, and those on turns
+    // and misses are the hardest, so they come early. The search has given up on them when drives
+    // or accounts came first. If a change breaks several rules, a test sees only the first.
     rules.on_rights(before, after, edit tx)
     rules.on_turns(before, after, edit tx)
-    rules.on_drives(before, after, edit tx)
     rules.on_misses(before, after, edit tx)
+    rules.on_drives(before, after, edit tx)
     rules.on_pay(before, after, edit tx)
 
-    // Many of those proofs start from a register whose rows agree, so every change keeps it so.
+    // Many of the proofs start from a register whose rows agree, so every change has to keep it so.
     proved require if rules.starts_valid(before, tx) { invariants.is_valid(after) }
 
-    // The prover needs these last. Each proof carries all the rules above it, and with these ahead
-    // of them, the search gave up on some of the rules on turns.
     rules.on_accounts(before, after, edit tx)
   }
 
