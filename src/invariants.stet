@@ -1,5 +1,5 @@
 // What's true of the saved rows at every moment. A release tests this on the rows that it starts
-// with, and the proofs of the rules in rules.stet rest on it.
+// with, and the proofs of the rules in rules/ rest on it.
 import ./drive { Drive, DriveNumber }
 import ./facts
 import ./state { GuideNumber, State }
