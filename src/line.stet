@@ -6,7 +6,7 @@ import ../share/languages { Language }
 import ./access
 import ./drive { Drive, DriveNumber, Need, Pass, Reason }
 import ./facts
-import ./guides { Badge, badge }
+import ./guides { Badge }
 import ./rotation { Place }
 import ./rounds
 import ./state { GuideNumber, State }
@@ -40,14 +40,17 @@ export query current(_: User, db: State, now: Now) -> Line {
   oldest_round = rounds.current(db) - 1
   reached = places.first_where(((place, held)) => place.round >= oldest_round and held is none)?.0
 
-  waiting = places.map(((place, held)) => Waiting {
-    guide: badge(db, place.guide),
-    round: place.round,
-    languages: access.guide(db, place.guide).languages,
-    is_away_today: db.away.has((place.guide, today)),
-    drives_today: shifts_driven(db, place.guide, today),
-    holding: held,
-    turns_taken_early: reached.map(front => turns_used_after(db, front, place.guide)) else 0,
+  waiting = places.map(((place, held)) => {
+    guide = access.guide(db, place.guide)
+    Waiting {
+      guide: Badge { number: place.guide, name: guide.name },
+      round: place.round,
+      languages: guide.languages,
+      is_away_today: db.away.has((place.guide, today)),
+      drives_today: shifts_driven(db, place.guide, today),
+      holding: held,
+      turns_taken_early: reached.map(front => turns_used_after(db, front, place.guide)) else 0,
+    }
   })
 
   Line { today, waiting }
@@ -102,12 +105,10 @@ fn last_pass(recent: [(DriveNumber, Drive)], place: Place) -> (DriveNumber, Reas
 fn has_drive_after(db: State, guide: GuideNumber, number: DriveNumber) -> Bool {
   claim result == facts.has_drive_after(db, guide, number)
 
-  // If there is one, it's nearly always in their latest round.
-  for row in db.drives.all_by(it => it.turn).under(guide).reversed() {
-    if row.key() > number { return true }
-  }
-
-  false
+  // If there is one, it's nearly always in their latest round, which saves listing the rest.
+  latest = db.drives.all_by(it => it.turn).under(guide).reversed().limit(1).keys()
+  if latest.any(later => later > number) { return true }
+  db.drives.all_by(it => it.turn).under(guide).keys().any(later => later > number)
 }
 
 // A guide who is put back can be ahead of a turn that was first in line when it was used.
